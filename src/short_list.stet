@@ -1,0 +1,66 @@
+// The form of a sparse page: just its entries, in the order of their keys.
+import ./stems { Entry, EntryKey, Match, Stem, Value, cut, length_of, shorter }
+
+pub type ShortList { pub readonly entries: List<Entry> }
+  claim every j in 0..@entries.size {
+    every i in 0..j { @entries[i].key < @entries[j].key }
+  }
+
+pub fn ShortList.new() -> ShortList { ShortList { entries: [] } }
+
+// Returns where the key is, or where it would go.
+fn ShortList.position(self, key: EntryKey) -> Size {
+  claim result <= @entries.size
+  claim every i in 0..@entries.size { (@entries[i].key < key) == (i < result) }
+
+  @entries.partition_point(entry => entry.key < key)
+}
+
+pub fn ShortList.get(self, key: EntryKey) -> Value? {
+  claim if result is some(value) { @entries.has(Entry { key, value }) }
+  claim every entry in @entries {
+    if entry.key == key { result == entry.value }
+  }
+
+  entry = try @entries.get(@position(key))
+  if entry.key == key { entry.value } else { none }
+}
+
+// Stores a value, or with none, removes it.
+pub fn ShortList.set(edit self, key: EntryKey, value: Value?) {
+  claim @get(key) == value
+  claim every other: EntryKey { other == key or @get(other) == (old self).get(other) }
+  claim @entries.size
+    == (old @entries).size + Int(value is not none) - Int((old self).get(key) is not none)
+
+  at = @position(key)
+  is_stored = at < @entries.size and @entries[at].key == key
+  if value is some(new) {
+    entry = Entry { key, value: new }
+    if is_stored { @entries[at] = entry } else { @entries.insert(at, entry) }
+  } else if is_stored {
+    _ = @entries.remove(at)
+  }
+}
+
+pub fn ShortList.longest(self, dialed: Stem) -> Match? {
+  claim if result is some(found) {
+    found.length <= length_of(dialed) and @get(cut(dialed, found.length)) == found.carrier
+  }
+
+  claim every length in 1..=length_of(dialed) {
+    if length > (result?.length else 0) { @get(cut(dialed, length)) is none }
+  }
+
+  var stem = dialed
+  loop {
+    invariant length_of(stem) <= length_of(dialed) and stem == cut(dialed, length_of(stem))
+    invariant every length in 1..=length_of(dialed) {
+      if length > length_of(stem) { @get(cut(dialed, length)) is none }
+    }
+
+    if @get(stem) is some(carrier) { return Match { length: length_of(stem), carrier } }
+    if length_of(stem) == 1 { return none }
+    stem = shorter(stem)
+  }
+}

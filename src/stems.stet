@@ -1,0 +1,80 @@
+// How a page names its entries.
+//
+// A page consumes three digits. A *stem* is the one, two or three digits of a prefix or a number
+// that fall in one page. Each entry that a page could hold has a key:
+//
+//        0..10    the stems 0 to 9          the value is a carrier's id
+//       10..110   the stems 00 to 99        the same
+//      110..1110  the stems 000 to 999      the same
+//     1110..2110  links below 000 to 999    the value is a deeper page's address
+
+pub const stride = 3
+pub const slot_count = 1000
+pub const first_full_stem = 110
+pub const stem_count = first_full_stem + slot_count
+pub const key_count = stem_count + slot_count
+
+pub type EntryKey = Int where 0 <= it < key_count
+pub type Stem = Int where 0 <= it < stem_count
+pub type FullStem = Int where first_full_stem <= it < stem_count
+pub type Length = Int where 1 <= it <= stride
+
+// Zero is left out, so that it can mark an empty cell.
+pub type Value = u32 where it > 0
+
+pub data Entry { key: EntryKey, value: Value }
+
+// A stored stem that begins the dialed one, and so is known by its length.
+pub data Match { length: Length, carrier: Value }
+
+pub fn are_digits(text: [u8]) -> Bool { text.all(byte => byte is '0'..='9') }
+
+pub fn stem_of(digits: [u8]) -> Stem {
+  require 1 <= digits.size <= stride, are_digits(digits)
+  claim length_of(result) == digits.size
+
+  first = Int(digits[0] - '0')
+  if digits.size == 1 { return first }
+
+  two = first * 10 + Int(digits[1] - '0')
+  if digits.size == 2 { 10 + two } else { first_full_stem + two * 10 + Int(digits[2] - '0') }
+}
+
+pub fn length_of(stem: Stem) -> Length {
+  if stem < 10 { 1 } else if stem < first_full_stem { 2 } else { 3 }
+}
+
+// Returns the stem without its last digit.
+pub fn shorter(stem: Stem) -> Stem {
+  require length_of(stem) > 1
+
+  stem / 10 - 1
+}
+
+// Returns the stem's first `length` digits, or all of them if it has no more.
+pub spec fn cut(stem: Stem, length: Int) -> Stem {
+  extra = length_of(stem) - max(length, 1)
+  if extra <= 0 { stem } else if extra == 1 { shorter(stem) } else { shorter(shorter(stem)) }
+}
+
+pub fn link_below(stem: FullStem) -> EntryKey { stem + slot_count }
+
+// The claims about pages speak of stems. These two tie them to the digits that people dial.
+pub proof fn stems_are_distinct(a: [u8], b: [u8]) {
+  require 1 <= a.size <= stride, are_digits(a), 1 <= b.size <= stride, are_digits(b)
+  claim if stem_of(a) == stem_of(b) { a == b }
+}
+
+pub proof fn cut_keeps_first_digits(digits: [u8], length: Length) {
+  require length <= digits.size <= stride, are_digits(digits)
+  claim cut(stem_of(digits), length) == stem_of(digits[..length])
+}
+
+test stem_of {
+  "0"   => 0
+  "9"   => 9
+  "00"  => 10
+  "99"  => 109
+  "000" => 110
+  "999" => 1109
+}
