@@ -168,3 +168,13 @@ pub fn DirectTable.longest(self, dialed: Stem) -> Match? {
   if length == 1 { return none }
   Match { length: 1, carrier: try Value.of(@cells[shorter(dialed)]) }
 }
+
+pub proof fn counts_its_entries(direct: DirectTable) {
+  claim direct.entry_count == range_list(0, key_count).count(key => direct.get(key) is not none)
+
+  count_same(
+    range_list(0, key_count),
+    key => is_entry(direct.cells, direct.owner_lengths, key),
+    key => direct.get(key) is not none,
+  )
+}
