@@ -53,6 +53,24 @@ pub fn DirectTable.new() -> DirectTable {
   }
 }
 
+// Returns none if any slot has the wrong owner.
+pub fn DirectTable.checked(take cells: List<u32>, take owner_lengths: List<u8>) -> DirectTable? {
+  require cells.size == key_count, owner_lengths.size == slot_count
+
+  for slot in 0..slot_count {
+    if not has_right_owner(cells, owner_lengths, slot) { return none }
+  }
+
+  var entry_count = 0
+  for key in 0..key_count {
+    invariant entry_count == range_list(0, key).count(each => is_entry(cells, owner_lengths, each))
+
+    entry_count += Int(is_entry(cells, owner_lengths, key))
+  }
+
+  DirectTable { cells, owner_lengths, entry_count }
+}
+
 pub fn DirectTable.get(self, key: EntryKey) -> Value? {
   if is_entry(@cells, @owner_lengths, key) { Value.of(@cells[key]) } else { none }
 }

@@ -8,6 +8,19 @@ pub type ShortList { pub readonly entries: List<Entry> }
 
 pub fn ShortList.new() -> ShortList { ShortList { entries: [] } }
 
+// Returns none unless the keys rise.
+pub fn ShortList.checked(take entries: List<Entry>) -> ShortList? {
+  for at in 1..entries.size {
+    invariant every j in 0..min(at, entries.size) {
+      every i in 0..j { entries[i].key < entries[j].key }
+    }
+
+    if entries[at - 1].key >= entries[at].key { return none }
+  }
+
+  ShortList { entries }
+}
+
 // Returns where the key is, or where it would go.
 fn ShortList.position(self, key: EntryKey) -> Size {
   claim result <= @entries.size
