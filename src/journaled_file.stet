@@ -1,0 +1,102 @@
+// A file that's changed in place, a whole batch at a time.
+//
+// A table's folder holds `pages`, and while a batch is being applied, `journal`. A batch counts
+// from the moment that its journal has that name. If its writer then stops, readers see the batch
+// through the journal, and the next writer applies it again.
+import io
+import ./damage { Damaged }
+import ./journal { Journal }
+
+pub type Access = reading | writing
+
+// The batch is safe in the journal, but `pages` couldn't be brought up to date.
+pub data Unfinished { cause: io.Error }
+
+// `journal` has the writes that may not be in `file` yet. The file stays locked until it's dropped.
+pub type JournaledFile { folder: Path, file: io.File, journal: Journal }
+
+fn pages_path(folder: Path) -> Path { "{folder}/pages" }
+fn journal_path(folder: Path) -> Path { "{folder}/journal" }
+
+pub fn create(folder: Path, contents: [u8]) {
+  io.make_folders(folder)
+
+  // Another table's journal would be applied to this one.
+  if io.exists(journal_path(folder)) { fail io.error(journal_path(folder), :exists) }
+  io.save_new(pages_path(folder), contents)
+}
+
+pub fn JournaledFile.open(folder: Path, access: Access) -> JournaledFile {
+  file = open_locked(folder, access)
+  if read_journal(folder, file) is some(journal) {
+    if access is :reading { return JournaledFile { folder, file, journal } }
+
+    // Its writer may have been killed before the journal's name was durable.
+    io.sync_parent(journal_path(folder))
+    apply(journal, folder, file)
+  }
+
+  journal = Journal(file.size())
+  JournaledFile { folder, file, journal }
+}
+
+fn open_locked(folder: Path, access: Access) -> io.File {
+  file = match access {
+    :reading => io.open(pages_path(folder))
+    :writing => io.open_to_write(pages_path(folder), create: false)
+  }
+
+  // A writer holds the folder while it waits for the file, so new readers can't keep it out.
+  _turnstile = io.lock("{folder}/", shared: access is :reading)
+  file.lock(shared: access is :reading)
+  file
+}
+
+fn read_journal(folder: Path, file: io.File) -> Journal? {
+  encoded = io.read(journal_path(folder)) catch io.Error { reason: :missing, .. } { return none }
+
+  // A journal appears whole or not at all, so no crash explains a bad one.
+  journal = Journal.decode(encoded) else fail Damaged { what: "its journal is unreadable" }
+  if file.size() < journal.old_size { fail Damaged { what: "it's shorter than its journal says" } }
+  journal
+}
+
+fn apply(journal: Journal, folder: Path, file: io.File) {
+  // The journal stays until the file is on the disk, and nothing is written after that.
+  claim before io.remove(_, _) { io.File.sync returned _ }
+  claim before io.File.write_at(_, _, _) { io.File.sync never called }
+  claim before io.File.resize(_, _) { io.File.sync never called }
+
+  // A new block whose sync once failed can't be saved by writing it again, only by cutting it off.
+  file.resize(journal.old_size)
+  file.write_at(journal.old_size, journal.tail)
+  for at, patch in journal.patches { file.write_at(at, patch) }
+  file.sync()
+  io.remove(journal_path(folder))
+}
+
+pub fn JournaledFile.size(self) -> Size { @journal.new_size() }
+
+pub fn JournaledFile.has_changes(self) -> Bool { not @journal.is_empty() }
+
+// Returns up to `size` bytes. `at` has to be where a write began, and any bytes past the end of the
+// latest write there mean nothing.
+pub fn JournaledFile.read(self, at: Size, size: Size) -> List<u8> {
+  if @journal.read(at, size) is some(written) { return copy written }
+  @file.read_exact(at, min(size, @journal.old_size - at)) else fail @file.error(:changed)
+}
+
+// This and `grow` only change the journal, in memory.
+pub fn JournaledFile.write(edit self, at: Size, take data: List<u8>) { @journal.write(at, data) }
+
+pub fn JournaledFile.grow(edit self, size: Size) { @journal.tail.grow_by(size, 0) }
+
+pub fn JournaledFile.commit(take self) {
+  // The file isn't touched until the journal is on the disk.
+  claim before io.File.write_at(_, _, _) { io.save returned _ }
+  claim before io.File.resize(_, _) { io.save returned _ }
+  claim if succeeds { io.File.sync returned _ }
+
+  io.save(journal_path(@folder), @journal.encode())
+  apply(@journal, @folder, @file) catch cause { fail Unfinished { cause } }
+}

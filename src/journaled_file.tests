@@ -1,0 +1,72 @@
+import system { FakeDisk }
+
+with Fs, Disk, FileInfo, FileControl = FakeDisk.new()
+
+fn run_batch() {
+  var file = JournaledFile.open("t", :writing)
+  file.write(0, "AA".bytes)
+  file.write(4, "CC".bytes)
+  file.grow(2)
+  file.write(6, "DD".bytes)
+  file.commit()
+}
+
+fn contents(access: Access) -> Text {
+  file = JournaledFile.open("t", access)
+  var text = ""
+  for at in 0..file.size() by 2 { text.add(file.read(at, 2).utf8_lossy()) }
+  text
+}
+
+fn leave_journal() {
+  var journal = Journal(6)
+  journal.write(2, "BB".bytes)
+  io.save("t/journal", journal.encode())
+}
+
+test "a batch is applied in place, and its journal is removed" {
+  create("t", "aabbcc")
+  run_batch()
+  expect io.read("t/pages") == "AAbbCCDD".bytes
+  expect io.list_names("t") == ["pages"]
+}
+
+test "after a power cut, readers and writers agree on all of a batch or none" {
+  create("t", "aabbcc")
+  Disk.power_loss_after = each(0..16)
+  var is_done = true
+  run_batch() catch _ { is_done = false }
+  Disk.restart(each(0..10))
+
+  seen = contents(:reading)
+  expect seen == "AAbbCCDD" or (seen == "aabbcc" and not is_done)
+  expect contents(:writing) == seen
+  expect io.read("t/pages") == seen.bytes
+}
+
+test "a reader sees a journaled batch without changing a file" {
+  create("t", "aabbcc")
+  leave_journal()
+  expect contents(:reading) == "aaBBcc"
+  expect io.read("t/pages") == "aabbcc".bytes
+}
+
+test "a damaged journal is neither applied nor dropped" {
+  create("t", "aabbcc")
+  leave_journal()
+  var encoded = io.read("t/journal")
+  at = each(0..encoded.size)
+  if each(true, false) { encoded[at] ^= 1 } else { encoded.truncate(at) }
+  io.save("t/journal", encoded)
+
+  expect contents(each(Access.all)) fails Damaged { what: "its journal is unreadable" }
+  expect io.read("t/pages") == "aabbcc".bytes and io.exists("t/journal")
+}
+
+test "a new file replaces no table, and inherits no journal" {
+  create("t", "aabbcc")
+  expect create("t", "x") fails io.Error { reason: :exists, .. }
+  leave_journal()
+  io.remove("t/pages")
+  expect create("t", "x") fails io.Error { reason: :exists, .. }
+}
