@@ -1,0 +1,174 @@
+// Divides the file into checksummed records, and reuses the room of those that are released.
+//
+// A record is a u32 checksum, a u32 length and a payload, at the start of an extent. An extent's
+// capacity follows from that length. Extents are never split or joined, so each write begins where
+// the last one there did, as the journal needs. The header is the record at the start of the file.
+import bytes { Bytes }
+import crc
+import xxh
+import ./damage { Damaged }
+import ./journaled_file { Access, JournaledFile }
+import ./page { Threshold }
+
+const unit_bytes = 32
+const frame_bytes = 8
+const first_read_bytes = 512  // This takes in a short list with one read.
+const free_tag = 'F'
+
+// There's room for a free list of every capacity that a u32 length can have.
+const header_capacity = 4096
+
+// An offset, in units. This is what a page's links hold.
+pub type Address = u32 where it > 0
+
+pub data Extent { address: Address, capacity: Size }
+pub data Record { extent: Extent, payload: List<u8> }
+pub data Catalog { threshold: Threshold, root: Address? = none, carriers: Address? = none }
+
+// `fingerprint` is a hash of all the writes so far, which tells a reader whether its cache is good.
+// `first_free` has the head of a linked list of free extents for each capacity.
+data Header { catalog: Catalog, file_size: Size, fingerprint: u64, first_free: Map<Size, Address> }
+
+Header is Bytes { is_saved = true }
+
+// An address or a length doesn't fit in a u32.
+pub data TooLarge {}
+
+pub type Records { file: JournaledFile, header: Header }
+
+pub fn create(folder: Path, threshold: Threshold) {
+  catalog = Catalog { threshold }
+  header = Header { catalog, file_size: header_capacity, fingerprint: 0, first_free: Map() }
+  var contents = framed(0, bytes.encode(header))
+  contents.grow_to(header_capacity, 0)
+  journaled_file.create(folder, contents)
+}
+
+pub fn Records.open(folder: Path, access: Access) -> Records {
+  file = JournaledFile.open(folder, access)
+  header = bytes.try_decode<Header>(read_payload(file, 0))
+    else fail Damaged { what: "its header is unreadable" }
+  if file.size() != header.file_size {
+    fail Damaged { what: "it has {file.size()} bytes, and should have {header.file_size}" }
+  }
+
+  Records { file, header }
+}
+
+pub fn Records.catalog(self) -> Catalog { @header.catalog }
+pub fn Records.fingerprint(self) -> u64 { @header.fingerprint }
+
+fn offset_of(address: Address) -> Size { Int(address) * unit_bytes }
+
+pub fn damaged(address: Address, problem: Str) -> Damaged {
+  damaged_at(offset_of(address), problem)
+}
+
+fn damaged_at(offset: Size, problem: Str) -> Damaged {
+  Damaged { what: "the record at byte {offset} {problem}" }
+}
+
+// There are four capacities to each doubling, so that a freed extent soon fits another record.
+fn capacity_for(length: u32) -> Size {
+  claim result >= frame_bytes + length
+
+  units = (frame_bytes + Int(length)).ceil_div(unit_bytes)
+  var step = 1
+  while units > 8 * step { step *= 2 }
+  units.round_up(step) * unit_bytes
+}
+
+// It covers the offset too, so that a good record in the wrong place is noticed.
+fn checksum(offset: Size, payload: [u8]) -> u32 {
+  crc.crc32c(crc.crc32c(0, u64(offset).le_bytes()), payload)
+}
+
+fn framed(offset: Size, payload: [u8]) -> List<u8> {
+  concat([checksum(offset, payload).le_bytes(), u32(payload.size).le_bytes(), payload])
+}
+
+fn read_payload(file: JournaledFile, offset: Size) -> List<u8> {
+  var data = file.read(offset, first_read_bytes)
+  length = data.le32(4) else fail damaged_at(offset, "is cut short")
+  end = frame_bytes + Int(length)
+  if data.size < end <= file.size() - offset { data = file.read(offset, end) }
+  if data.size < end { fail damaged_at(offset, "is cut short") }
+  if data.le32(0) != checksum(offset, data[frame_bytes..end]) {
+    fail damaged_at(offset, "has a wrong checksum")
+  }
+
+  copy data[frame_bytes..end]
+}
+
+pub fn Records.read(self, address: Address) -> Record {
+  payload = read_payload(@file, offset_of(address))
+  extent = Extent { address, capacity: capacity_for(u32(payload.size)) }
+  Record { extent, payload }
+}
+
+// Stores a record in place of the one in `current`. It moves only if it needs another capacity.
+pub fn Records.put(edit self, current: Extent?, payload: [u8]) -> Address {
+  capacity = capacity_for(u32.of(payload.size) else fail TooLarge {})
+  if current is some(extent) {
+    if extent.capacity == capacity {
+      @write(extent.address, payload)
+      return extent.address
+    }
+
+    @release(extent)
+  }
+
+  address = @allocate(capacity)
+  @write(address, payload)
+  address
+}
+
+// A free extent's payload is a tag, the next one's address or zero, and its own capacity.
+pub fn Records.release(edit self, extent: Extent) {
+  var payload: List<u8> = [free_tag]
+  payload.put_le32(@header.first_free.get(extent.capacity) else 0)
+  payload.put_le64(u64(extent.capacity))
+  @write(extent.address, payload)
+  @header.first_free[extent.capacity] = extent.address
+}
+
+fn Records.next_free(self, extent: Extent) -> Address? {
+  payload = read_payload(@file, offset_of(extent.address))
+  if payload.first() != free_tag or payload.le64(5) != u64(extent.capacity) {
+    fail damaged(extent.address, "should be free")
+  }
+
+  Address.of(payload.load_le32(1))
+}
+
+fn Records.allocate(edit self, capacity: Size) -> Address {
+  if @header.first_free.get(capacity) is some(address) {
+    if @next_free(Extent { address, capacity }) is some(next) {
+      @header.first_free[capacity] = next
+    } else {
+      _ = @header.first_free.swap_remove(capacity)
+    }
+
+    return address
+  }
+
+  address = Address.of(@file.size() / unit_bytes) else fail TooLarge {}
+  @file.grow(capacity)
+  address
+}
+
+fn Records.write(edit self, address: Address, payload: [u8]) {
+  record = framed(offset_of(address), payload)
+  @header.fingerprint = xxh.xxh64(record, @header.fingerprint)
+  @file.write(offset_of(address), record)
+}
+
+// Makes every `put` and `release` so far durable, or none of them.
+pub fn Records.commit(take self, catalog: Catalog) {
+  if not @file.has_changes() and catalog == @header.catalog { return }
+
+  @header.catalog = catalog
+  @header.file_size = @file.size()
+  @file.write(0, framed(0, bytes.encode(@header)))
+  (take @file).commit()
+}

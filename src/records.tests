@@ -1,0 +1,58 @@
+import io
+import system { FakeDisk }
+
+with Fs, Disk, FileInfo, FileControl = FakeDisk.new()
+
+fn new_records() -> Records {
+  create("t", 5)
+  Records.open("t", :writing)
+}
+
+fn reopen_and_read(address: Address) -> Record { Records.open("t", :reading).read(address) }
+
+test "a record stays in place until it needs another capacity, and its room is reused" {
+  var records = new_records()
+  first = records.put(none, "one")
+  expect records.put(records.read(first).extent, "a longer one") == first
+
+  moved = records.put(records.read(first).extent, "x".repeat(1000))
+  expect moved != first
+  expect records.put(none, "two") == first
+  records.commit(Catalog { threshold: 5, root: moved })
+
+  reopened = Records.open("t", :reading)
+  expect reopened.catalog().root == moved
+  expect reopened.read(moved).payload == "x".repeat(1000).bytes
+  expect reopened.read(first).payload == "two".bytes
+}
+
+test "a record that's changed, misplaced or cut off is reported" {
+  var records = new_records()
+  first = records.put(none, "one")
+  _ = records.put(none, "two")
+  records.commit(Catalog { threshold: 5 })
+
+  var file = io.read("t/pages")
+  at = offset_of(first)
+  match each(0..3) {
+    0 => file[at + each(0..frame_bytes + 3)] ^= 1
+    1 => file.copy_items(at + unit_bytes, at, unit_bytes)
+    else => file.truncate(file.size - 1)
+  }
+
+  io.save("t/pages", file)
+  expect reopen_and_read(first) fails Damaged { .. }
+}
+
+test "the header has room for every free list" {
+  last = u32.max_value()
+  var first_free = Map<Size, Address>(), length = 0
+  while u32.of(length) is some(fitting) {
+    first_free[capacity_for(fitting)] = last
+    length = capacity_for(fitting) - frame_bytes + 1
+  }
+
+  catalog = Catalog { threshold: 2110, root: last, carriers: last }
+  header = Header { catalog, file_size: 1 << 40, fingerprint: u64.max_value(), first_free }
+  expect framed(0, bytes.encode(header)).size <= header_capacity
+}
