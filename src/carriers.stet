@@ -1,0 +1,47 @@
+// The carriers' names. A page holds only their ids, which count from 1.
+import bytes { Bytes }
+import ./damage { Damaged }
+import ./records { Address, Extent, Records }
+import ./stems { Value }
+
+data SavedNames { names: List<Text> }
+
+SavedNames is Bytes { is_saved = true }
+
+pub type Carriers { names: List<Text>, ids: Map<Text, Value>, saved_count: Size, extent: Extent? }
+
+pub fn Carriers.empty() -> Carriers {
+  Carriers { names: [], ids: Map(), saved_count: 0, extent: none }
+}
+
+pub fn Carriers.read(file: Records) -> Carriers {
+  address = file.catalog().carriers else return Carriers.empty()
+  record = file.read(address)
+  saved = bytes.try_decode<SavedNames>(record.payload)
+    else fail records.damaged(address, "isn't a list of carriers")
+
+  var ids = Map<Text, Value>()
+  for at, name in saved.names { ids[name] = u32(at + 1) }
+  Carriers { saved_count: saved.names.size, names: saved.names, ids, extent: record.extent }
+}
+
+pub fn Carriers.name_of(self, id: Value) -> Str {
+  if id > @names.size { fail Damaged { what: "carrier {id} has no name" } }
+  @names[id - 1]
+}
+
+// Gives the name an id if it has none yet.
+pub fn Carriers.id_of(edit self, name: Str) -> Value {
+  if @ids.get(name) is some(id) { return id }
+
+  @names.push(name)
+  id = Value.of(@names.size) else fail records.TooLarge {}
+  @ids[name] = id
+  id
+}
+
+// Returns the address for the catalog.
+pub fn Carriers.save(take self, edit file: Records) -> Address? {
+  if @names.size == @saved_count { return @extent?.address }
+  file.put(@extent, bytes.encode(SavedNames { names: @names }))
+}
