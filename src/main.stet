@@ -5,6 +5,7 @@ import cli
 import io
 import ./batch { BadLine }
 import ./damage { Damaged }
+import ./inspect
 import ./journaled_file { Unfinished }
 import ./lookup_command { BadNumbers }
 import ./page { Threshold }
@@ -13,9 +14,12 @@ import ./update
 
 // Routes telephone numbers to carriers by their longest stored prefix.
 type Command =
-  | create(table: cli.File, Create)               // make an empty table in a folder
-  | apply(table: cli.File, batch: cli.File?)      // apply a batch, from a file or standard input
+  | create(table: cli.File, Create)  // make an empty table in a folder
+  | apply(table: cli.File, batch: cli.File?)  // apply a batch, from a file or standard input
   | lookup(table: cli.File, numbers: List<Text>)  // route these numbers, or those on standard input
+  | list(table: cli.File)  // print every prefix, as a batch that would add it
+  | pages(table: cli.File)  // print each page's digits, form and entry count
+  | check(table: cli.File)  // verify the whole table, and print its totals
 
 data Create {
   threshold: Threshold = 64,  // a page with more entries than this is a direct table
@@ -28,6 +32,9 @@ fn run(command: Command) {
     :create(folder, options) => records.create(folder.path(), options.threshold)
     :apply(folder, source) => apply(folder.path(), source?.path())
     :lookup(folder, numbers) => lookup_command.run(folder.path(), numbers)
+    :list(folder) => inspect.list_prefixes(folder.path())
+    :pages(folder) => inspect.list_pages(folder.path())
+    :check(folder) => inspect.check(folder.path())
   }
 }
 

@@ -58,3 +58,26 @@ test "a table has to be created, and only once" with scenarios {
     expect output("lookup t 1") == "1\tCountry\t1\t1\n"
   })
 }
+
+test "list prints a batch, in dictionary order" with scenarios {
+  with_table(() => {
+    _ = output("apply t", "add 2 B\nadd 141 C\nadd 007 A\n")
+    expect output("list t")
+      == "add 007 A\nadd 1 Country\nadd 141 C\nadd 1415 Area\nadd 14155550100 Ported\nadd 2 B\n"
+  })
+}
+
+test "pages and check show a page crossing the threshold" with scenarios {
+  with_table(() => {
+    below = "141*\tlist\t2\n141555*\tlist\t1\n141555501*\tlist\t1\n"
+    expect output("pages t") == "*\tlist\t2\n{below}"
+
+    _ = output("apply t", "add 44 Britain\n")
+    expect output("pages t") == "*\tdirect\t3\n{below}"
+    expect output("check t")
+      == "ok: 4 prefixes in 3 short lists and 1 direct table, 14560 bytes (64 free)\n"
+
+    _ = output("apply t", "remove 1\n")
+    expect output("pages t") == "*\tlist\t2\n{below}"
+  })
+}

@@ -1,7 +1,7 @@
 // One page of the digit tree, in either of its forms.
 import ./direct_table { DirectTable }
 import ./short_list { ShortList }
-import ./stems { EntryKey, Match, Stem, Value, cut, key_count, length_of }
+import ./stems { Entry, EntryKey, Match, Stem, Value, cut, key_count, length_of }
 
 // The most entries that a list may have. With 0 every page in use is a direct table, and with
 // `key_count` none is.
@@ -22,6 +22,13 @@ pub fn Page.entry_count(self) -> Int {
   match self {
     :list(list) => list.entries.size
     :direct(direct) => direct.entry_count
+  }
+}
+
+pub fn Page.entries(self) -> List<Entry> {
+  match self {
+    :list(list) => list.entries
+    :direct(direct) => to_list(direct).entries
   }
 }
 

@@ -56,6 +56,7 @@ pub fn Records.open(folder: Path, access: Access) -> Records {
 }
 
 pub fn Records.catalog(self) -> Catalog { @header.catalog }
+pub fn Records.file_size(self) -> Size { @file.size() }
 pub fn Records.fingerprint(self) -> u64 { @header.fingerprint }
 
 fn offset_of(address: Address) -> Size { Int(address) * unit_bytes }
@@ -171,4 +172,33 @@ pub fn Records.commit(take self, catalog: Catalog) {
   @header.file_size = @file.size()
   @file.write(0, framed(0, bytes.encode(@header)))
   (take @file).commit()
+}
+
+// Fails unless each byte after the header is in exactly one of these extents or a free one. Returns
+// the number of free bytes.
+pub fn Records.check_space(self, take extents: List<Extent>) -> Int {
+  var free_bytes = 0
+  for capacity, first in @header.first_free {
+    var next: Address? = first
+    while next is some(address) {
+      extent = Extent { address, capacity }
+      next = @next_free(extent)
+      extents.push(extent)
+      free_bytes += capacity
+      if free_bytes > @file_size() { fail damaged(address, "is in an endless free list") }
+    }
+  }
+
+  extents.sort_by_int(extent => extent.address)
+  var end = header_capacity
+  for extent in extents {
+    if offset_of(extent.address) != end { fail damaged(extent.address, "should be at byte {end}") }
+    end += extent.capacity
+  }
+
+  if end != @file_size() {
+    fail Damaged { what: "its records end at byte {end}, but it doesn't" }
+  }
+
+  free_bytes
 }

@@ -56,3 +56,17 @@ test "the header has room for every free list" {
   header = Header { catalog, file_size: 1 << 40, fingerprint: u64.max_value(), first_free }
   expect framed(0, bytes.encode(header)).size <= header_capacity
 }
+
+test "room that's lost or used twice is reported" {
+  var records = new_records()
+  extents =
+    ["a", "b", "c"].map(payload => Extent { address: records.put(none, payload), capacity: 32 })
+  records.release(extents[1])
+  expect records.check_space([extents[2], extents[0]]) == 32
+  expect records.check_space([extents[0]]) fails Damaged { .. }
+  expect records.check_space([extents[2]]) fails Damaged { .. }
+  expect records.check_space(extents) fails Damaged { .. }
+
+  records.release(extents[1])
+  expect records.check_space([extents[2], extents[0]]) fails Damaged { .. }
+}

@@ -40,6 +40,14 @@ pub fn stem_of(digits: [u8]) -> Stem {
   if digits.size == 2 { 10 + two } else { first_full_stem + two * 10 + Int(digits[2] - '0') }
 }
 
+pub fn digits_of(stem: Stem) -> Text {
+  match length_of(stem) {
+    1 => "{stem}"
+    2 => (stem - 10).zero_pad(2)
+    3 => (stem - first_full_stem).zero_pad(3)
+  }
+}
+
 pub fn length_of(stem: Stem) -> Length {
   if stem < 10 { 1 } else if stem < first_full_stem { 2 } else { 3 }
 }
@@ -59,6 +67,12 @@ pub spec fn cut(stem: Stem, length: Int) -> Stem {
 
 pub fn link_below(stem: FullStem) -> EntryKey { stem + slot_count }
 
+pub fn is_link(key: EntryKey) -> Bool { key >= stem_count }
+
+pub fn stem_in(key: EntryKey) -> Stem {
+  if is_link(key) { key - slot_count } else { key }
+}
+
 // The claims about pages speak of stems. These two tie them to the digits that people dial.
 pub proof fn stems_are_distinct(a: [u8], b: [u8]) {
   require 1 <= a.size <= stride, are_digits(a), 1 <= b.size <= stride, are_digits(b)
@@ -77,4 +91,8 @@ test stem_of {
   "99"  => 109
   "000" => 110
   "999" => 1109
+}
+
+test "a stem's digits give that stem" {
+  for stem in 0..stem_count { expect stem_of(digits_of(stem)) == stem }
 }

@@ -1,0 +1,58 @@
+// The commands that read a whole table: list, pages and check.
+import ./carriers { Carriers }
+import ./records { Extent, Records }
+import ./tree
+
+pub fn list_prefixes(folder: Path) {
+  file = Records.open(folder, :reading)
+  names = Carriers.read(file)
+  tree.walk(
+    file,
+    (_, _, _) => {},
+    (prefix, id) => Console.print("add {prefix} {names.name_of(id)}"),
+  )
+}
+
+pub fn list_pages(folder: Path) {
+  file = Records.open(folder, :reading)
+  tree.walk(
+    file,
+    (digits, page, _) => {
+      form = if page is :direct(_) { "direct" } else { "list" }
+      Console.print("{digits}*\t{form}\t{page.entry_count()}")
+    },
+    (_, _) => {},
+  )
+}
+
+// Reading a page already verifies its checksum and its slots. This adds what spans pages.
+pub fn check(folder: Path) {
+  file = Records.open(folder, :reading)
+  names = Carriers.read(file)
+  var used = List<Extent>(), prefixes = 0, lists = 0, directs = 0
+  if file.catalog().carriers is some(address) { used.push(file.read(address).extent) }
+
+  tree.walk(
+    file,
+    (_, page, extent) => {
+      is_direct = page is :direct(_)
+      if page.entry_count() == 0 { fail records.damaged(extent.address, "is an empty page") }
+      if is_direct != (page.entry_count() > file.catalog().threshold) {
+        fail records.damaged(extent.address, "has the wrong form")
+      }
+
+      used.push(extent)
+      if is_direct { directs += 1 } else { lists += 1 }
+    },
+    (_, id) => {
+      _ = names.name_of(id)
+      prefixes += 1
+    },
+  )
+
+  free_bytes = file.check_space(used)
+  pages = "{lists.with_noun("short list", "short lists")} and "
+    + directs.with_noun("direct table", "direct tables")
+  space = "{file.file_size()} bytes ({free_bytes} free)"
+  Console.print("ok: {prefixes.with_noun("prefix", "prefixes")} in {pages}, {space}")
+}
