@@ -1,5 +1,7 @@
 // These tests run the real main on a simulated machine.
+import random
 import server/scenarios { CommandResult, run_command }
+import ./model { Model }
 
 const blocks = "add 1 Country\nadd 1415 Area\nadd 14155550100 Ported\n"
 
@@ -79,5 +81,63 @@ test "pages and check show a page crossing the threshold" with scenarios {
 
     _ = output("apply t", "remove 1\n")
     expect output("pages t") == "*\tlist\t2\n{below}"
+  })
+}
+
+fn random_digits(edit rng: random.Rng, alphabet: Str, max_length: Int) -> Text {
+  List.filled_by(1 + rng.below(max_length), _ => alphabet[rng.below(alphabet.size)]).utf8_lossy()
+}
+
+// Makes the changes in the model, and returns their text.
+fn random_batch(edit rng: random.Rng, edit plain: Model, alphabet: Str, add_percent: Int) -> Text {
+  var text = ""
+  for _ in 0..1 + rng.below(40) {
+    fresh = random_digits(edit rng, alphabet, 8)
+    if rng.below(100) < add_percent {
+      carrier = "C{rng.below(12)}"
+      text.add("add {fresh} {carrier}\n")
+      plain.carriers[fresh] = carrier
+    } else {
+      choices = plain.carriers.keys() + [fresh]
+      prefix = choices[rng.below(choices.size)]
+      text.add("remove {prefix}\n")
+      _ = plain.carriers.swap_remove(prefix)
+    }
+  }
+
+  text
+}
+
+// With few digits, prefixes often nest. With all ten, pages get crowded.
+table Alphabet | digits: Str {
+  ends         | "09"
+  three        | "145"
+  all_ten      | "0123456789"
+}
+
+type LowThreshold = Int where 0 <= it <= 12
+
+test "as a table fills and empties, it agrees with a flat map" (
+  seed: u32,
+  alphabet: Alphabet,
+  threshold: LowThreshold,
+) with scenarios {
+  var rng = random.new(seed), plain = Model { threshold }
+  scenarios.run(main, autostart: false, () => {
+    _ = output("create t --threshold {threshold}")
+    for add_percent in [100, 80, 50, 10, 0, 70] {
+      _ = output("apply t", random_batch(edit rng, edit plain, alphabet.digits, add_percent))
+
+      var numbers = List.filled_by(30, _ => random_digits(edit rng, alphabet.digits, 10))
+      for prefix, _ in plain.carriers {
+        numbers.push(prefix)
+        numbers.push(prefix + random_digits(edit rng, alphabet.digits, 3))
+      }
+
+      expect output("lookup t", numbers.join("\n")) == plain.lookup(numbers)
+      expect output("list t") == plain.list()
+      expect output("pages t") == plain.pages()
+      expect output("check t").starts_with("ok: {plain.carriers.size} prefix")
+    }
   })
 }
