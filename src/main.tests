@@ -1,6 +1,10 @@
 // These tests run the real main on a simulated machine.
 import random
-import server/scenarios { CommandResult, run_command }
+import tasks
+import server/scenarios {
+  CommandResult, becomes_true, check_all_or_nothing, check_concurrent, main_host, read_file_bytes,
+  run_command, start_command, write_file,
+}
 import ./model { Model }
 
 const blocks = "add 1 Country\nadd 1415 Area\nadd 14155550100 Ported\n"
@@ -138,6 +142,112 @@ test "as a table fills and empties, it agrees with a flat map" (
       expect output("list t") == plain.list()
       expect output("pages t") == plain.pages()
       expect output("check t").starts_with("ok: {plain.carriers.size} prefix")
+    }
+  })
+}
+
+// The first makes the root a direct table, names a new carrier, and frees and reuses pages. The
+// second changes that table in place, and the third makes it a list again.
+const crowding = "add 2 New\nadd 3 New\nremove 14155550100\nadd 4420 Area\n"
+const editing = "add 1 Area\nadd 14 Ported\nremove 2\n"
+const thinning = "remove 1\nremove 14\nremove 3\n"
+
+const state: List<Text> = ["list t", "pages t", "check t", "lookup t 14155550100 149 200 4420"]
+
+test "whatever fails, a batch survives whole or vanishes" with scenarios {
+  set_time_limit(120s)
+  batches = [crowding, editing, thinning]
+  last = each(0..3)
+  with_table(() => {
+    for earlier in batches[..last] { _ = output("apply t", earlier) }
+    check_all_or_nothing("apply t", input: batches[last], reads: state)
+  })
+}
+
+test "whatever fails, a table is created whole or not at all" with scenarios {
+  with_table(() => check_all_or_nothing("create u", reads: ["check u"]))
+}
+
+test "a journaled batch is in force on a full disk, and the next batch finishes it" with scenarios {
+  with_table(() => {
+    main_host().edit_disk(disk => disk.free_bytes = 12_000)
+    outcome = run_command("apply t", crowding)
+    expect outcome.exit_code == 4 and outcome.stderr.contains("the batch is in force")
+    expect output("lookup t 2") == "2\tNew\t2\t1\n"
+    journaled = state.map(command => output(command))
+
+    main_host().edit_disk(disk => disk.free_bytes = 1_000_000)
+    _ = output("apply t", "")
+    expect read_file_bytes("t/journal") is none
+    expect state.map(command => output(command)) == journaled
+  })
+}
+
+table Concurrent | arguments: Str                  | input: Str {
+  crowd          | "apply t"                       | crowding
+  thin           | "apply t"                       | thinning
+  lookup         | "lookup t 14155550100 149 4420" | ""
+  check          | "check t"                       | ""
+}
+
+test "two commands at once act as if one ran after the other" (
+  first: Concurrent,
+  second: Concurrent,
+) with scenarios {
+  with_table(
+    () => check_concurrent(
+      first.arguments,
+      second.arguments,
+      reads: state,
+      first_input: first.input,
+      second_input: second.input,
+    )
+  )
+}
+
+test "three batches at once are all kept" with scenarios {
+  with_table(() => {
+    _ = simulate(only: [], () => tasks.map_index(3, i => output("apply t", "add 555{i} C{i}\n")))
+    expect output("list t") == "{blocks}add 5550 C0\nadd 5551 C1\nadd 5552 C2\n"
+    expect output("check t").starts_with("ok: 6 prefixes")
+  })
+}
+
+test "a lookup that stays running holds no batch up, and sees each one" with scenarios {
+  with_table(() => {
+    process = start_command("lookup t")
+    process.type_text("1212\n12")
+    before = "1212\tCountry\t1\t1\n"
+    expect becomes_true(1s, () => process.stdout() == before)
+
+    _ = output("apply t", "add 1 New\n")
+    process.type_text("12\n")
+    process.close_input()
+    expect process.wait_for_exit(1s) == 0
+    expect process.stdout() == "{before}1212\tNew\t1\t1\n"
+  })
+}
+
+test "a damaged byte is reported, or else changes no answer" with scenarios {
+  with_table(() => {
+    good = read_file_bytes("t/pages") else panic("the table has no pages")
+    question = "lookup t 14155550100 1415 1 2"
+    answers = output(question)
+
+    // The header's padding is left out.
+    for at in 0..good.size {
+      if 128 <= at < 4096 { continue }
+
+      var damaged = copy good
+      damaged[at] ^= u8(1 << (at % 8))
+      write_file("t/pages", damaged)
+
+      outcome = run_command(question)
+      if run_command("check t").exit_code == 3 {
+        expect outcome.exit_code == 3 and outcome.stdout == ""
+      } else {
+        expect outcome == CommandResult { stdout: answers }
+      }
     }
   })
 }
