@@ -1,0 +1,88 @@
+#!/usr/bin/env python3
+"""Compares the built program with a dictionary on a large table, and kills it during batches."""
+import os
+import random
+import subprocess
+import time
+
+PROGRAM = os.environ["PROGRAM"]
+rng = random.Random(1)
+exchanges = [f"1{area}{office}" for area in range(200, 210) for office in range(200, 500)]
+
+
+def run(command, text=""):
+    return subprocess.run(
+        [PROGRAM, command, "t"], input=text, stdout=subprocess.PIPE, text=True, check=True
+    ).stdout
+
+
+def numbers(count):
+    return [f"{rng.choice(exchanges)}{rng.randrange(10000):04}" for _ in range(count)]
+
+
+def with_carriers(prefixes):
+    return {prefix: f"C{rng.randrange(2000)}" for prefix in prefixes}
+
+
+def batch(changes):
+    return "".join(
+        f"add {prefix} {carrier}\n" if carrier else f"remove {prefix}\n"
+        for prefix, carrier in changes
+    )
+
+
+def listing(table):
+    return batch(sorted(table.items()))
+
+
+def changed(table, changes):
+    return {prefix: carrier for prefix, carrier in {**table, **changes}.items() if carrier}
+
+
+def longest(table, number):
+    for length in range(len(number), 0, -1):
+        if number[:length] in table:
+            return [number, table[number[:length]], number[:length]]
+    return [number, "-", "-"]
+
+
+def verify(table):
+    dialed = numbers(20_000) + [str(rng.randrange(10**5)) for _ in range(5_000)] + [very_long]
+    rows = run("lookup", "\n".join(dialed)).splitlines()
+    assert [row.split("\t")[:3] for row in rows] == [longest(table, each) for each in dialed]
+    assert run("list") == listing(table)
+    run("check")
+
+
+# The root gets every entry that a page can have.
+full_root = [str(n).zfill(length) for length in (1, 2, 3) for n in range(10**length)]
+full_root += [f"{n:03}5" for n in range(1000)]
+very_long = "7" * 300_000
+table = with_carriers(full_root + exchanges + numbers(300_000) + [very_long])
+run("create")
+run("apply", batch(table.items()))
+verify(table)
+
+# Each kill comes this long after the journal appears, so the batch has to survive.
+for delay in (0, 0.002, 0.01):
+    changes = with_carriers(numbers(30_000))
+    changes.update({prefix: None for prefix in rng.sample(list(table), 30_000)})
+    changes.pop(very_long, None)
+    with open("batch", "w") as file:
+        file.write(batch(changes.items()))
+
+    writer = subprocess.Popen([PROGRAM, "apply", "t", "batch"], stdout=subprocess.DEVNULL)
+    while writer.poll() is None and not os.path.exists("t/journal"):
+        time.sleep(0.0002)
+    time.sleep(delay)
+    writer.kill()
+    writer.wait()
+
+    table = changed(table, changes)
+    verify(table)
+    run("apply")
+    assert os.listdir("t") == ["pages"]
+    verify(table)
+
+run("apply", batch((prefix, None) for prefix in table))
+assert run("check").startswith("ok: 0 prefixes in 0 short lists and 0 direct tables")
