@@ -66,6 +66,7 @@ fn apply(journal: Journal, folder: Path, file: io.File) {
   claim before io.remove(_, _) { io.File.sync returned _ }
   claim before io.File.write_at(_, _, _) { io.File.sync never called }
   claim before io.File.resize(_, _) { io.File.sync never called }
+  claim if succeeds { io.File.sync returned _ and io.remove returned _ }
 
   // A new block whose sync once failed can't be saved by writing it again, only by cutting it off.
   file.resize(journal.old_size)
@@ -95,7 +96,7 @@ pub fn JournaledFile.commit(take self) {
   // The file isn't touched until the journal is on the disk.
   claim before io.File.write_at(_, _, _) { io.save returned _ }
   claim before io.File.resize(_, _) { io.save returned _ }
-  claim if succeeds { io.File.sync returned _ }
+  claim if succeeds { apply returned _ }
 
   io.save(journal_path(@folder), @journal.encode())
   apply(@journal, @folder, @file) catch cause { fail Unfinished { cause } }
