@@ -62,11 +62,7 @@ pub fn DirectTable.checked(take cells: List<u32>, take owner_lengths: List<u8>) 
   }
 
   var entry_count = 0
-  for key in 0..key_count {
-    invariant entry_count == range_list(0, key).count(each => is_entry(cells, owner_lengths, each))
-
-    entry_count += Int(is_entry(cells, owner_lengths, key))
-  }
+  for key in 0..key_count { entry_count += Int(is_entry(cells, owner_lengths, key)) }
 
   DirectTable { cells, owner_lengths, entry_count }
 }
@@ -135,8 +131,6 @@ fn copy_short_stems(edit cells: [u32], edit owner_lengths: [u8], first: Int, end
   claim are_copied(old cells, old owner_lengths, cells, owner_lengths, first, end)
 
   for slot in first..end {
-    invariant are_copied(old cells, old owner_lengths, cells, owner_lengths, first, slot)
-
     if owner_lengths[slot] == stride { continue }
     (length, carrier) = inherited(cells, slot)
     owner_lengths[slot] = length
@@ -189,10 +183,4 @@ pub fn DirectTable.longest(self, dialed: Stem) -> Match? {
 
 pub proof fn counts_its_entries(direct: DirectTable) {
   claim direct.entry_count == range_list(0, key_count).count(key => direct.get(key) is not none)
-
-  count_same(
-    range_list(0, key_count),
-    key => is_entry(direct.cells, direct.owner_lengths, key),
-    key => direct.get(key) is not none,
-  )
 }

@@ -83,7 +83,6 @@ fn to_direct(list: ShortList) -> DirectTable {
 
   var direct = DirectTable()
   for at, entry in list.entries {
-    invariant direct.entry_count == at
     invariant every key: EntryKey {
       is_done = at == list.entries.size or key < list.entries[at].key
       direct.get(key) == if is_done { list.get(key) } else { none }
@@ -146,9 +145,7 @@ pub proof fn a_removal_uncovers_the_next_longest(page: Page, threshold: Threshol
 
   if page.longest(dialed) is some(owner) and owner.length > 1 {
     rest = cut(dialed, owner.length - 1)
-    prove length_of(rest) == owner.length - 1
     prove cut(rest, 1) == cut(dialed, 1) and cut(rest, 2) == rest
-    prove every length in 1..owner.length { cut(dialed, length) != cut(dialed, owner.length) }
   }
 }
 

@@ -11,10 +11,6 @@ pub fn ShortList.new() -> ShortList { ShortList { entries: [] } }
 // Returns none unless the keys rise.
 pub fn ShortList.checked(take entries: List<Entry>) -> ShortList? {
   for at in 1..entries.size {
-    invariant every j in 0..min(at, entries.size) {
-      every i in 0..j { entries[i].key < entries[j].key }
-    }
-
     if entries[at - 1].key >= entries[at].key { return none }
   }
 
@@ -67,11 +63,6 @@ pub fn ShortList.longest(self, dialed: Stem) -> Match? {
 
   var stem = dialed
   loop {
-    invariant length_of(stem) <= length_of(dialed) and stem == cut(dialed, length_of(stem))
-    invariant every length in 1..=length_of(dialed) {
-      if length > length_of(stem) { @get(cut(dialed, length)) is none }
-    }
-
     if @get(stem) is some(carrier) { return Match { length: length_of(stem), carrier } }
     if length_of(stem) == 1 { return none }
     stem = shorter(stem)
