@@ -70,3 +70,10 @@ test "a new file replaces no table, and inherits no journal" {
   io.remove("t/pages")
   expect create("t", "x") fails io.Error { reason: :exists, .. }
 }
+
+test "a journal isn't applied to a file that has been cut short" {
+  create("t", "aabb")
+  leave_journal()
+  expect contents(:writing) fails Damaged { what: "it's shorter than its journal says" }
+  expect io.read("t/pages") == "aabb".bytes
+}
