@@ -14,3 +14,21 @@
 5. Whatever fails, a batch survives whole or vanishes, and one that was reported as done survives.
 6. Nobody sees half of a batch, and two batches at once don't lose each other's changes.
 7. A damaged file is reported, and never routes a call to the wrong carrier.
+
+## Other rules
+- A prefix or a number is one or more digits, of any length. A leading `+` is dropped, and leading
+  zeros count. There's no empty prefix, so a default route is the ten prefixes 0 to 9.
+- A carrier's name is one word with no control characters, and isn't `-`. Its case counts.
+- Changes to one prefix take effect in the batch's order. Adding a stored prefix moves it to the new
+  carrier, and removing one that isn't stored changes nothing, so a batch can be run again.
+- A batch may have blank lines, and comment lines that begin with `#`. One bad line refuses all of
+  it, and so does a last line with no newline, which may have been cut short.
+- A page's form goes by its entry count at the end of a batch. A page with no entries is dropped.
+- Page reads are the pages of the tree that a lookup visits, whether or not they're cached.
+- A number with no matching prefix isn't an error. Input that isn't a number gets a row of dashes,
+  so that rows still line up with inputs, and the exit code is 1 once the rest are answered.
+- Commands wait for each other. A running `lookup` lets batches in between its inputs and sees
+  them. `list`, `pages` and `check` keep batches waiting until they end.
+- Only `create` and `apply` write to a table's folder.
+- The file never shrinks, and keeps the names of carriers that are no longer used. To compact a
+  table, apply its `list` to a new one. A batch that would start a record past 128 GiB is refused.
