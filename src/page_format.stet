@@ -20,6 +20,8 @@ pub fn encode(page: Page) -> List<u8> {
 }
 
 pub fn decode(bytes: [u8]) -> Page? {
+  claim never panics
+
   match try bytes.first() {
     'L' => :list(try decode_list(bytes[1..]))
     'D' => :direct(try decode_direct(bytes[1..]))
