@@ -1,48 +1,148 @@
 // All that one batch writes to a file. Applying it twice is the same as applying it once.
+//
+// Saved, it's a signature, the file's old size, and the offset, size and bytes of each write, with
+// the tail last. A checksum of all that ends it. The numbers are little-endian u64s.
 import bytes { Bytes }
 import crc
+import sorted { SortedMap }
 
+const signature = "JOURNAL2"
 const checksum_bytes = 8
 
-// `patches` go over the file's first `old_size` bytes, by offset, and `tail` goes after them.
-pub data Journal { old_size: Size, patches: Map<Size, List<u8>>, tail: List<u8> }
+// `patches` go over the file's first `old_size` bytes, by offset, and `tail` goes after them. No
+// two patches overlap.
+pub type Writes {
+  pub readonly old_size: Size,
+  pub readonly patches: SortedMap<Size, List<u8>>,
+  pub readonly tail: List<u8>,
+}
 
-Journal is Bytes { is_saved = true }
+pub fn Writes.new(old_size: Size) -> Writes { Writes { old_size, patches: SortedMap(), tail: [] } }
 
-pub fn Journal.new(old_size: Size) -> Journal { Journal { old_size, patches: Map(), tail: [] } }
+pub fn Writes.is_empty(self) -> Bool { @patches.is_empty() and @tail.is_empty() }
 
-pub fn Journal.is_empty(self) -> Bool { @patches.is_empty() and @tail.is_empty() }
+pub fn Writes.new_size(self) -> Size { @old_size + @tail.size }
 
-pub fn Journal.new_size(self) -> Size { @old_size + @tail.size }
+pub fn Writes.grow(edit self, size: Size) { @tail.grow_by(size, 0) }
 
-// A write replaces any earlier one at the same offset, and mustn't overlap one at another.
-pub fn Journal.write(edit self, at: Size, take data: List<u8>) {
-  require at + data.size <= if at < @old_size { @old_size } else { @new_size() }
+// Returns the offsets of the patches that have a byte in `start..end`.
+fn Writes.patches_in(self, start: Size, end: Size) -> List<Size> {
+  var offsets = List<Size>()
+  for (at, patch) in @patches.iter().less_than(end).descending().pairs() {
+    if at + patch.size <= start { break }
+    offsets.push(at)
+  }
 
-  if at < @old_size {
-    @patches[at] = data
-  } else {
-    start = at - @old_size
-    @tail[start..start + data.size].copy_from(data)
+  offsets
+}
+
+pub fn Writes.write(edit self, at: Size, take data: List<u8>) {
+  require data.size > 0, at + data.size <= if at < @old_size { @old_size } else { @new_size() }
+
+  if at >= @old_size { return copy_overlap(data, at, edit @tail, @old_size) }
+
+  end = at + data.size
+  for start in @patches_in(at, end) {
+    var patch = @patches.remove(start) else panic("the patch was just found")
+    if start <= at and end <= start + patch.size {
+      copy_overlap(data, at, edit patch, start)
+      _ = @patches.put(start, patch)
+      return
+    }
+
+    if start < at {
+      patch.truncate(at - start)
+      _ = @patches.put(start, patch)
+    } else if start + patch.size > end {
+      _ = @patches.put(end, copy patch[end - start..])
+    }
+  }
+
+  _ = @patches.put(at, data)
+}
+
+// Makes the writes in `data`, which is the part of the file that begins at this offset.
+pub fn Writes.overlay(self, at: Size, edit data: [u8]) {
+  for start in @patches_in(at, at + data.size) {
+    copy_overlap(@patches.get(start) else panic("the patch was just found"), start, edit data, at)
+  }
+
+  copy_overlap(@tail, @old_size, edit data, at)
+}
+
+// Both are parts of one file, and come with their offsets in it.
+fn copy_overlap(from: [u8], from_at: Size, edit to: [u8], to_at: Size) {
+  start = max(from_at, to_at)
+  end = min(from_at + from.size, to_at + to.size)
+  if start < end {
+    to[start - to_at..end - to_at].copy_from(from[start - from_at..end - from_at])
   }
 }
 
-// Returns up to `size` bytes of what was written at this offset, or none if it's unchanged.
-pub fn Journal.read(self, at: Size, size: Size) -> [u8]? {
-  if at >= @new_size() { return @tail[..0] }
-  if at >= @old_size { return @tail[at - @old_size..].first_items(size) }
-  (try @patches.get(at)).first_items(size)
+// Passes the journal's bytes to `add` a piece at a time, since they may be most of a table.
+pub fn Writes.encode<E>(self, add: fn([u8]) fails E) {
+  var checksum: u64 = 0
+  @each_piece(piece => {
+    checksum = crc.crc64(checksum, piece)
+    add(piece)
+  })
+
+  add(checksum.le_bytes())
 }
 
-pub fn Journal.encode(self) -> List<u8> {
-  var encoded = bytes.encode(self)
-  encoded.put_le64(crc.crc64(0, encoded))
-  encoded
+fn Writes.each_piece<E>(self, add: fn([u8]) fails E) {
+  add(concat([signature, u64(@old_size).le_bytes()]))
+  for (at, patch) in @patches.pairs() {
+    add(heading(at, patch))
+    add(patch)
+  }
+
+  add(heading(@old_size, @tail))
+  add(@tail)
 }
 
-pub fn Journal.decode(encoded: [u8]) -> Journal? {
+fn heading(at: Size, data: [u8]) -> List<u8> {
+  concat([u64(at).le_bytes(), u64(data.size).le_bytes()])
+}
+
+pub fn Writes.decode(encoded: [u8]) -> Writes? {
   end = encoded.size - checksum_bytes
   checksum = try encoded.le64(end)
   if checksum != crc.crc64(0, encoded[..end]) { return none }
-  bytes.try_decode<Journal>(encoded[..end])
+
+  var rest = encoded[..end].strip_prefix(signature) else return decode_first_format(encoded[..end])
+  var writes = Writes(try size_at(rest, 0))
+  rest = rest[8..]
+  loop {
+    at = try size_at(rest, 0)
+    data = try rest.slice(16, 16 + try size_at(rest, 8))
+    rest = rest[16 + data.size..]
+    if rest.is_empty() {
+      writes.tail = copy data
+      return if at == writes.old_size { writes } else { none }
+    }
+
+    if not writes.can_patch(at, data) { return none }
+    writes.write(at, copy data)
+  }
+}
+
+fn size_at(encoded: [u8], at: Int) -> Size? { Size.of(try encoded.le64(at)) }
+
+fn Writes.can_patch(self, at: Size, data: [u8]) -> Bool { at < at + data.size <= @old_size }
+
+// A journal that the program's first version left.
+data Journal { old_size: Size, patches: Map<Size, List<u8>>, tail: List<u8> }
+
+Journal is Bytes { is_saved = true }
+
+fn decode_first_format(encoded: [u8]) -> Writes? {
+  Journal { old_size, patches, tail } = try bytes.try_decode<Journal>(encoded)
+  var writes = Writes { old_size, patches: SortedMap(), tail }
+  for at, data in patches {
+    if not writes.can_patch(at, data) { return none }
+    writes.write(at, data)
+  }
+
+  writes
 }

@@ -5,7 +5,7 @@
 // through the journal, and the next writer applies it again.
 import io
 import ./damage { Damaged }
-import ./journal { Journal }
+import ./journal { Writes }
 
 pub type Access = reading | writing
 
@@ -13,7 +13,7 @@ pub type Access = reading | writing
 pub data Unfinished { cause: io.Error }
 
 // `journal` has the writes that may not be in `file` yet. The file stays locked until it's dropped.
-pub type JournaledFile { folder: Path, file: io.File, journal: Journal }
+pub type JournaledFile { folder: Path, file: io.File, journal: Writes }
 
 fn pages_path(folder: Path) -> Path { "{folder}/pages" }
 fn journal_path(folder: Path) -> Path { "{folder}/journal" }
@@ -36,7 +36,7 @@ pub fn JournaledFile.open(folder: Path, access: Access) -> JournaledFile {
     apply(journal, folder, file)
   }
 
-  journal = Journal(file.size())
+  journal = Writes(file.size())
   JournaledFile { folder, file, journal }
 }
 
@@ -52,16 +52,16 @@ fn open_locked(folder: Path, access: Access) -> io.File {
   file
 }
 
-fn read_journal(folder: Path, file: io.File) -> Journal? {
+fn read_journal(folder: Path, file: io.File) -> Writes? {
   encoded = io.read(journal_path(folder)) catch io.Error { reason: :missing, .. } { return none }
 
   // A journal appears whole or not at all, so no crash explains a bad one.
-  journal = Journal.decode(encoded) else fail Damaged { what: "its journal is unreadable" }
+  journal = Writes.decode(encoded) else fail Damaged { what: "its journal is unreadable" }
   if file.size() < journal.old_size { fail Damaged { what: "it's shorter than its journal says" } }
   journal
 }
 
-fn apply(journal: Journal, folder: Path, file: io.File) {
+fn apply(journal: Writes, folder: Path, file: io.File) {
   // The journal stays until the file is on the disk, and nothing is written after that.
   claim before io.remove(_, _) { io.File.sync returned _ }
   claim before io.File.write_at(_, _, _) { io.File.sync never called }
@@ -71,7 +71,7 @@ fn apply(journal: Journal, folder: Path, file: io.File) {
   // A new block whose sync once failed can't be saved by writing it again, only by cutting it off.
   file.resize(journal.old_size)
   file.write_at(journal.old_size, journal.tail)
-  for at, patch in journal.patches { file.write_at(at, patch) }
+  for (at, patch) in journal.patches.pairs() { file.write_at(at, patch) }
   file.sync()
   io.remove(journal_path(folder))
 }
@@ -80,24 +80,35 @@ pub fn JournaledFile.size(self) -> Size { @journal.new_size() }
 
 pub fn JournaledFile.has_changes(self) -> Bool { not @journal.is_empty() }
 
-// Returns up to `size` bytes. `at` has to be where a write began, and any bytes past the end of the
-// latest write there mean nothing.
+// Fills `data` with the bytes from this offset on.
+pub fn JournaledFile.read_into(self, at: Size, edit data: [u8]) {
+  require data.is_empty() or at + data.size <= @size()
+
+  stored = min(data.size, @journal.old_size - at)
+  if stored > 0 and @file.read_at(at, edit data[..stored]) < stored { fail @file.error(:changed) }
+  @journal.overlay(at, edit data)
+}
+
+// Returns `size` bytes, or fewer at the end of the file.
 pub fn JournaledFile.read(self, at: Size, size: Size) -> List<u8> {
-  if @journal.read(at, size) is some(written) { return copy written }
-  @file.read_exact(at, min(size, @journal.old_size - at)) else fail @file.error(:changed)
+  if at >= @size() { return [] }
+
+  var data = List.filled(min(size, @size() - at), u8(0))
+  @read_into(at, edit data)
+  data
 }
 
 // This and `grow` only change the journal, in memory.
 pub fn JournaledFile.write(edit self, at: Size, take data: List<u8>) { @journal.write(at, data) }
 
-pub fn JournaledFile.grow(edit self, size: Size) { @journal.tail.grow_by(size, 0) }
+pub fn JournaledFile.grow(edit self, size: Size) { @journal.grow(size) }
 
 pub fn JournaledFile.commit(take self) {
   // The file isn't touched until the journal is on the disk.
-  claim before io.File.write_at(_, _, _) { io.save returned _ }
-  claim before io.File.resize(_, _) { io.save returned _ }
+  claim before io.File.write_at(_, _, _) { io.save_with returned _ }
+  claim before io.File.resize(_, _) { io.save_with returned _ }
   claim if succeeds { apply returned _ }
 
-  io.save(journal_path(@folder), @journal.encode())
+  io.save_with(journal_path(@folder), add => @journal.encode(add))
   apply(@journal, @folder, @file) catch cause { fail Unfinished { cause } }
 }

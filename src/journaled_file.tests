@@ -19,9 +19,9 @@ fn contents(access: Access) -> Text {
 }
 
 fn leave_journal() {
-  var journal = Journal(6)
+  var journal = Writes(6)
   journal.write(2, "BB".bytes)
-  io.save("t/journal", journal.encode())
+  io.save_with("t/journal", add => journal.encode(add))
 }
 
 test "a batch is applied in place, and its journal is removed" {

@@ -119,6 +119,13 @@ table Alphabet | digits: Str {
   all_ten      | "0123456789"
 }
 
+fn expect_to_match(plain: Model, numbers: [Text]) {
+  expect output("lookup t", numbers.join("\n")) == plain.lookup(numbers)
+  expect output("list t") == plain.list()
+  expect output("pages t") == plain.pages()
+  expect output("check t").starts_with("ok: {plain.carriers.size} prefix")
+}
+
 type LowThreshold = Int where 0 <= it <= 12
 
 test "as a table fills and empties, it agrees with a flat map" (
@@ -138,10 +145,7 @@ test "as a table fills and empties, it agrees with a flat map" (
         numbers.push(prefix + random_digits(edit rng, alphabet.digits, 3))
       }
 
-      expect output("lookup t", numbers.join("\n")) == plain.lookup(numbers)
-      expect output("list t") == plain.list()
-      expect output("pages t") == plain.pages()
-      expect output("check t").starts_with("ok: {plain.carriers.size} prefix")
+      expect_to_match(plain, numbers)
     }
   })
 }
@@ -248,6 +252,33 @@ test "a damaged byte is reported, or else changes no answer" with scenarios {
       } else {
         expect outcome == CommandResult { stdout: answers }
       }
+    }
+  })
+}
+
+// The program's first version wrote these, at a threshold of 2. Its last batch is in the journal.
+const first_pages: [u8] = embed "../test/first_format/pages"
+const first_journal: [u8] = embed "../test/first_format/journal"
+
+test "a table and a journal in the first format can be read and changed" with scenarios {
+  carriers = Map<Text, Text>.of_pairs([
+    ("1", "Country"),
+    ("1415", "Area"),
+    ("14155550100", "Ported"),
+    ("44", "Britain"),
+    ("4420", "Area"),
+    ("4421234", "Cardiff"),
+  ])
+  var plain = Model { threshold: 2, carriers }
+  numbers: List<Text> = ["14155550100", "14155550199", "1415", "44212345", "44201", "449", "5"]
+  scenarios.run(main, autostart: false, () => {
+    write_file("t/pages", first_pages)
+    write_file("t/journal", first_journal)
+    expect_to_match(plain, numbers)
+    for prefix in ["14155550199", "4421", "5", "44212345"] {
+      _ = output("apply t", "add {prefix} New\n")
+      plain.carriers[prefix] = "New"
+      expect_to_match(plain, numbers)
     }
   })
 }
