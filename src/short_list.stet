@@ -8,6 +8,8 @@ pub type ShortList { pub readonly entries: List<Entry> }
 
 pub fn ShortList.new() -> ShortList { ShortList { entries: [] } }
 
+pub fn ShortList.clear(edit self) { @entries.clear() }
+
 // Returns none unless the keys rise.
 pub fn ShortList.checked(take entries: List<Entry>) -> ShortList? {
   for at in 1..entries.size {

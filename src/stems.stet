@@ -17,6 +17,7 @@ pub const key_count = stem_count + slot_count
 pub type EntryKey = Int where 0 <= it < key_count
 pub type Stem = Int where 0 <= it < stem_count
 pub type FullStem = Int where first_full_stem <= it < stem_count
+pub type Slot = Int where 0 <= it < slot_count
 pub type Length = Int where 1 <= it <= stride
 
 // Zero is left out, so that it can mark an empty cell.
@@ -57,6 +58,12 @@ pub fn shorter(stem: Stem) -> Stem {
   require length_of(stem) > 1
 
   stem / 10 - 1
+}
+
+// Drops digits until the stem is among the first `count`, which are all those up to some length.
+pub inline fn shortened(stem: Stem, count: Int) -> Stem {
+  if stem < count { return stem }
+  if shorter(stem) < count { shorter(stem) } else { shorter(shorter(stem)) }
 }
 
 // Returns the stem's first `length` digits, or all of them if it has no more.

@@ -1,0 +1,111 @@
+// A page in memory, along with its leaves.
+//
+// A *leaf* is a page that's a short list and has no links. Most pages are leaves with an entry or
+// two, so a leaf is stored in the record of the page above it, and any other has its own.
+import ./page { Page, Threshold }
+import ./records { Address }
+import ./short_list { ShortList }
+import ./stems { Entry, Slot, is_link, stem_count }
+
+// With this, all the entries of a page's leaves can be counted in a u16.
+pub const max_leaf_entries = 64
+
+pub fn fits_in_leaf(entry_count: Int, threshold: Threshold) -> Bool {
+  entry_count <= min(threshold, max_leaf_entries)
+}
+
+// What's below one of a page's slots.
+pub type Child = missing | leaf(List<Entry>) | record(Address)
+
+// Link `i` is below `slots[i]`, and the slots rise. It leads to the record at `addresses[i]`, or if
+// that's zero, to a leaf whose entries are `starts[i]..starts[i + 1]` of the last two lists.
+pub data Links {
+  slots: List<u16> = [],
+  addresses: List<u32> = [],
+  starts: List<u16> = [0],
+  leaf_stems: List<u16> = [],
+  leaf_carriers: List<u32> = [],
+}
+
+// `prefixes` has those that end in the page itself.
+pub data OpenPage { prefixes: ShortList = ShortList(), links: Links = Links {} }
+
+pub fn OpenPage.entry_count(self) -> Int { @prefixes.entries.size + @links.slots.size }
+
+// Converts a page of the first format, in which even a leaf had its own record.
+pub fn OpenPage.of(page: Page) -> OpenPage {
+  var open = OpenPage {}
+  for entry in page.entries() {
+    if is_link(entry.key) {
+      open.links.push(entry.key - stem_count, :record(entry.value))
+    } else {
+      open.prefixes.set(entry.key, entry.value)
+    }
+  }
+
+  open
+}
+
+// Returns where the slot's link is, or where it would go.
+pub fn Links.position(self, slot: Slot) -> Size { @slots.partition_point(each => each < slot) }
+
+pub fn Links.child_at(self, link: Size) -> Child {
+  if Address.of(@addresses[link]) is some(address) { return :record(address) }
+
+  start = Int(@starts[link])
+  :leaf(List.filled_by(@starts[link + 1] - start, at => Entry {
+    key: @leaf_stems[start + at],
+    value: @leaf_carriers[start + at],
+  }))
+}
+
+pub fn Links.child(self, slot: Slot) -> Child {
+  link = @position(slot)
+  if @slots.get(link) == u16(slot) { @child_at(link) } else { :missing }
+}
+
+pub fn Links.clear(edit self) {
+  @slots.clear()
+  @addresses.clear()
+  @starts.truncate(1)
+  @leaf_stems.clear()
+  @leaf_carriers.clear()
+}
+
+// The rest add links, in the order of their slots.
+
+pub fn Links.push(edit self, slot: Slot, child: Child) {
+  match child {
+    :missing => {}
+    :record(address) => @end_link(slot, address)
+    :leaf(entries) => {
+      for entry in entries { @push_leaf_entry(u16(entry.key), entry.value) }
+      @end_link(slot, 0)
+    }
+  }
+}
+
+pub inline fn Links.push_leaf_entry(edit self, stem: u16, carrier: u32) {
+  @leaf_stems.push(stem)
+  @leaf_carriers.push(carrier)
+}
+
+// With no address, the link leads to the entries that have been pushed since the last one.
+pub inline fn Links.end_link(edit self, slot: Slot, address: u32) {
+  @slots.push(u16(slot))
+  @addresses.push(address)
+  @starts.push(u16(@leaf_stems.size))
+}
+
+// Copies the links `first..end` of another page.
+pub fn Links.extend(edit self, from: Links, first: Size, end: Size) {
+  entries_start = from.starts[first]
+  entries_end = from.starts[end]
+  new_start = u16(@leaf_stems.size)
+  for start in from.starts[first + 1..end + 1] { @starts.push(start - entries_start + new_start) }
+
+  @slots.extend(from.slots[first..end])
+  @addresses.extend(from.addresses[first..end])
+  @leaf_stems.extend(from.leaf_stems[entries_start..entries_end])
+  @leaf_carriers.extend(from.leaf_carriers[entries_start..entries_end])
+}

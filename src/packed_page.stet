@@ -1,0 +1,209 @@
+// The bytes of a page and its leaves, which a lookup reads as they are. Numbers are little-endian.
+//
+//     header     a tag, flags, and u16 counts of the cells, the links and the leaves' entries
+//     slots      in a list, a u16 for each link. In a direct table with links, a u64 for every 50
+//                slots, with a bit for each that has one, and above those the count of earlier links
+//     cells      in a list, a u16 stem for each prefix, and then a carrier for each. In a direct
+//                table, a `Cell` for every stem that's no longer than its longest prefix
+//     starts     a u16 for each link, which is its leaf's first entry, and one for the end
+//     leaves     a stem for each entry, and then a carrier for each
+//     addresses  a u32 for each link, unless they all lead to leaves
+//
+// So a direct table copies each prefix into all the cells that it covers, and has 10, 100 or 1,000
+// slots for them, as its prefixes need.
+part packing, unpacking
+
+import masks
+import ./open_page { Links, OpenPage, max_leaf_entries }
+import ./page { Threshold }
+import ./short_list { ShortList }
+import ./stems {
+  Slot, Stem, Value, first_full_stem, length_of, shorter, slot_count, stem_count, shortened,
+}
+
+const list_tag = 'S'
+const direct_tag = 'T'
+const header_bytes = 8
+const slots_per_word = 50
+const word_count = slot_count / slots_per_word
+
+// The flags' lowest bits say how many bytes a carrier or a cell has, as a power of two.
+const value_shift_mask = 3
+const wide_stems_bit = 2
+const addresses_bit = 3
+
+// The carrier of the longest stored stem that begins some digits, above two bits of that stem's
+// length. It's zero if there's none.
+pub type Cell = u64
+
+pub inline fn cell_of(carrier: u64, length: Int) -> Cell { (carrier << 2) | u64(length) }
+pub inline fn carrier_in(cell: Cell) -> Int { Int(cell >> 2) }
+pub inline fn length_in(cell: Cell) -> Int { Int(cell & 3) }
+
+// Where a page is in some bytes, which `unpack` has accepted. Its methods take those bytes.
+pub data PackedPage { at: u32, header: u64 }
+
+pub inline fn PackedPage.new(bytes: [u8], at: u32 = 0) -> PackedPage {
+  PackedPage { at, header: bytes.load_le64(at) }
+}
+
+pub fn is_packed(bytes: [u8]) -> Bool { bytes.first() == list_tag or bytes.first() == direct_tag }
+
+pub inline fn PackedPage.is_direct(self) -> Bool { @header & 0xff == direct_tag }
+inline fn PackedPage.flags(self) -> Int { Int((@header >> 8) & 0xff) }
+inline fn PackedPage.cell_count(self) -> Int { Int((@header >> 16) & 0xffff) }
+inline fn PackedPage.link_count(self) -> Int { Int((@header >> 32) & 0xffff) }
+inline fn PackedPage.leaf_entry_count(self) -> Int { Int(@header >> 48) }
+
+inline fn PackedPage.value_shift(self) -> Int { @flags() & value_shift_mask }
+inline fn PackedPage.stem_shift(self) -> Int { (@flags() >> wide_stems_bit) & 1 }
+inline fn PackedPage.has_addresses(self) -> Bool { (@flags() >> addresses_bit) & 1 == 1 }
+
+inline fn PackedPage.slots_at(self) -> Int { Int(@at) + header_bytes }
+
+inline fn PackedPage.cells_at(self) -> Int {
+  has_words = @is_direct() & (@link_count() > 0)
+  @slots_at() + if has_words { 8 * word_count } else { 2 * @link_count() }
+}
+
+inline fn PackedPage.values_at(self) -> Int {
+  @cells_at() + if @is_direct() { 0 } else { 2 * @cell_count() }
+}
+
+inline fn PackedPage.starts_at(self) -> Int { @values_at() + (@cell_count() << @value_shift()) }
+inline fn PackedPage.leaf_stems_at(self) -> Int { @starts_at() + 2 * @link_count() + 2 }
+
+inline fn PackedPage.leaf_carriers_at(self) -> Int {
+  @leaf_stems_at() + (@leaf_entry_count() << @stem_shift())
+}
+
+inline fn PackedPage.addresses_at(self) -> Int {
+  @leaf_carriers_at() + (@leaf_entry_count() << @value_shift())
+}
+
+fn PackedPage.end(self) -> Int {
+  @addresses_at() + if @has_addresses() { 4 * @link_count() } else { 0 }
+}
+
+// Reads one of the carriers or cells that begin at `start`.
+inline fn PackedPage.value(self, bytes: [u8], start: Int, index: Int) -> u64 {
+  shift = @value_shift()
+  if shift == 1 { return bytes.load_le16(start + 2 * index) }
+  if shift == 2 { bytes.load_le32(start + 4 * index) } else { bytes.load_le64(start + 8 * index) }
+}
+
+// Finds the longest of the page's own prefixes that begins the dialed stem.
+pub inline fn PackedPage.longest(self, bytes: [u8], dialed: Stem) -> Cell {
+  count = @cell_count()
+  if not @is_direct() {
+    return @longest_listed(bytes, @cells_at(), @values_at(), count, dialed)
+  }
+
+  if count == 0 { 0 } else { @value(bytes, @cells_at(), shortened(dialed, count)) }
+}
+
+// Searches `count` rising u16 stems, which have a carrier each.
+fn PackedPage.longest_listed(
+  self,
+  bytes: [u8],
+  stems_at: Int,
+  carriers_at: Int,
+  count: Int,
+  dialed: Stem,
+) -> Cell {
+  var stem = dialed
+  loop {
+    (index, is_found) = search(bytes, stems_at, count, stem)
+    if is_found {
+      return cell_of(@value(bytes, carriers_at, index), length_of(stem))
+    }
+
+    if length_of(stem) == 1 { return 0 }
+    stem = shorter(stem)
+  }
+}
+
+// Looks among `count` rising u16s. The index means something only if it's found.
+inline fn search(bytes: [u8], start: Int, count: Int, wanted: Int) -> (Int, Bool) {
+  if count == 0 { return (0, false) }
+
+  var low = 0, left = count
+  while left > 1 {
+    half = left / 2
+    low += half * Int(bytes.load_le16(start + 2 * (low + half)) <= wanted)
+    left -= half
+  }
+
+  (low, bytes.load_le16(start + 2 * low) == wanted)
+}
+
+// Returns the number of the slot's link, and whether it has one.
+pub inline fn PackedPage.link(self, bytes: [u8], slot: Slot) -> (Int, Bool) {
+  if not @is_direct() { return search(bytes, @slots_at(), @link_count(), slot) }
+  if @link_count() == 0 { return (0, false) }
+
+  word = bytes.load_le64(@slots_at() + 8 * (slot / slots_per_word))
+  bit = u64(1) << (slot % slots_per_word)
+  (Int(word >> slots_per_word) + (word & (bit - 1)).count_ones(), word & bit != 0)
+}
+
+// Returns zero if the link leads to a leaf.
+pub inline fn PackedPage.address(self, bytes: [u8], link: Int) -> u32 {
+  if @has_addresses() { bytes.load_le32(@addresses_at() + 4 * link) } else { 0 }
+}
+
+// Returns the first entry of the link's leaf, and its number of entries.
+pub inline fn PackedPage.leaf(self, bytes: [u8], link: Int) -> (Int, Int) {
+  bounds = bytes.load_le32(@starts_at() + 2 * link)
+  first = Int(bounds & 0xffff)
+  (first, Int(bounds >> 16) - first)
+}
+
+pub inline fn PackedPage.longest_in_leaf(self, bytes: [u8], link: Int, dialed: Stem) -> Cell {
+  (first, count) = @leaf(bytes, link)
+  stems_at = @leaf_stems_at() + (first << @stem_shift())
+  carriers_at = @leaf_carriers_at() + (first << @value_shift())
+  if @stem_shift() == 1 {
+    return @longest_listed(bytes, stems_at, carriers_at, count, dialed)
+  }
+
+  // A stem is stored as a byte only if none has three digits.
+  two_digits = u8(shortened(dialed, first_full_stem))
+  one_digit = u8(shortened(dialed, 10))
+  matches = find_either(bytes[stems_at..], count, two_digits, one_digit)
+  if matches == 0 { return 0 }
+
+  last = matches.bit_width() - 1
+  cell_of(@value(bytes, carriers_at, last), length_of(bytes[stems_at + last]))
+}
+
+// Returns a bit for each of the first `count` bytes that's `a` or `b`.
+inline fn find_either(bytes: [u8], count: Int, a: u8, b: u8) -> u64 {
+  if count <= 16 <= bytes.size {
+    return u64(masks.bitmask_x16(k => (bytes[k] == a) | (bytes[k] == b))) & ((u64(1) << count) - 1)
+  }
+
+  var matches: u64 = 0
+  for k, byte in bytes[..count] { matches |= u64((byte == a) | (byte == b)) << k }
+  matches
+}
+
+// What a page and its leaves say about a number: the longest match in the page, the one in the leaf
+// that it leads to, if any, and the address of the next record, or zero.
+pub data Step { found: Cell, in_leaf: Cell? = none, next: u32 = 0 }
+
+// `digits` are the number's, from this page's on.
+pub fn PackedPage.step(self, bytes: [u8], digits: [u8]) -> Step {
+  stem = stems.stem_of(digits.first_items(stems.stride))
+  found = @longest(bytes, stem)
+  if digits.size <= stems.stride { return Step { found } }
+
+  (link, is_linked) = @link(bytes, stem - first_full_stem)
+  if not is_linked { return Step { found } }
+
+  next = @address(bytes, link)
+  if next != 0 { return Step { found, next } }
+
+  below = stems.stem_of(digits[stems.stride..].first_items(stems.stride))
+  Step { found, in_leaf: @longest_in_leaf(bytes, link, below) }
+}

@@ -1,0 +1,143 @@
+part of packed_page
+
+// Reads the bytes into `page`, whose lists it reuses. Returns false unless they're a whole page,
+// with its slots and stems in order, and the right owner in every cell.
+pub simd fn unpack(bytes: [u8], edit page: OpenPage) -> Bool {
+  if bytes.size < header_bytes or not is_packed(bytes) { return false }
+
+  packed = PackedPage(bytes)
+  if packed.value_shift() == 0 or packed.end() != bytes.size { return false }
+
+  page.prefixes.clear()
+  page.links.clear()
+  has_own_parts = if packed.is_direct() {
+    packed.load_words(bytes, edit page.links.slots) and packed.load_cells(bytes, edit page.prefixes)
+  } else {
+    packed.load_list(bytes, edit page.links.slots, edit page.prefixes)
+  }
+
+  has_own_parts and packed.load_children(bytes, edit page.links) and has_sound_leaves(page.links)
+}
+
+inline fn PackedPage.load_words(self, bytes: [u8], edit slots: List<u16>) -> Bool {
+  if @link_count() == 0 { return true }
+
+  for index in 0..word_count {
+    word = bytes.load_le64(@slots_at() + 8 * index)
+    if Int(word >> slots_per_word) != slots.size { return false }
+
+    var bits = word & ((1 << slots_per_word) - 1)
+    while bits != 0 {
+      slots.push(u16(index * slots_per_word + masks.first_set_bit(bits)))
+      bits = masks.clear_first_set_bit(bits)
+    }
+  }
+
+  slots.size == @link_count()
+}
+
+inline fn PackedPage.load_cells(self, bytes: [u8], edit prefixes: ShortList) -> Bool {
+  count = @cell_count()
+  if not [0, 10, first_full_stem, stem_count].has(count) { return false }
+
+  start = @cells_at()
+  for stem in 0..count {
+    cell = @value(bytes, start, stem)
+    if length_in(cell) == length_of(stem) {
+      prefixes.set(stem, Value.of(carrier_in(cell)) else return false)
+    } else if cell != if stem < 10 { 0 } else { @value(bytes, start, shorter(stem)) } {
+      return false
+    }
+  }
+
+  true
+}
+
+fn PackedPage.load_list(
+  self,
+  bytes: [u8],
+  edit slots: List<u16>,
+  edit prefixes: ShortList,
+) -> Bool {
+  var lowest = 0
+  for link in 0..@link_count() {
+    slot = bytes.load_le16(@slots_at() + 2 * link)
+    if not (lowest <= slot < slot_count) { return false }
+    slots.push(slot)
+    lowest = slot + 1
+  }
+
+  lowest = 0
+  for index in 0..@cell_count() {
+    stem = bytes.load_le16(@cells_at() + 2 * index)
+    if not (lowest <= stem < stem_count) { return false }
+    prefixes.set(stem, Value.of(@value(bytes, @values_at(), index)) else return false)
+    lowest = stem + 1
+  }
+
+  true
+}
+
+inline fn PackedPage.load_children(self, bytes: [u8], edit links: Links) -> Bool {
+  links.starts.clear()
+  load_u16s(bytes[@starts_at()..@leaf_stems_at()], edit links.starts, n => n)
+
+  leaf_stems = bytes[@leaf_stems_at()..@leaf_carriers_at()]
+  if @stem_shift() == 0 {
+    for stem in leaf_stems { links.leaf_stems.push(stem) }
+  } else {
+    load_u16s(leaf_stems, edit links.leaf_stems, n => n)
+  }
+
+  if @value_shift() == 1 {
+    load_u16s(bytes[@leaf_carriers_at()..@addresses_at()], edit links.leaf_carriers, n => u32(n))
+  } else {
+    for index in 0..@leaf_entry_count() {
+      links.leaf_carriers.push(u32.of(@value(bytes, @leaf_carriers_at(), index)) else return false)
+    }
+  }
+
+  if @has_addresses() {
+    for link in 0..@link_count() { links.addresses.push(@address(bytes, link)) }
+  } else {
+    links.addresses.grow_to(@link_count(), 0)
+  }
+
+  var top_stem: u16 = 0
+  for stem in links.leaf_stems { top_stem = max(top_stem, stem) }
+  top_stem < if @stem_shift() == 0 { first_full_stem } else { stem_count }
+}
+
+inline fn load_u16s<T>(bytes: [u8], edit out: List<T>, convert: fn(u16) -> T) {
+  for i in 0..bytes.size / 2 { out.push(convert(bytes.load_le16(2 * i))) }
+}
+
+// Its loops count faults instead of stopping at one, so that they have no branches.
+inline fn has_sound_leaves(links: Links) -> Bool {
+  starts = links.starts[..]
+  leaf_stems = links.leaf_stems[..]
+  if starts.size != links.addresses.size + 1 { return false }
+  if starts[0] != 0 or starts[starts.size - 1] != leaf_stems.size { return false }
+
+  // A link has either entries or an address.
+  var faults: u32 = 0
+  for link, address in links.addresses {
+    size = i32(starts[link + 1]) - i32(starts[link])
+    faults |= u32((size < 0) | (size > max_leaf_entries) | ((size == 0) == (address == 0)))
+  }
+
+  for carrier in links.leaf_carriers { faults |= u32(carrier == 0) }
+  if faults != 0 { return false }
+
+  // The stems rise in every leaf if each place where they don't is the start of one.
+  var falls = 0
+  for at in 1..leaf_stems.size { falls += Int(leaf_stems[at - 1] >= leaf_stems[at]) }
+  for link in 1..starts.size {
+    at = Int(starts[link - 1])
+    if 0 < at < starts[link] and at < leaf_stems.size {
+      falls -= Int(leaf_stems[at - 1] >= leaf_stems[at])
+    }
+  }
+
+  falls == 0
+}
