@@ -1,8 +1,12 @@
 // The text of a batch, which has a line such as `add 1415 Acme` or `remove 1415` for each change.
-import ./digits { Digits }
+part batch_lines
 
-// With no carrier, it removes the prefix.
-pub data Change { prefix: Digits, carrier: Str? }
+import cores
+import masks
+import ./changes { Change, Spill, code_count, max_packed_carrier, packed_depths }
+import ./digits { Digits }
+import ./line_source { LineSource }
+import ./stems { stride }
 
 // A lookup prints this for a number that has no carrier.
 pub const no_carrier = "-"
@@ -17,36 +21,77 @@ pub table Problem | message: LogLine {
 
 pub data BadLine { line_number: Int, problem: Problem }
 
-pub fn parse(input: [u8]) -> List<Change> {
-  var changes = List<Change>(), rest = input, line_number = 0
-  while not rest.is_empty() {
-    line_number += 1
+// Numbers the carriers of some changes from 1, as they first appear.
+pub data Names { numbers: Map<Text, u32> = Map() }
 
-    // Cut short, `remove 14155550100` would remove a whole block.
-    (line, some(after)) = rest.cut('\n') else fail BadLine { line_number, problem: :no_newline }
-    parsed = parse_line(line.trim()) catch problem { fail BadLine { line_number, problem } }
-    if parsed is some(change) { changes.push(change) }
-    rest = after
-  }
-
-  changes
+fn Names.number_of(edit self, name: Str) -> u32 {
+  next = u32(@numbers.size + 1)
+  @numbers.get_or_insert(name, next)
 }
 
-// Returns none for a blank line or a comment.
-fn parse_line(line: [u8]) -> Change? {
-  if line.is_empty() or line.starts_with("#") { return none }
+// `groups` has the changes for each first code. Once the batch has been read, each is sorted.
+pub data Batch {
+  groups: List<List<Change>> = List.filled(code_count, List<Change>()),
+  spill: Spill = Spill(),
+  names: Names = Names {},
+  line_count: Int = 0,
+}
 
-  text = line.utf8() else fail Problem.not_utf8
-  match text.words().list() {
-    ["add", prefix, name] => Change { prefix: parse_prefix(prefix), carrier: parse_carrier(name) }
-    ["remove", prefix] => Change { prefix: parse_prefix(prefix), carrier: none }
-    else => fail Problem.not_a_change
+// Pieces start small, so that a short batch has one for each core. They grow, since each has to
+// learn the carriers' names again.
+const min_piece_bytes = 128 << 10
+const max_piece_bytes = 1 << 20
+
+// Reads standard input if there's no path.
+pub fn read(path: Path?) -> Batch {
+  var source = LineSource.open(path), batch = Batch {}
+  if next_piece(edit source) is some(first) { batch.add(parse_piece(first)) }
+  if not source.has_ended {
+    batch = cores.fold_stream(
+      source,
+      next_piece,
+      :in_order,
+      batch,
+      text => parse_piece(text),
+      Batch.add,
+    ).0
+  }
+
+  batch.sorted()
+}
+
+fn next_piece(edit source: LineSource) -> List<u8>? {
+  size = (source.bytes_read / 4).clamp(min_piece_bytes, max_piece_bytes)
+  source.next(size, min_size: size)
+}
+
+fn Batch.add(edit self, take piece: Piece) {
+  @line_count += piece.line_count
+  if piece.problem is some(problem) { fail BadLine { line_number: @line_count, problem } }
+
+  var numbers: List<u32> = [0]
+  for name, _ in piece.names.numbers { numbers.push(@names.number_of(name)) }
+  for code in 1..code_count {
+    edit group = @groups[code]
+    for change in piece.changes[piece.group_ends[code - 1]..piece.group_ends[code]] {
+      group.push(@spill.adopt(change, piece.spill, numbers[piece.spill.carrier(change)]))
+    }
   }
 }
 
-fn parse_prefix(word: Str) -> Digits { Digits.parse(word) else fail Problem.bad_prefix }
+fn Batch.sorted(take self) -> Batch {
+  spill = @spill
+  if @line_count < 10_000 {
+    for edit group in @groups { spill.sort(edit group) }
+  } else {
+    @groups.parallel_each((_, edit group) => spill.sort(edit group))
+  }
 
-fn parse_carrier(word: Str) -> Str {
-  if word == no_carrier or word.chars.any(c => c.is_unsafe_to_print()) { fail Problem.bad_carrier }
-  word
+  self
+}
+
+pub fn parse(text: [u8]) -> Batch {
+  var batch = Batch {}
+  batch.add(parse_piece(text))
+  batch.sorted()
 }

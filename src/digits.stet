@@ -1,4 +1,5 @@
-import ./stems { EntryKey, Stem, are_digits, link_below, stem_of, stride }
+import masks
+import ./stems { EntryKey, Stem, are_digits, first_full_stem, link_below, stem_of, stride }
 
 // A prefix or a dialed number.
 pub data Digits { text: Str } where text.size > 0 and are_digits(text)
@@ -22,6 +23,23 @@ pub fn Digits.link_at(self, depth: Size) -> EntryKey {
   require depth < @last_depth()
 
   link_below(@stem_at(depth))
+}
+
+// Returns how many digits the block begins with.
+pub inline fn count_leading(block: [u8]) -> Int {
+  require block.size == 16
+
+  masks.bitmask_x16(k => (block[k] < '0') | (block[k] > '9')).trailing_zeros()
+}
+
+// Like `Digits.stem_at`, for bytes that `count_leading` has counted.
+pub inline fn stem_at(text: [u8], depth: Int) -> Stem {
+  at = depth * stride
+  first = Int(text[at]) - '0'
+  if text.size == at + 1 { return first }
+
+  two = first * 10 + Int(text[at + 1]) - '0'
+  if text.size == at + 2 { 10 + two } else { first_full_stem + two * 10 + Int(text[at + 2]) - '0' }
 }
 
 test "digits fall into pages three at a time" {

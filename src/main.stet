@@ -40,8 +40,7 @@ fn run(command: Command) {
 
 fn apply(folder: Path, source: Path?) {
   // All of it is read before the table is locked, so a slow or bad batch holds nobody up.
-  input = io.reader_or_stdin(source).read_all()
-  tally = update.apply(folder, batch.parse(input))
+  tally = update.apply(folder, batch.read(source))
   Console.print(
     "{tally.added} added, {tally.moved} moved, {tally.removed} removed, {tally.unchanged} unchanged"
   )

@@ -2,13 +2,13 @@
 //
 // It takes the changes in the order of their digits, and keeps just the pages from the root to the
 // current prefix open. So it reads and writes each page once, and settles its form once.
-import ./batch { Change }
+import ./batch { Batch }
 import ./carriers { Carriers }
-import ./digits { Digits }
+import ./changes { Change, Spill }
 import ./page { Page }
 import ./page_format
 import ./records { Address, Catalog, Extent, Records }
-import ./stems { EntryKey, Value }
+import ./stems { EntryKey, Value, link_below }
 import ./tree
 
 // How many of a batch's changes had each effect.
@@ -26,16 +26,17 @@ fn Tally.count(edit self, before: Value?, after: Value?) {
   }
 }
 
-pub fn apply(folder: Path, take changes: List<Change>) -> Tally {
-  // The sort is stable, so the last change to a prefix wins.
-  changes.sort_by(change => change.prefix.text)
-
+pub fn apply(folder: Path, take batch: Batch) -> Tally {
   var file = Records.open(folder, :writing)
   var names = Carriers.read(file), tally = Tally {}
   var path = OpenPath { pages: [OpenPage.read(file, file.catalog().root)], links: [] }
-  for change in changes {
-    carrier = change.carrier.map(name => names.id_of(name))
-    tally.count(path.replace(edit file, change.prefix, carrier), carrier)
+  var ids: List<u32> = [0]
+  for name, _ in batch.names.numbers { ids.push(names.id_of(name)) }
+  for group in batch.groups {
+    for change in group {
+      carrier = Value.of(ids[batch.spill.carrier(change)])
+      tally.count(path.replace(edit file, batch.spill, change, carrier), carrier)
+    }
   }
 
   root = path.close(edit file)
@@ -80,17 +81,28 @@ fn OpenPage.close(edit self, edit file: Records) -> Address? {
 type OpenPath { pages: List<OpenPage>, links: List<EntryKey> } where pages.size == links.size + 1
 
 // Returns the carrier that the prefix had.
-fn OpenPath.replace(edit self, edit file: Records, prefix: Digits, carrier: Value?) -> Value? {
-  depth = prefix.last_depth()
+fn OpenPath.replace(
+  edit self,
+  edit file: Records,
+  spill: Spill,
+  change: Change,
+  carrier: Value?,
+) -> Value? {
+  var depth: Size = 0
+  while spill.code(change, depth + 1) != 0 { depth += 1 }
+
   var common = 0
-  while common < min(depth, @links.size) and @links[common] == prefix.link_at(common) {
+  while common < min(depth, @links.size)
+      and @links[common] == link_below(spill.code(change, common) - 1) {
     common += 1
   }
 
   while @links.size > common { @go_up(edit file) }
-  while @links.size < depth { @go_down(file, prefix.link_at(@links.size)) }
+  while @links.size < depth {
+    @go_down(file, link_below(spill.code(change, @links.size) - 1))
+  }
 
-  @pages[depth].replace(prefix.stem_at(depth), carrier)
+  @pages[depth].replace(spill.code(change, depth) - 1, carrier)
 }
 
 fn OpenPath.go_down(edit self, file: Records, link: EntryKey) {
