@@ -6,20 +6,16 @@ import ./tree
 pub fn list_prefixes(folder: Path) {
   file = Records.open(folder, :reading)
   names = Carriers.read(file)
-  tree.walk(
-    file,
-    (_, _, _) => {},
-    (prefix, id) => Console.print("add {prefix} {names.name_of(id)}"),
-  )
+  tree.walk(file, (_, _) => {}, (prefix, id) => Console.print("add {prefix} {names.name_of(id)}"))
 }
 
 pub fn list_pages(folder: Path) {
   file = Records.open(folder, :reading)
   tree.walk(
     file,
-    (digits, page, _) => {
-      form = if page is :direct(_) { "direct" } else { "list" }
-      Console.print("{digits}*\t{form}\t{page.entry_count()}")
+    (digits, page) => {
+      form = if page.is_direct { "direct" } else { "list" }
+      Console.print("{digits}*\t{form}\t{page.entry_count}")
     },
     (_, _) => {},
   )
@@ -34,15 +30,15 @@ pub fn check(folder: Path) {
 
   tree.walk(
     file,
-    (_, page, extent) => {
-      is_direct = page is :direct(_)
-      if page.entry_count() == 0 { fail records.damaged(extent.address, "is an empty page") }
-      if is_direct != (page.entry_count() > file.catalog().threshold) {
+    (_, page) => {
+      extent = page.extent
+      if page.entry_count == 0 { fail records.damaged(extent.address, "is an empty page") }
+      if page.is_direct != (page.entry_count > file.catalog().threshold) {
         fail records.damaged(extent.address, "has the wrong form")
       }
 
-      used.push(extent)
-      if is_direct { directs += 1 } else { lists += 1 }
+      if not page.is_leaf { used.push(extent) }
+      if page.is_direct { directs += 1 } else { lists += 1 }
     },
     (_, id) => {
       _ = names.name_of(id)

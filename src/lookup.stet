@@ -2,22 +2,50 @@
 import lru { Lru }
 import ./carriers { Carriers }
 import ./digits { Digits }
-import ./page { Page }
+import ./open_page { OpenPage }
+import ./packed_page { Cell, PackedPage, Step, carrier_in, length_in }
 import ./records { Address, Records }
-import ./stems { Match, stride }
+import ./stems { Value, stride }
 import ./tree
 
-// This counts the room that the pages take in the file. In memory, lists take a few times that.
 const default_cache_bytes = 64 << 20
 const max_cached_pages = 1 << 18
 
-pub data Route { prefix: Text, carrier: Text }
+// The longest match so far, whose carrier and length are zero if there's none. `page_reads` counts
+// the pages that the lookup has visited, whether or not they were in memory.
+pub data Answer { carrier: u32 = 0, length: Int = 0, page_reads: Int = 0 }
 
-// `page_reads` counts the pages that the lookup visited, whether or not they were in the cache.
-pub data Answer { route: Route?, page_reads: Int }
+// Takes in the next page's match, which is longer than any before it.
+pub inline fn Answer.visit(edit self, found: Cell) {
+  is_found = found != 0
+  @carrier = u32(carrier_in(found)) | (@carrier * u32(not is_found))
+  @length = max(@length, (@page_reads * stride + length_in(found)) * Int(is_found))
+  @page_reads += 1
+}
+
+// Goes on from the record at `first`, or from none if that's zero. `step` reads a record, and is
+// given the number's digits from that record's on.
+pub fn Answer.descend<E>(
+  edit self,
+  number: [u8],
+  first: u32,
+  step: fn(Address, [u8]) -> Step fails E,
+) {
+  var next = first
+  while Address.of(next) is some(address) {
+    seen = step(address, number[@page_reads * stride..])
+    @visit(seen.found)
+    if seen.in_leaf is some(found) { @visit(found) }
+    next = seen.next
+  }
+}
 
 // Keeps the pages that it has read, for as long as it's given files with the same fingerprint.
-pub type Finder { fingerprint: u64?, carriers: Carriers, pages: Lru<Address, Page> }
+pub type Finder {
+  fingerprint: u64?,
+  pub readonly carriers: Carriers,
+  pages: Lru<Address, List<u8>>,
+}
 
 pub fn Finder.new(cache_bytes: Int = default_cache_bytes) -> Finder {
   Finder {
@@ -30,19 +58,13 @@ pub fn Finder.new(cache_bytes: Int = default_cache_bytes) -> Finder {
 pub fn Finder.find(edit self, file: Records, number: Digits) -> Answer {
   @follow(file)
 
-  var best: (Int, Match)? = none, next = file.catalog().root, depth = 0
-  while next is some(address) {
-    step = @visit(file, address, number, depth)
-
-    // Any match in a deeper page is longer.
-    if step.found is some(found) { best = (depth, found) }
-    next = step.next
-    depth += 1
-  }
-
-  (best_depth, found) = best else return Answer { route: none, page_reads: depth }
-  prefix = number.text[..best_depth * stride + found.length]
-  Answer { route: Route { prefix, carrier: @carriers.name_of(found.carrier) }, page_reads: depth }
+  var answer = Answer {}
+  answer.descend(
+    number.text,
+    file.catalog().root else 0,
+    (address, rest) => @visit(file, address, rest),
+  )
+  answer
 }
 
 fn Finder.follow(edit self, file: Records) {
@@ -53,19 +75,13 @@ fn Finder.follow(edit self, file: Records) {
   @fingerprint = file.fingerprint()
 }
 
-// What one page says about a number.
-data Step { found: Match?, next: Address? }
+fn Finder.visit(edit self, file: Records, address: Address, rest: [u8]) -> Step {
+  if @pages.lookup(address) is some(cached) { return PackedPage(cached).step(cached, rest) }
 
-fn step_in(page: Page, number: Digits, depth: Size) -> Step {
-  next = if depth < number.last_depth() { page.get(number.link_at(depth)) } else { none }
-  Step { found: page.longest(number.stem_at(depth)), next }
-}
-
-fn Finder.visit(edit self, file: Records, address: Address, number: Digits, depth: Size) -> Step {
-  if @pages.lookup(address) is some(cached) { return step_in(cached, number, depth) }
-
-  (page, extent) = tree.read_page(file, address)
-  step = step_in(page, number, depth)
-  _ = @pages.put(address, page, extent.capacity)
+  var page = OpenPage {}, bytes = List<u8>()
+  record = file.read(address)
+  tree.decode_packed(address, record.payload, file.catalog().threshold, edit page, edit bytes)
+  step = PackedPage(bytes).step(bytes, rest)
+  _ = @pages.put(address, bytes, record.extent.capacity)
   step
 }

@@ -9,8 +9,8 @@ fn change(text: Str) { _ = update.apply("t", batch.parse(text)) }
 fn Finder.ask(edit self, text: Str) -> Text {
   file = Records.open("t", :reading)
   answer = @find(file, Digits { text })
-  route = answer.route else return "nobody in {answer.page_reads}"
-  "{route.carrier} by {route.prefix} in {answer.page_reads}"
+  id = stems.Value.of(answer.carrier) else return "nobody in {answer.page_reads}"
+  "{@carriers.name_of(id)} by {text[..answer.length]} in {answer.page_reads}"
 }
 
 test "an exception outlives the blocks around it, and each removal uncovers the next" {

@@ -5,6 +5,7 @@ import ./batch { no_carrier }
 import ./digits { Digits }
 import ./lookup { Finder }
 import ./records { Records }
+import ./stems { Value }
 
 // Some inputs weren't numbers. Each has been reported, and the others have been answered.
 pub data BadNumbers {}
@@ -52,8 +53,9 @@ fn Session.rows_for(edit self, inputs: [Str]) -> Text {
     }
 
     answer = @finder.find(file, number)
-    if answer.route is some(route) {
-      rows.add("{number.text}\t{route.carrier}\t{route.prefix}\t{answer.page_reads}\n")
+    if Value.of(answer.carrier) is some(id) {
+      name = @finder.carriers.name_of(id)
+      rows.add("{number.text}\t{name}\t{number.text[..answer.length]}\t{answer.page_reads}\n")
     } else {
       rows.add("{number.text}\t{no_carrier}\t-\t{answer.page_reads}\n")
     }

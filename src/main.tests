@@ -81,7 +81,7 @@ test "pages and check show a page crossing the threshold" with scenarios {
     _ = output("apply t", "add 44 Britain\n")
     expect output("pages t") == "*\tdirect\t3\n{below}"
     expect output("check t")
-      == "ok: 4 prefixes in 3 short lists and 1 direct table, 14560 bytes (64 free)\n"
+      == "ok: 4 prefixes in 3 short lists and 1 direct table, 4736 bytes (64 free)\n"
 
     _ = output("apply t", "remove 1\n")
     expect output("pages t") == "*\tlist\t2\n{below}"
@@ -150,6 +150,26 @@ test "as a table fills and empties, it agrees with a flat map" (
   })
 }
 
+test "a leaf gets a record when it outgrows its parent's, and gives it back" with scenarios {
+  threshold = each(63, 64, 65, 2110)
+  var plain = Model { threshold }
+  numbers = List.filled_by(67, n => "141{(n * 7).zero_pad(3)}")
+  scenarios.run(main, autostart: false, () => {
+    _ = output("create t --threshold {threshold}")
+    for count in [63, 64, 65, 66, 64, 1, 0] {
+      var text = ""
+      plain.carriers.clear()
+      for at, number in numbers {
+        if at < count { plain.carriers[number] = "C{count}" }
+        text.add(if at < count { "add {number} C{count}\n" } else { "remove {number}\n" })
+      }
+
+      _ = output("apply t", text)
+      expect_to_match(plain, numbers)
+    }
+  })
+}
+
 // The first makes the root a direct table, names a new carrier, and frees and reuses pages. The
 // second changes that table in place, and the third makes it a list again.
 const crowding = "add 2 New\nadd 3 New\nremove 14155550100\nadd 4420 Area\n"
@@ -174,7 +194,8 @@ test "whatever fails, a table is created whole or not at all" with scenarios {
 
 test "a journaled batch is in force on a full disk, and the next batch finishes it" with scenarios {
   with_table(() => {
-    main_host().edit_disk(disk => disk.free_bytes = 12_000)
+    // That's room for the journal, but not for the file to grow too.
+    main_host().edit_disk(disk => disk.free_bytes = 700)
     outcome = run_command("apply t", crowding)
     expect outcome.exit_code == 4 and outcome.stderr.contains("the batch is in force")
     expect output("lookup t 2") == "2\tNew\t2\t1\n"

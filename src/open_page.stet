@@ -32,6 +32,18 @@ pub data OpenPage { prefixes: ShortList = ShortList(), links: Links = Links {} }
 
 pub fn OpenPage.entry_count(self) -> Int { @prefixes.entries.size + @links.slots.size }
 
+pub fn OpenPage.become_leaf(edit self, entries: [Entry]) {
+  @links.clear()
+  @prefixes.clear()
+  for entry in entries { @prefixes.set(entry.key, entry.value) }
+}
+
+// Returns what its parent holds in the page's place, or none if it needs a record.
+pub fn OpenPage.as_child(self, threshold: Threshold) -> Child? {
+  if not @links.slots.is_empty() or not fits_in_leaf(@entry_count(), threshold) { return none }
+  if @entry_count() == 0 { :missing } else { :leaf(@prefixes.entries) }
+}
+
 // Converts a page of the first format, in which even a leaf had its own record.
 pub fn OpenPage.of(page: Page) -> OpenPage {
   var open = OpenPage {}
@@ -49,19 +61,22 @@ pub fn OpenPage.of(page: Page) -> OpenPage {
 // Returns where the slot's link is, or where it would go.
 pub fn Links.position(self, slot: Slot) -> Size { @slots.partition_point(each => each < slot) }
 
-pub fn Links.child_at(self, link: Size) -> Child {
-  if Address.of(@addresses[link]) is some(address) { return :record(address) }
-
+pub fn Links.leaf_entries(self, link: Size) -> List<Entry> {
   start = Int(@starts[link])
-  :leaf(List.filled_by(@starts[link + 1] - start, at => Entry {
+  List.filled_by(@starts[link + 1] - start, at => Entry {
     key: @leaf_stems[start + at],
     value: @leaf_carriers[start + at],
-  }))
+  })
 }
 
 pub fn Links.child(self, slot: Slot) -> Child {
   link = @position(slot)
-  if @slots.get(link) == u16(slot) { @child_at(link) } else { :missing }
+  if @slots.get(link) != u16(slot) { return :missing }
+  if Address.of(@addresses[link]) is some(address) {
+    :record(address)
+  } else {
+    :leaf(@leaf_entries(link))
+  }
 }
 
 pub fn Links.clear(edit self) {

@@ -1,52 +1,113 @@
 // Reads the digit tree's pages from the file.
-import ./page { Page }
+import ./open_page { Child, OpenPage }
+import ./packed_page { PackedPage }
+import ./page { Threshold }
 import ./page_format
 import ./records { Address, Extent, Records }
-import ./stems { Value, digits_of, is_link, stem_in }
+import ./stems { Stem, Value, digits_of, first_full_stem }
 
-pub fn read_page(file: Records, address: Address) -> (Page, Extent) {
+// Reads a record of either format into `page`, and returns whether it's a direct table.
+pub fn decode(address: Address, payload: [u8], edit page: OpenPage) -> Bool {
+  if packed_page.unpack(payload, edit page) { return PackedPage(payload).is_direct() }
+
+  plain = page_format.decode(payload) else fail records.damaged(address, "isn't a page")
+  page = OpenPage.of(plain)
+  plain is :direct(_)
+}
+
+// Like `decode`, and adds the page to `out`, packed for lookups.
+pub fn decode_packed(
+  address: Address,
+  payload: [u8],
+  threshold: Threshold,
+  edit page: OpenPage,
+  edit out: List<u8>,
+) {
+  _ = decode(address, payload, edit page)
+  if packed_page.is_packed(payload) {
+    out.extend(payload)
+  } else {
+    packed_page.pack(page, threshold, edit out)
+  }
+}
+
+pub fn read_page(file: Records, address: Address) -> (OpenPage, Extent) {
   record = file.read(address)
-  page = page_format.decode(record.payload) else fail records.damaged(address, "isn't a page")
+  var page = OpenPage {}
+  _ = decode(address, record.payload, edit page)
   (page, record.extent)
 }
 
+// A leaf's extent is that of the record that it's in.
+pub data PageSummary { entry_count: Int, is_direct: Bool, is_leaf: Bool, extent: Extent }
+
+type Target = carrier(Value) | leaf(List<stems.Entry>, Extent) | record(Address)
+
 // An entry that a walk has yet to visit, in a page that `start` digits lead to.
-data Unvisited { start: Size, digits: Text, is_link: Bool, value: Value }
+data Unvisited { start: Size, digits: Text, target: Target }
 
 // Visits every page and every prefix, in dictionary order, with the digits that lead to each.
 pub fn walk<E>(
   file: Records,
-  on_page: fn(Str, Page, Extent) fails E,
+  on_page: fn(Str, PageSummary) fails E,
   on_prefix: fn(Str, Value) fails E,
 ) {
   root = file.catalog().root else return
 
   // This keeps a stack of its own, since a prefix may be of any length.
-  var stack: List<Unvisited> = [Unvisited { start: 0, digits: "", is_link: true, value: root }]
-  var digits = "", seen = Set<Address>()
+  var stack: List<Unvisited> = [Unvisited { start: 0, digits: "", target: :record(root) }]
+  var digits = "", seen = Set<Address>(), page = OpenPage {}
   while stack.pop() is some(next) {
     digits.truncate(next.start)
     digits.add(next.digits)
-    if not next.is_link {
-      on_prefix(digits, next.value)
-      continue
-    }
+    match next.target {
+      :carrier(id) => on_prefix(digits, id)
+      :leaf(entries, extent) => {
+        page.become_leaf(entries)
+        on_page(digits, PageSummary {
+          entry_count: entries.size,
+          is_direct: false,
+          is_leaf: true,
+          extent,
+        })
 
-    if seen.has(next.value) { fail records.damaged(next.value, "has two links to it") }
-    seen.add(next.value)
-    (page, extent) = read_page(file, next.value)
-    on_page(digits, page, extent)
-    stack.append(last_to_first(page, digits.size))
+        stack.append(last_to_first(page, extent, digits.size))
+      }
+      :record(address) => {
+        if seen.has(address) { fail records.damaged(address, "has two links to it") }
+        seen.add(address)
+        record = file.read(address)
+        is_direct = decode(address, record.payload, edit page)
+        extent = record.extent
+        on_page(digits, PageSummary {
+          entry_count: page.entry_count(),
+          is_direct,
+          is_leaf: false,
+          extent,
+        })
+
+        stack.append(last_to_first(page, extent, digits.size))
+      }
+    }
   }
 }
 
-fn last_to_first(page: Page, start: Size) -> List<Unvisited> {
-  var entries = page.entries().map(entry => Unvisited {
+fn last_to_first(page: OpenPage, extent: Extent, start: Size) -> List<Unvisited> {
+  var entries = page.prefixes.entries.map(entry => Unvisited {
     start,
-    digits: digits_of(stem_in(entry.key)),
-    is_link: is_link(entry.key),
-    value: entry.value,
+    digits: digits_of(entry.key),
+    target: :carrier(entry.value),
   })
+
+  for link, slot in page.links.slots {
+    target: Target = if Address.of(page.links.addresses[link]) is some(address) {
+      :record(address)
+    } else {
+      :leaf(page.links.leaf_entries(link), extent)
+    }
+
+    entries.push(Unvisited { start, digits: digits_of(first_full_stem + slot), target })
+  }
 
   // The sort is stable, so a prefix stays ahead of the link below it.
   entries.sort_by(entry => entry.digits[..])

@@ -1,0 +1,173 @@
+// Makes a batch's changes in one page and its leaves. It touches no file.
+import ./changes { Change, Spill }
+import ./open_page { Child, Links, OpenPage, fits_in_leaf }
+import ./page { Threshold }
+import ./stems { Slot, Value, first_full_stem }
+
+// How many of a batch's changes had each effect.
+pub data Tally { added: Int = 0, moved: Int = 0, removed: Int = 0, unchanged: Int = 0 }
+
+// A prefix that isn't stored has the carrier zero.
+inline fn Tally.count(edit self, before: u32, after: u32) {
+  @unchanged += Int(before == after)
+  @added += Int((before == 0) & (after != 0))
+  @removed += Int((before != 0) & (after == 0))
+  @moved += Int((before != after) & (before != 0) & (after != 0))
+}
+
+pub fn Tally.add(edit self, more: Tally) {
+  @added += more.added
+  @moved += more.moved
+  @removed += more.removed
+  @unchanged += more.unchanged
+}
+
+fn Tally.changed(self) -> Int { @added + @moved + @removed }
+
+// What every page's edit needs. `ids` has the table's id for each of the batch's carriers.
+pub data Context { spill: Spill, ids: List<u32>, threshold: Threshold }
+
+inline fn Context.carrier(self, change: Change) -> u32 { @ids[@spill.carrier(change)] }
+
+// Changes that are left for the page below a slot, since it has a record or may need one.
+pub data Descent { slot: Slot, child: Child, changes: List<Change> }
+
+// `spare` is kept from page to page for its memory.
+pub data Editor { tally: Tally = Tally {}, spare: Links = Links {} }
+
+// The changes have to be sorted. Returns whether the page or its leaves changed.
+pub simd fn Editor.apply(
+  edit self,
+  context: Context,
+  depth: Size,
+  changes: [Change],
+  edit page: OpenPage,
+  edit descents: List<Descent>,
+) -> Bool {
+  spill = context.spill
+  changed_before = @tally.changed()
+
+  // `spare` becomes the new links. It has all those before the old link `copied`.
+  var at: Size = 0, copied: Size = 0
+  @spare.clear()
+  while at < changes.size {
+    if spill.code(changes[at], depth + 1) == 0 {
+      _ = @set_prefix(context, depth, changes[at], edit page)
+      at += 1
+      continue
+    }
+
+    slot = Slot(spill.code(changes[at], depth) - 1 - first_full_stem)
+    (run, is_deep) = first_run(spill, depth, changes[at..])
+    at += run.size
+
+    links = page.links
+    link = links.position(slot)
+    if link > copied { @spare.extend(links, copied, link) }
+    copied = link
+
+    is_linked = links.slots.get(link) == u16(slot)
+    first = links.starts[link]
+    end = links.starts[link + Int(is_linked)]
+    has_record = is_linked and links.addresses[link] != 0
+    if is_deep or has_record or not fits_in_leaf(end - first + run.size, context.threshold) {
+      descents.push(Descent { slot, child: links.child(slot), changes: copy run })
+      continue
+    }
+
+    entries_before = @spare.leaf_stems.size
+    @merge_leaf(
+      context,
+      depth + 1,
+      run,
+      links.leaf_stems[first..end],
+      links.leaf_carriers[first..end],
+    )
+    if @spare.leaf_stems.size > entries_before { @spare.end_link(slot, 0) }
+    copied += Int(is_linked)
+  }
+
+  @spare.extend(page.links, copied, page.links.slots.size)
+  swap(edit page.links, edit @spare)
+  @tally.changed() > changed_before
+}
+
+// Makes a change to a prefix that ends in the page. Returns whether the page changed.
+pub fn Editor.set_prefix(
+  edit self,
+  context: Context,
+  depth: Size,
+  change: Change,
+  edit page: OpenPage,
+) -> Bool {
+  stem = context.spill.code(change, depth) - 1
+  before = page.prefixes.get(stem) else 0
+  after = context.carrier(change)
+  @tally.count(before, after)
+  page.prefixes.set(stem, Value.of(after))
+  before != after
+}
+
+// Returns the changes that are below the same slot as the first, and whether any goes past the next
+// page.
+inline fn first_run(spill: Spill, depth: Size, changes: [Change]) -> ([Change], Bool) {
+  code = spill.code(changes[0], depth)
+  var end = 0, is_deep = false
+  while end < changes.size and spill.code(changes[end], depth) == code {
+    is_deep = is_deep | (spill.code(changes[end], depth + 2) != 0)
+    end += 1
+  }
+
+  (changes[..end], is_deep)
+}
+
+// Pushes the entries that a leaf has after its changes.
+inline fn Editor.merge_leaf(
+  edit self,
+  context: Context,
+  depth: Size,
+  changes: [Change],
+  old_stems: [u16],
+  old_carriers: [u32],
+) {
+  var next = 0, at = 0
+  while at < changes.size {
+    code = context.spill.code(changes[at], depth)
+    stem = u16(code - 1)
+    var carrier: u32 = 0
+    while next < old_stems.size and old_stems[next] <= stem {
+      if old_stems[next] == stem {
+        carrier = old_carriers[next]
+      } else {
+        @spare.push_leaf_entry(old_stems[next], old_carriers[next])
+      }
+
+      next += 1
+    }
+
+    while at < changes.size and context.spill.code(changes[at], depth) == code {
+      after = context.carrier(changes[at])
+      @tally.count(carrier, after)
+      carrier = after
+      at += 1
+    }
+
+    if carrier != 0 { @spare.push_leaf_entry(stem, carrier) }
+  }
+
+  for rest in next..old_stems.size { @spare.push_leaf_entry(old_stems[rest], old_carriers[rest]) }
+}
+
+// Returns the links with new children below some slots, which have to rise.
+pub fn relinked(links: Links, children: [(Slot, Child)]) -> Links {
+  var result = Links {}, copied: Size = 0
+  for (slot, child) in children {
+    link = links.position(slot)
+    result.extend(links, copied, link)
+    result.push(slot, child)
+    copied = link + Int(links.slots.get(link) == u16(slot))
+  }
+
+  result.extend(links, copied, links.slots.size)
+  result
+}
