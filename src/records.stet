@@ -1,8 +1,10 @@
 // Divides the file into checksummed records, and reuses the room of those that are released.
 //
 // A record is a u32 checksum, a u32 length and a payload, at the start of an extent. An extent's
-// capacity follows from that length. Extents are never split or joined, so each write begins where
-// the last one there did, as the journal needs. The header is the record at the start of the file.
+// capacity follows from that length. Extents are never split or joined. The header is the record at
+// the start of the file.
+part record_scan
+
 import bytes { Bytes }
 import crc
 import xxh
@@ -12,7 +14,7 @@ import ./page { Threshold }
 
 const unit_bytes = 32
 const frame_bytes = 8
-const first_read_bytes = 512  // This takes in a short list with one read.
+const first_read_bytes = 2048  // This takes in most pages with one read.
 const free_tag = 'F'
 
 // There's room for a free list of every capacity that a u32 length can have.
@@ -84,9 +86,22 @@ fn checksum(offset: Size, payload: [u8]) -> u32 {
   crc.crc32c(crc.crc32c(0, u64(offset).le_bytes()), payload)
 }
 
-fn framed(offset: Size, payload: [u8]) -> List<u8> {
-  concat([checksum(offset, payload).le_bytes(), u32(payload.size).le_bytes(), payload])
+// Fills `record`, and returns its checksum.
+fn frame(offset: Size, payload: [u8], edit record: [u8]) -> u32 {
+  sum = checksum(offset, payload)
+  record.store_le32(0, sum)
+  record.store_le32(4, u32(payload.size))
+  record[frame_bytes..].copy_from(payload)
+  sum
 }
+
+fn framed(offset: Size, payload: [u8]) -> List<u8> {
+  var record = List.filled(frame_bytes + payload.size, u8(0))
+  _ = frame(offset, payload, edit record)
+  record
+}
+
+fn mixed(fingerprint: u64, more: u64) -> u64 { xxh.xxh64(more.le_bytes(), fingerprint) }
 
 fn read_payload(file: JournaledFile, offset: Size) -> List<u8> {
   var data = file.read(offset, first_read_bytes)
@@ -160,7 +175,7 @@ fn Records.allocate(edit self, capacity: Size) -> Address {
 
 fn Records.write(edit self, address: Address, payload: [u8]) {
   record = framed(offset_of(address), payload)
-  @header.fingerprint = xxh.xxh64(record, @header.fingerprint)
+  @header.fingerprint = mixed(@header.fingerprint, record.load_le32(0))
   @file.write(offset_of(address), record)
 }
 

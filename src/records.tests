@@ -10,6 +10,11 @@ fn new_records() -> Records {
 
 fn reopen_and_read(address: Address) -> Record { Records.open("t", :reading).read(address) }
 
+fn reopen_and_scan(address: Address) -> Extent {
+  var scan = Scan()
+  scan.advance(Records.open("t", :reading), [address])
+}
+
 test "a record stays in place until it needs another capacity, and its room is reused" {
   var records = new_records()
   first = records.put(none, "one")
@@ -42,6 +47,7 @@ test "a record that's changed, misplaced or cut off is reported" {
 
   io.save("t/pages", file)
   expect reopen_and_read(first) fails Damaged { .. }
+  expect reopen_and_scan(first) fails Damaged { .. }
 }
 
 test "the header has room for every free list" {
@@ -69,4 +75,28 @@ test "room that's lost or used twice is reported" {
 
   records.release(extents[1])
   expect records.check_space([extents[2], extents[0]]) fails Damaged { .. }
+}
+
+test "a scan reads and rewrites its records, and leaves those between them alone" (
+  sizes: List<(u16, Bool)>,
+) {
+  var records = new_records()
+  var payloads = sizes.map(((size, _)) => List.filled(size, u8(1)))
+  addresses = payloads.map(payload => records.put(none, payload))
+  records.commit(Catalog { threshold: 5 })
+
+  records = Records.open("t", :writing)
+  chosen = List.filled_by(sizes.size, at => at).filter(at => sizes[at].1)
+  var scan = Scan()
+  for done, at in chosen {
+    extent = scan.advance(records, chosen[done..].map(later => addresses[later]))
+    expect scan.payload() == payloads[at] and extent == records.read(addresses[at]).extent
+
+    payloads[at] = List.filled(extent.capacity - frame_bytes, u8(2))
+    expect not scan.rewrite(payloads[at] + [2]) and scan.rewrite(payloads[at])
+  }
+
+  records.accept(scan.finish())
+  records.commit(Catalog { threshold: 5 })
+  expect addresses.map(address => reopen_and_read(address).payload) == payloads
 }

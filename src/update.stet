@@ -3,13 +3,17 @@
 // It goes down a level at a time, since the pages of a level don't depend on each other. A page
 // whose changes go on into other records waits for those. So it reads and writes each page once,
 // and settles its form once.
+part update_job
+
+import cores
 import ./batch { Batch }
 import ./carriers { Carriers }
 import ./changes { Change }
 import ./open_page { Child, OpenPage, fits_in_leaf }
 import ./packed_page
+import ./page { Threshold }
 import ./page_edit { Context, Descent, Editor, Tally }
-import ./records { Address, Catalog, Extent, Records }
+import ./records { Address, Catalog, Extent, Records, Rewrites, Scan }
 import ./stems { Slot, first_full_stem }
 import ./tree
 
@@ -82,69 +86,93 @@ fn Update.wait(edit self, take page: Waiting, take descents: List<Descent>) {
 }
 
 fn Update.visit_level(edit self, edit file: Records, context: Context, depth: Size) {
-  var editor = Editor {}
-  for visit in @visits.take() {
-    var page = OpenPage {}, extent: Extent? = none, descents = List<Descent>()
-    match visit.descent.child {
-      :missing => {}
-      :leaf(entries) => page.become_leaf(entries)
-      :record(address) => {
-        (stored, stored_at) = tree.read_page(file, address)
-        page = stored
-        extent = stored_at
-      }
-    }
-
-    place = Place { parent: visit.parent, slot: visit.descent.slot }
-    is_changed = editor.apply(context, depth, visit.descent.changes, edit page, edit descents)
-    if not descents.is_empty() {
-      @wait(Waiting { place, extent, page, is_changed }, descents)
-    } else if is_changed {
-      _ = @store(edit file, place, extent, page)
-    }
+  var relocations = List<(List<(Place, Extent?, Settled)>, List<u8>)>()
+  for result in take run_jobs(file, context, depth, into_jobs(@visits.take())) {
+    JobResult { tally, rewrites, relocated, payloads, waiting } = take result
+    @tally.add(tally)
+    file.accept(rewrites)
+    relocations.push((relocated, payloads))
+    for (page, descents) in take waiting { @wait(page, descents) }
   }
 
-  @tally.add(editor.tally)
+  // These come after all the rewrites, which would undo them.
+  for (relocated, payloads) in take relocations {
+    for (place, extent, settled) in take relocated {
+      @relink(place, extent, store(edit file, extent, settled, payloads))
+    }
+  }
+}
+
+fn run_jobs(
+  file: Records,
+  context: Context,
+  depth: Size,
+  take jobs: Deque<List<Visit>>,
+) -> List<JobResult> {
+  if jobs.size == 1 and jobs.pop_front() is some(only) {
+    return [run_job(file, context, depth, only)]
+  }
+
+  (results, _) = cores.fold_stream(
+    jobs,
+    (edit left) => left.pop_front(),
+    :in_order,
+    List<JobResult>(),
+    (take visits) => run_job(file, context, depth, visits),
+    (edit done, take result) => done.push(result),
+  )
+  results
 }
 
 // Returns where the root is now.
 fn Update.close_waiting(edit self, edit file: Records) -> Address? {
-  var address: Address? = none
-  while @waiting.pop() is some(popped) {
-    var last = popped
-    address = last.extent?.address
-    if not last.is_changed and last.new_children.is_empty() { continue }
-
+  threshold = file.catalog().threshold
+  loop {
+    var last = @waiting.pop() else panic("the root is the last to close")
+    is_changed = last.is_changed or not last.new_children.is_empty()
     last.new_children.sort_by(((slot, _)) => slot)
     last.page.links = page_edit.relinked(last.page.links, last.new_children)
-    address = @store(edit file, last.place, last.extent, last.page)
-  }
+    place = last.place else {
+      return if is_changed {
+        store_root(edit file, last.extent, last.page)
+      } else {
+        last.extent?.address
+      }
+    }
 
-  address
+    if is_changed {
+      var payload = List<u8>()
+      settled = settle(last.page, threshold, edit payload)
+      @relink(place, last.extent, store(edit file, last.extent, settled, payload))
+    }
+  }
 }
 
-// Returns the page's address, if it has a record now. An empty page isn't kept.
-fn Update.store(
-  edit self,
-  edit file: Records,
-  place: Place?,
-  extent: Extent?,
-  page: OpenPage,
-) -> Address? {
-  threshold = file.catalog().threshold
-  if page.as_child(threshold) is some(child) and (child is :missing or place is not none) {
+// Has the parent's link changed, unless the page is still in the same record.
+fn Update.relink(edit self, place: Place, old_extent: Extent?, take child: Child) {
+  if child is :record(address) and address == old_extent?.address { return }
+  @waiting[place.parent].new_children.push((place.slot, child))
+}
+
+// Returns what the page's parent has to hold now.
+fn store(edit file: Records, extent: Extent?, take settled: Settled, payloads: [u8]) -> Child {
+  match take settled {
+    :packed(start, end) => :record(file.put(extent, payloads[start..end]))
+    :in_parent(child) => {
+      if extent is some(freed) { file.release(freed) }
+      child
+    }
+  }
+}
+
+// The root has no parent to be a leaf of, so it has a record unless it's empty.
+fn store_root(edit file: Records, extent: Extent?, root: OpenPage) -> Address? {
+  if root.entry_count() == 0 {
     if extent is some(freed) { file.release(freed) }
-    @relink(place, child)
     return none
   }
 
   var payload = List<u8>()
-  packed_page.pack(page, threshold, edit payload)
-  address = file.put(extent, payload)
-  if address != extent?.address { @relink(place, :record(address)) }
-  address
-}
-
-fn Update.relink(edit self, place: Place?, take child: Child) {
-  if place is some(link) { @waiting[link.parent].new_children.push((link.slot, child)) }
+  packed_page.pack(root, file.catalog().threshold, edit payload)
+  file.put(extent, payload)
 }

@@ -1,0 +1,82 @@
+// The part of a level that one core works on. It only reads the file, and returns what to write.
+part of update
+
+// What became of a changed page. `packed` is a range of its job's `payloads`.
+type Settled = in_parent(Child) | packed(start: Size, end: Size)
+
+// `relocated` has the pages that couldn't be rewritten where they were.
+data JobResult {
+  tally: Tally,
+  rewrites: Rewrites,
+  relocated: List<(Place, Extent?, Settled)>,
+  payloads: List<u8>,
+  waiting: List<(Waiting, List<Descent>)>,
+}
+
+// A job is about a millisecond of work, and opening a page costs as much as a hundred changes.
+const job_cost = 32_000
+const visit_cost = 100
+
+fn Visit.address(self) -> Address? {
+  if @descent.child is :record(address) { address } else { none }
+}
+
+// Each job gets its own stretch of the file.
+fn into_jobs(take visits: List<Visit>) -> Deque<List<Visit>> {
+  visits.sort_by_int(visit => visit.address() else 0)
+
+  var jobs = Deque<List<Visit>>(), cost = job_cost
+  for visit in take visits {
+    if cost >= job_cost {
+      jobs.push_back([])
+      cost = 0
+    }
+
+    cost += visit_cost + visit.descent.changes.size
+    jobs[jobs.size - 1].push(visit)
+  }
+
+  jobs
+}
+
+fn run_job(file: Records, context: Context, depth: Size, take visits: List<Visit>) -> JobResult {
+  addresses = visits.filter_map(visit => visit.address())
+  var scan = Scan(), editor = Editor {}, page = OpenPage {}, records_read = 0
+  var relocated = List<(Place, Extent?, Settled)>(), payloads = List<u8>()
+  var waiting = List<(Waiting, List<Descent>)>()
+  for visit in take visits {
+    var extent: Extent? = none, descents = List<Descent>()
+    match visit.descent.child {
+      :missing => page.become_leaf([])
+      :leaf(entries) => page.become_leaf(entries)
+      :record(address) => {
+        extent = scan.advance(file, addresses[records_read..])
+        _ = tree.decode(address, scan.payload(), edit page)
+        records_read += 1
+      }
+    }
+
+    place = Place { parent: visit.parent, slot: visit.descent.slot }
+    is_changed = editor.apply(context, depth, visit.descent.changes, edit page, edit descents)
+    if not descents.is_empty() {
+      waiting.push((Waiting { place, extent, page, is_changed }, descents))
+    } else if is_changed {
+      settled = settle(page, context.threshold, edit payloads)
+      if settled is :packed(start, _) and extent is not none and scan.rewrite(payloads[start..]) {
+        payloads.truncate(start)
+      } else {
+        relocated.push((place, extent, settled))
+      }
+    }
+  }
+
+  JobResult { tally: editor.tally, rewrites: scan.finish(), relocated, payloads, waiting }
+}
+
+fn settle(page: OpenPage, threshold: Threshold, edit payloads: List<u8>) -> Settled {
+  if page.as_child(threshold) is some(child) { return :in_parent(child) }
+
+  start = payloads.size
+  packed_page.pack(page, threshold, edit payloads)
+  :packed(start, payloads.size)
+}
