@@ -10,23 +10,26 @@ SavedNames is Bytes { is_saved = true }
 
 pub type Carriers { names: List<Text>, ids: Map<Text, Value>, saved_count: Size, extent: Extent? }
 
-pub fn Carriers.empty() -> Carriers {
-  Carriers { names: [], ids: Map(), saved_count: 0, extent: none }
-}
-
-pub fn Carriers.read(file: Records) -> Carriers {
-  address = file.catalog().carriers else return Carriers.empty()
+// Returns the names in the order of their ids, and where they're saved.
+pub fn read_names(file: Records) -> (List<Text>, Extent?) {
+  address = file.catalog().carriers else return ([], none)
   record = file.read(address)
   saved = bytes.try_decode<SavedNames>(record.payload)
     else fail records.damaged(address, "isn't a list of carriers")
-
-  var ids = Map<Text, Value>()
-  for at, name in saved.names { ids[name] = u32(at + 1) }
-  Carriers { saved_count: saved.names.size, names: saved.names, ids, extent: record.extent }
+  (saved.names, record.extent)
 }
 
+pub fn Carriers.read(file: Records) -> Carriers {
+  (names, extent) = read_names(file)
+  var ids = Map<Text, Value>()
+  for at, name in names { ids[name] = u32(at + 1) }
+  Carriers { saved_count: names.size, names, ids, extent }
+}
+
+pub fn unnamed(id: Int) -> Damaged { Damaged { what: "carrier {id} has no name" } }
+
 pub fn Carriers.name_of(self, id: Value) -> Str {
-  if id > @names.size { fail Damaged { what: "carrier {id} has no name" } }
+  if id > @names.size { fail unnamed(id) }
   @names[id - 1]
 }
 

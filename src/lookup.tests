@@ -7,10 +7,9 @@ with Fs, Disk, FileInfo, FileControl = FakeDisk.new()
 fn change(text: Str) { _ = update.apply("t", batch.parse(text)) }
 
 fn Finder.ask(edit self, text: Str) -> Text {
-  file = Records.open("t", :reading)
-  answer = @find(file, Digits { text })
-  id = stems.Value.of(answer.carrier) else return "nobody in {answer.page_reads}"
-  "{@carriers.name_of(id)} by {text[..answer.length]} in {answer.page_reads}"
+  row = @rows(Records.open("t", :reading), text).text.utf8_lossy()
+  [_, carrier, prefix, page_reads] = row.words().list() else panic("a row has four columns")
+  if carrier == "-" { "nobody in {page_reads}" } else { "{carrier} by {prefix} in {page_reads}" }
 }
 
 test "an exception outlives the blocks around it, and each removal uncovers the next" {

@@ -1,65 +1,104 @@
 // `prefixes lookup`, which prints a row for each number: the number, its carrier, the prefix that
 // matched and the page reads.
+import cores
 import io
-import ./batch { no_carrier }
-import ./digits { Digits }
+import ./line_source { LineSource }
 import ./lookup { Finder }
 import ./records { Records }
-import ./stems { Value }
+import ./rows { Rows }
+import ./snapshot { Snapshot }
 
 // Some inputs weren't numbers. Each has been reported, and the others have been answered.
 pub data BadNumbers {}
 
-type Session { folder: Path, finder: Finder, input_count: Int = 0, has_bad_input: Bool = false }
+const piece_bytes = 128 << 10
 
 // With no numbers, it reads a line for each from standard input.
 pub fn run(folder: Path, numbers: [Text]) {
-  var session = Session { folder, finder: Finder() }
+  var finder = Finder(), printer = Printer {}
 
   // Even with none, this reports a missing table before it waits for input.
-  session.answer(numbers.map(number => number[..]))
-  if numbers.is_empty() { session.answer_stdin() }
-  if session.has_bad_input { fail BadNumbers {} }
+  lines = numbers.map(number => number.trim().replace("\n", " ") + "\n").join("")
+  rows = finder.rows(Records.open(folder, :reading), lines)
+  printer.print(rows)
+  if numbers.is_empty() { printer = answer_stdin(folder, finder) }
+  if printer.has_bad_input { fail BadNumbers {} }
 }
 
-// Answers lines as they arrive, so that a switch can keep one of these running.
-fn Session.answer_stdin(edit self) {
-  var pending = List<u8>()
-  while io.read_stdin_chunk() is some(chunk) {
-    (whole_lines, after) = chunk.cut_last('\n')
-    pending.extend(whole_lines)
-    if after is some(partial_line) {
-      @answer(pending.utf8_lossy().split('\n').list())
-      pending = copy partial_line
-    }
+type Printer { input_count: Int = 0, has_bad_input: Bool = false }
+
+fn Printer.print(edit self, take rows: Rows) {
+  for index in rows.bad_lines {
+    @has_bad_input = true
+    io.print_error("prefixes: input {@input_count + index + 1} isn't a number")
   }
 
-  if not pending.is_empty() { @answer([pending.utf8_lossy()]) }
+  @input_count += rows.line_count
+  io.write_stdout(rows.text)
 }
 
-fn Session.answer(edit self, inputs: [Str]) { io.write_stdout(@rows_for(inputs)) }
+// Reading pages one by one for this much input takes about as long as loading them all.
+fn is_worth_loading(input_bytes: Int, file_bytes: Size) -> Bool {
+  input_bytes >= max(32 << 10, file_bytes / 512) and file_bytes <= snapshot.max_file_bytes
+}
 
-// The table is locked only in here, so no batch waits on this command's input or output.
-fn Session.rows_for(edit self, inputs: [Str]) -> Text {
-  file = Records.open(@folder, :reading)
-  var rows = ""
-  for input in inputs {
-    @input_count += 1
-    number = Digits.parse(input.trim()) else {
-      @has_bad_input = true
-      io.print_error("prefixes: input {@input_count} isn't a number")
-      rows.add("-\t{no_carrier}\t-\t0\n")
+// `unanswered` is a piece that has been put back.
+type Input { source: LineSource, unanswered: List<u8>? = none }
+
+// Returns lines as they arrive, so that a switch can keep one of these commands running.
+fn Input.next(edit self) -> List<u8>? {
+  @unanswered.take() else @source.next(piece_bytes, min_size: 0)
+}
+
+// What has been asked of the table since a batch last changed it.
+data Demand { fingerprint: u64? = none, input_bytes: Int = 0, has_tried_loading: Bool = false }
+
+fn answer_stdin(folder: Path, take finder: Finder) -> Printer {
+  var input = Input { source: LineSource.open(none) }, printer = Printer {}, demand = Demand {}
+  while input.next() is some(lines) {
+    file = Records.open(folder, :reading)
+    if demand.fingerprint != file.fingerprint() {
+      demand = Demand { fingerprint: file.fingerprint() }
+    }
+
+    demand.input_bytes += lines.size
+
+    // Both of these unlock the table as they return, so no batch waits on this command's input or
+    // output.
+    if demand.has_tried_loading or not is_worth_loading(demand.input_bytes, file.file_size()) {
+      printer.print(finder.rows(file, lines))
       continue
     }
 
-    answer = @finder.find(file, number)
-    if Value.of(answer.carrier) is some(id) {
-      name = @finder.carriers.name_of(id)
-      rows.add("{number.text}\t{name}\t{number.text[..answer.length]}\t{answer.page_reads}\n")
-    } else {
-      rows.add("{number.text}\t{no_carrier}\t-\t{answer.page_reads}\n")
+    demand.has_tried_loading = true
+    input.unanswered = lines
+    finder = Finder()
+    if Snapshot.load(file) is some(loaded) {
+      (printer, input) = answer_from(loaded, folder, input, printer)
     }
   }
 
-  rows
+  printer
+}
+
+// Answers on all cores, until the input ends or a batch changes the table.
+fn answer_from(
+  loaded: Snapshot,
+  folder: Path,
+  take input: Input,
+  take printer: Printer,
+) -> (Printer, Input) {
+  cores.fold_stream(
+    input,
+    (edit rest) => {
+      lines = try rest.next()
+      if Records.open(folder, :reading).fingerprint() == loaded.fingerprint { return some(lines) }
+      rest.unanswered = lines
+      none
+    },
+    :in_order,
+    printer,
+    (take lines) => loaded.rows(lines),
+    Printer.print,
+  )
 }

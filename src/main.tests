@@ -44,6 +44,8 @@ test "what isn't a number gets an empty row, and the rest are answered" with sce
       stdout: "-\t-\t-\t0\n-\t-\t-\t0\n1\tCountry\t1\t1\n",
       stderr: "prefixes: input 1 isn't a number\nprefixes: input 2 isn't a number\n",
     }
+
+    expect run_command("lookup t '1\n2' ' 1\n'").stdout == "-\t-\t-\t0\n1\tCountry\t1\t1\n"
   })
 }
 
@@ -250,6 +252,43 @@ test "a lookup that stays running holds no batch up, and sees each one" with sce
     process.close_input()
     expect process.wait_for_exit(1s) == 0
     expect process.stdout() == "{before}1212\tNew\t1\t1\n"
+  })
+}
+
+// This much input makes a lookup load the whole table.
+const many = 8000
+
+test "a lookup that has loaded the table sees a batch, and goes on counting inputs" with scenarios {
+  with_table(() => {
+    process = start_command("lookup t")
+    var expected = ""
+    for carrier in ["A", "B", "C"] {
+      _ = output("apply t", "add 1 {carrier}\n")
+      for count in [1, many, 1] {
+        process.type_text("1212\n".repeat(count))
+        expected.add("1212\t{carrier}\t1\t1\n".repeat(count))
+        expect becomes_true(1s, () => process.stdout() == expected)
+      }
+    }
+
+    process.type_text("x")
+    process.close_input()
+    expect process.wait_for_exit(1s) == 1
+    expect process.stderr() == "prefixes: input {3 * (many + 2) + 1} isn't a number\n"
+  })
+}
+
+test "however long its input, a lookup fails only for damage in a page that it visits"
+    with scenarios {
+  with_table(() => {
+    // The deepest page comes first in the file.
+    var damaged = read_file_bytes("t/pages") else panic("the table has no pages")
+    damaged[4096] ^= 1
+    write_file("t/pages", damaged)
+
+    expect output("lookup t", "1212\n".repeat(many)) == "1212\tCountry\t1\t1\n".repeat(many)
+    expect run_command("lookup t", "1415555\n".repeat(many))
+      == refusal(3, "the table is damaged: the record at byte 4096 has a wrong checksum")
   })
 }
 

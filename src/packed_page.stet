@@ -57,7 +57,7 @@ inline fn PackedPage.leaf_entry_count(self) -> Int { Int(@header >> 48) }
 
 inline fn PackedPage.value_shift(self) -> Int { @flags() & value_shift_mask }
 inline fn PackedPage.stem_shift(self) -> Int { (@flags() >> wide_stems_bit) & 1 }
-inline fn PackedPage.has_addresses(self) -> Bool { (@flags() >> addresses_bit) & 1 == 1 }
+pub inline fn PackedPage.has_addresses(self) -> Bool { (@flags() >> addresses_bit) & 1 == 1 }
 
 inline fn PackedPage.slots_at(self) -> Int { Int(@at) + header_bytes }
 
@@ -80,6 +80,8 @@ inline fn PackedPage.leaf_carriers_at(self) -> Int {
 inline fn PackedPage.addresses_at(self) -> Int {
   @leaf_carriers_at() + (@leaf_entry_count() << @value_shift())
 }
+
+pub inline fn PackedPage.address_at(self, link: Int) -> Int { @addresses_at() + 4 * link }
 
 fn PackedPage.end(self) -> Int {
   @addresses_at() + if @has_addresses() { 4 * @link_count() } else { 0 }
@@ -149,7 +151,7 @@ pub inline fn PackedPage.link(self, bytes: [u8], slot: Slot) -> (Int, Bool) {
 
 // Returns zero if the link leads to a leaf.
 pub inline fn PackedPage.address(self, bytes: [u8], link: Int) -> u32 {
-  if @has_addresses() { bytes.load_le32(@addresses_at() + 4 * link) } else { 0 }
+  if @has_addresses() { bytes.load_le32(@address_at(link)) } else { 0 }
 }
 
 // Returns the first entry of the link's leaf, and its number of entries.
@@ -186,6 +188,28 @@ inline fn find_either(bytes: [u8], count: Int, a: u8, b: u8) -> u64 {
   var matches: u64 = 0
   for k, byte in bytes[..count] { matches |= u64((byte == a) | (byte == b)) << k }
   matches
+}
+
+// These three ask the processor for the bytes that the methods above will soon read.
+
+pub inline fn PackedPage.prefetch_stem(self, bytes: [u8], dialed: Stem) {
+  if @is_direct() {
+    bytes.prefetch(@slots_at() + 8 * ((dialed - first_full_stem) / slots_per_word))
+    bytes.prefetch(@cells_at() + (shortened(dialed, max(@cell_count(), 10)) << @value_shift()))
+  } else {
+    for line in 0..3 { bytes.prefetch(@slots_at() + 64 * line) }
+  }
+}
+
+pub inline fn PackedPage.prefetch_link(self, bytes: [u8], link: Int) {
+  bytes.prefetch(@starts_at() + 2 * link)
+}
+
+pub inline fn PackedPage.prefetch_leaf(self, bytes: [u8], link: Int) {
+  (first, _) = @leaf(bytes, link)
+  bytes.prefetch(@leaf_stems_at() + (first << @stem_shift()))
+  bytes.prefetch(@leaf_stems_at() + (first << @stem_shift()) + 15)
+  bytes.prefetch(@leaf_carriers_at() + (first << @value_shift()))
 }
 
 // What a page and its leaves say about a number: the longest match in the page, the one in the leaf

@@ -1,0 +1,64 @@
+import sim
+import system { FakeDisk }
+import ./batch
+import ./lookup { Finder }
+import ./model { Model }
+import ./records { Catalog }
+import ./update
+
+with Fs, Disk, FileInfo, FileControl = FakeDisk.new()
+
+fn loaded_rows(lines: [u8]) -> Rows {
+  loaded = Snapshot.load(Records.open("t", :reading)) else panic("the table should load")
+  loaded.rows(lines)
+}
+
+// With few digits, prefixes often nest.
+fn any_digits(max_length: Int) -> Text {
+  List.filled_by(1 + Sim.below(max_length), _ => sim.one_of(["0", "9", "9", "9"])).join("")
+}
+
+test "a snapshot and the cache both agree with a flat map" (count: u8, longest: u8) {
+  max_length = 1 + longest % 20
+  var plain = Model { threshold: sim.one_of([0, 1, 3, 64]) }, text = ""
+  for _ in 0..count {
+    prefix = any_digits(max_length)
+    carrier = "C".repeat(sim.one_of([1, 29, 30, 50])) + "{Sim.below(3)}"
+    text.add("add {prefix} {carrier}\n")
+    plain.carriers[prefix] = carrier
+  }
+
+  records.create("t", plain.threshold)
+  _ = update.apply("t", batch.parse(text))
+  numbers = plain.carriers.keys() + List.filled_by(group_size, _ => any_digits(20))
+  lines = numbers
+    .map(number => sim.one_of(["", "", "+", " +"]) + number + sim.one_of(["", "", "\r", "\t "]))
+    .join("\n")
+
+  var finder = Finder()
+  rows = loaded_rows(lines)
+  expect rows.text.utf8_lossy() == plain.lookup(numbers)
+  expect rows == finder.rows(Records.open("t", :reading), lines)
+}
+
+const first_pages: [u8] = embed "../test/first_format/pages"
+const first_journal: [u8] = embed "../test/first_format/journal"
+
+test "a snapshot packs pages of the first format, and sees a journal" {
+  io.make_folders("t")
+  io.save("t/pages", first_pages)
+  io.save("t/journal", first_journal)
+  expect loaded_rows("14155550100\n14155550199\n44212345\n449\n").text.utf8_lossy()
+    == "14155550100\tPorted\t14155550100\t4\n14155550199\tArea\t1415\t4\n"
+      + "44212345\tCardiff\t4421234\t3\n449\tBritain\t44\t1\n"
+}
+
+test "a page that links to itself isn't loaded forever" {
+  records.create("t", 1)
+  var file = Records.open("t", :writing), page = OpenPage {}, payload = List<u8>()
+  page.links.push(415, :record(128))
+  packed_page.pack(page, 1, edit payload)
+  expect file.put(none, payload) == 128
+  file.commit(Catalog { threshold: 1, root: 128 })
+  expect Snapshot.load(Records.open("t", :reading)) is none
+}
