@@ -16,10 +16,26 @@ pub data Answer { carrier: u32 = 0, length: Size = 0, page_reads: Size = 0 }
 
 // Takes in the next page's match, which is longer than any before it.
 pub inline fn Answer.visit(edit self, found: Cell) {
-  is_found = found != 0
-  @carrier = u32(carrier_in(found)) | (@carrier * u32(not is_found))
-  @length = max(@length, (@page_reads * stride + length_in(found)) * Int(is_found))
+  if found != 0 {
+    @carrier = u32(carrier_in(found))
+    @length = @page_reads * stride + length_in(found)
+  }
+
   @page_reads += 1
+}
+
+// Follows a number down from the root, which is zero in an empty table. `step` reads a record, and
+// is given the number's digits from that record's on.
+pub inline fn descend<E>(root: u32, number: [u8], step: fn(u32, [u8]) -> Step fails E) -> Answer {
+  var answer = Answer {}, next = if number.is_empty() { 0 } else { root }
+  while next != 0 {
+    seen = step(next, number[answer.page_reads * stride..])
+    answer.visit(seen.found)
+    if seen.in_leaf is some(found) { answer.visit(found) }
+    next = seen.next
+  }
+
+  answer
 }
 
 // Keeps the pages that it has read, for as long as it's given files with the same fingerprint.
@@ -32,24 +48,17 @@ pub fn Finder.new(cache_bytes: Int = default_cache_bytes) -> Finder {
 pub fn Finder.rows(edit self, take file: Records, lines: [u8]) -> Rows {
   if not lines.is_empty() { @follow(file) }
 
+  root = file.catalog().root else 0
   edit pages = @pages
   rows_for(lines, @labels, (numbers, edit answers) => {
     for index, number in numbers {
-      answers[index] = find(edit pages, file, number.within(lines))
+      answers[index] = descend(
+        root,
+        number.within(lines),
+        (address, rest) => cached_step(edit pages, file, address, rest),
+      )
     }
   })
-}
-
-fn find(edit pages: Lru<Address, List<u8>>, file: Records, number: [u8]) -> Answer {
-  var answer = Answer {}, next = if number.is_empty() { none } else { file.catalog().root }
-  while next is some(address) {
-    step = cached_step(edit pages, file, address, number[answer.page_reads * stride..])
-    answer.visit(step.found)
-    if step.in_leaf is some(found) { answer.visit(found) }
-    next = Address.of(step.next)
-  }
-
-  answer
 }
 
 fn Finder.follow(edit self, file: Records) {

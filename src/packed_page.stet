@@ -11,9 +11,10 @@
 //
 // So a direct table copies each prefix into all the cells that it covers, and has 10, 100 or 1,000
 // slots for them, as its prefixes need.
-part packing, unpacking
+part common_page, packing, unpacking
 
 import masks
+import ./digits
 import ./open_page { Links, OpenPage, max_leaf_entries }
 import ./page { Threshold }
 import ./short_list { ShortList }
@@ -144,7 +145,11 @@ pub inline fn PackedPage.link(self, bytes: [u8], slot: Slot) -> (Int, Bool) {
   if not @is_direct() { return search(bytes, @slots_at(), @link_count(), slot) }
   if @link_count() == 0 { return (0, false) }
 
-  word = bytes.load_le64(@slots_at() + 8 * (slot / slots_per_word))
+  link_in(bytes.load_le64(@slots_at() + 8 * (slot / slots_per_word)), u16(slot))
+}
+
+// The same, given the word of a direct table that has the slot.
+pub inline fn link_in(word: u64, slot: u16) -> (Int, Bool) {
   bit = u64(1) << (slot % slots_per_word)
   (Int(word >> slots_per_word) + (word & (bit - 1)).count_ones(), word & bit != 0)
 }
@@ -154,15 +159,19 @@ pub inline fn PackedPage.address(self, bytes: [u8], link: Int) -> u32 {
   if @has_addresses() { bytes.load_le32(@address_at(link)) } else { 0 }
 }
 
-// Returns the first entry of the link's leaf, and its number of entries.
-pub inline fn PackedPage.leaf(self, bytes: [u8], link: Int) -> (Int, Int) {
-  bounds = bytes.load_le32(@starts_at() + 2 * link)
+// A leaf's bounds are its start and the next link's.
+inline fn PackedPage.bounds(self, bytes: [u8], link: Int) -> u32 {
+  bytes.load_le32(@starts_at() + 2 * link)
+}
+
+// Returns the leaf's first entry, and its number of entries.
+pub inline fn leaf_in(bounds: u32) -> (Int, Int) {
   first = Int(bounds & 0xffff)
   (first, Int(bounds >> 16) - first)
 }
 
-pub inline fn PackedPage.longest_in_leaf(self, bytes: [u8], link: Int, dialed: Stem) -> Cell {
-  (first, count) = @leaf(bytes, link)
+pub inline fn PackedPage.longest_in_leaf(self, bytes: [u8], bounds: u32, dialed: Stem) -> Cell {
+  (first, count) = leaf_in(bounds)
   stems_at = @leaf_stems_at() + (first << @stem_shift())
   carriers_at = @leaf_carriers_at() + (first << @value_shift())
   if @stem_shift() == 1 {
@@ -180,7 +189,7 @@ pub inline fn PackedPage.longest_in_leaf(self, bytes: [u8], link: Int, dialed: S
 }
 
 // Returns a bit for each of the first `count` bytes that's `a` or `b`.
-inline fn find_either(bytes: [u8], count: Int, a: u8, b: u8) -> u64 {
+pub inline fn find_either(bytes: [u8], count: Int, a: u8, b: u8) -> u64 {
   if count <= 16 <= bytes.size {
     return u64(masks.bitmask_x16(k => (bytes[k] == a) | (bytes[k] == b))) & ((u64(1) << count) - 1)
   }
@@ -190,37 +199,15 @@ inline fn find_either(bytes: [u8], count: Int, a: u8, b: u8) -> u64 {
   matches
 }
 
-// These three ask the processor for the bytes that the methods above will soon read.
-
-pub inline fn PackedPage.prefetch_stem(self, bytes: [u8], dialed: Stem) {
-  if @is_direct() {
-    bytes.prefetch(@slots_at() + 8 * ((dialed - first_full_stem) / slots_per_word))
-    bytes.prefetch(@cells_at() + (shortened(dialed, max(@cell_count(), 10)) << @value_shift()))
-  } else {
-    for line in 0..3 { bytes.prefetch(@slots_at() + 64 * line) }
-  }
-}
-
-pub inline fn PackedPage.prefetch_link(self, bytes: [u8], link: Int) {
-  bytes.prefetch(@starts_at() + 2 * link)
-}
-
-pub inline fn PackedPage.prefetch_leaf(self, bytes: [u8], link: Int) {
-  (first, _) = @leaf(bytes, link)
-  bytes.prefetch(@leaf_stems_at() + (first << @stem_shift()))
-  bytes.prefetch(@leaf_stems_at() + (first << @stem_shift()) + 15)
-  bytes.prefetch(@leaf_carriers_at() + (first << @value_shift()))
-}
-
 // What a page and its leaves say about a number: the longest match in the page, the one in the leaf
 // that it leads to, if any, and the address of the next record, or zero.
 pub data Step { found: Cell, in_leaf: Cell? = none, next: u32 = 0 }
 
-// `digits` are the number's, from this page's on.
-pub fn PackedPage.step(self, bytes: [u8], digits: [u8]) -> Step {
-  stem = stems.stem_of(digits.first_items(stems.stride))
+// `rest` has the number's digits from this page's on.
+pub inline fn PackedPage.step(self, bytes: [u8], rest: [u8]) -> Step {
+  stem = digits.stem_at(rest, 0)
   found = @longest(bytes, stem)
-  if digits.size <= stems.stride { return Step { found } }
+  if rest.size <= stems.stride { return Step { found } }
 
   (link, is_linked) = @link(bytes, stem - first_full_stem)
   if not is_linked { return Step { found } }
@@ -228,6 +215,6 @@ pub fn PackedPage.step(self, bytes: [u8], digits: [u8]) -> Step {
   next = @address(bytes, link)
   if next != 0 { return Step { found, next } }
 
-  below = stems.stem_of(digits[stems.stride..].first_items(stems.stride))
-  Step { found, in_leaf: @longest_in_leaf(bytes, link, below) }
+  below = digits.stem_at(rest, 1)
+  Step { found, in_leaf: @longest_in_leaf(bytes, @bounds(bytes, link), below) }
 }

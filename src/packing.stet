@@ -1,8 +1,14 @@
 part of packed_page
 
 // Adds the page's bytes to `out`, in the form that its entry count calls for.
-pub simd fn pack(page: OpenPage, threshold: Threshold, edit out: List<u8>) {
-  packed = PackedPage { at: 0, header: header_for(page, page.entry_count() > threshold) }
+pub fn pack(page: OpenPage, threshold: Threshold, edit out: List<u8>) {
+  is_crowded = page.entry_count() > threshold
+  pack_as(page, if is_crowded { cells_needed(page.prefixes) } else { none }, edit out)
+}
+
+// Makes a direct table with this many cells, or with none, a list.
+simd fn pack_as(page: OpenPage, direct_cells: Int?, edit out: List<u8>) {
+  packed = PackedPage { at: 0, header: header_for(page, direct_cells) }
   start = out.size
   out.grow_by(packed.end(), 0)
   edit bytes = out[start..]
@@ -42,7 +48,7 @@ inline fn PackedPage.store_children(self, links: Links, edit bytes: [u8]) {
 }
 
 // Chooses the narrowest numbers that hold the page's stems and carriers.
-inline fn header_for(page: OpenPage, is_direct: Bool) -> u64 {
+inline fn header_for(page: OpenPage, direct_cells: Int?) -> u64 {
   links = page.links
   var top_carrier: u32 = 0, top_stem: u16 = 0, top_address: u32 = 0
   for entry in page.prefixes.entries { top_carrier = max(top_carrier, entry.value) }
@@ -54,8 +60,8 @@ inline fn header_for(page: OpenPage, is_direct: Bool) -> u64 {
   flags = (1 + Int(cell_bits > 16) + Int(cell_bits > 32))
     | (Int(top_stem >= first_full_stem) << wide_stems_bit)
     | (Int(top_address > 0) << addresses_bit)
-  tag: u8 = if is_direct { direct_tag } else { list_tag }
-  cell_count = if is_direct { cells_needed(page.prefixes) } else { page.prefixes.entries.size }
+  tag: u8 = if direct_cells is none { list_tag } else { direct_tag }
+  cell_count = direct_cells else page.prefixes.entries.size
   u64(tag)
     | (u64(flags) << 8)
     | (u64(u16(cell_count)) << 16)

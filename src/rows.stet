@@ -7,7 +7,7 @@ import ./records { Records }
 import ./stems { are_digits }
 
 // Lines are read, looked up and printed this many at a time.
-pub const group_size = 128
+pub const group_size = 256
 
 // Where a line's digits are in its text. A line that isn't a number has none.
 pub data Number { at: Size = 0, size: Size = 0 }
@@ -61,12 +61,29 @@ pub inline fn rows_for<E>(
 simd fn read_numbers(text: [u8], edit position: Size, edit numbers: [Number]) -> Size {
   var at = position, count = 0
   while count < numbers.size and at < text.size {
-    (numbers[count], at) = read_short_number(text, at) else read_any_line(text, at)
+    (number, next) = read_short_number(text, at) else read_any_line(text, at)
+    numbers[count] = number
+    at = next
     count += 1
+
+    // Guessing that the next lines are as long lets the processor read several at once.
+    size = number.size
+    while size < number_block and count < numbers.size and is_line_of_digits(text, at, size) {
+      numbers[count] = Number { at, size }
+      at += size + 1
+      count += 1
+    }
   }
 
   position = at
   count
+}
+
+inline fn is_line_of_digits(text: [u8], at: Size, size: Size) -> Bool {
+  require size < number_block
+
+  block = text.slice(at, at + number_block) else return false
+  digits.count_leading(block) == size and block[size] == '\n'
 }
 
 // This and the next return the line's number, and where the next line begins.

@@ -13,16 +13,29 @@ fn loaded_rows(lines: [u8]) -> Rows {
   loaded.rows(lines)
 }
 
-// With few digits, prefixes often nest.
-fn any_digits(max_length: Int) -> Text {
-  List.filled_by(1 + Sim.below(max_length), _ => sim.one_of(["0", "9", "9", "9"])).join("")
+// With few digits, prefixes often nest. With all ten after the sixth, a third page gets many
+// leaves.
+fn any_digits(max_length: Int, is_crowded: Bool) -> Text {
+  length = 1 + max(Sim.below(max_length), Sim.below(max_length))
+  List
+    .filled_by(length, at => if not is_crowded {
+      sim.one_of(["0", "9", "9", "9"])
+    } else if at < 6 {
+      "9"
+    } else {
+      "{Sim.below(if at < 8 { 3 } else { 10 })}"
+    })
+    .join("")
 }
 
-test "a snapshot and the cache both agree with a flat map" (count: u8, longest: u8) {
-  max_length = 1 + longest % 20
+test "a snapshot and the cache both agree with a flat map" (count: u8, is_crowded: Bool) {
+  max_length = sim.one_of([4, 8, 11, 11, 12, 20])
+  has_nine_digits = sim.one_of([false, false, true])
   var plain = Model { threshold: sim.one_of([0, 1, 3, 64]) }, text = ""
   for _ in 0..count {
-    prefix = any_digits(max_length)
+    prefix = any_digits(max_length, is_crowded)
+    if prefix.size == 9 and not has_nine_digits { continue }
+
     carrier = "C".repeat(sim.one_of([1, 29, 30, 50])) + "{Sim.below(3)}"
     text.add("add {prefix} {carrier}\n")
     plain.carriers[prefix] = carrier
@@ -30,7 +43,8 @@ test "a snapshot and the cache both agree with a flat map" (count: u8, longest: 
 
   records.create("t", plain.threshold)
   _ = update.apply("t", batch.parse(text))
-  numbers = plain.carriers.keys() + List.filled_by(group_size, _ => any_digits(20))
+  numbers = plain.carriers.keys().flat_map(prefix => [prefix, "{prefix}9"])
+    + List.filled_by(group_size, _ => any_digits(20, is_crowded))
   lines = numbers
     .map(number => sim.one_of(["", "", "+", " +"]) + number + sim.one_of(["", "", "\r", "\t "]))
     .join("\n")
@@ -39,6 +53,26 @@ test "a snapshot and the cache both agree with a flat map" (count: u8, longest: 
   rows = loaded_rows(lines)
   expect rows.text.utf8_lossy() == plain.lookup(numbers)
   expect rows == finder.rows(Records.open("t", :reading), lines)
+}
+
+test "a shortcut finds the longest match at every level, in leaves of every size" {
+  var plain = Model { threshold: 64 }, prefixes: List<Text> = ["14", "1415", "1415551", "14155512"]
+  last_digits = each(2, 3)
+  for slot, count in [1, 2, 15, 16, 17, 32, 33, 63] {
+    start = "141555{(slot * 62).zero_pad(3)}"
+    prefixes.push("{start}1")
+    for n in 0..count { prefixes.push(start + (n * 3 / 2).zero_pad(last_digits)) }
+  }
+
+  for at, prefix in prefixes { plain.carriers[prefix] = "C{at}" }
+  records.create("t", plain.threshold)
+  _ = update.apply("t", batch.parse(plain.list()))
+  loaded = Snapshot.load(Records.open("t", :reading)) else panic("the table should load")
+  expect loaded.shortcuts.count(shortcut => shortcut.page_reads == 3) == 1
+
+  numbers =
+    prefixes.flat_map(prefix => [prefix, "{prefix}00000000", "{prefix[..prefix.size - 1]}8"])
+  expect loaded.rows(numbers.join("\n")).text.utf8_lossy() == plain.lookup(numbers)
 }
 
 const first_pages: [u8] = embed "../test/first_format/pages"

@@ -1,0 +1,175 @@
+// Looks a group of numbers up in a snapshot.
+//
+// Most reads of a page miss the processor's cache. So numbers that have a `Shortcut` take each step
+// together, and ask for the bytes of their next step ahead of time.
+part of snapshot
+
+import hint
+
+// A number that takes a shortcut has all three digits of its third page, and one for a leaf.
+const min_shortcut_digits = 3 * stride + 1
+
+// Which of a group's numbers take some step.
+type Queue { indexes: [u8; group_size] = [0; group_size], size: Size = 0 }
+
+// Each array has an item for each number of the group, and is filled by one step for the next.
+type Steps {
+  slow: Queue = Queue {},
+  in_leaf: Queue = Queue {},
+  matched: Queue = Queue {},
+  shortcut_at: [u32; group_size] = [0; group_size],
+  slots: [u16; group_size] = [0; group_size],
+  two_digits: [u8; group_size] = [0; group_size],
+  word_at: [u32; group_size] = [0; group_size],
+  cell_at: [u32; group_size] = [0; group_size],
+  next_read_at: [u32; group_size] = [0; group_size],
+  bounds: [u32; group_size] = [0; group_size],
+}
+
+pub fn Snapshot.rows(self, lines: [u8]) -> Rows {
+  var steps = Steps {}
+  rows_for(lines, @labels, (numbers, edit answers) => {
+    steps.read_digits(self, lines, numbers)
+    steps.find_pages(@bytes, @shortcuts, numbers.size)
+    steps.read_pages(@bytes, @shortcuts, edit answers)
+    steps.find_leaves(@bytes, @shortcuts)
+    steps.search_leaves(@bytes, @shortcuts, lines, numbers, edit answers)
+    for index in steps.matched.items() {
+      answers[index].carrier = @bytes.load_le16(steps.next_read_at[index])
+    }
+
+    for index in steps.slow.items() {
+      answers[index] = find(@bytes, @root, numbers[index].within(lines))
+    }
+  })
+}
+
+inline fn Queue.items(self) -> [u8] { @indexes[..@size] }
+
+simd fn find(bytes: [u8], root: u32, number: [u8]) -> Answer {
+  lookup.descend(root, number, (at, rest) => PackedPage(bytes, at).step(bytes, rest))
+}
+
+simd fn Steps.read_digits(edit self, snapshot: Snapshot, text: [u8], numbers: [Number]) {
+  require numbers.size <= group_size
+
+  shortcuts = snapshot.shortcuts[..]
+  for index, number in numbers {
+    if number.size < min_shortcut_digits {
+      @shortcut_at[index] = 0
+      continue
+    }
+
+    // This makes each pair of digits a number, in 16 bits of its own.
+    first_eight = text.load_le64(number.at) & 0x0f0f_0f0f_0f0f_0f0f
+    pairs = (first_eight * 10 + (first_eight >> 8)) & 0x00ff_00ff_00ff_00ff
+    at = snapshot.blocks[u8.wrap(pairs)] + 100 * u32(u8.wrap(pairs >> 16)) + u8.wrap(pairs >> 32)
+    shortcuts.prefetch(at)
+    @shortcut_at[index] = at
+    @two_digits[index] = u8.wrap(pairs >> 48)
+    @slots[index] = 10 * u16(u8.wrap(pairs >> 48)) + (text[number.at + 8] & 0x0f)
+  }
+}
+
+simd fn Steps.find_pages(edit self, bytes: [u8], shortcuts: [Shortcut], count: Size) {
+  require count <= group_size
+
+  var queued = 0
+  for index in 0..count {
+    shortcut = shortcuts[@shortcut_at[index]]
+    word_at = shortcut.page.word_at(@slots[index])
+    cell_at = shortcut.page.cell_at(@two_digits[index])
+    bytes.prefetch(word_at)
+    bytes.prefetch(cell_at)
+    @word_at[index] = word_at
+    @cell_at[index] = cell_at
+    @slow.indexes[queued] = u8(index)
+    queued += Int(shortcut.page_reads == 0)
+  }
+
+  @slow.size = queued
+}
+
+simd fn Steps.read_pages(edit self, bytes: [u8], shortcuts: [Shortcut], edit answers: [Answer]) {
+  require answers.size <= group_size
+
+  var queued = 0
+  for index, edit answer in answers {
+    shortcut = shortcuts[@shortcut_at[index]]
+    (link, is_linked) = packed_page.link_in(bytes.load_le64(@word_at[index]), @slots[index])
+    bounds_at = shortcut.page.bounds_at(link)
+    bytes.prefetch(Int(bounds_at) * Int(is_linked))
+    @next_read_at[index] = bounds_at
+    @in_leaf.indexes[queued] = u8(index)
+    queued += Int(is_linked)
+
+    cell = bytes.load_le16(@cell_at[index])
+    inherits = Int(cell == 0)
+    answer = Answer {
+      carrier: u32(carrier_in(cell) + inherits * shortcut.carrier),
+      length: 2 * stride + length_in(cell) + inherits * (Int(shortcut.length) - 2 * stride),
+      page_reads: Int(shortcut.page_reads) + Int(is_linked),
+    }
+  }
+
+  @in_leaf.size = queued
+}
+
+simd fn Steps.find_leaves(edit self, bytes: [u8], shortcuts: [Shortcut]) {
+  for index in @in_leaf.items() {
+    bounds = bytes.load_le32(@next_read_at[index])
+    (first, count) = packed_page.leaf_in(bounds)
+    stems_at = shortcuts[@shortcut_at[index]].page.stem_at(first)
+    bytes.prefetch(stems_at)
+    bytes.prefetch(Int(stems_at) + max(count, 15))
+    @bounds[index] = bounds
+    @next_read_at[index] = stems_at
+  }
+}
+
+simd fn Steps.search_leaves(
+  edit self,
+  bytes: [u8],
+  shortcuts: [Shortcut],
+  text: [u8],
+  numbers: [Number],
+  edit answers: [Answer],
+) {
+  var queued = 0
+  for index in @in_leaf.items() {
+    page = shortcuts[@shortcut_at[index]].page
+    number = numbers[index]
+    if page.has_wide_stems {
+      search_wide_leaf(bytes, page, @bounds[index], number.within(text), edit answers[index])
+      continue
+    }
+
+    one_digit = text[number.at + 3 * stride] & 0x0f
+    var two_digits = one_digit
+    if number.size > min_shortcut_digits {
+      two_digits = 10 + 10 * one_digit + (text[number.at + 3 * stride + 1] & 0x0f)
+    }
+
+    (first, count) = packed_page.leaf_in(@bounds[index])
+    stems = bytes[@next_read_at[index]..]
+    matches = packed_page.find_either(stems, count, two_digits, one_digit)
+    if matches == 0 { continue }
+
+    last = matches.bit_width() - 1
+    answers[index].length = 3 * stride + 1 + Int(stems[last] >= 10)
+    @next_read_at[index] = page.carrier_at(first + last)
+    bytes.prefetch(@next_read_at[index])
+    @matched.indexes[queued] = index
+    queued += 1
+  }
+
+  @matched.size = queued
+}
+
+fn search_wide_leaf(bytes: [u8], page: CommonPage, bounds: u32, number: [u8], edit answer: Answer) {
+  hint.no_inline()
+
+  // `read_pages` has counted the leaf already.
+  answer.page_reads -= 1
+  answer.visit(PackedPage(bytes, page.at).longest_in_leaf(bytes, bounds, digits.stem_at(number, 3)))
+}
