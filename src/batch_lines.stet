@@ -100,7 +100,7 @@ inline fn parse_common_line(window: [u8], known: KnownNames) -> (Change, Int)? {
 }
 
 // A name's bytes, padded with zeros, and its size in the last byte.
-data NameKey { words: [u64; 3] }
+data NameKey { low: u64 = 0, middle: u64 = 0, high: u64 = 0 }
 
 const name_masks = List.filled(24, u8(0xff)) + List.filled(24, u8(0))
 
@@ -110,11 +110,9 @@ inline fn NameKey.of(text: [u8], size: Size) -> NameKey {
 
   mask = name_masks[24 - size..]
   NameKey {
-    words: [
-      text.load_le64(0) & mask.load_le64(0),
-      text.load_le64(8) & mask.load_le64(8),
-      (text.load_le64(16) & mask.load_le64(16)) | (u64(size) << 56),
-    ],
+    low: text.load_le64(0) & mask.load_le64(0),
+    middle: text.load_le64(8) & mask.load_le64(8),
+    high: (text.load_le64(16) & mask.load_le64(16)) | (u64(size) << 56),
   }
 }
 
@@ -122,15 +120,13 @@ inline fn NameKey.of(text: [u8], size: Size) -> NameKey {
 type KnownNames { places: List<(NameKey, u32)> } where places.size > 0
 
 fn KnownNames.new(text_size: Size) -> KnownNames {
-  KnownNames {
-    places: List.filled((text_size / 32).clamp(1, 8192), (NameKey { words: [0; 3] }, u32(0))),
-  }
+  KnownNames { places: List.filled((text_size / 32).clamp(1, 8192), (NameKey {}, u32(0))) }
 }
 
 inline fn KnownNames.place_of(self, key: NameKey) -> Int {
-  hash = (key.words[0] *% 0x9e37_79b9_7f4a_7c15)
-    +% (key.words[1] *% 0xc2b2_ae3d_27d4_eb4f)
-    +% (key.words[2] *% 0x1656_67b1_9e37_79f9)
+  hash = (key.low *% 0x9e37_79b9_7f4a_7c15)
+    +% (key.middle *% 0xc2b2_ae3d_27d4_eb4f)
+    +% (key.high *% 0x1656_67b1_9e37_79f9)
   Int(hash.mul_high(u64(@places.size)))
 }
 

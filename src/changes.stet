@@ -52,7 +52,9 @@ pub fn Spill.change(edit self, depth_count: Int, carrier: u32, stem_at: fn(Int) 
 inline fn Change.is_spilled(self) -> Bool { @bits >= spilled_flag }
 inline fn Change.place(self) -> Int { Int(@bits & ~spilled_flag) }
 
-inline fn Change.packed_code(self, depth: Int) -> Code {
+pub inline fn Change.packed_carrier(self) -> u32 { u32(@bits & max_packed_carrier) }
+
+pub inline fn Change.packed_code(self, depth: Int) -> Code {
   Int((@bits >> shift_at(depth)) & ((1 << code_bits) - 1))
 }
 
@@ -63,7 +65,7 @@ pub inline fn Spill.code(self, change: Change, depth: Size) -> Code {
 }
 
 pub inline fn Spill.carrier(self, change: Change) -> u32 {
-  if change.is_spilled() { @words[change.place()] } else { u32(change.bits & max_packed_carrier) }
+  if change.is_spilled() { @words[change.place()] } else { change.packed_carrier() }
 }
 
 // Takes over a change that belongs with another spill, and gives it a new carrier.
@@ -76,6 +78,30 @@ fn Spill.rebuild(edit self, change: Change, from: Spill, carrier: u32) -> Change
   var depth_count: Size = 1
   while from.code(change, depth_count) != 0 { depth_count += 1 }
   @change(depth_count, carrier, depth => from.code(change, depth) - 1)
+}
+
+// Counts the sorted changes that go through the same link at this depth as the first. Returns none
+// unless each is packed, and adds a different prefix that ends in the next page.
+pub inline fn changes_in_new_leaf(changes: [Change], depth: Size) -> Size? {
+  if depth + 1 >= packed_depths { return none }
+
+  link_shift = shift_at(depth)
+  deeper_codes = (u64(1) << shift_at(depth + 1)) - (1 << carrier_bits)
+  link = changes[0].bits >> link_shift
+  var previous: u64 = 0
+  for count, change in changes {
+    if change.is_spilled() { return none }
+    if change.bits >> link_shift != link { return count }
+
+    prefix = change.bits >> carrier_bits
+    if prefix == previous or change.bits & deeper_codes != 0 or change.packed_carrier() == 0 {
+      return none
+    }
+
+    previous = prefix
+  }
+
+  changes.size
 }
 
 // With fewer changes than this, counting every code takes longer than comparing.

@@ -1,7 +1,7 @@
 // All that one batch writes to a file. Applying it twice is the same as applying it once.
 //
-// Saved, it's a signature, the file's old size, and the offset, size and bytes of each write, with
-// the tail last. A checksum of all that ends it. The numbers are little-endian u64s.
+// Saved, it's a signature, the file's old size, and the offset, size and bytes of each write.
+// A checksum of all that ends it. The numbers are little-endian u64s.
 import bytes { Bytes }
 import crc
 import sorted { SortedMap }
@@ -9,21 +9,38 @@ import sorted { SortedMap }
 const signature = "JOURNAL2"
 const checksum_bytes = 8
 
-// `patches` go over the file's first `old_size` bytes, by offset, and `tail` goes after them. No
-// two patches overlap.
+// `patches` has the bytes to write, by offset. No two overlap, and they cover all that the file
+// gains.
 pub type Writes {
   pub readonly old_size: Size,
+  pub readonly new_size: Size,
   pub readonly patches: SortedMap<Size, List<u8>>,
-  pub readonly tail: List<u8>,
 }
 
-pub fn Writes.new(old_size: Size) -> Writes { Writes { old_size, patches: SortedMap(), tail: [] } }
+pub fn Writes.new(old_size: Size) -> Writes {
+  Writes { old_size, new_size: old_size, patches: SortedMap() }
+}
 
-pub fn Writes.is_empty(self) -> Bool { @patches.is_empty() and @tail.is_empty() }
+// Small additions are gathered into patches of this size, to save system calls.
+const gathered_bytes = 256 << 10
 
-pub fn Writes.new_size(self) -> Size { @old_size + @tail.size }
+pub fn Writes.append(edit self, data: [u8]) {
+  require data.size > 0
 
-pub fn Writes.grow(edit self, size: Size) { @tail.grow_by(size, 0) }
+  last_at = @patches.last()?.key else 0
+  if last_at >= @old_size
+      and edit @patches.get(last_at) is some(last)
+      and last.size + data.size <= gathered_bytes {
+    last.extend(data)
+  } else {
+    var patch = List<u8>()
+    patch.reserve(gathered_bytes)
+    patch.extend(data)
+    _ = @patches.put(@new_size, patch)
+  }
+
+  @new_size += data.size
+}
 
 // Returns the offsets of the patches that have a byte in `start..end`.
 fn Writes.patches_in(self, start: Size, end: Size) -> List<Size> {
@@ -37,9 +54,7 @@ fn Writes.patches_in(self, start: Size, end: Size) -> List<Size> {
 }
 
 pub fn Writes.write(edit self, at: Size, take data: List<u8>) {
-  require data.size > 0, at + data.size <= if at < @old_size { @old_size } else { @new_size() }
-
-  if at >= @old_size { return copy_overlap(data, at, edit @tail, @old_size) }
+  require data.size > 0, at + data.size <= @new_size
 
   end = at + data.size
   for start in @patches_in(at, end) {
@@ -66,8 +81,6 @@ pub fn Writes.overlay(self, at: Size, edit data: [u8]) {
   for start in @patches_in(at, at + data.size) {
     copy_overlap(@patches.get(start) else panic("the patch was just found"), start, edit data, at)
   }
-
-  copy_overlap(@tail, @old_size, edit data, at)
 }
 
 // Both are parts of one file, and come with their offsets in it.
@@ -93,16 +106,9 @@ pub fn Writes.encode<E>(self, add: fn([u8]) fails E) {
 fn Writes.each_piece<E>(self, add: fn([u8]) fails E) {
   add(concat([signature, u64(@old_size).le_bytes()]))
   for (at, patch) in @patches.pairs() {
-    add(heading(at, patch))
+    add(concat([u64(at).le_bytes(), u64(patch.size).le_bytes()]))
     add(patch)
   }
-
-  add(heading(@old_size, @tail))
-  add(@tail)
-}
-
-fn heading(at: Size, data: [u8]) -> List<u8> {
-  concat([u64(at).le_bytes(), u64(data.size).le_bytes()])
 }
 
 pub fn Writes.decode(encoded: [u8]) -> Writes? {
@@ -113,23 +119,25 @@ pub fn Writes.decode(encoded: [u8]) -> Writes? {
   var rest = encoded[..end].strip_prefix(signature) else return decode_first_format(encoded[..end])
   var writes = Writes(try size_at(rest, 0))
   rest = rest[8..]
-  loop {
-    at = try size_at(rest, 0)
+  while not rest.is_empty() {
     data = try rest.slice(16, 16 + try size_at(rest, 8))
+    if not writes.restore(try size_at(rest, 0), data) { return none }
     rest = rest[16 + data.size..]
-    if rest.is_empty() {
-      writes.tail = copy data
-      return if at == writes.old_size { writes } else { none }
-    }
-
-    if not writes.can_patch(at, data) { return none }
-    writes.write(at, copy data)
   }
+
+  writes
 }
 
 fn size_at(encoded: [u8], at: Int) -> Size? { Size.of(try encoded.le64(at)) }
 
-fn Writes.can_patch(self, at: Size, data: [u8]) -> Bool { at < at + data.size <= @old_size }
+// Makes a write that was saved. Returns false if it doesn't fit the file.
+fn Writes.restore(edit self, at: Size, data: [u8]) -> Bool {
+  if data.is_empty() { return true }
+  if at != @new_size and at + data.size > @new_size { return false }
+
+  if at == @new_size { @append(data) } else { @write(at, copy data) }
+  true
+}
 
 // A journal that the program's first version left.
 data Journal { old_size: Size, patches: Map<Size, List<u8>>, tail: List<u8> }
@@ -138,11 +146,10 @@ Journal is Bytes { is_saved = true }
 
 fn decode_first_format(encoded: [u8]) -> Writes? {
   Journal { old_size, patches, tail } = try bytes.try_decode<Journal>(encoded)
-  var writes = Writes { old_size, patches: SortedMap(), tail }
+  var writes = Writes(old_size)
   for at, data in patches {
-    if not writes.can_patch(at, data) { return none }
-    writes.write(at, data)
+    if not writes.restore(at, data) { return none }
   }
 
-  writes
+  if writes.restore(old_size, tail) { writes } else { none }
 }

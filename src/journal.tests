@@ -5,7 +5,8 @@ test "where writes overlap the later one wins, in memory and once saved" (
   read_from: Offset,
 ) {
   var writes = Writes(40), plain = List.filled(44, u8(0))
-  writes.grow(4)
+  writes.append([0, 0])
+  writes.append([0, 0])
   writes.write(41, [7, 8])
   plain[41..43].copy_from([7, 8])
   for index, (a, b) in ranges {

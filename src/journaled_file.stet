@@ -70,15 +70,14 @@ fn apply(journal: Writes, folder: Path, file: io.File) {
 
   // A new block whose sync once failed can't be saved by writing it again, only by cutting it off.
   file.resize(journal.old_size)
-  file.write_at(journal.old_size, journal.tail)
   for (at, patch) in journal.patches.pairs() { file.write_at(at, patch) }
   file.sync()
   io.remove(journal_path(folder))
 }
 
-pub fn JournaledFile.size(self) -> Size { @journal.new_size() }
+pub fn JournaledFile.size(self) -> Size { @journal.new_size }
 
-pub fn JournaledFile.has_changes(self) -> Bool { not @journal.is_empty() }
+pub fn JournaledFile.has_changes(self) -> Bool { not @journal.patches.is_empty() }
 
 // Fills `data` with the bytes from this offset on.
 pub fn JournaledFile.read_into(self, at: Size, edit data: [u8]) {
@@ -98,10 +97,10 @@ pub fn JournaledFile.read(self, at: Size, size: Size) -> List<u8> {
   data
 }
 
-// This and `grow` only change the journal, in memory.
+// This and `append` only change the journal, in memory.
 pub fn JournaledFile.write(edit self, at: Size, take data: List<u8>) { @journal.write(at, data) }
 
-pub fn JournaledFile.grow(edit self, size: Size) { @journal.grow(size) }
+pub fn JournaledFile.append(edit self, data: [u8]) { @journal.append(data) }
 
 pub fn JournaledFile.commit(take self) {
   // The file isn't touched until the journal is on the disk.

@@ -6,7 +6,7 @@ fn run_batch() {
   var file = JournaledFile.open("t", :writing)
   file.write(0, "AA".bytes)
   file.write(4, "CC".bytes)
-  file.grow(2)
+  file.append("dd")
   file.write(6, "DD".bytes)
   file.commit()
 }

@@ -35,7 +35,7 @@ pub fn OpenPage.entry_count(self) -> Int { @prefixes.entries.size + @links.slots
 pub fn OpenPage.become_leaf(edit self, entries: [Entry]) {
   @links.clear()
   @prefixes.clear()
-  for entry in entries { @prefixes.set(entry.key, entry.value) }
+  for entry in entries { @prefixes.push(entry) }
 }
 
 // Returns what its parent holds in the page's place, or none if it needs a record.
@@ -51,7 +51,7 @@ pub fn OpenPage.of(page: Page) -> OpenPage {
     if is_link(entry.key) {
       open.links.push(entry.key - stem_count, :record(entry.value))
     } else {
-      open.prefixes.set(entry.key, entry.value)
+      open.prefixes.push(entry)
     }
   }
 
@@ -117,7 +117,11 @@ pub fn Links.extend(edit self, from: Links, first: Size, end: Size) {
   entries_start = from.starts[first]
   entries_end = from.starts[end]
   new_start = u16(@leaf_stems.size)
-  for start in from.starts[first + 1..end + 1] { @starts.push(start - entries_start + new_start) }
+  copied_at = @starts.size
+  @starts.extend(from.starts[first + 1..end + 1])
+  if new_start != entries_start {
+    for edit start in @starts[copied_at..] { start = start - entries_start + new_start }
+  }
 
   @slots.extend(from.slots[first..end])
   @addresses.extend(from.addresses[first..end])

@@ -19,7 +19,7 @@ import ./open_page { Links, OpenPage, max_leaf_entries }
 import ./page { Threshold }
 import ./short_list { ShortList }
 import ./stems {
-  Slot, Stem, Value, first_full_stem, length_of, shorter, slot_count, stem_count, shortened,
+  Entry, Slot, Stem, Value, first_full_stem, length_of, shorter, slot_count, stem_count, shortened,
 }
 
 const list_tag = 'S'

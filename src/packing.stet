@@ -17,8 +17,7 @@ simd fn pack_as(page: OpenPage, direct_cells: Int?, edit out: List<u8>) {
   links = page.links
   if packed.is_direct() {
     if not links.slots.is_empty() { store_words(links.slots, edit bytes[packed.slots_at()..]) }
-    cells = copied_into_cells(page.prefixes, packed.cell_count())
-    store_all(cells.size, packed.value_shift(), edit bytes[packed.cells_at()..], i => cells[i])
+    packed.store_cells(page.prefixes, edit bytes[packed.cells_at()..])
   } else {
     prefixes = page.prefixes.entries
     store_all(links.slots.size, 1, edit bytes[packed.slots_at()..], i => links.slots[i])
@@ -78,15 +77,19 @@ fn cells_needed(prefixes: ShortList) -> Int {
   }
 }
 
-// A stem that isn't a prefix gets a copy of the cell of the stem that's one digit shorter.
-fn copied_into_cells(prefixes: ShortList, count: Int) -> List<Cell> {
-  var cells = List.filled(count, u64(0))
+// Copies each prefix into the cells of all the stems that it begins. Longer prefixes come later,
+// and so take over their cells.
+inline fn PackedPage.store_cells(self, prefixes: ShortList, edit out: [u8]) {
+  shift = @value_shift()
   for entry in prefixes.entries {
-    cells[entry.key] = cell_of(entry.value, length_of(entry.key))
+    cell = cell_of(entry.value, length_of(entry.key))
+    var first = Int(entry.key), count = 1
+    while first < @cell_count() {
+      store_all(count, shift, edit out[first << shift..], _ => cell)
+      first = 10 * (first + 1)
+      count *= 10
+    }
   }
-
-  for stem in 10..count { cells[stem] |= cells[shorter(stem)] * u64(cells[stem] == 0) }
-  cells
 }
 
 inline fn store_words(slots: [u16], edit bytes: [u8]) {

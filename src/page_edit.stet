@@ -1,5 +1,5 @@
 // Makes a batch's changes in one page and its leaves. It touches no file.
-import ./changes { Change, Spill }
+import ./changes { Change, Spill, changes_in_new_leaf }
 import ./open_page { Child, Links, OpenPage, fits_in_leaf }
 import ./page { Threshold }
 import ./stems { Slot, Value, first_full_stem }
@@ -9,10 +9,15 @@ pub data Tally { added: Int = 0, moved: Int = 0, removed: Int = 0, unchanged: In
 
 // A prefix that isn't stored has the carrier zero.
 inline fn Tally.count(edit self, before: u32, after: u32) {
-  @unchanged += Int(before == after)
-  @added += Int((before == 0) & (after != 0))
-  @removed += Int((before != 0) & (after == 0))
-  @moved += Int((before != after) & (before != 0) & (after != 0))
+  if before == after {
+    @unchanged += 1
+  } else if before == 0 {
+    @added += 1
+  } else if after == 0 {
+    @removed += 1
+  } else {
+    @moved += 1
+  }
 }
 
 pub fn Tally.add(edit self, more: Tally) {
@@ -58,6 +63,12 @@ pub simd fn Editor.apply(
     }
 
     slot = Slot(spill.code(changes[at], depth) - 1 - first_full_stem)
+    if copied == page.links.slots.size
+        and @append_leaf(context, depth, slot, changes[at..]) is some(count) {
+      at += count
+      continue
+    }
+
     (run, is_deep) = first_run(spill, depth, changes[at..])
     at += run.size
 
@@ -106,6 +117,28 @@ pub fn Editor.set_prefix(
   @tally.count(before, after)
   page.prefixes.set(stem, Value.of(after))
   before != after
+}
+
+// A shortcut for loading a table, where a new link's changes just add a few different prefixes.
+// Returns how many changes it made, or none if they aren't like that.
+inline fn Editor.append_leaf(
+  edit self,
+  context: Context,
+  depth: Size,
+  slot: Slot,
+  changes: [Change],
+) -> Size? {
+  count = try changes_in_new_leaf(changes, depth)
+  if not fits_in_leaf(count, context.threshold) { return none }
+
+  ids = context.ids[..]
+  for change in changes[..count] {
+    @spare.push_leaf_entry(u16(change.packed_code(depth + 1) - 1), ids[change.packed_carrier()])
+  }
+
+  @spare.end_link(slot, 0)
+  @tally.added += count
+  count
 }
 
 // Returns the changes that are below the same slot as the first, and whether any goes past the next

@@ -134,8 +134,16 @@ pub fn Records.put(edit self, current: Extent?, payload: [u8]) -> Address {
     @release(extent)
   }
 
-  address = @allocate(capacity)
-  @write(address, payload)
+  if @take_free(capacity) is some(address) {
+    @write(address, payload)
+    return address
+  }
+
+  address = Address.of(@file.size() / unit_bytes) else fail TooLarge {}
+  var record = List.filled(capacity, u8(0))
+  sum = frame(offset_of(address), payload, edit record[..frame_bytes + payload.size])
+  @header.fingerprint = mixed(@header.fingerprint, sum)
+  @file.append(record)
   address
 }
 
@@ -157,19 +165,14 @@ fn Records.next_free(self, extent: Extent) -> Address? {
   Address.of(payload.load_le32(1))
 }
 
-fn Records.allocate(edit self, capacity: Size) -> Address {
-  if @header.first_free.get(capacity) is some(address) {
-    if @next_free(Extent { address, capacity }) is some(next) {
-      @header.first_free[capacity] = next
-    } else {
-      _ = @header.first_free.swap_remove(capacity)
-    }
-
-    return address
+fn Records.take_free(edit self, capacity: Size) -> Address? {
+  address = try @header.first_free.get(capacity)
+  if @next_free(Extent { address, capacity }) is some(next) {
+    @header.first_free[capacity] = next
+  } else {
+    _ = @header.first_free.swap_remove(capacity)
   }
 
-  address = Address.of(@file.size() / unit_bytes) else fail TooLarge {}
-  @file.grow(capacity)
   address
 }
 

@@ -10,6 +10,12 @@ pub fn ShortList.new() -> ShortList { ShortList { entries: [] } }
 
 pub fn ShortList.clear(edit self) { @entries.clear() }
 
+pub inline fn ShortList.push(edit self, entry: Entry) {
+  require @entries.is_empty() or @entries[@entries.size - 1].key < entry.key
+
+  @entries.push(entry)
+}
+
 // Returns none unless the keys rise.
 pub fn ShortList.checked(take entries: List<Entry>) -> ShortList? {
   for at in 1..entries.size {

@@ -40,17 +40,54 @@ inline fn PackedPage.load_cells(self, bytes: [u8], edit prefixes: ShortList) -> 
   count = @cell_count()
   if not [0, 10, first_full_stem, stem_count].has(count) { return false }
 
+  // Each ten cells have the same parent, whose stem is one digit shorter.
   start = @cells_at()
-  for stem in 0..count {
-    cell = @value(bytes, start, stem)
-    if length_in(cell) == length_of(stem) {
-      prefixes.set(stem, Value.of(carrier_in(cell)) else return false)
-    } else if cell != if stem < 10 { 0 } else { @value(bytes, start, shorter(stem)) } {
-      return false
+  for first in 0..count by 10 {
+    parent = if first == 0 { 0 } else { @value(bytes, start, shorter(first)) }
+    var (owned, copies) = @classify_cells(bytes, start, first, parent)
+    if owned | copies != ten_bits { return false }
+
+    while owned != 0 {
+      key = first + masks.first_set_bit(owned)
+      prefixes.push(Entry {
+        key,
+        value: Value.of(carrier_in(@value(bytes, start, key))) else return false,
+      })
+
+      owned = masks.clear_first_set_bit(owned)
     }
   }
 
   true
+}
+
+const ten_bits: u64 = (1 << 10) - 1
+
+// Returns which of ten cells have a prefix of their own, and which are copies of their parent.
+inline fn PackedPage.classify_cells(
+  self,
+  bytes: [u8],
+  start: Int,
+  first: Stem,
+  parent: Cell,
+) -> (u64, u64) {
+  length = u16(length_of(first))
+  if @value_shift() == 1 and bytes.slice(start + 2 * first, start + 2 * first + 32) is some(block) {
+    narrow_parent = u16(parent)
+    return (
+      u64(masks.bitmask_x16(k => block.load_le16(2 * k) & 3 == length)) & ten_bits,
+      u64(masks.bitmask_x16(k => block.load_le16(2 * k) == narrow_parent)) & ten_bits,
+    )
+  }
+
+  var owned: u64 = 0, copies: u64 = 0
+  for k in 0..10 {
+    cell = @value(bytes, start, first + k)
+    owned |= u64(length_in(cell) == length) << k
+    copies |= u64(cell == parent) << k
+  }
+
+  (owned, copies)
 }
 
 fn PackedPage.load_list(
@@ -71,7 +108,11 @@ fn PackedPage.load_list(
   for index in 0..@cell_count() {
     stem = bytes.load_le16(@cells_at() + 2 * index)
     if not (lowest <= stem < stem_count) { return false }
-    prefixes.set(stem, Value.of(@value(bytes, @values_at(), index)) else return false)
+    prefixes.push(Entry {
+      key: stem,
+      value: Value.of(@value(bytes, @values_at(), index)) else return false,
+    })
+
     lowest = stem + 1
   }
 
@@ -132,11 +173,13 @@ inline fn has_sound_leaves(links: Links) -> Bool {
   // The stems rise in every leaf if each place where they don't is the start of one.
   var falls = 0
   for at in 1..leaf_stems.size { falls += Int(leaf_stems[at - 1] >= leaf_stems[at]) }
-  for link in 1..starts.size {
-    at = Int(starts[link - 1])
-    if 0 < at < starts[link] and at < leaf_stems.size {
-      falls -= Int(leaf_stems[at - 1] >= leaf_stems[at])
+  var previous = 0
+  for start in starts {
+    if previous < start < leaf_stems.size {
+      falls -= Int(leaf_stems[start - 1] >= leaf_stems[start])
     }
+
+    previous = start
   }
 
   falls == 0
