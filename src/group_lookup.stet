@@ -9,6 +9,9 @@ import hint
 // A number that takes a shortcut has all three digits of its third page, and one for a leaf.
 const min_shortcut_digits = 3 * stride + 1
 
+// A step asks for a number's bytes this many numbers before it reads them.
+const lead = 16
+
 // Which of a group's numbers take some step.
 type Queue { indexes: [u8; group_size] = [0; group_size], size: Size = 0 }
 
@@ -30,9 +33,7 @@ pub fn Snapshot.rows(self, lines: [u8]) -> Rows {
   var steps = Steps {}
   rows_for(lines, @labels, (numbers, edit answers) => {
     steps.read_digits(self, lines, numbers)
-    steps.find_pages(@bytes, @shortcuts, numbers.size)
     steps.read_pages(@bytes, @shortcuts, edit answers)
-    steps.find_leaves(@bytes, @shortcuts)
     steps.search_leaves(@bytes, @shortcuts, lines, numbers, edit answers)
     for index in steps.matched.items() {
       answers[index].carrier = @bytes.load_le16(steps.next_read_at[index])
@@ -45,6 +46,11 @@ pub fn Snapshot.rows(self, lines: [u8]) -> Rows {
 }
 
 inline fn Queue.items(self) -> [u8] { @indexes[..@size] }
+
+inline fn Queue.push(edit self, index: u8) {
+  @indexes[@size] = index
+  @size += 1
+}
 
 simd fn find(bytes: [u8], root: u32, number: [u8]) -> Answer {
   lookup.descend(root, number, (at, rest) => PackedPage(bytes, at).step(bytes, rest))
@@ -71,30 +77,25 @@ simd fn Steps.read_digits(edit self, snapshot: Snapshot, text: [u8], numbers: [N
   }
 }
 
-simd fn Steps.find_pages(edit self, bytes: [u8], shortcuts: [Shortcut], count: Size) {
-  require count <= group_size
-
-  var queued = 0
-  for index in 0..count {
-    shortcut = shortcuts[@shortcut_at[index]]
-    word_at = shortcut.page.word_at(@slots[index])
-    cell_at = shortcut.page.cell_at(@two_digits[index])
-    bytes.prefetch(word_at)
-    bytes.prefetch(cell_at)
-    @word_at[index] = word_at
-    @cell_at[index] = cell_at
-    @slow.indexes[queued] = u8(index)
-    queued += Int(shortcut.page_reads == 0)
-  }
-
-  @slow.size = queued
+inline fn Steps.ask_for_page(edit self, bytes: [u8], shortcuts: [Shortcut], index: Int) {
+  shortcut = shortcuts[@shortcut_at[index]]
+  @word_at[index] = shortcut.page.word_at(@slots[index])
+  bytes.prefetch(@word_at[index])
+  @cell_at[index] = shortcut.page.cell_at(@two_digits[index])
+  bytes.prefetch(@cell_at[index])
+  if shortcut.page_reads == 0 { @slow.push(u8(index)) }
 }
 
 simd fn Steps.read_pages(edit self, bytes: [u8], shortcuts: [Shortcut], edit answers: [Answer]) {
   require answers.size <= group_size
 
+  count = answers.size
+  @slow.size = 0
   var queued = 0
+  for index in 0..min(lead, count) { @ask_for_page(bytes, shortcuts, index) }
   for index, edit answer in answers {
+    if index + lead < count { @ask_for_page(bytes, shortcuts, index + lead) }
+
     shortcut = shortcuts[@shortcut_at[index]]
     (link, is_linked) = packed_page.link_in(bytes.load_le64(@word_at[index]), @slots[index])
     bounds_at = shortcut.page.bounds_at(link)
@@ -104,27 +105,25 @@ simd fn Steps.read_pages(edit self, bytes: [u8], shortcuts: [Shortcut], edit ans
     queued += Int(is_linked)
 
     cell = bytes.load_le16(@cell_at[index])
-    inherits = Int(cell == 0)
-    answer = Answer {
-      carrier: u32(carrier_in(cell) + inherits * shortcut.carrier),
-      length: 2 * stride + length_in(cell) + inherits * (Int(shortcut.length) - 2 * stride),
-      page_reads: Int(shortcut.page_reads) + Int(is_linked),
+    answer.page_reads = Int(shortcut.page_reads) + Int(is_linked)
+    answer.carrier = u32(carrier_in(cell))
+    answer.length = 2 * stride + length_in(cell)
+    if cell == 0 {
+      answer.carrier = shortcut.carrier
+      answer.length = shortcut.length
     }
   }
 
   @in_leaf.size = queued
 }
 
-simd fn Steps.find_leaves(edit self, bytes: [u8], shortcuts: [Shortcut]) {
-  for index in @in_leaf.items() {
-    bounds = bytes.load_le32(@next_read_at[index])
-    (first, count) = packed_page.leaf_in(bounds)
-    stems_at = shortcuts[@shortcut_at[index]].page.stem_at(first)
-    bytes.prefetch(stems_at)
-    bytes.prefetch(Int(stems_at) + max(count, 15))
-    @bounds[index] = bounds
-    @next_read_at[index] = stems_at
-  }
+inline fn Steps.ask_for_leaf(edit self, bytes: [u8], shortcuts: [Shortcut], index: u8) {
+  bounds = bytes.load_le32(@next_read_at[index])
+  stems_at = shortcuts[@shortcut_at[index]].page.stem_at(packed_page.leaf_in(bounds).0)
+  bytes.prefetch(stems_at)
+  bytes.prefetch(Int(stems_at) + 15)  // A search reads 16 bytes, which may cross a cache line.
+  @bounds[index] = bounds
+  @next_read_at[index] = stems_at
 }
 
 simd fn Steps.search_leaves(
@@ -135,8 +134,13 @@ simd fn Steps.search_leaves(
   numbers: [Number],
   edit answers: [Answer],
 ) {
-  var queued = 0
-  for index in @in_leaf.items() {
+  in_leaf = copy @in_leaf
+  indexes = in_leaf.items()
+  @matched.size = 0
+  for index in indexes.first_items(lead) { @ask_for_leaf(bytes, shortcuts, index) }
+  for at, index in indexes {
+    if at + lead < indexes.size { @ask_for_leaf(bytes, shortcuts, indexes[at + lead]) }
+
     page = shortcuts[@shortcut_at[index]].page
     number = numbers[index]
     if page.has_wide_stems {
@@ -159,11 +163,8 @@ simd fn Steps.search_leaves(
     answers[index].length = 3 * stride + 1 + Int(stems[last] >= 10)
     @next_read_at[index] = page.carrier_at(first + last)
     bytes.prefetch(@next_read_at[index])
-    @matched.indexes[queued] = index
-    queued += 1
+    @matched.push(index)
   }
-
-  @matched.size = queued
 }
 
 fn search_wide_leaf(bytes: [u8], page: CommonPage, bounds: u32, number: [u8], edit answer: Answer) {

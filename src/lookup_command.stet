@@ -11,7 +11,7 @@ import ./snapshot { Snapshot }
 // Some inputs weren't numbers. Each has been reported, and the others have been answered.
 pub data BadNumbers {}
 
-const piece_bytes = 128 << 10
+const piece_bytes = 256 << 10
 
 // With no numbers, it reads a line for each from standard input.
 pub fn run(folder: Path, numbers: [Text]) {
