@@ -84,5 +84,32 @@ for delay in (0, 0.002, 0.01):
     assert os.listdir("t") == ["pages"]
     verify(table)
 
+# A running lookup answers all that it has been given, and sees a batch, on any number of cores.
+for cores in ("1", "4"):
+    reader = subprocess.Popen(
+        [PROGRAM, "lookup", "t"],
+        stdin=subprocess.PIPE,
+        stdout=subprocess.PIPE,
+        text=True,
+        env={**os.environ, "STET_CORES": cores},
+    )
+    for _ in range(3):
+        dialed = numbers(2_000)
+        changes = with_carriers(dialed[:500])
+        run("apply", batch(changes.items()))
+        table.update(changes)
+        for _ in range(4):
+            print("\n".join(dialed), file=reader.stdin, flush=True)
+            for number in dialed:
+                assert reader.stdout.readline().split("\t")[:3] == longest(table, number)
+    reader.stdin.close()
+    assert reader.wait() == 0
+
+# These carriers outgrow a page's two bytes, and then a change's own word.
+changes = {prefix: f"Own{prefix}" for prefix in numbers(560_000) + ["1200", "120120"]}
+run("apply", batch(changes.items()))
+table.update(changes)
+verify(table)
+
 run("apply", batch((prefix, None) for prefix in table))
 assert run("check").startswith("ok: 0 prefixes in 0 short lists and 0 direct tables")
