@@ -18,13 +18,6 @@ pub fn Digits.stem_at(self, depth: Size) -> Stem {
   stem_of(@text.bytes[depth * stride..].first_items(stride))
 }
 
-// Returns the key of the link that leads on from the page at this depth.
-pub fn Digits.link_at(self, depth: Size) -> EntryKey {
-  require depth < @last_depth()
-
-  link_below(@stem_at(depth))
-}
-
 // Returns how many digits the block begins with.
 pub inline fn count_leading(block: [u8]) -> Int {
   require block.size == 16
@@ -34,6 +27,10 @@ pub inline fn count_leading(block: [u8]) -> Int {
 
 // Like `Digits.stem_at`, for bytes that `count_leading` has counted.
 pub inline fn stem_at(text: [u8], depth: Int) -> Stem {
+  claim if are_digits(text) {
+    result == stem_of(text[depth * stride..].first_items(stride))
+  }
+
   at = depth * stride
   first = Int(text[at]) - '0'
   if text.size == at + 1 { return first }

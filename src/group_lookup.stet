@@ -4,8 +4,6 @@
 // together, and ask for the bytes of their next step ahead of time.
 part of snapshot
 
-import hint
-
 // A number that takes a shortcut has all three digits of its third page, and one for a leaf.
 const min_shortcut_digits = 3 * stride + 1
 
@@ -168,8 +166,6 @@ simd fn Steps.search_leaves(
 }
 
 fn search_wide_leaf(bytes: [u8], page: CommonPage, bounds: u32, number: [u8], edit answer: Answer) {
-  hint.no_inline()
-
   // `read_pages` has counted the leaf already.
   answer.page_reads -= 1
   answer.visit(PackedPage(bytes, page.at).longest_in_leaf(bytes, bounds, digits.stem_at(number, 3)))

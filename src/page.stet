@@ -1,4 +1,7 @@
 // One page of the digit tree, in either of its forms.
+//
+// This is the plain version. The program reads tables of the first format through it, and the tests
+// hold a packed page to its answers.
 import ./direct_table { DirectTable }
 import ./short_list { ShortList }
 import ./stems { Entry, EntryKey, Match, Stem, Value, cut, key_count, length_of }

@@ -1,4 +1,4 @@
-// A page's bytes. Numbers are little-endian.
+// A page's bytes in the first format, which only tests still write. Numbers are little-endian.
 //
 //     a short list     'L', then a u16 key and a u32 value for each entry
 //     a direct table   'D', then a u32 for each cell, then a u8 for each slot's owner's length

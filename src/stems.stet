@@ -62,6 +62,8 @@ pub fn shorter(stem: Stem) -> Stem {
 
 // Drops digits until the stem is among the first `count`, which are all those up to some length.
 pub inline fn shortened(stem: Stem, count: Int) -> Stem {
+  require count >= 10
+
   if stem < count { return stem }
   if shorter(stem) < count { shorter(stem) } else { shorter(shorter(stem)) }
 }

@@ -3,6 +3,8 @@ part of packed_page
 // Reads the bytes into `page`, whose lists it reuses. Returns false unless they're a whole page,
 // with its slots and stems in order, and the right owner in every cell.
 pub simd fn unpack(bytes: [u8], edit page: OpenPage) -> Bool {
+  tested claim never panics
+
   if bytes.size < header_bytes or not is_packed(bytes) { return false }
 
   packed = PackedPage(bytes)
