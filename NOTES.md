@@ -32,3 +32,6 @@
 - Only `create` and `apply` write to a table's folder.
 - The file never shrinks, and keeps the names of carriers that are no longer used. To compact a
   table, apply its `list` to a new one. A batch that would start a record past 128 GiB is refused.
+- A table or a journal that the first version wrote still opens. Once a batch has changed the table,
+  the first version takes it for damaged.
+- A lookup fails for damage only in a record that it visits. A page shares one with its leaves.

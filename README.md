@@ -41,23 +41,43 @@ are right in the meantime, but slower, since they read any journal that's left.
 
 ## How it works
 
-- **Pages** (src/page.stet). Each page of the digit tree consumes three digits. A sparse one is a
-  short sorted list. A crowded one is a direct table of 1,000 slots, with each short prefix copied
-  into the slots that no longer one owns. It keeps the originals, to restore them after a removal.
+- **Pages** (src/packed_page.stet). Each page of the digit tree consumes three digits. A sparse one
+  is a short sorted list. A crowded one is a direct table, with 10, 100 or 1,000 slots as its longest
+  prefix needs, and each short prefix copied into the slots that no longer one owns. It keeps the
+  originals, to restore them after a removal. A short list with no links is a *leaf*, and is stored
+  with the page above it.
 - **Records** (src/records.stet). Pages and carriers' names are checksummed records in
   `TABLE/pages`. One is rewritten where it is unless it needs another size of room, and freed room
   is reused.
-- **Batches** (src/update.stet, src/journaled_file.stet). A batch's writes are saved as
-  `TABLE/journal`, made in place and synced, and then the journal is removed. This assumes that a
-  power cut harms no bytes but those being written. A batch has to fit in memory.
+- **Batches** (src/update.stet, src/journaled_file.stet). A batch is parsed, sorted and worked out
+  on all cores. Its writes are saved as `TABLE/journal`, made in place and synced, and then the
+  journal is removed. This assumes that a power cut harms no bytes but those being written. A batch
+  has to fit in memory.
+- **Lookups** (src/lookup_command.stet). A short one reads just the pages that it visits, through a
+  cache. A long one loads the whole table, if the file is at most 512 MiB, and answers on all cores
+  until a batch changes it.
 
-On one core, loading ten million transferred numbers as one batch took 7 s and 1.4 GB of memory, and
-made a file of 470 MB. A batch of 100,000 more took 1.2 s. Lookups spread evenly over that table,
-which mostly miss the program's cache, ran at 130,000 a second in 63 MB.
+Tables and journals that the first version wrote still open, and a batch converts the pages that it
+changes. For the full speed and the smaller file, apply such a table's `list` to a new one.
+
+## Speed
+
+bench/make_load.py writes a national table of 5.45 million prefixes, and bench/time_load.py times
+it. These are for four cores, with input and output in files:
+
+| Job | Time | Memory | On one core | The first version |
+|-|-|-|-|-|
+| Load it as one batch | 0.28 s | 88 MB | 0.50 s | 4.4 s, 837 MB |
+| Ten batches of 100,000 changes | 1.05 s | 40 MB | 1.6 s | 9.2 s, 258 MB |
+| Look up ten million numbers | 0.21 s | 44 MB | 0.63 s | 38 s, 65 MB |
+
+The file is 30 MB, and was 267 MB. Over half of a daily batch's time goes to writing and syncing. A
+command that looks up one number takes 2 ms.
 
 ## What's proved, and what isn't
 
-Proved for one page in memory, in either form:
+The tuned code that routes calls and edits pages is tested, and not yet proved. What's proved is the
+plain page (src/page.stet) that the tests compare it with, in either form:
 - A lookup finds the longest prefix in the page that begins the dialed digits, if there is one.
 - Every slot of a direct table holds the longest prefix in the page that covers it.
 - A change affects only its own entry. A block never takes over a longer exception, a removal
@@ -66,14 +86,19 @@ Proved for one page in memory, in either form:
   table exactly if its entry count is over the threshold, and it has the same entries as before.
 
 Proved of the files: a commit writes nothing in place until its journal is saved, and applying a
-journal syncs `pages` before it removes the journal. No bytes can crash the page decoder.
+journal syncs `pages` before it removes the journal. No bytes can crash the decoder for the first
+version's pages.
 
-Checked at run time: the checksum of each record and journal that's read, and the owner of every
-slot in each direct table that's read.
+Checked at run time: the checksum of each record and journal that's read, the order of every list,
+and the owner of every slot in each direct table that's read.
 
 Only tested:
-- All that spans pages, including the longest match in the whole tree, the page reads, and that a
-  batch settles each page that it changes. Random batches are compared with a flat map.
+- That a packed page reads back as it was and answers as a plain one does, and that no bytes crash
+  its decoder.
+- The longest match in the whole tree, the page reads, what a batch changes, and that each page has
+  the form that the threshold calls for. Random batches are compared with a flat map, both through
+  the cache and with the whole table loaded.
 - That a batch survives whole or vanishes, with a simulated kill, power cut or disk error at each
   file operation, and with real kills.
-- Commands that run at once, parsing, the file format, the reuse of room and reports of damage.
+- That batches and numbers are parsed as the first version parsed them, and that its files open.
+- Commands that run at once, the reuse of room and reports of damage.
