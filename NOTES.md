@@ -5,6 +5,10 @@
   table is created. A page that hovers around it changes form each time that it crosses.
 - SPEC.md doesn't say what a page's entries are. I count the prefixes that end in the page and its
   links to deeper pages, and not the copies in its slots.
+- Rule 7 has a limit. If the disk loses every write of the latest batches, `pages` is a sound table
+  from before them, and nothing in it can show that. If it loses the header's and all those that a
+  lookup visits, that lookup gets the earlier answer, though `check` reports the file. To notice
+  those, the table would need a witness on another disk. Is one wanted?
 
 ## Rules that must always hold
 1. A call goes to the carrier of the longest stored prefix of its number.
@@ -32,6 +36,7 @@
 - Only `create` and `apply` write to a table's folder.
 - The file never shrinks, and keeps the names of carriers that are no longer used. To compact a
   table, apply its `list` to a new one. A batch that would start a record past 128 GiB is refused.
-- A table or a journal that the first version wrote still opens. Once a batch has changed the table,
-  the first version takes it for damaged.
+- A table or a journal that an earlier version wrote still opens. Once a batch has changed the
+  table, earlier versions take it for damaged. A write that was lost under one of them isn't noticed.
 - A lookup fails for damage only in a record that it visits. A page shares one with its leaves.
+  In an empty table, every command also reads the first record of each free list.

@@ -48,7 +48,8 @@ are right in the meantime, but slower, since they read any journal that's left.
   with the page above it.
 - **Records** (src/records.stet). Pages and carriers' names are checksummed records in
   `TABLE/pages`. One is rewritten where it is unless it needs another size of room, and freed room
-  is reused.
+  is reused. Each link, and the header, holds the checksum of the record that it leads to, so an old
+  record that a lost write left behind is reported.
 - **Batches** (src/update.stet, src/journaled_file.stet). A batch is parsed, sorted and worked out
   on all cores. Its writes are saved as `TABLE/journal`, made in place and synced, and then the
   journal is removed. This assumes that a power cut harms no bytes but those being written. A batch

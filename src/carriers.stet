@@ -1,7 +1,7 @@
 // The carriers' names. A page holds only their ids, which count from 1.
 import bytes { Bytes }
 import ./damage { Damaged }
-import ./records { Address, Extent, Records }
+import ./records { Extent, Pointer, Records }
 import ./stems { Value }
 
 data SavedNames { names: List<Text> }
@@ -12,10 +12,10 @@ pub type Carriers { names: List<Text>, ids: Map<Text, Value>, saved_count: Size,
 
 // Returns the names in the order of their ids, and where they're saved.
 pub fn read_names(file: Records) -> (List<Text>, Extent?) {
-  address = file.catalog().carriers else return ([], none)
-  record = file.read(address)
+  pointer = file.catalog().carriers else return ([], none)
+  record = file.read(pointer)
   saved = bytes.try_decode<SavedNames>(record.payload)
-    else fail records.damaged(address, "isn't a list of carriers")
+    else fail records.damaged(record.extent.address, "isn't a list of carriers")
   (saved.names, record.extent)
 }
 
@@ -43,8 +43,8 @@ pub fn Carriers.id_of(edit self, name: Str) -> Value {
   id
 }
 
-// Returns the address for the catalog.
-pub fn Carriers.save(take self, edit file: Records) -> Address? {
-  if @names.size == @saved_count { return @extent?.address }
+// Returns the pointer for the catalog.
+pub fn Carriers.save(take self, edit file: Records) -> Pointer? {
+  if @names.size == @saved_count { return file.catalog().carriers }
   file.put(@extent, bytes.encode(SavedNames { names: @names }))
 }

@@ -35,7 +35,7 @@ pub fn PackedPage.is_worth_widening(self, page: OpenPage) -> Bool {
   can_widen and @link_count() >= 8 and @as_common() is none
 }
 
-fn PackedPage.has_narrow_leaves_only(self) -> Bool { @value_shift() == 1 and not @has_addresses() }
+fn PackedPage.has_narrow_leaves_only(self) -> Bool { @value_shift() == 1 and not @has_pointers() }
 
 pub fn pack_common(page: OpenPage, edit out: List<u8>) { pack_as(page, first_full_stem, edit out) }
 

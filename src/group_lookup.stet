@@ -51,7 +51,7 @@ inline fn Queue.push(edit self, index: u8) {
 }
 
 simd fn find(bytes: [u8], root: u32, number: [u8]) -> Answer {
-  lookup.descend(root, number, (at, rest) => PackedPage(bytes, at).step(bytes, rest))
+  lookup.descend(root, number, (at, rest) => PackedPage(bytes, u32.wrap(at)).step(bytes, rest))
 }
 
 simd fn Steps.read_digits(edit self, snapshot: Snapshot, text: [u8], numbers: [Number]) {

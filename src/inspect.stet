@@ -26,7 +26,7 @@ pub fn check(folder: Path) {
   file = Records.open(folder, :reading)
   names = Carriers.read(file)
   var used = List<Extent>(), prefixes = 0, lists = 0, directs = 0
-  if file.catalog().carriers is some(address) { used.push(file.read(address).extent) }
+  if file.catalog().carriers is some(pointer) { used.push(file.read(pointer).extent) }
 
   tree.walk(
     file,

@@ -2,7 +2,7 @@
 import lru { Lru }
 import ./open_page { OpenPage }
 import ./packed_page { Cell, PackedPage, Step, carrier_in, length_in }
-import ./records { Address, Records }
+import ./records { Pointer, Records }
 import ./rows { Labels, Rows, rows_for }
 import ./stems { Value, stride }
 import ./tree
@@ -26,7 +26,7 @@ pub inline fn Answer.visit(edit self, found: Cell) {
 
 // Follows a number down from the root, which is zero in an empty table. `step` reads a record, and
 // is given the number's digits from that record's on.
-pub inline fn descend<E>(root: u32, number: [u8], step: fn(u32, [u8]) -> Step fails E) -> Answer {
+pub inline fn descend<E>(root: u64, number: [u8], step: fn(u64, [u8]) -> Step fails E) -> Answer {
   var answer = Answer {}, next = if number.is_empty() { 0 } else { root }
   while next != 0 {
     seen = step(next, number[answer.page_reads * stride..])
@@ -39,7 +39,7 @@ pub inline fn descend<E>(root: u32, number: [u8], step: fn(u32, [u8]) -> Step fa
 }
 
 // Keeps the pages that it has read, for as long as it's given files with the same fingerprint.
-pub type Finder { fingerprint: u64?, labels: Labels, pages: Lru<Address, List<u8>> }
+pub type Finder { fingerprint: u64?, labels: Labels, pages: Lru<Pointer, List<u8>> }
 
 pub fn Finder.new(cache_bytes: Int = default_cache_bytes) -> Finder {
   Finder { fingerprint: none, labels: Labels.of([]), pages: Lru.new(max_cached_pages, cache_bytes) }
@@ -55,7 +55,7 @@ pub fn Finder.rows(edit self, take file: Records, lines: [u8]) -> Rows {
       answers[index] = descend(
         root,
         number.within(lines),
-        (address, rest) => cached_step(edit pages, file, address, rest),
+        (pointer, rest) => cached_step(edit pages, file, pointer, rest),
       )
     }
   })
@@ -70,17 +70,23 @@ fn Finder.follow(edit self, file: Records) {
 }
 
 fn cached_step(
-  edit pages: Lru<Address, List<u8>>,
+  edit pages: Lru<Pointer, List<u8>>,
   file: Records,
-  address: Address,
+  pointer: Pointer,
   rest: [u8],
 ) -> Step {
-  if pages.lookup(address) is some(cached) { return PackedPage(cached).step(cached, rest) }
+  if pages.lookup(pointer) is some(cached) { return PackedPage(cached).step(cached, rest) }
 
   var page = OpenPage {}, bytes = List<u8>()
-  record = file.read(address)
-  tree.decode_packed(address, record.payload, file.catalog().threshold, edit page, edit bytes)
+  record = file.read(pointer)
+  tree.decode_packed(
+    record.extent.address,
+    record.payload,
+    file.catalog().threshold,
+    edit page,
+    edit bytes,
+  )
   step = PackedPage(bytes).step(bytes, rest)
-  _ = pages.put(address, bytes, record.extent.capacity)
+  _ = pages.put(pointer, bytes, record.extent.capacity)
   step
 }

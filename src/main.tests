@@ -83,7 +83,7 @@ test "pages and check show a page crossing the threshold" with scenarios {
     _ = output("apply t", "add 44 Britain\n")
     expect output("pages t") == "*\tdirect\t3\n{below}"
     expect output("check t")
-      == "ok: 4 prefixes in 3 short lists and 1 direct table, 4736 bytes (64 free)\n"
+      == "ok: 4 prefixes in 3 short lists and 1 direct table, 4736 bytes (32 free)\n"
 
     _ = output("apply t", "remove 1\n")
     expect output("pages t") == "*\tlist\t2\n{below}"
@@ -282,7 +282,7 @@ test "however long its input, a lookup fails only for damage in a page that it v
     with scenarios {
   with_table(() => {
     // The deepest page comes first in the file.
-    var damaged = read_file_bytes("t/pages") else panic("the table has no pages")
+    var damaged = saved_pages()
     damaged[4096] ^= 1
     write_file("t/pages", damaged)
 
@@ -294,7 +294,7 @@ test "however long its input, a lookup fails only for damage in a page that it v
 
 test "a damaged byte is reported, or else changes no answer" with scenarios {
   with_table(() => {
-    good = read_file_bytes("t/pages") else panic("the table has no pages")
+    good = saved_pages()
     question = "lookup t 14155550100 1415 1 2"
     answers = output(question)
 
@@ -316,11 +316,50 @@ test "a damaged byte is reported, or else changes no answer" with scenarios {
   })
 }
 
+fn saved_pages() -> List<u8> {
+  read_file_bytes("t/pages") else panic("the table has no pages")
+}
+
+test "a write that the disk lost is reported" with scenarios {
+  scenarios.run(main, autostart: false, () => {
+    _ = output("create t")
+    _ = output("apply t", "add 1415 A\nadd 2 B\n")
+    before = saved_pages()
+    _ = output("apply t", "add 1415 B\n")
+    write_file("t/pages", concat([saved_pages()[..4096], before[4096..]]))
+
+    expect run_command(each("lookup t 1415", "check t", "list t", "pages t", "apply t")) == refusal(
+      3,
+      "the table is damaged: the record at byte 4096 isn't the version that's expected",
+    )
+  })
+}
+
 // The program's first version wrote these, at a threshold of 2. Its last batch is in the journal.
 const first_pages: [u8] = embed "../test/first_format/pages"
 const first_journal: [u8] = embed "../test/first_format/journal"
 
-test "a table and a journal in the first format can be read and changed" with scenarios {
+// The second version wrote this, with the same prefixes. Its links have no checksums.
+const second_pages: [u8] = embed "../test/second_format/pages"
+
+test "a lost write is reported in a table of the second format, from its next batch on"
+    with scenarios {
+  scenarios.run(main, autostart: false, () => {
+    write_file("t/pages", second_pages)
+    _ = output("apply t", "add 14155550100 Area\n")
+
+    // The deepest page comes second in the file.
+    var stale = saved_pages()
+    stale[4128..4160].copy_from(second_pages[4128..4160])
+    write_file("t/pages", stale)
+    expect run_command("lookup t 14155550100") == refusal(
+      3,
+      "the table is damaged: the record at byte 4128 isn't the version that's expected",
+    )
+  })
+}
+
+test "a table and a journal in an earlier format can be read and changed" with scenarios {
   carriers = Map<Text, Text>.of_pairs([
     ("1", "Country"),
     ("1415", "Area"),
@@ -331,9 +370,10 @@ test "a table and a journal in the first format can be read and changed" with sc
   ])
   var plain = Model { threshold: 2, carriers }
   numbers: List<Text> = ["14155550100", "14155550199", "1415", "44212345", "44201", "449", "5"]
+  is_first = each(true, false)
   scenarios.run(main, autostart: false, () => {
-    write_file("t/pages", first_pages)
-    write_file("t/journal", first_journal)
+    write_file("t/pages", if is_first { first_pages } else { second_pages })
+    if is_first { write_file("t/journal", first_journal) }
     expect_to_match(plain, numbers)
     for prefix in ["14155550199", "4421", "5", "44212345"] {
       _ = output("apply t", "add {prefix} New\n")

@@ -3,7 +3,7 @@
 // A *leaf* is a page that's a short list and has no links. Most pages are leaves with an entry or
 // two, so a leaf is stored in the record of the page above it, and any other has its own.
 import ./page { Page, Threshold }
-import ./records { Address }
+import ./records { Pointer }
 import ./short_list { ShortList }
 import ./stems { Entry, Slot, is_link, stem_count }
 
@@ -15,13 +15,13 @@ pub fn fits_in_leaf(entry_count: Int, threshold: Threshold) -> Bool {
 }
 
 // What's below one of a page's slots.
-pub type Child = missing | leaf(List<Entry>) | record(Address)
+pub type Child = missing | leaf(List<Entry>) | record(Pointer)
 
-// Link `i` is below `slots[i]`, and the slots rise. It leads to the record at `addresses[i]`, or if
+// Link `i` is below `slots[i]`, and the slots rise. It leads to the record at `pointers[i]`, or if
 // that's zero, to a leaf whose entries are `starts[i]..starts[i + 1]` of the last two lists.
 pub data Links {
   slots: List<u16> = [],
-  addresses: List<u32> = [],
+  pointers: List<u64> = [],
   starts: List<u16> = [0],
   leaf_stems: List<u16> = [],
   leaf_carriers: List<u32> = [],
@@ -72,8 +72,8 @@ pub fn Links.leaf_entries(self, link: Size) -> List<Entry> {
 pub fn Links.child(self, slot: Slot) -> Child {
   link = @position(slot)
   if @slots.get(link) != u16(slot) { return :missing }
-  if Address.of(@addresses[link]) is some(address) {
-    :record(address)
+  if Pointer.of(@pointers[link]) is some(pointer) {
+    :record(pointer)
   } else {
     :leaf(@leaf_entries(link))
   }
@@ -81,7 +81,7 @@ pub fn Links.child(self, slot: Slot) -> Child {
 
 pub fn Links.clear(edit self) {
   @slots.clear()
-  @addresses.clear()
+  @pointers.clear()
   @starts.truncate(1)
   @leaf_stems.clear()
   @leaf_carriers.clear()
@@ -92,7 +92,7 @@ pub fn Links.clear(edit self) {
 pub fn Links.push(edit self, slot: Slot, child: Child) {
   match child {
     :missing => {}
-    :record(address) => @end_link(slot, address)
+    :record(pointer) => @end_link(slot, pointer)
     :leaf(entries) => {
       for entry in entries { @push_leaf_entry(u16(entry.key), entry.value) }
       @end_link(slot, 0)
@@ -105,10 +105,10 @@ pub inline fn Links.push_leaf_entry(edit self, stem: u16, carrier: u32) {
   @leaf_carriers.push(carrier)
 }
 
-// With no address, the link leads to the entries that have been pushed since the last one.
-pub inline fn Links.end_link(edit self, slot: Slot, address: u32) {
+// With no pointer, the link leads to the entries that have been pushed since the last one.
+pub inline fn Links.end_link(edit self, slot: Slot, pointer: u64) {
   @slots.push(u16(slot))
-  @addresses.push(address)
+  @pointers.push(pointer)
   @starts.push(u16(@leaf_stems.size))
 }
 
@@ -124,7 +124,7 @@ pub fn Links.extend(edit self, from: Links, first: Size, end: Size) {
   }
 
   @slots.extend(from.slots[first..end])
-  @addresses.extend(from.addresses[first..end])
+  @pointers.extend(from.pointers[first..end])
   @leaf_stems.extend(from.leaf_stems[entries_start..entries_end])
   @leaf_carriers.extend(from.leaf_carriers[entries_start..entries_end])
 }

@@ -7,7 +7,7 @@
 //                table, a `Cell` for every stem that's no longer than its longest prefix
 //     starts     a u16 for each link, which is its leaf's first entry, and one for the end
 //     leaves     a stem for each entry, and then a carrier for each
-//     addresses  a u32 for each link, unless they all lead to leaves
+//     pointers   a u64 for each link, unless they all lead to leaves. The second format had a u32
 //
 // So a direct table copies each prefix into all the cells that it covers, and has 10, 100 or 1,000
 // slots for them, as its prefixes need.
@@ -31,7 +31,8 @@ const word_count = slot_count / slots_per_word
 // The flags' lowest bits say how many bytes a carrier or a cell has, as a power of two.
 const value_shift_mask = 3
 const wide_stems_bit = 2
-const addresses_bit = 3
+const pointers_bit = 3
+const wide_pointers_bit = 4
 
 // The carrier of the longest stored stem that begins some digits, above two bits of that stem's
 // length. It's zero if there's none.
@@ -58,7 +59,9 @@ inline fn PackedPage.leaf_entry_count(self) -> Int { Int(@header >> 48) }
 
 inline fn PackedPage.value_shift(self) -> Int { @flags() & value_shift_mask }
 inline fn PackedPage.stem_shift(self) -> Int { (@flags() >> wide_stems_bit) & 1 }
-pub inline fn PackedPage.has_addresses(self) -> Bool { (@flags() >> addresses_bit) & 1 == 1 }
+pub inline fn PackedPage.has_pointers(self) -> Bool { (@flags() >> pointers_bit) & 1 == 1 }
+
+inline fn PackedPage.has_wide_pointers(self) -> Bool { (@flags() >> wide_pointers_bit) & 1 == 1 }
 
 inline fn PackedPage.slots_at(self) -> Int { Int(@at) + header_bytes }
 
@@ -78,14 +81,16 @@ inline fn PackedPage.leaf_carriers_at(self) -> Int {
   @leaf_stems_at() + (@leaf_entry_count() << @stem_shift())
 }
 
-inline fn PackedPage.addresses_at(self) -> Int {
+inline fn PackedPage.pointers_at(self) -> Int {
   @leaf_carriers_at() + (@leaf_entry_count() << @value_shift())
 }
 
-pub inline fn PackedPage.address_at(self, link: Int) -> Int { @addresses_at() + 4 * link }
+pub inline fn PackedPage.pointer_at(self, link: Int) -> Int {
+  @pointers_at() + if @has_wide_pointers() { 8 * link } else { 4 * link }
+}
 
 fn PackedPage.end(self) -> Int {
-  @addresses_at() + if @has_addresses() { 4 * @link_count() } else { 0 }
+  @pointer_at(if @has_pointers() { @link_count() } else { 0 })
 }
 
 // Reads one of the carriers or cells that begin at `start`.
@@ -155,8 +160,11 @@ pub inline fn link_in(word: u64, slot: u16) -> (Int, Bool) {
 }
 
 // Returns zero if the link leads to a leaf.
-pub inline fn PackedPage.address(self, bytes: [u8], link: Int) -> u32 {
-  if @has_addresses() { bytes.load_le32(@address_at(link)) } else { 0 }
+pub inline fn PackedPage.pointer(self, bytes: [u8], link: Int) -> u64 {
+  if not @has_pointers() { return 0 }
+
+  at = @pointer_at(link)
+  if @has_wide_pointers() { bytes.load_le64(at) } else { bytes.load_le32(at) }
 }
 
 // A leaf's bounds are its start and the next link's.
@@ -200,8 +208,8 @@ pub inline fn find_either(bytes: [u8], count: Int, a: u8, b: u8) -> u64 {
 }
 
 // What a page and its leaves say about a number: the longest match in the page, the one in the leaf
-// that it leads to, if any, and the address of the next record, or zero.
-pub data Step { found: Cell, in_leaf: Cell? = none, next: u32 = 0 }
+// that it leads to, if any, and the pointer to the next record, or zero.
+pub data Step { found: Cell, in_leaf: Cell? = none, next: u64 = 0 }
 
 // `rest` has the number's digits from this page's on.
 pub inline fn PackedPage.step(self, bytes: [u8], rest: [u8]) -> Step {
@@ -212,7 +220,7 @@ pub inline fn PackedPage.step(self, bytes: [u8], rest: [u8]) -> Step {
   (link, is_linked) = @link(bytes, stem - first_full_stem)
   if not is_linked { return Step { found } }
 
-  next = @address(bytes, link)
+  next = @pointer(bytes, link)
   if next != 0 { return Step { found, next } }
 
   below = digits.stem_at(rest, 1)

@@ -37,28 +37,29 @@ inline fn PackedPage.store_children(self, links: Links, edit bytes: [u8]) {
   starts = links.starts[..]
   leaf_stems = links.leaf_stems[..]
   carriers = links.leaf_carriers[..]
-  addresses = links.addresses[..]
+  pointers = links.pointers[..]
   store_all(starts.size, 1, edit bytes[@starts_at()..], i => starts[i])
   store_all(leaf_stems.size, @stem_shift(), edit bytes[@leaf_stems_at()..], i => leaf_stems[i])
   store_all(carriers.size, @value_shift(), edit bytes[@leaf_carriers_at()..], i => carriers[i])
-  if @has_addresses() {
-    store_all(addresses.size, 2, edit bytes[@addresses_at()..], i => addresses[i])
+  if @has_pointers() {
+    store_all(pointers.size, 3, edit bytes[@pointers_at()..], i => pointers[i])
   }
 }
 
 // Chooses the narrowest numbers that hold the page's stems and carriers.
 inline fn header_for(page: OpenPage, direct_cells: Int?) -> u64 {
   links = page.links
-  var top_carrier: u32 = 0, top_stem: u16 = 0, top_address: u32 = 0
+  var top_carrier: u32 = 0, top_stem: u16 = 0, top_pointer: u64 = 0
   for entry in page.prefixes.entries { top_carrier = max(top_carrier, entry.value) }
   for carrier in links.leaf_carriers { top_carrier = max(top_carrier, carrier) }
   for stem in links.leaf_stems { top_stem = max(top_stem, stem) }
-  for address in links.addresses { top_address = max(top_address, address) }
+  for pointer in links.pointers { top_pointer = max(top_pointer, pointer) }
 
   cell_bits = cell_of(top_carrier, 0).bit_width()
   flags = (1 + Int(cell_bits > 16) + Int(cell_bits > 32))
     | (Int(top_stem >= first_full_stem) << wide_stems_bit)
-    | (Int(top_address > 0) << addresses_bit)
+    | (Int(top_pointer > 0) << pointers_bit)
+    | (1 << wide_pointers_bit)
   tag: u8 = if direct_cells is none { list_tag } else { direct_tag }
   cell_count = direct_cells else page.prefixes.entries.size
   u64(tag)

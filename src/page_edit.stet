@@ -80,7 +80,7 @@ pub simd fn Editor.apply(
     is_linked = links.slots.get(link) == u16(slot)
     first = links.starts[link]
     end = links.starts[link + Int(is_linked)]
-    has_record = is_linked and links.addresses[link] != 0
+    has_record = is_linked and links.pointers[link] != 0
     if is_deep or has_record or not fits_in_leaf(end - first + run.size, context.threshold) {
       descents.push(Descent { slot, child: links.child(slot), changes: copy run })
       continue

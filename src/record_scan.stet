@@ -23,19 +23,17 @@ pub type Rewrites { runs: List<(Size, List<u8>)> = [], fingerprint: u64 = 0 }
 pub fn Scan.new() -> Scan { Scan {} }
 
 // Moves to the first of these records, and reads ahead to those of the others that are near it.
-pub fn Scan.advance(edit self, records: Records, addresses: [Address]) -> Extent {
-  require addresses.size > 0
+pub fn Scan.advance(edit self, records: Records, pointers: [Pointer]) -> Extent {
+  require pointers.size > 0
 
-  offset = offset_of(addresses[0])
-  @cover(records, addresses, frame_bytes)
+  offset = offset_in(pointers[0])
+  @cover(records, pointers, frame_bytes)
   length = @window.load_le32(offset - @start + 4)
-  @cover(records, addresses, frame_bytes + Int(length))
+  @cover(records, pointers, frame_bytes + Int(length))
   @record_at = offset - @start
-  if @window.load_le32(@record_at) != checksum(offset, @payload()) {
-    fail damaged_at(offset, "has a wrong checksum")
-  }
-
-  Extent { address: addresses[0], capacity: capacity_for(length) }
+  sum = @window.load_le32(@record_at)
+  if sum != checksum(offset, @payload()) { fail damaged_at(offset, "has a wrong checksum") }
+  expected_extent(pointers[0], sum, length)
 }
 
 pub fn Scan.payload(self) -> [u8] {
@@ -43,14 +41,14 @@ pub fn Scan.payload(self) -> [u8] {
 }
 
 // Sees that the window has this many bytes of the first record.
-fn Scan.cover(edit self, records: Records, addresses: [Address], size: Size) {
-  offset = offset_of(addresses[0])
+fn Scan.cover(edit self, records: Records, pointers: [Pointer], size: Size) {
+  offset = offset_in(pointers[0])
   if @start <= offset and offset + size <= @start + @window.size { return }
   if offset + size > records.file_size() { fail damaged_at(offset, "is cut short") }
 
   var last = offset
-  for address in addresses {
-    next = offset_of(address)
+  for pointer in pointers {
+    next = offset_in(pointer)
     if next - last > max_read_distance or next - offset > max_window_bytes { break }
     last = next
   }
@@ -63,9 +61,9 @@ fn Scan.cover(edit self, records: Records, addresses: [Address], size: Size) {
   records.file.read_into(offset, edit @window)
 }
 
-// Replaces the current record. Returns false, and does nothing, if it would need another capacity.
-pub fn Scan.rewrite(edit self, payload: [u8]) -> Bool {
-  if capacity_for(u32(payload.size)) != capacity_for(u32(@payload().size)) { return false }
+// Replaces the current record. Returns none, and does nothing, if it would need another capacity.
+pub fn Scan.rewrite(edit self, payload: [u8]) -> Pointer? {
+  if capacity_for(u32(payload.size)) != capacity_for(u32(@payload().size)) { return none }
 
   if @changed is some((first, last)) and not (first <= @record_at <= last + max_write_gap) {
     @end_run()
@@ -76,7 +74,7 @@ pub fn Scan.rewrite(edit self, payload: [u8]) -> Bool {
   sum = frame(@start + @record_at, payload, edit @window[@record_at..end])
   @rewrites.fingerprint = mixed(@rewrites.fingerprint, sum)
   @changed = (@changed?.0 else @record_at, end)
-  true
+  pointer_to(@start + @record_at, sum)
 }
 
 fn Scan.end_run(edit self) {

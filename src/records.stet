@@ -20,12 +20,17 @@ const free_tag = 'F'
 // There's room for a free list of every capacity that a u32 length can have.
 const header_capacity = 4096
 
-// An offset, in units. This is what a page's links hold.
+// An offset, in units.
 pub type Address = u32 where it > 0
+
+// What a link or the catalog holds: a record's address, below the checksum that it was last written
+// with. A write that the disk lost leaves an old record that's sound in itself, and only this tells
+// it from the new one. Earlier versions stored just the address, so a zero matches any checksum.
+pub type Pointer = u64 where it > 0
 
 pub data Extent { address: Address, capacity: Size }
 pub data Record { extent: Extent, payload: List<u8> }
-pub data Catalog { threshold: Threshold, root: Address? = none, carriers: Address? = none }
+pub data Catalog { threshold: Threshold, root: Pointer? = none, carriers: Pointer? = none }
 
 // `fingerprint` is a hash of all the writes so far, which tells a reader whether its cache is good.
 // `first_free` has the head of a linked list of free extents for each capacity.
@@ -48,13 +53,21 @@ pub fn create(folder: Path, threshold: Threshold) {
 
 pub fn Records.open(folder: Path, access: Access) -> Records {
   file = JournaledFile.open(folder, access)
-  header = bytes.try_decode<Header>(read_payload(file, 0))
+  header = bytes.try_decode<Header>(read_payload(file, 0).0)
     else fail Damaged { what: "its header is unreadable" }
   if file.size() != header.file_size {
     fail Damaged { what: "it has {file.size()} bytes, and should have {header.file_size}" }
   }
 
-  Records { file, header }
+  // A root shows whether the header is stale. With none, a later batch would have taken free room.
+  records = Records { file, header }
+  if records.catalog().root is none {
+    for capacity, address in records.header.first_free {
+      _ = records.next_free(Extent { address, capacity })
+    }
+  }
+
+  records
 }
 
 pub fn Records.catalog(self) -> Catalog { @header.catalog }
@@ -62,6 +75,23 @@ pub fn Records.file_size(self) -> Size { @file.size() }
 pub fn Records.fingerprint(self) -> u64 { @header.fingerprint }
 
 fn offset_of(address: Address) -> Size { Int(address) * unit_bytes }
+
+pub fn offset_in(pointer: Pointer) -> Size { Int(u32.wrap(pointer)) * unit_bytes }
+
+fn pointer_to(offset: Size, sum: u32) -> Pointer {
+  (u64(sum) << 32) | u64(u32(offset / unit_bytes))
+}
+
+// Returns the extent of a record with this checksum and length, if it's the one that's pointed to.
+fn expected_extent(pointer: Pointer, sum: u32, length: u32) -> Extent {
+  address = Address.of(u32.wrap(pointer)) else fail Damaged { what: "a link leads to its header" }
+  expected = pointer >> 32
+  if expected != 0 and expected != sum {
+    fail damaged(address, "isn't the version that's expected")
+  }
+
+  Extent { address, capacity: capacity_for(length) }
+}
 
 pub fn damaged(address: Address, problem: Str) -> Damaged {
   damaged_at(offset_of(address), problem)
@@ -103,7 +133,8 @@ fn framed(offset: Size, payload: [u8]) -> List<u8> {
 
 fn mixed(fingerprint: u64, more: u64) -> u64 { xxh.xxh64(more.le_bytes(), fingerprint) }
 
-fn read_payload(file: JournaledFile, offset: Size) -> List<u8> {
+// Also returns the checksum.
+fn read_payload(file: JournaledFile, offset: Size) -> (List<u8>, u32) {
   var data = file.read(offset, first_read_bytes)
   length = data.le32(4) else fail damaged_at(offset, "is cut short")
   end = frame_bytes + Int(length)
@@ -113,38 +144,31 @@ fn read_payload(file: JournaledFile, offset: Size) -> List<u8> {
     fail damaged_at(offset, "has a wrong checksum")
   }
 
-  copy data[frame_bytes..end]
+  (copy data[frame_bytes..end], data.load_le32(0))
 }
 
-pub fn Records.read(self, address: Address) -> Record {
-  payload = read_payload(@file, offset_of(address))
-  extent = Extent { address, capacity: capacity_for(u32(payload.size)) }
+pub fn Records.read(self, pointer: Pointer) -> Record {
+  (payload, sum) = read_payload(@file, offset_in(pointer))
+  extent = expected_extent(pointer, sum, u32(payload.size))
   Record { extent, payload }
 }
 
 // Stores a record in place of the one in `current`. It moves only if it needs another capacity.
-pub fn Records.put(edit self, current: Extent?, payload: [u8]) -> Address {
+pub fn Records.put(edit self, current: Extent?, payload: [u8]) -> Pointer {
   capacity = capacity_for(u32.of(payload.size) else fail TooLarge {})
   if current is some(extent) {
-    if extent.capacity == capacity {
-      @write(extent.address, payload)
-      return extent.address
-    }
-
+    if extent.capacity == capacity { return @write(extent.address, payload) }
     @release(extent)
   }
 
-  if @take_free(capacity) is some(address) {
-    @write(address, payload)
-    return address
-  }
+  if @take_free(capacity) is some(address) { return @write(address, payload) }
 
   address = Address.of(@file.size() / unit_bytes) else fail TooLarge {}
   var record = List.filled(capacity, u8(0))
   sum = frame(offset_of(address), payload, edit record[..frame_bytes + payload.size])
   @header.fingerprint = mixed(@header.fingerprint, sum)
   @file.append(record)
-  address
+  pointer_to(offset_of(address), sum)
 }
 
 // A free extent's payload is a tag, the next one's address or zero, and its own capacity.
@@ -152,12 +176,12 @@ pub fn Records.release(edit self, extent: Extent) {
   var payload: List<u8> = [free_tag]
   payload.put_le32(@header.first_free.get(extent.capacity) else 0)
   payload.put_le64(u64(extent.capacity))
-  @write(extent.address, payload)
+  _ = @write(extent.address, payload)
   @header.first_free[extent.capacity] = extent.address
 }
 
 fn Records.next_free(self, extent: Extent) -> Address? {
-  payload = read_payload(@file, offset_of(extent.address))
+  (payload, _) = read_payload(@file, offset_of(extent.address))
   if payload.first() != free_tag or payload.le64(5) != u64(extent.capacity) {
     fail damaged(extent.address, "should be free")
   }
@@ -176,10 +200,12 @@ fn Records.take_free(edit self, capacity: Size) -> Address? {
   address
 }
 
-fn Records.write(edit self, address: Address, payload: [u8]) {
+fn Records.write(edit self, address: Address, payload: [u8]) -> Pointer {
   record = framed(offset_of(address), payload)
-  @header.fingerprint = mixed(@header.fingerprint, record.load_le32(0))
+  sum = record.load_le32(0)
+  @header.fingerprint = mixed(@header.fingerprint, sum)
   @file.write(offset_of(address), record)
+  pointer_to(offset_of(address), sum)
 }
 
 // Makes every `put` and `release` so far durable, or none of them.

@@ -8,40 +8,43 @@ fn new_records() -> Records {
   Records.open("t", :writing)
 }
 
-fn reopen_and_read(address: Address) -> Record { Records.open("t", :reading).read(address) }
+fn reopen_and_read(pointer: Pointer) -> Record { Records.open("t", :reading).read(pointer) }
 
-fn reopen_and_scan(address: Address) -> Extent {
+fn reopen_and_scan(pointer: Pointer) -> Extent {
   var scan = Scan()
-  scan.advance(Records.open("t", :reading), [address])
+  scan.advance(Records.open("t", :reading), [pointer])
 }
 
 test "a record stays in place until it needs another capacity, and its room is reused" {
   var records = new_records()
   first = records.put(none, "one")
-  expect records.put(records.read(first).extent, "a longer one") == first
+  longer = records.put(records.read(first).extent, "a longer one")
+  expect offset_in(longer) == offset_in(first)
 
-  moved = records.put(records.read(first).extent, "x".repeat(1000))
-  expect moved != first
-  expect records.put(none, "two") == first
+  moved = records.put(records.read(longer).extent, "x".repeat(1000))
+  expect offset_in(moved) != offset_in(first)
+  second = records.put(none, "two")
+  expect offset_in(second) == offset_in(first)
   records.commit(Catalog { threshold: 5, root: moved })
 
   reopened = Records.open("t", :reading)
   expect reopened.catalog().root == moved
   expect reopened.read(moved).payload == "x".repeat(1000).bytes
-  expect reopened.read(first).payload == "two".bytes
+  expect reopened.read(second).payload == "two".bytes
 }
 
-test "a record that's changed, misplaced or cut off is reported" {
+test "a record that's changed, misplaced, stale or cut off is reported" {
   var records = new_records()
   first = records.put(none, "one")
   _ = records.put(none, "two")
   records.commit(Catalog { threshold: 5 })
 
   var file = io.read("t/pages")
-  at = offset_of(first)
-  match each(0..3) {
+  at = offset_in(first)
+  match each(0..4) {
     0 => file[at + each(0..frame_bytes + 3)] ^= 1
     1 => file.copy_items(at + unit_bytes, at, unit_bytes)
+    2 => file[at..at + frame_bytes + 3].copy_from(framed(at, "old"))
     else => file.truncate(file.size - 1)
   }
 
@@ -51,10 +54,10 @@ test "a record that's changed, misplaced or cut off is reported" {
 }
 
 test "the header has room for every free list" {
-  last = u32.max_value()
+  last = u64.max_value()
   var first_free = Map<Size, Address>(), length = 0
   while u32.of(length) is some(fitting) {
-    first_free[capacity_for(fitting)] = last
+    first_free[capacity_for(fitting)] = u32.max_value()
     length = capacity_for(fitting) - frame_bytes + 1
   }
 
@@ -65,8 +68,8 @@ test "the header has room for every free list" {
 
 test "room that's lost or used twice is reported" {
   var records = new_records()
-  extents =
-    ["a", "b", "c"].map(payload => Extent { address: records.put(none, payload), capacity: 32 })
+  pointers = ["a", "b", "c"].map(payload => records.put(none, payload))
+  extents = pointers.map(pointer => records.read(pointer).extent)
   records.release(extents[1])
   expect records.check_space([extents[2], extents[0]]) == 32
   expect records.check_space([extents[0]]) fails Damaged { .. }
@@ -82,21 +85,23 @@ test "a scan reads and rewrites its records, and leaves those between them alone
 ) {
   var records = new_records()
   var payloads = sizes.map(((size, _)) => List.filled(size, u8(1)))
-  addresses = payloads.map(payload => records.put(none, payload))
+  var pointers = payloads.map(payload => records.put(none, payload))
   records.commit(Catalog { threshold: 5 })
 
   records = Records.open("t", :writing)
   chosen = List.filled_by(sizes.size, at => at).filter(at => sizes[at].1)
   var scan = Scan()
   for done, at in chosen {
-    extent = scan.advance(records, chosen[done..].map(later => addresses[later]))
-    expect scan.payload() == payloads[at] and extent == records.read(addresses[at]).extent
+    extent = scan.advance(records, chosen[done..].map(later => pointers[later]))
+    expect scan.payload() == payloads[at] and extent == records.read(pointers[at]).extent
 
     payloads[at] = List.filled(extent.capacity - frame_bytes, u8(2))
-    expect not scan.rewrite(payloads[at] + [2]) and scan.rewrite(payloads[at])
+    expect scan.rewrite(payloads[at] + [2]) is none
+    pointers[at] = scan.rewrite(payloads[at]) else panic("it should fit")
+    expect offset_in(pointers[at]) == offset_of(extent.address)
   }
 
   records.accept(scan.finish())
   records.commit(Catalog { threshold: 5 })
-  expect addresses.map(address => reopen_and_read(address).payload) == payloads
+  expect pointers.map(address => reopen_and_read(address).payload) == payloads
 }

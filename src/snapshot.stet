@@ -8,7 +8,7 @@ import ./digits
 import ./lookup { Answer }
 import ./open_page { OpenPage }
 import ./packed_page { CommonPage, PackedPage, carrier_in, length_in }
-import ./records { Address, Records, Scan }
+import ./records { Pointer, Records, Scan }
 import ./rows { Labels, Number, Rows, group_size, rows_for }
 import ./stems { Slot, first_full_stem, slot_count, stride }
 import ./tree
@@ -85,7 +85,7 @@ fn shortcut_for(bytes: [u8], root: u32, first: Slot, second: Slot) -> Shortcut? 
     (link, is_linked) = page.link(bytes, slot)
     if not is_linked { return Shortcut.of(CommonPage {}, answer) }
 
-    next = page.address(bytes, link)
+    next = u32.wrap(page.pointer(bytes, link))
     if next == 0 { return none }
   }
 
@@ -102,7 +102,7 @@ fn Shortcut.of(page: CommonPage, answer: Answer) -> Shortcut? {
 }
 
 // A link whose page has yet to be loaded. Its offset goes at `link_at`.
-data Unloaded { address: Address, link_at: Size }
+data Unloaded { pointer: Pointer, link_at: Size }
 
 // Some packed pages, the links in them, and the room that their records take in the file.
 data Loaded { bytes: List<u8> = [], links: List<Unloaded> = [], file_bytes: Int = 0 }
@@ -113,13 +113,13 @@ const pages_per_job = 128
 fn load_pages(file: Records) -> List<u8> {
   var all = Loaded { bytes: List.filled(root_link_at + 4, u8(0)) }
   all.bytes.reserve(file.file_size())
-  if file.catalog().root is some(address) {
-    all.links.push(Unloaded { address, link_at: root_link_at })
+  if file.catalog().root is some(pointer) {
+    all.links.push(Unloaded { pointer, link_at: root_link_at })
   }
 
   while not all.links.is_empty() {
     var level = all.links.take()
-    level.sort_by_int(link => link.address)
+    level.sort_by_int(link => records.offset_in(link.pointer))
     if level.size <= pages_per_job {
       all.add(load_job(file, level), file.file_size())
       continue
@@ -140,13 +140,14 @@ fn load_pages(file: Records) -> List<u8> {
 
 // Also returns where each link is, and its page's offset among these.
 fn load_job(file: Records, links: [Unloaded]) -> (Loaded, List<(Size, Size)>) {
-  addresses = links.map(link => link.address)
+  pointers = links.map(link => link.pointer)
   var job = Loaded {}, offsets = List<(Size, Size)>(), scan = Scan(), open = OpenPage {}
   for index, link in links {
-    job.file_bytes += scan.advance(file, addresses[index..]).capacity
+    extent = scan.advance(file, pointers[index..])
+    job.file_bytes += extent.capacity
     offset = job.bytes.size
     tree.decode_packed(
-      link.address,
+      extent.address,
       scan.payload(),
       file.catalog().threshold,
       edit open,
@@ -160,10 +161,10 @@ fn load_job(file: Records, links: [Unloaded]) -> (Loaded, List<(Size, Size)>) {
     offsets.push((link.link_at, offset))
 
     page = PackedPage(job.bytes, u32(offset))
-    if not page.has_addresses() { continue }
-    for number, stored in open.links.addresses {
-      if Address.of(stored) is some(address) {
-        job.links.push(Unloaded { address, link_at: page.address_at(number) })
+    if not page.has_pointers() { continue }
+    for number, stored in open.links.pointers {
+      if Pointer.of(stored) is some(pointer) {
+        job.links.push(Unloaded { pointer, link_at: page.pointer_at(number) })
       }
     }
   }

@@ -92,7 +92,7 @@ test "a page that links to itself isn't loaded forever" {
   var file = Records.open("t", :writing), page = OpenPage {}, payload = List<u8>()
   page.links.push(415, :record(128))
   packed_page.pack(page, 1, edit payload)
-  expect file.put(none, payload) == 128
+  expect records.offset_in(file.put(none, payload)) == records.offset_in(128)
   file.commit(Catalog { threshold: 1, root: 128 })
   expect Snapshot.load(Records.open("t", :reading)) is none
 }

@@ -3,7 +3,7 @@ import ./open_page { Child, OpenPage }
 import ./packed_page { PackedPage }
 import ./page { Threshold }
 import ./page_format
-import ./records { Address, Extent, Records }
+import ./records { Address, Extent, Pointer, Records }
 import ./stems { Stem, Value, digits_of, first_full_stem }
 
 // Reads a record of either format into `page`, and returns whether it's a direct table.
@@ -31,17 +31,17 @@ pub fn decode_packed(
   }
 }
 
-pub fn read_page(file: Records, address: Address) -> (OpenPage, Extent) {
-  record = file.read(address)
+pub fn read_page(file: Records, pointer: Pointer) -> (OpenPage, Extent) {
+  record = file.read(pointer)
   var page = OpenPage {}
-  _ = decode(address, record.payload, edit page)
+  _ = decode(record.extent.address, record.payload, edit page)
   (page, record.extent)
 }
 
 // A leaf's extent is that of the record that it's in.
 pub data PageSummary { entry_count: Int, is_direct: Bool, is_leaf: Bool, extent: Extent }
 
-type Target = carrier(Value) | leaf(List<stems.Entry>, Extent) | record(Address)
+type Target = carrier(Value) | leaf(List<stems.Entry>, Extent) | record(Pointer)
 
 // An entry that a walk has yet to visit, in a page that `start` digits lead to.
 data Unvisited { start: Size, digits: Text, target: Target }
@@ -73,12 +73,12 @@ pub fn walk<E>(
 
         stack.append(last_to_first(page, extent, digits.size))
       }
-      :record(address) => {
-        if seen.has(address) { fail records.damaged(address, "has two links to it") }
-        seen.add(address)
-        record = file.read(address)
-        is_direct = decode(address, record.payload, edit page)
+      :record(pointer) => {
+        record = file.read(pointer)
         extent = record.extent
+        if seen.has(extent.address) { fail records.damaged(extent.address, "has two links to it") }
+        seen.add(extent.address)
+        is_direct = decode(extent.address, record.payload, edit page)
         on_page(digits, PageSummary {
           entry_count: page.entry_count(),
           is_direct,
@@ -100,8 +100,8 @@ fn last_to_first(page: OpenPage, extent: Extent, start: Size) -> List<Unvisited>
   })
 
   for link, slot in page.links.slots {
-    target: Target = if Address.of(page.links.addresses[link]) is some(address) {
-      :record(address)
+    target: Target = if Pointer.of(page.links.pointers[link]) is some(pointer) {
+      :record(pointer)
     } else {
       :leaf(page.links.leaf_entries(link), extent)
     }

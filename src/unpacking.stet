@@ -133,17 +133,17 @@ inline fn PackedPage.load_children(self, bytes: [u8], edit links: Links) -> Bool
   }
 
   if @value_shift() == 1 {
-    load_u16s(bytes[@leaf_carriers_at()..@addresses_at()], edit links.leaf_carriers, n => u32(n))
+    load_u16s(bytes[@leaf_carriers_at()..@pointers_at()], edit links.leaf_carriers, n => u32(n))
   } else {
     for index in 0..@leaf_entry_count() {
       links.leaf_carriers.push(u32.of(@value(bytes, @leaf_carriers_at(), index)) else return false)
     }
   }
 
-  if @has_addresses() {
-    for link in 0..@link_count() { links.addresses.push(@address(bytes, link)) }
+  if @has_pointers() {
+    for link in 0..@link_count() { links.pointers.push(@pointer(bytes, link)) }
   } else {
-    links.addresses.grow_to(@link_count(), 0)
+    links.pointers.grow_to(@link_count(), 0)
   }
 
   var top_stem: u16 = 0
@@ -159,14 +159,14 @@ inline fn load_u16s<T>(bytes: [u8], edit out: List<T>, convert: fn(u16) -> T) {
 inline fn has_sound_leaves(links: Links) -> Bool {
   starts = links.starts[..]
   leaf_stems = links.leaf_stems[..]
-  if starts.size != links.addresses.size + 1 { return false }
+  if starts.size != links.pointers.size + 1 { return false }
   if starts[0] != 0 or starts[starts.size - 1] != leaf_stems.size { return false }
 
-  // A link has either entries or an address.
+  // A link has either entries or a pointer.
   var faults: u32 = 0
-  for link, address in links.addresses {
+  for link, pointer in links.pointers {
     size = i32(starts[link + 1]) - i32(starts[link])
-    faults |= u32((size < 0) | (size > max_leaf_entries) | ((size == 0) == (address == 0)))
+    faults |= u32((size < 0) | (size > max_leaf_entries) | ((size == 0) == (pointer == 0)))
   }
 
   for carrier in links.leaf_carriers { faults |= u32(carrier == 0) }

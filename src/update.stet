@@ -13,7 +13,7 @@ import ./open_page { Child, OpenPage, fits_in_leaf }
 import ./packed_page
 import ./page { Threshold }
 import ./page_edit { Context, Descent, Editor, Tally }
-import ./records { Address, Catalog, Extent, Records, Rewrites, Scan }
+import ./records { Catalog, Extent, Pointer, Records, Rewrites, Scan }
 import ./stems { Slot, first_full_stem }
 import ./tree
 
@@ -56,8 +56,8 @@ type Update { waiting: List<Waiting> = [], visits: List<Visit> = [], tally: Tall
 // A group is all of a link's changes, so it's passed down without a copy.
 fn Update.at_root(file: Records, context: Context, take groups: List<List<Change>>) -> Update {
   var root = Waiting { place: none, extent: none, page: OpenPage {}, is_changed: false }
-  if file.catalog().root is some(address) {
-    (page, extent) = tree.read_page(file, address)
+  if file.catalog().root is some(pointer) {
+    (page, extent) = tree.read_page(file, pointer)
     root = Waiting { ..root, page, extent }
   }
 
@@ -88,9 +88,10 @@ fn Update.wait(edit self, take page: Waiting, take descents: List<Descent>) {
 fn Update.visit_level(edit self, edit file: Records, context: Context, depth: Size) {
   var relocations = List<(List<(Place, Extent?, Settled)>, List<u8>)>()
   for result in take run_jobs(file, context, depth, into_jobs(@visits.take())) {
-    JobResult { tally, rewrites, relocated, payloads, waiting } = take result
+    JobResult { tally, rewrites, rewritten, relocated, payloads, waiting } = take result
     @tally.add(tally)
     file.accept(rewrites)
+    for (place, pointer) in rewritten { @repoint(place, pointer) }
     relocations.push((relocated, payloads))
     for (page, descents) in take waiting { @wait(page, descents) }
   }
@@ -98,7 +99,7 @@ fn Update.visit_level(edit self, edit file: Records, context: Context, depth: Si
   // These come after all the rewrites, which would undo them.
   for (relocated, payloads) in take relocations {
     for (place, extent, settled) in take relocated {
-      @relink(place, extent, store(edit file, extent, settled, payloads))
+      @relink(place, store(edit file, extent, settled, payloads))
     }
   }
 }
@@ -125,7 +126,7 @@ fn run_jobs(
 }
 
 // Returns where the root is now.
-fn Update.close_waiting(edit self, edit file: Records) -> Address? {
+fn Update.close_waiting(edit self, edit file: Records) -> Pointer? {
   threshold = file.catalog().threshold
   loop {
     var last = @waiting.pop() else panic("the root is the last to close")
@@ -136,21 +137,27 @@ fn Update.close_waiting(edit self, edit file: Records) -> Address? {
       return if is_changed {
         store_root(edit file, last.extent, last.page)
       } else {
-        last.extent?.address
+        file.catalog().root
       }
     }
 
     if is_changed {
       var payload = List<u8>()
       settled = settle(last.page, threshold, edit payload)
-      @relink(place, last.extent, store(edit file, last.extent, settled, payload))
+      @relink(place, store(edit file, last.extent, settled, payload))
     }
   }
 }
 
-// Has the parent's link changed, unless the page is still in the same record.
-fn Update.relink(edit self, place: Place, old_extent: Extent?, take child: Child) {
-  if child is :record(address) and address == old_extent?.address { return }
+// A record that was rewritten where it was has a new checksum, so its parent changes too.
+fn Update.repoint(edit self, place: Place, pointer: Pointer) {
+  edit parent = @waiting[place.parent]
+  link = parent.page.links.position(place.slot)
+  parent.page.links.pointers[link] = pointer
+  parent.is_changed = true
+}
+
+fn Update.relink(edit self, place: Place, take child: Child) {
   @waiting[place.parent].new_children.push((place.slot, child))
 }
 
@@ -166,7 +173,7 @@ fn store(edit file: Records, extent: Extent?, take settled: Settled, payloads: [
 }
 
 // The root has no parent to be a leaf of, so it has a record unless it's empty.
-fn store_root(edit file: Records, extent: Extent?, root: OpenPage) -> Address? {
+fn store_root(edit file: Records, extent: Extent?, root: OpenPage) -> Pointer? {
   if root.entry_count() == 0 {
     if extent is some(freed) { file.release(freed) }
     return none

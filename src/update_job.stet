@@ -4,10 +4,11 @@ part of update
 // What became of a changed page. `packed` is a range of its job's `payloads`.
 type Settled = in_parent(Child) | packed(start: Size, end: Size)
 
-// `relocated` has the pages that couldn't be rewritten where they were.
+// `rewritten` has the pages that stayed where they were, and `relocated` those that couldn't.
 data JobResult {
   tally: Tally,
   rewrites: Rewrites,
+  rewritten: List<(Place, Pointer)>,
   relocated: List<(Place, Extent?, Settled)>,
   payloads: List<u8>,
   waiting: List<(Waiting, List<Descent>)>,
@@ -17,13 +18,13 @@ data JobResult {
 const job_cost = 32_000
 const visit_cost = 100
 
-fn Visit.address(self) -> Address? {
-  if @descent.child is :record(address) { address } else { none }
+fn Visit.pointer(self) -> Pointer? {
+  if @descent.child is :record(pointer) { pointer } else { none }
 }
 
 // Each job gets its own stretch of the file.
 fn into_jobs(take visits: List<Visit>) -> Deque<List<Visit>> {
-  visits.sort_by_int(visit => visit.address() else 0)
+  visits.sort_by_int(visit => visit.pointer().map(records.offset_in) else 0)
 
   var jobs = Deque<List<Visit>>(), cost = job_cost
   for visit in take visits {
@@ -40,18 +41,19 @@ fn into_jobs(take visits: List<Visit>) -> Deque<List<Visit>> {
 }
 
 fn run_job(file: Records, context: Context, depth: Size, take visits: List<Visit>) -> JobResult {
-  addresses = visits.filter_map(visit => visit.address())
+  pointers = visits.filter_map(visit => visit.pointer())
   var scan = Scan(), editor = Editor {}, page = OpenPage {}, records_read = 0
   var relocated = List<(Place, Extent?, Settled)>(), payloads = List<u8>()
-  var waiting = List<(Waiting, List<Descent>)>()
+  var waiting = List<(Waiting, List<Descent>)>(), rewritten = List<(Place, Pointer)>()
   for visit in take visits {
     var extent: Extent? = none, descents = List<Descent>()
     match visit.descent.child {
       :missing => page.become_leaf([])
       :leaf(entries) => page.become_leaf(entries)
-      :record(address) => {
-        extent = scan.advance(file, addresses[records_read..])
-        _ = tree.decode(address, scan.payload(), edit page)
+      :record(_) => {
+        found = scan.advance(file, pointers[records_read..])
+        _ = tree.decode(found.address, scan.payload(), edit page)
+        extent = found
         records_read += 1
       }
     }
@@ -62,7 +64,10 @@ fn run_job(file: Records, context: Context, depth: Size, take visits: List<Visit
       waiting.push((Waiting { place, extent, page, is_changed }, descents))
     } else if is_changed {
       settled = settle(page, context.threshold, edit payloads)
-      if settled is :packed(start, _) and extent is not none and scan.rewrite(payloads[start..]) {
+      if settled is :packed(start, _)
+          and extent is not none
+          and scan.rewrite(payloads[start..]) is some(pointer) {
+        rewritten.push((place, pointer))
         payloads.truncate(start)
       } else {
         relocated.push((place, extent, settled))
@@ -70,7 +75,14 @@ fn run_job(file: Records, context: Context, depth: Size, take visits: List<Visit
     }
   }
 
-  JobResult { tally: editor.tally, rewrites: scan.finish(), relocated, payloads, waiting }
+  JobResult {
+    tally: editor.tally,
+    rewrites: scan.finish(),
+    rewritten,
+    relocated,
+    payloads,
+    waiting,
+  }
 }
 
 fn settle(page: OpenPage, threshold: Threshold, edit payloads: List<u8>) -> Settled {

@@ -1,0 +1,73 @@
+// Loses a batch's writes, as a faulty disk would, and reads the table in every way.
+import io
+import system { FakeDisk }
+import ./batch
+import ./inspect
+import ./lookup { Finder }
+import ./records { Records }
+import ./snapshot { Snapshot }
+import ./update
+
+with Fs, Disk, FileInfo, FileControl = FakeDisk.new()
+
+// These change each level in place, name a carrier in place, empty the table and reuse its room.
+const batches: List<Text> = [
+  "add 1 A\nadd 1415 B\nadd 14155550100 A\nadd 4420123 B\n",
+  "add 14155550100 B\n",
+  "add 1415 A\nadd 4420123 A\n",
+  "add 1 C\n",
+  "remove 1\nremove 1415\nremove 14155550100\nremove 4420123\n",
+  "add 14155550100 C\n",
+]
+
+const dialed = "1\n1415\n14155550100\n4420123\n"
+
+fn change(text: Str) { _ = update.apply("t", batch.parse(text)) }
+
+fn cached_rows(lines: Str) -> List<u8> {
+  var finder = Finder()
+  finder.rows(Records.open("t", :reading), lines).text
+}
+
+// Returns the file as it was before this batch, and after it.
+fn files_around(last: Size) -> (List<u8>, List<u8>) {
+  records.create("t", 64)
+  for earlier in batches[..last] { change(earlier) }
+  before = io.read("t/pages")
+  change(batches[last])
+  (before, io.read("t/pages"))
+}
+
+test "whichever stretch of a batch's writes is lost, that's reported or changes no answer" {
+  run_as_written()
+  (before, after) = files_around(each(1..batches.size))
+  unwritten = before + List.filled(after.size - before.size, u8(0))
+  right = cached_rows(dialed)
+
+  // A record begins at the start of the file, or at a multiple of 32 after the header.
+  edges = [0] + List.filled_by((after.size - 4096) / 32 + 1, unit => 4096 + 32 * unit)
+  for index, start in edges {
+    for end in edges[index + 1..] {
+      var stale = copy after
+      stale[start..end].copy_from(unwritten[start..end])
+
+      // Nothing in a file can show that all of a batch is missing.
+      if stale == before or stale == after { continue }
+
+      io.save("t/pages", stale)
+      expect inspect.check("t") fails Damaged { .. }
+      expect (cached_rows(dialed) catch Damaged(_) { right }) == right
+      if (Snapshot.load(Records.open("t", :reading)) catch Damaged(_) { none }) is some(loaded) {
+        expect loaded.rows(dialed).text == right
+      }
+    }
+  }
+}
+
+test "a batch doesn't give a lost name's id to another carrier" {
+  (before, after) = files_around(3)
+  names = Records.open("t", :reading).catalog().carriers else panic("the table has carriers")
+  at = records.offset_in(names)
+  io.save("t/pages", concat([after[..at], before[at..at + 32], after[at + 32..]]))
+  expect change("add 2 D\n") fails Damaged { .. }
+}
