@@ -74,7 +74,21 @@ inline fn PackedPage.values_at(self) -> Int {
   @cells_at() + if @is_direct() { 0 } else { 2 * @cell_count() }
 }
 
-inline fn PackedPage.starts_at(self) -> Int { @values_at() + (@cell_count() << @value_shift()) }
+// Returns the size of this many carriers or cells.
+inline fn PackedPage.value_bytes(self, count: Int) -> Int {
+  claim if 0 <= count < 1 << 16 {
+    result == match @value_shift() {
+      0 => count
+      1 => 2 * count
+      2 => 4 * count
+      else => 8 * count
+    }
+  }
+
+  count << @value_shift()
+}
+
+inline fn PackedPage.starts_at(self) -> Int { @values_at() + @value_bytes(@cell_count()) }
 inline fn PackedPage.leaf_stems_at(self) -> Int { @starts_at() + 2 * @link_count() + 2 }
 
 inline fn PackedPage.leaf_carriers_at(self) -> Int {
@@ -82,7 +96,7 @@ inline fn PackedPage.leaf_carriers_at(self) -> Int {
 }
 
 inline fn PackedPage.pointers_at(self) -> Int {
-  @leaf_carriers_at() + (@leaf_entry_count() << @value_shift())
+  @leaf_carriers_at() + @value_bytes(@leaf_entry_count())
 }
 
 pub inline fn PackedPage.pointer_at(self, link: Int) -> Int {
@@ -92,6 +106,8 @@ pub inline fn PackedPage.pointer_at(self, link: Int) -> Int {
 fn PackedPage.end(self) -> Int {
   @pointer_at(if @has_pointers() { @link_count() } else { 0 })
 }
+
+spec fn PackedPage.fits(self, bytes: [u8]) -> Bool { @value_shift() > 0 and @end() <= bytes.size }
 
 // Reads one of the carriers or cells that begin at `start`.
 inline fn PackedPage.value(self, bytes: [u8], start: Int, index: Int) -> u64 {
@@ -181,7 +197,7 @@ pub inline fn leaf_in(bounds: u32) -> (Int, Int) {
 pub inline fn PackedPage.longest_in_leaf(self, bytes: [u8], bounds: u32, dialed: Stem) -> Cell {
   (first, count) = leaf_in(bounds)
   stems_at = @leaf_stems_at() + (first << @stem_shift())
-  carriers_at = @leaf_carriers_at() + (first << @value_shift())
+  carriers_at = @leaf_carriers_at() + @value_bytes(first)
   if @stem_shift() == 1 {
     return @longest_listed(bytes, stems_at, carriers_at, count, dialed)
   }

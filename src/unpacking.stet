@@ -3,7 +3,7 @@ part of packed_page
 // Reads the bytes into `page`, whose lists it reuses. Returns false unless they're a whole page,
 // with its slots and stems in order, and the right owner in every cell.
 pub simd fn unpack(bytes: [u8], edit page: OpenPage) -> Bool {
-  tested claim never panics
+  claim never panics
 
   if bytes.size < header_bytes or not is_packed(bytes) { return false }
 
@@ -22,6 +22,9 @@ pub simd fn unpack(bytes: [u8], edit page: OpenPage) -> Bool {
 }
 
 inline fn PackedPage.load_words(self, bytes: [u8], edit slots: List<u16>) -> Bool {
+  proved require @fits(bytes), @is_direct()
+  claim never panics
+
   if @link_count() == 0 { return true }
 
   for index in 0..word_count {
@@ -39,23 +42,38 @@ inline fn PackedPage.load_words(self, bytes: [u8], edit slots: List<u16>) -> Boo
 }
 
 inline fn PackedPage.load_cells(self, bytes: [u8], edit prefixes: ShortList) -> Bool {
+  proved require @fits(bytes), @is_direct(), prefixes.entries.is_empty()
+  claim never panics
+
   count = @cell_count()
   if not [0, 10, first_full_stem, stem_count].has(count) { return false }
 
   // Each ten cells have the same parent, whose stem is one digit shorter.
   start = @cells_at()
   for first in 0..count by 10 {
+    invariant first % 10 == 0
+    invariant every entry in prefixes.entries { entry.key < first }
+
     parent = if first == 0 { 0 } else { @value(bytes, start, shorter(first)) }
     var (owned, copies) = @classify_cells(bytes, start, first, parent)
     if owned | copies != ten_bits { return false }
 
+    spec var done = 0
     while owned != 0 {
+      invariant 0 <= done <= 10
+      invariant every k in 0..64 {
+        if has_bit(owned, k) { done <= k < 10 }
+      }
+
+      invariant every entry in prefixes.entries { entry.key < first + done }
+
       key = first + masks.first_set_bit(owned)
       prefixes.push(Entry {
         key,
         value: Value.of(carrier_in(@value(bytes, start, key))) else return false,
       })
 
+      spec done = key - first + 1
       owned = masks.clear_first_set_bit(owned)
     }
   }
@@ -73,6 +91,11 @@ inline fn PackedPage.classify_cells(
   first: Stem,
   parent: Cell,
 ) -> (u64, u64) {
+  proved require @value_shift() > 0, 0 <= start, start + @value_bytes(first + 10) <= bytes.size
+  proved require @value_shift() > 1 or parent < 1 << 16
+  claim never panics
+  claim every k in 10..64 { not has_bit(result.0, k) }
+
   length = u16(length_of(first))
   if @value_shift() == 1 and bytes.slice(start + 2 * first, start + 2 * first + 32) is some(block) {
     narrow_parent = u16(parent)
@@ -98,6 +121,9 @@ fn PackedPage.load_list(
   edit slots: List<u16>,
   edit prefixes: ShortList,
 ) -> Bool {
+  proved require @fits(bytes), not @is_direct(), prefixes.entries.is_empty(), slots.is_empty()
+  claim never panics
+
   var lowest = 0
   for link in 0..@link_count() {
     slot = bytes.load_le16(@slots_at() + 2 * link)
@@ -122,6 +148,9 @@ fn PackedPage.load_list(
 }
 
 inline fn PackedPage.load_children(self, bytes: [u8], edit links: Links) -> Bool {
+  proved require @fits(bytes)
+  claim never panics
+
   links.starts.clear()
   load_u16s(bytes[@starts_at()..@leaf_stems_at()], edit links.starts, n => n)
 
@@ -157,6 +186,8 @@ inline fn load_u16s<T>(bytes: [u8], edit out: List<T>, convert: fn(u16) -> T) {
 
 // Its loops count faults instead of stopping at one, so that they have no branches.
 inline fn has_sound_leaves(links: Links) -> Bool {
+  claim never panics
+
   starts = links.starts[..]
   leaf_stems = links.leaf_stems[..]
   if starts.size != links.pointers.size + 1 { return false }
