@@ -31,6 +31,10 @@ pub inline fn stem_at(text: [u8], depth: Int) -> Stem {
     result == stem_of(text[depth * stride..].first_items(stride))
   }
 
+  claim if are_digits(text) {
+    result == stems.stem_between(text, depth * stride, text.size)
+  }
+
   at = depth * stride
   first = Int(text[at]) - '0'
   if text.size == at + 1 { return first }

@@ -4,8 +4,9 @@
 // two, so a leaf is stored in the record of the page above it, and any other has its own.
 import ./page { Page, Threshold }
 import ./records { Pointer }
+import ./rising { index_of, rises }
 import ./short_list { ShortList }
-import ./stems { Entry, Slot, is_link, stem_count }
+import ./stems { Entry, Slot, Stem, is_link, slot_count, stem_count }
 
 // With this, all the entries of a page's leaves can be counted in a u16.
 pub const max_leaf_entries = 64
@@ -25,6 +26,55 @@ pub data Links {
   starts: List<u16> = [0],
   leaf_stems: List<u16> = [],
   leaf_carriers: List<u32> = [],
+}
+
+// What `unpack` checks, and an edit has to keep.
+pub spec fn Links.is_sound(self) -> Bool {
+  @has_shape()
+    and @starts[@slots.size] == @leaf_stems.size
+    and rises(@slots, 0, @slots.size)
+    and every link in 0..@slots.size { @is_sound_link(link) }
+}
+
+pub spec fn Links.has_shape(self) -> Bool {
+  @pointers.size == @slots.size
+    and @starts.size == @slots.size + 1
+    and @leaf_carriers.size == @leaf_stems.size
+    and @starts[0] == 0
+    and (every j in 0..@starts.size {
+      every i in 0..j { @starts[i] <= @starts[j] }
+    })
+    and (every slot in @slots { slot < slot_count })
+    and (every stem in @leaf_stems { stem < stem_count })
+    and every carrier in @leaf_carriers { carrier != 0 }
+}
+
+// A link has a pointer, or else a few entries in order.
+pub spec fn Links.is_sound_link(self, link: Int) -> Bool {
+  0 <= link < min(@pointers.size, @starts.size - 1)
+    and rises(@leaf_stems, @starts[link], @starts[link + 1])
+    and @starts[link + 1] - @starts[link] <= max_leaf_entries
+    and (@starts[link + 1] == @starts[link]) == (@pointers[link] != 0)
+}
+
+// Returns the number of links if the slot has none.
+pub spec fn Links.link_of(self, slot: Int) -> Int { index_of(@slots, 0, @slots.size, slot) }
+
+// This and the next return zero for what isn't there.
+pub spec fn Links.pointer_below(self, slot: Int) -> u64 {
+  link = @link_of(slot)
+  if link < @slots.size and link < @pointers.size { @pointers[link] } else { 0 }
+}
+
+pub spec fn Links.carrier_below(self, slot: Int, stem: Int) -> u32 {
+  @leaf_carrier(@link_of(slot), stem)
+}
+
+pub spec fn Links.leaf_carrier(self, link: Int, stem: Int) -> u32 {
+  if not (0 <= link < @starts.size - 1) { return 0 }
+
+  entry = index_of(@leaf_stems, @starts[link], @starts[link + 1], stem)
+  if entry < @starts[link + 1] and entry < @leaf_carriers.size { @leaf_carriers[entry] } else { 0 }
 }
 
 // `prefixes` has those that end in the page itself.

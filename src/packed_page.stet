@@ -11,15 +11,17 @@
 //
 // So a direct table copies each prefix into all the cells that it covers, and has 10, 100 or 1,000
 // slots for them, as its prefixes need.
-part common_page, packing, unpacking
+part common_page, packing, page_meaning, unpacking, proofs/packed_page
 
 import masks
 import ./digits
 import ./open_page { Links, OpenPage, max_leaf_entries }
 import ./page { Threshold }
+import ./rising { rises, splits }
 import ./short_list { ShortList }
 import ./stems {
   Entry, Slot, Stem, Value, first_full_stem, length_of, shorter, slot_count, stem_count, shortened,
+  are_digits, cut, stem_between, stride,
 }
 
 const list_tag = 'S'
@@ -38,7 +40,12 @@ const wide_pointers_bit = 4
 // length. It's zero if there's none.
 pub type Cell = u64
 
-pub inline fn cell_of(carrier: u64, length: Int) -> Cell { (carrier << 2) | u64(length) }
+pub inline fn cell_of(carrier: u64, length: Int) -> Cell {
+  claim if carrier < 1 << 62 and 0 <= length < 4 { result == 4 * carrier + length }
+
+  (carrier << 2) | u64(length)
+}
+
 pub inline fn carrier_in(cell: Cell) -> Int { Int(cell >> 2) }
 pub inline fn length_in(cell: Cell) -> Int { Int(cell & 3) }
 
@@ -107,10 +114,10 @@ fn PackedPage.end(self) -> Int {
   @pointer_at(if @has_pointers() { @link_count() } else { 0 })
 }
 
-spec fn PackedPage.fits(self, bytes: [u8]) -> Bool { @value_shift() > 0 and @end() <= bytes.size }
-
 // Reads one of the carriers or cells that begin at `start`.
 inline fn PackedPage.value(self, bytes: [u8], start: Int, index: Int) -> u64 {
+  claim if @value_shift() > 0 { result == number_at(bytes, start, @value_shift(), index) }
+
   shift = @value_shift()
   if shift == 1 { return bytes.load_le16(start + 2 * index) }
   if shift == 2 { bytes.load_le32(start + 4 * index) } else { bytes.load_le64(start + 8 * index) }
@@ -118,6 +125,16 @@ inline fn PackedPage.value(self, bytes: [u8], start: Int, index: Int) -> u64 {
 
 // Finds the longest of the page's own prefixes that begins the dialed stem.
 pub inline fn PackedPage.longest(self, bytes: [u8], dialed: Stem) -> Cell {
+  claim every prefixes: ShortList {
+    if @value_shift() > 0 and @holds_prefixes(bytes, prefixes) { result == owner(prefixes, dialed) }
+  } by {
+    if @is_direct() {
+      shortening_keeps_owner(prefixes, dialed, @cell_count())
+    } else {
+      lists_its_prefixes(self, bytes, prefixes, dialed)
+    }
+  }
+
   count = @cell_count()
   if not @is_direct() {
     return @longest_listed(bytes, @cells_at(), @values_at(), count, dialed)
@@ -135,8 +152,17 @@ fn PackedPage.longest_listed(
   count: Int,
   dialed: Stem,
 ) -> Cell {
+  claim if @value_shift() > 0 and is_rising_at(bytes, stems_at, 1, count) {
+    result == @listed_owner(bytes, stems_at, 1, carriers_at, count, dialed)
+  }
+
   var stem = dialed
   loop {
+    invariant if @value_shift() > 0 and is_rising_at(bytes, stems_at, 1, count) {
+      @listed_owner(bytes, stems_at, 1, carriers_at, count, stem)
+        == @listed_owner(bytes, stems_at, 1, carriers_at, count, dialed)
+    }
+
     (index, is_found) = search(bytes, stems_at, count, stem)
     if is_found {
       return cell_of(@value(bytes, carriers_at, index), length_of(stem))
@@ -149,11 +175,24 @@ fn PackedPage.longest_listed(
 
 // Looks among `count` rising u16s. The index means something only if it's found.
 inline fn search(bytes: [u8], start: Int, count: Int, wanted: Int) -> (Int, Bool) {
+  claim if is_rising_at(bytes, start, 1, count) {
+    index = listed_index(bytes, start, 1, count, wanted)
+    result.1 == (index >= 0) and if result.1 { result.0 == index }
+  }
+
   if count == 0 { return (0, false) }
 
   var low = 0, left = count
   while left > 1 {
+    invariant 0 <= low and low + left <= count and (left >= 1 or count < 0)
+    invariant if is_rising_at(bytes, start, 1, count) {
+      every i in 0..count {
+        if number_at(bytes, start, 1, i) == wanted { low <= i < low + left }
+      }
+    }
+
     half = left / 2
+    prove number_at(bytes, start, 1, low + half) >= -1
     low += half * Int(bytes.load_le16(start + 2 * (low + half)) <= wanted)
     left -= half
   }
@@ -163,20 +202,38 @@ inline fn search(bytes: [u8], start: Int, count: Int, wanted: Int) -> (Int, Bool
 
 // Returns the number of the slot's link, and whether it has one.
 pub inline fn PackedPage.link(self, bytes: [u8], slot: Slot) -> (Int, Bool) {
+  claim every slots: List<u16> {
+    if rises(slots, 0, slots.size) and @holds_slots(bytes, slots) { finds(slots, slot, result) }
+  }
+
   if not @is_direct() { return search(bytes, @slots_at(), @link_count(), slot) }
   if @link_count() == 0 { return (0, false) }
 
-  link_in(bytes.load_le64(@slots_at() + 8 * (slot / slots_per_word)), u16(slot))
+  word = bytes.load_le64(@slots_at() + 8 * (slot / slots_per_word))
+  prove word == number_at(bytes, @slots_at(), 3, slot / slots_per_word)
+  link_in(word, u16(slot))
 }
 
 // The same, given the word of a direct table that has the slot.
 pub inline fn link_in(word: u64, slot: u16) -> (Int, Bool) {
+  spec first = slot / slots_per_word * slots_per_word
+  claim every slots: List<u16> {
+    if rises(slots, 0, slots.size) and is_word_for(slots, first, word) {
+      finds(slots, slot, result)
+    }
+  } by {
+    bits_count_slots(slots, first, word, slot % slots_per_word)
+    next_bit(word, slot % slots_per_word)
+  }
+
   bit = u64(1) << (slot % slots_per_word)
   (Int(word >> slots_per_word) + (word & (bit - 1)).count_ones(), word & bit != 0)
 }
 
 // Returns zero if the link leads to a leaf.
 pub inline fn PackedPage.pointer(self, bytes: [u8], link: Int) -> u64 {
+  claim result == @stored_pointer(bytes, link)
+
   if not @has_pointers() { return 0 }
 
   at = @pointer_at(link)
@@ -185,6 +242,9 @@ pub inline fn PackedPage.pointer(self, bytes: [u8], link: Int) -> u64 {
 
 // A leaf's bounds are its start and the next link's.
 inline fn PackedPage.bounds(self, bytes: [u8], link: Int) -> u32 {
+  claim result & 0xffff == number_at(bytes, @starts_at(), 1, link)
+  claim result >> 16 == number_at(bytes, @starts_at(), 1, link + 1)
+
   bytes.load_le32(@starts_at() + 2 * link)
 }
 
@@ -195,6 +255,8 @@ pub inline fn leaf_in(bounds: u32) -> (Int, Int) {
 }
 
 pub inline fn PackedPage.longest_in_leaf(self, bytes: [u8], bounds: u32, dialed: Stem) -> Cell {
+  claim if @is_ordered_leaf(bytes, bounds) { result == @listed_leaf_owner(bytes, bounds, dialed) }
+
   (first, count) = leaf_in(bounds)
   stems_at = @leaf_stems_at() + (first << @stem_shift())
   carriers_at = @leaf_carriers_at() + @value_bytes(first)
@@ -206,6 +268,14 @@ pub inline fn PackedPage.longest_in_leaf(self, bytes: [u8], bounds: u32, dialed:
   two_digits = u8(shortened(dialed, first_full_stem))
   one_digit = u8(shortened(dialed, 10))
   matches = find_either(bytes[stems_at..], count, two_digits, one_digit)
+  prove every k in 0..64 {
+    has_bit(matches, k)
+      == (k < count
+        and (number_at(bytes, stems_at, 0, k) == two_digits
+          or number_at(bytes, stems_at, 0, k) == one_digit))
+  }
+
+  proof last_match_is_longest(self, bytes, stems_at, carriers_at, count, dialed, matches)
   if matches == 0 { return 0 }
 
   last = matches.bit_width() - 1
@@ -214,12 +284,23 @@ pub inline fn PackedPage.longest_in_leaf(self, bytes: [u8], bounds: u32, dialed:
 
 // Returns a bit for each of the first `count` bytes that's `a` or `b`.
 pub inline fn find_either(bytes: [u8], count: Int, a: u8, b: u8) -> u64 {
+  claim every k in 0..64 {
+    has_bit(result, k) == (k < count and k < bytes.size and (bytes[k] == a or bytes[k] == b))
+  }
+
   if count <= 16 <= bytes.size {
     return u64(masks.bitmask_x16(k => (bytes[k] == a) | (bytes[k] == b))) & ((u64(1) << count) - 1)
   }
 
   var matches: u64 = 0
-  for k, byte in bytes[..count] { matches |= u64((byte == a) | (byte == b)) << k }
+  for k, byte in bytes[..count] {
+    invariant every j in 0..64 {
+      has_bit(matches, j) == (j < k and (bytes[j] == a or bytes[j] == b))
+    }
+
+    matches |= u64((byte == a) | (byte == b)) << k
+  }
+
   matches
 }
 
@@ -229,9 +310,13 @@ pub data Step { found: Cell, in_leaf: Cell? = none, next: u64 = 0 }
 
 // `rest` has the number's digits from this page's on.
 pub inline fn PackedPage.step(self, bytes: [u8], rest: [u8]) -> Step {
+  claim every page: OpenPage {
+    if are_digits(rest) and @holds(bytes, page) { result.is_right(page, rest, 0) }
+  }
+
   stem = digits.stem_at(rest, 0)
   found = @longest(bytes, stem)
-  if rest.size <= stems.stride { return Step { found } }
+  if rest.size <= stride { return Step { found } }
 
   (link, is_linked) = @link(bytes, stem - first_full_stem)
   if not is_linked { return Step { found } }
@@ -240,5 +325,15 @@ pub inline fn PackedPage.step(self, bytes: [u8], rest: [u8]) -> Step {
   if next != 0 { return Step { found, next } }
 
   below = digits.stem_at(rest, 1)
-  Step { found, in_leaf: @longest_in_leaf(bytes, @bounds(bytes, link), below) }
+  bounds = @bounds(bytes, link)
+  prove every page: OpenPage {
+    if @holds(bytes, page) {
+      @is_ordered_leaf(bytes, bounds)
+        and @listed_leaf_owner(bytes, bounds, below) == leaf_owner(page.links, link, below)
+    }
+  } by {
+    lists_its_leaf(self, bytes, page.links, link, bounds, below)
+  }
+
+  Step { found, in_leaf: @longest_in_leaf(bytes, bounds, below) }
 }

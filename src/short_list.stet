@@ -43,6 +43,8 @@ pub fn ShortList.get(self, key: EntryKey) -> Value? {
   if entry.key == key { entry.value } else { none }
 }
 
+pub spec fn ShortList.carrier(self, stem: Stem) -> u32 { @get(stem) else 0 }
+
 // Stores a value, or with none, removes it.
 pub fn ShortList.set(edit self, key: EntryKey, value: Value?) {
   claim @get(key) == value

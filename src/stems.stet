@@ -74,6 +74,20 @@ pub spec fn cut(stem: Stem, length: Int) -> Stem {
   if extra <= 0 { stem } else if extra == 1 { shorter(stem) } else { shorter(shorter(stem)) }
 }
 
+// Returns the stem of the first three digits in `start..end`, or of as many as there are.
+pub spec fn stem_between(number: [u8], start: Int, end: Int) -> Stem {
+  first = digit_at(number, start)
+  two = 10 * first + digit_at(number, start + 1)
+  if end <= start + 1 { return first }
+  if end == start + 2 { 10 + two } else { first_full_stem + 10 * two + digit_at(number, start + 2) }
+}
+
+pub spec fn digit_at(number: [u8], at: Int) -> Int {
+  claim 0 <= result <= 9
+
+  if 0 <= at < number.size and number[at] is '0'..='9' { number[at] - '0' } else { 0 }
+}
+
 pub fn link_below(stem: FullStem) -> EntryKey { stem + slot_count }
 
 pub fn is_link(key: EntryKey) -> Bool { key >= stem_count }
