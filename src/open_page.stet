@@ -4,7 +4,7 @@
 // two, so a leaf is stored in the record of the page above it, and any other has its own.
 import ./page { Page, Threshold }
 import ./records { Pointer }
-import ./rising { index_of, rises }
+import ./rising { index_of, never_falls, rises }
 import ./short_list { ShortList }
 import ./stems { Entry, Slot, Stem, is_link, slot_count, stem_count }
 
@@ -30,31 +30,32 @@ pub data Links {
 
 // What `unpack` checks, and an edit has to keep.
 pub spec fn Links.is_sound(self) -> Bool {
-  @has_shape()
-    and @starts[@slots.size] == @leaf_stems.size
-    and rises(@slots, 0, @slots.size)
-    and every link in 0..@slots.size { @is_sound_link(link) }
-}
-
-pub spec fn Links.has_shape(self) -> Bool {
-  @pointers.size == @slots.size
-    and @starts.size == @slots.size + 1
+  are_slots_below(@slots, slot_count)
+    and @pointers.size == @slots.size
     and @leaf_carriers.size == @leaf_stems.size
-    and @starts[0] == 0
-    and (every j in 0..@starts.size {
-      every i in 0..j { @starts[i] <= @starts[j] }
-    })
-    and (every slot in @slots { slot < slot_count })
     and (every stem in @leaf_stems { stem < stem_count })
-    and every carrier in @leaf_carriers { carrier != 0 }
+    and @has_sound_leaves()
 }
 
-// A link has a pointer, or else a few entries in order.
-pub spec fn Links.is_sound_link(self, link: Int) -> Bool {
-  0 <= link < min(@pointers.size, @starts.size - 1)
-    and rises(@leaf_stems, @starts[link], @starts[link + 1])
-    and @starts[link + 1] - @starts[link] <= max_leaf_entries
-    and (@starts[link + 1] == @starts[link]) == (@pointers[link] != 0)
+pub spec fn are_slots_below(slots: [u16], limit: Int) -> Bool {
+  rises(slots, 0, slots.size) and every slot in slots { slot < limit }
+}
+
+pub spec fn Links.has_sound_leaves(self) -> Bool {
+  @starts.size == @pointers.size + 1
+    and @starts[0] == 0
+    and @starts[@pointers.size] == @leaf_stems.size
+    and never_falls(@starts)
+    and (every carrier in @leaf_carriers { carrier != 0 })
+    and (every link in 0..@pointers.size { @has_leaf_or_pointer(link) })
+    and every link in 0..@pointers.size { rises(@leaf_stems, @starts[link], @starts[link + 1]) }
+}
+
+pub spec fn Links.has_leaf_or_pointer(self, link: Int) -> Bool {
+  if not (0 <= link < min(@pointers.size, @starts.size - 1)) { return false }
+
+  size = @starts[link + 1] - @starts[link]
+  0 <= size <= max_leaf_entries and (size == 0) == (@pointers[link] != 0)
 }
 
 // Returns the number of links if the slot has none.

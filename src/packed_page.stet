@@ -11,13 +11,13 @@
 //
 // So a direct table copies each prefix into all the cells that it covers, and has 10, 100 or 1,000
 // slots for them, as its prefixes need.
-part common_page, packing, page_meaning, unpacking, proofs/packed_page
+part common_page, packing, page_meaning, unpacking, proofs/packed_page, proofs/unpacking
 
 import masks
 import ./digits
-import ./open_page { Links, OpenPage, max_leaf_entries }
+import ./open_page { Links, OpenPage, are_slots_below, max_leaf_entries }
 import ./page { Threshold }
-import ./rising { rises, splits }
+import ./rising { falls_before, never_falls, rises, splits }
 import ./short_list { ShortList }
 import ./stems {
   Entry, Slot, Stem, Value, first_full_stem, length_of, shorter, slot_count, stem_count, shortened,

@@ -59,23 +59,26 @@ pub spec fn PackedPage.holds(self, bytes: [u8], page: OpenPage) -> Bool {
 
 spec fn PackedPage.fits(self, bytes: [u8]) -> Bool { @value_shift() > 0 and @end() <= bytes.size }
 
+spec fn PackedPage.cell(self, bytes: [u8], stem: Int) -> Int {
+  number_at(bytes, @cells_at(), @value_shift(), stem)
+}
+
 // A direct table has a cell for each of its prefixes, and each cell has its rightful owner.
 spec fn PackedPage.holds_prefixes(self, bytes: [u8], prefixes: ShortList) -> Bool {
   count = @cell_count()
   if @is_direct() {
     return (count == 0 or count == 10 or count == first_full_stem or count == stem_count)
       and (every entry in prefixes.entries { entry.key < count })
-      and every stem in 0..count {
-        number_at(bytes, @cells_at(), @value_shift(), stem) == owner(prefixes, stem)
-      }
+      and every stem in 0..count { @cell(bytes, stem) == owner(prefixes, stem) }
   }
 
-  count == prefixes.entries.size
-    and (every i in 0..count {
-      number_at(bytes, @cells_at(), 1, i) == prefixes.entries[i].key
-    })
-    and every i in 0..count {
-      number_at(bytes, @values_at(), @value_shift(), i) == prefixes.entries[i].value
+  count == prefixes.entries.size and @lists_entries(bytes, prefixes.entries)
+}
+
+spec fn PackedPage.lists_entries(self, bytes: [u8], entries: [Entry]) -> Bool {
+  (every i in 0..entries.size { number_at(bytes, @cells_at(), 1, i) == entries[i].key })
+    and every i in 0..entries.size {
+      number_at(bytes, @values_at(), @value_shift(), i) == entries[i].value
     }
 }
 
@@ -85,10 +88,12 @@ spec fn PackedPage.holds_slots(self, bytes: [u8], slots: [u16]) -> Bool {
     return every i in 0..slots.size { number_at(bytes, @slots_at(), 1, i) == slots[i] }
   }
 
-  every index in 0..word_count {
-    word = number_at(bytes, @slots_at(), 3, index)
-    word >= 0 and is_word_for(slots, index * slots_per_word, u64(word))
-  }
+  every index in 0..word_count { @holds_word(bytes, slots, index) }
+}
+
+spec fn PackedPage.holds_word(self, bytes: [u8], slots: [u16], index: Int) -> Bool {
+  word = number_at(bytes, @slots_at(), 3, index)
+  word >= 0 and is_word_for(slots, index * slots_per_word, u64(word))
 }
 
 spec fn is_word_for(slots: [u16], first: Int, word: u64) -> Bool {

@@ -37,3 +37,32 @@ pub proof fn next_split(keys: [u16], limit: Int, count: Int) {
     splits(keys, limit + 1, count)
   }
 }
+
+pub spec fn never_falls(keys: [u16]) -> Bool {
+  every j in 0..keys.size {
+    every i in 0..j { keys[i] <= keys[j] }
+  }
+}
+
+pub proof fn steps_never_fall(keys: [u16]) {
+  require every i in 0..keys.size - 1 { keys[i] <= keys[i + 1] }
+  claim never_falls(keys)
+}
+
+// Counts the keys before `end` that aren't above the one before them.
+pub spec fn falls_before(keys: [u16], end: Int) -> Int {
+  decreases end
+  claim 0 <= result <= max(end, 0)
+
+  if end <= 1 { return 0 }
+  falls_before(keys, end - 1) + Int(end <= keys.size and keys[end - 2] >= keys[end - 1])
+}
+
+pub proof fn rises_between_falls(keys: [u16], first: Int, end: Int) {
+  require 0 <= first < end <= keys.size
+  decreases end
+  claim falls_before(keys, first + 1) <= falls_before(keys, end)
+  claim if falls_before(keys, first + 1) == falls_before(keys, end) { rises(keys, first, end) }
+
+  if first + 1 < end { rises_between_falls(keys, first, end - 1) }
+}

@@ -12,6 +12,10 @@ pub fn ShortList.clear(edit self) { @entries.clear() }
 
 pub inline fn ShortList.push(edit self, entry: Entry) {
   require @entries.is_empty() or @entries[@entries.size - 1].key < entry.key
+  claim @entries == old @entries + [entry]
+  claim every key: EntryKey {
+    @get(key) == if key == entry.key { some(entry.value) } else { (old self).get(key) }
+  }
 
   @entries.push(entry)
 }

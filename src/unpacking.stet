@@ -4,6 +4,9 @@ part of packed_page
 // with its slots and stems in order, and the right owner in every cell.
 pub simd fn unpack(bytes: [u8], edit page: OpenPage) -> Bool {
   claim never panics
+  claim if result {
+    bytes.size >= header_bytes and PackedPage(bytes).holds(bytes, page)
+  }
 
   if bytes.size < header_bytes or not is_packed(bytes) { return false }
 
@@ -22,62 +25,129 @@ pub simd fn unpack(bytes: [u8], edit page: OpenPage) -> Bool {
 }
 
 inline fn PackedPage.load_words(self, bytes: [u8], edit slots: List<u16>) -> Bool {
-  proved require @fits(bytes), @is_direct()
+  proved require @fits(bytes), @is_direct(), slots.is_empty()
   claim never panics
+  claim if result {
+    are_slots_below(slots, slot_count) and @holds_slots(bytes, slots)
+  }
 
   if @link_count() == 0 { return true }
 
   for index in 0..word_count {
+    invariant are_slots_below(slots, index * slots_per_word)
+      and slots.size <= index * slots_per_word
+    invariant every earlier in 0..index { @holds_word(bytes, slots, earlier) }
+
     word = bytes.load_le64(@slots_at() + 8 * index)
     if Int(word >> slots_per_word) != slots.size { return false }
 
-    var bits = word & ((1 << slots_per_word) - 1)
-    while bits != 0 {
-      slots.push(u16(index * slots_per_word + masks.first_set_bit(bits)))
-      bits = masks.clear_first_set_bit(bits)
+    spec before = slots
+    push_slots(index * slots_per_word, word, edit slots)
+    prove every earlier in 0..index { @holds_word(bytes, slots, earlier) } by {
+      later_slots_keep_word(self, bytes, before, slots, earlier)
     }
+
+    prove @holds_word(bytes, slots, index)
   }
 
   slots.size == @link_count()
 }
 
+inline fn push_slots(first: Int, word: u64, edit slots: List<u16>) {
+  proved require slots.size <= first <= slot_count, are_slots_below(slots, first)
+  claim never panics
+  claim are_slots_below(slots, first + slots_per_word) and slots.size <= first + slots_per_word
+  claim has_bits_for(slots, first, word) and continues(old slots, slots, first)
+
+  var bits = word & ((1 << slots_per_word) - 1)
+  spec var done = 0
+  while bits != 0 {
+    invariant 0 <= done <= slots_per_word and slots.size <= first + done
+    invariant every k in 0..64 {
+      has_bit(bits, k) == (done <= k < slots_per_word and has_bit(word, k))
+    }
+
+    invariant are_slots_below(slots, first + done) and continues(old slots, slots, first)
+    invariant every k in 0..done {
+      has_bit(word, k) == any slot in slots { slot == first + k }
+    }
+
+    slots.push(u16(first + masks.first_set_bit(bits)))
+    spec done = masks.first_set_bit(bits) + 1
+    bits = masks.clear_first_set_bit(bits)
+  }
+}
+
 inline fn PackedPage.load_cells(self, bytes: [u8], edit prefixes: ShortList) -> Bool {
   proved require @fits(bytes), @is_direct(), prefixes.entries.is_empty()
   claim never panics
+  claim if result { @holds_prefixes(bytes, prefixes) }
 
   count = @cell_count()
   if not [0, 10, first_full_stem, stem_count].has(count) { return false }
 
-  // Each ten cells have the same parent, whose stem is one digit shorter.
-  start = @cells_at()
-  for first in 0..count by 10 {
-    invariant first % 10 == 0
-    invariant every entry in prefixes.entries { entry.key < first }
+  for tens in 0..count / 10 {
+    invariant @has_read_cells(bytes, prefixes, 10 * tens)
 
-    parent = if first == 0 { 0 } else { @value(bytes, start, shorter(first)) }
-    var (owned, copies) = @classify_cells(bytes, start, first, parent)
-    if owned | copies != ten_bits { return false }
-
-    spec var done = 0
-    while owned != 0 {
-      invariant 0 <= done <= 10
-      invariant every k in 0..64 {
-        if has_bit(owned, k) { done <= k < 10 }
-      }
-
-      invariant every entry in prefixes.entries { entry.key < first + done }
-
-      key = first + masks.first_set_bit(owned)
-      prefixes.push(Entry {
-        key,
-        value: Value.of(carrier_in(@value(bytes, start, key))) else return false,
-      })
-
-      spec done = key - first + 1
-      owned = masks.clear_first_set_bit(owned)
-    }
+    if not @load_ten_cells(bytes, 10 * tens, edit prefixes) { return false }
   }
 
+  prove every stem in 0..count { @cell(bytes, stem) == owner(prefixes, stem) } by {
+    read_cell_has_its_owner(self, bytes, prefixes, count, stem)
+  }
+
+  true
+}
+
+// Each ten cells have the same parent, whose stem is one digit shorter.
+inline fn PackedPage.load_ten_cells(
+  self,
+  bytes: [u8],
+  first: Stem,
+  edit prefixes: ShortList,
+) -> Bool {
+  proved require @fits(bytes), @is_direct(), first % 10 == 0, first + 10 <= @cell_count()
+  proved require @has_read_cells(bytes, prefixes, first)
+  claim never panics
+  claim if result { @has_read_cells(bytes, prefixes, first + 10) }
+
+  start = @cells_at()
+  parent = if first == 0 { 0 } else { @value(bytes, start, shorter(first)) }
+  var (owned, copies) = @classify_cells(bytes, start, first, parent)
+  if owned | copies != ten_bits { return false }
+
+  prove every k in 0..10 { has_bit(owned, k) or has_bit(copies, k) }
+  prove every stem in first..first + 10 {
+    has_bit(owned, stem - first) == @is_owned(bytes, stem)
+      and (@is_owned(bytes, stem) or @is_copy(bytes, stem))
+  }
+
+  spec var done = Int(first)
+  while owned != 0 {
+    invariant first <= done <= first + 10
+    invariant every k in 0..64 {
+      if has_bit(owned, k) { done <= first + k < first + 10 }
+    }
+
+    invariant every stem in done..first + 10 {
+      has_bit(owned, stem - first) == @is_owned(bytes, stem)
+    }
+
+    invariant @has_read_cells(bytes, prefixes, done)
+
+    key = first + masks.first_set_bit(owned)
+    proof copies_need_no_entries(self, bytes, prefixes, done, key)
+    prove @is_owned(bytes, key)
+    prefixes.push(Entry {
+      key,
+      value: Value.of(carrier_in(@value(bytes, start, key))) else return false,
+    })
+
+    spec done = key + 1
+    owned = masks.clear_first_set_bit(owned)
+  }
+
+  proof copies_need_no_entries(self, bytes, prefixes, done, first + 10)
   true
 }
 
@@ -94,7 +164,14 @@ inline fn PackedPage.classify_cells(
   proved require @value_shift() > 0, 0 <= start, start + @value_bytes(first + 10) <= bytes.size
   proved require @value_shift() > 1 or parent < 1 << 16
   claim never panics
-  claim every k in 10..64 { not has_bit(result.0, k) }
+  claim every k in 0..64 {
+    has_bit(result.0, k)
+      == (k < 10 and number_at(bytes, start, @value_shift(), first + k) % 4 == length_of(first))
+  }
+
+  claim every k in 0..10 {
+    has_bit(result.1, k) == (number_at(bytes, start, @value_shift(), first + k) == parent)
+  }
 
   length = u16(length_of(first))
   if @value_shift() == 1 and bytes.slice(start + 2 * first, start + 2 * first + 32) is some(block) {
@@ -107,6 +184,15 @@ inline fn PackedPage.classify_cells(
 
   var owned: u64 = 0, copies: u64 = 0
   for k in 0..10 {
+    invariant every j in 0..64 {
+      has_bit(owned, j)
+        == (j < k and number_at(bytes, start, @value_shift(), first + j) % 4 == length)
+    }
+
+    invariant every j in 0..64 {
+      has_bit(copies, j) == (j < k and number_at(bytes, start, @value_shift(), first + j) == parent)
+    }
+
     cell = @value(bytes, start, first + k)
     owned |= u64(length_in(cell) == length) << k
     copies |= u64(cell == parent) << k
@@ -123,9 +209,17 @@ fn PackedPage.load_list(
 ) -> Bool {
   proved require @fits(bytes), not @is_direct(), prefixes.entries.is_empty(), slots.is_empty()
   claim never panics
+  claim if result {
+    are_slots_below(slots, slot_count) and @holds_slots(bytes, slots)
+  }
+
+  claim if result { @holds_prefixes(bytes, prefixes) }
 
   var lowest = 0
   for link in 0..@link_count() {
+    invariant slots.size == link and lowest <= slot_count and are_slots_below(slots, lowest)
+    invariant every i in 0..link { number_at(bytes, @slots_at(), 1, i) == slots[i] }
+
     slot = bytes.load_le16(@slots_at() + 2 * link)
     if not (lowest <= slot < slot_count) { return false }
     slots.push(slot)
@@ -134,6 +228,8 @@ fn PackedPage.load_list(
 
   lowest = 0
   for index in 0..@cell_count() {
+    invariant prefixes.entries.size == index and @lists_entries(bytes, prefixes.entries)
+
     stem = bytes.load_le16(@cells_at() + 2 * index)
     if not (lowest <= stem < stem_count) { return false }
     prefixes.push(Entry {
@@ -149,44 +245,101 @@ fn PackedPage.load_list(
 
 inline fn PackedPage.load_children(self, bytes: [u8], edit links: Links) -> Bool {
   proved require @fits(bytes)
+  proved require links.leaf_stems.is_empty(),
+    links.leaf_carriers.is_empty(),
+    links.pointers.is_empty()
   claim never panics
-
-  links.starts.clear()
-  load_u16s(bytes[@starts_at()..@leaf_stems_at()], edit links.starts, n => n)
-
-  leaf_stems = bytes[@leaf_stems_at()..@leaf_carriers_at()]
-  if @stem_shift() == 0 {
-    for stem in leaf_stems { links.leaf_stems.push(stem) }
-  } else {
-    load_u16s(leaf_stems, edit links.leaf_stems, n => n)
+  claim links.slots == old links.slots
+  claim if result {
+    @holds_children(bytes, links) and links.pointers.size == @link_count()
   }
 
-  if @value_shift() == 1 {
-    load_u16s(bytes[@leaf_carriers_at()..@pointers_at()], edit links.leaf_carriers, n => u32(n))
-  } else {
-    for index in 0..@leaf_entry_count() {
-      links.leaf_carriers.push(u32.of(@value(bytes, @leaf_carriers_at(), index)) else return false)
+  claim if result {
+    links.leaf_carriers.size == links.leaf_stems.size
+      and every stem in links.leaf_stems { stem < stem_count }
+  }
+
+  links.starts.clear()
+  load_u16s(bytes, @starts_at(), @link_count() + 1, edit links.starts, n => n)
+  @load_pointers(bytes, edit links.pointers)
+  @load_leaf_stems(bytes, edit links.leaf_stems)
+    and @load_leaf_carriers(bytes, edit links.leaf_carriers)
+}
+
+inline fn PackedPage.load_leaf_stems(self, bytes: [u8], edit out: List<u16>) -> Bool {
+  proved require @fits(bytes), out.is_empty()
+  claim never panics
+  claim out.size == @leaf_entry_count()
+  claim every i, stem in out { number_at(bytes, @leaf_stems_at(), @stem_shift(), i) == stem }
+  claim if result {
+    every stem in out {
+      stem < if @stem_shift() == 0 { first_full_stem } else { stem_count }
     }
   }
 
-  if @has_pointers() {
-    for link in 0..@link_count() { links.pointers.push(@pointer(bytes, link)) }
+  if @stem_shift() == 0 {
+    for stem in bytes[@leaf_stems_at()..@leaf_carriers_at()] { out.push(stem) }
   } else {
-    links.pointers.grow_to(@link_count(), 0)
+    load_u16s(bytes, @leaf_stems_at(), @leaf_entry_count(), edit out, n => n)
   }
 
   var top_stem: u16 = 0
-  for stem in links.leaf_stems { top_stem = max(top_stem, stem) }
+  for stem in out { top_stem = max(top_stem, stem) }
   top_stem < if @stem_shift() == 0 { first_full_stem } else { stem_count }
 }
 
-inline fn load_u16s<T>(bytes: [u8], edit out: List<T>, convert: fn(u16) -> T) {
-  for i in 0..bytes.size / 2 { out.push(convert(bytes.load_le16(2 * i))) }
+inline fn PackedPage.load_leaf_carriers(self, bytes: [u8], edit out: List<u32>) -> Bool {
+  proved require @fits(bytes), out.is_empty()
+  claim never panics
+  claim if result { out.size == @leaf_entry_count() }
+  claim every i, carrier in out {
+    number_at(bytes, @leaf_carriers_at(), @value_shift(), i) == carrier
+  }
+
+  if @value_shift() == 1 {
+    load_u16s(bytes, @leaf_carriers_at(), @leaf_entry_count(), edit out, n => u32(n))
+    return true
+  }
+
+  for index in 0..@leaf_entry_count() {
+    out.push(u32.of(@value(bytes, @leaf_carriers_at(), index)) else return false)
+  }
+
+  true
+}
+
+inline fn PackedPage.load_pointers(self, bytes: [u8], edit out: List<u64>) {
+  proved require @fits(bytes), out.is_empty()
+  claim never panics
+  claim out.size == @link_count()
+    and every i, pointer in out { pointer == @stored_pointer(bytes, i) }
+
+  if @has_pointers() {
+    for link in 0..@link_count() { out.push(@pointer(bytes, link)) }
+  } else {
+    out.grow_to(@link_count(), 0)
+  }
+}
+
+inline fn load_u16s<T: Equal>(
+  bytes: [u8],
+  start: Size,
+  count: Size,
+  edit out: List<T>,
+  convert: fn(u16) -> T,
+) {
+  proved require out.is_empty()
+  claim out.size == count and start + 2 * count <= bytes.size
+  claim every i in 0..count { out[i] == convert(bytes.load_le16(start + 2 * i)) }
+
+  numbers = bytes[start..start + 2 * count]
+  for i in 0..numbers.size / 2 { out.push(convert(numbers.load_le16(2 * i))) }
 }
 
 // Its loops count faults instead of stopping at one, so that they have no branches.
 inline fn has_sound_leaves(links: Links) -> Bool {
   claim never panics
+  claim if result { links.has_sound_leaves() }
 
   starts = links.starts[..]
   leaf_stems = links.leaf_stems[..]
@@ -196,6 +349,10 @@ inline fn has_sound_leaves(links: Links) -> Bool {
   // A link has either entries or a pointer.
   var faults: u32 = 0
   for link, pointer in links.pointers {
+    invariant if faults == 0 {
+      every earlier in 0..link { links.has_leaf_or_pointer(earlier) }
+    }
+
     size = i32(starts[link + 1]) - i32(starts[link])
     faults |= u32((size < 0) | (size > max_leaf_entries) | ((size == 0) == (pointer == 0)))
   }
@@ -203,11 +360,42 @@ inline fn has_sound_leaves(links: Links) -> Bool {
   for carrier in links.leaf_carriers { faults |= u32(carrier == 0) }
   if faults != 0 { return false }
 
-  // The stems rise in every leaf if each place where they don't is the start of one.
+  prove every link in 0..links.pointers.size { links.has_leaf_or_pointer(link) }
+  proof rising.steps_never_fall(starts)
+  stems_rise(leaf_stems, starts)
+}
+
+// The stems rise in every leaf if each place where they don't is the start of one.
+inline fn stems_rise(leaf_stems: [u16], starts: [u16]) -> Bool {
+  proved require never_falls(starts),
+    starts.size > 0,
+    starts[0] == 0,
+    starts[starts.size - 1] == leaf_stems.size
+  claim never panics
+  claim if result {
+    every link in 0..starts.size - 1 { rises(leaf_stems, starts[link], starts[link + 1]) }
+  }
+
   var falls = 0
-  for at in 1..leaf_stems.size { falls += Int(leaf_stems[at - 1] >= leaf_stems[at]) }
+  for at in 1..leaf_stems.size {
+    invariant falls == falls_before(leaf_stems, at)
+
+    falls += Int(leaf_stems[at - 1] >= leaf_stems[at])
+  }
+
+  spec all = falls_before(leaf_stems, leaf_stems.size)
   var previous = 0
-  for start in starts {
+  for index, start in starts {
+    invariant previous == if index == 0 { 0 } else { Int(starts[index - 1]) }
+    invariant all - falls_before(leaf_stems, previous + 1) <= falls <= all
+    invariant if falls == all - falls_before(leaf_stems, previous + 1) {
+      every link in 0..index - 1 { rises(leaf_stems, starts[link], starts[link + 1]) }
+    }
+
+    if previous < start {
+      proof rising.rises_between_falls(leaf_stems, previous, start)
+    }
+
     if previous < start < leaf_stems.size {
       falls -= Int(leaf_stems[start - 1] >= leaf_stems[start])
     }

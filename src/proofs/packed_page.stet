@@ -111,7 +111,8 @@ proof fn lists_its_leaf(
   claim page.listed_leaf_owner(bytes, bounds, dialed) == leaf_owner(links, link, dialed)
 
   (first, count) = leaf_in(bounds)
-  prove links.is_sound_link(link)
+  prove links.has_leaf_or_pointer(link)
+    and rises(links.leaf_stems, links.starts[link], links.starts[link + 1])
   prove every i in 0..count {
     number_at(bytes, page.first_stem_at(bounds), page.stem_shift(), i)
       == links.leaf_stems[first + i]
