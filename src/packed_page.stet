@@ -11,7 +11,13 @@
 //
 // So a direct table copies each prefix into all the cells that it covers, and has 10, 100 or 1,000
 // slots for them, as its prefixes need.
-part common_page, packing, page_meaning, unpacking, proofs/packed_page, proofs/unpacking
+part common_page
+part packing
+part page_meaning
+part unpacking
+part proofs/packed_page
+part proofs/packing
+part proofs/unpacking
 
 import masks
 import ./digits

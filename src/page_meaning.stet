@@ -49,6 +49,10 @@ spec fn size_of(count: Int, shift: Int) -> Int {
   }
 }
 
+pub spec fn is_packing_of(bytes: [u8], page: OpenPage) -> Bool {
+  bytes.size >= header_bytes and PackedPage { at: 0, header: bytes.load_le64(0) }.holds(bytes, page)
+}
+
 pub spec fn PackedPage.holds(self, bytes: [u8], page: OpenPage) -> Bool {
   @fits(bytes)
     and page.links.is_sound()
@@ -67,12 +71,16 @@ spec fn PackedPage.cell(self, bytes: [u8], stem: Int) -> Int {
 spec fn PackedPage.holds_prefixes(self, bytes: [u8], prefixes: ShortList) -> Bool {
   count = @cell_count()
   if @is_direct() {
-    return (count == 0 or count == 10 or count == first_full_stem or count == stem_count)
-      and (every entry in prefixes.entries { entry.key < count })
+    return has_cells_for(prefixes, count)
       and every stem in 0..count { @cell(bytes, stem) == owner(prefixes, stem) }
   }
 
   count == prefixes.entries.size and @lists_entries(bytes, prefixes.entries)
+}
+
+spec fn has_cells_for(prefixes: ShortList, count: Int) -> Bool {
+  (count == 0 or count == 10 or count == first_full_stem or count == stem_count)
+    and every entry in prefixes.entries { entry.key < count }
 }
 
 spec fn PackedPage.lists_entries(self, bytes: [u8], entries: [Entry]) -> Bool {

@@ -4,9 +4,7 @@ part of packed_page
 // with its slots and stems in order, and the right owner in every cell.
 pub simd fn unpack(bytes: [u8], edit page: OpenPage) -> Bool {
   claim never panics
-  claim if result {
-    bytes.size >= header_bytes and PackedPage(bytes).holds(bytes, page)
-  }
+  claim if result { is_packing_of(bytes, page) }
 
   if bytes.size < header_bytes or not is_packed(bytes) { return false }
 
