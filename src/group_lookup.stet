@@ -51,6 +51,14 @@ inline fn Queue.push(edit self, index: u8) {
 }
 
 simd fn find(bytes: [u8], root: u32, number: [u8]) -> Answer {
+  claim every pages: Pages {
+    if holds_tree(bytes, root, pages) { lookup.were_steps_from(pages) }
+  }
+
+  claim every pages: Pages {
+    if is_number(number) and holds_tree(bytes, root, pages) { result.is_right(pages, root, number) }
+  }
+
   lookup.descend(root, number, (at, rest) => PackedPage(bytes, u32.wrap(at)).step(bytes, rest))
 }
 

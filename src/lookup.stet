@@ -1,10 +1,12 @@
 // Finds the longest stored prefix of a number.
+part tree_meaning, proofs/lookup
+
 import lru { Lru }
 import ./open_page { OpenPage }
 import ./packed_page { Cell, PackedPage, Step, carrier_in, length_in }
 import ./records { Pointer, Records }
 import ./rows { Labels, Rows, rows_for }
-import ./stems { Value, stride }
+import ./stems { are_digits, first_full_stem, is_number, stem_between, stride }
 import ./tree
 
 const default_cache_bytes = 64 << 20
@@ -24,18 +26,59 @@ pub inline fn Answer.visit(edit self, found: Cell) {
   @page_reads += 1
 }
 
+inline fn Answer.visit_record(edit self, seen: Step) {
+  claim @follows(old self, seen)
+
+  @visit(seen.found)
+  if seen.in_leaf is some(found) { @visit(found) }
+}
+
 // Follows a number down from the root, which is zero in an empty table. `step` reads a record, and
 // is given the number's digits from that record's on.
 pub inline fn descend<E>(root: u64, number: [u8], step: fn(u64, [u8]) -> Step fails E) -> Answer {
+  // In any tree whose pages gave those steps, the answer is the longest stored prefix.
+  claim every pages: Pages {
+    if succeeds and is_number(number) and is_tree(pages, root) and were_steps_from(pages) {
+      result.is_right(pages, root, number)
+    }
+  }
+
   var answer = Answer {}, next = if number.is_empty() { 0 } else { root }
   while next != 0 {
-    seen = step(next, number[answer.page_reads * stride..])
-    answer.visit(seen.found)
-    if seen.in_leaf is some(found) { answer.visit(found) }
+    invariant every pages: Pages {
+      if is_number(number) and is_tree(pages, root) and were_steps_from(pages) {
+        answer.is_on_track(pages, root, number, next)
+      }
+    }
+
+    spec before = answer
+    seen = take_step(next, number[answer.page_reads * stride..], step)
+    answer.visit_record(seen)
+    prove every pages: Pages {
+      if is_number(number) and is_tree(pages, root) and were_steps_from(pages) {
+        answer.is_on_track(pages, root, number, seen.next)
+      }
+    } by {
+      prove before.is_on_track(pages, root, number, next) and pages.has(next)
+      step_reads_the_rest(pages[next], number, before.page_reads * stride, seen)
+      stays_on_track(pages, root, number, next, before, seen, answer)
+    }
+
     next = seen.next
   }
 
   answer
+}
+
+// A claim can't name a callback's calls, so they go through this.
+inline fn take_step<E>(at: u64, rest: [u8], step: fn(u64, [u8]) -> Step fails E) -> Step {
+  step(at, rest)
+}
+
+pub spec fn were_steps_from(pages: Pages) -> Bool {
+  every take_step(at, rest, _) returned seen {
+    if are_digits(rest) and pages.get(at) is some(page) { seen.is_right(page, rest, 0) }
+  }
 }
 
 // Keeps the pages that it has read, for as long as it's given files with the same fingerprint.

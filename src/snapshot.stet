@@ -5,12 +5,12 @@ import cores
 import io
 import ./damage { Damaged }
 import ./digits
-import ./lookup { Answer }
+import ./lookup { Answer, Pages }
 import ./open_page { OpenPage }
 import ./packed_page { CommonPage, PackedPage, carrier_in, length_in }
 import ./records { Pointer, Records, Scan }
 import ./rows { Labels, Number, Rows, group_size, rows_for }
-import ./stems { Slot, first_full_stem, slot_count, stride }
+import ./stems { Slot, first_full_stem, is_number, slot_count, stride }
 import ./tree
 
 // A larger table is left to the cache. This bounds the memory, and keeps every offset in a u32.
@@ -25,6 +25,16 @@ pub type Snapshot {
   root: u32,
   blocks: [u32; 100],
   shortcuts: List<Shortcut>,
+}
+
+// Whether the bytes hold each page of this tree, at the offset that its pointer has.
+spec fn holds_tree(bytes: [u8], root: u32, pages: Pages) -> Bool {
+  lookup.is_tree(pages, root)
+    and every pointer, page in pages { holds_page(bytes, u32.wrap(pointer), page) }
+}
+
+spec fn holds_page(bytes: [u8], at: u32, page: OpenPage) -> Bool {
+  0 < at <= bytes.size - 8 and PackedPage { at, header: bytes.load_le64(at) }.holds(bytes, page)
 }
 
 // What six digits lead to: the longest match among them, and a third page, which is empty if the

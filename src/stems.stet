@@ -30,6 +30,10 @@ pub data Match { length: Length, carrier: Value }
 
 pub fn are_digits(text: [u8]) -> Bool { text.all(byte => byte is '0'..='9') }
 
+pub spec fn is_number(text: [u8]) -> Bool {
+  text.size > 0 and every byte in text { byte is '0'..='9' }
+}
+
 pub fn stem_of(digits: [u8]) -> Stem {
   require 1 <= digits.size <= stride, are_digits(digits)
   claim length_of(result) == digits.size
@@ -96,7 +100,7 @@ pub fn stem_in(key: EntryKey) -> Stem {
   if is_link(key) { key - slot_count } else { key }
 }
 
-// The claims about pages speak of stems. These two tie them to the digits that people dial.
+// The claims about pages speak of stems. These tie them to the digits that people dial.
 pub proof fn stems_are_distinct(a: [u8], b: [u8]) {
   require 1 <= a.size <= stride, are_digits(a), 1 <= b.size <= stride, are_digits(b)
   claim if stem_of(a) == stem_of(b) { a == b }
@@ -105,6 +109,13 @@ pub proof fn stems_are_distinct(a: [u8], b: [u8]) {
 pub proof fn cut_keeps_first_digits(digits: [u8], length: Length) {
   require length <= digits.size <= stride, are_digits(digits)
   claim cut(stem_of(digits), length) == stem_of(digits[..length])
+}
+
+pub proof fn cut_ends_sooner(number: [u8], start: Int) {
+  spec dialed = stem_between(number, start, number.size)
+  claim length_of(dialed) == max(1, min(number.size - start, stride))
+  claim cut(dialed, 1) == stem_between(number, start, start + 1)
+  claim cut(dialed, 2) == stem_between(number, start, min(start + 2, number.size))
 }
 
 test stem_of {
