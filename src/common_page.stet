@@ -17,6 +17,8 @@ pub data CommonPage {
 }
 
 pub fn PackedPage.as_common(self) -> CommonPage? {
+  claim if result is some(common) { common.is_shape_of(self) }
+
   if not @is_direct() or @cell_count() != first_full_stem or @link_count() == 0 { return none }
   if not @has_narrow_leaves_only() { return none }
 
@@ -58,3 +60,67 @@ pub inline fn CommonPage.stem_at(self, entry: Int) -> u32 {
 }
 
 pub inline fn CommonPage.carrier_at(self, entry: Int) -> u32 { u32(@carriers_at + 2 * entry) }
+
+// Searches a leaf whose stems are single bytes at `stems_at`, for a number's next digit or two.
+// Returns the length of the longest match, and where its carrier is.
+pub inline fn CommonPage.search_narrow_leaf(
+  self,
+  bytes: [u8],
+  bounds: u32,
+  stems_at: u32,
+  one_digit: u8,
+  two_digits: u8,
+) -> (Size, u32)? {
+  claim every dialed: Stem {
+    if @is_narrow_leaf(bytes, bounds, stems_at)
+        and one_digit == cut(dialed, 1)
+        and two_digits == cut(dialed, 2) {
+      cell = @leaf_cell(bytes, bounds, dialed)
+      if result is some((length, at)) {
+        0 < length < 4 and cell == 4 * number_at(bytes, at, 1, 0) + length
+      } else {
+        cell == 0
+      }
+    }
+  }
+
+  (first, count) = leaf_in(bounds)
+  leaf_stems = bytes[stems_at..]
+  matches = find_either(leaf_stems, count, two_digits, one_digit)
+  prove every dialed: Stem {
+    if @is_narrow_leaf(bytes, bounds, stems_at)
+        and one_digit == cut(dialed, 1)
+        and two_digits == cut(dialed, 2) {
+      top = matches.bit_width() - 1
+      @leaf_cell(bytes, bounds, dialed)
+        == if matches == 0 {
+          0
+        } else {
+          4 * number_at(bytes, @carriers_at + 2 * first, 1, top)
+            + 1
+            + Int(number_at(bytes, stems_at, 0, top) >= 10)
+        }
+    }
+  } by {
+    last_match_is_longest(
+      @whole(bytes),
+      bytes,
+      stems_at,
+      @carriers_at + 2 * first,
+      count,
+      dialed,
+      matches,
+    )
+  }
+
+  if matches == 0 { return none }
+
+  last = matches.bit_width() - 1
+  (1 + Int(leaf_stems[last] >= 10), @carrier_at(first + last))
+}
+
+pub fn CommonPage.search_wide_leaf(self, bytes: [u8], bounds: u32, dialed: Stem) -> Cell {
+  claim if @has_ordered_leaf(bytes, bounds) { result == @leaf_cell(bytes, bounds, dialed) }
+
+  PackedPage(bytes, @at).longest_in_leaf(bytes, bounds, dialed)
+}

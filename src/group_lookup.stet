@@ -160,14 +160,15 @@ simd fn Steps.search_leaves(
       two_digits = 10 + 10 * one_digit + (text[number.at + 3 * stride + 1] & 0x0f)
     }
 
-    (first, count) = packed_page.leaf_in(@bounds[index])
-    stems = bytes[@next_read_at[index]..]
-    matches = packed_page.find_either(stems, count, two_digits, one_digit)
-    if matches == 0 { continue }
-
-    last = matches.bit_width() - 1
-    answers[index].length = 3 * stride + 1 + Int(stems[last] >= 10)
-    @next_read_at[index] = page.carrier_at(first + last)
+    (length, carrier_at) = page.search_narrow_leaf(
+      bytes,
+      @bounds[index],
+      @next_read_at[index],
+      one_digit,
+      two_digits,
+    ) else continue
+    answers[index].length = 3 * stride + length
+    @next_read_at[index] = carrier_at
     bytes.prefetch(@next_read_at[index])
     @matched.push(index)
   }
@@ -176,5 +177,5 @@ simd fn Steps.search_leaves(
 fn search_wide_leaf(bytes: [u8], page: CommonPage, bounds: u32, number: [u8], edit answer: Answer) {
   // `read_pages` has counted the leaf already.
   answer.page_reads -= 1
-  answer.visit(PackedPage(bytes, page.at).longest_in_leaf(bytes, bounds, digits.stem_at(number, 3)))
+  answer.visit(page.search_wide_leaf(bytes, bounds, digits.stem_at(number, 3)))
 }

@@ -26,7 +26,7 @@ pub inline fn Answer.visit(edit self, found: Cell) {
   @page_reads += 1
 }
 
-inline fn Answer.visit_record(edit self, seen: Step) {
+pub inline fn Answer.visit_record(edit self, seen: Step) {
   claim @follows(old self, seen)
 
   @visit(seen.found)

@@ -15,7 +15,7 @@ part common_page
 part packing
 part page_meaning
 part unpacking
-part proofs/packed_page
+part proofs/common_page, proofs/packed_page
 part proofs/packing
 part proofs/unpacking
 

@@ -1,5 +1,5 @@
 // A whole table in memory, which all cores can look numbers up in without a lock.
-part group_lookup
+part group_lookup, proofs/shortcuts
 
 import cores
 import io
@@ -7,10 +7,10 @@ import ./damage { Damaged }
 import ./digits
 import ./lookup { Answer, Pages }
 import ./open_page { OpenPage }
-import ./packed_page { CommonPage, PackedPage, carrier_in, length_in }
+import ./packed_page { CommonPage, PackedPage, Step, carrier_in, length_in }
 import ./records { Pointer, Records, Scan }
 import ./rows { Labels, Number, Rows, group_size, rows_for }
-import ./stems { Slot, first_full_stem, is_number, slot_count, stride }
+import ./stems { Slot, first_full_stem, is_number, slot_count, stem_between, stride }
 import ./tree
 
 // A larger table is left to the cache. This bounds the memory, and keeps every offset in a u32.
@@ -26,10 +26,12 @@ pub type Snapshot {
   blocks: [u32; 100],
   shortcuts: List<Shortcut>,
 }
+  claim are_right_shortcuts(@bytes, @root, @blocks, @shortcuts)
 
 // Whether the bytes hold each page of this tree, at the offset that its pointer has.
 spec fn holds_tree(bytes: [u8], root: u32, pages: Pages) -> Bool {
-  lookup.is_tree(pages, root)
+  packed_page.begins_with_empty_page(bytes)
+    and lookup.is_tree(pages, root)
     and every pointer, page in pages { holds_page(bytes, u32.wrap(pointer), page) }
 }
 
@@ -62,25 +64,67 @@ pub fn Snapshot.load(take file: Records) -> Snapshot? {
     }
   }
 
-  // The first block has no shortcuts, and serves all the numbers that end at the root.
   root = bytes.load_le32(root_link_at)
+  (blocks, shortcuts) = all_shortcuts(bytes, root)
+  Snapshot { fingerprint: file.fingerprint(), labels, bytes, root, blocks, shortcuts }
+}
+
+// The first block has no shortcuts, and serves all the numbers that end at the root.
+fn all_shortcuts(bytes: [u8], root: u32) -> ([u32; 100], List<Shortcut>) {
+  claim are_right_shortcuts(bytes, root, result.0, result.1)
+
   var blocks = [u32(0); 100], linked_pairs = List<Int>()
   for pair in 0..100 {
+    invariant root != 0 or linked_pairs.is_empty()
+    invariant every each in 0..100 { is_block_of(linked_pairs, each, blocks[each]) }
+
     if root != 0 and has_link_below(bytes, PackedPage(bytes, root), pair) {
       linked_pairs.push(pair)
       blocks[pair] = u32(linked_pairs.size * block_size)
     }
   }
 
-  var shortcuts = List.filled((linked_pairs.size + 1) * block_size, Shortcut {})
-  shortcuts[block_size..].parallel_chunks(slot_count, (start, edit chunk) => {
-    first = 10 * linked_pairs[start / block_size] + start % block_size / slot_count
-    for second, edit shortcut in chunk {
-      shortcut = shortcut_for(bytes, root, first, second) else Shortcut {}
+  shortcuts = blocks_for(bytes, root, linked_pairs)
+  prove every first in 0..slot_count {
+    every second in 0..slot_count {
+      has_right_shortcut(bytes, root, blocks, shortcuts, first, second)
+    }
+  } by {
+    block_has_slots(linked_pairs, blocks[first / 10], first, second)
+  }
+
+  (blocks, shortcuts)
+}
+
+fn blocks_for(bytes: [u8], root: u32, pairs: [Int]) -> List<Shortcut> {
+  claim result.size == (pairs.size + 1) * block_size
+  claim every at, shortcut in result { shortcut.belongs_at(bytes, root, pairs, at) }
+
+  var shortcuts = List.filled((pairs.size + 1) * block_size, Shortcut {})
+  shortcuts.parallel_chunks(slot_count, (start, edit chunk) => {
+    invariant every at, shortcut in shortcuts { shortcut.belongs_at(bytes, root, pairs, at) }
+
+    if start >= block_size {
+      fill_chunk(
+        bytes,
+        root,
+        10 * pairs[start / block_size - 1] + start / slot_count % 10,
+        edit chunk,
+      )
     }
   })
 
-  Snapshot { fingerprint: file.fingerprint(), labels, bytes, root, blocks, shortcuts }
+  shortcuts
+}
+
+fn fill_chunk(bytes: [u8], root: u32, first: Slot, edit chunk: [Shortcut]) {
+  claim every second, shortcut in chunk {
+    shortcut.page_reads == 0 or shortcut.is_for(bytes, root, first, second)
+  }
+
+  for second, edit shortcut in chunk {
+    shortcut = shortcut_for(bytes, root, first, second) else Shortcut {}
+  }
 }
 
 fn has_link_below(bytes: [u8], page: PackedPage, two_digits: Int) -> Bool {
@@ -88,18 +132,35 @@ fn has_link_below(bytes: [u8], page: PackedPage, two_digits: Int) -> Bool {
 }
 
 fn shortcut_for(bytes: [u8], root: u32, first: Slot, second: Slot) -> Shortcut? {
-  var answer = Answer {}, next = root
-  for slot in [first, second] {
-    page = PackedPage(bytes, next)
-    answer.visit(page.longest(bytes, first_full_stem + slot))
-    (link, is_linked) = page.link(bytes, slot)
-    if not is_linked { return Shortcut.of(CommonPage {}, answer) }
+  claim if result is some(shortcut) { shortcut.is_for(bytes, root, first, second) }
 
-    next = u32.wrap(page.pointer(bytes, link))
-    if next == 0 { return none }
-  }
+  var answer = Answer {}
+  top = try pass_through(bytes, root, first)
+  answer.visit_record(top)
+  proof first_pass_leads_on(bytes, root, first, second, top, answer)
+  if top.next == 0 { return Shortcut.of(CommonPage {}, answer) }
 
-  Shortcut.of(try PackedPage(bytes, next).as_common(), Answer { ..answer, page_reads: 3 })
+  spec at_top = answer
+  middle = try pass_through(bytes, u32.wrap(top.next), second)
+  answer.visit_record(middle)
+  proof second_pass_leads_on(bytes, root, first, second, at_top, top.next, middle, answer)
+  if middle.next == 0 { return Shortcut.of(CommonPage {}, answer) }
+
+  third = try PackedPage(bytes, u32.wrap(middle.next)).as_common()
+  Shortcut.of(third, Answer { ..answer, page_reads: 3 })
+}
+
+// Returns the step of any number that goes on past the slot, or none if that has a leaf.
+inline fn pass_through(bytes: [u8], at: u32, slot: Slot) -> Step? {
+  claim if result is some(seen) { is_pass(bytes, at, slot, seen) }
+
+  page = PackedPage(bytes, at)
+  found = page.longest(bytes, first_full_stem + slot)
+  (link, is_linked) = page.link(bytes, slot)
+  if not is_linked { return Step { found } }
+
+  next = page.pointer(bytes, link)
+  if next == 0 { none } else { Step { found, next } }
 }
 
 fn Shortcut.of(page: CommonPage, answer: Answer) -> Shortcut? {
