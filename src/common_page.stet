@@ -77,7 +77,7 @@ pub inline fn CommonPage.search_narrow_leaf(
         and two_digits == cut(dialed, 2) {
       cell = @leaf_cell(bytes, bounds, dialed)
       if result is some((length, at)) {
-        0 < length < 4 and cell == 4 * number_at(bytes, at, 1, 0) + length
+        bytes.le16(at) is some(carrier) and cell > 0 and cell % 4 == length and cell / 4 == carrier
       } else {
         cell == 0
       }
@@ -116,7 +116,15 @@ pub inline fn CommonPage.search_narrow_leaf(
   if matches == 0 { return none }
 
   last = matches.bit_width() - 1
-  (1 + Int(leaf_stems[last] >= 10), @carrier_at(first + last))
+  proof top_bit(matches, last)
+  at = @carrier_at(first + last)
+  prove number_at(bytes, stems_at, 0, last) == leaf_stems[last]
+  prove if @has_ordered_leaf(bytes, bounds) { at + 2 <= bytes.size }
+  prove if bytes.le16(at) is some(carrier) {
+    number_at(bytes, @carriers_at + 2 * first, 1, last) == carrier
+  }
+
+  (1 + Int(leaf_stems[last] >= 10), at)
 }
 
 pub fn CommonPage.search_wide_leaf(self, bytes: [u8], bounds: u32, dialed: Stem) -> Cell {

@@ -6,7 +6,7 @@ import ./open_page { OpenPage }
 import ./packed_page { Cell, PackedPage, Step, carrier_in, length_in }
 import ./records { Pointer, Records }
 import ./rows { Labels, Rows, rows_for }
-import ./stems { are_digits, first_full_stem, is_number, stem_between, stride }
+import ./stems { first_full_stem, is_number, stem_between, stride }
 import ./tree
 
 const default_cache_bytes = 64 << 20
@@ -33,9 +33,8 @@ pub inline fn Answer.visit_record(edit self, seen: Step) {
   if seen.in_leaf is some(found) { @visit(found) }
 }
 
-// Follows a number down from the root, which is zero in an empty table. `step` reads a record, and
-// is given the number's digits from that record's on.
-pub inline fn descend<E>(root: u64, number: [u8], step: fn(u64, [u8]) -> Step fails E) -> Answer {
+// Follows a number down from the root, which is zero in an empty table.
+fn descend(edit cache: Lru<Pointer, List<u8>>, file: Records, root: u64, number: [u8]) -> Answer {
   // In any tree whose pages gave those steps, the answer is the longest stored prefix.
   claim every pages: Pages {
     if succeeds and is_number(number) and is_tree(pages, root) and were_steps_from(pages) {
@@ -52,7 +51,7 @@ pub inline fn descend<E>(root: u64, number: [u8], step: fn(u64, [u8]) -> Step fa
     }
 
     spec before = answer
-    seen = take_step(next, number[answer.page_reads * stride..], step)
+    seen = cached_step(edit cache, file, next, number[answer.page_reads * stride..])
     answer.visit_record(seen)
     prove every pages: Pages {
       if is_number(number) and is_tree(pages, root) and were_steps_from(pages) {
@@ -70,14 +69,9 @@ pub inline fn descend<E>(root: u64, number: [u8], step: fn(u64, [u8]) -> Step fa
   answer
 }
 
-// A claim can't name a callback's calls, so they go through this.
-inline fn take_step<E>(at: u64, rest: [u8], step: fn(u64, [u8]) -> Step fails E) -> Step {
-  step(at, rest)
-}
-
-pub spec fn were_steps_from(pages: Pages) -> Bool {
-  every take_step(at, rest, _) returned seen {
-    if are_digits(rest) and pages.get(at) is some(page) { seen.is_right(page, rest, 0) }
+spec fn were_steps_from(pages: Pages) -> Bool {
+  every cached_step(_, _, at, rest) returned seen {
+    if pages.get(at) is some(page) { seen.is_right(page, rest, 0) }
   }
 }
 
@@ -95,11 +89,7 @@ pub fn Finder.rows(edit self, take file: Records, lines: [u8]) -> Rows {
   edit pages = @pages
   rows_for(lines, @labels, (numbers, edit answers) => {
     for index, number in numbers {
-      answers[index] = descend(
-        root,
-        number.within(lines),
-        (pointer, rest) => cached_step(edit pages, file, pointer, rest),
-      )
+      answers[index] = descend(edit pages, file, root, number.within(lines))
     }
   })
 }

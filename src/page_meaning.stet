@@ -29,7 +29,7 @@ pub spec fn leaf_owner(links: Links, link: Int, dialed: Stem) -> Int {
 }
 
 // Reads one of the numbers of `1 << shift` bytes that begin at `start`. It's -1 outside the bytes.
-pub spec fn number_at(bytes: [u8], start: Int, shift: Int, index: Int) -> Int {
+spec fn number_at(bytes: [u8], start: Int, shift: Int, index: Int) -> Int {
   at = start + size_of(index, shift)
   if at < 0 or at + size_of(1, shift) > bytes.size { return -1 }
   match shift {

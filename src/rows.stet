@@ -14,6 +14,11 @@ pub data Number { at: Size = 0, size: Size = 0 }
 
 pub inline fn Number.within(self, text: [u8]) -> [u8] { text[@at..@at + @size] }
 
+// The same for a claim, which needs a value for any text.
+pub spec fn Number.digits(self, text: [u8]) -> [u8] {
+  if @at + @size <= text.size { text[@at..@at + @size] } else { [] }
+}
+
 // What goes between a row's number and its prefix, for each carrier. Label `id` is
 // `starts[id]..starts[id + 1]` of `text`, and label 0 is for no carrier.
 pub type Labels { text: List<u8>, starts: List<Size> }

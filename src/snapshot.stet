@@ -1,5 +1,5 @@
 // A whole table in memory, which all cores can look numbers up in without a lock.
-part group_lookup, proofs/shortcuts
+part group_lookup, proofs/group_lookup, proofs/shortcuts
 
 import cores
 import io

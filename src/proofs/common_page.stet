@@ -37,7 +37,9 @@ pub spec fn CommonPage.leaf_at(self, bounds: u32) -> Int {
 pub spec fn CommonPage.has_ordered_leaf(self, bytes: [u8], bounds: u32) -> Bool {
   opaque
 
-  @is_shape_of(@whole(bytes)) and @whole(bytes).is_ordered_leaf(bytes, bounds)
+  @carriers_at + 2 * (bounds >> 16) <= bytes.size
+    and @is_shape_of(@whole(bytes))
+    and @whole(bytes).is_ordered_leaf(bytes, bounds)
 }
 
 pub spec fn CommonPage.is_narrow_leaf(self, bytes: [u8], bounds: u32, stems_at: u32) -> Bool {
