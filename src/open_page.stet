@@ -2,9 +2,11 @@
 //
 // A *leaf* is a page that's a short list and has no links. Most pages are leaves with an entry or
 // two, so a leaf is stored in the record of the page above it, and any other has its own.
+part proofs/links
+
 import ./page { Page, Threshold }
 import ./records { Pointer }
-import ./rising { index_of, never_falls, rises }
+import ./rising { index_of, never_falls, rises, splits }
 import ./short_list { ShortList }
 import ./stems { Entry, Slot, Stem, is_link, slot_count, stem_count }
 
@@ -74,8 +76,65 @@ pub spec fn Links.carrier_below(self, slot: Int, stem: Int) -> u32 {
 pub spec fn Links.leaf_carrier(self, link: Int, stem: Int) -> u32 {
   if not (0 <= link < @starts.size - 1) { return 0 }
 
-  entry = index_of(@leaf_stems, @starts[link], @starts[link + 1], stem)
-  if entry < @starts[link + 1] and entry < @leaf_carriers.size { @leaf_carriers[entry] } else { 0 }
+  carrier_among(@leaf_stems, @leaf_carriers, @starts[link], @starts[link + 1], stem)
+}
+
+pub spec fn carrier_among(
+  leaf_stems: [u16],
+  carriers: [u32],
+  first: Int,
+  end: Int,
+  stem: Int,
+) -> u32 {
+  entry = index_of(leaf_stems, first, end, stem)
+  if entry < end and entry < carriers.size { carriers[entry] } else { 0 }
+}
+
+// Whether both have the same below the slot: nothing, the same pointer or the same entries.
+pub spec fn Links.agrees_at(self, other: Links, slot: Int) -> Bool {
+  @pointer_below(slot) == other.pointer_below(slot) and every stem: Stem {
+    @carrier_below(slot, stem) == other.carrier_below(slot, stem)
+  }
+}
+
+pub spec fn Links.has_child(self, slot: Int, child: Child) -> Bool {
+  link = @link_of(slot)
+  match child {
+    :missing => link == @slots.size
+    :record(pointer) => @pointer_below(slot) == pointer
+    :leaf(entries) => link < min(@slots.size, @starts.size - 1)
+      and @pointer_below(slot) == 0
+      and @has_entries(@starts[link], @starts[link + 1], entries)
+  }
+}
+
+spec fn Links.has_entries(self, first: Int, end: Int, entries: [Entry]) -> Bool {
+  0 <= first
+    and end == first + entries.size
+    and end <= min(@leaf_stems.size, @leaf_carriers.size)
+    and (every at in first..end { @leaf_stems[at] == entries[at - first].key })
+    and every at in first..end { @leaf_carriers[at] == entries[at - first].value }
+}
+
+// Whether the slot leads to the child's record, or has the carriers of its leaf.
+pub spec fn Links.answers_as(self, slot: Int, child: Child) -> Bool {
+  @pointer_below(slot) == (if child is :record(pointer) { pointer } else { 0 })
+    and every stem: Stem { @carrier_below(slot, stem) == child.carrier(stem) }
+}
+
+spec fn Child.carrier(self, stem: Stem) -> u32 {
+  opaque
+
+  :leaf(entries) = self else return 0
+  at = entries.find_where(entry => entry.key == stem) else return 0
+  entries[at].value
+}
+
+pub spec fn Child.is_sound(self) -> Bool {
+  :leaf(entries) = self else return true
+  0 < entries.size <= max_leaf_entries and every j in 0..entries.size {
+    entries[j].key < stem_count and every i in 0..j { entries[i].key < entries[j].key }
+  }
 }
 
 // `prefixes` has those that end in the page itself.
@@ -110,7 +169,11 @@ pub fn OpenPage.of(page: Page) -> OpenPage {
 }
 
 // Returns where the slot's link is, or where it would go.
-pub fn Links.position(self, slot: Slot) -> Size { @slots.partition_point(each => each < slot) }
+pub fn Links.position(self, slot: Slot) -> Size {
+  claim if rises(@slots, 0, @slots.size) { splits(@slots, slot, result) }
+
+  @slots.partition_point(each => each < slot)
+}
 
 pub fn Links.leaf_entries(self, link: Size) -> List<Entry> {
   start = Int(@starts[link])
@@ -121,6 +184,8 @@ pub fn Links.leaf_entries(self, link: Size) -> List<Entry> {
 }
 
 pub fn Links.child(self, slot: Slot) -> Child {
+  claim if @is_sound() { @has_child(slot, result) }
+
   link = @position(slot)
   if @slots.get(link) != u16(slot) { return :missing }
   if Pointer.of(@pointers[link]) is some(pointer) {
@@ -131,9 +196,12 @@ pub fn Links.child(self, slot: Slot) -> Child {
 }
 
 pub fn Links.clear(edit self) {
+  claim @is_sound() and @slots.is_empty()
+
   @slots.clear()
   @pointers.clear()
-  @starts.truncate(1)
+  @starts.clear()
+  @starts.push(0)
   @leaf_stems.clear()
   @leaf_carriers.clear()
 }
@@ -141,11 +209,30 @@ pub fn Links.clear(edit self) {
 // The rest add links, in the order of their slots.
 
 pub fn Links.push(edit self, slot: Slot, child: Child) {
+  claim if (old self).is_ready_for(slot) and child.is_sound() {
+    @only_adds(old self, slot) and @has_child(slot, child)
+  }
+
   match child {
     :missing => {}
-    :record(pointer) => @end_link(slot, pointer)
+    :record(pointer) => {
+      prove if @is_ready_for(slot) { @can_end_link(self, slot, pointer) }
+      @end_link(slot, pointer)
+    }
     :leaf(entries) => {
-      for entry in entries { @push_leaf_entry(u16(entry.key), entry.value) }
+      for done, entry in entries {
+        invariant if (old self).is_sound() and child.is_sound() {
+          @is_adding_leaf_to(old self)
+            and @has_entries(old @leaf_stems.size, @leaf_stems.size, entries[..done])
+        }
+
+        @push_leaf_entry(u16(entry.key), entry.value)
+      }
+
+      prove if (old self).is_ready_for(slot) and child.is_sound() {
+        @can_end_link(old self, slot, 0)
+      }
+
       @end_link(slot, 0)
     }
   }
@@ -158,6 +245,12 @@ pub inline fn Links.push_leaf_entry(edit self, stem: u16, carrier: u32) {
 
 // With no pointer, the link leads to the entries that have been pushed since the last one.
 pub inline fn Links.end_link(edit self, slot: Slot, pointer: u64) {
+  claim every base: Links {
+    if (old self).can_end_link(base, slot, pointer) { @has_new_link(base, slot, pointer) }
+  } by {
+    ending_adds_a_link(base, old self, self, slot, pointer)
+  }
+
   @slots.push(u16(slot))
   @pointers.push(pointer)
   @starts.push(u16(@leaf_stems.size))
@@ -165,17 +258,29 @@ pub inline fn Links.end_link(edit self, slot: Slot, pointer: u64) {
 
 // Copies the links `first..end` of another page.
 pub fn Links.extend(edit self, from: Links, first: Size, end: Size) {
-  entries_start = from.starts[first]
-  entries_end = from.starts[end]
-  new_start = u16(@leaf_stems.size)
-  copied_at = @starts.size
-  @starts.extend(from.starts[first + 1..end + 1])
-  if new_start != entries_start {
-    for edit start in @starts[copied_at..] { start = start - entries_start + new_start }
-  }
+  claim if (old self).can_take(from, first) { @has_taken(old self, from, first, end) }
 
+  rebase(from.starts[first..end + 1], u16(@leaf_stems.size), edit @starts)
   @slots.extend(from.slots[first..end])
   @pointers.extend(from.pointers[first..end])
-  @leaf_stems.extend(from.leaf_stems[entries_start..entries_end])
-  @leaf_carriers.extend(from.leaf_carriers[entries_start..entries_end])
+  @leaf_stems.extend(from.leaf_stems[from.starts[first]..from.starts[end]])
+  @leaf_carriers.extend(from.leaf_carriers[from.starts[first]..from.starts[end]])
+  prove if (old self).can_take(from, first) { @has_taken(old self, from, first, end) } by {
+    joining_takes_links(old self, self, from, first, end)
+  }
+}
+
+// Pushes all but the first of some starts, moved so that the first would be `base`.
+inline fn rebase(starts: [u16], base: u16, edit out: List<u16>) {
+  claim out.size == old out.size + starts.size - 1 and out[..old out.size] == old out
+  claim every at in old out.size..out.size {
+    out[at] == starts[at - old out.size + 1] - starts[0] + base
+  }
+
+  first = starts[0]
+  copied_at = out.size
+  out.extend(starts[1..])
+  if base != first {
+    for edit start in out[copied_at..] { start = start - first + base }
+  }
 }

@@ -2,7 +2,8 @@
 import ./changes { Change, Spill, changes_in_new_leaf }
 import ./open_page { Child, Links, OpenPage, fits_in_leaf }
 import ./page { Threshold }
-import ./stems { Slot, Value, first_full_stem }
+import ./rising { splits }
+import ./stems { Slot, Value, first_full_stem, slot_count }
 
 // How many of a batch's changes had each effect.
 pub data Tally { added: Int = 0, moved: Int = 0, removed: Int = 0, unchanged: Int = 0 }
@@ -193,14 +194,60 @@ inline fn Editor.merge_leaf(
 
 // Returns the links with new children below some slots, which have to rise.
 pub fn relinked(links: Links, children: [(Slot, Child)]) -> Links {
-  var result = Links {}, copied: Size = 0
-  for (slot, child) in children {
-    link = links.position(slot)
-    result.extend(links, copied, link)
-    result.push(slot, child)
-    copied = link + Int(links.slots.get(link) == u16(slot))
+  spec is_fair = links.is_sound() and are_new_children(children)
+  claim if is_fair {
+    result.is_sound() and every slot: Slot { is_relinked(result, links, children, slot) }
   }
 
-  result.extend(links, copied, links.slots.size)
-  result
+  var draft = Links {}, copied: Size = 0
+  spec var limit = 0
+  for done, (slot, child) in children {
+    invariant limit == if done == 0 { 0 } else { children[done - 1].0 + 1 }
+    invariant if is_fair {
+      draft.is_ready_for(limit) and splits(links.slots, limit, copied)
+    }
+
+    invariant every each: Slot {
+      if is_fair and each < limit { is_relinked(draft, links, children, each) }
+    }
+
+    link = links.position(slot)
+    spec before = draft
+    draft.extend(links, copied, link)
+    prove if is_fair { draft.has_caught_up(before, links, limit, slot) } by {
+      open_page.taking_catches_up(before, draft, links, copied, link, limit, slot)
+    }
+
+    prove every each: Slot {
+      if is_fair and each < slot { is_relinked(draft, links, children, each) }
+    }
+
+    draft.push(slot, child)
+    prove if is_fair { is_relinked(draft, links, children, slot) } by {
+      open_page.child_has_its_carriers(draft, slot, child)
+    }
+
+    copied = link + Int(links.slots.get(link) == u16(slot))
+    spec limit = slot + 1
+  }
+
+  spec before = draft
+  draft.extend(links, copied, links.slots.size)
+  prove if is_fair { draft.has_caught_up(before, links, limit, slot_count) } by {
+    open_page.taking_catches_up(before, draft, links, copied, links.slots.size, limit, slot_count)
+  }
+
+  draft
+}
+
+spec fn are_new_children(children: [(Slot, Child)]) -> Bool {
+  every j in 0..children.size {
+    children[j].1.is_sound() and every i in 0..j { children[i].0 < children[j].0 }
+  }
+}
+
+// The slot has its new child, or if it has none, what it had.
+spec fn is_relinked(after: Links, before: Links, children: [(Slot, Child)], slot: Slot) -> Bool {
+  at = children.find_where(each => each.0 == slot) else return after.agrees_at(before, slot)
+  after.answers_as(slot, children[at].1)
 }
