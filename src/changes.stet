@@ -60,12 +60,33 @@ pub inline fn Change.packed_code(self, depth: Int) -> Code {
 
 // The prefix has to reach the depth above this one.
 pub inline fn Spill.code(self, change: Change, depth: Size) -> Code {
+  claim result == @code_of(change, depth)
+
   if change.is_spilled() { return @words[change.place() + 1 + depth] }
   if depth < packed_depths { change.packed_code(depth) } else { 0 }
 }
 
 pub inline fn Spill.carrier(self, change: Change) -> u32 {
+  claim result == @carrier_of(change)
+
   if change.is_spilled() { @words[change.place()] } else { change.packed_carrier() }
+}
+
+// These are `code` and `carrier` for claims, which need a value for any change.
+pub spec fn Spill.code_of(self, change: Change, depth: Int) -> Int {
+  opaque
+
+  if depth < 0 { return 0 }
+  if change.is_spilled() { return @word(change.place() + 1 + depth) }
+  if depth < packed_depths { change.packed_code(depth) } else { 0 }
+}
+
+pub spec fn Spill.carrier_of(self, change: Change) -> u32 {
+  if change.is_spilled() { @word(change.place()) } else { change.packed_carrier() }
+}
+
+spec fn Spill.word(self, at: Int) -> u32 {
+  if 0 <= at < @words.size { @words[at] } else { 0 }
 }
 
 // Takes over a change that belongs with another spill, and gives it a new carrier.

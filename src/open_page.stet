@@ -239,6 +239,13 @@ pub fn Links.push(edit self, slot: Slot, child: Child) {
 }
 
 pub inline fn Links.push_leaf_entry(edit self, stem: u16, carrier: u32) {
+  claim @leaf_stems == old @leaf_stems + [stem] and @leaf_carriers == old @leaf_carriers + [carrier]
+  claim every base: Links {
+    if (old self).can_push_entry(base, stem, carrier) {
+      @has_new_entry(old self, base, stem, carrier)
+    }
+  }
+
   @leaf_stems.push(stem)
   @leaf_carriers.push(carrier)
 }

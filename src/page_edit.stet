@@ -1,15 +1,19 @@
 // Makes a batch's changes in one page and its leaves. It touches no file.
+part edit_meaning, leaf_edit, proofs/page_edit
+
 import ./changes { Change, Spill, changes_in_new_leaf }
-import ./open_page { Child, Links, OpenPage, fits_in_leaf }
+import ./open_page { Child, Links, OpenPage, fits_in_leaf, max_leaf_entries }
 import ./page { Threshold }
-import ./rising { splits }
-import ./stems { Slot, Value, first_full_stem, slot_count }
+import ./rising { rises, splits }
+import ./stems { Slot, Stem, Value, first_full_stem, slot_count, stem_count }
 
 // How many of a batch's changes had each effect.
 pub data Tally { added: Int = 0, moved: Int = 0, removed: Int = 0, unchanged: Int = 0 }
 
 // A prefix that isn't stored has the carrier zero.
 inline fn Tally.count(edit self, before: u32, after: u32) {
+  claim @total() == (old self).total() + Int(before != after)
+
   if before == after {
     @unchanged += 1
   } else if before == 0 {
@@ -70,8 +74,8 @@ pub simd fn Editor.apply(
       continue
     }
 
-    (run, is_deep) = first_run(spill, depth, changes[at..])
-    at += run.size
+    (run, is_deep) = run_from(context, depth, changes, slot, at)
+    at = run.end
 
     links = page.links
     link = links.position(slot)
@@ -82,20 +86,19 @@ pub simd fn Editor.apply(
     first = links.starts[link]
     end = links.starts[link + Int(is_linked)]
     has_record = is_linked and links.pointers[link] != 0
-    if is_deep or has_record or not fits_in_leaf(end - first + run.size, context.threshold) {
-      descents.push(Descent { slot, child: links.child(slot), changes: copy run })
+    if is_deep
+        or has_record
+        or not fits_in_leaf(end - first + run.end - run.first, context.threshold) {
+      descents.push(Descent {
+        slot,
+        child: links.child(slot),
+        changes: copy changes[run.first..run.end],
+      })
+
       continue
     }
 
-    entries_before = @spare.leaf_stems.size
-    @merge_leaf(
-      context,
-      depth + 1,
-      run,
-      links.leaf_stems[first..end],
-      links.leaf_carriers[first..end],
-    )
-    if @spare.leaf_stems.size > entries_before { @spare.end_link(slot, 0) }
+    @merge_leaf(context, depth, changes, run, links, Leaf { first, end })
     copied += Int(is_linked)
   }
 
@@ -140,56 +143,6 @@ inline fn Editor.append_leaf(
   @spare.end_link(slot, 0)
   @tally.added += count
   count
-}
-
-// Returns the changes that are below the same slot as the first, and whether any goes past the next
-// page.
-inline fn first_run(spill: Spill, depth: Size, changes: [Change]) -> ([Change], Bool) {
-  code = spill.code(changes[0], depth)
-  var end = 0, is_deep = false
-  while end < changes.size and spill.code(changes[end], depth) == code {
-    is_deep = is_deep | (spill.code(changes[end], depth + 2) != 0)
-    end += 1
-  }
-
-  (changes[..end], is_deep)
-}
-
-// Pushes the entries that a leaf has after its changes.
-inline fn Editor.merge_leaf(
-  edit self,
-  context: Context,
-  depth: Size,
-  changes: [Change],
-  old_stems: [u16],
-  old_carriers: [u32],
-) {
-  var next = 0, at = 0
-  while at < changes.size {
-    code = context.spill.code(changes[at], depth)
-    stem = u16(code - 1)
-    var carrier: u32 = 0
-    while next < old_stems.size and old_stems[next] <= stem {
-      if old_stems[next] == stem {
-        carrier = old_carriers[next]
-      } else {
-        @spare.push_leaf_entry(old_stems[next], old_carriers[next])
-      }
-
-      next += 1
-    }
-
-    while at < changes.size and context.spill.code(changes[at], depth) == code {
-      after = context.carrier(changes[at])
-      @tally.count(carrier, after)
-      carrier = after
-      at += 1
-    }
-
-    if carrier != 0 { @spare.push_leaf_entry(stem, carrier) }
-  }
-
-  for rest in next..old_stems.size { @spare.push_leaf_entry(old_stems[rest], old_carriers[rest]) }
 }
 
 // Returns the links with new children below some slots, which have to rise.

@@ -30,6 +30,20 @@ pub spec fn Links.carrier_since(self, base: Links, stem: Int) -> u32 {
   carrier_among(@leaf_stems, @leaf_carriers, base.leaf_stems.size, @leaf_stems.size, stem)
 }
 
+pub spec fn Links.can_push_entry(self, base: Links, stem: u16, carrier: u32) -> Bool {
+  @is_adding_leaf_to(base)
+    and stem < stem_count
+    and carrier != 0
+    and every at in base.leaf_stems.size..@leaf_stems.size { @leaf_stems[at] < stem }
+}
+
+pub spec fn Links.has_new_entry(self, before: Links, base: Links, stem: u16, carrier: u32) -> Bool {
+  @is_adding_leaf_to(base) and every each: Stem {
+    @carrier_since(base, each)
+      == if each == stem { carrier } else { before.carrier_since(base, each) }
+  }
+}
+
 pub spec fn Links.can_end_link(self, base: Links, slot: Int, pointer: u64) -> Bool {
   count = @leaf_stems.size - base.leaf_stems.size
   base.is_ready_for(slot)

@@ -1,0 +1,58 @@
+// What a batch's changes should do to a page. Only claims use this.
+part of page_edit
+
+// A change as one page sees it: its codes in that page and the next, and whether it goes deeper.
+spec data Edit { code: Int, next_code: Int, is_deep: Bool, carrier: u32 }
+
+spec fn Context.edit_of(self, depth: Size, change: Change) -> Edit {
+  Edit {
+    code: @spill.code_of(change, depth),
+    next_code: @spill.code_of(change, depth + 1),
+    is_deep: @spill.code_of(change, depth + 2) != 0,
+    carrier: @ids.get(@spill.carrier_of(change)) else 0,
+  }
+}
+
+spec fn Context.edits(self, depth: Size, changes: [Change]) -> [Edit] {
+  changes.map(change => @edit_of(depth, change))
+}
+
+// The carrier of the prefix with these codes after `count` edits: that of its last, if it has any.
+spec fn replayed(edits: [Edit], count: Int, code: Int, next_code: Int, before: u32) -> u32 {
+  decreases count
+
+  if not (0 < count <= edits.size) { return before }
+
+  last = edits[count - 1]
+  if last.code == code and last.next_code == next_code { return last.carrier }
+  replayed(edits, count - 1, code, next_code, before)
+}
+
+spec fn code_for(slot: Int) -> Int { first_full_stem + slot + 1 }
+
+spec fn Edit.is_below(self, slot: Int) -> Bool { @next_code != 0 and @code == code_for(slot) }
+
+spec fn are_sorted(edits: [Edit]) -> Bool {
+  every j in 0..edits.size {
+    0 <= edits[j].next_code <= stem_count and every i in 0..j {
+      edits[i].code < edits[j].code
+        or (edits[i].code == edits[j].code and edits[i].next_code <= edits[j].next_code)
+    }
+  }
+}
+
+// Whether `first..end` are all the edits below the slot.
+spec fn is_run(edits: [Edit], slot: Int, first: Int, end: Int) -> Bool {
+  0 <= first < end <= edits.size
+    and every i in 0..edits.size { edits[i].is_below(slot) == (first <= i < end) }
+}
+
+// Whether each prefix in the slot's leaf has had its own edits, and no others.
+spec fn is_edited(after: Links, before: Links, edits: [Edit], slot: Int) -> Bool {
+  after.pointer_below(slot) == before.pointer_below(slot) and every stem: Stem {
+    after.carrier_below(slot, stem)
+      == replayed(edits, edits.size, code_for(slot), stem + 1, before.carrier_below(slot, stem))
+  }
+}
+
+spec fn Tally.total(self) -> Int { @added + @moved + @removed }
