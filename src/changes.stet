@@ -1,4 +1,6 @@
 // A change to one prefix, in a single word, since a batch may have millions of them.
+part proofs/changes
+
 import ./stems { Stem, stem_count }
 
 // A prefix's stem at some depth plus one, or zero if it ends above that depth. Changes that are in
@@ -101,28 +103,75 @@ fn Spill.rebuild(edit self, change: Change, from: Spill, carrier: u32) -> Change
   @change(depth_count, carrier, depth => from.code(change, depth) - 1)
 }
 
-// Counts the sorted changes that go through the same link at this depth as the first. Returns none
-// unless each is packed, and adds a different prefix that ends in the next page.
-pub inline fn changes_in_new_leaf(changes: [Change], depth: Size) -> Size? {
-  if depth + 1 >= packed_depths { return none }
-
-  link_shift = shift_at(depth)
-  deeper_codes = (u64(1) << shift_at(depth + 1)) - (1 << carrier_bits)
-  link = changes[0].bits >> link_shift
-  var previous: u64 = 0
-  for count, change in changes {
-    if change.is_spilled() { return none }
-    if change.bits >> link_shift != link { return count }
-
-    prefix = change.bits >> carrier_bits
-    if prefix == previous or change.bits & deeper_codes != 0 or change.packed_carrier() == 0 {
-      return none
-    }
-
-    previous = prefix
+// Finds where the sorted changes end that go through the same link at this depth as the one at
+// `first`. Returns none unless each is packed, and adds a different prefix that ends in the next
+// page.
+pub inline fn Spill.new_leaf_end(self, changes: [Change], first: Size, depth: Size) -> Size? {
+  claim if result is some(end) and @share_a_page(changes, depth) {
+    @is_new_leaf(changes, first, end, depth)
   }
 
-  changes.size
+  if depth + 1 >= packed_depths { return none }
+
+  link = changes[first].link_bits(depth)
+  var previous: u64 = 0, end = first
+  while end < changes.size {
+    invariant first <= end <= changes.size
+      and (end == first or previous == changes[end - 1].prefix_bits())
+    invariant every i in first..end {
+      not changes[i].is_spilled()
+        and changes[i].link_bits(depth) == link
+        and changes[i].adds_to_leaf(depth)
+        and (i == first or changes[i].prefix_bits() != changes[i - 1].prefix_bits())
+    }
+
+    change = changes[end]
+    if change.is_spilled() { return none }
+    if change.link_bits(depth) != link { break }
+    if change.prefix_bits() == previous or not change.adds_to_leaf(depth) { return none }
+
+    previous = change.prefix_bits()
+    end += 1
+  }
+
+  prove every i in first..end {
+    if @share_a_page(changes, depth) { @is_new_entry(changes, first, i, depth) }
+  } by {
+    bits_compare_codes(self, changes[i], changes[first], depth)
+    if i > first { bits_compare_codes(self, changes[i], changes[i - 1], depth) }
+  }
+
+  prove if @share_a_page(changes, depth) and end < changes.size {
+    @code_of(changes[end], depth) != @code_of(changes[first], depth)
+  } by {
+    bits_compare_codes(self, changes[end], changes[first], depth)
+  }
+
+  end
+}
+
+inline fn Change.prefix_bits(self) -> u64 { @bits >> carrier_bits }
+
+inline fn Change.link_bits(self, depth: Int) -> u64 {
+  require 0 <= depth < packed_depths
+
+  @bits >> shift_at(depth)
+}
+
+inline fn Change.adds_to_leaf(self, depth: Int) -> Bool {
+  require 0 <= depth < packed_depths - 1
+
+  deeper_codes = (u64(1) << shift_at(depth + 1)) - (1 << carrier_bits)
+  @bits & deeper_codes == 0 and @packed_carrier() != 0
+}
+
+// Whether the changes all lead to the same page at this depth.
+pub spec fn Spill.share_a_page(self, changes: [Change], depth: Int) -> Bool {
+  every change in changes { @agree_above(change, changes[0], depth) }
+}
+
+spec fn Spill.agree_above(self, a: Change, b: Change, depth: Int) -> Bool {
+  every above in 0..depth { @code_of(a, above) == @code_of(b, above) }
 }
 
 // With fewer changes than this, counting every code takes longer than comparing.
@@ -133,7 +182,7 @@ pub fn Spill.sort(self, edit changes: [Change]) {
   if not @words.is_empty() and changes.any(change => change.is_spilled()) {
     @sort_any_length(edit changes)
   } else if changes.size < min_radix_sort {
-    changes.sort_with((a, b) => a.bits >> carrier_bits < b.bits >> carrier_bits)
+    changes.sort_with((a, b) => a.prefix_bits() < b.prefix_bits())
   } else {
     var scratch = copy changes
     _ = distribute(scratch, edit changes, change => change.packed_code(3))

@@ -55,4 +55,45 @@ spec fn is_edited(after: Links, before: Links, edits: [Edit], slot: Int) -> Bool
   }
 }
 
+spec fn has_replayed(after: ShortList, before: ShortList, edits: [Edit], count: Int) -> Bool {
+  every stem: Stem {
+    after.carrier(stem) == replayed(edits, count, stem + 1, 0, before.carrier(stem))
+  }
+}
+
+// A slot that's handed down is left as it was. Any other has had all its edits, in a leaf.
+spec fn is_settled(
+  after: Links,
+  before: Links,
+  edits: [Edit],
+  descents: [Descent],
+  slot: Slot,
+) -> Bool {
+  opaque
+
+  if any descent in descents { descent.slot == slot } { return after.agrees_at(before, slot) }
+  is_edited(after, before, edits, slot) and every each in edits {
+    if each.is_below(slot) { not each.is_deep and before.pointer_below(slot) == 0 }
+  }
+}
+
+// Whether it has the slot's child, and just the changes below that slot, in order.
+spec fn Descent.is_from(self, links: Links, edits: [Edit], changes: [Change]) -> Bool {
+  opaque
+
+  first = edits.find_where(each => each.is_below(@slot)) else return false
+  end = first + @changes.size
+  links.has_child(@slot, @child)
+    and is_run(edits, @slot, first, end)
+    and end <= changes.size
+    and @changes == changes[first..end]
+}
+
+// What an edit relies on: sorted changes that all lead to its page, and an id for each carrier.
+spec fn Context.is_fair(self, depth: Size, changes: [Change]) -> Bool {
+  are_sorted(@edits(depth, changes))
+    and @spill.share_a_page(changes, depth)
+    and every number in 1..@ids.size { @ids[number] != 0 }
+}
+
 spec fn Tally.total(self) -> Int { @added + @moved + @removed }

@@ -7,6 +7,90 @@ data Run { slot: Slot, first: Size, end: Size }
 // The entries `first..end` of a page's leaves.
 data Leaf { first: Size, end: Size }
 
+// A shortcut for loading a table, where a new link's changes just add a few different prefixes.
+// Returns where those end, or none if they aren't like that.
+inline fn Editor.append_leaf(
+  edit self,
+  context: Context,
+  depth: Size,
+  changes: [Change],
+  slot: Slot,
+  first: Size,
+) -> Size? {
+  spec edits = context.edits(depth, changes)
+  spec base = old @spare
+  spec is_fair =
+    context.is_fair(depth, changes) and begins_run(edits, slot, first) and base.is_ready_for(slot)
+  claim @tally.total() >= (old @tally).total()
+  claim if result is none { @spare == base and @tally == old @tally }
+  claim if is_fair and result is some(end) {
+    is_run(edits, slot, first, end)
+      and @tally.total() > (old @tally).total()
+      and (every i in first..end { not edits[i].is_deep })
+      and @spare.only_adds(base, slot)
+      and @spare.pointer_below(slot) == 0
+      and every stem: Stem {
+        @spare.carrier_below(slot, stem) == replayed(edits, edits.size, code_for(slot), stem + 1, 0)
+      }
+  }
+
+  end = try context.spill.new_leaf_end(changes, first, depth)
+  count = Size(end - first)
+  if not fits_in_leaf(count, context.threshold) { return none }
+
+  prove if is_fair { are_new_entries(edits, slot, first, end) } by {
+    new_leaf_is_a_run(context, depth, changes, slot, first, end)
+  }
+
+  prove every stem: Stem {
+    if is_fair { replayed(edits, first, code_for(slot), stem + 1, 0) == 0 }
+  } by {
+    other_edits_change_nothing(edits, 0, first, code_for(slot), stem + 1, 0)
+  }
+
+  ids = context.ids[..]
+  for at in first..end {
+    invariant if is_fair {
+      @spare.is_adding_leaf_to(base) and @spare.leaf_stems.size == base.leaf_stems.size + at - first
+    }
+
+    invariant if is_fair and at < end {
+      every i in base.leaf_stems.size..@spare.leaf_stems.size {
+        @spare.leaf_stems[i] + 1 < edits[at].next_code
+      }
+    }
+
+    invariant every each: Stem {
+      if is_fair {
+        @spare.carrier_since(base, each) == replayed(edits, at, code_for(slot), each + 1, 0)
+      }
+    }
+
+    stem = u16(changes[at].packed_code(depth + 1) - 1)
+    carrier = ids[changes[at].packed_carrier()]
+    prove if is_fair { context.spill.is_new_entry(changes, first, at, depth) }
+    prove if is_fair {
+      edits[at].is_below(slot) and edits[at].next_code == stem + 1 and edits[at].carrier == carrier
+    }
+
+    prove if is_fair { @spare.can_push_entry(base, stem, carrier) }
+    @spare.push_leaf_entry(stem, carrier)
+  }
+
+  prove every stem: Stem {
+    if is_fair {
+      @spare.carrier_since(base, stem) == replayed(edits, edits.size, code_for(slot), stem + 1, 0)
+    }
+  } by {
+    other_edits_change_nothing(edits, end, edits.size, code_for(slot), stem + 1, 0)
+  }
+
+  prove if is_fair { @spare.can_end_link(base, slot, 0) }
+  @spare.end_link(slot, 0)
+  @tally.added += count
+  end
+}
+
 // Also returns whether any of the run's changes goes past the next page.
 inline fn run_from(
   context: Context,

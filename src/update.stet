@@ -65,7 +65,7 @@ fn Update.at_root(file: Records, context: Context, take groups: List<List<Change
   for code, edit group in groups {
     ending = group.partition_point(change => context.spill.code(change, 1) == 0)
     for change in group[..ending] {
-      if editor.set_prefix(context, 0, change, edit root.page) { root.is_changed = true }
+      if editor.set_prefix(context, 0, change, edit root.page.prefixes) { root.is_changed = true }
     }
 
     if ending == group.size { continue }

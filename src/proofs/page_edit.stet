@@ -53,3 +53,108 @@ spec fn begins_run(edits: [Edit], slot: Int, first: Int) -> Bool {
     and edits[first].is_below(slot)
     and every i in 0..first { not edits[i].is_below(slot) }
 }
+
+spec fn are_new_entries(edits: [Edit], slot: Int, first: Int, end: Int) -> Bool {
+  is_run(edits, slot, first, end)
+    and (every i in first..end { not edits[i].is_deep })
+    and every i in first + 1..end { edits[i - 1].next_code < edits[i].next_code }
+}
+
+proof fn new_leaf_is_a_run(
+  context: Context,
+  depth: Size,
+  changes: [Change],
+  slot: Slot,
+  first: Size,
+  end: Size,
+) {
+  spec edits = context.edits(depth, changes)
+
+  require begins_run(edits, slot, first), context.spill.is_new_leaf(changes, first, end, depth)
+
+  claim are_new_entries(edits, slot, first, end)
+
+  prove every i in first..end {
+    edits[i].is_below(slot)
+      and not edits[i].is_deep
+      and (i == first or edits[i - 1].next_code < edits[i].next_code)
+  } by {
+    prove context.spill.is_new_entry(changes, first, i, depth)
+    prove i == first or context.spill.is_new_entry(changes, first, i - 1, depth)
+  }
+
+  prove end == edits.size or edits[end].code > edits[first].code
+}
+
+// Whether the edits before `at` are those below the slots before `limit`, leaving out the page's
+// own.
+spec fn is_next(edits: [Edit], at: Int, limit: Int) -> Bool {
+  at <= edits.size and limit <= slot_count and every i in 0..edits.size {
+    if edits[i].next_code != 0 and edits[i].code >= code_for(0) {
+      (i < at) == (edits[i].code < code_for(limit))
+    }
+  }
+}
+
+proof fn run_leaves_the_rest(
+  after: ShortList,
+  before: ShortList,
+  edits: [Edit],
+  slot: Slot,
+  first: Int,
+  end: Int,
+) {
+  require are_sorted(edits),
+    is_run(edits, slot, first, end),
+    has_replayed(after, before, edits, first)
+  claim has_replayed(after, before, edits, end) and is_next(edits, end, slot + 1)
+
+  prove edits[first].is_below(slot)
+  prove every stem: Stem {
+    after.carrier(stem) == replayed(edits, end, stem + 1, 0, before.carrier(stem))
+  } by {
+    other_edits_change_nothing(edits, first, end, stem + 1, 0, before.carrier(stem))
+  }
+}
+
+spec fn only_hands_down(before: [Descent], after: [Descent], slot: Int) -> Bool {
+  before.size <= after.size <= before.size + 1 and every i in 0..after.size {
+    if i < before.size { after[i] == before[i] } else { after[i].slot == slot }
+  }
+}
+
+proof fn stays_settled(
+  draft: Links,
+  later: Links,
+  links: Links,
+  edits: [Edit],
+  earlier: [Descent],
+  descents: [Descent],
+  slot: Int,
+  each: Slot,
+) {
+  require is_settled(draft, links, edits, earlier, each), later.agrees_at(draft, each)
+  require only_hands_down(earlier, descents, slot), each < slot
+  claim is_settled(later, links, edits, descents, each)
+
+  prove every i in 0..earlier.size { earlier[i].slot == descents[i].slot }
+}
+
+proof fn untouched_slot_is_settled(links: Links, edits: [Edit], descents: [Descent], slot: Slot) {
+  require every each in edits { not each.is_below(slot) }
+  claim is_settled(links, links, edits, descents, slot)
+
+  prove every stem: Stem {
+    replayed(edits, edits.size, code_for(slot), stem + 1, links.carrier_below(slot, stem))
+      == links.carrier_below(slot, stem)
+  } by {
+    other_edits_change_nothing(
+      edits,
+      0,
+      edits.size,
+      code_for(slot),
+      stem + 1,
+      links.carrier_below(slot, stem),
+    )
+  }
+}
