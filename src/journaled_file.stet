@@ -68,11 +68,39 @@ fn apply(journal: Writes, folder: Path, file: io.File) {
   claim before io.File.resize(_, _) { io.File.sync never called }
   claim if succeeds { io.File.sync returned _ and io.remove returned _ }
 
+  // It writes just the bytes that a reader of the journal sees, and all of them.
+  claim before io.File.resize(_, size) {
+    size == journal.old_size and io.File.write_at never called
+  }
+
+  claim before io.File.write_at(_, at, data) {
+    every i, byte in data { journal.byte_at(at + i) == byte }
+  }
+
+  claim before io.File.sync(_) {
+    every offset: Size { journal.byte_at(offset) is none or was_written(offset) }
+  }
+
   // A new block whose sync once failed can't be saved by writing it again, only by cutting it off.
   file.resize(journal.old_size)
-  for (at, patch) in journal.patches.pairs() { file.write_at(at, patch) }
+  for patch in journal.patches.iter() {
+    invariant _rest.is_valid()
+      and every each in _rest.entries() { journal.patches.get(each.key) == each.value }
+    invariant every offset: Size {
+      journal.byte_at(offset) is none
+        or was_written(offset)
+        or any each in _rest.entries() { each.key <= offset < each.key + each.value.size }
+    }
+
+    file.write_at(patch.key, patch.value)
+  }
+
   file.sync()
   io.remove(journal_path(folder))
+}
+
+spec fn was_written(offset: Int) -> Bool {
+  any io.File.write_at(_, at, data) returned _ { at <= offset < at + data.size }
 }
 
 pub fn JournaledFile.size(self) -> Size { @journal.new_size }
@@ -82,6 +110,18 @@ pub fn JournaledFile.has_changes(self) -> Bool { not @journal.patches.is_empty()
 // Fills `data` with the bytes from this offset on.
 pub fn JournaledFile.read_into(self, at: Size, edit data: [u8]) {
   require data.is_empty() or at + data.size <= @size()
+  claim every i in 0..data.size {
+    if succeeds and @journal.byte_at(at + i) is some(byte) { data[i] == byte }
+  }
+
+  // Any other byte is the file's own.
+  claim every contents: List<u8> {
+    every i in 0..data.size {
+      if succeeds and io.holds(@file.name, contents) and @journal.byte_at(at + i) is none {
+        contents.get(at + i) == data[i]
+      }
+    }
+  }
 
   stored = min(data.size, @journal.old_size - at)
   if stored > 0 and @file.read_at(at, edit data[..stored]) < stored { fail @file.error(:changed) }
