@@ -25,6 +25,9 @@ pub fn Scan.new() -> Scan { Scan {} }
 // Moves to the first of these records, and reads ahead to those of the others that are near it.
 pub fn Scan.advance(edit self, records: Records, pointers: [Pointer]) -> Extent {
   require pointers.size > 0
+  claim if succeeds {
+    is_expected(pointers[0], checksum(offset_in(pointers[0]), @payload()))
+  }
 
   offset = offset_in(pointers[0])
   @cover(records, pointers, frame_bytes)

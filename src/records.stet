@@ -79,7 +79,13 @@ fn offset_of(address: Address) -> Size { Int(address) * unit_bytes }
 pub fn offset_in(pointer: Pointer) -> Size { Int(u32.wrap(pointer)) * unit_bytes }
 
 fn pointer_to(offset: Size, sum: u32) -> Pointer {
+  claim result >> 32 == sum and u32.wrap(result) == offset / unit_bytes
+
   (u64(sum) << 32) | u64(u32(offset / unit_bytes))
+}
+
+spec fn is_expected(pointer: Pointer, sum: u32) -> Bool {
+  pointer >> 32 == sum or pointer >> 32 == 0
 }
 
 // Returns the extent of a record with this checksum and length, if it's the one that's pointed to.
@@ -148,6 +154,10 @@ fn read_payload(file: JournaledFile, offset: Size) -> (List<u8>, u32) {
 }
 
 pub fn Records.read(self, pointer: Pointer) -> Record {
+  claim if succeeds {
+    is_expected(pointer, checksum(offset_in(pointer), result.payload))
+  }
+
   (payload, sum) = read_payload(@file, offset_in(pointer))
   extent = expected_extent(pointer, sum, u32(payload.size))
   Record { extent, payload }
@@ -155,6 +165,8 @@ pub fn Records.read(self, pointer: Pointer) -> Record {
 
 // Stores a record in place of the one in `current`. It moves only if it needs another capacity.
 pub fn Records.put(edit self, current: Extent?, payload: [u8]) -> Pointer {
+  claim if succeeds { result >> 32 == checksum(offset_in(result), payload) }
+
   capacity = capacity_for(u32.of(payload.size) else fail TooLarge {})
   if current is some(extent) {
     if extent.capacity == capacity { return @write(extent.address, payload) }
