@@ -2,7 +2,7 @@
 part of page_edit
 
 // A change as one page sees it: its codes in that page and the next, and whether it goes deeper.
-spec data Edit { code: Int, next_code: Int, is_deep: Bool, carrier: u32 }
+pub spec data Edit { code: Int, next_code: Int, is_deep: Bool, carrier: u32 }
 
 spec fn Context.edit_of(self, depth: Size, change: Change) -> Edit {
   Edit {

@@ -143,6 +143,8 @@ pub data OpenPage { prefixes: ShortList = ShortList(), links: Links = Links {} }
 pub fn OpenPage.entry_count(self) -> Int { @prefixes.entries.size + @links.slots.size }
 
 pub fn OpenPage.become_leaf(edit self, entries: [Entry]) {
+  claim @prefixes.entries == entries and @links.is_sound() and @links.slots.is_empty()
+
   @links.clear()
   @prefixes.clear()
   for entry in entries { @prefixes.push(entry) }
@@ -150,6 +152,17 @@ pub fn OpenPage.become_leaf(edit self, entries: [Entry]) {
 
 // Returns what its parent holds in the page's place, or none if it needs a record.
 pub fn OpenPage.as_child(self, threshold: Threshold) -> Child? {
+  // Only a short list with no links moves into its parent, and it takes all its entries along.
+  claim if result is not none {
+    @links.slots.is_empty() and @prefixes.entries.size <= threshold
+  }
+
+  claim if result is some(:leaf(entries)) {
+    entries == @prefixes.entries and 0 < entries.size <= max_leaf_entries
+  }
+
+  claim (result is some(:missing)) == (@prefixes.entries.is_empty() and @links.slots.is_empty())
+
   if not @links.slots.is_empty() or not fits_in_leaf(@entry_count(), threshold) { return none }
   if @entry_count() == 0 { :missing } else { :leaf(@prefixes.entries) }
 }

@@ -1,12 +1,13 @@
 // Makes a batch's changes in one page and its leaves. It touches no file.
-part edit_meaning, leaf_edit, proofs/page_edit
+part edit_harms, edit_meaning, leaf_edit, proofs/page_edit
 
 import ./changes { Change, Spill }
 import ./open_page { Child, Links, OpenPage, fits_in_leaf, max_leaf_entries }
+import ./packed_page { owner }
 import ./page { Threshold }
 import ./rising { rises, splits }
 import ./short_list { ShortList }
-import ./stems { Slot, Stem, Value, first_full_stem, slot_count, stem_count }
+import ./stems { Slot, Stem, Value, cut, first_full_stem, length_of, slot_count, stem_count }
 
 // How many of a batch's changes had each effect.
 pub data Tally { added: Int = 0, moved: Int = 0, removed: Int = 0, unchanged: Int = 0 }
