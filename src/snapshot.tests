@@ -13,6 +13,25 @@ fn loaded_rows(lines: [u8]) -> Rows {
   loaded.rows(lines)
 }
 
+// Returns the file's pages, with the snapshot's pointers in place of their own.
+fn pages_in(loaded: Snapshot) -> Pages {
+  file = Records.open("t", :reading)
+  var pages = Map<u64, OpenPage>(), unread = List<(Pointer, u64)>()
+  if file.catalog().root is some(root) { unread.push((root, loaded.root)) }
+  while unread.pop() is some((in_file, in_memory)) {
+    var page = tree.read_page(file, in_file).0
+    for link, edit pointer in page.links.pointers {
+      below = Pointer.of(pointer) else continue
+      pointer = PackedPage(loaded.bytes, u32.wrap(in_memory)).pointer(loaded.bytes, link)
+      unread.push((below, pointer))
+    }
+
+    pages[in_memory] = page
+  }
+
+  pages
+}
+
 // With few digits, prefixes often nest. With all ten after the sixth, a third page gets many
 // leaves.
 fn any_digits(max_length: Int, is_crowded: Bool) -> Text {
@@ -53,6 +72,20 @@ test "a snapshot and the cache both agree with a flat map" (count: u8, is_crowde
   rows = loaded_rows(lines)
   expect rows.text.utf8_lossy() == plain.lookup(numbers)
   expect rows == finder.rows(Records.open("t", :reading), lines)
+}
+
+test "a snapshot holds the file's tree, as the claims on its lookups suppose" {
+  run_as_written()
+  records.create("t", each(0, 3, 64))
+
+  // With these leaves, the third page is given the common shape.
+  ending = each("7", "77", "777", "7777")
+  leaves = List.filled_by(12, n => "add 141555{(n * 83).zero_pad(3)}{ending} C{n}\n").join("")
+  _ = update.apply("t", batch.parse("add 1 A\nadd 1415 B\nadd 1415551 A\nadd 4420 B\n{leaves}"))
+
+  loaded = Snapshot.load(Records.open("t", :reading)) else panic("the table should load")
+  pages = pages_in(loaded)
+  claim holds_tree(loaded.bytes, loaded.root, pages)
 }
 
 test "a shortcut finds the longest match at every level, in leaves of every size" {
