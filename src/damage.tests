@@ -6,6 +6,7 @@ import ./inspect
 import ./lookup { Finder }
 import ./records { Records }
 import ./snapshot { Snapshot }
+import ./tree
 import ./update
 
 with Fs, Disk, FileInfo, FileControl = FakeDisk.new()
@@ -17,6 +18,7 @@ const batches: List<Text> = [
   "add 1415 A\nadd 4420123 A\n",
   "add 1 C\n",
   "remove 1\nremove 1415\nremove 14155550100\nremove 4420123\n",
+  "add 1415 B\n",
   "add 14155550100 C\n",
 ]
 
@@ -38,11 +40,34 @@ fn files_around(last: Size) -> (List<u8>, List<u8>) {
   (before, io.read("t/pages"))
 }
 
+// Returns where the header and each record that's in use begin and end.
+fn spans_in_use() -> List<(Size, Size)> {
+  file = Records.open("t", :reading)
+  names = file.catalog().carriers else panic("the table has carriers")
+  var extents: List<records.Extent> = [file.read(names).extent]
+  tree.walk(file, (_, page) => extents.push(page.extent), (_, _) => {})
+
+  var spans: List<(Size, Size)> = [(0, 4096)]
+  for extent in extents {
+    start = 32 * Int(extent.address)
+    spans.push((start, start + extent.capacity))
+  }
+
+  spans
+}
+
+fn is_free_record(file: [u8], at: Int) -> Bool {
+  file.le32(at + 4) == 13 and file.get(at + 8) == 'F'
+}
+
 test "whichever stretch of a batch's writes is lost, that's reported or changes no answer" {
   run_as_written()
   (before, after) = files_around(each(1..batches.size))
   unwritten = before + List.filled(after.size - before.size, u8(0))
-  right = cached_rows(dialed)
+  new_rows = cached_rows(dialed)
+  io.save("t/pages", before)
+  old_rows = cached_rows(dialed)
+  old_spans = spans_in_use()
 
   // A record begins at the start of the file, or at a multiple of 32 after the header.
   edges = [0] + List.filled_by((after.size - 4096) / 32 + 1, unit => 4096 + 32 * unit)
@@ -51,11 +76,24 @@ test "whichever stretch of a batch's writes is lost, that's reported or changes 
       var stale = copy after
       stale[start..end].copy_from(unwritten[start..end])
 
-      // Nothing in a file can show that all of a batch is missing.
-      if stale == before or stale == after { continue }
+      is_old_table = stale.size == before.size
+        and old_spans.all(((from, to)) => stale[from..to] == before[from..to])
+      has_old_free_lists = edges.all(
+        at => not is_free_record(before, at)
+          or start <= at < end
+          or after[at..at + 32] == before[at..at + 32]
+      )
+
+      // Nothing in a file can show that all of a batch is missing, but for bytes that no record
+      // has.
+      if stale == after or (is_old_table and has_old_free_lists) { continue }
 
       io.save("t/pages", stale)
       expect inspect.check("t") fails Damaged { .. }
+
+      // If all that's left of the batch is in room that was free, a lookup reads no trace of it.
+      // That's no excuse when just the header was lost.
+      right = if is_old_table and end > 4096 { old_rows } else { new_rows }
       expect (cached_rows(dialed) catch Damaged(_) { right }) == right
       if (Snapshot.load(Records.open("t", :reading)) catch Damaged(_) { none }) is some(loaded) {
         expect loaded.rows(dialed).text == right

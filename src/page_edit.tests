@@ -1,11 +1,14 @@
 import sim
 import ./batch
 
-test "a parsed batch meets the conditions of the claims on an edit" (count: u8, is_long: Bool) {
+test "a parsed batch meets the conditions of the claims on an edit" (extra: u8) {
+  // Each of these is sorted in another way.
+  (least, max_length) = each((0, 9), (200, 9), (200, 15))
+  count = least + extra
   var text = ""
   for _ in 0..count {
     rest = List.filled_by(5, _ => sim.one_of(["000", "415", "999"])).join("")
-    text.add("add 141{rest[..1 + Sim.below(if is_long { 15 } else { 9 })]} A\n")
+    text.add("add 141{rest[..1 + Sim.below(max_length)]} A\n")
   }
 
   parsed = batch.parse(text)
