@@ -38,6 +38,6 @@
 - The file never shrinks, and keeps the names of carriers that are no longer used. To compact a
   table, apply its `list` to a new one. A batch that would start a record past 128 GiB is refused.
 - A table or a journal that an earlier version wrote still opens. Once a batch has changed the
-  table, earlier versions take it for damaged. A write that was lost under one of them isn't noticed.
+  table, earlier versions take it for damaged. A write that they lost isn't noticed.
 - A lookup fails for damage only in a record that it visits. A page shares one with its leaves.
   In an empty table, every command also reads the first record of each free list.

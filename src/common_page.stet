@@ -118,11 +118,6 @@ pub inline fn CommonPage.search_narrow_leaf(
   last = matches.bit_width() - 1
   proof top_bit(matches, last)
   at = @carrier_at(first + last)
-  prove number_at(bytes, stems_at, 0, last) == leaf_stems[last]
-  prove if @has_ordered_leaf(bytes, bounds) { at + 2 <= bytes.size }
-  prove if bytes.le16(at) is some(carrier) {
-    number_at(bytes, @carriers_at + 2 * first, 1, last) == carrier
-  }
 
   (1 + Int(leaf_stems[last] >= 10), at)
 }

@@ -20,8 +20,6 @@ pub proof fn blocks_never_take_over_an_exception(
   require every stem: Stem { length_of(stem) < length or leaves_alone(edits, stem) }
 
   claim owner(after, dialed) == owner(before, dialed)
-
-  unnamed_prefixes_stay(before, after, edits)
 }
 
 pub proof fn a_removal_uncovers_the_next_longest(
@@ -49,15 +47,4 @@ pub proof fn changes_move_no_other_number(
     leaves_alone(edits, cut(dialed, 2)),
     leaves_alone(edits, dialed)
   claim owner(after, dialed) == owner(before, dialed)
-
-  unnamed_prefixes_stay(before, after, edits)
-}
-
-proof fn unnamed_prefixes_stay(before: ShortList, after: ShortList, edits: [Edit]) {
-  require has_replayed(after, before, edits, edits.size)
-  claim every stem: Stem {
-    if leaves_alone(edits, stem) { after.carrier(stem) == before.carrier(stem) }
-  } by {
-    other_edits_change_nothing(edits, 0, edits.size, stem + 1, 0, before.carrier(stem))
-  }
 }

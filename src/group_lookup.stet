@@ -86,12 +86,7 @@ inline fn Snapshot.find_slow(
     if slow.has(i) { is_found(@bytes, @root, numbers[i].digits(text), answers[i]) }
   }
 
-  for done, index in slow.items() {
-    invariant every i in 0..answers.size { slow.has(i) or answers[i] == (old answers)[i] }
-    invariant every i in 0..answers.size {
-      if slow.has_among(done, i) { is_found(@bytes, @root, numbers[i].digits(text), answers[i]) }
-    }
-
+  for index in slow.items() {
     answers[index] = find(@bytes, @root, numbers[index].within(text))
   }
 }
@@ -125,8 +120,6 @@ simd fn find(bytes: [u8], root: u32, number: [u8]) -> Answer {
         answer.is_on_track(pages, root, number, seen.next)
       }
     } by {
-      prove before.is_on_track(pages, root, number, next) and pages.has(next)
-      prove holds_page(bytes, u32.wrap(next), pages[next])
       lookup.step_reads_the_rest(pages[next], number, before.page_reads * stride, seen)
       lookup.stays_on_track(pages, root, number, next, before, seen, answer)
     }
@@ -143,8 +136,6 @@ simd fn Steps.read_digits(edit self, snapshot: Snapshot, text: [u8], numbers: [N
 
   shortcuts = snapshot.shortcuts[..]
   for index, number in numbers {
-    invariant every i in 0..index { @has_read(snapshot.blocks, i, numbers[i].digits(text)) }
-
     if number.size < min_shortcut_digits {
       @shortcut_at[index] = 0
       continue
@@ -195,14 +186,12 @@ simd fn Steps.read_pages(edit self, bytes: [u8], shortcuts: [Shortcut], edit ans
   count = answers.size
   @slow.size = 0
   var queued: Size = 0
-  for index in 0..min(lead, count) {
-    invariant @has_asked_for_pages(shortcuts, index)
-
-    @ask_for_page(bytes, shortcuts, index)
-  }
+  for index in 0..min(lead, count) { @ask_for_page(bytes, shortcuts, index) }
 
   for index in 0..count {
     invariant @has_asked_for_pages(shortcuts, min(index + lead, count))
+
+    // The numbers so far have their pages' answers, and those with a leaf are queued in order.
     invariant queued <= index and Queue { ..@in_leaf, size: queued }.rises_below(index)
     invariant every i in 0..index {
       @has_read_page(bytes, shortcuts, i, answers[i], @in_leaf.has_among(queued, i))
@@ -316,11 +305,6 @@ simd fn Steps.search_leaves(
 
     if at + lead < indexes.size { @ask_for_leaf(bytes, shortcuts, indexes[at + lead]) }
 
-    prove not in_leaf.has_among(at, index)
-    prove every i in 0..answers.size {
-      in_leaf.has_among(at + 1, i) == (in_leaf.has_among(at, i) or i == index)
-    }
-
     page = shortcuts[@shortcut_at[index]].page
     number = numbers[index].within(text)
     if search_leaf(bytes, page, @bounds[index], @stems_at[index], number, edit answers[index])
@@ -364,13 +348,6 @@ inline fn search_leaf(
     two_digits = 10 + 10 * one_digit + (number[3 * stride + 1] & 0x0f)
   }
 
-  spec dialed = stem_between(number, 3 * stride, number.size)
-  prove if is_number(number) {
-    one_digit == stems.cut(dialed, 1) and two_digits == stems.cut(dialed, 2)
-  } by {
-    stems.cut_ends_sooner(number, 3 * stride)
-  }
-
   (length, carrier_at) = try page.search_narrow_leaf(bytes, bounds, stems_at, one_digit, two_digits)
   answer.length = 3 * stride + length
   carrier_at
@@ -382,12 +359,5 @@ inline fn Steps.read_carriers(self, bytes: [u8], edit answers: [Answer]) {
     answers[i] == with_carrier((old answers)[i], bytes, @matched.has(i), @carrier_at[i])
   }
 
-  for done, index in @matched.items() {
-    invariant every i in 0..answers.size {
-      answers[i]
-        == with_carrier((old answers)[i], bytes, @matched.has_among(done, i), @carrier_at[i])
-    }
-
-    answers[index].carrier = bytes.load_le16(@carrier_at[index])
-  }
+  for index in @matched.items() { answers[index].carrier = bytes.load_le16(@carrier_at[index]) }
 }

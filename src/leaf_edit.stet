@@ -44,8 +44,6 @@ inline fn Editor.append_leaf(
 
   prove every stem: Stem {
     if is_fair { replayed(edits, first, code_for(slot), stem + 1, 0) == 0 }
-  } by {
-    other_edits_change_nothing(edits, 0, first, code_for(slot), stem + 1, 0)
   }
 
   ids = context.ids[..]
@@ -68,12 +66,10 @@ inline fn Editor.append_leaf(
 
     stem = u16(changes[at].packed_code(depth + 1) - 1)
     carrier = ids[changes[at].packed_carrier()]
-    prove if is_fair { context.spill.is_new_entry(changes, first, at, depth) }
     prove if is_fair {
       edits[at].is_below(slot) and edits[at].next_code == stem + 1 and edits[at].carrier == carrier
     }
 
-    prove if is_fair { @spare.can_push_entry(base, stem, carrier) }
     @spare.push_leaf_entry(stem, carrier)
   }
 
@@ -110,14 +106,12 @@ inline fn run_from(
   code = spill.code(changes[first], depth)
   var end = first, is_deep = false
   while end < changes.size and spill.code(changes[end], depth) == code {
-    invariant first <= end <= changes.size
     invariant every i in first..end { edits[i].code == code and (is_deep or not edits[i].is_deep) }
 
     is_deep = is_deep | (spill.code(changes[end], depth + 2) != 0)
     end += 1
   }
 
-  prove end == changes.size or edits[end].code != code
   (Run { slot, first, end }, is_deep)
 }
 
@@ -192,15 +186,10 @@ inline fn Editor.merge_leaf(
     }
 
     stem = u16(context.spill.code(changes[at], depth + 1) - 1)
-    prove edits[at].next_code == stem + 1
     keep_entries_below(stem, links, edit rest, edit @spare, proof_only(base), proof_only(limit))
-    prove if is_fair {
-      merged(@spare, base, links, rest, stem) == rest.carrier(links, stem)
-    }
 
     var carrier = rest.take_first_if(links, stem)
     at = @tally.replay(context, depth, changes, run, at, edit carrier)
-    prove if is_fair and carrier != 0 { @spare.can_push_entry(base, stem, carrier) }
     if carrier != 0 { @spare.push_leaf_entry(stem, carrier) }
     spec limit = stem + 1
   }
@@ -264,22 +253,12 @@ inline fn keep_entries_below(
 
   spec var reached = Int(limit)
   while rest.first < rest.end and links.leaf_stems[rest.first] < stem {
-    invariant draft.leaf_stems.size - rest.first == old draft.leaf_stems.size - old rest.first
     invariant if is_fair {
       reached <= stem and is_merged_below(draft, base, links, rest, reached)
     }
 
-    invariant every each: Stem {
-      if is_fair {
-        merged(draft, base, links, rest, each) == merged(old draft, base, links, old rest, each)
-      }
-    }
-
     kept = links.leaf_stems[rest.first]
     carrier = rest.take_first_if(links, kept)
-    prove if is_fair {
-      draft.can_push_entry(base, kept, carrier) and draft.carrier_since(base, kept) == 0
-    }
 
     draft.push_leaf_entry(kept, carrier)
     spec reached = kept + 1
@@ -351,7 +330,6 @@ inline fn Tally.replay(
     invariant first <= at <= changes.size
       and (at == first or (at <= run.end and carrier == edits[at - 1].carrier))
     invariant every i in first..at { edits[i].next_code == code }
-    invariant @total() >= (old self).total() + Int(carrier != old carrier)
 
     after = context.carrier(changes[at])
     @count(carrier, after)
@@ -359,6 +337,5 @@ inline fn Tally.replay(
     at += 1
   }
 
-  prove if is_fair and at < run.end { edits[at].next_code != code }
   at
 }

@@ -58,7 +58,6 @@ fn descend(edit cache: Lru<Pointer, List<u8>>, file: Records, root: u64, number:
         answer.is_on_track(pages, root, number, seen.next)
       }
     } by {
-      prove before.is_on_track(pages, root, number, next) and pages.has(next)
       step_reads_the_rest(pages[next], number, before.page_reads * stride, seen)
       stays_on_track(pages, root, number, next, before, seen, answer)
     }

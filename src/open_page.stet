@@ -228,10 +228,7 @@ pub fn Links.push(edit self, slot: Slot, child: Child) {
 
   match child {
     :missing => {}
-    :record(pointer) => {
-      prove if @is_ready_for(slot) { @can_end_link(self, slot, pointer) }
-      @end_link(slot, pointer)
-    }
+    :record(pointer) => @end_link(slot, pointer)
     :leaf(entries) => {
       for done, entry in entries {
         invariant if (old self).is_sound() and child.is_sound() {
@@ -240,10 +237,6 @@ pub fn Links.push(edit self, slot: Slot, child: Child) {
         }
 
         @push_leaf_entry(u16(entry.key), entry.value)
-      }
-
-      prove if (old self).is_ready_for(slot) and child.is_sound() {
-        @can_end_link(old self, slot, 0)
       }
 
       @end_link(slot, 0)
@@ -267,8 +260,6 @@ pub inline fn Links.push_leaf_entry(edit self, stem: u16, carrier: u32) {
 pub inline fn Links.end_link(edit self, slot: Slot, pointer: u64) {
   claim every base: Links {
     if (old self).can_end_link(base, slot, pointer) { @has_new_link(base, slot, pointer) }
-  } by {
-    ending_adds_a_link(base, old self, self, slot, pointer)
   }
 
   @slots.push(u16(slot))

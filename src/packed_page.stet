@@ -2,7 +2,7 @@
 //
 //     header     a tag, flags, and u16 counts of the cells, the links and the leaves' entries
 //     slots      in a list, a u16 for each link. In a direct table with links, a u64 for every 50
-//                slots, with a bit for each that has one, and above those the count of earlier links
+//                slots, with a bit for each that has one, and then the count of earlier links
 //     cells      in a list, a u16 stem for each prefix, and then a carrier for each. In a direct
 //                table, a `Cell` for every stem that's no longer than its longest prefix
 //     starts     a u16 for each link, which is its leaf's first entry, and one for the end
@@ -134,11 +134,7 @@ pub inline fn PackedPage.longest(self, bytes: [u8], dialed: Stem) -> Cell {
   claim every prefixes: ShortList {
     if @value_shift() > 0 and @holds_prefixes(bytes, prefixes) { result == owner(prefixes, dialed) }
   } by {
-    if @is_direct() {
-      shortening_keeps_owner(prefixes, dialed, @cell_count())
-    } else {
-      lists_its_prefixes(self, bytes, prefixes, dialed)
-    }
+    if not @is_direct() { lists_its_prefixes(self, bytes, prefixes, dialed) }
   }
 
   count = @cell_count()
@@ -216,7 +212,6 @@ pub inline fn PackedPage.link(self, bytes: [u8], slot: Slot) -> (Int, Bool) {
   if @link_count() == 0 { return (0, false) }
 
   word = bytes.load_le64(@slots_at() + 8 * (slot / slots_per_word))
-  prove word == number_at(bytes, @slots_at(), 3, slot / slots_per_word)
   link_in(word, u16(slot))
 }
 
@@ -229,7 +224,6 @@ pub inline fn link_in(word: u64, slot: u16) -> (Int, Bool) {
     }
   } by {
     bits_count_slots(slots, first, word, slot % slots_per_word)
-    next_bit(word, slot % slots_per_word)
   }
 
   bit = u64(1) << (slot % slots_per_word)
@@ -299,13 +293,7 @@ pub inline fn find_either(bytes: [u8], count: Int, a: u8, b: u8) -> u64 {
   }
 
   var matches: u64 = 0
-  for k, byte in bytes[..count] {
-    invariant every j in 0..64 {
-      has_bit(matches, j) == (j < k and (bytes[j] == a or bytes[j] == b))
-    }
-
-    matches |= u64((byte == a) | (byte == b)) << k
-  }
+  for k, byte in bytes[..count] { matches |= u64((byte == a) | (byte == b)) << k }
 
   matches
 }

@@ -41,12 +41,10 @@ inline fn PackedPage.store(self, page: OpenPage, edit bytes: [u8]) {
   bytes.store_le64(0, @header)
   spec with_header = bytes
   @store_slots(page.links.slots, edit bytes)
-  spec with_slots = bytes
   @store_prefixes(page.prefixes, edit bytes)
   spec with_prefixes = bytes
   @store_children(page.links, edit bytes)
   proof number_is_kept(with_header, bytes, header_bytes, bytes.size, 0, 3, 0)
-  proof slots_are_kept(self, with_slots, bytes, page.links.slots)
   proof prefixes_are_kept(self, with_prefixes, bytes, page.prefixes)
 }
 
@@ -171,17 +169,10 @@ inline fn PackedPage.store_cells(self, prefixes: ShortList, edit bytes: [u8]) {
   claim if has_cells_for(prefixes, @cell_count()) { @holds_prefixes(bytes, prefixes) }
 
   spec count = min(@cell_count(), stem_count)
-  prove every stem in 0..count { @cell(bytes, stem) == 0 }
   for index, entry in prefixes.entries {
-    invariant is_same_outside(old bytes, bytes, @cells_at(), bytes.size)
     invariant every stem in 0..count { @cell(bytes, stem) == owner_before(prefixes, index, stem) }
 
     @store_copies(entry.key, cell_of(entry.value, length_of(entry.key)), edit bytes)
-    prove every stem in 0..count {
-      @cell(bytes, stem) == owner_before(prefixes, index + 1, stem)
-    } by {
-      later_prefix_takes_over(prefixes, index, stem)
-    }
   }
 }
 
@@ -197,7 +188,6 @@ inline fn PackedPage.store_copies(self, prefix: Stem, cell: Cell, edit bytes: [u
       or (count == 10 and first == 10 * prefix + 10)
       or (count == 100 and first == 100 * prefix + 110)
       or (count > 100 and first >= stem_count)
-    invariant is_same_outside(old bytes, bytes, @cells_at(), bytes.size)
     invariant every stem in 0..stem_count {
       @cell(bytes, stem)
         == if stem < first and begins(prefix, stem) { Int(cell) } else { @cell(old bytes, stem) }
@@ -265,7 +255,6 @@ inline fn bits_for(slots: [u16]) -> [u64; word_count] {
 
   var words = [u64(0); word_count]
   for done, slot in slots {
-    invariant every index in 0..word_count { words[index] < 1 << slots_per_word }
     invariant every index in 0..word_count {
       every k in 0..slots_per_word {
         has_bit(words[index], k) == any i in 0..done { slots[i] == index * slots_per_word + k }
@@ -293,11 +282,7 @@ inline fn store_all(
   edit out = bytes[start..start + (count << shift)]
   match shift {
     0 => for i, edit byte in out { byte = u8(number(i)) }
-    1 => for i in 0..count {
-      invariant every j in 0..i { out.load_le16(2 * j) == number(j) }
-
-      out.store_le16(2 * i, u16(number(i)))
-    }
+    1 => for i in 0..count { out.store_le16(2 * i, u16(number(i))) }
     2 => for i in 0..count {
       invariant every j in 0..i { out.load_le32(4 * j) == number(j) }
 

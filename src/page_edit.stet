@@ -96,10 +96,6 @@ pub simd fn Editor.apply(
   while at < changes.size {
     invariant @tally.total() >= changed_before
     invariant if is_fair { has_replayed(page.prefixes, (old page).prefixes, edits, at) }
-    invariant every stem: Stem {
-      @tally.total() > changed_before
-        or page.prefixes.carrier(stem) == (old page).prefixes.carrier(stem)
-    }
 
     invariant if is_fair {
       @spare.is_ready_for(limit)
@@ -124,7 +120,6 @@ pub simd fn Editor.apply(
     }
 
     if context.spill.code(changes[at], depth + 1) == 0 {
-      prove edits[at].next_code == 0
       _ = @set_prefix(context, depth, changes[at], edit page.prefixes)
       at += 1
       continue
@@ -174,7 +169,6 @@ pub simd fn Editor.apply(
     if each < limit {
       stays_settled(base, @spare, page.links, edits, descents, descents, slot_count, each)
     } else {
-      untouched_slot_is_settled(page.links, edits, descents, each)
       stays_settled(page.links, @spare, page.links, edits, descents, descents, slot_count, each)
     }
   }
@@ -202,12 +196,7 @@ inline fn catch_up(
   if copied == links.slots.size { return }
 
   link = links.position(slot)
-  if link > copied {
-    draft.extend(links, copied, link)
-    prove if is_fair { draft.has_caught_up(old draft, links, limit, slot) } by {
-      open_page.taking_catches_up(old draft, draft, links, copied, link, limit, slot)
-    }
-  }
+  if link > copied { draft.extend(links, copied, link) }
 
   copied = link
 }
@@ -249,9 +238,6 @@ inline fn Editor.edit_slot(
 
   link = copied
   is_linked = links.slots.get(link) == u16(slot)
-  prove if is_fair {
-    links.link_of(slot) == if is_linked { link } else { links.slots.size }
-  }
 
   if link == links.slots.size and @append_leaf(context, depth, changes, slot, first) is some(end) {
     return end
@@ -266,9 +252,7 @@ inline fn Editor.edit_slot(
       or not fits_in_leaf(leaf.end - leaf.first + run.end - first, context.threshold) {
     descents.push(Descent { slot, child: links.child(slot), changes: copy changes[first..run.end] })
     if is_linked { @spare.extend(links, link, copied) }
-    prove descents[descents.size - 1].slot == slot
   } else {
-    prove if is_fair { leaf.is_below(links, slot) }
     @merge_leaf(context, depth, changes, run, links, leaf)
   }
 
@@ -327,10 +311,6 @@ pub fn relinked(links: Links, children: [(Slot, Child)]) -> Links {
     draft.extend(links, copied, link)
     prove if is_fair { draft.has_caught_up(before, links, limit, slot) } by {
       open_page.taking_catches_up(before, draft, links, copied, link, limit, slot)
-    }
-
-    prove every each: Slot {
-      if is_fair and each < slot { is_relinked(draft, links, children, each) }
     }
 
     draft.push(slot, child)

@@ -85,13 +85,6 @@ fn all_shortcuts(bytes: [u8], root: u32) -> ([u32; 100], List<Shortcut>) {
   }
 
   shortcuts = blocks_for(bytes, root, linked_pairs)
-  prove every first in 0..slot_count {
-    every second in 0..slot_count {
-      has_right_shortcut(bytes, root, blocks, shortcuts, first, second)
-    }
-  } by {
-    block_has_slots(linked_pairs, blocks[first / 10], first, second)
-  }
 
   (blocks, shortcuts)
 }
@@ -102,8 +95,6 @@ fn blocks_for(bytes: [u8], root: u32, pairs: [Int]) -> List<Shortcut> {
 
   var shortcuts = List.filled((pairs.size + 1) * block_size, Shortcut {})
   shortcuts.parallel_chunks(slot_count, (start, edit chunk) => {
-    invariant every at, shortcut in shortcuts { shortcut.belongs_at(bytes, root, pairs, at) }
-
     if start >= block_size {
       fill_chunk(
         bytes,

@@ -32,20 +32,12 @@ inline fn PackedPage.load_words(self, bytes: [u8], edit slots: List<u16>) -> Boo
   if @link_count() == 0 { return true }
 
   for index in 0..word_count {
-    invariant are_slots_below(slots, index * slots_per_word)
-      and slots.size <= index * slots_per_word
     invariant every earlier in 0..index { @holds_word(bytes, slots, earlier) }
 
     word = bytes.load_le64(@slots_at() + 8 * index)
     if Int(word >> slots_per_word) != slots.size { return false }
 
-    spec before = slots
     push_slots(index * slots_per_word, word, edit slots)
-    prove every earlier in 0..index { @holds_word(bytes, slots, earlier) } by {
-      later_slots_keep_word(self, bytes, before, slots, earlier)
-    }
-
-    prove @holds_word(bytes, slots, index)
   }
 
   slots.size == @link_count()
@@ -85,13 +77,7 @@ inline fn PackedPage.load_cells(self, bytes: [u8], edit prefixes: ShortList) -> 
   if not [0, 10, first_full_stem, stem_count].has(count) { return false }
 
   for tens in 0..count / 10 {
-    invariant @has_read_cells(bytes, prefixes, 10 * tens)
-
     if not @load_ten_cells(bytes, 10 * tens, edit prefixes) { return false }
-  }
-
-  prove every stem in 0..count { @cell(bytes, stem) == owner(prefixes, stem) } by {
-    read_cell_has_its_owner(self, bytes, prefixes, count, stem)
   }
 
   true
@@ -358,7 +344,6 @@ inline fn has_sound_leaves(links: Links) -> Bool {
   for carrier in links.leaf_carriers { faults |= u32(carrier == 0) }
   if faults != 0 { return false }
 
-  prove every link in 0..links.pointers.size { links.has_leaf_or_pointer(link) }
   proof rising.steps_never_fall(starts)
   stems_rise(leaf_stems, starts)
 }

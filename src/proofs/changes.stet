@@ -26,19 +26,15 @@ proof fn bits_compare_codes(spill: Spill, a: Change, b: Change, depth: Int) {
     spill.agree_above(a, b, depth)
 
   spec has_same_link = a.link_bits(depth) == b.link_bits(depth)
-  claim has_same_link == (spill.code_of(a, depth) == spill.code_of(b, depth)) by { cases depth }
-  claim if a.adds_to_leaf(depth) { spill.code_of(a, depth + 2) == 0 } by { cases depth }
+  claim has_same_link == (spill.code_of(a, depth) == spill.code_of(b, depth))
+  claim if a.adds_to_leaf(depth) { spill.code_of(a, depth + 2) == 0 }
   claim if has_same_link
       and a.adds_to_leaf(depth)
       and b.adds_to_leaf(depth)
       and a.prefix_bits() != b.prefix_bits() {
     spill.code_of(a, depth + 1) != spill.code_of(b, depth + 1)
-  } by {
-    cases depth
   }
 
   prove depth < 1
     or (spill.code_of(a, 0) == spill.code_of(b, 0) and a.packed_code(0) == b.packed_code(0))
-  prove depth < 2
-    or (spill.code_of(a, 1) == spill.code_of(b, 1) and a.packed_code(1) == b.packed_code(1))
 }

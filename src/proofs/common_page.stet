@@ -89,8 +89,6 @@ pub proof fn common_page_has_leaf(
   claim common.leaf_cell(bytes, bounds, dialed) == leaf_owner(page.links, link, dialed)
 
   whole = common.whole(bytes)
-  prove common.bounds_offset(link) == whole.starts_at() + 2 * link
-  prove common.bounds_offset(link) + 4 <= bytes.size
   prove bounds == whole.bounds(bytes, link)
   lists_its_leaf(whole, bytes, page.links, link, bounds, dialed)
 }
@@ -103,6 +101,4 @@ pub proof fn empty_page_has_nothing(bytes: [u8], slot: Slot) {
   require begins_with_empty_page(bytes)
   claim bytes.le16(CommonPage {}.cell_offset(u8(slot / 10))) == 0
   claim not CommonPage {}.link(bytes, u16(slot)).1
-
-  prove bytes.le64(CommonPage {}.word_offset(u16(slot))) == 0
 }

@@ -197,14 +197,6 @@ proof fn shortcut_ends_right(loaded: Snapshot, number: [u8], trip: Trip) {
       trip.answer.is_right(pages, loaded.root, number)
     }
   } by {
-    prove has_right_shortcut(
-      loaded.bytes,
-      loaded.root,
-      loaded.blocks,
-      loaded.shortcuts,
-      slot_at(number, 0),
-      slot_at(number, 1),
-    )
     trip_ends_right(loaded.bytes, loaded.root, pages, number, shortcut, trip)
   }
 }
@@ -228,7 +220,6 @@ proof fn trip_ends_right(
   claim trip.answer.is_on_track(pages, root, number, 0)
 
   packed_page.empty_page_has_nothing(bytes, trip.slot)
-  prove if shortcut.page == CommonPage {} { trip.answer == shortcut.answer(shortcut.page_reads) }
   prove has_slots(number, slot_at(number, 0), slot_at(number, 1))
   prove every next: u64 {
     if shortcut.answer(2).is_on_track(pages, root, number, next)
@@ -277,6 +268,28 @@ proof fn third_page_ends_right(
   }
 
   prove seen.is_right(page, number, 2 * stride)
-  prove trip.answer.follows(shortcut.answer(2), seen)
+
+  trip_takes_the_step(bytes, number, shortcut, trip, seen)
   lookup.stays_on_track(pages, root, number, next, shortcut.answer(2), seen, trip.answer)
+}
+
+proof fn trip_takes_the_step(
+  bytes: [u8],
+  number: [u8],
+  shortcut: Shortcut,
+  trip: Trip,
+  seen: Step,
+) {
+  spec bounds = bounds_in(bytes, trip.bounds_at)
+
+  require is_number(number), shortcut.page_reads == 3, trip.took(shortcut, bytes, number)
+  require seen.found == (bytes.le16(shortcut.page.cell_offset(trip.two_digits)) else 0)
+  require trip.is_in_leaf == (seen.in_leaf is not none)
+  require if seen.in_leaf is some(cell) {
+    shortcut.page.has_ordered_leaf(bytes, bounds)
+      and cell
+        == shortcut.page.leaf_cell(bytes, bounds, stem_between(number, 3 * stride, number.size))
+  }
+
+  claim trip.answer.follows(shortcut.answer(2), seen)
 }

@@ -93,16 +93,7 @@ proof fn writing_within_stands(
   require stand_for(before, history, size), is_written_within(before, after, start, write)
   claim stand_for(after, history + [write], size)
 
-  latest_write_wins(history, write)
   prove are_disjoint(after)
-  prove agree_with(after, history + [write])
-  prove every each: Size {
-    every offset: Size {
-      if covers(before, each, offset) { covers(after, each, offset) }
-    }
-  }
-
-  prove every offset in write.at..write.at + write.data.size { covers(after, start, offset) }
 }
 
 proof fn filling_the_gap_stands(
@@ -118,18 +109,6 @@ proof fn filling_the_gap_stands(
   require after.is_valid(), after.get(at) is some(patch) and patch == data
   require every each: Size { each == at or after.get(each) == before.get(each) }
   claim stand_for(after, history + [Write { at, data }], size)
-
-  latest_write_wins(history, Write { at, data })
-  prove not overlaps(before, at, at, at + data.size)
-  prove are_disjoint(after)
-  prove agree_with(after, history + [Write { at, data }])
-  prove every each: Size {
-    every offset: Size {
-      if covers(before, each, offset) { covers(after, each, offset) }
-    }
-  }
-
-  prove every offset in at..at + data.size { covers(after, at, offset) }
 }
 
 proof fn cutting_keeps_the_rest(
@@ -147,15 +126,6 @@ proof fn cutting_keeps_the_rest(
   claim stand_for_rest(after, history, size, at, end)
 
   prove are_disjoint(after)
-  prove are_within(after, size)
-  prove agree_with(after, history)
-  prove every each: Size {
-    every offset: Size {
-      if covers(before, each, offset) {
-        at <= offset < end or covers(after, each, offset) or covers(after, end, offset)
-      }
-    }
-  }
 }
 
 spec fn is_cut(before: Patches, after: Patches, start: Size, at: Size, end: Size) -> Bool {

@@ -52,9 +52,6 @@ pub proof fn stays_on_track(
   claim after.is_on_track(pages, root, number, seen.next)
 
   start = before.page_reads * stride
-  prove every length in start + 1..number.size + 1 {
-    stored(pages, root, number, 0, length) == stored(pages, at, number, start, length)
-  }
 
   step_has_longest(pages, at, number, start, seen)
 }
@@ -91,20 +88,9 @@ proof fn step_has_longest(pages: Pages, at: u64, number: [u8], start: Int, seen:
     stored(pages, at, number, start, length)
       == if seen.next == 0 { 0 } else { stored(pages, seen.next, number, start + stride, length) }
   }
-
-  prove every length in start + stride + 1..number.size + 1 {
-    stem_between(number, start, length) == stem_between(number, start, number.size)
-  }
-
-  stems.cut_ends_sooner(number, start)
-  stems.cut_ends_sooner(number, start + stride)
 }
 
 pub proof fn step_reads_the_rest(page: OpenPage, number: [u8], start: Int, seen: Step) {
   require 0 <= start <= number.size
   claim seen.is_right(page, number[start..], 0) == seen.is_right(page, number, start)
-
-  rest = number[start..]
-  prove stem_between(rest, 0, rest.size) == stem_between(number, start, number.size)
-  prove stem_between(rest, stride, rest.size) == stem_between(number, start + stride, number.size)
 }

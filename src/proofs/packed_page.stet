@@ -87,8 +87,6 @@ proof fn lists_its_prefixes(page: PackedPage, bytes: [u8], prefixes: ShortList, 
   claim page.listed_owner(bytes, page.cells_at(), 1, page.values_at(), page.cell_count(), dialed)
     == owner(prefixes, dialed)
 
-  index = listed_index(bytes, page.cells_at(), 1, page.cell_count(), dialed)
-  prove prefixes.carrier(dialed) == if index >= 0 { prefixes.entries[index].value } else { 0 }
   if length_of(dialed) > 1 { lists_its_prefixes(page, bytes, prefixes, shorter(dialed)) }
 }
 
@@ -116,13 +114,10 @@ proof fn lists_its_leaf(
   prove every i in 0..count {
     number_at(bytes, page.first_stem_at(bounds), page.stem_shift(), i)
       == links.leaf_stems[first + i]
-  } by {
-    numbers_from(bytes, page.leaf_stems_at(), page.stem_shift(), first, i)
   }
 
   index = listed_index(bytes, page.first_stem_at(bounds), page.stem_shift(), count, dialed)
   entry = rising.index_of(links.leaf_stems, links.starts[link], links.starts[link + 1], dialed)
-  numbers_from(bytes, page.leaf_stems_at(), page.stem_shift(), first, entry - first)
   prove entry == first + if index >= 0 { index } else { count }
   numbers_from(bytes, page.leaf_carriers_at(), page.value_shift(), first, index)
   if length_of(dialed) > 1 {
@@ -160,8 +155,6 @@ proof fn last_match_is_longest(
   }
 
   top_bit(matches, listed_index(bytes, stems_at, 0, count, cut(dialed, 1)))
-  top_bit(matches, listed_index(bytes, stems_at, 0, count, cut(dialed, 2)))
-  unfold page.listed_owner(bytes, stems_at, 0, carriers_at, count, dialed) 3
 }
 
 proof fn top_bit(word: u64, k: Int) {

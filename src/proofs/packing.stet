@@ -36,11 +36,6 @@ proof fn number_is_kept(
   claim number_at(after, start, shift, index) == number_at(before, start, shift, index)
 }
 
-proof fn slots_are_kept(page: PackedPage, before: [u8], after: [u8], slots: [u16]) {
-  require is_same_outside(before, after, page.cells_at(), after.size)
-  claim if page.holds_slots(before, slots) { page.holds_slots(after, slots) }
-}
-
 proof fn prefixes_are_kept(page: PackedPage, before: [u8], after: [u8], prefixes: ShortList) {
   require is_same_outside(before, after, page.starts_at(), after.size)
   claim if page.holds_prefixes(before, prefixes) { page.holds_prefixes(after, prefixes) }
@@ -65,22 +60,5 @@ spec fn carrier_before(prefixes: ShortList, count: Int, stem: Stem) -> u32 {
     0
   } else {
     prefixes.carrier(stem)
-  }
-}
-
-proof fn later_prefix_takes_over(prefixes: ShortList, index: Int, stem: Stem) {
-  require 0 <= index < prefixes.entries.size, prefixes.entries[index].key < stem_count
-
-  spec entry = prefixes.entries[index]
-  claim owner_before(prefixes, index + 1, stem)
-    == if begins(entry.key, stem) {
-      4 * entry.value + length_of(entry.key)
-    } else {
-      owner_before(prefixes, index, stem)
-    }
-
-  prove every each: Stem {
-    carrier_before(prefixes, index + 1, each)
-      == if each == entry.key { entry.value } else { carrier_before(prefixes, index, each) }
   }
 }

@@ -73,17 +73,6 @@ proof fn new_leaf_is_a_run(
   require begins_run(edits, slot, first), context.spill.is_new_leaf(changes, first, end, depth)
 
   claim are_new_entries(edits, slot, first, end)
-
-  prove every i in first..end {
-    edits[i].is_below(slot)
-      and not edits[i].is_deep
-      and (i == first or edits[i - 1].next_code < edits[i].next_code)
-  } by {
-    prove context.spill.is_new_entry(changes, first, i, depth)
-    prove i == first or context.spill.is_new_entry(changes, first, i - 1, depth)
-  }
-
-  prove end == edits.size or edits[end].code > edits[first].code
 }
 
 // Whether the edits before `at` are those below the slots before `limit`, leaving out the page's
@@ -110,11 +99,6 @@ proof fn run_leaves_the_rest(
   claim has_replayed(after, before, edits, end) and is_next(edits, end, slot + 1)
 
   prove edits[first].is_below(slot)
-  prove every stem: Stem {
-    after.carrier(stem) == replayed(edits, end, stem + 1, 0, before.carrier(stem))
-  } by {
-    other_edits_change_nothing(edits, first, end, stem + 1, 0, before.carrier(stem))
-  }
 }
 
 spec fn only_hands_down(before: [Descent], after: [Descent], slot: Int) -> Bool {
@@ -136,25 +120,9 @@ proof fn stays_settled(
   require is_settled(draft, links, edits, earlier, each), later.agrees_at(draft, each)
   require only_hands_down(earlier, descents, slot), each < slot
   claim is_settled(later, links, edits, descents, each)
-
-  prove every i in 0..earlier.size { earlier[i].slot == descents[i].slot }
 }
 
 proof fn untouched_slot_is_settled(links: Links, edits: [Edit], descents: [Descent], slot: Slot) {
   require every each in edits { not each.is_below(slot) }
   claim is_settled(links, links, edits, descents, slot)
-
-  prove every stem: Stem {
-    replayed(edits, edits.size, code_for(slot), stem + 1, links.carrier_below(slot, stem))
-      == links.carrier_below(slot, stem)
-  } by {
-    other_edits_change_nothing(
-      edits,
-      0,
-      edits.size,
-      code_for(slot),
-      stem + 1,
-      links.carrier_below(slot, stem),
-    )
-  }
 }

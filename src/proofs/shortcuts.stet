@@ -99,14 +99,6 @@ spec fn Shortcut.belongs_at(self, bytes: [u8], root: u32, pairs: [Int], at: Int)
     or (at >= block_size and @is_for(bytes, root, first_slot_at(pairs, at), at % slot_count))
 }
 
-proof fn block_has_slots(pairs: [Int], start: u32, first: Slot, second: Slot) {
-  require is_block_of(pairs, first / 10, start)
-
-  spec at = start + first % 10 * slot_count + second
-  claim at < (pairs.size + 1) * block_size and at % slot_count == second
-  claim if start == 0 { at < block_size } else { first_slot_at(pairs, at) == first }
-}
-
 spec fn is_pass(bytes: [u8], at: u32, slot: Slot, seen: Step) -> Bool {
   seen.in_leaf is none and every page: OpenPage {
     if holds_page(bytes, at, page) {
@@ -127,18 +119,6 @@ proof fn first_pass_leads_on(
 ) {
   require is_pass(bytes, root, first, seen), after.follows(Answer {}, seen)
   claim leads_on(bytes, root, first, second, after, seen.next)
-
-  prove every pages: Pages {
-    every number: List<u8> {
-      if root != 0 and holds_tree(bytes, root, pages) and has_slots(number, first, second) {
-        after.is_on_track(pages, root, number, seen.next)
-      }
-    }
-  } by {
-    lookup.starts_on_track(pages, root, number)
-    prove holds_page(bytes, root, pages[root])
-    lookup.stays_on_track(pages, root, number, root, Answer {}, seen, after)
-  }
 }
 
 proof fn second_pass_leads_on(
@@ -162,8 +142,6 @@ proof fn second_pass_leads_on(
       }
     }
   } by {
-    prove before.is_on_track(pages, root, number, at)
-    prove pages.has(at) and holds_page(bytes, u32.wrap(at), pages[at])
     lookup.stays_on_track(pages, root, number, at, before, seen, after)
   }
 }

@@ -8,18 +8,6 @@ spec fn continues(before: [u16], after: [u16], first: Int) -> Bool {
     and every i in before.size..after.size { after[i] >= first }
 }
 
-proof fn later_slots_keep_word(
-  page: PackedPage,
-  bytes: [u8],
-  before: [u16],
-  after: [u16],
-  index: Int,
-) {
-  require page.holds_word(bytes, before, index),
-    continues(before, after, (index + 1) * slots_per_word)
-  claim page.holds_word(bytes, after, index)
-}
-
 spec fn PackedPage.is_owned(self, bytes: [u8], stem: Stem) -> Bool {
   @cell(bytes, stem) % 4 == length_of(stem)
 }
@@ -52,20 +40,4 @@ proof fn copies_need_no_entries(
   require 0 <= first <= end <= stem_count, page.has_read_cells(bytes, prefixes, first)
   require every stem in first..end { page.is_copy(bytes, stem) }
   claim page.has_read_cells(bytes, prefixes, end)
-}
-
-proof fn read_cell_has_its_owner(
-  page: PackedPage,
-  bytes: [u8],
-  prefixes: ShortList,
-  end: Int,
-  stem: Stem,
-) {
-  require page.has_read_cells(bytes, prefixes, end), stem < end
-  decreases stem
-  claim page.cell(bytes, stem) == owner(prefixes, stem)
-
-  if stem >= 10 {
-    read_cell_has_its_owner(page, bytes, prefixes, end, shorter(stem))
-  }
 }
