@@ -58,8 +58,9 @@ are right in the meantime, but slower, since they read any journal that's left.
   cache. A long one loads the whole table, if the file is at most 512 MiB, and answers on all cores
   until a batch changes it.
 
-Tables and journals that the first version wrote still open, and a batch converts the pages that it
-changes. For the full speed and the smaller file, apply such a table's `list` to a new one.
+Tables and journals that earlier versions wrote still open. A batch converts the pages that it
+changes, and gives the links to them checksums. For the full speed and the smaller file, apply the
+`list` of a first version's table to a new one.
 
 ## Speed
 
@@ -77,29 +78,62 @@ command that looks up one number takes 2 ms.
 
 ## What's proved, and what isn't
 
-The tuned code that routes calls and edits pages is tested, and not yet proved. What's proved is the
-plain page (src/page.stet) that the tests compare it with, in either form:
-- A lookup finds the longest prefix in the page that begins the dialed digits, if there is one.
-- Every slot of a direct table holds the longest prefix in the page that covers it.
-- A change affects only its own entry. A block never takes over a longer exception, a removal
-  uncovers the next longest prefix, and a number that the prefix doesn't begin isn't moved.
-- Changing an entry never changes the page's form. Once its form is settled, the page is a direct
-  table exactly if its entry count is over the threshold, and it has the same entries as before.
+A proof about a result covers the calls that return, so it doesn't rule out a crash unless it says
+so. The claims' main terms are in src/page_meaning.stet, src/tree_meaning.stet and
+src/edit_meaning.stet, and the lemmas are in src/proofs/.
 
-Proved of the files: a commit writes nothing in place until its journal is saved, and applying a
-journal syncs `pages` before it removes the journal. No bytes can crash the decoder for the first
-version's pages.
+**A packed page.** Proved:
+- No bytes can crash its decoder, or the one for the first version's pages.
+- Bytes that the decoder accepts hold the page that it returns. Its links and leaves are in order,
+  and every cell of a direct table has the longest prefix in the page that covers it.
+- Packing makes a direct table exactly if the entry count is over the threshold. If the page's links
+  and leaves are in order, the bytes hold that page, in either form.
+- A lookup in such bytes finds the longest prefix in the page, the right link, and the longest
+  prefix in the leaf below it.
 
-Checked at run time: the checksum of each record and journal that's read, the order of every list,
-and the owner of every slot in each direct table that's read.
+That the decoder accepts all that's packed is only tested, and so is converting the first format.
 
-Only tested:
-- That a packed page reads back as it was and answers as a plain one does, and that no bytes crash
-  its decoder.
-- The longest match in the whole tree, the page reads, what a batch changes, and that each page has
-  the form that the threshold calls for. Random batches are compared with a flat map, both through
-  the cache and with the whole table loaded.
+**A lookup.** Proved:
+- A long lookup gives each number its longest stored prefix, that prefix's carrier and the right
+  page reads, by a shortcut or not, in whatever tree its memory holds. That loading puts the file's
+  tree there is only tested.
+- A short lookup does the same, if each page that it reads answers rightly. Fetching those pages
+  through the cache is only tested.
+
+Reading the lines, naming the carriers, printing the rows and noticing a new batch are only tested.
+
+**A batch.** Proved, for one page and its leaves, if they're in order and its changes are sorted:
+- Each prefix there ends with the carrier of its last change, or keeps its own if it has none. The
+  exception is a link that's left as it was, with all of its changes handed down in order.
+- The page stays in order, and if it's reported as unchanged, it is.
+- Among the prefixes that end in the page itself, shorter blocks never take over an exception, a
+  removal uncovers the next longest, and a number that no changed prefix begins isn't moved.
+- Giving some links new children leaves the others alone. Only a page with no links, and no more
+  entries than the threshold, moves into its parent, and it takes all of its entries along.
+
+A batch's effect on the whole tree is only tested. That takes parsing and sorting it, dividing it at
+the root, carrying it from level to level, giving records their room, and keeping a leaf that's
+edited in place within the threshold. Random batches are compared with a flat map: the prefixes, the
+tally, each page's form, and both kinds of lookup.
+
+**The files.** Proved:
+- However a batch's writes overlap, a read through the journal gives the latest at each byte, and
+  the file's own byte elsewhere. Applying the journal writes just those bytes, and all of them,
+  before it syncs. Saving a journal and reading it back is only tested.
+- A commit writes nothing in place until its journal is saved, and applying a journal syncs `pages`
+  before it removes the journal.
+- A page or the list of names is only read if it has the checksum that its link holds, where the
+  link has one. That a batch brings every link up to date is only tested.
+
+**Checked at run time:** the checksum of each record and journal that's read, the order of every
+list, and the owner of every slot in each direct table that's read. A record's checksum has 32 bits,
+so random damage gets past it about once in four billion times.
+
+**Also only tested:**
 - That a batch survives whole or vanishes, with a simulated kill, power cut or disk error at each
   file operation, and with real kills.
-- That batches and numbers are parsed as the first version parsed them, and that its files open.
-- Commands that run at once, the reuse of room and reports of damage.
+- That a changed byte or a lost write is reported or changes no answer. NOTES.md has the limit.
+- That batches and numbers are parsed as the first version parsed them, and that older files open.
+- Commands that run at once, and the reuse of room.
+- Long lookups in files just under and over 512 MiB, and the refusal at 128 GiB, in a sparse file.
+  test/limits.py needs about 1.1 GB of disk for these.
