@@ -111,10 +111,10 @@ Reading the lines, naming the carriers, printing the rows and noticing a new bat
 - Giving some links new children leaves the others alone. Only a page with no links, and no more
   entries than the threshold, moves into its parent, and it takes all of its entries along.
 
-A batch's effect on the whole tree is only tested. That takes parsing and sorting it, dividing it at
-the root, carrying it from level to level, giving records their room, and keeping a leaf that's
-edited in place within the threshold. Random batches are compared with a flat map: the prefixes, the
-tally, each page's form, and both kinds of lookup.
+A batch's effect on the whole tree is only tested. That takes parsing and sorting it, numbering its
+carriers, dividing it at the root, carrying it from level to level, giving records their room, and
+keeping a leaf that's edited in place within the threshold. Random batches are compared with a flat
+map: the prefixes, the tally, each page's form, and both kinds of lookup.
 
 **The files.** Proved:
 - However a batch's writes overlap, a read through the journal gives the latest at each byte, and
