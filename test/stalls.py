@@ -1,0 +1,56 @@
+#!/usr/bin/env python3
+"""Stalls commands on real pipes, which a simulated machine doesn't have, while a batch arrives."""
+import contextlib
+import os
+import subprocess
+from subprocess import PIPE
+
+PROGRAM = os.environ["PROGRAM"]
+PATIENCE = 8  # Seconds, for what takes milliseconds.
+
+# Each has a page of its own, so that both `list` and `pages` overfill a pipe.
+prefixes = [f"{n:06}1" for n in range(50_000)]
+listing = "".join(f"add {prefix} A\n" for prefix in prefixes)
+
+
+def run(arguments, text=""):
+    command = [PROGRAM, *arguments.split()]
+    return subprocess.check_output(command, input=text, text=True, timeout=PATIENCE)
+
+
+@contextlib.contextmanager
+def started(*command, stdin=PIPE):
+    with subprocess.Popen(command, stdin=stdin, stdout=PIPE, bufsize=0) as process:
+        try:
+            yield process
+        finally:
+            process.kill()
+
+
+@contextlib.contextmanager
+def arriving_batch():
+    """Gives a batch the time to end or to begin waiting, and then expects it to end."""
+    with started(PROGRAM, "apply", "t") as writer:
+        writer.stdin.write(b"add 9 B\n")
+        writer.stdin.close()
+        with contextlib.suppress(subprocess.TimeoutExpired):
+            writer.wait(0.5)
+        yield writer
+        assert writer.wait(PATIENCE) == 0
+
+
+def a_list_that_feeds_a_lookup_ends():
+    with started(PROGRAM, "list", "t") as lister:
+        lister.stdout.readline()
+        with (
+            arriving_batch(),
+            started("cut", "-d ", "-f2", stdin=lister.stdout) as cutter,
+            started(PROGRAM, "lookup", "t", stdin=cutter.stdout) as reader,
+        ):
+            rows = reader.communicate(timeout=PATIENCE)[0].decode()
+            assert rows == "".join(f"{prefix}\tA\t{prefix}\t3\n" for prefix in prefixes[1:])
+
+
+run("create t")
+run("apply t", listing)
+a_list_that_feeds_a_lookup_ends()
