@@ -31,7 +31,7 @@ def started(*command, stdin=PIPE):
 def arriving_batch():
     """Gives a batch the time to end or to begin waiting, and then expects it to end."""
     with started(PROGRAM, "apply", "t") as writer:
-        writer.stdin.write(b"add 9 B\n")
+        writer.stdin.write(b"add 9999 B\n")
         writer.stdin.close()
         with contextlib.suppress(subprocess.TimeoutExpired):
             writer.wait(0.5)
@@ -51,6 +51,27 @@ def a_list_that_feeds_a_lookup_ends():
             assert rows == "".join(f"{prefix}\tA\t{prefix}\t3\n" for prefix in prefixes[1:])
 
 
+def calls_are_routed_while_nobody_reads(command, numbers=()):
+    expected = run(" ".join([command, "t", *numbers]), "\n".join(prefixes))
+    with open("dialed") as file, started(PROGRAM, command, "t", *numbers, stdin=file) as stalled:
+        first = stalled.stdout.readline()
+        with arriving_batch() as writer:
+            assert run("lookup t 0000001") == "0000001\tA\t0000001\t3\n"
+            assert run("check t").startswith("ok: ")
+            if command == "lookup":
+                assert writer.wait(PATIENCE) == 0
+
+            # A `list` or `pages` that the batch had overtaken would end with its prefix.
+            assert (first + stalled.stdout.read()).decode() == expected
+    run("apply t", "remove 9999\n")
+
+
 run("create t")
 run("apply t", listing)
+with open("dialed", "w") as file:
+    file.write("\n".join(prefixes))
+
+for each in ("list", "pages", "lookup"):
+    calls_are_routed_while_nobody_reads(each)
+calls_are_routed_while_nobody_reads("lookup", prefixes[:10_000])
 a_list_that_feeds_a_lookup_ends()
