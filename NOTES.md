@@ -33,7 +33,8 @@
 - A number with no matching prefix isn't an error. Input that isn't a number gets a row of dashes,
   so that rows still line up with inputs, and the exit code is 1 once the rest are answered.
 - Commands wait for each other. A running `lookup` lets batches in between its inputs and sees
-  them. `list`, `pages` and `check` keep batches waiting until they end.
+  them. `list`, `pages` and `check` keep batches waiting until none of them is running, and lookups
+  are answered meanwhile.
 - Only `create` and `apply` write to a table's folder.
 - The file never shrinks, and keeps the names of carriers that are no longer used. To compact a
   table, apply its `list` to a new one. A batch that would start a record past 128 GiB is refused.

@@ -4,13 +4,13 @@ import ./records { Extent, Records }
 import ./tree
 
 pub fn list_prefixes(folder: Path) {
-  file = Records.open(folder, :reading)
+  file = Records.open(folder, :walking)
   names = Carriers.read(file)
   tree.walk(file, (_, _) => {}, (prefix, id) => Console.print("add {prefix} {names.name_of(id)}"))
 }
 
 pub fn list_pages(folder: Path) {
-  file = Records.open(folder, :reading)
+  file = Records.open(folder, :walking)
   tree.walk(
     file,
     (digits, page) => {
@@ -23,7 +23,7 @@ pub fn list_pages(folder: Path) {
 
 // Reading a page already verifies its checksum and its slots. This adds what spans pages.
 pub fn check(folder: Path) {
-  file = Records.open(folder, :reading)
+  file = Records.open(folder, :walking)
   names = Carriers.read(file)
   var used = List<Extent>(), prefixes = 0, lists = 0, directs = 0
   if file.catalog().carriers is some(pointer) { used.push(file.read(pointer).extent) }

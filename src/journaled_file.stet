@@ -7,13 +7,15 @@ import io
 import ./damage { Damaged }
 import ./journal { Writes }
 
-pub type Access = reading | writing
+// `reading` is for a moment, and never while waiting for input or output. `walking` reads for as
+// long as it likes.
+pub type Access = reading | walking | writing
 
 // The batch is safe in the journal, but `pages` couldn't be brought up to date.
 pub data Unfinished { cause: io.Error }
 
 // `journal` has the writes that may not be in `file` yet. The file stays locked until it's dropped.
-pub type JournaledFile { folder: Path, file: io.File, journal: Writes }
+pub type JournaledFile { folder: Path, file: io.File, journal: Writes, turnstile: io.Lock? }
 
 fn pages_path(folder: Path) -> Path { "{folder}/pages" }
 fn journal_path(folder: Path) -> Path { "{folder}/journal" }
@@ -27,9 +29,9 @@ pub fn create(folder: Path, contents: [u8]) {
 }
 
 pub fn JournaledFile.open(folder: Path, access: Access) -> JournaledFile {
-  file = open_locked(folder, access)
+  (file, turnstile) = open_locked(folder, access)
   if read_journal(folder, file) is some(journal) {
-    if access is :reading { return JournaledFile { folder, file, journal } }
+    if access is not :writing { return JournaledFile { folder, file, journal, turnstile } }
 
     // Its writer may have been killed before the journal's name was durable.
     io.sync_parent(journal_path(folder))
@@ -37,19 +39,20 @@ pub fn JournaledFile.open(folder: Path, access: Access) -> JournaledFile {
   }
 
   journal = Writes(file.size())
-  JournaledFile { folder, file, journal }
+  JournaledFile { folder, file, journal, turnstile }
 }
 
-fn open_locked(folder: Path, access: Access) -> io.File {
+// A writer holds the folder while it waits for the file, so new readers can't keep it out. A walk
+// keeps its share of the folder, so a writer waits for it there, holding nothing that lookups need.
+fn open_locked(folder: Path, access: Access) -> (io.File, io.Lock?) {
   file = match access {
-    :reading => io.open(pages_path(folder))
+    :reading | :walking => io.open(pages_path(folder))
     :writing => io.open_to_write(pages_path(folder), create: false)
   }
 
-  // A writer holds the folder while it waits for the file, so new readers can't keep it out.
-  _turnstile = io.lock("{folder}/", shared: access is :reading)
-  file.lock(shared: access is :reading)
-  file
+  turnstile = io.lock("{folder}/", shared: access is not :writing)
+  file.lock(shared: access is not :writing)
+  (file, if access is :walking { turnstile } else { none })
 }
 
 fn read_journal(folder: Path, file: io.File) -> Writes? {
