@@ -335,6 +335,23 @@ test "a write that the disk lost is reported" with scenarios {
   })
 }
 
+test "a running lookup reports a header that the disk lost" with scenarios {
+  count = each(1, many)
+  with_table(() => {
+    process = start_command("lookup t")
+    process.type_text("1212\n".repeat(count))
+    rows = "1212\tCountry\t1\t1\n".repeat(count)
+    expect becomes_true(1s, () => process.stdout() == rows)
+
+    before = saved_pages()
+    _ = output("apply t", "add 1 Area\n")
+    write_file("t/pages", concat([before[..4096], saved_pages()[4096..]]))
+    process.type_text("1212\n")
+    process.close_input()
+    expect process.wait_for_exit(1s) == 3 and process.stdout() == rows
+  })
+}
+
 // The program's first version wrote these, at a threshold of 2. Its last batch is in the journal.
 const first_pages: [u8] = embed "../test/first_format/pages"
 const first_journal: [u8] = embed "../test/first_format/journal"
