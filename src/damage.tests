@@ -56,6 +56,11 @@ fn spans_in_use() -> List<(Size, Size)> {
   spans
 }
 
+// A record begins at the start of the file, or at a multiple of 32 after the header.
+fn edges_of(file: [u8]) -> List<Int> {
+  [0] + List.filled_by((file.size - 4096) / 32 + 1, unit => 4096 + 32 * unit)
+}
+
 fn is_free_record(file: [u8], at: Int) -> Bool {
   file.le32(at + 4) == 13 and file.get(at + 8) == 'F'
 }
@@ -69,8 +74,7 @@ test "whichever stretch of a batch's writes is lost, that's reported or changes 
   old_rows = cached_rows(dialed)
   old_spans = spans_in_use()
 
-  // A record begins at the start of the file, or at a multiple of 32 after the header.
-  edges = [0] + List.filled_by((after.size - 4096) / 32 + 1, unit => 4096 + 32 * unit)
+  edges = edges_of(after)
   for index, start in edges {
     for end in edges[index + 1..] {
       var stale = copy after
@@ -98,6 +102,28 @@ test "whichever stretch of a batch's writes is lost, that's reported or changes 
       if (Snapshot.load(Records.open("t", :reading)) catch Damaged(_) { none }) is some(loaded) {
         expect loaded.rows(dialed).text == right
       }
+    }
+  }
+}
+
+// Returns none if it finds damage.
+fn rows_from(edit finder: Finder) -> List<u8>? {
+  finder.rows(Records.open("t", :reading), dialed).text catch Damaged(_) { return none }
+}
+
+test "whichever stretch is lost, a lookup that was running answers as a new one does" {
+  run_as_written()
+  (before, after) = files_around(each(1..batches.size))
+  unwritten = before + List.filled(after.size - before.size, u8(0))
+  edges = edges_of(after)
+  for index, start in edges {
+    for end in edges[index + 1..] {
+      var running = Finder(), fresh = Finder()
+      io.save("t/pages", before)
+      expect rows_from(edit running) is not none
+
+      io.save("t/pages", concat([after[..start], unwritten[start..end], after[end..]]))
+      expect rows_from(edit running) == rows_from(edit fresh)
     }
   }
 }
