@@ -7,9 +7,8 @@
   links to deeper pages, and not the copies in its slots.
 - Rule 7 has a limit. If the disk loses every write of the latest batches, `pages` is a sound table
   from before them, and nothing in it can show that. If it loses the header's and all those that a
-  lookup visits, that lookup gets the earlier answer, though `check` reports the file. So does a
-  running lookup that has the pages in memory, if the header's is lost. To notice those, the table
-  would need a witness on another disk. Is one wanted?
+  lookup visits, that lookup gets the earlier answer, though `check` reports the file. To notice
+  those, the table would need a witness on another disk. Is one wanted?
 
 ## Rules that must always hold
 1. A call goes to the carrier of the longest stored prefix of its number.

@@ -4,6 +4,7 @@
 // from the moment that its journal has that name. If its writer then stops, readers see the batch
 // through the journal, and the next writer applies it again.
 import io
+import system { FileTime }
 import ./damage { Damaged }
 import ./journal { Writes }
 
@@ -107,6 +108,8 @@ spec fn was_written(offset: Int) -> Bool {
 }
 
 pub fn JournaledFile.size(self) -> Size { @journal.new_size }
+
+pub fn JournaledFile.modified(self) -> FileTime { @file.stat().modified }
 
 pub fn JournaledFile.has_changes(self) -> Bool { not @journal.patches.is_empty() }
 

@@ -4,7 +4,7 @@ part tree_meaning, proofs/lookup
 import lru { Lru }
 import ./open_page { OpenPage }
 import ./packed_page { Cell, PackedPage, Step, carrier_in, length_in }
-import ./records { Pointer, Records }
+import ./records { Pointer, Records, Version }
 import ./rows { Labels, Rows, rows_for }
 import ./stems { first_full_stem, is_number, stem_between, stride }
 import ./tree
@@ -74,11 +74,11 @@ spec fn were_steps_from(pages: Pages) -> Bool {
   }
 }
 
-// Keeps the pages that it has read, for as long as it's given files with the same fingerprint.
-pub type Finder { fingerprint: u64?, labels: Labels, pages: Lru<Pointer, List<u8>> }
+// Keeps the pages that it has read, for as long as it's given files with the same version.
+pub type Finder { version: Version?, labels: Labels, pages: Lru<Pointer, List<u8>> }
 
 pub fn Finder.new(cache_bytes: Int = default_cache_bytes) -> Finder {
-  Finder { fingerprint: none, labels: Labels.of([]), pages: Lru.new(max_cached_pages, cache_bytes) }
+  Finder { version: none, labels: Labels.of([]), pages: Lru.new(max_cached_pages, cache_bytes) }
 }
 
 pub fn Finder.rows(edit self, take file: Records, lines: [u8]) -> Rows {
@@ -94,11 +94,11 @@ pub fn Finder.rows(edit self, take file: Records, lines: [u8]) -> Rows {
 }
 
 fn Finder.follow(edit self, file: Records) {
-  if @fingerprint == file.fingerprint() { return }
+  if @version == file.version { return }
 
   @labels = Labels.read(file)
   @pages.clear()
-  @fingerprint = file.fingerprint()
+  @version = file.version
 }
 
 fn cached_step(

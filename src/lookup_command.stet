@@ -4,7 +4,7 @@ import cores
 import io
 import ./line_source { LineSource }
 import ./lookup { Finder }
-import ./records { Records }
+import ./records { Records, Version }
 import ./rows { Rows }
 import ./snapshot { Snapshot }
 
@@ -51,15 +51,13 @@ fn Input.next(edit self) -> List<u8>? {
 }
 
 // What has been asked of the table since a batch last changed it.
-data Demand { fingerprint: u64? = none, input_bytes: Int = 0, has_tried_loading: Bool = false }
+data Demand { version: Version? = none, input_bytes: Int = 0, has_tried_loading: Bool = false }
 
 fn answer_stdin(folder: Path, take finder: Finder) -> Printer {
   var input = Input { source: LineSource.open(none) }, printer = Printer {}, demand = Demand {}
   while input.next() is some(lines) {
     file = Records.open(folder, :reading)
-    if demand.fingerprint != file.fingerprint() {
-      demand = Demand { fingerprint: file.fingerprint() }
-    }
+    if demand.version != file.version { demand = Demand { version: file.version } }
 
     demand.input_bytes += lines.size
 
@@ -92,7 +90,7 @@ fn answer_from(
     input,
     (edit rest) => {
       lines = try rest.next()
-      if Records.open(folder, :reading).fingerprint() == loaded.fingerprint { return some(lines) }
+      if Records.open(folder, :reading).version == loaded.version { return some(lines) }
       rest.unanswered = lines
       none
     },

@@ -7,6 +7,7 @@ part record_scan
 
 import bytes { Bytes }
 import crc
+import system { FileTime }
 import xxh
 import ./damage { Damaged }
 import ./journaled_file { Access, JournaledFile }
@@ -32,8 +33,8 @@ pub data Extent { address: Address, capacity: Size }
 pub data Record { extent: Extent, payload: List<u8> }
 pub data Catalog { threshold: Threshold, root: Pointer? = none, carriers: Pointer? = none }
 
-// `fingerprint` is a hash of all the writes so far, which tells a reader whether its cache is good.
-// `first_free` has the head of a linked list of free extents for each capacity.
+// `fingerprint` is a hash of all the writes so far. `first_free` has the head of a linked list of
+// free extents for each capacity.
 data Header { catalog: Catalog, file_size: Size, fingerprint: u64, first_free: Map<Size, Address> }
 
 Header is Bytes { is_saved = true }
@@ -41,7 +42,11 @@ Header is Bytes { is_saved = true }
 // An address or a length doesn't fit in a u32.
 pub data TooLarge {}
 
-pub type Records { file: JournaledFile, header: Header }
+// Tells a reader whether what it has in memory is good. The time is there for a batch whose header
+// the disk has lost.
+pub data Version { fingerprint: u64, modified: FileTime }
+
+pub type Records { file: JournaledFile, header: Header, pub readonly version: Version }
 
 pub fn create(folder: Path, threshold: Threshold) {
   catalog = Catalog { threshold }
@@ -59,8 +64,10 @@ pub fn Records.open(folder: Path, access: Access) -> Records {
     fail Damaged { what: "it has {file.size()} bytes, and should have {header.file_size}" }
   }
 
+  version = Version { fingerprint: header.fingerprint, modified: file.modified() }
+  records = Records { file, header, version }
+
   // A root shows whether the header is stale. With none, a later batch would have taken free room.
-  records = Records { file, header }
   if records.catalog().root is none {
     for capacity, address in records.header.first_free {
       _ = records.next_free(Extent { address, capacity })
@@ -72,7 +79,6 @@ pub fn Records.open(folder: Path, access: Access) -> Records {
 
 pub fn Records.catalog(self) -> Catalog { @header.catalog }
 pub fn Records.file_size(self) -> Size { @file.size() }
-pub fn Records.fingerprint(self) -> u64 { @header.fingerprint }
 
 fn offset_of(address: Address) -> Size { Int(address) * unit_bytes }
 

@@ -8,7 +8,7 @@ import ./digits
 import ./lookup { Answer, Pages }
 import ./open_page { OpenPage }
 import ./packed_page { CommonPage, PackedPage, Step, carrier_in, length_in }
-import ./records { Pointer, Records, Scan }
+import ./records { Pointer, Records, Scan, Version }
 import ./rows { Labels, Number, Rows, group_size, rows_for }
 import ./stems { Slot, first_full_stem, is_number, slot_count, stem_between, stride }
 import ./tree
@@ -19,7 +19,7 @@ pub const max_file_bytes = 512 << 20
 // `bytes` has all the packed pages, with offsets in `bytes` in place of their addresses. A number's
 // first two digits pick one of `blocks`, which is where the shortcuts for its next four begin.
 pub type Snapshot {
-  pub readonly fingerprint: u64,
+  pub readonly version: Version,
   labels: Labels,
   bytes: List<u8>,
   root: u32,
@@ -66,7 +66,7 @@ pub fn Snapshot.load(take file: Records) -> Snapshot? {
 
   root = bytes.load_le32(root_link_at)
   (blocks, shortcuts) = all_shortcuts(bytes, root)
-  Snapshot { fingerprint: file.fingerprint(), labels, bytes, root, blocks, shortcuts }
+  Snapshot { version: file.version, labels, bytes, root, blocks, shortcuts }
 }
 
 // The first block has no shortcuts, and serves all the numbers that end at the root.
