@@ -1,5 +1,6 @@
 // These tests run the real main on a simulated machine.
 import random
+import sim
 import tasks
 import server/scenarios {
   CommandResult, becomes_true, check_all_or_nothing, check_concurrent, main_host, read_file_bytes,
@@ -54,6 +55,27 @@ test "a batch with a bad line changes nothing" with scenarios {
     expect run_command("apply t", "remove 1\nadd x A\n")
       == refusal(1, "line 2: a prefix is one or more digits")
     expect output("lookup t 1") == "1\tCountry\t1\t1\n"
+  })
+}
+
+// A batch that takes more than one read, with a change at each end. Every line has 16 bytes.
+fn long_batch(carrier: Str) -> Text {
+  "add 700000000 {carrier}\n" + "# a comment ...\n".repeat(10_000) + "add 800000000 {carrier}\n"
+}
+
+test "a batch whose file is emptied while it's read isn't applied in part" with scenarios {
+  operation = each(1..=12)
+  with_table(() => {
+    write_file("daily", long_batch("A"))
+    _ = sim.pause_at_file_operation(
+      operation,
+      1m,
+      () => run_command("apply t daily"),
+      _ => write_file("daily", ""),
+    )
+
+    listed = output("list t")
+    expect listed.contains("700000000") == listed.contains("800000000")
   })
 }
 
