@@ -79,6 +79,30 @@ test "a batch whose file is emptied while it's read isn't applied in part" with 
   })
 }
 
+test "whatever its file becomes while it's read, a batch is all of one version, or is refused"
+    with scenarios {
+  first = long_batch("A")
+  second = each(first[..16], first[..150_000], long_batch("B"), long_batch("B") + "add 9 B\n")
+  operation = each(1..=12)
+  with_table(() => {
+    write_file("daily", first)
+    (outcome, _) = sim.pause_at_file_operation(
+      operation,
+      1m,
+      () => run_command("apply t daily"),
+      _ => write_file("daily", second),
+    )
+
+    added = output("list t").trim_prefix(blocks)
+    if outcome.exit_code == 0 {
+      expect [first, second].any(version => added == version.replace("# a comment ...\n", ""))
+    } else {
+      expect outcome == refusal(2, `"daily": it has changed since it was read`) and added == ""
+      expect operation < 12  // By then it has all been read, so no moment was left out.
+    }
+  })
+}
+
 test "a table has to be created, and only once" with scenarios {
   with_table(() => {
     missing = refusal(2, `"u/pages": no such file or folder`)
