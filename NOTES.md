@@ -26,7 +26,8 @@
 - Changes to one prefix take effect in the batch's order. Adding a stored prefix moves it to the new
   carrier, and removing one that isn't stored changes nothing, so a batch can be run again.
 - A batch may have blank lines, and comment lines that begin with `#`. One bad line refuses all of
-  it, and so does a last line with no newline, which may have been cut short.
+  it, and so does a last line with no newline, which may have been cut short. A batch whose file
+  changes while it's read is refused with exit code 2.
 - A page's form goes by its entry count at the end of a batch. A page with no entries is dropped.
 - Page reads are the pages of the tree that a lookup visits, whether or not they're cached.
 - A number with no matching prefix isn't an error. Input that isn't a number gets a row of dashes,

@@ -2,17 +2,26 @@
 import io
 import system { Stdin }
 
-// With no file, it reads standard input. `partial_line` is what came after the last piece.
+// With no file, it reads standard input. `opened` is how a regular file was before it was read, and
+// `partial_line` is what came after the last piece.
 pub type LineSource {
-  file: io.File?,
+  file: io.File? = none,
+  opened: io.Stat? = none,
   pub readonly bytes_read: Size = 0,
   partial_line: List<u8> = [],
   pub readonly has_ended: Bool = false,
 }
 
+// For lines that belong together, so a file that changes before its end is read is a failure. With
+// no path, it reads standard input, which may be a file too.
 pub fn LineSource.open(path: Path?) -> LineSource {
-  LineSource { file: path.map(each => io.open(each)) }
+  file = path.map(each => io.open(each)) else io.open_stdin() else return LineSource.stdin()
+  stat = file.stat()
+  LineSource { file, opened: if stat.kind is :file { stat } else { none } }
 }
+
+// For lines that each stand alone.
+pub fn LineSource.stdin() -> LineSource { LineSource {} }
 
 // Returns about `size` bytes, or none at the end. It settles for `min_size` if no more have
 // arrived. Only the input's last piece can end without a newline.
@@ -41,7 +50,12 @@ pub fn LineSource.next(edit self, size: Size, min_size: Size) -> List<u8>? {
 fn LineSource.read_into(self, edit into: [u8]) -> Size {
   require into.size > 0
 
-  if @file is some(file) { return file.read_at(@bytes_read, edit into) }
+  if @file is some(file) {
+    count = file.read_at(@bytes_read, edit into)
+    if count == 0 and @opened is some(stat) and file.stat() != stat { fail file.error(:changed) }
+    return count
+  }
+
   match Stdin.read_into(edit into) {
     :ok(count) => count
     :closed => 0

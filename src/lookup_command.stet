@@ -54,7 +54,7 @@ fn Input.next(edit self) -> List<u8>? {
 data Demand { version: Version? = none, input_bytes: Int = 0, has_tried_loading: Bool = false }
 
 fn answer_stdin(folder: Path, take finder: Finder) -> Printer {
-  var input = Input { source: LineSource.open(none) }, printer = Printer {}, demand = Demand {}
+  var input = Input { source: LineSource.stdin() }, printer = Printer {}, demand = Demand {}
   while input.next() is some(lines) {
     file = Records.open(folder, :reading)
     if demand.version != file.version { demand = Demand { version: file.version } }
