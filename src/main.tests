@@ -264,6 +264,24 @@ test "a batch isn't left in force when its journal's name can't be synced" with 
   })
 }
 
+test "whichever disk call fails, the exit code says whether the batch is in force" with scenarios {
+  earlier_calls = each(0..=60)
+  with_table(() => {
+    main_host().edit_disk(disk => disk.failing_calls = [earlier_calls])
+    exit_code = run_command("apply t", "add 2345678 New\n").exit_code
+    main_host().edit_disk(disk => {
+      if earlier_calls == 60 { expect disk.failing_calls.size == 1 }  // So no call was left out.
+      disk.failing_calls = []
+    })
+
+    if exit_code is 0 | 4 {
+      expect output("list t") == "{blocks}add 2345678 New\n"
+    } else {
+      expect exit_code == 2 and output("list t") == blocks
+    }
+  })
+}
+
 table Concurrent | arguments: Str                  | input: Str {
   crowd          | "apply t"                       | crowding
   thin           | "apply t"                       | thinning
