@@ -34,7 +34,8 @@ command that drives it.
 | `check TABLE` | Verifies every page and free list, and prints totals |
 
 It exits with 1 for a bad line or number, 2 for a bad command line or a file that can't be read or
-written, and 3 for a damaged table. 4 means that the batch is in force, but only in the journal.
+written, and 3 for a damaged table. 4 means that the batch is in force, but only in the journal, and
+5 that the disk failed twice, so the batch may be in force or not. After 1, 2 or 3, it isn't.
 
 After an `apply` that was killed or met a disk error, run it again, or apply an empty batch. Lookups
 are right in the meantime, but slower, since they read any journal that's left.

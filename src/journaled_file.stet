@@ -15,6 +15,9 @@ pub type Access = reading | walking | writing
 // The batch is safe in the journal, but `pages` couldn't be brought up to date.
 pub data Unfinished { cause: io.Error }
 
+// The journal could be neither saved nor taken back, so the batch may survive or vanish.
+pub data Undecided { cause: io.Error }
+
 // `journal` has the writes that may not be in `file` yet. The file stays locked until it's dropped.
 pub type JournaledFile { folder: Path, file: io.File, journal: Writes, turnstile: io.Lock? }
 
@@ -154,6 +157,17 @@ pub fn JournaledFile.commit(take self) {
   claim before io.File.resize(_, _) { io.save_with returned _ }
   claim if succeeds { apply returned _ }
 
-  io.save_with(journal_path(@folder), add => @journal.encode(add))
+  path = journal_path(@folder)
+  io.save_with(path, add => @journal.encode(add)) catch cause {
+    // A save that fails at its last sync leaves the file with its name.
+    {
+      if io.exists(path) { io.remove(path) }
+    } catch _ {
+      fail Undecided { cause }
+    }
+
+    fail cause
+  }
+
   apply(@journal, @folder, @file) catch cause { fail Unfinished { cause } }
 }

@@ -6,7 +6,7 @@ import io
 import ./batch { BadLine }
 import ./damage { Damaged }
 import ./inspect
-import ./journaled_file { Unfinished }
+import ./journaled_file { Undecided, Unfinished }
 import ./lookup_command { BadNumbers }
 import ./page { Threshold }
 import ./records { TooLarge }
@@ -57,6 +57,7 @@ fn main() -> u8 {
       Damaged(e) => io.report(3, "prefixes: {e}")
       Unfinished(e) =>
         io.report(4, "prefixes: the batch is in force, but only journaled: {e.cause}")
+      Undecided(e) => io.report(5, "prefixes: the batch may or may not be in force: {e.cause}")
     }
   }
 

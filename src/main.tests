@@ -259,7 +259,9 @@ test "a journaled batch is in force on a full disk, and the next batch finishes 
 test "a batch isn't left in force when its journal's name can't be synced" with scenarios {
   with_table(() => {
     main_host().edit_disk(disk => disk.syncs_before_failure = 1)
-    expect run_command("apply t", crowding).exit_code is not 0 | 4
+
+    // Nor can its removal be, so a power cut could bring it back.
+    expect run_command("apply t", crowding).exit_code == 5
     expect output("list t") == blocks
   })
 }
