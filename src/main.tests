@@ -284,6 +284,19 @@ test "whichever disk call fails, the exit code says whether the batch is in forc
   })
 }
 
+test "a journal that's left beside a restored backup doesn't ruin it" with scenarios {
+  with_table(() => {
+    backup = saved_pages()
+    _ = output("apply t", "add 14155550100 Area\n")
+    main_host().edit_disk(disk => disk.syncs_before_failure = 2)
+    expect run_command("apply t", "add 1 Area\n").exit_code == 4
+    main_host().edit_disk(disk => disk.syncs_before_failure = none)
+
+    write_file("t/pages", backup)
+    expect run_command("apply t").exit_code == 3 and saved_pages() == backup
+  })
+}
+
 table Concurrent | arguments: Str                  | input: Str {
   crowd          | "apply t"                       | crowding
   thin           | "apply t"                       | thinning
