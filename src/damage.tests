@@ -3,6 +3,7 @@ import io
 import system { FakeDisk }
 import ./batch
 import ./inspect
+import ./journaled_file { Unfinished }
 import ./lookup { Finder }
 import ./records { Records }
 import ./snapshot { Snapshot }
@@ -134,4 +135,63 @@ test "a batch doesn't give a lost name's id to another carrier" {
   at = records.offset_in(names)
   io.save("t/pages", concat([after[..at], before[at..at + 32], after[at + 32..]]))
   expect change("add 2 D\n") fails Damaged { .. }
+}
+
+// Makes every batch. Returns the file before each and after the last, and each one's journal.
+fn history() -> (List<List<u8>>, List<List<u8>>) {
+  records.create("t", 64)
+  var files: List<List<u8>> = [io.read("t/pages")], journals = List<List<u8>>()
+  for text in batches {
+    Disk.syncs_before_failure = 2
+    expect change(text) fails Unfinished { .. }
+    Disk.syncs_before_failure = none
+    journals.push(io.read("t/journal"))
+    change("")
+    files.push(io.read("t/pages"))
+  }
+
+  (files, journals)
+}
+
+test "a journal is used with the file from just before or after its batch, and with no other" {
+  run_as_written()
+  (files, journals) = history()
+  for number, journal in journals {
+    io.save("t/pages", files[number + 1])
+    rows = cached_rows(dialed)
+    for done, file in files {
+      io.save("t/pages", file)
+      io.save("t/journal", journal)
+      if number <= done <= number + 1 {
+        expect cached_rows(dialed) == rows
+        change("")
+        expect io.read("t/pages") == files[number + 1]
+      } else {
+        expect cached_rows(dialed) fails Damaged { .. }
+        expect change("") fails Damaged { .. }
+        expect io.read("t/pages") == file and io.read("t/journal") == journal
+        io.remove("t/journal")
+      }
+    }
+  }
+}
+
+test "a journal mends a header that a power cut tore or garbled" {
+  run_as_written()
+  (files, journals) = history()
+  for number, journal in journals {
+    (before, after) = (files[number], files[number + 1])
+    for at in 0..100 {
+      for start in [after[..at], List.filled(at, u8(0xa5))[..]] {
+        io.save("t/pages", concat([start, before[at..]]))
+        io.save("t/journal", journal)
+        change("")
+
+        // The header's padding is left out, since no batch writes it.
+        mended = io.read("t/pages")
+        expect mended[..8] == after[..8] and mended[4096..] == after[4096..]
+        expect inspect.check("t") succeeds
+      }
+    }
+  }
 }
