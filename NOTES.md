@@ -35,6 +35,8 @@
 - Commands wait for each other. A running `lookup` lets batches in between its inputs and sees
   them. `list`, `pages` and `check` keep batches waiting until none of them is running, and lookups
   are answered meanwhile.
+- A journal beside `pages` from another time, as after a restore, is damage, and neither is changed.
+  Remove the journal to use those pages. One that an earlier version wrote is trusted.
 - Only `create` and `apply` write to a table's folder.
 - The file never shrinks, and keeps the names of carriers that are no longer used. To compact a
   table, apply its `list` to a new one. A batch that would start a record past 128 GiB is refused.

@@ -3,6 +3,7 @@ import io
 import system { FakeDisk }
 import ./batch
 import ./inspect
+import ./journal { Writes }
 import ./journaled_file { Unfinished }
 import ./lookup { Finder }
 import ./records { Records }
@@ -174,6 +175,17 @@ test "a journal is used with the file from just before or after its batch, and w
       }
     }
   }
+}
+
+test "a journal of an earlier version is used, even after a batch of this one" {
+  (before, after) = files_around(1)
+  var writes = Writes(before.size)
+  writes.write(0, copy after[..2048])
+  writes.write(4096, copy after[4096..])
+  rows = cached_rows(dialed)
+  io.save("t/pages", before)
+  io.save_with("t/journal", add => writes.encode(add))
+  expect cached_rows(dialed) == rows
 }
 
 test "a journal mends a header that a power cut tore or garbled" {

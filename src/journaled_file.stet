@@ -32,18 +32,21 @@ pub fn create(folder: Path, contents: [u8]) {
   io.save_new(pages_path(folder), contents)
 }
 
+// This writes nothing. A writer then calls `recover`, once it trusts any journal that's there.
 pub fn JournaledFile.open(folder: Path, access: Access) -> JournaledFile {
   (file, turnstile) = open_locked(folder, access)
-  if read_journal(folder, file) is some(journal) {
-    if access is not :writing { return JournaledFile { folder, file, journal, turnstile } }
-
-    // Its writer may have been killed before the journal's name was durable.
-    io.sync_parent(journal_path(folder))
-    apply(journal, folder, file)
-  }
-
-  journal = Writes(file.size())
+  journal = read_journal(folder, file) else Writes(file.size())
   JournaledFile { folder, file, journal, turnstile }
+}
+
+// Finishes the batch that an earlier writer left in the journal, if there is one.
+pub fn JournaledFile.recover(edit self) {
+  if not @has_changes() { return }
+
+  // Its writer may have been killed before the journal's name was durable.
+  io.sync_parent(journal_path(@folder))
+  apply(@journal, @folder, @file)
+  @journal = Writes(@file.size())
 }
 
 // A writer holds the folder while it waits for the file, so new readers can't keep it out. A walk
@@ -145,6 +148,9 @@ pub fn JournaledFile.read(self, at: Size, size: Size) -> List<u8> {
   @read_into(at, edit data)
   data
 }
+
+// Returns the file's own first bytes, whatever the journal has for them.
+pub fn JournaledFile.stored_start(self, size: Size) -> List<u8>? { @file.read_exact(0, size) }
 
 // This and `append` only change the journal, in memory.
 pub fn JournaledFile.write(edit self, at: Size, take data: List<u8>) { @journal.write(at, data) }

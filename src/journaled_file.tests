@@ -12,7 +12,8 @@ fn run_batch() {
 }
 
 fn contents(access: Access) -> Text {
-  file = JournaledFile.open("t", access)
+  var file = JournaledFile.open("t", access)
+  if access is :writing { file.recover() }
   var text = ""
   for at in 0..file.size() by 2 { text.add(file.read(at, 2).utf8_lossy()) }
   text

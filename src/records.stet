@@ -21,6 +21,11 @@ const free_tag = 'F'
 // There's room for a free list of every capacity that a u32 length can have.
 const header_capacity = 4096
 
+// The header's room ends with the fingerprints from before and after the last batch, which tie its
+// journal to this file. Earlier versions don't write them, and don't mind them.
+const lineage_bytes = 16
+const lineage_at = header_capacity - lineage_bytes
+
 // An offset, in units.
 pub type Address = u32 where it > 0
 
@@ -57,13 +62,18 @@ pub fn create(folder: Path, threshold: Threshold) {
 }
 
 pub fn Records.open(folder: Path, access: Access) -> Records {
-  file = JournaledFile.open(folder, access)
+  var file = JournaledFile.open(folder, access)
   header = bytes.try_decode<Header>(read_payload(file, 0).0)
     else fail Damaged { what: "its header is unreadable" }
   if file.size() != header.file_size {
     fail Damaged { what: "it has {file.size()} bytes, and should have {header.file_size}" }
   }
 
+  if file.has_changes() and has_foreign_journal(file, header) {
+    fail Damaged { what: "its journal was made for another version of its pages" }
+  }
+
+  if access is :writing { file.recover() }
   version = Version { fingerprint: header.fingerprint, modified: file.modified() }
   records = Records { file, header, version }
 
@@ -75,6 +85,22 @@ pub fn Records.open(folder: Path, access: Access) -> Records {
   }
 
   records
+}
+
+// Whether the file is from neither just before nor just after the batch that wrote this header. One
+// whose own header is torn was in the middle of it.
+fn has_foreign_journal(file: JournaledFile, journaled: Header) -> Bool {
+  lineage = file.read(lineage_at, lineage_bytes)
+  if lineage.le64(8) != journaled.fingerprint { return false }  // An earlier version wrote it.
+
+  stored = stored_header(file) else return false
+  lineage.le64(0) != stored.fingerprint and journaled.fingerprint != stored.fingerprint
+}
+
+fn stored_header(file: JournaledFile) -> Header? {
+  data = try file.stored_start(header_capacity)
+  payload = try data.slice(frame_bytes, frame_bytes + Int(data.load_le32(4)))
+  if data.load_le32(0) == checksum(0, payload) { bytes.try_decode<Header>(payload) } else { none }
 }
 
 pub fn Records.catalog(self) -> Catalog { @header.catalog }
@@ -233,6 +259,7 @@ pub fn Records.commit(take self, catalog: Catalog) {
   @header.catalog = catalog
   @header.file_size = @file.size()
   @file.write(0, framed(0, bytes.encode(@header)))
+  @file.write(lineage_at, concat([@version.fingerprint.le_bytes(), @header.fingerprint.le_bytes()]))
   (take @file).commit()
 }
 

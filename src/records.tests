@@ -63,7 +63,7 @@ test "the header has room for every free list" {
 
   catalog = Catalog { threshold: 2110, root: last, carriers: last }
   header = Header { catalog, file_size: 1 << 40, fingerprint: u64.max_value(), first_free }
-  expect framed(0, bytes.encode(header)).size <= header_capacity
+  expect framed(0, bytes.encode(header)).size <= lineage_at
 }
 
 test "room that's lost or used twice is reported" {
