@@ -41,9 +41,12 @@ pub fn JournaledFile.open(folder: Path, access: Access) -> JournaledFile {
 
 // Finishes the batch that an earlier writer left in the journal, if there is one.
 pub fn JournaledFile.recover(edit self) {
+  // That writer may have been killed before the journal's name was durable.
+  claim before io.File.write_at(_, _, _) { io.sync_parent returned _ }
+  claim before io.File.resize(_, _) { io.sync_parent returned _ }
+
   if not @has_changes() { return }
 
-  // Its writer may have been killed before the journal's name was durable.
   io.sync_parent(journal_path(@folder))
   apply(@journal, @folder, @file)
   @journal = Writes(@file.size())
@@ -159,8 +162,8 @@ pub fn JournaledFile.append(edit self, data: [u8]) { @journal.append(data) }
 
 pub fn JournaledFile.commit(take self) {
   // The file isn't touched until the journal is on the disk.
-  claim before io.File.write_at(_, _, _) { io.save_with returned _ }
-  claim before io.File.resize(_, _) { io.save_with returned _ }
+  claim before io.File.write_at(_, _, _) { io.save_with(durable: true) returned _ }
+  claim before io.File.resize(_, _) { io.save_with(durable: true) returned _ }
   claim if succeeds { apply returned _ }
 
   path = journal_path(@folder)

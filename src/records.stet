@@ -254,6 +254,8 @@ fn Records.write(edit self, address: Address, payload: [u8]) -> Pointer {
 
 // Makes every `put` and `release` so far durable, or none of them.
 pub fn Records.commit(take self, catalog: Catalog) {
+  claim if succeeds and (old @file).has_changes() { JournaledFile.commit returned _ }
+
   if not @file.has_changes() and catalog == @header.catalog { return }
 
   @header.catalog = catalog

@@ -53,6 +53,29 @@ test "a record that's changed, misplaced, stale or cut off is reported" {
   expect reopen_and_scan(first) fails Damaged { .. }
 }
 
+test "each way of writing changes the fingerprint, since the file's time may stay the same" {
+  var records = new_records()
+  pointer = records.put(none, "one")
+  records.commit(Catalog { threshold: 5 })
+
+  records = Records.open("t", :writing)
+  before = records.version.fingerprint
+  var scan = Scan()
+  extent = scan.advance(records, [pointer])
+  match each(0..4) {
+    0 => _ = records.put(none, "two")
+    1 => _ = records.put(extent, "two")
+    2 => records.release(extent)
+    else => {
+      _ = scan.rewrite("two")
+      records.accept(scan.finish())
+    }
+  }
+
+  records.commit(Catalog { threshold: 5 })
+  expect Records.open("t", :reading).version.fingerprint != before
+}
+
 test "the header has room for every free list" {
   last = u64.max_value()
   var first_free = Map<Size, Address>(), length = 0

@@ -18,6 +18,9 @@ import ./stems { Slot, first_full_stem }
 import ./tree
 
 pub fn apply(folder: Path, take batch: Batch) -> Tally {
+  // A batch is never reported as done before it has been committed.
+  claim if succeeds { Records.commit returned _ }
+
   var file = Records.open(folder, :writing)
   var names = Carriers.read(file), ids: List<u32> = [0]
   for name, _ in batch.names.numbers { ids.push(names.id_of(name)) }
