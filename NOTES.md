@@ -9,6 +9,14 @@
   from before them, and nothing in it can show that. If it loses the header's and all those that a
   lookup visits, that lookup gets the earlier answer, though `check` reports the file. To notice
   those, the table would need a witness on another disk. Is one wanted?
+- Rule 7 has a wider limit for the first batch in a table from before links had checksums. If the
+  disk loses both its header and its root, half of that batch can be in force, and `check` passes.
+  Applying the table's `list` to a new one rules that out. Should `apply` insist on that?
+- A batch has no end marker. If whatever writes it dies at the end of a line, or has only paused
+  there in a file, the lines so far are applied as a whole batch. Should a last line such as `end`
+  be required? Today's batches would then be refused.
+- A journal gets the permissions of any new file, and not those of `pages`. So a table is kept
+  private by its folder's. Should the journal follow `pages`?
 
 ## Rules that must always hold
 1. A call goes to the carrier of the longest stored prefix of its number.
@@ -39,8 +47,10 @@
   Remove the journal to use those pages. One that an earlier version wrote is trusted.
 - Only `create` and `apply` write to a table's folder.
 - The file never shrinks, and keeps the names of carriers that are no longer used. To compact a
-  table, apply its `list` to a new one. A batch that would start a record past 128 GiB is refused.
+  table, apply its `list` to a new one, if `list` succeeded, and hold batches back until the swap.
+- A batch that would start a record past 128 GiB is refused.
 - A table or a journal that an earlier version wrote still opens. Once a batch has changed the
-  table, earlier versions take it for damaged. A write that they lost isn't noticed.
+  table, versions whose links had no checksums take it for damaged. A write that they lost isn't
+  noticed.
 - A lookup fails for damage only in a record that it visits. A page shares one with its leaves.
   In an empty table, every command also reads the first record of each free list.

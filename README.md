@@ -35,7 +35,9 @@ command that drives it.
 
 It exits with 1 for a bad line or number, 2 for a bad command line or a file that can't be read or
 written, and 3 for a damaged table. 4 means that the batch is in force, but only in the journal, and
-5 that the disk failed twice, so the batch may be in force or not. After 1, 2 or 3, it isn't.
+5 that the disk failed twice, so the batch may be in force or not. After 1, 2 or 3, it isn't. If its
+output can't be written, `lookup` exits with 2, and the others with 101, or 141 for a closed pipe.
+`apply` prints its tally only once the batch is in force.
 
 After an `apply` that was killed or met a disk error, run it again, or apply an empty batch. Lookups
 are right in the meantime, but slower, since they read any journal that's left.
@@ -121,8 +123,9 @@ map: the prefixes, the tally, each page's form, and both kinds of lookup.
 - However a batch's writes overlap, a read through the journal gives the latest at each byte, and
   the file's own byte elsewhere. Applying the journal writes just those bytes, and all of them,
   before it syncs. Saving a journal and reading it back is only tested.
-- A commit writes nothing in place until its journal is saved, and applying a journal syncs `pages`
-  before it removes the journal.
+- A commit writes nothing in place until it has made a durable save, nor a recovery until it has
+  synced a folder. Applying a journal syncs before it removes anything, and a batch that's reported
+  as done has been committed. That those calls name the right files is only tested.
 - A page or the list of names is only read if it has the checksum that its link holds, where the
   link has one. That a batch brings every link up to date is only tested.
 
@@ -134,7 +137,11 @@ so random damage gets past it about once in four billion times.
 - That a batch survives whole or vanishes, with a simulated kill, power cut or disk error at each
   file operation, and with real kills.
 - That a changed byte or a lost write is reported or changes no answer. NOTES.md has the limit.
+- That `apply`'s exit code says whether the batch is in force, whichever disk call fails.
+- That a journal is refused beside pages from another time, and a batch if its file changes while
+  it's read. Noticing that change relies on the file's size and time. A running lookup relies on
+  the time of `pages` to notice a lost header.
 - That batches and numbers are parsed as the first version parsed them, and that older files open.
-- Commands that run at once, and the reuse of room.
+- Commands that run at once, even if nobody reads their output, and the reuse of room.
 - Long lookups in files just under and over 512 MiB, and the refusal at 128 GiB, in a sparse file.
   test/limits.py needs about 1.1 GB of disk for these.
