@@ -58,6 +58,30 @@ test "a batch with a bad line changes nothing" with scenarios {
   })
 }
 
+fn missing_end() -> CommandResult {
+  refusal(1, "`end` is missing, so the batch may have been cut short")
+}
+
+test "a batch can show that it's whole, by closing with `end`" with scenarios {
+  day = "add 1 National\nadd 1415 Bay\n end \r\n\n# sent\n"
+  scenarios.run(main, autostart: false, files: [("day.txt", day)], () => {
+    _ = output("create t --threshold 2")
+    expect run_command("apply t --end", "") == missing_end()
+    expect output("list t --end") == "end\n"
+    expect output("apply t day.txt --end") == "2 added, 0 moved, 0 removed, 0 unchanged\n"
+
+    expect run_command("apply t --end", "remove 1415\n# end\nadd 33 end\n") == missing_end()
+    expect run_command("apply t --end", "remove 1\nremove x\n")
+      == refusal(1, "line 2: a prefix is one or more digits")
+    expect run_command("apply t", "remove 1\nend\nadd 49 Rhein\n")
+      == refusal(1, "line 3: only blank lines and comments may follow `end`")
+
+    expect output("apply t", "add 44 end\nend\n") == "1 added, 0 moved, 0 removed, 0 unchanged\n"
+    expect output("list t --end") == "add 1 National\nadd 1415 Bay\nadd 44 end\nend\n"
+    expect output("list t") == "add 1 National\nadd 1415 Bay\nadd 44 end\n"
+  })
+}
+
 // A batch that takes more than one read, with a change at each end. Every line has 16 bytes.
 fn long_batch(carrier: Str) -> Text {
   "add 700000000 {carrier}\n" + "# a comment ...\n".repeat(10_000) + "add 800000000 {carrier}\n"
