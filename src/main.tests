@@ -82,6 +82,38 @@ test "a batch can show that it's whole, by closing with `end`" with scenarios {
   })
 }
 
+test "wherever `list --end` is cut short, `apply --end` refuses it and changes nothing"
+    with scenarios {
+  with_table(() => {
+    _ = output("apply t", "add 2 end\nadd 3 endless\nadd 4 #end\nadd 5 Télé\n")
+    listed = output("list t --end")
+    _ = output("create u")
+    empty = read_file_bytes("u/pages")
+    for size in 0..listed.size {
+      outcome = run_command("apply u --end", listed.bytes[..size])
+      expect outcome.exit_code == 1 and outcome.stdout == ""
+      expect read_file_bytes("u/pages") == empty and read_file_bytes("u/journal") is none
+    }
+
+    _ = output("apply u --end", listed)
+    expect output("list u --end") == listed
+  })
+}
+
+test "whichever disk call fails, `list --end` prints `end` only after every prefix" with scenarios {
+  earlier_calls = each(0..=40)
+  with_table(() => {
+    main_host().edit_disk(disk => disk.failing_calls = [earlier_calls])
+    outcome = run_command("list t --end")
+    if outcome.exit_code == 0 {
+      expect outcome.stdout == "{blocks}end\n"
+    } else {
+      expect outcome.exit_code == 2 and blocks.starts_with(outcome.stdout)
+      expect earlier_calls < 40  // So no call was left out.
+    }
+  })
+}
+
 // A batch that takes more than one read, with a change at each end. Every line has 16 bytes.
 fn long_batch(carrier: Str) -> Text {
   "add 700000000 {carrier}\n" + "# a comment ...\n".repeat(10_000) + "add 800000000 {carrier}\n"
