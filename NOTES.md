@@ -12,9 +12,6 @@
 - Rule 7 has a wider limit for the first batch in a table from before links had checksums. If the
   disk loses both its header and its root, half of that batch can be in force, and `check` passes.
   Applying the table's `list` to a new one rules that out. Should `apply` insist on that?
-- A batch has no end marker. If whatever writes it dies at the end of a line, or has only paused
-  there in a file, the lines so far are applied as a whole batch. Should a last line such as `end`
-  be required? Today's batches would then be refused.
 - A journal gets the permissions of any new file, and not those of `pages`. So a table is kept
   private by its folder's. Should the journal follow `pages`?
 
@@ -26,6 +23,7 @@
 5. Whatever fails, a batch survives whole or vanishes, and one that was reported as done survives.
 6. Nobody sees half of a batch, and two batches at once don't lose each other's changes.
 7. A damaged file is reported, and never routes a call to the wrong carrier.
+8. Wherever the output of `list --end` is cut short, `apply --end` refuses it and changes nothing.
 
 ## Other rules
 - A prefix or a number is one or more digits, of any length. A leading `+` is dropped, and leading
@@ -36,6 +34,8 @@
 - A batch may have blank lines, and comment lines that begin with `#`. One bad line refuses all of
   it, and so does a last line with no newline, which may have been cut short. A batch whose file
   changes while it's read is refused with exit code 2.
+- `end` is spaced like any other line, needs its newline, and isn't in the tally. Anything after it
+  but blank lines and comments is a bad line. A bad line is reported before a missing `end`.
 - A page's form goes by its entry count at the end of a batch. A page with no entries is dropped.
 - Page reads are the pages of the tree that a lookup visits, whether or not they're cached.
 - A number with no matching prefix isn't an error. Input that isn't a number gets a row of dashes,

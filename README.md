@@ -27,17 +27,25 @@ command that drives it.
 | Command | What it does |
 |-|-|
 | `create TABLE [--threshold N]` | Makes an empty table in a folder. A page with over N entries, 64 by default, is a direct table |
-| `apply TABLE [BATCH]` | Applies the `add PREFIX CARRIER` and `remove PREFIX` lines of a file or standard input, all or none |
+| `apply TABLE [BATCH] [--end]` | Applies the `add PREFIX CARRIER` and `remove PREFIX` lines of a file or standard input, all or none. With `--end`, they have to close with the line `end` |
 | `lookup TABLE [NUMBERS...]` | Prints each number, its carrier, the prefix that matched and the page reads. With no numbers, it answers lines of standard input as they arrive |
-| `list TABLE` | Prints every prefix, as a batch |
+| `list TABLE [--end]` | Prints every prefix, as a batch. With `--end`, it then prints `end`, if it listed them all |
 | `pages TABLE` | Prints each page's digits, form and entry count |
 | `check TABLE` | Verifies every page and free list, and prints totals |
 
-It exits with 1 for a bad line or number, 2 for a bad command line or a file that can't be read or
-written, and 3 for a damaged table. 4 means that the batch is in force, but only in the journal, and
-5 that the disk failed twice, so the batch may be in force or not. After 1, 2 or 3, it isn't. If its
-output can't be written, `lookup` exits with 2, and the others with 101, or 141 for a closed pipe.
-`apply` prints its tally only once the batch is in force.
+It exits with 1 for a bad line or number or a missing `end`, 2 for a bad command line or a file that
+can't be read or written, and 3 for a damaged table. 4 means that the batch is in force, but only in
+the journal, and 5 that the disk failed twice, so the batch may be in force or not. After 1, 2 or 3,
+it isn't. If its output can't be written, `lookup` exits with 2, and the others with 101, or 141 for
+a closed pipe. `apply` prints its tally only once the batch is in force.
+
+Any batch may close with `end`, to show that it's whole. Without `--end`, `apply` doesn't ask for
+that, so a batch that's cut off at the end of a line is applied as far as it goes. To copy a table
+safely, use the option on both sides:
+
+    $ prefixes create new --threshold 2
+    $ prefixes list routes --end | prefixes apply new --end
+    3 added, 0 moved, 0 removed, 0 unchanged
 
 After an `apply` that was killed or met a disk error, run it again, or apply an empty batch. Lookups
 are right in the meantime, but slower, since they read any journal that's left.

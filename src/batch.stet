@@ -1,4 +1,5 @@
 // The text of a batch, which has a line such as `add 1415 Acme` or `remove 1415` for each change.
+// It may close with the line `end`, to show that it's whole.
 part batch_lines
 
 import cores
@@ -17,6 +18,7 @@ pub table Problem | message: LogLine {
   bad_prefix      | "a prefix is one or more digits"
   bad_carrier     | "a carrier's name can't be - or have control characters"
   no_newline      | "it has no newline, so the batch may have been cut short"
+  after_end       | "only blank lines and comments may follow `end`"
 }
 
 pub data BadLine { line_number: Int, problem: Problem }
@@ -35,6 +37,7 @@ pub data Batch {
   spill: Spill = Spill(),
   names: Names = Names {},
   line_count: Int = 0,
+  has_end: Bool = false,
 }
 
 // Pieces start small, so that a short batch has one for each core. They grow, since each has to
@@ -66,6 +69,11 @@ fn next_piece(edit source: LineSource) -> List<u8>? {
 }
 
 fn Batch.add(edit self, take piece: Piece) {
+  if @has_end and piece.leading_remarks < piece.line_count {
+    fail BadLine { line_number: @line_count + piece.leading_remarks + 1, problem: :after_end }
+  }
+
+  if piece.has_end { @has_end = true }
   @line_count += piece.line_count
   if piece.problem is some(problem) { fail BadLine { line_number: @line_count, problem } }
 

@@ -43,22 +43,36 @@ test problem_in {
   "add 1 A\u{1b}\n" => :bad_carrier
   [255, '\n']       => :not_utf8
   "remove 1"        => :no_newline
+  "\tend \r\n"      => none
+  "end"             => :no_newline
+  "end 1\n"         => :not_a_change
+  "END\n"           => :not_a_change
 }
 
-// This is the parser as it was before it was tuned.
-fn plain_parse(input: [u8]) -> List<PlainChange> {
-  var parsed = List<PlainChange>(), rest = input, line_number = 0
+// This is the parser with no tuning. It also returns whether there was an `end`.
+fn plain_parse(input: [u8]) -> (List<PlainChange>, Bool) {
+  var parsed = List<PlainChange>(), rest = input, line_number = 0, has_end = false
   while not rest.is_empty() {
     line_number += 1
-    (line, some(after)) = rest.cut('\n') else fail BadLine { line_number, problem: :no_newline }
+    (line, after) = rest.cut('\n')
+    if has_end and line.trim().first() is some(first) and first != '#' {
+      fail BadLine { line_number, problem: :after_end }
+    }
+
+    rest = after else fail BadLine { line_number, problem: :no_newline }
+    if line.trim() == "end".bytes {
+      has_end = true
+      continue
+    }
+
     change = plain_parse_line(line.trim()) catch problem { fail BadLine { line_number, problem } }
     if change is some(found) { parsed.push(found) }
-    rest = after
   }
 
-  parsed.sorted_by(
+  parsed.sort_by(
     ((prefix, _)) => prefix.bytes.chunks(3).map(stem => (stem.size, stem.to_int() else 0))
   )
+  (parsed, has_end)
 }
 
 fn plain_parse_line(line: [u8]) -> PlainChange? {
@@ -80,12 +94,12 @@ fn expect_plain_result(pieces: [List<u8>]) {
     failure = e
   }
 
-  expected = plain_parse(pieces.flatten()) catch e {
+  (expected, has_end) = plain_parse(pieces.flatten()) catch e {
     expect failure == e
     return
   }
 
-  expect failure is none and batch.sorted().plain() == expected
+  expect failure is none and batch.has_end == has_end and batch.sorted().plain() == expected
 }
 
 fn any_line(max_length: Int) -> Text {
@@ -113,6 +127,27 @@ test "the shortcut agrees with the plain way, whichever byte of a line is change
       var changed = copy line.bytes
       changed[at] = byte
       expect_plain_result([concat(["add 1 Ab\n", changed, "#".repeat(window_bytes), "\n"])])
+    }
+  }
+}
+
+test "only blank lines and comments may follow `end`, wherever the pieces part" {
+  // The long comment lets the shortcut take the lines before it.
+  kinds: List<Text> = [
+    "end\n",
+    "remove 1\n",
+    "add 1 A\n",
+    "x\n",
+    " \n",
+    "#".repeat(window_bytes) + "\n",
+  ]
+  for choice in 0..kinds.size.pow(4) {
+    lines = List.filled_by(4, at => copy kinds[choice / kinds.size.pow(at) % kinds.size].bytes)
+    for unfinished in ["", "#", "end"] {
+      expect_plain_result(lines + [copy unfinished.bytes])
+      for at in 0..lines.size {
+        expect_plain_result([lines[..at].flatten(), concat([lines[at..].flatten(), unfinished])])
+      }
     }
   }
 }

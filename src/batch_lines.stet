@@ -2,12 +2,15 @@ part of batch
 
 // Some of a batch's lines. Its changes are in the order of their first codes, and `group_ends` says
 // where each code's end. If it has a problem, that's in the last line that it counts.
+// `leading_remarks` counts the blank lines and comments that it begins with.
 data Piece {
   changes: List<Change> = [],
   group_ends: List<Int> = [],
   spill: Spill = Spill(),
   names: Names = Names {},
   line_count: Int = 0,
+  leading_remarks: Int = 0,
+  has_end: Bool = false,
   problem: Problem? = none,
 }
 
@@ -15,15 +18,19 @@ simd fn parse_piece(text: [u8]) -> Piece {
   var piece = Piece {}, unsorted = List<Change>(), known = KnownNames(text.size), at: Size = 0
   while at < text.size {
     piece.line_count += 1
-    if at + window_bytes <= text.size
+    if not piece.has_end
+        and at + window_bytes <= text.size
         and parse_common_line(text[at..at + window_bytes], known) is some((change, size)) {
       unsorted.push(change)
       at += size
       continue
     }
 
-    (line, some(_)) = text[at..].cut('\n') else return Piece { ..piece, problem: :no_newline }
-    parsed = piece.parse_line(line.trim()) catch problem { return Piece { ..piece, problem } }
+    (line, rest) = text[at..].cut('\n')
+    parsed = piece.parse_line(line.trim(), has_newline: rest is not none) catch problem {
+      return Piece { ..piece, problem }
+    }
+
     if parsed is some((change, name)) {
       unsorted.push(change)
       known.remember(name, piece.spill.carrier(change))
@@ -37,11 +44,16 @@ simd fn parse_piece(text: [u8]) -> Piece {
   Piece { ..piece, changes: grouped, group_ends }
 }
 
-// Returns the change and its carrier's name, if any, or none for a blank line or a comment.
-fn Piece.parse_line(edit self, line: [u8]) -> (Change, Str)? {
+// Returns the change and its carrier's name, if any, or none for a blank line, a comment or `end`.
+fn Piece.parse_line(edit self, line: [u8], has_newline: Bool) -> (Change, Str)? {
   from line
 
-  if line.is_empty() or line.starts_with("#") { return none }
+  is_remark = line.is_empty() or line.starts_with("#")
+  if is_remark and @leading_remarks == @line_count - 1 { @leading_remarks += 1 }
+  if @has_end and not is_remark { fail Problem.after_end }
+  if not has_newline { fail Problem.no_newline }
+  if line == "end".bytes { @has_end = true }
+  if is_remark or @has_end { return none }
 
   text = line.utf8() else fail Problem.not_utf8
   var words = text.words()

@@ -3,10 +3,11 @@ import ./carriers { Carriers }
 import ./records { Extent, Records }
 import ./tree
 
-pub fn list_prefixes(folder: Path) {
+pub fn list_prefixes(folder: Path, with_end: Bool) {
   file = Records.open(folder, :walking)
   names = Carriers.read(file)
   tree.walk(file, (_, _) => {}, (prefix, id) => Console.print("add {prefix} {names.name_of(id)}"))
+  if with_end { Console.print("end") }
 }
 
 pub fn list_pages(folder: Path) {

@@ -15,9 +15,9 @@ import ./update
 // Routes telephone numbers to carriers by their longest stored prefix.
 type Command =
   | create(table: cli.File, Create)  // make an empty table in a folder
-  | apply(table: cli.File, batch: cli.File?)  // apply a batch, from a file or standard input
+  | apply(table: cli.File, batch: cli.File?, Apply)  // apply a batch, from a file or standard input
   | lookup(table: cli.File, numbers: List<Text>)  // route these numbers, or those on standard input
-  | list(table: cli.File)  // print every prefix, as a batch that would add it
+  | list(table: cli.File, Listing)  // print every prefix, as a batch that would add it
   | pages(table: cli.File)  // print each page's digits, form and entry count
   | check(table: cli.File)  // verify the whole table, and print its totals
 
@@ -25,22 +25,37 @@ data Create {
   threshold: Threshold = 64,  // a page with more entries than this is a direct table
 }
 
+data Apply {
+  end: Bool,  // refuse a batch that doesn't close with the line `end`
+}
+
+data Listing {
+  end: Bool,  // close with the line `end`, once every prefix has been printed
+}
+
 Command is cli.Cli
+
+data MissingEnd {}
 
 fn run(command: Command) {
   match command {
     :create(folder, options) => records.create(folder.path(), options.threshold)
-    :apply(folder, source) => apply(folder.path(), source?.path())
+    :apply(folder, source, options) => apply(folder.path(), source?.path(), options.end)
     :lookup(folder, numbers) => lookup_command.run(folder.path(), numbers)
-    :list(folder) => inspect.list_prefixes(folder.path())
+    :list(folder, options) => inspect.list_prefixes(folder.path(), options.end)
     :pages(folder) => inspect.list_pages(folder.path())
     :check(folder) => inspect.check(folder.path())
   }
 }
 
-fn apply(folder: Path, source: Path?) {
+fn apply(folder: Path, source: Path?, needs_end: Bool) {
+  claim before update.apply(_, applied) { applied.has_end or not needs_end }
+
   // All of it is read before the table is locked, so a slow or bad batch holds nobody up.
-  tally = update.apply(folder, batch.read(source))
+  changes = batch.read(source)
+  if needs_end and not changes.has_end { fail MissingEnd {} }
+
+  tally = update.apply(folder, changes)
   Console.print(
     "{tally.added} added, {tally.moved} moved, {tally.removed} removed, {tally.unchanged} unchanged"
   )
@@ -51,6 +66,8 @@ fn main() -> u8 {
   run(command) catch failure {
     return match failure {
       BadLine(e) => io.report(1, "prefixes: line {e.line_number}: {e.problem.message}")
+      MissingEnd(_) =>
+        io.report(1, "prefixes: `end` is missing, so the batch may have been cut short")
       BadNumbers(_) => 1
       io.Error(e) => io.report(2, "prefixes: {e}")
       TooLarge(_) => io.report(2, "prefixes: the table would be too large for its file format")
