@@ -1,4 +1,5 @@
 // These tests run the real main on a simulated machine.
+import file_details
 import random
 import sim
 import tasks
@@ -350,6 +351,35 @@ test "a journal that's left beside a restored backup doesn't ruin it" with scena
 
     write_file("t/pages", backup)
     expect run_command("apply t").exit_code == 3 and saved_pages() == backup
+  })
+}
+
+data Permissions { mode: Int, user: Int = 0, group: Int = 0 }
+
+fn permissions_of(name: Str) -> Permissions {
+  found = main_host().run_function(() => file_details.metadata("t/{name}", follow: true))
+    else panic("the file is missing")
+  Permissions { mode: found.mode, user: found.user, group: found.group }
+}
+
+fn give_pages(permissions: Permissions) {
+  main_host().run_function(() => {
+    file_details.chown("t/pages", permissions.user, permissions.group)
+    file_details.chmod("t/pages", permissions.mode)
+  })
+}
+
+test "a leftover journal has the permissions of the pages, whatever the umask" with scenarios {
+  (mode, umask) = each((0o644, 0o077), (0o600, 0o022))
+  with_table(() => {
+    give_pages(Permissions { mode })
+    main_host().edit_disk(disk => {
+      disk.default_umask = umask
+      disk.free_bytes = 700
+    })
+
+    expect run_command("apply t", crowding).exit_code == 4
+    expect permissions_of("journal") == Permissions { mode }
   })
 }
 
