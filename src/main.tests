@@ -354,32 +354,85 @@ test "a journal that's left beside a restored backup doesn't ruin it" with scena
   })
 }
 
-data Permissions { mode: Int, user: Int = 0, group: Int = 0 }
+// A file's mode, owner and group.
+type Permissions = (Int, Int, Int)
 
 fn permissions_of(name: Str) -> Permissions {
   found = main_host().run_function(() => file_details.metadata("t/{name}", follow: true))
     else panic("the file is missing")
-  Permissions { mode: found.mode, user: found.user, group: found.group }
+  (found.mode, found.user, found.group)
 }
 
 fn give_pages(permissions: Permissions) {
+  (mode, user, group) = permissions
   main_host().run_function(() => {
-    file_details.chown("t/pages", permissions.user, permissions.group)
-    file_details.chmod("t/pages", permissions.mode)
+    file_details.chown("t/pages", user, group)
+    file_details.chmod("t/pages", mode)
   })
 }
 
 test "a leftover journal has the permissions of the pages, whatever the umask" with scenarios {
   (mode, umask) = each((0o644, 0o077), (0o600, 0o022))
   with_table(() => {
-    give_pages(Permissions { mode })
+    give_pages((mode, 0, 0))
     main_host().edit_disk(disk => {
       disk.default_umask = umask
       disk.free_bytes = 700
     })
 
     expect run_command("apply t", crowding).exit_code == 4
-    expect permissions_of("journal") == Permissions { mode }
+    expect permissions_of("journal") == (mode, 0, 0)
+  })
+}
+
+// Who runs `apply`, and what that should make of the permissions of the pages. Each user's only
+// group has the same number, and only root can give a file away.
+table Sharing     | user: Int | pages: Permissions | journal: Permissions {
+  public          | 0         | (0o644, 0, 0)      | (0o644, 0, 0)
+  private         | 7         | (0o600, 7, 7)      | (0o600, 7, 7)
+  by_root         | 0         | (0o640, 7, 8)      | (0o640, 7, 8)
+  by_colleague    | 8         | (0o660, 7, 8)      | (0o660, 8, 8)
+  by_anyone       | 9         | (0o666, 7, 8)      | (0o666, 9, 9)
+  group_reads     | 7         | (0o640, 7, 8)      | (0o600, 7, 7)
+  group_writes    | 7         | (0o664, 7, 8)      | (0o644, 7, 7)
+  group_is_barred | 7         | (0o604, 7, 8)      | (0o600, 7, 7)
+}
+
+fn table_files() -> List<Text> { main_host().run_function(() => io.list_names("t")) }
+
+// Kills `apply` before this file operation. Returns whether it ended first.
+fn ends_before_kill(operation: Int, changes: Str) -> Bool {
+  sim.pause_at_file_operation(operation, 1m, () => run_command("apply t", changes), sim.kill).1
+    is none
+}
+
+test "wherever `apply` is killed, its files are as open as the pages, whatever the umask"
+    with scenarios {
+  sharing = each(Sharing.all)
+  umask = each(0, 0o077)
+  with_table(() => {
+    give_pages(sharing.pages)
+    main_host().edit_disk(disk => {
+      disk.default_umask = umask
+      disk.user = sharing.user
+      disk.group = sharing.user
+    })
+
+    var operation = 1, has_seen_journal = false
+    while not ends_before_kill(operation, "add 2 C{operation}\n") {
+      for name in table_files().filter(each_name => each_name != "pages") {
+        found = permissions_of(name)
+        is_unused = found.0 & 0o077 == 0 and read_file_bytes("t/{name}")?.size == 0
+        expect found == sharing.journal or is_unused
+        if name == "journal" { has_seen_journal = true }
+      }
+
+      _ = output("apply t")
+      expect table_files() == ["pages"]
+      operation += 1
+    }
+
+    expect has_seen_journal and permissions_of("pages") == sharing.pages
   })
 }
 
