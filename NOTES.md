@@ -12,8 +12,6 @@
 - Rule 7 has a wider limit for the first batch in a table from before links had checksums. If the
   disk loses both its header and its root, half of that batch can be in force, and `check` passes.
   Applying the table's `list` to a new one rules that out. Should `apply` insist on that?
-- A journal gets the permissions of any new file, and not those of `pages`. So a table is kept
-  private by its folder's. Should the journal follow `pages`?
 
 ## Rules that must always hold
 1. A call goes to the carrier of the longest stored prefix of its number.
@@ -24,6 +22,8 @@
 6. Nobody sees half of a batch, and two batches at once don't lose each other's changes.
 7. A damaged file is reported, and never routes a call to the wrong carrier.
 8. Wherever the output of `list --end` is cut short, `apply --end` refuses it and changes nothing.
+9. No file that `apply` makes shows a table's contents to someone who can't read `pages`, and its
+   umask never shuts out someone who can.
 
 ## Other rules
 - A prefix or a number is one or more digits, of any length. A leading `+` is dropped, and leading
@@ -45,6 +45,10 @@
   are answered meanwhile.
 - A journal beside `pages` from another time, as after a restore, is damage, and neither is changed.
   Remove the journal to use those pages. One that an earlier version wrote is trusted.
+- Where a journal can't have the group of `pages`, its own group and everyone else get only what
+  `pages` gives to both, and `apply` warns if that's less. A later chmod of `pages` doesn't reach a
+  journal that's already there.
+- A killed `apply` may leave `journal.draft`. Nothing reads it, and the next `apply` removes it.
 - Only `create` and `apply` write to a table's folder.
 - The file never shrinks, and keeps the names of carriers that are no longer used. To compact a
   table, apply its `list` to a new one, if `list` succeeded, and hold batches back until the swap.

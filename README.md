@@ -48,7 +48,8 @@ safely, use the option on both sides:
     3 added, 0 moved, 0 removed, 0 unchanged
 
 After an `apply` that was killed or met a disk error, run it again, or apply an empty batch. Lookups
-are right in the meantime, but slower, since they read any journal that's left.
+are right in the meantime, but slower, since they read any journal that's left. Whatever the umask, a
+journal has the permissions of `pages`, and its owner and group as far as the system allows.
 
 ## How it works
 

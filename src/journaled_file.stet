@@ -1,8 +1,9 @@
 // A file that's changed in place, a whole batch at a time.
 //
-// A table's folder holds `pages`, and while a batch is being applied, `journal`. A batch counts
-// from the moment that its journal has that name. If its writer then stops, readers see the batch
-// through the journal, and the next writer applies it again.
+// A table's folder holds `pages`, and while a batch is being applied, `journal`, which is written
+// as `journal.draft`. A batch counts from the moment that its journal is renamed. If its writer
+// then stops, readers see the batch through the journal, and the next writer applies it again.
+import file_changes
 import io
 import system { FileTime }
 import ./damage { Damaged }
@@ -23,6 +24,7 @@ pub type JournaledFile { folder: Path, file: io.File, journal: Writes, turnstile
 
 fn pages_path(folder: Path) -> Path { "{folder}/pages" }
 fn journal_path(folder: Path) -> Path { "{folder}/journal" }
+fn draft_path(folder: Path) -> Path { "{folder}/journal.draft" }
 
 pub fn create(folder: Path, contents: [u8]) {
   io.make_folders(folder)
@@ -39,12 +41,14 @@ pub fn JournaledFile.open(folder: Path, access: Access) -> JournaledFile {
   JournaledFile { folder, file, journal, turnstile }
 }
 
-// Finishes the batch that an earlier writer left in the journal, if there is one.
+// Drops any draft that an earlier writer left, and finishes any batch that it left in the journal.
 pub fn JournaledFile.recover(edit self) {
   // That writer may have been killed before the journal's name was durable.
   claim before io.File.write_at(_, _, _) { io.sync_parent returned _ }
   claim before io.File.resize(_, _) { io.sync_parent returned _ }
 
+  io.remove(draft_path(@folder), durable: false)
+  _ = file_changes.remove_temps(@folder)  // The drafts of earlier versions had hidden names.
   if not @has_changes() { return }
 
   io.sync_parent(journal_path(@folder))
@@ -72,6 +76,22 @@ fn read_journal(folder: Path, file: io.File) -> Writes? {
   journal = Writes.decode(encoded) else fail Damaged { what: "its journal is unreadable" }
   if file.size() < journal.old_size { fail Damaged { what: "it's shorter than its journal says" } }
   journal
+}
+
+fn save(journal: Writes, folder: Path) {
+  // A journal is on the disk before it has its name, and then so is the name.
+  claim before io.File.sync(_) { file_changes.write_from returned _ }
+  claim before io.rename(_, _, _) { io.File.sync returned _ }
+  claim before io.sync_parent(_) { io.rename returned _ }
+  claim if succeeds { io.sync_parent returned _ }
+
+  // `replacing` only lends its owner, group and permissions, before anything is written.
+  draft = io.create_new(draft_path(folder), replacing: pages_path(folder))
+  file_changes.write_from(draft, 0, (edit out) => journal.encode(piece => out.add(piece)))
+  draft.sync()
+  draft.close()
+  io.rename(draft_path(folder), journal_path(folder), durable: false)
+  io.sync_parent(journal_path(folder))
 }
 
 fn apply(journal: Writes, folder: Path, file: io.File) {
@@ -162,12 +182,15 @@ pub fn JournaledFile.append(edit self, data: [u8]) { @journal.append(data) }
 
 pub fn JournaledFile.commit(take self) {
   // The file isn't touched until the journal is on the disk.
-  claim before io.File.write_at(_, _, _) { io.save_with(durable: true) returned _ }
-  claim before io.File.resize(_, _) { io.save_with(durable: true) returned _ }
+  claim before io.File.write_at(_, _, _) { save returned _ }
+  claim before apply(_, _, _) { save returned _ }
+  claim never uses io.File.resize except [apply, file_changes.write_from]
   claim if succeeds { apply returned _ }
 
   path = journal_path(@folder)
-  io.save_with(path, add => @journal.encode(add)) catch cause {
+  save(@journal, @folder) catch cause {
+    io.remove(draft_path(@folder), durable: false) catch _ {}  // Or else the next writer does.
+
     // A save that fails at its last sync leaves the file with its name.
     {
       if io.exists(path) { io.remove(path) }
