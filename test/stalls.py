@@ -3,6 +3,9 @@
 import contextlib
 import os
 import subprocess
+import threading
+import time
+from concurrent.futures import ThreadPoolExecutor
 from subprocess import PIPE
 
 PROGRAM = os.environ["PROGRAM"]
@@ -66,6 +69,24 @@ def calls_are_routed_while_nobody_reads(command, numbers=()):
     run("apply t", "remove 9999\n")
 
 
+def a_batch_gets_in_between_overlapping_checks():
+    is_over = threading.Event()
+
+    def keep_checking():
+        while not is_over.is_set():
+            assert run("check t").startswith("ok: ")
+
+    with ThreadPoolExecutor(8) as pool:
+        loops = [pool.submit(keep_checking) for _ in range(8)]
+        try:
+            time.sleep(0.5)
+            run("apply t", "add 9999 C\n")
+        finally:
+            is_over.set()
+        for loop in loops:
+            loop.result()
+
+
 run("create t")
 run("apply t", listing)
 with open("dialed", "w") as file:
@@ -75,3 +96,7 @@ for each in ("list", "pages", "lookup"):
     calls_are_routed_while_nobody_reads(each)
 calls_are_routed_while_nobody_reads("lookup", prefixes[:10_000])
 a_list_that_feeds_a_lookup_ends()
+
+# This makes a check take much longer than starting the next one does.
+run("apply t", "".join(f"add 5{n:09} A\n" for n in range(500_000)))
+a_batch_gets_in_between_overlapping_checks()
