@@ -1,4 +1,5 @@
 import system { FakeDisk }
+import tasks
 
 with Fs, Disk, FileInfo, FileControl = FakeDisk.new()
 
@@ -77,4 +78,63 @@ test "a journal isn't applied to a file that has been cut short" {
   leave_journal()
   expect contents(:writing) fails Damaged { what: "it's shorter than its journal says" }
   expect io.read("t/pages") == "aabb".bytes
+}
+
+// A waiter notices its turn within `slack`, which is well below a tick.
+const tick = 400ms
+const slack = 100ms
+
+type Ticks = Int where 0 <= it <= 5
+
+data Plan { access: Access, start: Ticks, length: Ticks }
+data Visit { access: Access, arrived: Duration, entered: Duration, left: Duration }
+
+fn visit(access: Access, start: Duration, length: Duration) -> Visit {
+  began = Clock.monotonic()
+  _ = tasks.sleep(start)
+  arrived = Clock.monotonic() - began
+  _file = JournaledFile.open("t", access)
+  entered = Clock.monotonic() - began
+  _ = tasks.sleep(length)
+  Visit { access, arrived, entered, left: Clock.monotonic() - began }
+}
+
+// When this visit has arrived, and all those that it may wait for have left.
+fn Visit.clear_of(self, visits: [Visit], may_wait_for: fn(Visit) -> Bool) -> Duration {
+  var time = @arrived
+  for other in visits {
+    if may_wait_for(other) { time = max(time, other.left) }
+  }
+
+  time
+}
+
+// When a writer has only lookups left to wait for.
+fn Visit.due(self, visits: [Visit]) -> Duration {
+  @clear_of(visits, other => other.access is not :reading and other.arrived < @arrived)
+}
+
+test "a writer is alone, and nobody waits for a latecomer, nor a lookup for a walk" (
+  plans: [Plan; 7],
+) {
+  create("t", "aabbcc")
+  visits = tasks.map_index(plans.size, i => {
+    visit(plans[i].access, tick * plans[i].start + 10ms * i, tick * plans[i].length)
+  })
+
+  for one in visits {
+    turn = one.clear_of(visits, other => match (one.access, other.access) {
+      (:writing, :reading) => other.arrived <= one.due(visits) + slack
+      (:reading, :writing) => other.due(visits) <= one.arrived
+      (:writing, _) | (_, :writing) => other.arrived < one.arrived
+      else => false
+    })
+
+    expect one.entered <= turn + slack
+    if one.access is :writing {
+      expect visits.all(
+        other => other == one or other.left <= one.entered or one.left <= other.entered
+      )
+    }
+  }
 }
