@@ -24,6 +24,8 @@
 8. Wherever the output of `list --end` is cut short, `apply --end` refuses it and changes nothing.
 9. No file that `apply` makes shows a table's contents to someone who can't read `pages`, and its
    umask never shuts out someone who can.
+10. Readers that start later never keep a waiting batch out, and a batch that waits for `list`,
+    `pages` or `check` never holds up a lookup.
 
 ## Other rules
 - A prefix or a number is one or more digits, of any length. A leading `+` is dropped, and leading
@@ -41,8 +43,9 @@
 - A number with no matching prefix isn't an error. Input that isn't a number gets a row of dashes,
   so that rows still line up with inputs, and the exit code is 1 once the rest are answered.
 - Commands wait for each other. A running `lookup` lets batches in between its inputs and sees
-  them. `list`, `pages` and `check` keep batches waiting until none of them is running, and lookups
-  are answered meanwhile.
+  them. A batch waits for the runs of `list`, `pages` and `check` that were under way when it began
+  to wait, for earlier batches, and then a moment for the lookups in hand. Later runs of those three
+  wait behind it, so whatever reads a `list` shouldn't wait for one of them on the same table.
 - A journal beside `pages` from another time, as after a restore, is damage, and neither is changed.
   Remove the journal to use those pages. One that an earlier version wrote is trusted.
 - Where a journal can't have the group of `pages`, its own group and everyone else get only what

@@ -69,6 +69,9 @@ journal has the permissions of `pages`, and its owner and group as far as the sy
 - **Lookups** (src/lookup_command.stet). A short one reads just the pages that it visits, through a
   cache. A long one loads the whole table, if the file is at most 512 MiB, and answers on all cores
   until a batch changes it.
+- **Turns** (src/turns.stet). A batch queues with `list`, `pages` and `check` in order of arrival,
+  and only then with lookups. The queues are byte locks on `pages`, beside its flock. So a table has
+  to be where the two kinds are independent, as on Linux's local disks, and not on NFS or a Mac.
 
 Tables and journals that earlier versions wrote still open. A batch converts the pages that it
 changes, and gives the links to them checksums. For the full speed and the smaller file, apply the

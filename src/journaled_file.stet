@@ -8,6 +8,7 @@ import io
 import system { FileTime }
 import ./damage { Damaged }
 import ./journal { Writes }
+import ./turns { Queue }
 
 // `reading` is for a moment, and never while waiting for input or output. `walking` reads for as
 // long as it likes.
@@ -20,7 +21,7 @@ pub data Unfinished { cause: io.Error }
 pub data Undecided { cause: io.Error }
 
 // `journal` has the writes that may not be in `file` yet. The file stays locked until it's dropped.
-pub type JournaledFile { folder: Path, file: io.File, journal: Writes, turnstile: io.Lock? }
+pub type JournaledFile { folder: Path, file: io.File, journal: Writes, folder_lock: io.Lock? }
 
 fn pages_path(folder: Path) -> Path { "{folder}/pages" }
 fn journal_path(folder: Path) -> Path { "{folder}/journal" }
@@ -36,9 +37,9 @@ pub fn create(folder: Path, contents: [u8]) {
 
 // This writes nothing. A writer then calls `recover`, once it trusts any journal that's there.
 pub fn JournaledFile.open(folder: Path, access: Access) -> JournaledFile {
-  (file, turnstile) = open_locked(folder, access)
+  (file, folder_lock) = open_locked(folder, access)
   journal = read_journal(folder, file) else Writes(file.size())
-  JournaledFile { folder, file, journal, turnstile }
+  JournaledFile { folder, file, journal, folder_lock }
 }
 
 // Drops any draft that an earlier writer left, and finishes any batch that it left in the journal.
@@ -56,17 +57,34 @@ pub fn JournaledFile.recover(edit self) {
   @journal = Writes(@file.size())
 }
 
-// A writer holds the folder while it waits for the file, so new readers can't keep it out. A walk
-// keeps its share of the folder, so a writer waits for it there, holding nothing that lookups need.
+// A walk locks the folder too, so a writer waits for it there, holding nothing that lookups need.
+// It joins the lookups' queue only once no walk is left.
 fn open_locked(folder: Path, access: Access) -> (io.File, io.Lock?) {
   file = match access {
     :reading | :walking => io.open(pages_path(folder))
     :writing => io.open_to_write(pages_path(folder), create: false)
   }
 
-  turnstile = io.lock("{folder}/", shared: access is not :writing)
-  file.lock(shared: access is not :writing)
-  (file, if access is :walking { turnstile } else { none })
+  match access {
+    :reading => {
+      Queue.lookups.wait_to_read(file)
+      file.lock(shared: true)
+      (file, none)
+    }
+    :walking => {
+      Queue.walks.wait_to_read(file)
+      folder_lock = io.lock("{folder}/", shared: true)
+      file.lock(shared: true)
+      (file, folder_lock)
+    }
+    :writing => {
+      Queue.walks.wait_to_write(file)
+      _folder_lock = io.lock("{folder}/")
+      Queue.lookups.wait_to_write(file)
+      file.lock()
+      (file, none)
+    }
+  }
 }
 
 fn read_journal(folder: Path, file: io.File) -> Writes? {

@@ -58,15 +58,28 @@ def calls_are_routed_while_nobody_reads(command, numbers=()):
     expected = run(" ".join([command, "t", *numbers]), "\n".join(prefixes))
     with open("dialed") as file, started(PROGRAM, command, "t", *numbers, stdin=file) as stalled:
         first = stalled.stdout.readline()
-        with arriving_batch() as writer:
+        with arriving_batch() as writer, started(PROGRAM, "check", "t") as checker:
             assert run("lookup t 0000001") == "0000001\tA\t0000001\t3\n"
-            assert run("check t").startswith("ok: ")
             if command == "lookup":
                 assert writer.wait(PATIENCE) == 0
 
             # A `list` or `pages` that the batch had overtaken would end with its prefix.
             assert (first + stalled.stdout.read()).decode() == expected
+            assert checker.communicate(timeout=PATIENCE)[0].startswith(b"ok: ")
     run("apply t", "remove 9999\n")
+
+
+def a_list_that_feeds_a_batch_ends_behind_another_batch():
+    with started(PROGRAM, "pages", "t") as stalled:
+        stalled.stdout.readline()
+        with (
+            arriving_batch(),
+            started(PROGRAM, "list", "t", "--end") as lister,
+            started(PROGRAM, "apply", "t", "--end", stdin=lister.stdout) as writer,
+        ):
+            stalled.kill()
+            tally = writer.communicate(timeout=PATIENCE)[0].decode()
+            assert tally == f"0 added, 0 moved, 0 removed, {len(prefixes) + 1} unchanged\n"
 
 
 def a_batch_gets_in_between_overlapping_checks():
@@ -96,6 +109,7 @@ for each in ("list", "pages", "lookup"):
     calls_are_routed_while_nobody_reads(each)
 calls_are_routed_while_nobody_reads("lookup", prefixes[:10_000])
 a_list_that_feeds_a_lookup_ends()
+a_list_that_feeds_a_batch_ends_behind_another_batch()
 
 # This makes a check take much longer than starting the next one does.
 run("apply t", "".join(f"add 5{n:09} A\n" for n in range(500_000)))
