@@ -1,18 +1,5 @@
 # Notes
 
-## Open questions
-- SPEC.md speaks of "a set threshold". I took that as one number for both directions, set when the
-  table is created. A page that hovers around it changes form each time that it crosses.
-- SPEC.md doesn't say what a page's entries are. I count the prefixes that end in the page and its
-  links to deeper pages, and not the copies in its slots.
-- Rule 7 has a limit. If the disk loses every write of the latest batches, `pages` is a sound table
-  from before them, and nothing in it can show that. If it loses the header's and all those that a
-  lookup visits, that lookup gets the earlier answer, though `check` reports the file. To notice
-  those, the table would need a witness on another disk. Is one wanted?
-- Rule 7 has a wider limit for the first batch in a table from before links had checksums. If the
-  disk loses both its header and its root, half of that batch can be in force, and `check` passes.
-  Applying the table's `list` to a new one rules that out. Should `apply` insist on that?
-
 ## Rules that must always hold
 1. A call goes to the carrier of the longest stored prefix of its number.
 2. Adding a block never takes over a more specific exception.
@@ -20,7 +7,13 @@
 4. A page changes form only when its entry count crosses the threshold, and that moves no number.
 5. Whatever fails, a batch survives whole or vanishes, and one that was reported as done survives.
 6. Nobody sees half of a batch, and two batches at once don't lose each other's changes.
-7. A damaged file is reported, and never routes a call to the wrong carrier.
+7. A damaged file is reported, and never routes a call to the wrong carrier. This has two limits:
+   - There's no witness on another disk. So if the disk loses every write of the latest batches,
+     `pages` is a sound table from before them. If it loses the header's and all those that a lookup
+     visits, that lookup gets the earlier answer, though `check` reports the file.
+   - In a table from before links had checksums, if the disk loses both the header and the root of
+     the first batch since, half of that batch can be in force, and `check` passes. Rebuilding the
+     table rules that out, but `apply` doesn't insist on it.
 8. Wherever the output of `list --end` is cut short, `apply --end` refuses it and changes nothing.
 9. No file that `apply` makes shows a table's contents to someone who can't read `pages`, and its
    umask never shuts out someone who can.
@@ -38,6 +31,9 @@
   changes while it's read is refused with exit code 2.
 - `end` is spaced like any other line, needs its newline, and isn't in the tally. Anything after it
   but blank lines and comments is a bad line. A bad line is reported before a missing `end`.
+- One threshold, set when the table is created, serves both directions. A page that hovers around it
+  changes form each time that it crosses.
+- A page's entries are the prefixes that end in it and its links, and not the copies in its slots.
 - A page's form goes by its entry count at the end of a batch. A page with no entries is dropped.
 - Page reads are the pages of the tree that a lookup visits, whether or not they're cached.
 - A number with no matching prefix isn't an error. Input that isn't a number gets a row of dashes,
@@ -54,7 +50,7 @@
 - A killed `apply` may leave `journal.draft`. Nothing reads it, and the next `apply` removes it.
 - Only `create` and `apply` write to a table's folder.
 - The file never shrinks, and keeps the names of carriers that are no longer used. To compact a
-  table, apply its `list` to a new one, if `list` succeeded, and hold batches back until the swap.
+  table, copy it to a new one as README.md shows, and hold batches back until the swap.
 - A batch that would start a record past 128 GiB is refused.
 - A table or a journal that an earlier version wrote still opens. Once a batch has changed the
   table, versions whose links had no checksums take it for damaged. A write that they lost isn't

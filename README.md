@@ -74,8 +74,9 @@ journal has the permissions of `pages`, and its owner and group as far as the sy
   to be where the two kinds are independent, as on Linux's local disks, and not on NFS or a Mac.
 
 Tables and journals that earlier versions wrote still open. A batch converts the pages that it
-changes, and gives the links to them checksums. For the full speed and the smaller file, apply the
-`list` of a first version's table to a new one.
+changes, and gives the links to them checksums. Rebuild a table from before those checksums, by
+copying it as above, since lost writes can go unnoticed in it (rule 7 in NOTES.md). That also gives
+a first version's table the full speed and the smaller file.
 
 ## Speed
 
@@ -117,7 +118,10 @@ That the decoder accepts all that's packed is only tested, and so is converting 
 
 Reading the lines, naming the carriers, printing the rows and noticing a new batch are only tested.
 
-**A batch.** Proved, for one page and its leaves, if they're in order and its changes are sorted:
+**A batch.** It's proved that `apply --end` only applies a batch in which the parser found `end`.
+Finding it is only tested, and so is that `list --end` prints it only after every prefix.
+
+Proved, for one page and its leaves, if they're in order and its changes are sorted:
 - Each prefix there ends with the carrier of its last change, or keeps its own if it has none. The
   exception is a link that's left as it was, with all of its changes handed down in order.
 - The page stays in order, and if it's reported as unchanged, it is.
@@ -135,9 +139,10 @@ map: the prefixes, the tally, each page's form, and both kinds of lookup.
 - However a batch's writes overlap, a read through the journal gives the latest at each byte, and
   the file's own byte elsewhere. Applying the journal writes just those bytes, and all of them,
   before it syncs. Saving a journal and reading it back is only tested.
-- A commit writes nothing in place until it has made a durable save, nor a recovery until it has
-  synced a folder. Applying a journal syncs before it removes anything, and a batch that's reported
-  as done has been committed. That those calls name the right files is only tested.
+- A commit writes nothing in place until it has written a file, synced it, renamed it and synced a
+  folder, nor a recovery until it has synced a folder. Applying a journal syncs before it removes
+  anything, and a batch that's reported as done has been committed. That those calls name the right
+  files is only tested.
 - A page or the list of names is only read if it has the checksum that its link holds, where the
   link has one. That a batch brings every link up to date is only tested.
 
@@ -148,12 +153,15 @@ so random damage gets past it about once in four billion times.
 **Also only tested:**
 - That a batch survives whole or vanishes, with a simulated kill, power cut or disk error at each
   file operation, and with real kills.
-- That a changed byte or a lost write is reported or changes no answer. NOTES.md has the limit.
+- That a changed byte or a lost write is reported or changes no answer. NOTES.md has the limits.
 - That `apply`'s exit code says whether the batch is in force, whichever disk call fails.
 - That a journal is refused beside pages from another time, and a batch if its file changes while
   it's read. Noticing that change relies on the file's size and time. A running lookup relies on
   the time of `pages` to notice a lost header.
-- That batches and numbers are parsed as the first version parsed them, and that older files open.
-- Commands that run at once, even if nobody reads their output, and the reuse of room.
+- That batches and numbers are parsed as a plain parser would, and that older files open.
+- The mode, owner and group of each file that `apply` makes, wherever it's killed, with simulated
+  users and umasks.
+- Commands that run at once, even if nobody reads their output, and who waits for whom.
+- The reuse of room.
 - Long lookups in files just under and over 512 MiB, and the refusal at 128 GiB, in a sparse file.
   test/limits.py needs about 1.1 GB of disk for these.
