@@ -1,5 +1,9 @@
 # Notes
 
+## Open questions
+- Do a serial's leading zeros count toward its 18 digits? The ticket says that they "don't count",
+  so any number of them is accepted, and the limit is on the digits after them.
+
 ## Rules that must always hold
 1. A call goes to the carrier of the longest stored prefix of its number.
 2. Adding a block never takes over a more specific exception.
@@ -15,10 +19,15 @@
      the first batch since, half of that batch can be in force, and `check` passes. Rebuilding the
      table rules that out, but `apply` doesn't insist on it.
 8. Wherever the output of `list --end` is cut short, `apply --end` refuses it and changes nothing.
-9. No file that `apply` makes shows a table's contents to someone who can't read `pages`, and its
+9. No file that a batch makes shows a table's contents to someone who can't read `pages`, and its
    umask never shuts out someone who can.
 10. Readers that start later never keep a waiting batch out, and a batch that waits for `list`,
     `pages` or `check` never holds up a lookup.
+11. No numbered batch goes in twice or out of order, even when several are sent at once.
+12. After an undo, every number routes as if that batch had never been sent.
+13. Whatever fails, the prefixes, the serial and what can be undone change together or not at all.
+
+An undo is a batch under all of these rules, and those below.
 
 ## Other rules
 - A prefix or a number is one or more digits, of any length. A leading `+` is dropped, and leading
@@ -31,6 +40,18 @@
   changes while it's read is refused with exit code 2.
 - `end` is spaced like any other line, needs its newline, and isn't in the tally. Anything after it
   but blank lines and comments is a bad line. A bad line is reported before a missing `end`.
+- `serial N` is spaced like any other line, and isn't in the tally. N has no sign, and may be 0.
+  After anything but blank lines and comments, it's a bad line. A bad line or a missing `end` is
+  reported before a wrong serial.
+- A numbered batch is known by the SHA-256 of all its bytes, comments included. Once batch N is
+  undone, it's batch N-1 that is "already applied". On a copy, that's the listing that made it.
+- An undo leaves alone each prefix that a later correction named, even in a line that was tallied as
+  unchanged. Its tally counts each prefix once, and leaves out one that the batch changed back.
+- A table remembers ten batches to undo, never the one that gave it its first serial. One that it
+  has forgotten doesn't come back after an undo, and its room is reused.
+- Damage to what's remembered of a batch stops `check`, that batch's undo, and a correction that
+  needs the damaged record, until the batch is forgotten. Damage to the record of the serial also
+  stops `status`, `list --serial` and every batch. Neither stops a lookup or a plain `list`.
 - One threshold, set when the table is created, serves both directions. A page that hovers around it
   changes form each time that it crosses.
 - A page's entries are the prefixes that end in it and its links, and not the copies in its slots.
@@ -42,18 +63,19 @@
   them. A batch waits for the runs of `list`, `pages` and `check` that were under way when it began
   to wait, for earlier batches, and then a moment for the lookups in hand. Later runs of those three
   wait behind it, so whatever reads a `list` shouldn't wait for one of them on the same table.
+  `status` waits as a lookup does.
 - A journal beside `pages` from another time, as after a restore, is damage, and neither is changed.
   Remove the journal to use those pages. One that an earlier version wrote is trusted.
 - Where a journal can't have the group of `pages`, its own group and everyone else get only what
   `pages` gives to both, and `apply` warns if that's less. A later chmod of `pages` doesn't reach a
   journal that's already there.
-- A killed `apply` may leave `journal.draft`. Nothing reads it, and the next `apply` removes it.
-- Only `create` and `apply` write to a table's folder.
+- A killed batch may leave `journal.draft`. Nothing reads it, and the next batch removes it.
+- Only `create`, `apply` and `undo` write to a table's folder.
 - The file never shrinks, and keeps the names of carriers that are no longer used. To compact a
   table, copy it to a new one as README.md shows, and hold batches back until the swap.
 - A batch that would start a record past 128 GiB is refused.
 - A table or a journal that an earlier version wrote still opens. Once a batch has changed the
   table, versions whose links had no checksums take it for damaged. A write that they lost isn't
-  noticed.
+  noticed. Versions from before serials take a table that has one for damaged, and still open others.
 - A lookup fails for damage only in a record that it visits. A page shares one with its leaves.
   In an empty table, every command also reads the first record of each free list.
