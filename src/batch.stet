@@ -1,12 +1,14 @@
 // The text of a batch, which has a line such as `add 1415 Acme` or `remove 1415` for each change.
-// It may close with the line `end`, to show that it's whole.
+// It may begin with a line such as `serial 42`, and close with `end`, to show that it's whole.
 part batch_lines
 
 import cores
 import masks
+import sha256 { Sha256 }
 import ./changes { Change, Spill, code_count, max_packed_carrier, packed_depths }
 import ./digits { Digits }
 import ./line_source { LineSource }
+import ./serial { Serial, Stamp }
 import ./stems { stride }
 
 // A lookup prints this for a number that has no carrier.
@@ -19,6 +21,8 @@ pub table Problem | message: LogLine {
   bad_carrier     | "a carrier's name can't be - or have control characters"
   no_newline      | "it has no newline, so the batch may have been cut short"
   after_end       | "only blank lines and comments may follow `end`"
+  bad_serial      | "expected `serial N`, where N is 1 to 18 digits"
+  late_serial     | "only blank lines and comments may come before `serial`"
 }
 
 pub data BadLine { line_number: Int, problem: Problem }
@@ -32,13 +36,20 @@ fn Names.number_of(edit self, name: Str) -> u32 {
 }
 
 // `groups` has the changes for each first code. Once the batch has been read, each is sorted.
+// `hash` has all the text of a numbered batch, but skips that of any other.
 pub data Batch {
   groups: List<List<Change>> = List.filled(code_count, List<Change>()),
   spill: Spill = Spill(),
   names: Names = Names {},
   line_count: Int = 0,
+  has_only_remarks: Bool = true,
+  serial: Serial? = none,
+  hash: Sha256 = Sha256(),
   has_end: Bool = false,
 }
+
+// A correction has none.
+pub fn Batch.stamp(self) -> Stamp? { Stamp { serial: try @serial, digest: @hash.digest() } }
 
 // Pieces start small, so that a short batch has one for each core. They grow, since each has to
 // learn the carriers' names again.
@@ -55,7 +66,7 @@ pub fn read(path: Path?) -> Batch {
       next_piece,
       :in_order,
       batch,
-      text => parse_piece(text),
+      (take text) => parse_piece(text),
       Batch.add,
     ).0
   }
@@ -69,10 +80,18 @@ fn next_piece(edit source: LineSource) -> List<u8>? {
 }
 
 fn Batch.add(edit self, take piece: Piece) {
-  if @has_end and piece.leading_remarks < piece.line_count {
-    fail BadLine { line_number: @line_count + piece.leading_remarks + 1, problem: :after_end }
+  if piece.leading_remarks < piece.line_count {
+    line_number = @line_count + piece.leading_remarks + 1
+    if @has_end { fail BadLine { line_number, problem: :after_end } }
+    if piece.serial is not none {
+      if not @has_only_remarks { fail BadLine { line_number, problem: :late_serial } }
+      @serial = piece.serial
+    }
+
+    @has_only_remarks = false
   }
 
+  if @has_only_remarks or @serial is not none { @hash.add(piece.text) }
   if piece.has_end { @has_end = true }
   @line_count += piece.line_count
   if piece.problem is some(problem) { fail BadLine { line_number: @line_count, problem } }
@@ -100,6 +119,6 @@ fn Batch.sorted(take self) -> Batch {
 
 pub fn parse(text: [u8]) -> Batch {
   var batch = Batch {}
-  batch.add(parse_piece(text))
+  batch.add(parse_piece(copy text))
   batch.sorted()
 }

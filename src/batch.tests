@@ -47,11 +47,17 @@ test problem_in {
   "end"             => :no_newline
   "end 1\n"         => :not_a_change
   "END\n"           => :not_a_change
+  "serial 1\n"      => :late_serial
+  "serial\n"        => :bad_serial
+  "serial +1\n"     => :bad_serial
+  "serial 1 2\n"    => :bad_serial
+  "serial 1"        => :no_newline
 }
 
-// This is the parser with no tuning. It also returns whether there was an `end`.
-fn plain_parse(input: [u8]) -> (List<PlainChange>, Bool) {
+// This is the parser with no tuning. It also returns whether there was an `end`, and any stamp.
+fn plain_parse(input: [u8]) -> (List<PlainChange>, Bool, Stamp?) {
   var parsed = List<PlainChange>(), rest = input, line_number = 0, has_end = false
+  var stamp: Stamp? = none
   while not rest.is_empty() {
     line_number += 1
     (line, after) = rest.cut('\n')
@@ -65,6 +71,15 @@ fn plain_parse(input: [u8]) -> (List<PlainChange>, Bool) {
       continue
     }
 
+    if line.utf8()?.words().list() is some(["serial", word]) and word.to_int() is some(number) {
+      if stamp is not none or parsed.size > 0 {
+        fail BadLine { line_number, problem: :late_serial }
+      }
+
+      stamp = Stamp { serial: Serial { number }, digest: sha256.sha256(input) }
+      continue
+    }
+
     change = plain_parse_line(line.trim()) catch problem { fail BadLine { line_number, problem } }
     if change is some(found) { parsed.push(found) }
   }
@@ -72,7 +87,7 @@ fn plain_parse(input: [u8]) -> (List<PlainChange>, Bool) {
   parsed.sort_by(
     ((prefix, _)) => prefix.bytes.chunks(3).map(stem => (stem.size, stem.to_int() else 0))
   )
-  (parsed, has_end)
+  (parsed, has_end, stamp)
 }
 
 fn plain_parse_line(line: [u8]) -> PlainChange? {
@@ -94,12 +109,13 @@ fn expect_plain_result(pieces: [List<u8>]) {
     failure = e
   }
 
-  (expected, has_end) = plain_parse(pieces.flatten()) catch e {
+  (expected, has_end, stamp) = plain_parse(pieces.flatten()) catch e {
     expect failure == e
     return
   }
 
-  expect failure is none and batch.has_end == has_end and batch.sorted().plain() == expected
+  expect failure is none and batch.has_end == has_end and batch.stamp() == stamp
+  expect batch.sorted().plain() == expected
 }
 
 fn any_line(max_length: Int) -> Text {
@@ -131,10 +147,11 @@ test "the shortcut agrees with the plain way, whichever byte of a line is change
   }
 }
 
-test "only blank lines and comments may follow `end`, wherever the pieces part" {
+test "only blank lines and comments may precede `serial` or follow `end`, wherever pieces part" {
   // The long comment lets the shortcut take the lines before it.
   kinds: List<Text> = [
     "end\n",
+    " serial\t07 \r\n",
     "remove 1\n",
     "add 1 A\n",
     "x\n",

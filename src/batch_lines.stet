@@ -2,19 +2,22 @@ part of batch
 
 // Some of a batch's lines. Its changes are in the order of their first codes, and `group_ends` says
 // where each code's end. If it has a problem, that's in the last line that it counts.
-// `leading_remarks` counts the blank lines and comments that it begins with.
+// `leading_remarks` counts the blank lines and comments that it begins with, and `serial` is from
+// the line after those.
 data Piece {
+  text: List<u8> = [],
   changes: List<Change> = [],
   group_ends: List<Int> = [],
   spill: Spill = Spill(),
   names: Names = Names {},
   line_count: Int = 0,
   leading_remarks: Int = 0,
+  serial: Serial? = none,
   has_end: Bool = false,
   problem: Problem? = none,
 }
 
-simd fn parse_piece(text: [u8]) -> Piece {
+simd fn parse_piece(take text: List<u8>) -> Piece {
   var piece = Piece {}, unsorted = List<Change>(), known = KnownNames(text.size), at: Size = 0
   while at < text.size {
     piece.line_count += 1
@@ -41,10 +44,10 @@ simd fn parse_piece(text: [u8]) -> Piece {
 
   var grouped = copy unsorted
   group_ends = changes.distribute(unsorted, edit grouped, change => piece.spill.code(change, 0))
-  Piece { ..piece, changes: grouped, group_ends }
+  Piece { ..piece, text, changes: grouped, group_ends }
 }
 
-// Returns the change and its carrier's name, if any, or none for a blank line, a comment or `end`.
+// Returns the change and its carrier's name, if any, or none if the line isn't a change.
 fn Piece.parse_line(edit self, line: [u8], has_newline: Bool) -> (Change, Str)? {
   from line
 
@@ -60,6 +63,13 @@ fn Piece.parse_line(edit self, line: [u8], has_newline: Bool) -> (Change, Str)? 
   (prefix, name) = match (words.next(), words.next(), words.next(), words.next()) {
     (some("add"), some(word), some(carrier), none) => (parse_prefix(word), parse_carrier(carrier))
     (some("remove"), some(word), none, none) => (parse_prefix(word), text[..0])
+    (some("serial"), some(word), none, none) => {
+      serial = Serial.read(word) else fail Problem.bad_serial
+      if @leading_remarks < @line_count - 1 { fail Problem.late_serial }
+      @serial = serial
+      return none
+    }
+    (some("serial"), _, _, _) => fail Problem.bad_serial
     else => fail Problem.not_a_change
   }
 
