@@ -1,5 +1,6 @@
 // The commands that read a whole table: list, pages and check.
 import ./carriers { Carriers }
+import ./history { History }
 import ./records { Extent, Records }
 import ./tree
 
@@ -28,6 +29,7 @@ pub fn check(folder: Path) {
   names = Carriers.read(file)
   var used = List<Extent>(), prefixes = 0, lists = 0, directs = 0
   if file.catalog().carriers is some(pointer) { used.push(file.read(pointer).extent) }
+  used.extend(History.read(file).check())
 
   tree.walk(
     file,

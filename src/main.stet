@@ -5,10 +5,12 @@ import cli
 import io
 import ./batch { BadLine }
 import ./damage { Damaged }
+import ./history { OutOfOrder }
 import ./inspect
 import ./journaled_file { Undecided, Unfinished }
 import ./lookup_command { BadNumbers }
 import ./page { Threshold }
+import ./page_edit { Tally }
 import ./records { TooLarge }
 import ./update
 
@@ -55,7 +57,13 @@ fn apply(folder: Path, source: Path?, needs_end: Bool) {
   changes = batch.read(source)
   if needs_end and not changes.has_end { fail MissingEnd {} }
 
-  tally = update.apply(folder, changes)
+  match update.apply(folder, changes) {
+    :applied(tally) => print_tally(tally)
+    :already_applied(serial) => Console.print("serial {serial} is already applied")
+  }
+}
+
+fn print_tally(tally: Tally) {
   Console.print(
     "{tally.added} added, {tally.moved} moved, {tally.removed} removed, {tally.unchanged} unchanged"
   )
@@ -68,6 +76,7 @@ fn main() -> u8 {
       BadLine(e) => io.report(1, "prefixes: line {e.line_number}: {e.problem.message}")
       MissingEnd(_) =>
         io.report(1, "prefixes: `end` is missing, so the batch may have been cut short")
+      OutOfOrder(e) => io.report(1, "prefixes: {e}")
       BadNumbers(_) => 1
       io.Error(e) => io.report(2, "prefixes: {e}")
       TooLarge(_) => io.report(2, "prefixes: the table would be too large for its file format")

@@ -625,3 +625,83 @@ test "a table and a journal in an earlier format can be read and changed" with s
     }
   })
 }
+
+const no_change = "0 added, 0 moved, 0 removed, 0 unchanged\n"
+
+test "after its first serial, a table takes only the next, or the same batch again" with scenarios {
+  first = each(0, 41, 999_999_999_999_999_998)
+  next = first + 1
+  with_table(() => {
+    expect output("apply t", "serial {first}\n") == no_change
+    day = "# Tuesday\nserial 00{next}\nadd 2 A\n"
+    expect output("apply t", day) == "1 added, 0 moved, 0 removed, 0 unchanged\n"
+    expect output("apply t", "add 2 B\n") == "0 added, 1 moved, 0 removed, 0 unchanged\n"
+
+    before = saved_pages()
+    expected = "serial {next + 1} is expected next"
+    expect output("apply t", day) == "serial {next} is already applied\n"
+    for other in [day + "\n", day.replace("Tues", "Thurs"), day.replace(" 00", " ")] {
+      expect run_command("apply t", other)
+        == refusal(1, "serial {next} was applied with other text, and {expected}")
+    }
+
+    for wrong in [first, 44] {
+      expect run_command("apply t", "serial {wrong}\n")
+        == refusal(1, "serial {wrong} is out of order, since {expected}")
+    }
+
+    expect saved_pages() == before and output("check t").starts_with("ok: 4 prefixes")
+  })
+}
+
+test "a bad line or a missing `end` is reported before anything about the serial" with scenarios {
+  with_table(() => {
+    _ = output("apply t", "serial 5\n")
+    expect run_command("apply t --end", each("serial 5\n", "serial 9\n")) == missing_end()
+    expect run_command("apply t", "serial 9\nremove x\n")
+      == refusal(1, "line 2: a prefix is one or more digits")
+    expect run_command("apply t", "remove 1\nserial 6\n")
+      == refusal(1, "line 2: only blank lines and comments may come before `serial`")
+    expect run_command("apply t", "serial 1000000000000000000\n")
+      == refusal(1, "line 1: expected `serial N`, where N is 1 to 18 digits")
+  })
+}
+
+test "a long batch is known by all of its bytes, from a file or standard input" with scenarios {
+  text = "# a comment ...\n".repeat(10_000) + "serial 1\n" + long_batch("A") + "# the end\n"
+  with_table(() => {
+    write_file("daily", text)
+    _ = output("apply t daily")
+    expect output("apply t", text) == "serial 1 is already applied\n"
+    for other in ["\n" + text, text.replace("8000", "8001"), text.replace("the end", "THE END")] {
+      expect run_command("apply t", other).exit_code == 1
+    }
+  })
+}
+
+test "of the numbered batches that are sent at once, none goes in twice or out of order"
+    with scenarios {
+  serials = [2, 3, 2, 2]
+  carriers = ["A", "B", "A", "C"]
+  with_table(() => {
+    _ = output("apply t", "serial 1\n")
+    outcomes = simulate(only: [], () => tasks.map_index(4, i => {
+      run_command("apply t", "serial {serials[i]}\nadd 5 {carriers[i]}\n")
+    }))
+
+    // Batch 2 adds the prefix, and batch 3 can only move it.
+    printed = outcomes.map(outcome => copy outcome.stdout)
+    winner = printed.find("1 added, 0 moved, 0 removed, 0 unchanged\n") else panic("one goes in")
+    has_third = printed[1] == "0 added, 1 moved, 0 removed, 0 unchanged\n"
+    expect serials[winner] == 2
+    for i, outcome in outcomes {
+      if i == winner or (i == 1 and has_third) { continue }
+
+      is_twin = carriers[i] == carriers[winner]
+      is_repeat = is_twin and outcome.stdout == "serial 2 is already applied\n"
+      expect is_repeat or (outcome.exit_code == 1 and (has_third or not is_twin))
+    }
+
+    expect output("list t") == "{blocks}add 5 {carriers[if has_third { 1 } else { winner }]}\n"
+  })
+}

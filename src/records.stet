@@ -36,13 +36,43 @@ pub type Pointer = u64 where it > 0
 
 pub data Extent { address: Address, capacity: Size }
 pub data Record { extent: Extent, payload: List<u8> }
-pub data Catalog { threshold: Threshold, root: Pointer? = none, carriers: Pointer? = none }
+
+pub data Catalog {
+  threshold: Threshold,
+  root: Pointer? = none,
+  carriers: Pointer? = none,
+  history: HistoryLink? = none,
+}
+
+// Only a table with a serial has this.
+pub data HistoryLink { pointer: Pointer }
+
+Catalog is Bytes { skip history }
+HistoryLink is Bytes { is_saved = true }
 
 // `fingerprint` is a hash of all the writes so far. `first_free` has the head of a linked list of
 // free extents for each capacity.
 data Header { catalog: Catalog, file_size: Size, fingerprint: u64, first_free: Map<Size, Address> }
 
 Header is Bytes { is_saved = true }
+
+// Earlier versions refuse a field that they don't know, even if it's none. So the history's link
+// follows the rest, and only if there is one.
+fn Header.encode(self) -> List<u8> {
+  var payload = bytes.encode(self)
+  if @catalog.history is some(link) { bytes.encode_to(link, edit payload) }
+  payload
+}
+
+fn Header.decode(payload: [u8]) -> Header? {
+  var at = 0
+  var header = try bytes.try_decode_at<Header>(payload, edit at)
+  if at < payload.size {
+    header.catalog.history = try bytes.try_decode<HistoryLink>(payload[at..])
+  }
+
+  header
+}
 
 // An address or a length doesn't fit in a u32.
 pub data TooLarge {}
@@ -56,14 +86,14 @@ pub type Records { file: JournaledFile, header: Header, pub readonly version: Ve
 pub fn create(folder: Path, threshold: Threshold) {
   catalog = Catalog { threshold }
   header = Header { catalog, file_size: header_capacity, fingerprint: 0, first_free: Map() }
-  var contents = framed(0, bytes.encode(header))
+  var contents = framed(0, header.encode())
   contents.grow_to(header_capacity, 0)
   journaled_file.create(folder, contents)
 }
 
 pub fn Records.open(folder: Path, access: Access) -> Records {
   var file = JournaledFile.open(folder, access)
-  header = bytes.try_decode<Header>(read_payload(file, 0).0)
+  header = Header.decode(read_payload(file, 0).0)
     else fail Damaged { what: "its header is unreadable" }
   if file.size() != header.file_size {
     fail Damaged { what: "it has {file.size()} bytes, and should have {header.file_size}" }
@@ -100,7 +130,7 @@ fn has_foreign_journal(file: JournaledFile, journaled: Header) -> Bool {
 fn stored_header(file: JournaledFile) -> Header? {
   data = try file.stored_start(header_capacity)
   payload = try data.slice(frame_bytes, frame_bytes + Int(data.load_le32(4)))
-  if data.load_le32(0) == checksum(0, payload) { bytes.try_decode<Header>(payload) } else { none }
+  if data.load_le32(0) == checksum(0, payload) { Header.decode(payload) } else { none }
 }
 
 pub fn Records.catalog(self) -> Catalog { @header.catalog }
@@ -260,7 +290,7 @@ pub fn Records.commit(take self, catalog: Catalog) {
 
   @header.catalog = catalog
   @header.file_size = @file.size()
-  @file.write(0, framed(0, bytes.encode(@header)))
+  @file.write(0, framed(0, @header.encode()))
   @file.write(lineage_at, concat([@version.fingerprint.le_bytes(), @header.fingerprint.le_bytes()]))
   (take @file).commit()
 }

@@ -84,9 +84,10 @@ test "the header has room for every free list" {
     length = capacity_for(fitting) - frame_bytes + 1
   }
 
-  catalog = Catalog { threshold: 2110, root: last, carriers: last }
+  history = HistoryLink { pointer: last }
+  catalog = Catalog { threshold: 2110, root: last, carriers: last, history }
   header = Header { catalog, file_size: 1 << 40, fingerprint: u64.max_value(), first_free }
-  expect framed(0, bytes.encode(header)).size <= lineage_at
+  expect framed(0, header.encode()).size <= lineage_at
 }
 
 test "room that's lost or used twice is reported" {
@@ -127,4 +128,24 @@ test "a scan reads and rewrites its records, and leaves those between them alone
   records.accept(scan.finish())
   records.commit(Catalog { threshold: 5 })
   expect pointers.map(address => reopen_and_read(address).payload) == payloads
+}
+
+// As versions from before serials have them.
+data OldCatalog { threshold: Threshold, root: Pointer?, carriers: Pointer? }
+
+data OldHeader {
+  catalog: OldCatalog,
+  file_size: Size,
+  fingerprint: u64,
+  first_free: Map<Size, u32>,
+}
+
+OldHeader is Bytes
+
+test "earlier versions read a header unless it has a history, which they would lose" {
+  history: HistoryLink? = each(none, HistoryLink { pointer: 7 })
+  catalog = Catalog { threshold: 5, root: 3, history }
+  header = Header { catalog, file_size: 4096, fingerprint: 1, first_free: Map() }
+  expect Header.decode(header.encode()) == header
+  expect (bytes.try_decode<OldHeader>(header.encode()) is none) == (history is not none)
 }

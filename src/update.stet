@@ -9,19 +9,29 @@ import cores
 import ./batch { Batch }
 import ./carriers { Carriers }
 import ./changes { Change }
+import ./history { History }
 import ./open_page { Child, OpenPage, fits_in_leaf }
 import ./packed_page
 import ./page { Threshold }
 import ./page_edit { Context, Descent, Editor, Tally }
 import ./records { Catalog, Extent, Pointer, Records, Rewrites, Scan }
+import ./serial { Serial }
 import ./stems { Slot, first_full_stem }
 import ./tree
 
-pub fn apply(folder: Path, take batch: Batch) -> Tally {
+pub type Outcome = applied(Tally) | already_applied(Serial)
+
+pub fn apply(folder: Path, take batch: Batch) -> Outcome {
   // A batch is never reported as done before it has been committed.
-  claim if succeeds { Records.commit returned _ }
+  claim if succeeds and result is :applied(_) { Records.commit returned _ }
 
   var file = Records.open(folder, :writing)
+  var history = History.read(file)
+  if batch.stamp() is some(stamp) {
+    if not history.admits(stamp) { return :already_applied(stamp.serial) }
+    history.advance(stamp)
+  }
+
   var names = Carriers.read(file), ids: List<u32> = [0]
   for name, _ in batch.names.numbers { ids.push(names.id_of(name)) }
   context = Context { spill: take batch.spill, ids, threshold: file.catalog().threshold }
@@ -33,9 +43,10 @@ pub fn apply(folder: Path, take batch: Batch) -> Tally {
   }
 
   root = update.close_waiting(edit file)
-  catalog = Catalog { ..file.catalog(), root, carriers: names.save(edit file) }
+  carriers = names.save(edit file)
+  catalog = Catalog { ..file.catalog(), root, carriers, history: history.save(edit file) }
   file.commit(catalog)
-  update.tally
+  :applied(update.tally)
 }
 
 // A link, by the index of the waiting page that it's in.

@@ -8,7 +8,10 @@ import ./snapshot { Snapshot }
 
 with Fs, Disk, FileInfo, FileControl = FakeDisk.new()
 
-fn run(text: Str) -> Tally { apply("t", batch.parse(text)) }
+fn run(text: Str) -> Tally {
+  :applied(tally) = apply("t", batch.parse(text)) else panic("no batch is sent twice")
+  tally
+}
 
 test "changes to one prefix take effect in the batch's order" {
   records.create("t", 2)
