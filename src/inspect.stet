@@ -1,12 +1,25 @@
-// The commands that read a whole table: list, pages and check.
+// The commands that describe a table: status, list, pages and check.
 import ./carriers { Carriers }
 import ./history { History }
 import ./records { Extent, Records }
 import ./tree
 
-pub fn list_prefixes(folder: Path, with_end: Bool) {
+pub fn status(folder: Path) {
+  // The table is unlocked before anything is printed, so no batch waits on this command's output.
+  history = read_history(folder)
+  latest = history.latest else return Console.print("no serial")
+  Console.print("serial {latest.serial}, 0 can be undone")
+}
+
+fn read_history(folder: Path) -> History { History.read(Records.open(folder, :reading)) }
+
+pub fn list_prefixes(folder: Path, with_serial: Bool, with_end: Bool) {
   file = Records.open(folder, :walking)
   names = Carriers.read(file)
+  if with_serial and History.read(file).latest is some(latest) {
+    Console.print("serial {latest.serial}")
+  }
+
   tree.walk(file, (_, _) => {}, (prefix, id) => Console.print("add {prefix} {names.name_of(id)}"))
   if with_end { Console.print("end") }
 }

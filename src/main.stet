@@ -19,6 +19,7 @@ type Command =
   | create(table: cli.File, Create)  // make an empty table in a folder
   | apply(table: cli.File, batch: cli.File?, Apply)  // apply a batch, from a file or standard input
   | lookup(table: cli.File, numbers: List<Text>)  // route these numbers, or those on standard input
+  | status(table: cli.File)  // print the table's serial, and how many batches can be undone
   | list(table: cli.File, Listing)  // print every prefix, as a batch that would add it
   | pages(table: cli.File)  // print each page's digits, form and entry count
   | check(table: cli.File)  // verify the whole table, and print its totals
@@ -32,7 +33,8 @@ data Apply {
 }
 
 data Listing {
-  end: Bool,  // close with the line `end`, once every prefix has been printed
+  serial: Bool,  // begin with the line `serial N`, if the table has a serial
+  end: Bool,     // close with the line `end`, once every prefix has been printed
 }
 
 Command is cli.Cli
@@ -44,7 +46,8 @@ fn run(command: Command) {
     :create(folder, options) => records.create(folder.path(), options.threshold)
     :apply(folder, source, options) => apply(folder.path(), source?.path(), options.end)
     :lookup(folder, numbers) => lookup_command.run(folder.path(), numbers)
-    :list(folder, options) => inspect.list_prefixes(folder.path(), options.end)
+    :status(folder) => inspect.status(folder.path())
+    :list(folder, options) => inspect.list_prefixes(folder.path(), options.serial, options.end)
     :pages(folder) => inspect.list_pages(folder.path())
     :check(folder) => inspect.check(folder.path())
   }

@@ -705,3 +705,21 @@ test "of the numbered batches that are sent at once, none goes in twice or out o
     expect output("list t") == "{blocks}add 5 {carriers[if has_third { 1 } else { winner }]}\n"
   })
 }
+
+test "status and `list --serial` show the serial, and a copy takes the next day's batch"
+    with scenarios {
+  with_table(() => {
+    expect output("status t") == "no serial\n" and output("list t --serial") == blocks
+    _ = output("apply t", "serial 007\n")
+    _ = output("apply t", "serial 8\n")
+    expect output("list t") == blocks
+    listed = output("list t --serial --end")
+    expect listed == "serial 8\n{blocks}end\n"
+
+    _ = output("create u")
+    _ = output("apply u --end", listed)
+    expect output("status u") == "serial 8, 0 can be undone\n"
+    expect run_command("apply u", "serial 10\n").exit_code == 1
+    expect output("apply u", "serial 9\n") == no_change
+  })
+}

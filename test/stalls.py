@@ -60,6 +60,7 @@ def calls_are_routed_while_nobody_reads(command, numbers=()):
         first = stalled.stdout.readline()
         with arriving_batch() as writer, started(PROGRAM, "check", "t") as checker:
             assert run("lookup t 0000001") == "0000001\tA\t0000001\t3\n"
+            assert run("status t") == "no serial\n"
             if command == "lookup":
                 assert writer.wait(PATIENCE) == 0
 
