@@ -14,7 +14,7 @@ import ./journaled_file { Access, JournaledFile }
 import ./page { Threshold }
 
 const unit_bytes = 32
-const frame_bytes = 8
+pub const frame_bytes = 8
 const first_read_bytes = 2048  // This takes in most pages with one read.
 const free_tag = 'F'
 
@@ -150,15 +150,21 @@ spec fn is_expected(pointer: Pointer, sum: u32) -> Bool {
   pointer >> 32 == sum or pointer >> 32 == 0
 }
 
+// Returns the extent of a record whose payload has this length.
+pub fn extent_of(pointer: Pointer, length: u32) -> Extent {
+  address = Address.of(u32.wrap(pointer)) else fail Damaged { what: "a link leads to its header" }
+  Extent { address, capacity: capacity_for(length) }
+}
+
 // Returns the extent of a record with this checksum and length, if it's the one that's pointed to.
 fn expected_extent(pointer: Pointer, sum: u32, length: u32) -> Extent {
-  address = Address.of(u32.wrap(pointer)) else fail Damaged { what: "a link leads to its header" }
+  extent = extent_of(pointer, length)
   expected = pointer >> 32
   if expected != 0 and expected != sum {
-    fail damaged(address, "isn't the version that's expected")
+    fail damaged(extent.address, "isn't the version that's expected")
   }
 
-  Extent { address, capacity: capacity_for(length) }
+  extent
 }
 
 pub fn damaged(address: Address, problem: Str) -> Damaged {

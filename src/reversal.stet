@@ -1,0 +1,118 @@
+// What takes one batch back: the earlier carrier of each prefix that it changed.
+//
+// Each entry is a *key*, which is the prefix's codes and a zero as big-endian u16s, and then the
+// carrier's id as a little-endian u32, or zero if it had none. So keys sort as a batch's changes
+// do. The entries are in that order, in records of one size, whose room fits any later batch's.
+import ./carriers { Carriers }
+import ./changes { Change, Spill, code_count }
+import ./records { Extent, Pointer, Records }
+import ./stems { Value, first_full_stem }
+
+// With its frame, this fills an extent. Only a single entry is ever longer.
+const chunk_bytes = (16 << 10) - records.frame_bytes
+const carrier_bytes = 4
+
+// A record whose keys are at most `last_key`, and above that of the chunk before it. With `size`,
+// it can be released without being read, so damage in it doesn't outlast its batch.
+pub data Chunk { pointer: Pointer, size: u32, last_key: List<u8> }
+
+pub data Reversal { chunks: List<Chunk> = [] }
+
+// `earlier` has a batch's changes, each with the carrier that it replaced. Those to one prefix have
+// to be in the batch's order, since it's the first that counts.
+pub fn Reversal.store(edit file: Records, from: Spill, earlier: [(Change, u32)]) -> Reversal {
+  var spill = Spill(), groups = List.filled(code_count, List<Change>())
+  for (change, carrier) in earlier {
+    groups[from.code(change, 0)].push(spill.adopt(change, from, carrier))
+  }
+
+  var chunks = List<Chunk>(), payload = List<u8>(), key = List<u8>(), last_key = List<u8>()
+  for edit group in groups {
+    spill.sort(edit group)
+    for change in group {
+      set_key(edit key, spill, change)
+      if key == last_key { continue }
+
+      if not payload.is_empty() and payload.size + key.size + carrier_bytes > chunk_bytes {
+        chunks.push(Chunk.put(edit file, none, payload, last_key))
+        payload.clear()
+      }
+
+      payload.extend(key)
+      payload.put_le32(spill.carrier(change))
+      swap(edit key, edit last_key)
+    }
+  }
+
+  if not payload.is_empty() { chunks.push(Chunk.put(edit file, none, payload, last_key)) }
+  Reversal { chunks }
+}
+
+// Returns the changes that take the batch back, grouped and sorted as a batch's are. Their carriers
+// are the table's own ids.
+pub fn Reversal.load(self, file: Records, names: Carriers) -> (List<List<Change>>, Spill) {
+  var spill = Spill(), groups = List.filled(code_count, List<Change>())
+  for index in 0..@chunks.size {
+    @each_entry(file, index, (key, carrier) => {
+      if Value.of(carrier) is some(id) { _ = names.name_of(id) }
+      change = spill.change(key.size / 2 - 1, carrier, depth => code_in(key, depth) - 1)
+      groups[code_in(key, 0)].push(change)
+    })
+  }
+
+  (groups, spill)
+}
+
+pub fn Reversal.extents(self) -> List<Extent> { @chunks.map(chunk => chunk.extent()) }
+
+fn Chunk.put(edit file: Records, current: Extent?, payload: [u8], last_key: [u8]) -> Chunk {
+  Chunk { pointer: file.put(current, payload), size: u32(payload.size), last_key: copy last_key }
+}
+
+fn Chunk.extent(self) -> Extent { records.extent_of(@pointer, @size) }
+
+// Reads and verifies one chunk.
+fn Reversal.each_entry<E>(self, file: Records, index: Size, visit: fn([u8], u32) fails E) {
+  chunk = @chunks[index]
+  record = file.read(chunk.pointer)
+  damage = records.damaged(record.extent.address, "isn't a list of earlier carriers")
+  if record.payload.size != chunk.size { fail damage }
+
+  var rest = record.payload[..]
+  var previous = if index == 0 { rest[..0] } else { @chunks[index - 1].last_key[..] }
+  while not rest.is_empty() {
+    key = first_key(rest) else fail damage
+    carrier = rest.le32(key.size) else fail damage
+    if key <= previous { fail damage }
+
+    visit(key, carrier)
+    previous = key
+    rest = rest[key.size + carrier_bytes..]
+  }
+
+  if previous > chunk.last_key[..] { fail damage }
+}
+
+fn set_key(edit key: List<u8>, spill: Spill, change: Change) {
+  key.clear()
+  loop {
+    code = spill.code(change, key.size / 2)
+    key.put_be16(u16(code))
+    if code == 0 { return }
+  }
+}
+
+inline fn code_in(key: [u8], depth: Int) -> Int { key.load_be16(2 * depth) }
+
+// Returns none unless the bytes begin with a prefix's key. All of its stems but the last are full.
+fn first_key(entries: [u8]) -> [u8]? {
+  var at = 0
+  loop {
+    code = try entries.be16(at)
+    next = try entries.be16(at + 2)
+    if not (0 < code < code_count) { return none }
+    if next == 0 { return entries[..at + 4] }
+    if code <= first_full_stem { return none }
+    at += 2
+  }
+}
