@@ -1,14 +1,28 @@
 // What a table remembers of its numbered batches.
 import bytes { Bytes }
+import ./carriers { Carriers }
+import ./changes { Change, Spill }
 import ./records { Extent, HistoryLink, Records }
-import ./serial { Serial, Stamp }
+import ./reversal { Reversal }
+import ./serial { Digest, Serial, Stamp }
 
-data SavedHistory { latest: Stamp }
+const max_steps = 10
+
+// A batch that can be undone, and the digest of the one before it.
+data Step { previous_digest: Digest, reversal: Reversal }
+
+data SavedHistory { latest: Stamp, steps: List<Step> }
+  where steps.size <= min(max_steps, latest.serial.number)
 
 SavedHistory is Bytes { is_saved = true }
 
-// `latest` is from the batch that gave the table its serial, if it has one.
-pub type History { pub readonly latest: Stamp? = none, extent: Extent? = none }
+// `latest` is from the batch that gave the table its serial, if it has one. The last of `steps` is
+// that batch's, and the others lead up to it.
+pub type History {
+  pub readonly latest: Stamp? = none,
+  steps: List<Step> = [],
+  extent: Extent? = none,
+}
 
 // A numbered batch is neither the next nor the one that gave the table its serial.
 pub data OutOfOrder { sent: Serial, current: Serial }
@@ -29,8 +43,10 @@ pub fn History.read(file: Records) -> History {
   record = file.read(link.pointer)
   saved = bytes.try_decode<SavedHistory>(record.payload)
     else fail records.damaged(record.extent.address, "isn't a history")
-  History { latest: saved.latest, extent: record.extent }
+  History { latest: saved.latest, steps: saved.steps, extent: record.extent }
 }
+
+pub fn History.undo_count(self) -> Size { @steps.size }
 
 pub spec fn History.expects(self, serial: Serial) -> Bool {
   latest = @latest else return true
@@ -56,18 +72,39 @@ pub fn History.admits(self, stamp: Stamp) -> Bool {
   true
 }
 
-pub fn History.advance(edit self, stamp: Stamp) { @latest = stamp }
+// Makes a batch the latest. Unless it's the first, it's remembered, by the carriers it replaced.
+pub fn History.advance(
+  edit self,
+  edit file: Records,
+  stamp: Stamp,
+  spill: Spill,
+  earlier: [(Change, u32)],
+) {
+  if @latest is some(previous) {
+    if @steps.size == max_steps { @steps.remove(0).reversal.release(edit file) }
+    reversal = Reversal.store(edit file, spill, earlier)
+    @steps.push(Step { previous_digest: previous.digest, reversal })
+  }
+
+  @latest = stamp
+}
 
 // Returns the link for the catalog.
 pub fn History.save(self, edit file: Records) -> HistoryLink? {
-  payload = bytes.encode(SavedHistory { latest: try @latest })
+  payload = bytes.encode(SavedHistory { latest: try @latest, steps: @steps })
   link = file.catalog().history
   if link is some(stored) and file.read(stored.pointer).payload == payload { return link }
 
   HistoryLink { pointer: file.put(@extent, payload) }
 }
 
-// Returns the room that it uses.
-pub fn History.check(self) -> List<Extent> {
-  if @extent is some(own) { [own] } else { [] }
+// Verifies all that's remembered, and returns the room that it uses.
+pub fn History.check(self, file: Records, names: Carriers) -> List<Extent> {
+  var used: List<Extent> = [@extent else return []]
+  for step in @steps {
+    _ = step.reversal.load(file, names)
+    used.append(step.reversal.extents())
+  }
+
+  used
 }

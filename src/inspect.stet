@@ -8,7 +8,7 @@ pub fn status(folder: Path) {
   // The table is unlocked before anything is printed, so no batch waits on this command's output.
   history = read_history(folder)
   latest = history.latest else return Console.print("no serial")
-  Console.print("serial {latest.serial}, 0 can be undone")
+  Console.print("serial {latest.serial}, {history.undo_count()} can be undone")
 }
 
 fn read_history(folder: Path) -> History { History.read(Records.open(folder, :reading)) }
@@ -42,7 +42,7 @@ pub fn check(folder: Path) {
   names = Carriers.read(file)
   var used = List<Extent>(), prefixes = 0, lists = 0, directs = 0
   if file.catalog().carriers is some(pointer) { used.push(file.read(pointer).extent) }
-  used.extend(History.read(file).check())
+  used.extend(History.read(file).check(file, names))
 
   tree.walk(
     file,

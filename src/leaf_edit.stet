@@ -84,7 +84,12 @@ inline fn Editor.append_leaf(
   prove if is_fair { @spare.can_end_link(base, slot, 0) }
   @spare.end_link(slot, 0)
   @tally.added += count
+  if context.can_be_undone { note_as_new(changes[first..end], edit @earlier) }
   end
+}
+
+fn note_as_new(changes: [Change], edit earlier: List<(Change, u32)>) {
+  for change in changes { earlier.push((change, 0)) }
 }
 
 // Also returns whether any of the run's changes goes past the next page.
@@ -188,8 +193,10 @@ inline fn Editor.merge_leaf(
     stem = u16(context.spill.code(changes[at], depth + 1) - 1)
     keep_entries_below(stem, links, edit rest, edit @spare, proof_only(base), proof_only(limit))
 
-    var carrier = rest.take_first_if(links, stem)
+    before = rest.take_first_if(links, stem)
+    var carrier = before
     at = @tally.replay(context, depth, changes, run, at, edit carrier)
+    if context.can_be_undone and before != carrier { @earlier.push((changes[at - 1], before)) }
     if carrier != 0 { @spare.push_leaf_entry(stem, carrier) }
     spec limit = stem + 1
   }

@@ -723,3 +723,19 @@ test "status and `list --serial` show the serial, and a copy takes the next day'
     expect output("apply u", "serial 9\n") == no_change
   })
 }
+
+test "a table remembers ten batches after its first, and reuses the room of older ones"
+    with scenarios {
+  with_table(() => {
+    var sizes = List<Int>()
+    for day in 0..30 {
+      lines = List.filled_by(100, n => "add 5{n.zero_pad(2)} {["Area", "Ported"][day % 2]}\n")
+      _ = output("apply t", "serial {100 + day}\n" + lines.join(""))
+      expect output("status t") == "serial {100 + day}, {min(day, 10)} can be undone\n"
+      expect output("check t").starts_with("ok: 103 prefixes")
+      sizes.push(saved_pages().size)
+    }
+
+    expect sizes[9] < sizes[10] and sizes[10] == sizes[29]
+  })
+}

@@ -37,15 +37,20 @@ pub fn Tally.add(edit self, more: Tally) {
 fn Tally.changed(self) -> Int { @added + @moved + @removed }
 
 // What every page's edit needs. `ids` has the table's id for each of the batch's carriers.
-pub data Context { spill: Spill, ids: List<u32>, threshold: Threshold }
+pub data Context { spill: Spill, ids: List<u32>, threshold: Threshold, can_be_undone: Bool = false }
 
 inline fn Context.carrier(self, change: Change) -> u32 { @ids[@spill.carrier(change)] }
 
 // Changes that are left for the page below a slot, since it has a record or may need one.
 pub data Descent { slot: Slot, child: Child, changes: List<Change> }
 
-// `spare` is kept from page to page for its memory.
-pub data Editor { tally: Tally = Tally {}, spare: Links = Links {} }
+// `earlier` has the changes that had an effect, each with the carrier that it replaced, if the
+// batch can be undone. `spare` is kept from page to page for its memory.
+pub data Editor {
+  tally: Tally = Tally {},
+  earlier: List<(Change, u32)> = [],
+  spare: Links = Links {},
+}
 
 // The changes have to be sorted. Returns whether the page or its leaves changed.
 pub simd fn Editor.apply(
@@ -283,6 +288,7 @@ pub fn Editor.set_prefix(
   before = prefixes.get(stem) else 0
   after = context.carrier(change)
   @tally.count(before, after)
+  if context.can_be_undone and before != after { @earlier.push((change, before)) }
   prefixes.set(stem, Value.of(after))
   before != after
 }

@@ -65,6 +65,10 @@ pub fn Reversal.load(self, file: Records, names: Carriers) -> (List<List<Change>
 
 pub fn Reversal.extents(self) -> List<Extent> { @chunks.map(chunk => chunk.extent()) }
 
+pub fn Reversal.release(take self, edit file: Records) {
+  for chunk in @chunks { file.release(chunk.extent()) }
+}
+
 fn Chunk.put(edit file: Records, current: Extent?, payload: [u8], last_key: [u8]) -> Chunk {
   Chunk { pointer: file.put(current, payload), size: u32(payload.size), last_key: copy last_key }
 }

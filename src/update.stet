@@ -27,26 +27,40 @@ pub fn apply(folder: Path, take batch: Batch) -> Outcome {
 
   var file = Records.open(folder, :writing)
   var history = History.read(file)
-  if batch.stamp() is some(stamp) {
-    if not history.admits(stamp) { return :already_applied(stamp.serial) }
-    history.advance(stamp)
-  }
+  stamp = batch.stamp()
+  if stamp is some(sent) and not history.admits(sent) { return :already_applied(sent.serial) }
 
   var names = Carriers.read(file), ids: List<u32> = [0]
   for name, _ in batch.names.numbers { ids.push(names.id_of(name)) }
-  context = Context { spill: take batch.spill, ids, threshold: file.catalog().threshold }
+  context = Context {
+    spill: take batch.spill,
+    ids,
+    threshold: file.catalog().threshold,
+    can_be_undone: stamp is not none and history.latest is not none,
+  }
 
-  var update = Update.at_root(file, context, take batch.groups), depth: Size = 1
+  (root, tally, earlier) = change_tree(edit file, context, take batch.groups)
+  if stamp is some(sent) { history.advance(edit file, sent, context.spill, earlier) }
+  carriers = names.save(edit file)
+  catalog = Catalog { ..file.catalog(), root, carriers, history: history.save(edit file) }
+  file.commit(catalog)
+  :applied(tally)
+}
+
+// Returns where the root is now, the tally and the editors' `earlier`.
+fn change_tree(
+  edit file: Records,
+  context: Context,
+  take groups: List<List<Change>>,
+) -> (Pointer?, Tally, List<(Change, u32)>) {
+  var update = Update.at_root(file, context, groups), depth: Size = 1
   while not update.visits.is_empty() {
     update.visit_level(edit file, context, depth)
     depth += 1
   }
 
   root = update.close_waiting(edit file)
-  carriers = names.save(edit file)
-  catalog = Catalog { ..file.catalog(), root, carriers, history: history.save(edit file) }
-  file.commit(catalog)
-  :applied(update.tally)
+  (root, update.tally, take update.earlier)
 }
 
 // A link, by the index of the waiting page that it's in.
@@ -65,7 +79,12 @@ data Waiting {
 }
 
 // A page comes after its parent in `waiting`, and `visits` has the next level.
-type Update { waiting: List<Waiting> = [], visits: List<Visit> = [], tally: Tally }
+type Update {
+  waiting: List<Waiting> = [],
+  visits: List<Visit> = [],
+  tally: Tally,
+  earlier: List<(Change, u32)>,
+}
 
 // A group is all of a link's changes, so it's passed down without a copy.
 fn Update.at_root(file: Records, context: Context, take groups: List<List<Change>>) -> Update {
@@ -89,7 +108,7 @@ fn Update.at_root(file: Records, context: Context, take groups: List<List<Change
     descents.push(Descent { slot, child: root.page.links.child(slot), changes: group.take() })
   }
 
-  var update = Update { tally: editor.tally }
+  var update = Update { tally: editor.tally, earlier: take editor.earlier }
   update.wait(root, descents)
   update
 }
@@ -102,8 +121,9 @@ fn Update.wait(edit self, take page: Waiting, take descents: List<Descent>) {
 fn Update.visit_level(edit self, edit file: Records, context: Context, depth: Size) {
   var relocations = List<(List<(Place, Extent?, Settled)>, List<u8>)>()
   for result in take run_jobs(file, context, depth, into_jobs(@visits.take())) {
-    JobResult { tally, rewrites, rewritten, relocated, payloads, waiting } = take result
+    JobResult { tally, earlier, rewrites, rewritten, relocated, payloads, waiting } = take result
     @tally.add(tally)
+    @earlier.append(earlier)
     file.accept(rewrites)
     for (place, pointer) in rewritten { @repoint(place, pointer) }
     relocations.push((relocated, payloads))

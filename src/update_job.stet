@@ -7,6 +7,7 @@ type Settled = in_parent(Child) | packed(start: Size, end: Size)
 // `rewritten` has the pages that stayed where they were, and `relocated` those that couldn't.
 data JobResult {
   tally: Tally,
+  earlier: List<(Change, u32)>,
   rewrites: Rewrites,
   rewritten: List<(Place, Pointer)>,
   relocated: List<(Place, Extent?, Settled)>,
@@ -77,6 +78,7 @@ fn run_job(file: Records, context: Context, depth: Size, take visits: List<Visit
 
   JobResult {
     tally: editor.tally,
+    earlier: take editor.earlier,
     rewrites: scan.finish(),
     rewritten,
     relocated,
