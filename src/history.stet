@@ -1,5 +1,6 @@
 // What a table remembers of its numbered batches.
 import bytes { Bytes }
+import ./batch { Batch }
 import ./carriers { Carriers }
 import ./changes { Change, Spill }
 import ./records { Extent, HistoryLink, Records }
@@ -87,6 +88,16 @@ pub fn History.advance(
   }
 
   @latest = stamp
+}
+
+// Sees that no undo touches a prefix that this correction names, whether or not it changes it.
+pub fn History.keep_correction(edit self, edit file: Records, correction: Batch) {
+  if @steps.is_empty() { return }
+
+  named = correction.groups.flatten()
+  for edit step in @steps {
+    step.reversal.leave_alone(edit file, correction.spill, named)
+  }
 }
 
 // Returns the link for the catalog.

@@ -15,6 +15,7 @@ const carrier_bytes = 4
 // A record whose keys are at most `last_key`, and above that of the chunk before it. With `size`,
 // it can be released without being read, so damage in it doesn't outlast its batch.
 pub data Chunk { pointer: Pointer, size: u32, last_key: List<u8> }
+  where first_key(last_key)?.size == last_key.size
 
 pub data Reversal { chunks: List<Chunk> = [] }
 
@@ -38,8 +39,7 @@ pub fn Reversal.store(edit file: Records, from: Spill, earlier: [(Change, u32)])
         payload.clear()
       }
 
-      payload.extend(key)
-      payload.put_le32(spill.carrier(change))
+      put_entry(edit payload, key, spill.carrier(change))
       swap(edit key, edit last_key)
     }
   }
@@ -61,6 +61,38 @@ pub fn Reversal.load(self, file: Records, names: Carriers) -> (List<List<Change>
   }
 
   (groups, spill)
+}
+
+// Drops the prefixes that these sorted changes name. It reads only the chunks that could have one.
+pub fn Reversal.leave_alone(edit self, edit file: Records, spill: Spill, named: [Change]) {
+  var chunks = List<Chunk>(), rest = named, kept = List<u8>()
+  for index, chunk in @chunks {
+    count = rest.partition_point(change => compare(spill, change, chunk.last_key) <= 0)
+    var ahead = rest[..count]
+    rest = rest[count..]
+    if count == 0 {
+      chunks.push(chunk)
+      continue
+    }
+
+    kept.clear()
+    @each_entry(file, index, (key, carrier) => {
+      while ahead.size > 0 and compare(spill, ahead[0], key) < 0 { ahead = ahead[1..] }
+      if ahead.is_empty() or compare(spill, ahead[0], key) > 0 {
+        put_entry(edit kept, key, carrier)
+      }
+    })
+
+    if kept.is_empty() {
+      file.release(chunk.extent())
+    } else if kept.size < chunk.size {
+      chunks.push(Chunk.put(edit file, chunk.extent(), kept, chunk.last_key))
+    } else {
+      chunks.push(chunk)
+    }
+  }
+
+  @chunks = chunks
 }
 
 pub fn Reversal.extents(self) -> List<Extent> { @chunks.map(chunk => chunk.extent()) }
@@ -95,6 +127,18 @@ fn Reversal.each_entry<E>(self, file: Records, index: Size, visit: fn([u8], u32)
   }
 
   if previous > chunk.last_key[..] { fail damage }
+}
+
+inline fn put_entry(edit payload: List<u8>, key: [u8], carrier: u32) {
+  payload.extend(key)
+  payload.put_le32(carrier)
+}
+
+// The result is negative if the change's prefix comes before the key's, and zero if it's the same.
+inline fn compare(spill: Spill, change: Change, key: [u8]) -> Int {
+  var depth: Size = 0
+  while spill.code(change, depth) == code_in(key, depth) and code_in(key, depth) != 0 { depth += 1 }
+  spill.code(change, depth) - code_in(key, depth)
 }
 
 fn set_key(edit key: List<u8>, spill: Spill, change: Change) {

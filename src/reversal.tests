@@ -1,5 +1,6 @@
 import sim
 import system { FakeDisk }
+import ./batch
 import ./damage { Damaged }
 import ./digits { Digits }
 
@@ -64,8 +65,39 @@ test "it gives back the first earlier carrier of each prefix, in order" (count: 
   expect file.check_space(reversal.extents()) == 0
 }
 
+fn Reversal.correct(edit self, edit file: Records, prefixes: [Text]) {
+  correction = batch.parse(prefixes.map(prefix => "remove {prefix}\n").join(""))
+  @leave_alone(edit file, correction.spill, correction.groups.flatten())
+}
+
+test "corrections take out just the prefixes that they name, and no room is lost" (
+  count: FewEntries,
+  corrections: [FewEntries; 3],
+) {
+  var (file, names) = new_table()
+  var entries = List.filled_by(count, _ => (any_prefix(), u32(Sim.below(4))))
+  var reversal = stored(edit file, entries)
+  for size in corrections {
+    named = List.filled_by(size, _ => any_prefix())
+    reversal.correct(edit file, named)
+    entries.retain(((prefix, _)) => not named.has(prefix))
+    expect reversal.plain(file, names) == first_of_each(entries)
+    expect file.check_space(reversal.extents()) succeeds
+  }
+}
+
+test "a correction reads no chunk that couldn't have one of its prefixes" {
+  var (file, _) = new_table()
+  var reversal = stored(edit file, List.filled_by(5000, n => ("1{n.zero_pad(5)}", u32(1))))
+  expect reversal.chunks.size == 4
+  for index in [0, 2, 3] { file.release(reversal.chunks[index].extent()) }
+
+  reversal.correct(edit file, ["102000", "200000"])
+  expect reversal.correct(edit file, ["100000"]) fails Damaged { .. }
+}
+
 // Returns what's wrong with two chunks that have good checksums. The first has just the prefix 0.
-fn fault_in(payload: [u8], last_key: [u8] = [255]) -> Text? {
+fn fault_in(payload: [u8], last_key: [u8] = [4, 86, 0, 0]) -> Text? {
   var (file, names) = new_table()
   var reversal = stored(edit file, [("0", 1)])
   reversal.chunks.push(Chunk.put(edit file, none, payload, last_key))

@@ -29,6 +29,7 @@ pub fn apply(folder: Path, take batch: Batch) -> Outcome {
   var history = History.read(file)
   stamp = batch.stamp()
   if stamp is some(sent) and not history.admits(sent) { return :already_applied(sent.serial) }
+  if stamp is none { history.keep_correction(edit file, batch) }
 
   var names = Carriers.read(file), ids: List<u32> = [0]
   for name, _ in batch.names.numbers { ids.push(names.id_of(name)) }
