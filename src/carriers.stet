@@ -26,6 +26,8 @@ pub fn Carriers.read(file: Records) -> Carriers {
   Carriers { saved_count: names.size, names, ids, extent }
 }
 
+pub fn Carriers.count(self) -> Size { @names.size }
+
 pub fn unnamed(id: Int) -> Damaged { Damaged { what: "carrier {id} has no name" } }
 
 pub fn Carriers.name_of(self, id: Value) -> Str {

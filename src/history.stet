@@ -39,6 +39,23 @@ pub OutOfOrder is Shown {
   }
 }
 
+pub type CannotUndo =
+  | no_serial
+  | not_latest(asked: Serial, current: Serial)
+  | not_remembered(Serial)
+
+pub CannotUndo is Shown {
+  fn text(self) -> LogLine {
+    match self {
+      :no_serial => "the table has no serial, so nothing can be undone"
+      :not_latest(asked, current) =>
+        "{asked.number} isn't the table's serial, which is {current.number}"
+      :not_remembered(serial) =>
+        "serial {serial.number} can't be undone: it was the table's first, or has been forgotten"
+    }
+  }
+}
+
 pub fn History.read(file: Records) -> History {
   link = file.catalog().history else return History {}
   record = file.read(link.pointer)
@@ -88,6 +105,16 @@ pub fn History.advance(
   }
 
   @latest = stamp
+}
+
+// Makes the batch before this one the latest, and returns what takes this one back.
+pub fn History.take_back(edit self, serial: Serial) -> Reversal {
+  latest = @latest else fail CannotUndo.no_serial
+  if serial != latest.serial { fail CannotUndo.not_latest(serial, latest.serial) }
+
+  step = @steps.pop() else fail CannotUndo.not_remembered(serial)
+  @latest = Stamp { serial: Serial { number: serial.number - 1 }, digest: step.previous_digest }
+  take step.reversal
 }
 
 // Sees that no undo touches a prefix that this correction names, whether or not it changes it.

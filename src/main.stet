@@ -5,19 +5,21 @@ import cli
 import io
 import ./batch { BadLine }
 import ./damage { Damaged }
-import ./history { OutOfOrder }
+import ./history { CannotUndo, OutOfOrder }
 import ./inspect
 import ./journaled_file { Undecided, Unfinished }
 import ./lookup_command { BadNumbers }
 import ./page { Threshold }
 import ./page_edit { Tally }
 import ./records { TooLarge }
+import ./serial { Serial }
 import ./update
 
 // Routes telephone numbers to carriers by their longest stored prefix.
 type Command =
   | create(table: cli.File, Create)  // make an empty table in a folder
   | apply(table: cli.File, batch: cli.File?, Apply)  // apply a batch, from a file or standard input
+  | undo(table: cli.File, serial: Serial)  // take back the latest numbered batch
   | lookup(table: cli.File, numbers: List<Text>)  // route these numbers, or those on standard input
   | status(table: cli.File)  // print the table's serial, and how many batches can be undone
   | list(table: cli.File, Listing)  // print every prefix, as a batch that would add it
@@ -45,6 +47,7 @@ fn run(command: Command) {
   match command {
     :create(folder, options) => records.create(folder.path(), options.threshold)
     :apply(folder, source, options) => apply(folder.path(), source?.path(), options.end)
+    :undo(folder, serial) => print_tally(update.undo(folder.path(), serial))
     :lookup(folder, numbers) => lookup_command.run(folder.path(), numbers)
     :status(folder) => inspect.status(folder.path())
     :list(folder, options) => inspect.list_prefixes(folder.path(), options.serial, options.end)
@@ -80,6 +83,7 @@ fn main() -> u8 {
       MissingEnd(_) =>
         io.report(1, "prefixes: `end` is missing, so the batch may have been cut short")
       OutOfOrder(e) => io.report(1, "prefixes: {e}")
+      CannotUndo(e) => io.report(1, "prefixes: {e}")
       BadNumbers(_) => 1
       io.Error(e) => io.report(2, "prefixes: {e}")
       TooLarge(_) => io.report(2, "prefixes: the table would be too large for its file format")

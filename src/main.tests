@@ -739,3 +739,52 @@ test "a table remembers ten batches after its first, and reuses the room of olde
     expect sizes[9] < sizes[10] and sizes[10] == sizes[29]
   })
 }
+
+test "an undo takes a batch back, and keeps the corrections since" with scenarios {
+  tuesday = "# Tuesday\nserial 0042\nremove 1415\nadd 14155550100 Wrong\nadd 1212 Wrong\n"
+    + "add 44 Wrong\nadd 33 Gaul\nadd 1212 Metro\nend\n"
+  monday = "serial 41\nadd 1 National\nadd 1415 Bay\nadd 14155550100 Zed\nadd 44 Albion\n"
+  scenarios.run(main, autostart: false, () => {
+    _ = output("create t --threshold 2")
+    expect output("apply t", monday) == "4 added, 0 moved, 0 removed, 0 unchanged\n"
+    expect output("apply t --end", tuesday) == "2 added, 3 moved, 1 removed, 0 unchanged\n"
+    expect output("apply t", "add 44 Thames\nadd 33 Gaul\n")
+      == "0 added, 1 moved, 0 removed, 1 unchanged\n"
+    expect output("apply t --end", tuesday) == "serial 42 is already applied\n"
+    expect run_command("apply t", "serial 44\nremove 1\n")
+      == refusal(1, "serial 44 is out of order, since serial 43 is expected next")
+
+    expect output("undo t 42") == "1 added, 1 moved, 1 removed, 0 unchanged\n"
+    expect output("list t --serial --end")
+      == "serial 41\nadd 1 National\nadd 1415 Bay\n"
+        + "add 14155550100 Zed\nadd 33 Gaul\nadd 44 Thames\nend\n"
+    expect output("apply t", monday) == "serial 41 is already applied\n"
+    expect output("apply t", "serial 42\n") == no_change
+  })
+}
+
+test "an undo that's refused says why, and changes nothing" with scenarios {
+  forgotten = "can't be undone: it was the table's first, or has been forgotten"
+  with_table(() => {
+    expect run_command("undo t 0")
+      == refusal(1, "the table has no serial, so nothing can be undone")
+    _ = output("apply t", "serial 0\nadd 2 A\n")
+    expect run_command("undo t 0") == refusal(1, "serial 0 {forgotten}")
+
+    for serial in 1..=11 { _ = output("apply t", "serial {serial}\nadd 2 C{serial}\n") }
+    before = saved_pages()
+    for wrong in [10, 12] {
+      expect run_command("undo t {wrong}")
+        == refusal(1, "{wrong} isn't the table's serial, which is 11")
+    }
+
+    for malformed in ["", "''", "x", "+11", "-1", "11.0", "' 11'", "11 11", "1000000000000000000"] {
+      expect run_command("undo t {malformed}").exit_code == 2
+    }
+
+    expect saved_pages() == before
+    for serial in reverse 2..12 { _ = output("undo t 0{serial}") }
+    expect run_command("undo t 1") == refusal(1, "serial 1 {forgotten}")
+    expect output("list t --serial") == "serial 1\n{blocks}add 2 C1\n"
+  })
+}

@@ -1,4 +1,4 @@
-// Applies a batch to the tree.
+// Applies a batch to the tree, or takes one back.
 //
 // It goes down a level at a time, since the pages of a level don't depend on each other. A page
 // whose changes go on into other records waits for those. So it reads and writes each page once,
@@ -42,10 +42,35 @@ pub fn apply(folder: Path, take batch: Batch) -> Outcome {
 
   (root, tally, earlier) = change_tree(edit file, context, take batch.groups)
   if stamp is some(sent) { history.advance(edit file, sent, context.spill, earlier) }
+  commit(file, root, names, history)
+  :applied(tally)
+}
+
+pub fn undo(folder: Path, serial: Serial) -> Tally {
+  claim if succeeds { Records.commit returned _ }
+
+  var file = Records.open(folder, :writing)
+  var history = History.read(file)
+  reversal = history.take_back(serial)
+
+  names = Carriers.read(file)
+  (groups, spill) = reversal.load(file, names)
+  reversal.release(edit file)
+  ids = List.filled_by(names.count() + 1, id => u32(id))
+  context = Context { spill, ids, threshold: file.catalog().threshold }
+
+  (root, tally, _) = change_tree(edit file, context, groups)
+  commit(file, root, names, history)
+
+  // A prefix that the batch changed and changed back is no part of what the undo did.
+  Tally { ..tally, unchanged: 0 }
+}
+
+// One header links to all three, so they change together or not at all.
+fn commit(take file: Records, root: Pointer?, take names: Carriers, history: History) {
   carriers = names.save(edit file)
   catalog = Catalog { ..file.catalog(), root, carriers, history: history.save(edit file) }
   file.commit(catalog)
-  :applied(tally)
 }
 
 // Returns where the root is now, the tally and the editors' `earlier`.
