@@ -43,3 +43,41 @@ pub fn Model.lookup(self, numbers: [Text]) -> Text {
 
   rows
 }
+
+// A change with no carrier is a removal, and a batch with no serial is a correction.
+pub data Sent { serial: Int?, changes: List<(Text, Text?)> }
+
+pub fn Sent.text(self) -> Text {
+  var text = @serial.map(number => "serial {number}\n") else ""
+  for (prefix, carrier) in @changes {
+    text.add(carrier.map(name => "add {prefix} {name}\n") else "remove {prefix}\n")
+  }
+
+  text
+}
+
+// Every batch so far. An undo strikes one out, so that it was never sent.
+pub data Ledger { batches: List<Sent> = [], undo_count: Int = 0 }
+
+pub fn Ledger.latest(self) -> read Sent? { @batches.last_where(sent => sent.serial is not none) }
+
+pub fn Ledger.send(edit self, take sent: Sent) {
+  if sent.serial is not none and @latest() is not none { @undo_count = min(@undo_count + 1, 10) }
+  @batches.push(sent)
+}
+
+pub fn Ledger.undo(edit self, serial: Int) {
+  @batches.retain(sent => sent.serial != serial)
+  @undo_count -= 1
+}
+
+pub fn Ledger.carriers(self) -> Map<Text, Text> {
+  var carriers = Map<Text, Text>()
+  for sent in @batches {
+    for (prefix, carrier) in sent.changes {
+      if carrier is some(name) { carriers[prefix] = name } else { _ = carriers.swap_remove(prefix) }
+    }
+  }
+
+  carriers
+}

@@ -3,7 +3,7 @@ import sim
 import system { FakeDisk }
 import ./inspect
 import ./lookup { Finder }
-import ./model { Model }
+import ./model { Ledger, Model, Sent }
 import ./snapshot { Snapshot }
 
 with Fs, Disk, FileInfo, FileControl = FakeDisk.new()
@@ -57,13 +57,17 @@ fn expect_same_effect(edit plain: Model, changes: [(Text, Text?)]) {
   }
 
   expect run(text) == tally
+  expect checked_carriers() == plain.carriers
+}
+
+fn checked_carriers() -> Map<Text, Text> {
   expect inspect.check("t") succeeds
 
   file = Records.open("t", :reading)
   names = Carriers.read(file)
   var stored = Map<Text, Text>()
   tree.walk(file, (_, _) => {}, (prefix, id) => stored[prefix] = names.name_of(id))
-  expect stored == plain.carriers
+  stored
 }
 
 // These nest often, and their stems include the first and the last that a page can have.
@@ -94,22 +98,95 @@ test "batch after batch, the tree and the tally agree with a flat map" (
 
 test "across several jobs, pages are rewritten, moved, freed and left alone side by side" {
   run_as_written()
-  page_count = 3 * job_cost / visit_cost
   var plain = Model { threshold: 1 }
   records.create("t", plain.threshold)
-  for round in 0..4 {
-    var changes = List<(Text, Text?)>()
-    for page in 0..page_count {
-      if page % 7 == round { continue }
+  for round in 0..4 { expect_same_effect(edit plain, several_jobs(round)) }
+}
 
-      // A page is missing, a leaf, or a record of one of two sizes.
-      kept = (page >> (2 * round)) % 4
-      for at, ending in ["1", "2", "34"] {
-        carrier: Text? = if at < kept { "C{round}" } else { none }
-        changes.push(("{(page * 7).zero_pad(6)}{ending}", carrier))
-      }
+fn several_jobs(round: Size) -> List<(Text, Text?)> {
+  var changes = List<(Text, Text?)>()
+  for page in 0..3 * job_cost / visit_cost {
+    if page % 7 == round { continue }
+
+    // A page is missing, a leaf, or a record of one of two sizes.
+    kept = (page >> (2 * round)) % 4
+    for at, ending in ["1", "2", "34"] {
+      carrier: Text? = if at < kept { "C{round}" } else { none }
+      changes.push(("{(page * 7).zero_pad(6)}{ending}", carrier))
     }
-
-    expect_same_effect(edit plain, changes)
   }
+
+  changes
+}
+
+fn send(edit ledger: Ledger, take sent: Sent) {
+  _ = run(sent.text())
+  ledger.send(sent)
+  expect_to_match(ledger)
+}
+
+fn expect_to_undo(edit ledger: Ledger, number: Int) {
+  if ledger.undo_count == 0 {
+    expect undo("t", Serial { number }) fails :not_remembered(_)
+    return
+  }
+
+  before = ledger.carriers()
+  ledger.undo(number)
+  after = ledger.carriers()
+  expect undo("t", Serial { number }) == Tally {
+    added: after.count((prefix, _) => not before.has(prefix)),
+    moved: after.count((prefix, name) => before.has(prefix) and before[prefix] != name),
+    removed: before.count((prefix, _) => not after.has(prefix)),
+  }
+
+  expect_to_match(ledger)
+}
+
+fn expect_to_match(ledger: Ledger) {
+  expect checked_carriers() == ledger.carriers()
+  expect History.read(Records.open("t", :reading)).undo_count() == ledger.undo_count
+  if ledger.latest() is some(sent) and sent.serial is some(number) {
+    expect apply("t", batch.parse(sent.text())) == :already_applied(Serial { number })
+  }
+}
+
+type Action = numbered | correction | take_back
+
+test "after each undo, the table is as if that batch had never been sent" (
+  steps: [(Action, u8); 16],
+  is_long: Bool,
+) {
+  var ledger = Ledger {}
+  records.create("t", sim.one_of([0, 1, 2, 5, 64]))
+
+  // Some runs begin with as many batches as a table remembers.
+  lead_in = List.filled(sim.one_of([0, 2, 11]), (Action.numbered, u8(5)))
+  for (action, size) in lead_in + copy steps[..] {
+    add_percent = sim.one_of([100, 60, 10])
+    changes = List.filled_by(size % 50, _ => any_change(if is_long { 18 } else { 9 }, add_percent))
+    serial = ledger.latest()?.serial
+    match action {
+      :numbered => send(edit ledger, Sent { serial: (serial else 6) + 1, changes })
+      :correction => send(edit ledger, Sent { serial: none, changes })
+      :take_back => if serial is some(number) { expect_to_undo(edit ledger, number) }
+    }
+  }
+
+  while ledger.undo_count > 0 and ledger.latest()?.serial is some(number) {
+    expect_to_undo(edit ledger, number)
+  }
+}
+
+test "batches of several jobs and chunks are undone, around a correction" {
+  run_as_written()
+  var ledger = Ledger {}
+  records.create("t", 1)
+  for round in 0..4 {
+    send(edit ledger, Sent { serial: round, changes: several_jobs(round) })
+  }
+
+  changes = several_jobs(4).filter(((prefix, _)) => prefix.contains("3") and prefix.contains("7"))
+  send(edit ledger, Sent { serial: none, changes })
+  for number in reverse 0..4 { expect_to_undo(edit ledger, number) }
 }
