@@ -400,9 +400,9 @@ table Sharing     | user: Int | pages: Permissions | journal: Permissions {
 
 fn table_files() -> List<Text> { main_host().run_function(() => io.list_names("t")) }
 
-// Kills `apply` before this file operation. Returns whether it ended first.
-fn ends_before_kill(operation: Int, changes: Str) -> Bool {
-  sim.pause_at_file_operation(operation, 1m, () => run_command("apply t", changes), sim.kill).1
+// Kills a command before this file operation. Returns whether it ended first.
+fn ends_before_kill(operation: Int, changes: Str, command: Str = "apply t") -> Bool {
+  sim.pause_at_file_operation(operation, 1m, () => run_command(command, changes), sim.kill).1
     is none
 }
 
@@ -786,5 +786,120 @@ test "an undo that's refused says why, and changes nothing" with scenarios {
     for serial in reverse 2..12 { _ = output("undo t 0{serial}") }
     expect run_command("undo t 1") == refusal(1, "serial 1 {forgotten}")
     expect output("list t --serial") == "serial 1\n{blocks}add 2 C1\n"
+  })
+}
+
+// The table `t` has the serial `last`, and the batches since 0 have all moved the prefixes 1 and 2.
+fn with_serial(last: Int, scene: fn()) {
+  with_table(() => {
+    for serial in 0..=last {
+      _ = output("apply t", "serial {serial}\nadd 1 C{serial}\nadd 2 C{serial}\n")
+    }
+
+    scene()
+  })
+}
+
+const numbered_state: List<Text> = ["list t --serial", "status t", "check t"]
+
+// What a table's serial is before each command. Batch 11 makes it forget one.
+table Numbered | last: Int | arguments: Str | input: Str {
+  first        | -1        | "apply t"      | "serial 5\nadd 3 New\n"
+  eleventh     | 10        | "apply t"      | "serial 11\nremove 1\nadd 3 New\n"
+  correction   | 2         | "apply t"      | "add 1 C2\nremove 1415\n"
+  undo         | 2         | "undo t 2"     | ""
+}
+
+test "whatever fails, the prefixes, the serial and what can be undone change together"
+    with scenarios {
+  set_time_limit(120s)
+  command = each(Numbered.all)
+  with_serial(command.last, () => {
+    check_all_or_nothing(command.arguments, input: command.input, reads: numbered_state)
+  })
+}
+
+test "wherever a correction is killed, an undo keeps all of it or none" with scenarios {
+  operation = each(1..=60)
+  with_serial(1, () => {
+    has_ended = ends_before_kill(operation, "add 1 C1\nadd 3 New\n")
+    expect has_ended or operation < 60  // So no moment was left out.
+    _ = output("undo t 1")
+    listed = output("list t")
+    expect listed.contains("add 1 C1") == listed.contains("add 3 New") and listed.contains("2 C0")
+  })
+}
+
+test "whichever disk call fails, the exit code says whether the undo is in force" with scenarios {
+  earlier_calls = each(0..=60)
+  with_serial(1, () => {
+    before = output("list t --serial")
+    main_host().edit_disk(disk => disk.failing_calls = [earlier_calls])
+    exit_code = run_command("undo t 1").exit_code
+    main_host().edit_disk(disk => {
+      if earlier_calls == 60 { expect disk.failing_calls.size == 1 }  // So no call was left out.
+      disk.failing_calls = []
+    })
+
+    if exit_code is not 0 | 4 {
+      expect exit_code == 2 and output("list t --serial") == before
+      _ = output("undo t 1")
+    }
+
+    expect output("list t --serial") == before.replace("C1", "C0").replace("serial 1", "serial 0")
+  })
+}
+
+test "wherever `undo` is killed, its journal is as private as the pages" with scenarios {
+  with_serial(1, () => {
+    give_pages((0o600, 7, 7))
+    var operation = 1
+    while read_file_bytes("t/journal") is none {
+      expect not ends_before_kill(operation, "", "undo t 1")
+      expect table_files().all(name => permissions_of(name).0 == 0o600)
+      operation += 1
+    }
+
+    expect permissions_of("journal") == (0o600, 7, 7)
+  })
+}
+
+table Racing | arguments: Str | input: Str {
+  next       | "apply t"      | "serial 3\nadd 1 Next\n"
+  rival      | "apply t"      | "serial 3\nadd 2 Rival\n"
+  repaired   | "apply t"      | "serial 2\nadd 2 Repaired\n"
+  correction | "apply t"      | "add 1 C2\n"
+  undo       | "undo t 2"     | ""
+  status     | "status t"     | ""
+}
+
+test "two numbered commands at once act as if one ran after the other" (
+  first: Racing,
+  second: Racing,
+) with scenarios {
+  set_time_limit(120s)
+  with_serial(2, () => {
+    check_concurrent(
+      first.arguments,
+      second.arguments,
+      reads: numbered_state,
+      first_input: first.input,
+      second_input: second.input,
+    )
+  })
+}
+
+test "a running lookup sees an undo" with scenarios {
+  count = each(1, many)
+  with_serial(1, () => {
+    process = start_command("lookup t")
+    process.type_text("1212\n".repeat(count))
+    rows = "1212\tC1\t1\t1\n".repeat(count)
+    expect becomes_true(1s, () => process.stdout() == rows)
+
+    _ = output("undo t 1")
+    process.type_text("1212\n")
+    process.close_input()
+    expect process.wait_for_exit(1s) == 0 and process.stdout() == "{rows}1212\tC0\t1\t1\n"
   })
 }
