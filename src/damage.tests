@@ -2,11 +2,13 @@
 import io
 import system { FakeDisk }
 import ./batch
+import ./history { CannotUndo, History }
 import ./inspect
 import ./journal { Writes }
 import ./journaled_file { Unfinished }
 import ./lookup { Finder }
 import ./records { Records }
+import ./serial { Serial }
 import ./snapshot { Snapshot }
 import ./tree
 import ./update
@@ -204,6 +206,83 @@ test "a journal mends a header that a power cut tore or garbled" {
         expect mended[..8] == after[..8] and mended[4096..] == after[4096..]
         expect inspect.check("t") succeeds
       }
+    }
+  }
+}
+
+// After these, the last two batches can be undone.
+const days: List<Text> = [
+  "serial 1\nadd 1 A\nadd 1415 B\nadd 14155550100 A\n",
+  "serial 2\nadd 1 B\nadd 4420123 B\n",
+  "serial 3\nremove 1415\nadd 14155550100 B\n",
+]
+
+fn file_after_days() -> List<u8> {
+  records.create("t", 64)
+  for day in days { change(day) }
+  io.read("t/pages")
+}
+
+// Undoes all that it can in this file, and returns each serial's rows. It stops early at damage,
+// and an undo that finds some has to leave the file alone.
+fn rows_back_from(file: [u8]) -> List<(Serial, List<u8>)> {
+  io.save("t/pages", file)
+  var seen = List<(Serial, List<u8>)>()
+  loop {
+    latest = History.read(Records.open("t", :reading)).latest catch Damaged(_) { return seen }
+    serial = latest?.serial else panic("the table has a serial")
+    rows = cached_rows(dialed) catch Damaged(_) { return seen }
+    seen.push((serial, rows))
+
+    before = io.read("t/pages")
+    _ = update.undo("t", serial) catch Damaged(_) | CannotUndo(_) {
+      expect io.read("t/pages") == before and not io.exists("t/journal")
+      return seen
+    }
+  }
+}
+
+fn passes_check(file: [u8]) -> Bool {
+  io.save("t/pages", file)
+  inspect.check("t") catch Damaged(_) { return false }
+  true
+}
+
+test "a damaged byte never makes an undo go wrong, and `check` reports any that stops one" {
+  run_as_written()
+  good = file_after_days()
+  right = rows_back_from(good)
+  expect right.size == 3
+  for at in 0..good.size {
+    if 256 <= at < 4096 { continue }  // That's the header's padding.
+
+    var damaged = copy good
+    damaged[at] ^= u8(1 << (at % 8))
+    seen = rows_back_from(damaged)
+    expect seen == right[..seen.size] and (seen == right or not passes_check(damaged))
+  }
+}
+
+test "whichever stretch of its writes is lost, what can be undone is old, new or reported" {
+  run_as_written()
+  before = file_after_days()
+  match each("serial 4\n", "serial 4\nadd 1 A\n", "add 1 B\n", "remove 1415\n", "undo") {
+    "undo" => _ = update.undo("t", Serial { number: 3 })
+    text => change(text)
+  }
+
+  after = io.read("t/pages")
+  unwritten = before + List.filled(after.size - before.size, u8(0))
+  (old_rows, new_rows) = (rows_back_from(before), rows_back_from(after))
+  expect old_rows != new_rows
+
+  edges = edges_of(after)
+  for index, start in edges {
+    for end in edges[index + 1..] {
+      stale = concat([after[..start], unwritten[start..end], after[end..]])
+      right = if start == 0 { old_rows } else { new_rows }
+      seen = rows_back_from(stale)
+      expect seen == right[..seen.size] and (seen == right or not passes_check(stale))
     }
   }
 }

@@ -903,3 +903,25 @@ test "a running lookup sees an undo" with scenarios {
     expect process.wait_for_exit(1s) == 0 and process.stdout() == "{rows}1212\tC0\t1\t1\n"
   })
 }
+
+test "damage in what's remembered stops only what needs it, until its batch is forgotten"
+    with scenarios {
+  with_serial(0, () => {
+    _ = output("apply t", "serial 1\nadd 3 C0\n")
+
+    // This is the entry that says that the prefix 3 had no carrier, after its record's length.
+    var damaged = saved_pages()
+    at = damaged.find_bytes([8, 0, 0, 0, 0, 4, 0, 0, 0, 0, 0, 0]) else panic("it's remembered")
+    damaged[at + 8] = 1
+    write_file("t/pages", damaged)
+
+    report = refusal(3, "the table is damaged: the record at byte {at - 4} has a wrong checksum")
+    expect run_command("check t") == report and run_command("undo t 1") == report
+    expect run_command("apply t", "remove 3\n") == report and saved_pages() == damaged
+    expect output("lookup t 3") == "3\tC0\t3\t1\n"
+    expect output("status t") == "serial 1, 1 can be undone\n"
+
+    for serial in 2..=11 { _ = output("apply t", "serial {serial}\n") }
+    expect output("check t").starts_with("ok: 5 prefixes")
+  })
+}
