@@ -42,3 +42,21 @@ report("lookup", run("lookup table", "dialed"))
 report("list", run("list table"))
 report("pages", run("pages table"))
 print(f"file {os.path.getsize('table/pages') >> 20} MB, answers {answers.hexdigest()[:16]}")
+
+# The same days again with serials, and then taken back. The last is also sent as a correction.
+shutil.rmtree("table")
+for serial, name in enumerate(["load"] + [f"day{day}" for day in range(10)]):
+    with open(name) as plain, open(f"numbered{serial}", "w") as numbered:
+        numbered.write(f"serial {serial}\n")
+        shutil.copyfileobj(plain, numbered)
+os.sync()
+
+run("create table")
+report("serial load", run("apply table numbered0"))
+report("ten serials", *(run(f"apply table numbered{serial}") for serial in range(1, 11)))
+report("lookup", run("lookup table", "dialed"))
+print(f"file {os.path.getsize('table/pages') >> 20} MB")
+report("ten undos", *(run(f"undo table {serial}") for serial in range(10, 0, -1)))
+for serial in range(1, 11):
+    run(f"apply table numbered{serial}")
+report("correction", run("apply table day9"))
