@@ -133,7 +133,11 @@ pub fn History.save(self, edit file: Records) -> HistoryLink? {
   link = file.catalog().history
   if link is some(stored) and file.read(stored.pointer).payload == payload { return link }
 
-  HistoryLink { pointer: file.put(@extent, payload) }
+  in_use = @steps.flat_map(step => step.reversal.extents()).sum(extent => extent.capacity)
+  HistoryLink {
+    pointer: file.put(@extent, payload),
+    peak_bytes: max(in_use, link?.peak_bytes else 0),
+  }
 }
 
 // Verifies all that's remembered, and returns the room that it uses.

@@ -38,7 +38,7 @@ fn Printer.print(edit self, take rows: Rows) {
 }
 
 // Reading pages one by one for this much input takes about as long as loading them all.
-fn is_worth_loading(input_bytes: Int, file_bytes: Size) -> Bool {
+fn is_worth_loading(input_bytes: Int, file_bytes: Int) -> Bool {
   input_bytes >= max(32 << 10, file_bytes / 512) and file_bytes <= snapshot.max_file_bytes
 }
 
@@ -63,7 +63,8 @@ fn answer_stdin(folder: Path, take finder: Finder) -> Printer {
 
     // Both of these unlock the table as they return, so no batch waits on this command's input or
     // output.
-    if demand.has_tried_loading or not is_worth_loading(demand.input_bytes, file.file_size()) {
+    if demand.has_tried_loading
+        or not is_worth_loading(demand.input_bytes, file.size_without_history()) {
       printer.print(finder.rows(file, lines))
       continue
     }

@@ -44,8 +44,9 @@ pub data Catalog {
   history: HistoryLink? = none,
 }
 
-// Only a table with a serial has this.
-pub data HistoryLink { pointer: Pointer }
+// Only a table with a serial has this. `peak_bytes` is the most room that its batches to undo have
+// had at once.
+pub data HistoryLink { pointer: Pointer, peak_bytes: Size }
 
 Catalog is Bytes { skip history }
 HistoryLink is Bytes { is_saved = true }
@@ -135,6 +136,11 @@ fn stored_header(file: JournaledFile) -> Header? {
 
 pub fn Records.catalog(self) -> Catalog { @header.catalog }
 pub fn Records.file_size(self) -> Size { @file.size() }
+
+// The size that the file would have with nothing to undo, or less if pages have reused that room.
+pub fn Records.size_without_history(self) -> Int {
+  @file.size() - (@header.catalog.history?.peak_bytes else 0)
+}
 
 fn offset_of(address: Address) -> Size { Int(address) * unit_bytes }
 

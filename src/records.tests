@@ -84,7 +84,7 @@ test "the header has room for every free list" {
     length = capacity_for(fitting) - frame_bytes + 1
   }
 
-  history = HistoryLink { pointer: last }
+  history = HistoryLink { pointer: last, peak_bytes: 1 << 40 }
   catalog = Catalog { threshold: 2110, root: last, carriers: last, history }
   header = Header { catalog, file_size: 1 << 40, fingerprint: u64.max_value(), first_free }
   expect framed(0, header.encode()).size <= lineage_at
@@ -143,7 +143,7 @@ data OldHeader {
 OldHeader is Bytes
 
 test "earlier versions read a header unless it has a history, which they would lose" {
-  history: HistoryLink? = each(none, HistoryLink { pointer: 7 })
+  history: HistoryLink? = each(none, HistoryLink { pointer: 7, peak_bytes: 32 })
   catalog = Catalog { threshold: 5, root: 3, history }
   header = Header { catalog, file_size: 4096, fingerprint: 1, first_free: Map() }
   expect Header.decode(header.encode()) == header

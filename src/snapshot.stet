@@ -53,14 +53,13 @@ const block_size = 10 * slot_count
 // The bytes begin with the empty page, and then the root's offset.
 const root_link_at = packed_page.empty_common_bytes
 
-// Returns none if some page can't be read. That only concerns a lookup that visits the page.
+// Returns none if the pages take more than `max_file_bytes`, or if one can't be read. That only
+// concerns a lookup that visits the page.
 pub fn Snapshot.load(take file: Records) -> Snapshot? {
-  require file.file_size() <= max_file_bytes
-
   labels = Labels.read(file)
   bytes = load_pages(file) catch failure {
     match failure {
-      Damaged(_) | io.Error(_) => return none
+      Damaged(_) | io.Error(_) | TooManyPages(_) => return none
     }
   }
 
@@ -169,12 +168,16 @@ data Unloaded { pointer: Pointer, link_at: Size }
 // Some packed pages, the links in them, and the room that their records take in the file.
 data Loaded { bytes: List<u8> = [], links: List<Unloaded> = [], file_bytes: Int = 0 }
 
+// There are too many to hold, or else some page has two links to it.
+data TooManyPages {}
+
 const pages_per_job = 128
 
 // Verifies and packs every page, a level at a time.
 fn load_pages(file: Records) -> List<u8> {
   var all = Loaded { bytes: List.filled(root_link_at + 4, u8(0)) }
-  all.bytes.reserve(file.file_size())
+  max_bytes = min(file.file_size(), max_file_bytes)
+  all.bytes.reserve(max_bytes)
   if file.catalog().root is some(pointer) {
     all.links.push(Unloaded { pointer, link_at: root_link_at })
   }
@@ -183,17 +186,16 @@ fn load_pages(file: Records) -> List<u8> {
     var level = all.links.take()
     level.sort_by_int(link => records.offset_in(link.pointer))
     if level.size <= pages_per_job {
-      all.add(load_job(file, level), file.file_size())
+      all.add(load_job(file, level), max_bytes)
       continue
     }
 
-    file_size = file.file_size()
     all = cores.fold(
       level.chunks(pages_per_job).list(),
       :any_order,
       all,
       links => load_job(file, links),
-      (edit loaded, take job) => loaded.add(job, file_size),
+      (edit loaded, take job) => loaded.add(job, max_bytes),
     )
   }
 
@@ -234,10 +236,10 @@ fn load_job(file: Records, links: [Unloaded]) -> (Loaded, List<(Size, Size)>) {
   (job, offsets)
 }
 
-fn Loaded.add(edit self, more: (Loaded, List<(Size, Size)>), file_size: Size) {
+fn Loaded.add(edit self, more: (Loaded, List<(Size, Size)>), max_bytes: Size) {
   (job, offsets) = more
   @file_bytes += job.file_bytes
-  if @file_bytes > file_size { fail Damaged { what: "a page has two links to it" } }
+  if @file_bytes > max_bytes { fail TooManyPages {} }
 
   start = @bytes.size
   for (link_at, offset) in offsets { @bytes.store_le32(link_at, u32(start + offset)) }

@@ -10,9 +10,9 @@ rng = random.Random(1)
 exchanges = [f"1{area}{office}" for area in range(200, 210) for office in range(200, 500)]
 
 
-def run(command, text=""):
+def run(command, text="", *operands):
     return subprocess.run(
-        [PROGRAM, command, "t"], input=text, stdout=subprocess.PIPE, text=True, check=True
+        [PROGRAM, command, "t", *operands], input=text, stdout=subprocess.PIPE, text=True, check=True
     ).stdout
 
 
@@ -54,6 +54,15 @@ def verify(table):
     run("check")
 
 
+def kill_once_journaled(command, operand, delay=0):
+    writer = subprocess.Popen([PROGRAM, command, "t", operand], stdout=subprocess.DEVNULL)
+    while writer.poll() is None and not os.path.exists("t/journal"):
+        time.sleep(0.0002)
+    time.sleep(delay)
+    writer.kill()
+    writer.wait()
+
+
 # The root gets every entry that a page can have.
 full_root = [str(n).zfill(length) for length in (1, 2, 3) for n in range(10**length)]
 full_root += [f"{n:03}5" for n in range(1000)]
@@ -71,13 +80,7 @@ for delay in (0, 0.002, 0.01):
     with open("batch", "w") as file:
         file.write(batch(changes.items()))
 
-    writer = subprocess.Popen([PROGRAM, "apply", "t", "batch"], stdout=subprocess.DEVNULL)
-    while writer.poll() is None and not os.path.exists("t/journal"):
-        time.sleep(0.0002)
-    time.sleep(delay)
-    writer.kill()
-    writer.wait()
-
+    kill_once_journaled("apply", "batch", delay)
     table = changed(table, changes)
     verify(table)
     run("apply")
@@ -109,6 +112,22 @@ for cores in ("1", "4"):
 changes = {prefix: f"Own{prefix}" for prefix in numbers(560_000) + ["1200", "120120"]}
 run("apply", batch(changes.items()))
 table.update(changes)
+verify(table)
+
+# A numbered batch empties the table, and is killed. So is its undo, after a correction.
+run("apply", "serial 1\n")
+with open("batch", "w") as file:
+    file.write("serial 2\n" + batch((prefix, None) for prefix in table))
+kill_once_journaled("apply", "batch")
+assert run("list", "", "--serial") == "serial 2\n"
+assert run("apply", "", "batch") == "serial 2 is already applied\n"
+
+changes = with_carriers(numbers(30_000))
+changes.update({prefix: None for prefix in rng.sample(list(table), 30_000) if prefix != very_long})
+run("apply", batch(changes.items()))
+kill_once_journaled("undo", "2")
+assert run("status") == "serial 1, 0 can be undone\n"
+table = changed(table, changes)
 verify(table)
 
 run("apply", batch((prefix, None) for prefix in table))

@@ -44,6 +44,31 @@ def long_lookups_agree_on_both_sides_of_the_loading_limit():
         excess = os.path.getsize("t/pages") - MAX_LOADED_BYTES
         assert (excess > 0) == is_over and abs(excess) < 4 << 20
         expect_routes(pages.stop)
+        assert lookup_loads_the_table() != is_over
+
+
+def lookup_loads_the_table():
+    """Tells by the memory that a long lookup of one number takes."""
+    with open("dialed", "w+") as dialed:
+        dialed.write(f"{exception(0)}\n" * 500_000)
+        dialed.seek(0)
+        reader = subprocess.Popen([PROGRAM, "lookup", "t"], stdin=dialed, stdout=subprocess.DEVNULL)
+        _, status, usage = os.wait4(reader.pid, 0)
+    assert status == 0
+    return usage.ru_maxrss << 10 > MAX_LOADED_BYTES // 2
+
+
+def what_can_be_undone_does_not_count_toward_the_loading_limit():
+    run("create t --threshold 0")
+    run("apply t", "serial 1\n" + "".join(f"add {exception(page)} A\n" for page in range(208_000)))
+    assert os.path.getsize("t/pages") < MAX_LOADED_BYTES
+
+    # These fit in the slots that their pages already have.
+    blocks = (f"{page:06}{block}" for page in range(208_000) for block in range(2))
+    run("apply t", "serial 2\n" + "".join(f"add {block} A\n" for block in blocks))
+    assert os.path.getsize("t/pages") > MAX_LOADED_BYTES and lookup_loads_the_table()
+    run("undo t 2")
+    assert lookup_loads_the_table()
 
 
 def crc32c(data):
@@ -84,6 +109,7 @@ def a_batch_past_the_last_address_is_refused_whole():
 
 for case in (
     long_lookups_agree_on_both_sides_of_the_loading_limit,
+    what_can_be_undone_does_not_count_toward_the_loading_limit,
     a_batch_past_the_last_address_is_refused_whole,
 ):
     try:
