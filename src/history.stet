@@ -24,6 +24,7 @@ pub type History {
   steps: List<Step> = [],
   extent: Extent? = none,
 }
+  claim @steps.size <= 10 and (@latest is not none or @steps.is_empty())
 
 // A numbered batch is neither the next nor the one that gave the table its serial.
 pub data OutOfOrder { sent: Serial, current: Serial }
@@ -71,6 +72,17 @@ pub spec fn History.expects(self, serial: Serial) -> Bool {
   serial.number == latest.serial.number + 1
 }
 
+// Whether this has the serial before the other's, and one batch fewer to undo.
+pub spec fn History.is_just_before(self, later: History) -> Bool {
+  @latest is some(latest)
+    and later.has_serial(latest.serial.number + 1)
+    and @steps.size == later.steps.size - 1
+}
+
+pub spec fn History.has_serial(self, number: Int) -> Bool {
+  @latest is some(latest) and latest.serial.number == number
+}
+
 // Returns false for a batch that's already applied.
 pub fn History.admits(self, stamp: Stamp) -> Bool {
   claim if @expects(stamp.serial) {
@@ -98,6 +110,14 @@ pub fn History.advance(
   spill: Spill,
   earlier: [(Change, u32)],
 ) {
+  claim if succeeds { @latest == stamp }
+  claim if succeeds and old @latest is none { @steps.is_empty() }
+  claim if succeeds and old @latest is some(previous) {
+    @steps.size == min(old @steps.size + 1, 10)
+      and @steps[@steps.size - 1].previous_digest == previous.digest
+      and @steps[..@steps.size - 1] == (old @steps).last_items(9)
+  }
+
   if @latest is some(previous) {
     if @steps.size == max_steps { @steps.remove(0).reversal.release(edit file) }
     reversal = Reversal.store(edit file, spill, earlier)
@@ -109,6 +129,14 @@ pub fn History.advance(
 
 // Makes the batch before this one the latest, and returns what takes this one back.
 pub fn History.take_back(edit self, serial: Serial) -> Reversal {
+  claim succeeds == ((old self).has_serial(serial.number) and old @steps.size > 0)
+  claim if succeeds { @is_just_before(old self) }
+  claim if succeeds and (old @steps).last() is some(last) {
+    result == last.reversal
+      and @latest?.digest == last.previous_digest
+      and @steps + [last] == old @steps
+  }
+
   latest = @latest else fail CannotUndo.no_serial
   if serial != latest.serial { fail CannotUndo.not_latest(serial, latest.serial) }
 
@@ -119,6 +147,8 @@ pub fn History.take_back(edit self, serial: Serial) -> Reversal {
 
 // Sees that no undo touches a prefix that this correction names, whether or not it changes it.
 pub fn History.keep_correction(edit self, edit file: Records, correction: Batch) {
+  claim @latest == old @latest and @steps.size == old @steps.size
+
   if @steps.is_empty() { return }
 
   named = correction.groups.flatten()

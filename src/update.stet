@@ -24,6 +24,25 @@ pub type Outcome = applied(Tally) | already_applied(Serial)
 pub fn apply(folder: Path, take batch: Batch) -> Outcome {
   // A batch is never reported as done before it has been committed.
   claim if succeeds and result is :applied(_) { Records.commit returned _ }
+  claim if succeeds and result is :already_applied(_) {
+    any History.read(_) returned found {
+      found.latest is not none and found.latest == (old batch).stamp()
+    }
+  }
+
+  // It goes in by one commit, along with its serial, and only if that's the next. A correction
+  // leaves the serial alone.
+  claim Records.commit.calls.size <= 1
+  claim before Records.commit(_, _) { History.save returned _ }
+  claim before History.save(saved, _) {
+    any History.read(_) returned found {
+      if (old batch).serial is some(sent) {
+        found.expects(sent) and saved.has_serial(sent.number)
+      } else {
+        saved.latest == found.latest
+      }
+    }
+  }
 
   var file = Records.open(folder, :writing)
   var history = History.read(file)
@@ -48,6 +67,15 @@ pub fn apply(folder: Path, take batch: Batch) -> Outcome {
 
 pub fn undo(folder: Path, serial: Serial) -> Tally {
   claim if succeeds { Records.commit returned _ }
+
+  // It goes in by one commit, only for the table's serial, and takes that back by one.
+  claim Records.commit.calls.size <= 1
+  claim before Records.commit(_, _) { History.save returned _ }
+  claim before History.save(saved, _) {
+    any History.read(_) returned found {
+      found.has_serial(serial.number) and saved.is_just_before(found)
+    }
+  }
 
   var file = Records.open(folder, :writing)
   var history = History.read(file)
