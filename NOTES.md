@@ -49,6 +49,7 @@ An undo is a batch under all of these rules, and those below.
   unchanged. Its tally counts each prefix once, and leaves out one that the batch changed back.
 - A table remembers ten batches to undo, never the one that gave it its first serial. One that it
   has forgotten doesn't come back after an undo, and its room is reused.
+- An undo that's run again exits with 1, since its N is no longer the table's serial.
 - Damage to what's remembered of a batch stops `check`, that batch's undo, and a correction that
   needs the damaged record, until the batch is forgotten. Damage to the record of the serial also
   stops `status`, `list --serial` and every batch. Neither stops a lookup or a plain `list`.
@@ -72,7 +73,8 @@ An undo is a batch under all of these rules, and those below.
 - A killed batch may leave `journal.draft`. Nothing reads it, and the next batch removes it.
 - Only `create`, `apply` and `undo` write to a table's folder.
 - The file never shrinks, and keeps the names of carriers that are no longer used. To compact a
-  table, copy it to a new one as README.md shows, and hold batches back until the swap.
+  table, copy it to a new one as README.md shows, and hold batches back until the swap. The copy has
+  nothing to undo.
 - A batch that would start a record past 128 GiB is refused.
 - A table or a journal that an earlier version wrote still opens. Once a batch has changed the
   table, versions whose links had no checksums take it for damaged. A write that they lost isn't

@@ -28,28 +28,56 @@ command that drives it.
 |-|-|
 | `create TABLE [--threshold N]` | Makes an empty table in a folder. A page with over N entries, 64 by default, is a direct table |
 | `apply TABLE [BATCH] [--end]` | Applies the `add PREFIX CARRIER` and `remove PREFIX` lines of a file or standard input, all or none. With `--end`, they have to close with the line `end` |
+| `undo TABLE N` | Takes back batch N, which has to be the table's serial, and prints a tally of what that did |
 | `lookup TABLE [NUMBERS...]` | Prints each number, its carrier, the prefix that matched and the page reads. With no numbers, it answers lines of standard input as they arrive |
-| `list TABLE [--end]` | Prints every prefix, as a batch. With `--end`, it then prints `end`, if it listed them all |
+| `status TABLE` | Prints the table's serial and how many batches can be undone, or `no serial` |
+| `list TABLE [--serial] [--end]` | Prints every prefix, as a batch. With `--serial`, it begins with the table's serial, if it has one. With `--end`, it then prints `end`, if it listed them all |
 | `pages TABLE` | Prints each page's digits, form and entry count |
-| `check TABLE` | Verifies every page and free list, and prints totals |
+| `check TABLE` | Verifies every page and free list and what's remembered for undo, and prints totals |
 
-It exits with 1 for a bad line or number or a missing `end`, 2 for a bad command line or a file that
-can't be read or written, and 3 for a damaged table. 4 means that the batch is in force, but only in
-the journal, and 5 that the disk failed twice, so the batch may be in force or not. After 1, 2 or 3,
-it isn't. If its output can't be written, `lookup` exits with 2, and the others with 101, or 141 for
-a closed pipe. `apply` prints its tally only once the batch is in force.
+It exits with 1 for a bad line or number, a missing `end`, a wrong serial or a batch that can't be
+undone, 2 for a bad command line or a file that can't be read or written, and 3 for a damaged table.
+4 means that the batch or undo is in force, but only in the journal, and 5 that the disk failed
+twice, so it may be in force or not. After 1, 2 or 3, it isn't. If its output can't be written,
+`lookup` exits with 2, and the others with 101, or 141 for a closed pipe. `apply` and `undo` print
+their tally only once the change is in force.
 
 Any batch may close with `end`, to show that it's whole. Without `--end`, `apply` doesn't ask for
 that, so a batch that's cut off at the end of a line is applied as far as it goes. To copy a table
-safely, use the option on both sides:
+safely, use the option on both sides. With `--serial`, the copy takes the next day's batch, though
+it has nothing to undo:
 
     $ prefixes create new --threshold 2
-    $ prefixes list routes --end | prefixes apply new --end
+    $ prefixes list routes --serial --end | prefixes apply new --end
     3 added, 0 moved, 0 removed, 0 unchanged
 
 After an `apply` that was killed or met a disk error, run it again, or apply an empty batch. Lookups
 are right in the meantime, but slower, since they read any journal that's left. Whatever the umask, a
 journal has the permissions of `pages`, and its owner and group as far as the system allows.
+
+### Serials and undo
+
+A batch may begin with `serial N`, where N is 1 to 18 digits. A table with no serial accepts any N,
+and after that only the next. If the batch that gave the table its serial is sent again, byte for
+byte, nothing changes and the exit code is 0. A batch with no serial is a *correction*, which leaves
+the serial alone.
+
+    $ echo 'serial 41' | prefixes apply routes
+    0 added, 0 moved, 0 removed, 0 unchanged
+    $ printf 'serial 42\nremove 1415\nadd 44 Wrong\n' | prefixes apply routes
+    0 added, 1 moved, 1 removed, 0 unchanged
+    $ echo 'serial 44' | prefixes apply routes
+    prefixes: serial 44 is out of order, since serial 43 is expected next
+    $ echo 'add 44 Thames' | prefixes apply routes
+    0 added, 1 moved, 0 removed, 0 unchanged
+    $ prefixes status routes
+    serial 42, 1 can be undone
+    $ prefixes undo routes 42
+    1 added, 0 moved, 0 removed, 0 unchanged
+
+The table is now what it would be had batch 42 never been sent: 1415 is back, 44 keeps its
+correction, and the serial is 41. A table remembers ten batches to undo, but never the one that gave
+it its first serial. An `undo` that was killed can be run again, and exits with 1 if it had gone in.
 
 ## How it works
 
@@ -66,9 +94,13 @@ journal has the permissions of `pages`, and its owner and group as far as the sy
   on all cores. Its writes are saved as `TABLE/journal`, made in place and synced, and then the
   journal is removed. This assumes that a power cut harms no bytes but those being written. A batch
   has to fit in memory.
+- **History** (src/history.stet, src/reversal.stet). One record has the serial, the SHA-256 of its
+  batch, and links to what each remembered batch replaced: about 14 bytes for each changed prefix,
+  in records of 16 KiB. A correction takes its prefixes out of those, and an undo applies what's
+  left as a batch. They're all in `pages`, so one journal covers them and the tree.
 - **Lookups** (src/lookup_command.stet). A short one reads just the pages that it visits, through a
-  cache. A long one loads the whole table, if the file is at most 512 MiB, and answers on all cores
-  until a batch changes it.
+  cache. A long one loads the whole table, if the file is at most 512 MiB without the room for
+  undo, and answers on all cores until a batch changes it.
 - **Turns** (src/turns.stet). A batch queues with `list`, `pages` and `check` in order of arrival,
   and only then with lookups. The queues are byte locks on `pages`, beside its flock. So a table has
   to be where the two kinds are independent, as on Linux's local disks, and not on NFS or a Mac.
@@ -76,7 +108,8 @@ journal has the permissions of `pages`, and its owner and group as far as the sy
 Tables and journals that earlier versions wrote still open. A batch converts the pages that it
 changes, and gives the links to them checksums. Rebuild a table from before those checksums, by
 copying it as above, since lost writes can go unnoticed in it (rule 7 in NOTES.md). That also gives
-a first version's table the full speed and the smaller file.
+a first version's table the full speed and the smaller file. Versions from before serials refuse a
+table once it has one.
 
 ## Speed
 
@@ -91,6 +124,10 @@ it. These are for four cores, with input and output in files:
 
 The file is 30 MB, and was 267 MB. Over half of a daily batch's time goes to writing and syncing. A
 command that looks up one number takes 2 ms.
+
+With serials, the ten batches take about 1.3 s and their undos 1.1 s, and remembering them adds
+13 MB to the file. A correction also rewrites the remembered records that have its prefixes, so a
+large one takes longer after large numbered batches.
 
 ## What's proved, and what isn't
 
@@ -135,6 +172,19 @@ carriers, dividing it at the root, carrying it from level to level, giving recor
 keeping a leaf that's edited in place within the threshold. Random batches are compared with a flat
 map: the prefixes, the tally, each page's form, and both kinds of lookup.
 
+**Serials and undo.** Proved, of the history that a command reads and the one that it saves:
+- A numbered batch is committed only if the table has no serial or it's the next, and its serial is
+  then the table's. The next is never refused as out of order. A correction leaves the serial alone.
+- A batch is reported as already applied only if it has the table's serial and the saved hash.
+- An undo is committed only for the table's serial, and only if a batch is remembered. It takes the
+  serial back by one, and leaves one batch fewer to undo.
+- At most ten batches are remembered. Adding one forgets only the oldest, and only if there were ten.
+- `apply` and `undo` each commit at most once, after saving the history.
+
+That an undo restores the right carriers and keeps corrections is only tested, against a model that
+replays all the other batches. So are parsing the serial, hashing the text, reading back a saved
+history, and the locks that keep two commands from acting on the same one.
+
 **The files.** Proved:
 - However a batch's writes overlap, a read through the journal gives the latest at each byte, and
   the file's own byte elsewhere. Applying the journal writes just those bytes, and all of them,
@@ -151,10 +201,10 @@ list, and the owner of every slot in each direct table that's read. A record's c
 so random damage gets past it about once in four billion times.
 
 **Also only tested:**
-- That a batch survives whole or vanishes, with a simulated kill, power cut or disk error at each
-  file operation, and with real kills.
+- That a batch or an undo survives whole or vanishes, along with the serial and what can be undone,
+  with a simulated kill, power cut or disk error at each file operation, and with real kills.
 - That a changed byte or a lost write is reported or changes no answer. NOTES.md has the limits.
-- That `apply`'s exit code says whether the batch is in force, whichever disk call fails.
+- That the exit code says whether a batch or an undo is in force, whichever disk call fails.
 - That a journal is refused beside pages from another time, and a batch if its file changes while
   it's read. Noticing that change relies on the file's size and time. A running lookup relies on
   the time of `pages` to notice a lost header.
