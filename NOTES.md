@@ -78,6 +78,7 @@ An undo is a batch under all of these rules, and those below.
 - A batch that would start a record past 128 GiB is refused.
 - A table or a journal that an earlier version wrote still opens. Once a batch has changed the
   table, versions whose links had no checksums take it for damaged. A write that they lost isn't
-  noticed. Versions from before serials take a table that has one for damaged, and still open others.
+  noticed. Versions from before serials take a table that has one for damaged, and still open
+  others.
 - A lookup fails for damage only in a record that it visits. A page shares one with its leaves.
   In an empty table, every command also reads the first record of each free list.

@@ -52,8 +52,8 @@ it has nothing to undo:
     3 added, 0 moved, 0 removed, 0 unchanged
 
 After an `apply` that was killed or met a disk error, run it again, or apply an empty batch. Lookups
-are right in the meantime, but slower, since they read any journal that's left. Whatever the umask, a
-journal has the permissions of `pages`, and its owner and group as far as the system allows.
+are right in the meantime, but slower, since they read any journal that's left. Whatever the umask,
+a journal has the permissions of `pages`, and its owner and group as far as the system allows.
 
 ### Serials and undo
 
@@ -82,10 +82,10 @@ it its first serial. An `undo` that was killed can be run again, and exits with 
 ## How it works
 
 - **Pages** (src/packed_page.stet). Each page of the digit tree consumes three digits. A sparse one
-  is a short sorted list. A crowded one is a direct table, with 10, 100 or 1,000 slots as its longest
-  prefix needs, and each short prefix copied into the slots that no longer one owns. It keeps the
-  originals, to restore them after a removal. A short list with no links is a *leaf*, and is stored
-  with the page above it.
+  is a short sorted list. A crowded one is a direct table, with 10, 100 or 1,000 slots as its
+  longest prefix needs, and each short prefix copied into the slots that no longer one owns. It
+  keeps the originals, to restore them after a removal. A short list with no links is a *leaf*, and
+  is stored with the page above it.
 - **Records** (src/records.stet). Pages and carriers' names are checksummed records in
   `TABLE/pages`. One is rewritten where it is unless it needs another size of room, and freed room
   is reused. Each link, and the header, holds the checksum of the record that it leads to, so an old
@@ -174,16 +174,18 @@ map: the prefixes, the tally, each page's form, and both kinds of lookup.
 
 **Serials and undo.** Proved, of the history that a command reads and the one that it saves:
 - A numbered batch is committed only if the table has no serial or it's the next, and its serial is
-  then the table's. The next is never refused as out of order. A correction leaves the serial alone.
+  then the table's. The check on the serial always passes the next. A correction leaves the serial
+  alone.
 - A batch is reported as already applied only if it has the table's serial and the saved hash.
 - An undo is committed only for the table's serial, and only if a batch is remembered. It takes the
   serial back by one, and leaves one batch fewer to undo.
-- At most ten batches are remembered. Adding one forgets only the oldest, and only if there were ten.
+- At most ten batches are remembered. Adding one forgets only the oldest, and only if there were
+  ten.
 - `apply` and `undo` each commit at most once, after saving the history.
 
 That an undo restores the right carriers and keeps corrections is only tested, against a model that
-replays all the other batches. So are parsing the serial, hashing the text, reading back a saved
-history, and the locks that keep two commands from acting on the same one.
+replays all the other batches. So are parsing the serial, hashing the text, storing a history and
+reading it back, and the locks that keep two commands from acting on the same one.
 
 **The files.** Proved:
 - However a batch's writes overlap, a read through the journal gives the latest at each byte, and

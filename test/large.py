@@ -11,9 +11,7 @@ exchanges = [f"1{area}{office}" for area in range(200, 210) for office in range(
 
 
 def run(command, text="", *operands):
-    return subprocess.run(
-        [PROGRAM, command, "t", *operands], input=text, stdout=subprocess.PIPE, text=True, check=True
-    ).stdout
+    return subprocess.check_output([PROGRAM, command, "t", *operands], input=text, text=True)
 
 
 def numbers(count):
