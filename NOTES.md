@@ -1,8 +1,10 @@
 # Notes
 
 ## Open questions
-- Do a serial's leading zeros count toward its 18 digits? The ticket says that they "don't count",
-  so any number of them is accepted, and the limit is on the digits after them.
+- What should an undo do after a move? The ticket for `move` doesn't say, so rule 12 decides: the
+  move counts as if it had run without the undone batch. A prefix that the batch took from FROM
+  comes back as TO's, and one that it gave to FROM goes back to its earlier carrier. A script of
+  `add` lines differs, since that's a correction, and the undo leaves its prefixes alone.
 
 ## Rules that must always hold
 1. A call goes to the carrier of the longest stored prefix of its number.
@@ -26,8 +28,11 @@
 11. No numbered batch goes in twice or out of order, even when several are sent at once.
 12. After an undo, every number routes as if that batch had never been sent.
 13. Whatever fails, the prefixes, the serial and what can be undone change together or not at all.
+14. After a move, each number that went to FROM goes to TO, by the same prefix, and every other
+    number goes where it did.
+15. Whatever fails, all of FROM's prefixes move or none do.
 
-An undo is a batch under all of these rules, and those below.
+An undo or a move is a batch under all of these rules, and those below. A move isn't a correction.
 
 ## Other rules
 - A prefix or a number is one or more digits, of any length. A leading `+` is dropped, and leading
@@ -41,8 +46,8 @@ An undo is a batch under all of these rules, and those below.
 - `end` is spaced like any other line, needs its newline, and isn't in the tally. Anything after it
   but blank lines and comments is a bad line. A bad line is reported before a missing `end`.
 - `serial N` is spaced like any other line, and isn't in the tally. N has no sign, and may be 0.
-  After anything but blank lines and comments, it's a bad line. A bad line or a missing `end` is
-  reported before a wrong serial.
+  Its leading zeros don't count toward its 18 digits. After anything but blank lines and comments,
+  it's a bad line. A bad line or a missing `end` is reported before a wrong serial.
 - A numbered batch is known by the SHA-256 of all its bytes, comments included. Once batch N is
   undone, it's batch N-1 that is "already applied". On a copy, that's the listing that made it.
 - An undo leaves alone each prefix that a later correction named, even in a line that was tallied as
@@ -50,9 +55,15 @@ An undo is a batch under all of these rules, and those below.
 - A table remembers ten batches to undo, never the one that gave it its first serial. One that it
   has forgotten doesn't come back after an undo, and its room is reused.
 - An undo that's run again exits with 1, since its N is no longer the table's serial.
-- Damage to what's remembered of a batch stops `check`, that batch's undo, and a correction that
-  needs the damaged record, until the batch is forgotten. Damage to the record of the serial also
-  stops `status`, `list --serial` and every batch. Neither stops a lookup or a plain `list`.
+- A move whose tally is all zeros still gives TO the prefixes that an undo would have given back to
+  FROM. If there are none of those either, it writes nothing.
+- A move's names are checked before its table is opened. One that looks like an option goes after
+  `--`.
+- A move reads every page, so damage in any of them stops it.
+- Damage to what's remembered of a batch stops `check`, that batch's undo, every move, and a
+  correction that needs the damaged record, until the batch is forgotten. Damage to the record of
+  the serial also stops `status`, `list --serial` and every batch. Neither stops a lookup or a plain
+  `list`.
 - One threshold, set when the table is created, serves both directions. A page that hovers around it
   changes form each time that it crosses.
 - A page's entries are the prefixes that end in it and its links, and not the copies in its slots.
@@ -71,7 +82,7 @@ An undo is a batch under all of these rules, and those below.
   `pages` gives to both, and `apply` warns if that's less. A later chmod of `pages` doesn't reach a
   journal that's already there.
 - A killed batch may leave `journal.draft`. Nothing reads it, and the next batch removes it.
-- Only `create`, `apply` and `undo` write to a table's folder.
+- Only `create`, `apply`, `undo` and `move` write to a table's folder.
 - The file never shrinks, and keeps the names of carriers that are no longer used. To compact a
   table, copy it to a new one as README.md shows, and hold batches back until the swap. The copy has
   nothing to undo.
