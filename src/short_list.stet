@@ -66,6 +66,19 @@ pub fn ShortList.set(edit self, key: EntryKey, value: Value?) {
   }
 }
 
+// Returns how many entries had the value.
+pub fn ShortList.replace_value(edit self, from: Value, to: Value) -> Int {
+  var count = 0
+  for edit entry in @entries {
+    if entry.value == from {
+      entry.value = to
+      count += 1
+    }
+  }
+
+  count
+}
+
 pub fn ShortList.longest(self, dialed: Stem) -> Match? {
   claim if result is some(found) {
     found.length <= length_of(dialed) and @get(cut(dialed, found.length)) == found.carrier
