@@ -5,6 +5,7 @@
 // do. The entries are in that order, in records of one size, whose room fits any later batch's.
 import ./carriers { Carriers }
 import ./changes { Change, Spill, code_count }
+import ./handover { Handover }
 import ./records { Extent, Pointer, Records }
 import ./stems { Value, first_full_stem }
 
@@ -93,6 +94,22 @@ pub fn Reversal.leave_alone(edit self, edit file: Records, spill: Spill, named: 
   }
 
   @chunks = chunks
+}
+
+// Rewrites the chunks that would give a prefix back to the carrier that's handing over.
+pub fn Reversal.hand_over(edit self, edit file: Records, handover: Handover) {
+  var payload = List<u8>()
+  for index in 0..@chunks.size {
+    var is_changed = false
+    payload.clear()
+    @each_entry(file, index, (key, carrier) => {
+      if carrier == handover.from { is_changed = true }
+      put_entry(edit payload, key, handover.carrier_after(carrier))
+    })
+
+    edit chunk = @chunks[index]
+    if is_changed { chunk.pointer = file.put(chunk.extent(), payload) }
+  }
 }
 
 pub fn Reversal.extents(self) -> List<Extent> { @chunks.map(chunk => chunk.extent()) }

@@ -96,6 +96,17 @@ test "a correction reads no chunk that couldn't have one of its prefixes" {
   expect reversal.correct(edit file, ["100000"]) fails Damaged { .. }
 }
 
+test "a handover changes just that carrier's entries, and takes no more room" (count: FewEntries) {
+  var (file, names) = new_table()
+  entries = List.filled_by(count, _ => (any_prefix(), u32(Sim.below(4))))
+  var reversal = stored(edit file, entries)
+  reversal.hand_over(edit file, Handover { from: 1, to: 3 })
+
+  expected = entries.map(((prefix, id)) => (copy prefix, if id == 1 { u32(3) } else { id }))
+  expect reversal.plain(file, names) == first_of_each(expected)
+  expect file.check_space(reversal.extents()) == 0
+}
+
 // Returns what's wrong with two chunks that have good checksums. The first has just the prefix 0.
 fn fault_in(payload: [u8], last_key: [u8] = [4, 86, 0, 0]) -> Text? {
   var (file, names) = new_table()
