@@ -3,6 +3,7 @@ import bytes { Bytes }
 import ./batch { Batch }
 import ./carriers { Carriers }
 import ./changes { Change, Spill }
+import ./handover { Handover }
 import ./records { Extent, HistoryLink, Records }
 import ./reversal { Reversal }
 import ./serial { Digest, Serial, Stamp }
@@ -155,6 +156,12 @@ pub fn History.keep_correction(edit self, edit file: Records, correction: Batch)
   for edit step in @steps {
     step.reversal.leave_alone(edit file, correction.spill, named)
   }
+}
+
+// Sees that an undo gives the new carrier what it would have given back to the old one. Had its
+// batch never been sent, those prefixes would have been handed over with the rest.
+pub fn History.hand_over(edit self, edit file: Records, handover: Handover) {
+  for edit step in @steps { step.reversal.hand_over(edit file, handover) }
 }
 
 // Returns the link for the catalog.

@@ -4,6 +4,7 @@ import ./page { Page }
 import ./page_format
 import ./records { Catalog }
 import ./stems { Entry, link_below, stem_of }
+import ./update
 
 with Fs, Disk, FileInfo, FileControl = FakeDisk.new()
 
@@ -38,4 +39,11 @@ test fault_with_root {
   list_of([link_to(root_address)]) => "the record at byte 4096 has two links to it"
   list_of([link_to(1000)])         => "the record at byte 32000 is cut short"
   list_of([prefix])                => "carrier 7 has no name"
+}
+
+test "a move reports a loop of links, and doesn't follow it forever" {
+  _ = fault_with_root(list_of([link_to(root_address)]))
+  expect update.move("t", "A", "B") fails Damaged {
+    what: "the record at byte 4096 has two links to it",
+  }
 }

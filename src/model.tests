@@ -44,8 +44,9 @@ pub fn Model.lookup(self, numbers: [Text]) -> Text {
   rows
 }
 
-// A change with no carrier is a removal, and a batch with no serial is a correction.
-pub data Sent { serial: Int?, changes: List<(Text, Text?)> }
+// A change with no carrier is a removal, and a batch with no serial is a correction. A move has
+// just the names that it's from and to.
+pub data Sent { serial: Int?, changes: List<(Text, Text?)>, move: (Text, Text)? = none }
 
 pub fn Sent.text(self) -> Text {
   var text = @serial.map(number => "serial {number}\n") else ""
@@ -56,7 +57,7 @@ pub fn Sent.text(self) -> Text {
   text
 }
 
-// Every batch so far. An undo strikes one out, so that it was never sent.
+// Every batch and move so far. An undo strikes a batch out, so that it was never sent.
 pub data Ledger { batches: List<Sent> = [], undo_count: Int = 0 }
 
 pub fn Ledger.latest(self) -> read Sent? { @batches.last_where(sent => sent.serial is not none) }
@@ -74,6 +75,12 @@ pub fn Ledger.undo(edit self, serial: Int) {
 pub fn Ledger.carriers(self) -> Map<Text, Text> {
   var carriers = Map<Text, Text>()
   for sent in @batches {
+    if sent.move is some((from, to)) {
+      for prefix in carriers.keys() {
+        if carriers[prefix] == from { carriers[prefix] = to }
+      }
+    }
+
     for (prefix, carrier) in sent.changes {
       if carrier is some(name) { carriers[prefix] = name } else { _ = carriers.swap_remove(prefix) }
     }

@@ -136,6 +136,7 @@ fn stored_header(file: JournaledFile) -> Header? {
 
 pub fn Records.catalog(self) -> Catalog { @header.catalog }
 pub fn Records.file_size(self) -> Size { @file.size() }
+pub fn Records.has_changes(self) -> Bool { @file.has_changes() }
 
 // The size that the file would have with nothing to undo, or less if pages have reused that room.
 pub fn Records.size_without_history(self) -> Int {
@@ -156,10 +157,13 @@ spec fn is_expected(pointer: Pointer, sum: u32) -> Bool {
   pointer >> 32 == sum or pointer >> 32 == 0
 }
 
+pub fn address_in(pointer: Pointer) -> Address {
+  Address.of(u32.wrap(pointer)) else fail Damaged { what: "a link leads to its header" }
+}
+
 // Returns the extent of a record whose payload has this length.
 pub fn extent_of(pointer: Pointer, length: u32) -> Extent {
-  address = Address.of(u32.wrap(pointer)) else fail Damaged { what: "a link leads to its header" }
-  Extent { address, capacity: capacity_for(length) }
+  Extent { address: address_in(pointer), capacity: capacity_for(length) }
 }
 
 // Returns the extent of a record with this checksum and length, if it's the one that's pointed to.

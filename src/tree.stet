@@ -76,8 +76,7 @@ pub fn walk<E>(
       :record(pointer) => {
         record = file.read(pointer)
         extent = record.extent
-        if seen.has(extent.address) { fail records.damaged(extent.address, "has two links to it") }
-        seen.add(extent.address)
+        mark_seen(edit seen, extent.address)
         is_direct = decode(extent.address, record.payload, edit page)
         on_page(digits, PageSummary {
           entry_count: page.entry_count(),
@@ -90,6 +89,11 @@ pub fn walk<E>(
       }
     }
   }
+}
+
+pub fn mark_seen(edit seen: Set<Address>, address: Address) {
+  if seen.has(address) { fail records.damaged(address, "has two links to it") }
+  seen.add(address)
 }
 
 fn last_to_first(page: OpenPage, extent: Extent, start: Size) -> List<Unvisited> {

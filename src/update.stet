@@ -1,4 +1,4 @@
-// Applies a batch to the tree, or takes one back.
+// Applies a batch to the tree, takes one back, or moves all of a carrier's prefixes.
 //
 // It goes down a level at a time, since the pages of a level don't depend on each other. A page
 // whose changes go on into other records waits for those. So it reads and writes each page once,
@@ -9,12 +9,13 @@ import cores
 import ./batch { Batch }
 import ./carriers { Carriers }
 import ./changes { Change }
+import ./handover { Handover }
 import ./history { History }
 import ./open_page { Child, OpenPage, fits_in_leaf }
 import ./packed_page
 import ./page { Threshold }
 import ./page_edit { Context, Descent, Editor, Tally }
-import ./records { Catalog, Extent, Pointer, Records, Rewrites, Scan }
+import ./records { Address, Catalog, Extent, Pointer, Records, Rewrites, Scan }
 import ./serial { Serial }
 import ./stems { Slot, first_full_stem }
 import ./tree
@@ -94,6 +95,21 @@ pub fn undo(folder: Path, serial: Serial) -> Tally {
   Tally { ..tally, unchanged: 0 }
 }
 
+// The names have to differ.
+pub fn move(folder: Path, from: Str, to: Str) -> Tally {
+  var file = Records.open(folder, :writing)
+  var history = History.read(file), names = Carriers.read(file)
+  handover = Handover { from: names.id_of(from), to: names.id_of(to) }
+  history.hand_over(edit file, handover)
+
+  var update = Update.for_handover(file, handover)
+  root = update.run(edit file, :handover(handover))
+
+  // If nothing was found, a name that's new isn't worth saving.
+  if file.has_changes() { commit(file, root, names, history) }
+  update.tally
+}
+
 // One header links to all three, so they change together or not at all.
 fn commit(take file: Records, root: Pointer?, take names: Carriers, history: History) {
   carriers = names.save(edit file)
@@ -107,15 +123,13 @@ fn change_tree(
   context: Context,
   take groups: List<List<Change>>,
 ) -> (Pointer?, Tally, List<(Change, u32)>) {
-  var update = Update.at_root(file, context, groups), depth: Size = 1
-  while not update.visits.is_empty() {
-    update.visit_level(edit file, context, depth)
-    depth += 1
-  }
-
-  root = update.close_waiting(edit file)
+  var update = Update.for_changes(file, context, groups)
+  root = update.run(edit file, :changes(context))
   (root, update.tally, take update.earlier)
 }
+
+// What's done to each page that's visited.
+type Work = changes(read Context) | handover(Handover)
 
 // A link, by the index of the waiting page that it's in.
 data Place { parent: Size, slot: Slot }
@@ -132,6 +146,12 @@ data Waiting {
   new_children: List<(Slot, Child)> = [],
 }
 
+fn Waiting.root(file: Records) -> Waiting {
+  root = Waiting { place: none, extent: none, page: OpenPage {}, is_changed: false }
+  (page, extent) = tree.read_page(file, file.catalog().root else return root)
+  Waiting { ..root, page, extent }
+}
+
 // A page comes after its parent in `waiting`, and `visits` has the next level.
 type Update {
   waiting: List<Waiting> = [],
@@ -141,14 +161,8 @@ type Update {
 }
 
 // A group is all of a link's changes, so it's passed down without a copy.
-fn Update.at_root(file: Records, context: Context, take groups: List<List<Change>>) -> Update {
-  var root = Waiting { place: none, extent: none, page: OpenPage {}, is_changed: false }
-  if file.catalog().root is some(pointer) {
-    (page, extent) = tree.read_page(file, pointer)
-    root = Waiting { ..root, page, extent }
-  }
-
-  var editor = Editor {}, descents = List<Descent>()
+fn Update.for_changes(file: Records, context: Context, take groups: List<List<Change>>) -> Update {
+  var root = Waiting.root(file), editor = Editor {}, descents = List<Descent>()
   for code, edit group in groups {
     ending = group.partition_point(change => context.spill.code(change, 1) == 0)
     for change in group[..ending] {
@@ -167,14 +181,59 @@ fn Update.at_root(file: Records, context: Context, take groups: List<List<Change
   update
 }
 
+fn Update.for_handover(file: Records, handover: Handover) -> Update {
+  var root = Waiting.root(file), update = Update { tally: Tally {}, earlier: [] }
+  var descents = List<Descent>()
+  root.is_changed = hand_over(handover, edit root.page, edit update.tally, edit descents)
+  update.wait(root, descents)
+  update
+}
+
+// Any page may have some of the carrier's prefixes, so this goes on into every record below.
+// Returns whether the page or its leaves changed.
+fn hand_over(
+  handover: Handover,
+  edit page: OpenPage,
+  edit tally: Tally,
+  edit descents: List<Descent>,
+) -> Bool {
+  for link, stored in page.links.pointers {
+    if Pointer.of(stored) is some(pointer) {
+      descents.push(Descent { slot: page.links.slots[link], child: :record(pointer), changes: [] })
+    }
+  }
+
+  moved = handover.apply(edit page)
+  tally.moved += moved
+  moved > 0
+}
+
+// Returns where the root is now.
+fn Update.run(edit self, edit file: Records, work: Work) -> Pointer? {
+  var depth: Size = 1, seen = Set<Address>()
+  while not @visits.is_empty() {
+    // A batch goes only as deep as its prefixes, but a handover would follow a loop forever.
+    if work is :handover(_) {
+      for pointer in @visits.filter_map(visit => visit.pointer()) {
+        tree.mark_seen(edit seen, records.address_in(pointer))
+      }
+    }
+
+    @visit_level(edit file, work, depth)
+    depth += 1
+  }
+
+  @close_waiting(edit file)
+}
+
 fn Update.wait(edit self, take page: Waiting, take descents: List<Descent>) {
   for descent in take descents { @visits.push(Visit { parent: @waiting.size, descent }) }
   @waiting.push(page)
 }
 
-fn Update.visit_level(edit self, edit file: Records, context: Context, depth: Size) {
+fn Update.visit_level(edit self, edit file: Records, work: Work, depth: Size) {
   var relocations = List<(List<(Place, Extent?, Settled)>, List<u8>)>()
-  for result in take run_jobs(file, context, depth, into_jobs(@visits.take())) {
+  for result in take run_jobs(file, work, depth, into_jobs(@visits.take())) {
     JobResult { tally, earlier, rewrites, rewritten, relocated, payloads, waiting } = take result
     @tally.add(tally)
     @earlier.append(earlier)
@@ -194,20 +253,18 @@ fn Update.visit_level(edit self, edit file: Records, context: Context, depth: Si
 
 fn run_jobs(
   file: Records,
-  context: Context,
+  work: Work,
   depth: Size,
   take jobs: Deque<List<Visit>>,
 ) -> List<JobResult> {
-  if jobs.size == 1 and jobs.pop_front() is some(only) {
-    return [run_job(file, context, depth, only)]
-  }
+  if jobs.size == 1 and jobs.pop_front() is some(only) { return [run_job(file, work, depth, only)] }
 
   (results, _) = cores.fold_stream(
     jobs,
     (edit left) => left.pop_front(),
     :in_order,
     List<JobResult>(),
-    (take visits) => run_job(file, context, depth, visits),
+    (take visits) => run_job(file, work, depth, visits),
     (edit done, take result) => done.push(result),
   )
   results

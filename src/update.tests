@@ -143,6 +143,12 @@ fn expect_to_undo(edit ledger: Ledger, number: Int) {
   expect_to_match(ledger)
 }
 
+fn expect_to_move(edit ledger: Ledger, from: Str, to: Str) {
+  expect move("t", from, to) == Tally { moved: ledger.carriers().count((_, name) => name == from) }
+  ledger.send(Sent { serial: none, changes: [], move: (from, to) })
+  expect_to_match(ledger)
+}
+
 fn expect_to_match(ledger: Ledger) {
   expect checked_carriers() == ledger.carriers()
   expect History.read(Records.open("t", :reading)).undo_count() == ledger.undo_count
@@ -151,7 +157,7 @@ fn expect_to_match(ledger: Ledger) {
   }
 }
 
-type Action = numbered | correction | take_back
+type Action = numbered | correction | take_back | move
 
 test "after each undo, the table is as if that batch had never been sent" (
   steps: [(Action, u8); 16],
@@ -170,6 +176,11 @@ test "after each undo, the table is as if that batch had never been sent" (
       :numbered => send(edit ledger, Sent { serial: (serial else 6) + 1, changes })
       :correction => send(edit ledger, Sent { serial: none, changes })
       :take_back => if serial is some(number) { expect_to_undo(edit ledger, number) }
+      :move => {
+        // Only a move ever gives D a prefix.
+        names = ["A", "B", "C", "D"]
+        expect_to_move(edit ledger, names[size % 4], names[(size % 4 + 1 + size % 3) % 4])
+      }
     }
   }
 
@@ -189,4 +200,30 @@ test "batches of several jobs and chunks are undone, around a correction" {
   changes = several_jobs(4).filter(((prefix, _)) => prefix.contains("3") and prefix.contains("7"))
   send(edit ledger, Sent { serial: none, changes })
   for number in reverse 0..4 { expect_to_undo(edit ledger, number) }
+}
+
+test "across several jobs and chunks, carriers are moved, and the batches before are undone" {
+  run_as_written()
+  var ledger = Ledger {}
+  records.create("t", 1)
+
+  // A page needs wider numbers for the last of these names, and so may need another size of room.
+  _ = run(List.filled_by(4, n => "add 1 C{n}\n").join(""))
+  _ = run(List.filled_by(17_000, n => "add 1 Spare{n}\n").join("") + "remove 1\n")
+  for round in 0..4 {
+    send(edit ledger, Sent { serial: round, changes: several_jobs(round) })
+  }
+
+  expect_to_move(edit ledger, "C3", "Wide")
+  expect_to_move(edit ledger, "C1", "Wide")
+  expect_to_move(edit ledger, "Wide", "C0")
+  for number in reverse 0..4 { expect_to_undo(edit ledger, number) }
+}
+
+test "a move that finds nothing writes nothing, not even a name" {
+  records.create("t", 2)
+  if each(true, false) { _ = run("add 1415 A\nadd 2 Gone\nremove 2\n") }
+  before = io.read("t/pages")
+  expect move("t", each("Gone", "Unknown"), each("A", "New")) == Tally {}
+  expect io.read("t/pages") == before
 }

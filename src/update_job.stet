@@ -41,7 +41,7 @@ fn into_jobs(take visits: List<Visit>) -> Deque<List<Visit>> {
   jobs
 }
 
-fn run_job(file: Records, context: Context, depth: Size, take visits: List<Visit>) -> JobResult {
+fn run_job(file: Records, work: Work, depth: Size, take visits: List<Visit>) -> JobResult {
   pointers = visits.filter_map(visit => visit.pointer())
   var scan = Scan(), editor = Editor {}, page = OpenPage {}, records_read = 0
   var relocated = List<(Place, Extent?, Settled)>(), payloads = List<u8>()
@@ -60,11 +60,16 @@ fn run_job(file: Records, context: Context, depth: Size, take visits: List<Visit
     }
 
     place = Place { parent: visit.parent, slot: visit.descent.slot }
-    is_changed = editor.apply(context, depth, visit.descent.changes, edit page, edit descents)
+    is_changed = match work {
+      :changes(context) =>
+        editor.apply(context, depth, visit.descent.changes, edit page, edit descents)
+      :handover(handover) => hand_over(handover, edit page, edit editor.tally, edit descents)
+    }
+
     if not descents.is_empty() {
       waiting.push((Waiting { place, extent, page, is_changed }, descents))
     } else if is_changed {
-      settled = settle(page, context.threshold, edit payloads)
+      settled = settle(page, file.catalog().threshold, edit payloads)
       if settled is :packed(start, _)
           and extent is not none
           and scan.rewrite(payloads[start..]) is some(pointer) {
