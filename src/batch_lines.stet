@@ -80,8 +80,12 @@ fn Piece.parse_line(edit self, line: [u8], has_newline: Bool) -> (Change, Str)? 
 fn parse_prefix(word: Str) -> Digits { Digits.parse(word) else fail Problem.bad_prefix }
 
 fn parse_carrier(word: Str) -> Str {
-  if word == no_carrier or word.chars.any(c => c.is_unsafe_to_print()) { fail Problem.bad_carrier }
+  if not is_carrier_name(word) { fail Problem.bad_carrier }
   word
+}
+
+pub fn is_carrier_name(text: Str) -> Bool {
+  text != "" and text != no_carrier and not text.chars.any(c => c == ' ' or c.is_unsafe_to_print())
 }
 
 // The rest is a shortcut for most lines: those with single spaces, a prefix that fits in a word,

@@ -20,11 +20,15 @@ type Command =
   | create(table: cli.File, Create)  // make an empty table in a folder
   | apply(table: cli.File, batch: cli.File?, Apply)  // apply a batch, from a file or standard input
   | undo(table: cli.File, serial: Serial)  // take back the latest numbered batch
+  | move(table: cli.File, from: Carrier, to: Carrier)  // give one carrier's prefixes to another
   | lookup(table: cli.File, numbers: List<Text>)  // route these numbers, or those on standard input
   | status(table: cli.File)  // print the table's serial, and how many batches can be undone
   | list(table: cli.File, Listing)  // print every prefix, as a batch that would add it
   | pages(table: cli.File)  // print each page's digits, form and entry count
   | check(table: cli.File)  // verify the whole table, and print its totals
+
+type Carrier = Text
+  where batch.is_carrier_name(it), "must be one word with no control characters, and not -"
 
 data Create {
   threshold: Threshold = 64,  // a page with more entries than this is a direct table
@@ -48,6 +52,7 @@ fn run(command: Command) {
     :create(folder, options) => records.create(folder.path(), options.threshold)
     :apply(folder, source, options) => apply(folder.path(), source?.path(), options.end)
     :undo(folder, serial) => print_tally(update.undo(folder.path(), serial))
+    :move(folder, from, to) => move(folder.path(), from, to)
     :lookup(folder, numbers) => lookup_command.run(folder.path(), numbers)
     :status(folder) => inspect.status(folder.path())
     :list(folder, options) => inspect.list_prefixes(folder.path(), options.serial, options.end)
@@ -69,6 +74,14 @@ fn apply(folder: Path, source: Path?, needs_end: Bool) {
   }
 }
 
+fn move(folder: Path, from: Carrier, to: Carrier) {
+  if from == to {
+    fail cli.invalid("prefixes", "FROM and TO are the same carrier")
+  }
+
+  print_tally(update.move(folder, from, to))
+}
+
 fn print_tally(tally: Tally) {
   Console.print(
     "{tally.added} added, {tally.moved} moved, {tally.removed} removed, {tally.unchanged} unchanged"
@@ -85,6 +98,7 @@ fn main() -> u8 {
       OutOfOrder(e) => io.report(1, "prefixes: {e}")
       CannotUndo(e) => io.report(1, "prefixes: {e}")
       BadNumbers(_) => 1
+      cli.Error(e) => cli.report(e)
       io.Error(e) => io.report(2, "prefixes: {e}")
       TooLarge(_) => io.report(2, "prefixes: the table would be too large for its file format")
       Damaged(e) => io.report(3, "prefixes: {e}")
