@@ -60,3 +60,7 @@ report("ten undos", *(run(f"undo table {serial}") for serial in range(10, 0, -1)
 for serial in range(1, 11):
     run(f"apply table numbered{serial}")
 report("correction", run("apply table day9"))
+
+# The two largest carriers go to a new name, with ten batches to undo.
+report("move", run("move table Carrier884 Merged"))
+report("merge", run("move table Carrier91 Merged"))
