@@ -850,12 +850,13 @@ test "whichever disk call fails, the exit code says whether the undo is in force
   })
 }
 
-test "wherever `undo` is killed, its journal is as private as the pages" with scenarios {
+test "wherever `undo` or `move` is killed, its journal is as private as the pages" with scenarios {
+  command = each("undo t 1", "move t C1 New")
   with_serial(1, () => {
     give_pages((0o600, 7, 7))
     var operation = 1
     while read_file_bytes("t/journal") is none {
-      expect not ends_before_kill(operation, "", "undo t 1")
+      expect not ends_before_kill(operation, "", command)
       expect table_files().all(name => permissions_of(name).0 == 0o600)
       operation += 1
     }
@@ -889,7 +890,8 @@ test "two numbered commands at once act as if one ran after the other" (
   })
 }
 
-test "a running lookup sees an undo" with scenarios {
+test "a running lookup sees an undo or a move" with scenarios {
+  (command, carrier) = each(("undo t 1", "C0"), ("move t C1 New", "New"))
   count = each(1, many)
   with_serial(1, () => {
     process = start_command("lookup t")
@@ -897,10 +899,10 @@ test "a running lookup sees an undo" with scenarios {
     rows = "1212\tC1\t1\t1\n".repeat(count)
     expect becomes_true(1s, () => process.stdout() == rows)
 
-    _ = output("undo t 1")
+    _ = output(command)
     process.type_text("1212\n")
     process.close_input()
-    expect process.wait_for_exit(1s) == 0 and process.stdout() == "{rows}1212\tC0\t1\t1\n"
+    expect process.wait_for_exit(1s) == 0 and process.stdout() == "{rows}1212\t{carrier}\t1\t1\n"
   })
 }
 
@@ -1012,5 +1014,84 @@ test "a move that counts no prefixes still takes those that an undo brings back"
     expect output("move t Area New") == no_change
     _ = output("undo t 2")
     expect output("list t") == blocks.replace("Area", "New")
+  })
+}
+
+// Area has a prefix at every depth, and the one that batch 2 took from it can be brought back.
+fn with_spread_carrier(scene: fn()) {
+  with_table(() => {
+    _ = output("apply t", "serial 1\nadd 2 Area\nadd 3 Area\nadd 1415555 Area\n")
+    _ = output("apply t", "serial 2\nremove 3\nadd 44207946000 Area\n")
+    scene()
+  })
+}
+
+test "whatever fails, all of a carrier's prefixes move or none do" with scenarios {
+  set_time_limit(120s)
+  to = each("New", "Ported")
+  with_spread_carrier(() => {
+    check_all_or_nothing("move t Area {to}", reads: state + ["status t"])
+  })
+}
+
+test "wherever a move is killed, it can be run again, and an undo sees all of it or none"
+    with scenarios {
+  operation = each(1..=60)
+  is_run_again = each(true, false)
+  with_spread_carrier(() => {
+    has_ended = ends_before_kill(operation, "", "move t Area New")
+    expect has_ended or operation < 60  // So no moment was left out.
+    is_in_force = output("list t").contains("New")
+    if is_run_again {
+      expect output("move t Area New") == moved(if is_in_force { 0 } else { 4 })
+      expect table_files() == ["pages"]
+    }
+
+    _ = output("undo t 2")
+    first_day = "{blocks}add 1415555 Area\nadd 2 Area\nadd 3 Area\n"
+    expected = first_day.replace("Area", if is_in_force or is_run_again { "New" } else { "Area" })
+    expect output("list t").lines().sorted() == expected.lines().sorted()
+  })
+}
+
+test "whichever disk call fails, the exit code says whether the move is in force" with scenarios {
+  earlier_calls = each(0..=70)
+  with_spread_carrier(() => {
+    before = output("list t")
+    main_host().edit_disk(disk => disk.failing_calls = [earlier_calls])
+    outcome = run_command("move t Area New")
+    main_host().edit_disk(disk => {
+      if earlier_calls == 70 { expect disk.failing_calls.size == 1 }  // So no call was left out.
+      disk.failing_calls = []
+    })
+
+    expect outcome.stdout == if outcome.exit_code == 0 { moved(4) } else { "" }
+    if outcome.exit_code is 0 | 4 {
+      expect output("list t") == before.replace("Area", "New")
+    } else {
+      expect outcome.exit_code == 2 and output("list t") == before
+    }
+  })
+}
+
+table Rival   | arguments: Str           | input: Str {
+  same_move   | "move t Area New"        | ""
+  other_move  | "move t Area Ported"     | ""
+  onward_move | "move t New Country"     | ""
+  correction  | "apply t"                | "add 2 Ported\nadd 5 Area\n"
+  undo        | "undo t 2"               | ""
+  lookup      | "lookup t 2 44207946000" | ""
+}
+
+test "a move and another command at once act as if one ran after the other" with scenarios {
+  set_time_limit(120s)
+  rival = each(Rival.all)
+  with_spread_carrier(() => {
+    check_concurrent(
+      "move t Area New",
+      rival.arguments,
+      reads: numbered_state,
+      second_input: rival.input,
+    )
   })
 }
