@@ -266,8 +266,9 @@ test "a damaged byte never makes an undo go wrong, and `check` reports any that 
 test "whichever stretch of its writes is lost, what can be undone is old, new or reported" {
   run_as_written()
   before = file_after_days()
-  match each("serial 4\n", "serial 4\nadd 1 A\n", "add 1 B\n", "remove 1415\n", "undo") {
+  match each("serial 4\n", "serial 4\nadd 1 A\n", "add 1 B\n", "remove 1415\n", "undo", "move") {
     "undo" => _ = update.undo("t", Serial { number: 3 })
+    "move" => _ = update.move("t", "B", "C")
     text => change(text)
   }
 
@@ -283,6 +284,36 @@ test "whichever stretch of its writes is lost, what can be undone is old, new or
       right = if start == 0 { old_rows } else { new_rows }
       seen = rows_back_from(stale)
       expect seen == right[..seen.size] and (seen == right or not passes_check(stale))
+    }
+  }
+}
+
+// Returns the file after a move, or none if that finds damage, and so leaves the file alone.
+fn moved_from(file: [u8]) -> List<u8>? {
+  io.save("t/pages", file)
+  _ = update.move("t", "B", "C") catch Damaged(_) {
+    expect io.read("t/pages") == file and not io.exists("t/journal")
+    return none
+  }
+
+  io.read("t/pages")
+}
+
+test "a damaged byte stops a move, or else changes no answer after it" {
+  run_as_written()
+  good = file_after_days()
+  right = rows_back_from(moved_from(good) else panic("the table is sound"))
+  expect right.size == 3
+  for at in 0..good.size {
+    if 256 <= at < 4096 { continue }  // That's the header's padding.
+
+    var damaged = copy good
+    damaged[at] ^= u8(1 << (at % 8))
+    if moved_from(damaged) is some(moved) {
+      seen = rows_back_from(moved)
+      expect seen == right[..seen.size] and (seen == right or not passes_check(damaged))
+    } else {
+      expect not passes_check(damaged)
     }
   }
 }

@@ -603,6 +603,7 @@ test "a lost write is reported in a table of the second format, from its next ba
 }
 
 test "a table and a journal in an earlier format can be read and changed" with scenarios {
+  begins_with_move = each(false, true)
   carriers = Map<Text, Text>.of_pairs([
     ("1", "Country"),
     ("1415", "Area"),
@@ -618,6 +619,12 @@ test "a table and a journal in an earlier format can be read and changed" with s
     write_file("t/pages", if is_first { first_pages } else { second_pages })
     if is_first { write_file("t/journal", first_journal) }
     expect_to_match(plain, numbers)
+    if begins_with_move {
+      expect output("move t Area Cardiff") == moved(2)
+      for prefix in ["1415", "4420"] { plain.carriers[prefix] = "Cardiff" }
+      expect_to_match(plain, numbers)
+    }
+
     for prefix in ["14155550199", "4421", "5", "44212345"] {
       _ = output("apply t", "add {prefix} New\n")
       plain.carriers[prefix] = "New"
@@ -919,6 +926,7 @@ test "damage in what's remembered stops only what needs it, until its batch is f
 
     report = refusal(3, "the table is damaged: the record at byte {at - 4} has a wrong checksum")
     expect run_command("check t") == report and run_command("undo t 1") == report
+    expect run_command("move t C0 New") == report
     expect run_command("apply t", "remove 3\n") == report and saved_pages() == damaged
     expect output("lookup t 3") == "3\tC0\t3\t1\n"
     expect output("status t") == "serial 1, 1 can be undone\n"
