@@ -37,6 +37,10 @@ def changed(table, changes):
     return {prefix: carrier for prefix, carrier in {**table, **changes}.items() if carrier}
 
 
+def moved(table, old, new):
+    return {prefix: new if carrier == old else carrier for prefix, carrier in table.items()}
+
+
 def longest(table, number):
     for length in range(len(number), 0, -1):
         if number[:length] in table:
@@ -52,8 +56,8 @@ def verify(table):
     run("check")
 
 
-def kill_once_journaled(command, operand, delay=0):
-    writer = subprocess.Popen([PROGRAM, command, "t", operand], stdout=subprocess.DEVNULL)
+def kill_once_journaled(command, *operands, delay=0):
+    writer = subprocess.Popen([PROGRAM, command, "t", *operands], stdout=subprocess.DEVNULL)
     while writer.poll() is None and not os.path.exists("t/journal"):
         time.sleep(0.0002)
     time.sleep(delay)
@@ -78,7 +82,7 @@ for delay in (0, 0.002, 0.01):
     with open("batch", "w") as file:
         file.write(batch(changes.items()))
 
-    kill_once_journaled("apply", "batch", delay)
+    kill_once_journaled("apply", "batch", delay=delay)
     table = changed(table, changes)
     verify(table)
     run("apply")
@@ -112,7 +116,17 @@ run("apply", batch(changes.items()))
 table.update(changes)
 verify(table)
 
-# A numbered batch empties the table, and is killed. So is its undo, after a correction.
+# A carrier with prefixes everywhere takes the last id of all. That's killed, and then it merges.
+changes = {prefix: "Wide" for prefix in rng.sample(list(table), 100_000) + [very_long]}
+run("apply", batch((prefix, "C0") for prefix in changes))
+table = moved({**table, **changes}, "C0", "Wide")
+kill_once_journaled("move", "C0", "Wide")
+verify(table)
+count = list(table.values()).count("Wide")
+assert run("move", "", "Wide", "C1") == f"0 added, {count} moved, 0 removed, 0 unchanged\n"
+table = moved(table, "Wide", "C1")
+
+# A numbered batch empties the table, and is killed. So is its undo, after a correction and a move.
 run("apply", "serial 1\n")
 with open("batch", "w") as file:
     file.write("serial 2\n" + batch((prefix, None) for prefix in table))
@@ -123,9 +137,10 @@ assert run("apply", "", "batch") == "serial 2 is already applied\n"
 changes = with_carriers(numbers(30_000))
 changes.update({prefix: None for prefix in rng.sample(list(table), 30_000) if prefix != very_long})
 run("apply", batch(changes.items()))
+run("move", "", "C1", "C2")
 kill_once_journaled("undo", "2")
 assert run("status") == "serial 1, 0 can be undone\n"
-table = changed(table, changes)
+table = moved(changed(table, changes), "C1", "C2")
 verify(table)
 
 run("apply", batch((prefix, None) for prefix in table))

@@ -83,6 +83,19 @@ def a_list_that_feeds_a_batch_ends_behind_another_batch():
             assert tally == f"0 added, 0 moved, 0 removed, {len(prefixes) + 1} unchanged\n"
 
 
+def a_move_waits_for_a_list_and_holds_up_no_lookup():
+    expected = run("list t")
+    with started(PROGRAM, "list", "t") as stalled:
+        first = stalled.stdout.readline()
+        with started(PROGRAM, "move", "t", "A", "Z") as mover:
+            with contextlib.suppress(subprocess.TimeoutExpired):
+                mover.wait(0.5)
+            assert run("lookup t 0000001") == "0000001\tA\t0000001\t3\n"
+            assert (first + stalled.stdout.read()).decode() == expected
+            assert mover.wait(PATIENCE) == 0
+    assert run("list t") == expected.replace("A", "Z")
+
+
 def a_batch_gets_in_between_overlapping_checks():
     is_over = threading.Event()
 
@@ -111,6 +124,7 @@ for each in ("list", "pages", "lookup"):
 calls_are_routed_while_nobody_reads("lookup", prefixes[:10_000])
 a_list_that_feeds_a_lookup_ends()
 a_list_that_feeds_a_batch_ends_behind_another_batch()
+a_move_waits_for_a_list_and_holds_up_no_lookup()
 
 # This makes a check take much longer than starting the next one does.
 run("apply t", "".join(f"add 5{n:09} A\n" for n in range(500_000)))
