@@ -161,6 +161,8 @@ pub fn History.keep_correction(edit self, edit file: Records, correction: Batch)
 // Sees that an undo gives the new carrier what it would have given back to the old one. Had its
 // batch never been sent, those prefixes would have been handed over with the rest.
 pub fn History.hand_over(edit self, edit file: Records, handover: Handover) {
+  claim @latest == old @latest and @steps.size == old @steps.size
+
   for edit step in @steps { step.reversal.hand_over(edit file, handover) }
 }
 

@@ -68,6 +68,13 @@ pub fn ShortList.set(edit self, key: EntryKey, value: Value?) {
 
 // Returns how many entries had the value.
 pub fn ShortList.replace_value(edit self, from: Value, to: Value) -> Int {
+  claim @entries.size == (old @entries).size
+  claim every key: EntryKey {
+    @get(key) == if (old self).get(key) == from { some(to) } else { (old self).get(key) }
+  }
+
+  claim result == (old @entries).count(entry => entry.value == from)
+
   var count = 0
   for edit entry in @entries {
     if entry.value == from {

@@ -97,6 +97,19 @@ pub fn undo(folder: Path, serial: Serial) -> Tally {
 
 // The names have to differ.
 pub fn move(folder: Path, from: Str, to: Str) -> Tally {
+  claim if succeeds {
+    Records.commit returned _ or last Records.has_changes(_) returned false
+  }
+
+  // It goes in by one commit, which leaves the serial and the number of batches to undo alone.
+  claim Records.commit.calls.size <= 1
+  claim before Records.commit(_, _) { History.save returned _ }
+  claim before History.save(saved, _) {
+    any History.read(_) returned found {
+      saved.latest == found.latest and saved.undo_count() == found.undo_count()
+    }
+  }
+
   var file = Records.open(folder, :writing)
   var history = History.read(file), names = Carriers.read(file)
   handover = Handover { from: names.id_of(from), to: names.id_of(to) }
