@@ -29,6 +29,7 @@ command that drives it.
 | `create TABLE [--threshold N]` | Makes an empty table in a folder. A page with over N entries, 64 by default, is a direct table |
 | `apply TABLE [BATCH] [--end]` | Applies the `add PREFIX CARRIER` and `remove PREFIX` lines of a file or standard input, all or none. With `--end`, they have to close with the line `end` |
 | `undo TABLE N` | Takes back batch N, which has to be the table's serial, and prints a tally of what that did |
+| `move TABLE FROM TO` | Gives every prefix of the carrier FROM to the carrier TO, all or none, and prints a tally |
 | `lookup TABLE [NUMBERS...]` | Prints each number, its carrier, the prefix that matched and the page reads. With no numbers, it answers lines of standard input as they arrive |
 | `status TABLE` | Prints the table's serial and how many batches can be undone, or `no serial` |
 | `list TABLE [--serial] [--end]` | Prints every prefix, as a batch. With `--serial`, it begins with the table's serial, if it has one. With `--end`, it then prints `end`, if it listed them all |
@@ -37,10 +38,10 @@ command that drives it.
 
 It exits with 1 for a bad line or number, a missing `end`, a wrong serial or a batch that can't be
 undone, 2 for a bad command line or a file that can't be read or written, and 3 for a damaged table.
-4 means that the batch or undo is in force, but only in the journal, and 5 that the disk failed
-twice, so it may be in force or not. After 1, 2 or 3, it isn't. If its output can't be written,
-`lookup` exits with 2, and the others with 101, or 141 for a closed pipe. `apply` and `undo` print
-their tally only once the change is in force.
+4 means that the batch, undo or move is in force, but only in the journal, and 5 that the disk
+failed twice, so it may be in force or not. After 1, 2 or 3, it isn't. If its output can't be
+written, `lookup` exits with 2, and the others with 101, or 141 for a closed pipe. `apply`, `undo`
+and `move` print their tally only once the change is in force.
 
 Any batch may close with `end`, to show that it's whole. Without `--end`, `apply` doesn't ask for
 that, so a batch that's cut off at the end of a line is applied as far as it goes. To copy a table
@@ -79,6 +80,26 @@ The table is now what it would be had batch 42 never been sent: 1415 is back, 44
 correction, and the serial is 41. A table remembers ten batches to undo, but never the one that gave
 it its first serial. An `undo` that was killed can be run again, and exits with 1 if it had gone in.
 
+### Moving a carrier
+
+When carriers merge or change their names, `move` hands over all of one's prefixes at once. TO may
+be a new name, or a carrier that keeps the prefixes that it has. Names match whole, and their case
+counts. One that a batch would refuse, or the same name twice, is a bad command line.
+
+    $ printf 'serial 42\nremove 1415\nadd 1212 Bay\n' | prefixes apply routes
+    1 added, 0 moved, 1 removed, 0 unchanged
+    $ prefixes move routes Bay Coast
+    0 added, 1 moved, 0 removed, 0 unchanged
+    $ prefixes undo routes 42
+    1 added, 0 moved, 1 removed, 0 unchanged
+    $ prefixes lookup routes 14155550100
+    14155550100	Coast	1415	2
+
+A move takes no serial, and can't itself be undone. An undo after it still leaves the table as if
+that batch had never been sent, so here 1212 is gone, and 1415 comes back as Coast's. It sets up no
+alias, so a later batch may give prefixes to FROM again. If FROM has none, the tally is all zeros,
+so a `move` that was killed can be run again.
+
 ## How it works
 
 - **Pages** (src/packed_page.stet). Each page of the digit tree consumes three digits. A sparse one
@@ -98,6 +119,8 @@ it its first serial. An `undo` that was killed can be run again, and exits with 
   batch, and links to what each remembered batch replaced: about 14 bytes for each changed prefix,
   in records of 16 KiB. A correction takes its prefixes out of those, and an undo applies what's
   left as a batch. They're all in `pages`, so one journal covers them and the tree.
+- **Moves** (src/handover.stet). A move goes down the tree as a batch does, but visits every page,
+  and rewrites those that have the carrier. It makes the same change in the history's records.
 - **Lookups** (src/lookup_command.stet). A short one reads just the pages that it visits, through a
   cache. A long one loads the whole table, if the file is at most 512 MiB without the room for
   undo, and answers on all cores until a batch changes it.
@@ -128,6 +151,10 @@ command that looks up one number takes 2 ms.
 With serials, the ten batches take about 1.3 s and their undos 1.1 s, and remembering them adds
 13 MB to the file. A correction also rewrites the remembered records that have its prefixes, so a
 large one takes longer after large numbered batches.
+
+Moving a carrier with 1.5 million prefixes takes 0.18 s and 52 MB, with those ten batches to undo. A
+move reads all that's remembered, so after ten batches that each changed every prefix, it takes 2 to
+3 s and 770 MB.
 
 ## What's proved, and what isn't
 
@@ -187,6 +214,17 @@ That an undo restores the right carriers and keeps corrections is only tested, a
 replays all the other batches. So are parsing the serial, hashing the text, storing a history and
 reading it back, and the locks that keep two commands from acting on the same one.
 
+**A move.** Proved:
+- Within one page and its leaves, each number that matched a prefix of FROM's matches the same
+  prefix, as TO's, and every other number matches as it did. The links and entry counts stay the
+  same, and the count of moved prefixes is the number that FROM had there.
+- It commits at most once, and the history that it saves has the same serial and as many batches to
+  undo. If it has anything to write, it's only reported as done once that's committed.
+
+That it finds the names' ids, reaches and stores every page, adds up the tally, and changes what an
+undo restores is only tested, against the model that replays batches and moves. So is refusing bad
+names.
+
 **The files.** Proved:
 - However a batch's writes overlap, a read through the journal gives the latest at each byte, and
   the file's own byte elsewhere. Applying the journal writes just those bytes, and all of them,
@@ -203,10 +241,11 @@ list, and the owner of every slot in each direct table that's read. A record's c
 so random damage gets past it about once in four billion times.
 
 **Also only tested:**
-- That a batch or an undo survives whole or vanishes, along with the serial and what can be undone,
-  with a simulated kill, power cut or disk error at each file operation, and with real kills.
+- That a batch, an undo or a move survives whole or vanishes, along with the serial and what can be
+  undone, with a simulated kill, power cut or disk error at each file operation, and with real
+  kills.
 - That a changed byte or a lost write is reported or changes no answer. NOTES.md has the limits.
-- That the exit code says whether a batch or an undo is in force, whichever disk call fails.
+- That the exit code says whether a batch, an undo or a move is in force, whichever disk call fails.
 - That a journal is refused beside pages from another time, and a batch if its file changes while
   it's read. Noticing that change relies on the file's size and time. A running lookup relies on
   the time of `pages` to notice a lost header.
