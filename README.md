@@ -158,46 +158,51 @@ move reads all that's remembered, so after ten batches that each changed every p
 
 ## What's proved, and what isn't
 
-A proof about a result covers the calls that return, so it doesn't rule out a crash unless it says
-so. The claims' main terms are in src/page_meaning.stet, src/tree_meaning.stet and
-src/edit_meaning.stet, and the lemmas are in src/proofs/.
+The proofs cover parts of each command. That a batch, an undo or a move leaves the whole table right
+is only tested. A proof about a result covers the calls that return, so it doesn't rule out a crash
+unless it says so.
 
-**A packed page.** Proved:
-- No bytes can crash its decoder, or the one for the first version's pages.
-- Bytes that the decoder accepts hold the page that it returns. Its links and leaves are in order,
-  and every cell of a direct table has the longest prefix in the page that covers it.
-- Packing makes a direct table exactly if the entry count is over the threshold. If the page's links
-  and leaves are in order, the bytes hold that page, in either form.
+Below, a page is *in order* if its links and leaves are sorted and well formed, and to *commit* is
+to write a change to the disk, through the journal. The claims' main terms are in
+src/page_meaning.stet, src/tree_meaning.stet and src/edit_meaning.stet, and the lemmas are in
+src/proofs/.
+
+**A page's bytes.** Proved:
+- No bytes can crash the decoder, or the one for the first version's pages.
+- If the decoder accepts some bytes, it returns the page that they describe. That page is in order,
+  and every slot of a direct table has the longest prefix in the page that covers it.
+- A page is written as a direct table exactly if its entry count is over the threshold. If it's in
+  order, its bytes describe the same page in either form.
 - A lookup in such bytes finds the longest prefix in the page, the right link, and the longest
   prefix in the leaf below it.
 
-That the decoder accepts all that's packed is only tested, and so is converting the first format.
+That the decoder accepts all that's written is only tested, and so is converting the first format.
 
 **A lookup.** Proved:
-- A long lookup gives each number its longest stored prefix, that prefix's carrier and the right
-  page reads, by a shortcut or not, in whatever tree its memory holds. That loading puts the file's
+- A lookup that has loaded the table gives each number its longest stored prefix, that prefix's
+  carrier and the right page reads, in the tree that it has in memory. That loading puts the file's
   tree there is only tested.
-- A short lookup does the same, if each page that it reads answers rightly. Fetching those pages
-  through the cache is only tested.
+- A lookup that reads pages one by one does the same, if each of them answers rightly. Fetching
+  those pages through the cache is only tested.
 
 Reading the lines, naming the carriers, printing the rows and noticing a new batch are only tested.
 
 **A batch.** It's proved that `apply --end` only applies a batch in which the parser found `end`.
 Finding it is only tested, and so is that `list --end` prints it only after every prefix.
 
-Proved, for one page and its leaves, if they're in order and its changes are sorted:
-- Each prefix there ends with the carrier of its last change, or keeps its own if it has none. The
-  exception is a link that's left as it was, with all of its changes handed down in order.
+Proved, for one page below the root and its leaves, if it's in order and its changes are sorted:
+- Each prefix there ends with the carrier of its last change, or keeps its own if it has none. A
+  link may instead be left as it was, with all of its changes passed in order to the page below.
 - The page stays in order, and if it's reported as unchanged, it is.
 - Among the prefixes that end in the page itself, shorter blocks never take over an exception, a
   removal uncovers the next longest, and a number that no changed prefix begins isn't moved.
-- Giving some links new children leaves the others alone. Only a page with no links, and no more
-  entries than the threshold, moves into its parent, and it takes all of its entries along.
+- Pointing some links at new pages leaves the others alone. Only a page with no links, and no more
+  entries than the threshold, becomes a leaf, and it keeps all of its entries.
 
-A batch's effect on the whole tree is only tested. That takes parsing and sorting it, numbering its
-carriers, dividing it at the root, carrying it from level to level, giving records their room, and
-keeping a leaf that's edited in place within the threshold. Random batches are compared with a flat
-map: the prefixes, the tally, each page's form, and both kinds of lookup.
+The rest of a batch is only tested: parsing and sorting it, numbering its carriers, applying it to
+the root, which has the prefixes of up to three digits, carrying it from level to level, giving
+records their room, and keeping a leaf that's edited in place within the threshold. Random batches
+are compared with a flat map: the prefixes, the tally, each page's form, and both kinds of lookup.
 
 **Serials and undo.** Proved, of the history that a command reads and the one that it saves:
 - A numbered batch is committed only if the table has no serial or it's the next, and its serial is
@@ -219,7 +224,7 @@ reading it back, and the locks that keep two commands from acting on the same on
   prefix, as TO's, and every other number matches as it did. The links and entry counts stay the
   same, and the count of moved prefixes is the number that FROM had there.
 - It commits at most once, and the history that it saves has the same serial and as many batches to
-  undo. If it has anything to write, it's only reported as done once that's committed.
+  undo.
 
 That it finds the names' ids, reaches and stores every page, adds up the tally, and changes what an
 undo restores is only tested, against the model that replays batches and moves. So is refusing bad
@@ -230,11 +235,12 @@ names.
   the file's own byte elsewhere. Applying the journal writes just those bytes, and all of them,
   before it syncs. Saving a journal and reading it back is only tested.
 - A commit writes nothing in place until it has written a file, synced it, renamed it and synced a
-  folder, nor a recovery until it has synced a folder. Applying a journal syncs before it removes
-  anything, and a batch that's reported as done has been committed. That those calls name the right
-  files is only tested.
-- A page or the list of names is only read if it has the checksum that its link holds, where the
-  link has one. That a batch brings every link up to date is only tested.
+  folder. Finishing a leftover journal writes nothing until it has synced a folder. Applying a
+  journal syncs before it removes anything. That those calls name the right files is only tested.
+- A batch, an undo or a move is only reported as done once it's committed, unless it found nothing
+  to write. That it never overlooks something to write is only tested.
+- A page or the list of names is only accepted from the file if it has the checksum that its link
+  holds, where the link has one. That a batch brings every link up to date is only tested.
 
 **Checked at run time:** the checksum of each record and journal that's read, the order of every
 list, and the owner of every slot in each direct table that's read. A record's checksum has 32 bits,
