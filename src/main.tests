@@ -1103,3 +1103,22 @@ test "a move and another command at once act as if one ran after the other" with
     )
   })
 }
+
+test "every command takes a table's path that ends in `/.`" with scenarios {
+  scenarios.run(main, autostart: false, () => {
+    expect output("create t/. --threshold 2") == ""
+    expect output("apply t/.", "serial 1\nadd 1 National\nadd 1415 Bay\nadd 44 Albion\n")
+      == "3 added, 0 moved, 0 removed, 0 unchanged\n"
+    expect output("apply t", "serial 2\nadd 1415 Coast\nadd 33 Bay\n")
+      == "1 added, 1 moved, 0 removed, 0 unchanged\n"
+    expect output("move ./t/. Bay Gulf") == moved(1)
+    expect output("undo t/./. 2") == "0 added, 1 moved, 1 removed, 0 unchanged\n"
+    expect output("list t/. --serial --end")
+      == "serial 1\nadd 1 National\nadd 1415 Gulf\nadd 44 Albion\nend\n"
+    expect output("pages t/.") == "*\tdirect\t3\n141*\tlist\t1\n"
+    expect output("lookup t 14155550100 33123 44207")
+      == "14155550100\tGulf\t1415\t2\n33123\t-\t-\t1\n44207\tAlbion\t44\t1\n"
+
+    for command in ["check", "status"] { expect output("{command} t/.") == output("{command} t") }
+  })
+}
