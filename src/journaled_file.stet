@@ -73,13 +73,13 @@ fn open_locked(folder: Path, access: Access) -> (io.File, io.Lock?) {
     }
     :walking => {
       Queue.walks.wait_to_read(file)
-      folder_lock = io.lock("{folder}/", shared: true)
+      folder_lock = io.Folder.open_to_read(folder).lock(shared: true)
       file.lock(shared: true)
       (file, folder_lock)
     }
     :writing => {
       Queue.walks.wait_to_write(file)
-      _folder_lock = io.lock("{folder}/")
+      _folder_lock = io.Folder.open_to_edit(folder).lock()
       Queue.lookups.wait_to_write(file)
       file.lock()
       (file, none)
