@@ -1,7 +1,10 @@
 #!/usr/bin/env python3
 """Stalls commands on real pipes, which a simulated machine doesn't have, while a batch arrives."""
 import contextlib
+import fcntl
 import os
+import pathlib
+import struct
 import subprocess
 import threading
 import time
@@ -96,6 +99,45 @@ def a_move_waits_for_a_list_and_holds_up_no_lookup():
     assert run("list t") == expected.replace("A", "Z")
 
 
+def a_batch_that_waits_during_a_swap_changes_neither_table(swap):
+    run("create old")
+    run("apply old", listing)
+    run("create new")
+    run("apply new", "add 1 Copy\n")
+    os.link("old/pages", "old_pages")
+    os.symlink("old", "link")
+    before = pathlib.Path("old_pages").read_bytes()
+    with started(PROGRAM, "list", "link") as stalled, ThreadPoolExecutor(1) as pool:
+        stalled.stdout.readline()
+        waiting = pool.submit(
+            subprocess.run,
+            [PROGRAM, "apply", "link"],
+            input="add 44 New\n",
+            capture_output=True,
+            text=True,
+            timeout=PATIENCE,
+        )
+        wait_for_queued_batch("old_pages")
+        subprocess.check_call(swap, shell=True, timeout=PATIENCE)
+        stalled.stdout.read()
+        outcome = waiting.result()
+
+    assert (outcome.returncode, outcome.stdout) == (2, "") and "swapped" in outcome.stderr, outcome
+    assert run("list link") == "add 1 Copy\n" and os.listdir("link") == ["pages"]
+    assert pathlib.Path("old_pages").read_bytes() == before
+    subprocess.check_call(["rm", "-rf", "old", "new", "link", "old_pages", "aside"])
+
+
+def wait_for_queued_batch(pages):
+    """A place in a queue is a lock on a byte of the file."""
+    deadline = time.monotonic() + PATIENCE
+    any_lock = struct.pack("hhqqi4x", fcntl.F_WRLCK, os.SEEK_SET, 0, 0, 0)
+    with open(pages) as file:
+        while fcntl.fcntl(file, fcntl.F_GETLK, any_lock)[:2] == struct.pack("h", fcntl.F_UNLCK):
+            assert time.monotonic() < deadline
+            time.sleep(0.01)
+
+
 def a_batch_gets_in_between_overlapping_checks():
     is_over = threading.Event()
 
@@ -125,6 +167,8 @@ calls_are_routed_while_nobody_reads("lookup", prefixes[:10_000])
 a_list_that_feeds_a_lookup_ends()
 a_list_that_feeds_a_batch_ends_behind_another_batch()
 a_move_waits_for_a_list_and_holds_up_no_lookup()
+for each in ("mv new/pages link/pages", "ln -sfn new link", "mv old aside; mv new old"):
+    a_batch_that_waits_during_a_swap_changes_neither_table(each)
 
 # This makes a check take much longer than starting the next one does.
 run("apply t", "".join(f"add 5{n:09} A\n" for n in range(500_000)))
