@@ -20,6 +20,9 @@ pub data Unfinished { cause: io.Error }
 // The journal could be neither saved nor taken back, so the batch may survive or vanish.
 pub data Undecided { cause: io.Error }
 
+// The folder's name no longer leads to the file that a writer opened. Nothing has been written.
+pub data Swapped {}
+
 // `journal` has the writes that may not be in `file` yet. The file stays locked until it's dropped.
 pub type JournaledFile { folder: Path, file: io.File, journal: Writes, folder_lock: io.Lock? }
 
@@ -37,9 +40,27 @@ pub fn create(folder: Path, contents: [u8]) {
 
 // This writes nothing. A writer then calls `recover`, once it trusts any journal that's there.
 pub fn JournaledFile.open(folder: Path, access: Access) -> JournaledFile {
-  (file, folder_lock) = open_locked(folder, access)
-  journal = read_journal(folder, file) else Writes(file.size())
-  JournaledFile { folder, file, journal, folder_lock }
+  // A writer only gets a file that still had the table's name once its wait was over.
+  claim if succeeds and access is :writing { last is_swapped(_, _) returned false }
+
+  loop {
+    (file, folder_lock) = open_locked(folder, access)
+    encoded = read_journal(folder)
+
+    // A journal is found by its name, so after a swap it's another file's.
+    if (access is :writing or encoded is not none) and is_swapped(folder, file) {
+      if access is :writing { fail Swapped {} }
+      continue
+    }
+
+    journal = encoded.map(saved => decode_journal(saved, file)) else Writes(file.size())
+    return JournaledFile { folder, file, journal, folder_lock }
+  }
+}
+
+fn is_swapped(folder: Path, file: io.File) -> Bool {
+  named = io.stat(pages_path(folder)) else return true
+  not named.is_same_file(file.stat())
 }
 
 // Drops any draft that an earlier writer left, and finishes any batch that it left in the journal.
@@ -78,8 +99,9 @@ fn open_locked(folder: Path, access: Access) -> (io.File, io.Lock?) {
       (file, folder_lock)
     }
     :writing => {
+      opened = io.Folder.open_to_edit(folder)  // It may have lost its name after the wait.
       Queue.walks.wait_to_write(file)
-      _folder_lock = io.Folder.open_to_edit(folder).lock()
+      _folder_lock = opened.lock()
       Queue.lookups.wait_to_write(file)
       file.lock()
       (file, none)
@@ -87,9 +109,11 @@ fn open_locked(folder: Path, access: Access) -> (io.File, io.Lock?) {
   }
 }
 
-fn read_journal(folder: Path, file: io.File) -> Writes? {
-  encoded = io.read(journal_path(folder)) catch io.Error { reason: :missing, .. } { return none }
+fn read_journal(folder: Path) -> List<u8>? {
+  io.read(journal_path(folder)) catch io.Error { reason: :missing, .. } { return none }
+}
 
+fn decode_journal(encoded: [u8], file: io.File) -> Writes {
   // A journal appears whole or not at all, so no crash explains a bad one.
   journal = Writes.decode(encoded) else fail Damaged { what: "its journal is unreadable" }
   if file.size() < journal.old_size { fail Damaged { what: "it's shorter than its journal says" } }
@@ -204,6 +228,10 @@ pub fn JournaledFile.commit(take self) {
   claim before apply(_, _, _) { save returned _ }
   claim never uses io.File.resize except [apply, file_changes.write_from]
   claim if succeeds { apply returned _ }
+  claim before save(_, _) { is_swapped(_, _) returned false }
+
+  // Working out a large batch leaves time for a swap too.
+  if is_swapped(@folder, @file) { fail Swapped {} }
 
   path = journal_path(@folder)
   save(@journal, @folder) catch cause {

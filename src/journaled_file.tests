@@ -80,6 +80,15 @@ test "a journal isn't applied to a file that has been cut short" {
   expect io.read("t/pages") == "aabb".bytes
 }
 
+test "a batch whose file is swapped while it's worked out writes nothing" {
+  create("t", "aabbcc")
+  var file = JournaledFile.open("t", :writing)
+  file.write(0, "AA".bytes)
+  io.save("t/pages", "copy")
+  expect file.commit() fails Swapped {}
+  expect io.read("t/pages") == "copy".bytes and io.list_names("t") == ["pages"]
+}
+
 // A waiter notices its turn within `slack`, which is well below a tick.
 const tick = 400ms
 const slack = 100ms

@@ -7,7 +7,7 @@ import ./batch { BadLine }
 import ./damage { Damaged }
 import ./history { CannotUndo, OutOfOrder }
 import ./inspect
-import ./journaled_file { Undecided, Unfinished }
+import ./journaled_file { Swapped, Undecided, Unfinished }
 import ./lookup_command { BadNumbers }
 import ./page { Threshold }
 import ./page_edit { Tally }
@@ -101,6 +101,10 @@ fn main() -> u8 {
       cli.Error(e) => cli.report(e)
       io.Error(e) => io.report(2, "prefixes: {e}")
       TooLarge(_) => io.report(2, "prefixes: the table would be too large for its file format")
+      Swapped(_) => io.report(
+        2,
+        "prefixes: the table was swapped after this command opened it, so neither one was changed",
+      )
       Damaged(e) => io.report(3, "prefixes: {e}")
       Unfinished(e) =>
         io.report(4, "prefixes: the batch is in force, but only journaled: {e.cause}")

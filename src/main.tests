@@ -1125,10 +1125,14 @@ test "every command takes a table's path that ends in `/.`" with scenarios {
 }
 
 // Ways to give the name `live`, a link to `t`, to the table in `new`. Each keeps the old pages.
-table Swap | old_pages: Str {
-  pages    | "aside"
-  link     | "t/pages"
-  folder   | "aside/pages"
+type Swap = pages | link | folder
+
+fn Swap.old_pages(self) -> Path {
+  match self {
+    :pages => "aside"
+    :link => "t/pages"
+    :folder => "aside/pages"
+  }
 }
 
 fn Swap.make(self) {
@@ -1192,7 +1196,7 @@ test "whatever they wait for, those who wait to change a table that's swapped ch
   swap = each(Swap.all)
   holder = each(Access.all)
   with_copy(() => {
-    before = (saved_pages(), read_file_bytes("new/pages"))
+    before = (saved_pages(), read_file_bytes("new/pages") else panic("it has been copied"))
     (_, outcomes, _) = tasks.all(
       () => hold_table(holder, 3s),
       () => tasks.map_index(2, _ => after(1s, () => run_command(writer.arguments, writer.input))),
@@ -1200,8 +1204,10 @@ test "whatever they wait for, those who wait to change a table that's swapped ch
     )
 
     expect outcomes == [swapped(), swapped()]
-    expect read_file_bytes(swap.old_pages) == before.0 and read_file_bytes("live/pages") == before.1
-    expect main_host().run_function(() => io.list_names("live")) == ["pages"]
+    main_host().run_function(() => {
+      expect (io.read(swap.old_pages()), io.read("live/pages")) == before
+      expect io.list_names("live") == ["pages"]
+    })
   })
 }
 
