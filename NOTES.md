@@ -1,10 +1,8 @@
 # Notes
 
 ## Open questions
-- What should an undo do after a move? The ticket for `move` doesn't say, so rule 12 decides: the
-  move counts as if it had run without the undone batch. A prefix that the batch took from FROM
-  comes back as TO's, and one that it gave to FROM goes back to its earlier carrier. A script of
-  `add` lines differs, since that's a correction, and the undo leaves its prefixes alone.
+- Is a batch that's still reading its input "waiting" during a swap? It's taken not to be, since it
+  hasn't opened the table. So it goes into the new one, as a batch that's started later does.
 
 ## Rules that must always hold
 1. A call goes to the carrier of the longest stored prefix of its number.
@@ -31,6 +29,8 @@
 14. After a move, each number that went to FROM goes to TO, by the same prefix, and every other
     number goes where it did.
 15. Whatever fails, all of FROM's prefixes move or none do.
+16. A batch that was waiting during a swap is never reported as done or in force, and never harms
+    either table.
 
 An undo or a move is a batch under all of these rules, and those below. A move isn't a correction.
 
@@ -55,6 +55,8 @@ An undo or a move is a batch under all of these rules, and those below. A move i
 - A table remembers ten batches to undo, never the one that gave it its first serial. One that it
   has forgotten doesn't come back after an undo, and its room is reused.
 - An undo that's run again exits with 1, since its N is no longer the table's serial.
+- An undo after a move follows rule 12. A prefix that the batch took from FROM comes back as TO's,
+  and one that it gave to FROM goes back to its earlier carrier.
 - A move whose tally is all zeros still gives TO the prefixes that an undo would have given back to
   FROM. If there are none of those either, it writes nothing.
 - A move's names are checked before its table is opened. One that looks like an option goes after
@@ -83,9 +85,9 @@ An undo or a move is a batch under all of these rules, and those below. A move i
   journal that's already there.
 - A killed batch may leave `journal.draft`. Nothing reads it, and the next batch removes it.
 - Only `create`, `apply`, `undo` and `move` write to a table's folder.
-- The file never shrinks, and keeps the names of carriers that are no longer used. To compact a
-  table, copy it to a new one as README.md shows, and hold batches back until the swap. The copy has
-  nothing to undo.
+- The file keeps the names of carriers that are no longer used, and a copy doesn't.
+- A swap is reported before anything about the serial, and even by a batch with nothing to change.
+  A batch that's being worked out notices one too, until it begins to write.
 - A batch that would start a record past 128 GiB is refused.
 - A table or a journal that an earlier version wrote still opens. Once a batch has changed the
   table, versions whose links had no checksums take it for damaged. A write that they lost isn't

@@ -37,11 +37,11 @@ command that drives it.
 | `check TABLE` | Verifies every page and free list and what's remembered for undo, and prints totals |
 
 It exits with 1 for a bad line or number, a missing `end`, a wrong serial or a batch that can't be
-undone, 2 for a bad command line or a file that can't be read or written, and 3 for a damaged table.
-4 means that the batch, undo or move is in force, but only in the journal, and 5 that the disk
-failed twice, so it may be in force or not. After 1, 2 or 3, it isn't. If its output can't be
-written, `lookup` exits with 2, and the others with 101, or 141 for a closed pipe. `apply`, `undo`
-and `move` print their tally only once the change is in force.
+undone, 2 for a bad command line, a file that can't be read or written or a table that was swapped,
+and 3 for a damaged table. 4 means that the batch, undo or move is in force, but only in the
+journal, and 5 that the disk failed twice, so it may be in force or not. After 1, 2 or 3, it isn't.
+If its output can't be written, `lookup` exits with 2, and the others with 101, or 141 for a closed
+pipe. `apply`, `undo` and `move` print their tally only once the change is in force.
 
 Any batch may close with `end`, to show that it's whole. Without `--end`, `apply` doesn't ask for
 that, so a batch that's cut off at the end of a line is applied as far as it goes. To copy a table
@@ -55,6 +55,27 @@ it has nothing to undo:
 After an `apply` that was killed or met a disk error, run it again, or apply an empty batch. Lookups
 are right in the meantime, but slower, since they read any journal that's left. Whatever the umask,
 a journal has the permissions of `pages`, and its owner and group as far as the system allows.
+
+### Swapping in a compacted copy
+
+A table's file never shrinks, but a copy has no free room. Hold batches back, make the copy as
+above, and then swap just its file in. A running `lookup` carries on, and answers from the copy:
+
+    $ flock -s routes/pages sh -c 'test ! -e routes/journal && mv new/pages routes/pages'
+
+The lock waits for a batch that's being written, but not for a `list`. A batch, undo or move that's
+still waiting for its turn exits with 2, and changes neither table. The limits are:
+- A change that goes in between the copy and the swap is lost with the old file.
+- Both folders have to be on one file system, so that `mv` renames the file. Never `cp` over it.
+- Neither folder may have a journal. So the copy's `apply` has to exit with 0, and if the `test`
+  fails, finish the journal with an empty batch.
+- Without the lock, a batch that's just being written can leave its journal beside the new file.
+- The copy has its own owner and mode, and nothing to undo. A power cut can bring the old file back
+  until you run `sync routes`.
+- A `list`, `pages` or `check` that has begun may go on with the old table.
+
+A waiting batch also notices a repointed link or a renamed folder. But a `lookup` stops if it finds
+no table, as it may between two renames.
 
 ### Serials and undo
 

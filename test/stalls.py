@@ -2,6 +2,7 @@
 """Stalls commands on real pipes, which a simulated machine doesn't have, while a batch arrives."""
 import contextlib
 import fcntl
+import itertools
 import os
 import pathlib
 import struct
@@ -22,6 +23,11 @@ listing = "".join(f"add {prefix} A\n" for prefix in prefixes)
 def run(arguments, text=""):
     command = [PROGRAM, *arguments.split()]
     return subprocess.check_output(command, input=text, text=True, timeout=PATIENCE)
+
+
+def attempt(arguments, text):
+    command = [PROGRAM, *arguments.split()]
+    return subprocess.run(command, input=text, capture_output=True, text=True, timeout=PATIENCE)
 
 
 @contextlib.contextmanager
@@ -109,14 +115,7 @@ def a_batch_that_waits_during_a_swap_changes_neither_table(swap):
     before = pathlib.Path("old_pages").read_bytes()
     with started(PROGRAM, "list", "link") as stalled, ThreadPoolExecutor(1) as pool:
         stalled.stdout.readline()
-        waiting = pool.submit(
-            subprocess.run,
-            [PROGRAM, "apply", "link"],
-            input="add 44 New\n",
-            capture_output=True,
-            text=True,
-            timeout=PATIENCE,
-        )
+        waiting = pool.submit(attempt, "apply link", "add 44 New\n")
         wait_for_queued_batch("old_pages")
         subprocess.check_call(swap, shell=True, timeout=PATIENCE)
         stalled.stdout.read()
@@ -136,6 +135,38 @@ def wait_for_queued_batch(pages):
         while fcntl.fcntl(file, fcntl.F_GETLK, any_lock)[:2] == struct.pack("h", fcntl.F_UNLCK):
             assert time.monotonic() < deadline
             time.sleep(0.01)
+
+
+def swapping_as_the_readme_says_stops_no_lookup():
+    """Batches keep coming too, for a prefix that isn't dialed."""
+    swap = "flock -s t/pages sh -c 'test ! -e t/journal && mv new/pages t/pages'"
+    is_over = threading.Event()
+
+    def keep_applying():
+        for count in itertools.takewhile(lambda _: not is_over.is_set(), itertools.count()):
+            done = attempt("apply t", f"add 9999 C{count}\n")
+            assert done.returncode == 0 or (done.returncode == 2 and "swapped" in done.stderr), done
+            time.sleep(0.005)
+
+    with (
+        started("sh", "-c", "while echo 0000001; do :; done") as dialer,
+        started(PROGRAM, "lookup", "t", stdin=dialer.stdout) as reader,
+        started("uniq", stdin=reader.stdout) as rows,
+        ThreadPoolExecutor(1) as pool,
+    ):
+        applying = pool.submit(keep_applying)
+        try:
+            for _ in range(20):
+                run("create new")
+                run("apply new --end", run("list t --end"))
+                subprocess.check_call(swap, shell=True, timeout=PATIENCE)
+        finally:
+            is_over.set()
+        applying.result()
+        dialer.kill()
+        reader.wait(PATIENCE)
+        assert rows.stdout.read() == b"0000001\tZ\t0000001\t3\n" and reader.returncode == 0
+    assert run("check t").startswith("ok: ")
 
 
 def a_batch_gets_in_between_overlapping_checks():
@@ -169,6 +200,7 @@ a_list_that_feeds_a_batch_ends_behind_another_batch()
 a_move_waits_for_a_list_and_holds_up_no_lookup()
 for each in ("mv new/pages link/pages", "ln -sfn new link", "mv old aside; mv new old"):
     a_batch_that_waits_during_a_swap_changes_neither_table(each)
+swapping_as_the_readme_says_stops_no_lookup()
 
 # This makes a check take much longer than starting the next one does.
 run("apply t", "".join(f"add 5{n:09} A\n" for n in range(500_000)))
