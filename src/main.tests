@@ -1250,3 +1250,26 @@ test "wherever a swap falls, a reader doesn't take the new table's journal for t
     expect paused is none or operation < 25  // So no moment was left out.
   })
 }
+
+// Lets a journal be written, but not the records, which begin at this offset.
+fn limit_file_size() { main_host().edit_disk(disk => disk.max_file_size = 4096) }
+
+fn behind_journal(exit_code: u8, cause: Str = `"t/pages": it's too large`) -> CommandResult {
+  outcome = if exit_code == 4 { "nothing is left to change, and" } else { "nothing changed, since" }
+  refusal(exit_code, "{outcome} an earlier change is in force, but only in the journal: {cause}")
+}
+
+test "run again on a full disk, a batch, a move or an undo isn't said to be out of force"
+    with scenarios {
+  (command, input, again) = each(
+    ("apply t", "serial 2\nadd 442079460000 New\n", behind_journal(4)),
+    ("apply t", "add 1 A\nadd 1 B\nadd 5 A\nremove 5\n", behind_journal(4)),
+    ("move t C1 New", "", behind_journal(4)),
+    ("undo t 1", "", refusal(1, "1 isn't the table's serial, which is 0")),
+  )
+  with_serial(1, () => {
+    limit_file_size()
+    expect run_command(command, input).exit_code == 4
+    expect run_command(command, input) == again
+  })
+}
