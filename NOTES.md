@@ -3,6 +3,9 @@
 ## Open questions
 - Is a batch that's still reading its input "waiting" during a swap? It's taken not to be, since it
   hasn't opened the table. So it goes into the new one, as a batch that's started later does.
+- Should a batch behind a journal exit with 4 if the journal's folder can't be synced? It does, as
+  the ticket says for any journal that can't be finished. But if the run that left the journal was
+  killed before its own sync, a power cut could still take that change back.
 
 ## Rules that must always hold
 1. A call goes to the carrier of the longest stored prefix of its number.
@@ -31,6 +34,8 @@
 15. Whatever fails, all of FROM's prefixes move or none do.
 16. A batch that was waiting during a swap is never reported as done or in force, and never harms
     either table.
+17. A batch or move that's wholly in force doesn't exit with 2 because its journal can't be
+    finished.
 
 An undo or a move is a batch under all of these rules, and those below. A move isn't a correction.
 
@@ -83,6 +88,9 @@ An undo or a move is a batch under all of these rules, and those below. A move i
 - Where a journal can't have the group of `pages`, its own group and everyone else get only what
   `pages` gives to both, and `apply` warns if that's less. A later chmod of `pages` doesn't reach a
   journal that's already there.
+- A batch or a move has "nothing left to change" if neither the serial nor any prefix would differ,
+  now or after any undo. So behind a journal, a correction that an undo would reverse exits with 2,
+  even if it routes nothing differently today. Damage that it meets there still exits with 3.
 - A killed batch may leave `journal.draft`. Nothing reads it, and the next batch removes it.
 - Only `create`, `apply`, `undo` and `move` write to a table's folder.
 - The file keeps the names of carriers that are no longer used, and a copy doesn't.

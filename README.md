@@ -56,6 +56,11 @@ After an `apply` that was killed or met a disk error, run it again, or apply an 
 are right in the meantime, but slower, since they read any journal that's left. Whatever the umask,
 a journal has the permissions of `pages`, and its owner and group as far as the system allows.
 
+While the disk still fails, the journal can't be finished, and no other change goes in. A batch or a
+move with nothing left to change, such as the same one again, then exits with 4. Whatever exits with
+1 on a good disk still does, such as the same undo again. Anything else exits with 2. With 4 or 2,
+the message says that an earlier change is in force, but only in the journal.
+
 ### Swapping in a compacted copy
 
 A table's file never shrinks, but a copy has no free room. Hold batches back, make the copy as

@@ -216,6 +216,16 @@ fn Spill.is_before(self, a: Change, b: Change, first_depth: Size) -> Bool {
   @code(a, depth) < @code(b, depth)
 }
 
+// Of sorted changes that have the same first code, returns the last one to each prefix.
+pub fn Spill.last_of_each(self, changes: [Change]) -> List<Change> {
+  var last = List<Change>()
+  for at, change in changes {
+    if at + 1 == changes.size or @is_before(change, changes[at + 1], 1) { last.push(change) }
+  }
+
+  last
+}
+
 // A stable counting sort. Returns where each code's changes end.
 pub inline fn distribute(from: [Change], edit to: [Change], code: fn(Change) -> Code) -> List<Int> {
   var next = List.filled(1 << code_bits, 0), total = 0

@@ -4,6 +4,7 @@ import ./batch { Batch }
 import ./carriers { Carriers }
 import ./changes { Change, Spill }
 import ./handover { Handover }
+import ./page_edit { Context }
 import ./records { Extent, HistoryLink, Records }
 import ./reversal { Reversal }
 import ./serial { Digest, Serial, Stamp }
@@ -158,12 +159,27 @@ pub fn History.keep_correction(edit self, edit file: Records, correction: Batch)
   }
 }
 
+// Whether an undo would reverse any of these sorted changes, each of which is to another prefix.
+pub fn History.could_reverse(self, file: Records, context: Context, changes: [Change]) -> Bool {
+  for step in @steps {
+    if step.reversal.reverses(file, context, changes) { return true }
+  }
+
+  false
+}
+
 // Sees that an undo gives the new carrier what it would have given back to the old one. Had its
-// batch never been sent, those prefixes would have been handed over with the rest.
-pub fn History.hand_over(edit self, edit file: Records, handover: Handover) {
+// batch never been sent, those prefixes would have been handed over with the rest. Returns whether
+// there were any.
+pub fn History.hand_over(edit self, edit file: Records, handover: Handover) -> Bool {
   claim @latest == old @latest and @steps.size == old @steps.size
 
-  for edit step in @steps { step.reversal.hand_over(edit file, handover) }
+  var has_any = false
+  for edit step in @steps {
+    if step.reversal.hand_over(edit file, handover) { has_any = true }
+  }
+
+  has_any
 }
 
 // Returns the link for the catalog.

@@ -20,11 +20,34 @@ pub data Unfinished { cause: io.Error }
 // The journal could be neither saved nor taken back, so the batch may survive or vanish.
 pub data Undecided { cause: io.Error }
 
+// An earlier batch is safe in the journal, and `pages` still can't be brought up to date. So this
+// one wrote nothing, though it `is_in_force` if it had nothing left to change.
+pub data BehindJournal { cause: io.Error, is_in_force: Bool }
+
+pub BehindJournal is Shown {
+  fn text(self) -> LogLine {
+    outcome: LogLine = if @is_in_force {
+      "nothing is left to change, and"
+    } else {
+      "nothing changed, since"
+    }
+
+    "{outcome} an earlier change is in force, but only in the journal: {@cause}"
+  }
+}
+
 // The folder's name no longer leads to the file that a writer opened. Nothing has been written.
 pub data Swapped {}
 
 // `journal` has the writes that may not be in `file` yet. The file stays locked until it's dropped.
-pub type JournaledFile { folder: Path, file: io.File, journal: Writes, folder_lock: io.Lock? }
+// `obstacle` is what keeps a writer from finishing an earlier batch, and so from committing.
+pub type JournaledFile {
+  folder: Path,
+  file: io.File,
+  journal: Writes,
+  folder_lock: io.Lock?,
+  pub readonly obstacle: io.Error?,
+}
 
 fn pages_path(folder: Path) -> Path { "{folder}/pages" }
 fn journal_path(folder: Path) -> Path { "{folder}/journal" }
@@ -44,7 +67,8 @@ pub fn JournaledFile.open(folder: Path, access: Access) -> JournaledFile {
   claim if succeeds and access is :writing { last is_swapped(_, _) returned false }
 
   loop {
-    (file, folder_lock) = open_locked(folder, access)
+    (file, obstacle) = open_pages(folder, access)
+    folder_lock = wait_for_turn(folder, file, if obstacle is none { access } else { :reading })
     encoded = read_journal(folder)
 
     // A journal is found by its name, so after a swap it's another file's.
@@ -54,7 +78,7 @@ pub fn JournaledFile.open(folder: Path, access: Access) -> JournaledFile {
     }
 
     journal = encoded.map(saved => decode_journal(saved, file)) else Writes(file.size())
-    return JournaledFile { folder, file, journal, folder_lock }
+    return JournaledFile { folder, file, journal, folder_lock, obstacle }
   }
 }
 
@@ -64,11 +88,20 @@ fn is_swapped(folder: Path, file: io.File) -> Bool {
 }
 
 // Drops any draft that an earlier writer left, and finishes any batch that it left in the journal.
+// If that can't be done, it sets `obstacle`, and the batch is still read through the journal.
 pub fn JournaledFile.recover(edit self) {
   // That writer may have been killed before the journal's name was durable.
   claim before io.File.write_at(_, _, _) { io.sync_parent returned _ }
   claim before io.File.resize(_, _) { io.sync_parent returned _ }
 
+  if @obstacle is none {
+    @finish_earlier() catch cause { @obstacle = cause }
+  }
+
+  if @obstacle is some(cause) and not @has_changes() { fail cause }
+}
+
+fn JournaledFile.finish_earlier(edit self) {
   io.remove(draft_path(@folder), durable: false)
   _ = file_changes.remove_temps(@folder)  // The drafts of earlier versions had hidden names.
   if not @has_changes() { return }
@@ -78,25 +111,33 @@ pub fn JournaledFile.recover(edit self) {
   @journal = Writes(@file.size())
 }
 
-// A walk locks the folder too, so a writer waits for it there, holding nothing that lookups need.
-// It joins the lookups' queue only once no walk is left.
-fn open_locked(folder: Path, access: Access) -> (io.File, io.Lock?) {
-  file = match access {
-    :reading | :walking => io.open(pages_path(folder))
-    :writing => io.open_to_write(pages_path(folder), create: false)
+// A disk that has failed may have become read-only, with a batch in the journal. A writer then gets
+// the file to read, and the reason.
+fn open_pages(folder: Path, access: Access) -> (io.File, io.Error?) {
+  if access is not :writing { return (io.open(pages_path(folder)), none) }
+
+  file = io.open_to_write(pages_path(folder), create: false) catch cause {
+    if not io.exists(journal_path(folder)) { fail cause }
+    return (io.open(pages_path(folder)), cause)
   }
 
+  (file, none)
+}
+
+// A walk locks the folder too, so a writer waits for it there, holding nothing that lookups need.
+// It joins the lookups' queue only once no walk is left.
+fn wait_for_turn(folder: Path, file: io.File, access: Access) -> io.Lock? {
   match access {
     :reading => {
       Queue.lookups.wait_to_read(file)
       file.lock(shared: true)
-      (file, none)
+      none
     }
     :walking => {
       Queue.walks.wait_to_read(file)
       folder_lock = io.Folder.open_to_read(folder).lock(shared: true)
       file.lock(shared: true)
-      (file, folder_lock)
+      folder_lock
     }
     :writing => {
       opened = io.Folder.open_to_edit(folder)  // It may have lost its name after the wait.
@@ -104,7 +145,7 @@ fn open_locked(folder: Path, access: Access) -> (io.File, io.Lock?) {
       _folder_lock = opened.lock()
       Queue.lookups.wait_to_write(file)
       file.lock()
-      (file, none)
+      none
     }
   }
 }
@@ -229,6 +270,11 @@ pub fn JournaledFile.commit(take self) {
   claim never uses io.File.resize except [apply, file_changes.write_from]
   claim if succeeds { apply returned _ }
   claim before save(_, _) { is_swapped(_, _) returned false }
+
+  // It never replaces the journal of a batch that couldn't be finished.
+  claim before save(_, _) { (old self).obstacle is none }
+
+  if @obstacle is some(cause) { fail BehindJournal { cause, is_in_force: false } }
 
   // Working out a large batch leaves time for a swap too.
   if is_swapped(@folder, @file) { fail Swapped {} }

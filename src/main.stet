@@ -7,7 +7,7 @@ import ./batch { BadLine }
 import ./damage { Damaged }
 import ./history { CannotUndo, OutOfOrder }
 import ./inspect
-import ./journaled_file { Swapped, Undecided, Unfinished }
+import ./journaled_file { BehindJournal, Swapped, Undecided, Unfinished }
 import ./lookup_command { BadNumbers }
 import ./page { Threshold }
 import ./page_edit { Tally }
@@ -108,6 +108,7 @@ fn main() -> u8 {
       Damaged(e) => io.report(3, "prefixes: {e}")
       Unfinished(e) =>
         io.report(4, "prefixes: the batch is in force, but only journaled: {e.cause}")
+      BehindJournal(e) => io.report(if e.is_in_force { 4 } else { 2 }, "prefixes: {e}")
       Undecided(e) => io.report(5, "prefixes: the batch may or may not be in force: {e.cause}")
     }
   }

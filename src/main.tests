@@ -1277,7 +1277,7 @@ test "run again on a full disk, a batch, a move or an undo isn't said to be out 
 // Why the journal that `limit_file_size` left can't be finished either.
 table Obstacle | cause: Str {
   file_size    | `"t/pages": it's too large`
-  syncs        | `"t/journal": the operation failed`
+  syncs        | `"t/journal": the system reported an error`
   read_only    | `"t/pages": access is denied`
 }
 

@@ -34,12 +34,12 @@ pub fn Tally.add(edit self, more: Tally) {
   @unchanged += more.unchanged
 }
 
-fn Tally.changed(self) -> Int { @added + @moved + @removed }
+pub fn Tally.changed(self) -> Int { @added + @moved + @removed }
 
 // What every page's edit needs. `ids` has the table's id for each of the batch's carriers.
 pub data Context { spill: Spill, ids: List<u32>, threshold: Threshold, can_be_undone: Bool = false }
 
-inline fn Context.carrier(self, change: Change) -> u32 { @ids[@spill.carrier(change)] }
+pub inline fn Context.carrier(self, change: Change) -> u32 { @ids[@spill.carrier(change)] }
 
 // Changes that are left for the page below a slot, since it has a record or may need one.
 pub data Descent { slot: Slot, child: Child, changes: List<Change> }

@@ -6,6 +6,7 @@
 import ./carriers { Carriers }
 import ./changes { Change, Spill, code_count }
 import ./handover { Handover }
+import ./page_edit { Context }
 import ./records { Extent, Pointer, Records }
 import ./stems { Value, first_full_stem }
 
@@ -96,9 +97,31 @@ pub fn Reversal.leave_alone(edit self, edit file: Records, spill: Spill, named: 
   @chunks = chunks
 }
 
-// Rewrites the chunks that would give a prefix back to the carrier that's handing over.
-pub fn Reversal.hand_over(edit self, edit file: Records, handover: Handover) {
-  var payload = List<u8>()
+// Whether it would give a prefix another carrier than its change does. The changes have to be
+// sorted, with one to each prefix. It reads only the chunks that could have one.
+pub fn Reversal.reverses(self, file: Records, context: Context, changes: [Change]) -> Bool {
+  var rest = changes, is_reversed = false
+  for index, chunk in @chunks {
+    count = rest.partition_point(change => compare(context.spill, change, chunk.last_key) <= 0)
+    named = rest[..count]
+    rest = rest[count..]
+    if count == 0 { continue }
+
+    @each_entry(file, index, (key, carrier) => {
+      at = named.partition_point(change => compare(context.spill, change, key) < 0)
+      if named.get(at) is some(change) and compare(context.spill, change, key) == 0 {
+        if context.carrier(change) != carrier { is_reversed = true }
+      }
+    })
+  }
+
+  is_reversed
+}
+
+// Rewrites the chunks that would give a prefix back to the carrier that's handing over, and returns
+// whether there were any.
+pub fn Reversal.hand_over(edit self, edit file: Records, handover: Handover) -> Bool {
+  var payload = List<u8>(), has_any = false
   for index in 0..@chunks.size {
     var is_changed = false
     payload.clear()
@@ -107,9 +130,14 @@ pub fn Reversal.hand_over(edit self, edit file: Records, handover: Handover) {
       put_entry(edit payload, key, handover.carrier_after(carrier))
     })
 
+    if not is_changed { continue }
+
     edit chunk = @chunks[index]
-    if is_changed { chunk.pointer = file.put(chunk.extent(), payload) }
+    chunk.pointer = file.put(chunk.extent(), payload)
+    has_any = true
   }
+
+  has_any
 }
 
 pub fn Reversal.extents(self) -> List<Extent> { @chunks.map(chunk => chunk.extent()) }

@@ -96,11 +96,23 @@ test "a correction reads no chunk that couldn't have one of its prefixes" {
   expect reversal.correct(edit file, ["100000"]) fails Damaged { .. }
 }
 
+test "it reverses a change just if it has another carrier for that prefix" (count: FewEntries) {
+  var (file, _) = new_table()
+  entries = List.filled_by(count, _ => (any_prefix(), u32(Sim.below(2))))
+  named = Set.of(List.filled_by(4, _ => any_prefix())).keys()
+  reversal = stored(edit file, entries)
+  correction = batch.parse(named.map(prefix => "add {prefix} A\n").join(""))
+  context = Context { spill: correction.spill, ids: [0, 1], threshold: 5 }
+  expect reversal.reverses(file, context, correction.groups.flatten())
+    == first_of_each(entries).any(((prefix, id)) => named.has(prefix) and id != 1)
+}
+
 test "a handover changes just that carrier's entries, and takes no more room" (count: FewEntries) {
   var (file, names) = new_table()
   entries = List.filled_by(count, _ => (any_prefix(), u32(Sim.below(4))))
   var reversal = stored(edit file, entries)
-  reversal.hand_over(edit file, Handover { from: 1, to: 3 })
+  has_any = reversal.hand_over(edit file, Handover { from: 1, to: 3 })
+  expect has_any == first_of_each(entries).any(((_, id)) => id == 1)
 
   expected = entries.map(((prefix, id)) => (copy prefix, if id == 1 { u32(3) } else { id }))
   expect reversal.plain(file, names) == first_of_each(expected)

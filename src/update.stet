@@ -11,6 +11,7 @@ import ./carriers { Carriers }
 import ./changes { Change }
 import ./handover { Handover }
 import ./history { History }
+import ./journaled_file { BehindJournal }
 import ./open_page { Child, OpenPage, fits_in_leaf }
 import ./packed_page
 import ./page { Threshold }
@@ -47,12 +48,16 @@ pub fn apply(folder: Path, take batch: Batch) -> Outcome {
 
   var file = Records.open(folder, :writing)
   var history = History.read(file)
+  if file.obstacle() is some(cause) {
+    fail BehindJournal { cause, is_in_force: is_in_force(file, history, batch) }
+  }
+
   stamp = batch.stamp()
   if stamp is some(sent) and not history.admits(sent) { return :already_applied(sent.serial) }
   if stamp is none { history.keep_correction(edit file, batch) }
 
-  var names = Carriers.read(file), ids: List<u32> = [0]
-  for name, _ in batch.names.numbers { ids.push(names.id_of(name)) }
+  var names = Carriers.read(file)
+  ids = ids_for(batch, edit names)
   context = Context {
     spill: take batch.spill,
     ids,
@@ -64,6 +69,28 @@ pub fn apply(folder: Path, take batch: Batch) -> Outcome {
   if stamp is some(sent) { history.advance(edit file, sent, context.spill, earlier) }
   commit(file, root, names, history)
   :applied(tally)
+}
+
+// Gives the table's id for each of the batch's carriers.
+fn ids_for(batch: Batch, edit names: Carriers) -> List<u32> {
+  var ids: List<u32> = [0]
+  for name, _ in batch.names.numbers { ids.push(names.id_of(name)) }
+  ids
+}
+
+// Whether the batch would change neither the serial nor any prefix, now or after any undo.
+fn is_in_force(take file: Records, history: History, take batch: Batch) -> Bool {
+  if batch.stamp() is some(sent) { return not history.admits(sent) }
+
+  var names = Carriers.read(file)
+  ids = ids_for(batch, edit names)
+  context = Context { spill: take batch.spill, ids, threshold: file.catalog().threshold }
+  groups = batch.groups.map(group => context.spill.last_of_each(group))
+  if history.could_reverse(file, context, groups.flatten()) { return false }
+
+  // The file is dropped without a commit.
+  (_, tally, _) = change_tree(edit file, context, groups)
+  tally.changed() == 0
 }
 
 pub fn undo(folder: Path, serial: Serial) -> Tally {
@@ -113,10 +140,13 @@ pub fn move(folder: Path, from: Str, to: Str) -> Tally {
   var file = Records.open(folder, :writing)
   var history = History.read(file), names = Carriers.read(file)
   handover = Handover { from: names.id_of(from), to: names.id_of(to) }
-  history.hand_over(edit file, handover)
+  changes_history = history.hand_over(edit file, handover)
 
   var update = Update.for_handover(file, handover)
   root = update.run(edit file, :handover(handover))
+  if file.obstacle() is some(cause) {
+    fail BehindJournal { cause, is_in_force: update.tally.moved == 0 and not changes_history }
+  }
 
   // If nothing was found, a name that's new isn't worth saving.
   if file.has_changes() { commit(file, root, names, history) }
