@@ -161,6 +161,60 @@ test "whatever its file becomes while it's read, a batch is all of one version, 
   })
 }
 
+fn copy_keeping_time(contents: Str) {
+  main_host().run_function(() => {
+    before = file_details.metadata("daily", follow: true) else panic("the file is missing")
+    file = io.open_to_write("daily")
+    file.resize(0)
+    file.add(contents)
+    file_details.set_times("daily", before.modified, before.accessed)
+  })
+}
+
+test "a file that's overwritten isn't blamed for a bad line, even if it keeps its time"
+    with scenarios {
+  first = long_batch("A") + "end\n"
+  second = each(long_batch("B"), long_batch("Longer")) + "end\n"
+  operation = each(1..=20)
+  with_table(() => {
+    write_file("daily", first)
+    (outcome, _) = sim.pause_at_file_operation(
+      operation,
+      1m,
+      () => run_command("apply t daily --end"),
+      _ => copy_keeping_time(second),
+    )
+
+    added = output("list t --end").trim_prefix(blocks)
+    if outcome.exit_code == 0 {
+      expect [first, second].any(version => added == version.replace("# a comment ...\n", ""))
+    } else {
+      expect outcome == refusal(2, `"daily": it has changed since it was read`) and added == "end\n"
+      expect operation < 20  // By then it has all been read, so no moment was left out.
+    }
+  })
+}
+
+test "wherever a copy has paused for a moment, its file is refused as changed" with scenarios {
+  whole = "add 2 A\nadd 3 A\nend\n"
+  size = each(0..whole.size)
+  command = each("apply t daily", "apply t daily --end")
+  with_table(() => {
+    (_, outcome) = tasks.all(
+      () => main_host().run_function(() => {
+        file = io.open_to_write("daily")
+        file.add(whole[..size])
+        _ = tasks.sleep(200ms)
+        file.add(whole[size..])
+      }),
+      () => after(20ms, () => run_command(command)),
+    )
+
+    expect outcome == refusal(2, `"daily": it has changed since it was read`)
+    expect output("list t") == blocks
+  })
+}
+
 test "a table has to be created, and only once" with scenarios {
   with_table(() => {
     missing = refusal(2, `"u/pages": no such file or folder`)
