@@ -36,6 +36,8 @@
     either table.
 17. A batch or move that's wholly in force doesn't exit with 2 because its journal can't be
     finished.
+18. A batch goes in as one version of its file or not at all, within the limits that README.md
+    gives.
 
 An undo or a move is a batch under all of these rules, and those below. A move isn't a correction.
 
@@ -46,8 +48,9 @@ An undo or a move is a batch under all of these rules, and those below. A move i
 - Changes to one prefix take effect in the batch's order. Adding a stored prefix moves it to the new
   carrier, and removing one that isn't stored changes nothing, so a batch can be run again.
 - A batch may have blank lines, and comment lines that begin with `#`. One bad line refuses all of
-  it, and so does a last line with no newline, which may have been cut short. A batch whose file
-  changes while it's read is refused with exit code 2.
+  it, and so does a last line with no newline, which may have been cut short.
+- A change to a batch's file is reported before a bad line or a missing `end`. If the batch is empty
+  or bad anyway, even a rename or a chmod counts as one. A change after it has been read doesn't.
 - `end` is spaced like any other line, needs its newline, and isn't in the tally. Anything after it
   but blank lines and comments is a bad line. A bad line is reported before a missing `end`.
 - `serial N` is spaced like any other line, and isn't in the tally. N has no sign, and may be 0.

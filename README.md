@@ -61,6 +61,25 @@ move with nothing left to change, such as the same one again, then exits with 4.
 1 on a good disk still does, such as the same undo again. Anything else exits with 2. With 4 or 2,
 the message says that an earlier change is in force, but only in the journal.
 
+### A batch file that changes
+
+A file that's overwritten while it's read is refused with exit code 2, whether it's named or is
+standard input, and even if it keeps its size and time. Renaming or removing it does no harm, so the
+safe way to deliver a batch is to write it under another name and `mv` it into place. Standard input
+is read from where a script left it.
+
+A file that was written in the last quarter of a second may be half copied. So `apply` waits out the
+rest of that time if another program has it open to write. Where the system won't say, as of
+standard input, a link or another user's file, it waits only if the batch is empty or would be
+refused. These changes can't be noticed:
+- One that's over before `apply` starts, as just after a script has read a heading.
+- A copy that pauses for all of the read and any wait. What's there is then taken for the batch, so
+  use `--end`, which catches any copy that empties the file first.
+- One that doesn't move the file's times meanwhile: a write through a memory mapping, a single long
+  write that had already begun, or one on a network disk or a disk whose clock ticks in seconds.
+- One to a file behind a pipe, as in `cat day.txt | prefixes apply routes`.
+- Without /dev/stdin, one to standard input that's partly read or was opened by `<>`.
+
 ### Swapping in a compacted copy
 
 A table's file never shrinks, but a copy has no free room. Hold batches back, make the copy as

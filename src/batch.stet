@@ -5,6 +5,7 @@ part batch_lines
 import cores
 import masks
 import sha256 { Sha256 }
+import ./batch_file { BatchFile }
 import ./changes { Change, Spill, code_count, max_packed_carrier, packed_depths }
 import ./digits { Digits }
 import ./line_source { LineSource }
@@ -26,6 +27,7 @@ pub table Problem | message: LogLine {
 }
 
 pub data BadLine { line_number: Int, problem: Problem }
+pub data MissingEnd {}
 
 // Numbers the carriers of some changes from 1, as they first appear.
 pub data Names { numbers: Map<Text, u32> = Map() }
@@ -57,26 +59,46 @@ const min_piece_bytes = 128 << 10
 const max_piece_bytes = 1 << 20
 
 // Reads standard input if there's no path.
-pub fn read(path: Path?) -> Batch {
-  var source = LineSource.open(path), batch = Batch {}
-  if next_piece(edit source) is some(first) { batch.add(parse_piece(first)) }
+pub fn read(path: Path?, needs_end: Bool) -> Batch {
+  claim if succeeds { result.has_end or not needs_end }
+
+  // No batch is returned, or blamed for its text, until its file is known not to have changed.
+  claim after parse_lines(_, _) failed _ { BatchFile.fail_if_changed called }
+  claim after parse_lines(_, _) returned _ { BatchFile.fail_if_changed returned _ or fails }
+
+  input = BatchFile.open(path)
+  (batch, source) = parse_lines(input, needs_end) catch failure {
+    input.fail_if_changed(none)
+    fail failure
+  }
+
+  input.fail_if_changed(source)
+  batch.sorted()
+}
+
+fn parse_lines(input: BatchFile, needs_end: Bool) -> (Batch, LineSource) {
+  claim if succeeds { result.0.has_end or not needs_end }
+
+  var source = input.lines(), batch = Batch {}
+  if next_piece(input, edit source) is some(first) { batch.add(parse_piece(first)) }
   if not source.has_ended {
-    batch = cores.fold_stream(
+    (batch, source) = cores.fold_stream(
       source,
-      next_piece,
+      (edit rest) => next_piece(input, edit rest),
       :in_order,
       batch,
       (take text) => parse_piece(text),
       Batch.add,
-    ).0
+    )
   }
 
-  batch.sorted()
+  if needs_end and not batch.has_end { fail MissingEnd {} }
+  (batch, source)
 }
 
-fn next_piece(edit source: LineSource) -> List<u8>? {
+fn next_piece(input: BatchFile, edit source: LineSource) -> List<u8>? {
   size = (source.bytes_read / 4).clamp(min_piece_bytes, max_piece_bytes)
-  source.next(size, min_size: size)
+  source.next(input.file, size, min_size: size)
 }
 
 fn Batch.add(edit self, take piece: Piece) {
@@ -107,6 +129,8 @@ fn Batch.add(edit self, take piece: Piece) {
 }
 
 fn Batch.sorted(take self) -> Batch {
+  claim result.has_end == (old self).has_end
+
   spill = @spill
   if @line_count < 10_000 {
     for edit group in @groups { spill.sort(edit group) }

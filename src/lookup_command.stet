@@ -47,14 +47,14 @@ type Input { source: LineSource, unanswered: List<u8>? = none }
 
 // Returns lines as they arrive, so that a switch can keep one of these commands running.
 fn Input.next(edit self) -> List<u8>? {
-  @unanswered.take() else @source.next(piece_bytes, min_size: 0)
+  @unanswered.take() else @source.next(none, piece_bytes, min_size: 0)
 }
 
 // What has been asked of the table since a batch last changed it.
 data Demand { version: Version? = none, input_bytes: Int = 0, has_tried_loading: Bool = false }
 
 fn answer_stdin(folder: Path, take finder: Finder) -> Printer {
-  var input = Input { source: LineSource.stdin() }, printer = Printer {}, demand = Demand {}
+  var input = Input { source: LineSource() }, printer = Printer {}, demand = Demand {}
   while input.next() is some(lines) {
     file = Records.open(folder, :reading)
     if demand.version != file.version { demand = Demand { version: file.version } }

@@ -3,7 +3,7 @@
 // The command that drives the engine. A table is a folder.
 import cli
 import io
-import ./batch { BadLine }
+import ./batch { BadLine, MissingEnd }
 import ./damage { Damaged }
 import ./history { CannotUndo, OutOfOrder }
 import ./inspect
@@ -45,8 +45,6 @@ data Listing {
 
 Command is cli.Cli
 
-data MissingEnd {}
-
 fn run(command: Command) {
   match command {
     :create(folder, options) => records.create(folder.path(), options.threshold)
@@ -65,9 +63,7 @@ fn apply(folder: Path, source: Path?, needs_end: Bool) {
   claim before update.apply(_, applied) { applied.has_end or not needs_end }
 
   // All of it is read before the table is locked, so a slow or bad batch holds nobody up.
-  changes = batch.read(source)
-  if needs_end and not changes.has_end { fail MissingEnd {} }
-
+  changes = batch.read(source, needs_end)
   match update.apply(folder, changes) {
     :applied(tally) => print_tally(tally)
     :already_applied(serial) => Console.print("serial {serial} is already applied")

@@ -141,7 +141,7 @@ test "whatever its file becomes while it's read, a batch is all of one version, 
     with scenarios {
   first = long_batch("A")
   second = each(first[..16], first[..150_000], long_batch("B"), long_batch("B") + "add 9 B\n")
-  operation = each(1..=12)
+  operation = each(1..=20)
   with_table(() => {
     write_file("daily", first)
     (outcome, _) = sim.pause_at_file_operation(
@@ -156,7 +156,7 @@ test "whatever its file becomes while it's read, a batch is all of one version, 
       expect [first, second].any(version => added == version.replace("# a comment ...\n", ""))
     } else {
       expect outcome == refusal(2, `"daily": it has changed since it was read`) and added == ""
-      expect operation < 12  // By then it has all been read, so no moment was left out.
+      expect operation < 20  // By then it has all been read, so no moment was left out.
     }
   })
 }
