@@ -71,6 +71,13 @@ def what_can_be_undone_does_not_count_toward_the_loading_limit():
     assert lookup_loads_the_table()
 
 
+def free_room_does_not_count_toward_the_loading_limit():
+    run("create t --threshold 0")
+    run("apply t", "".join(f"add {exception(page)} A\n" for page in range(215_000)))
+    run("apply t", "".join(f"remove {exception(page)}\n" for page in range(150_000, 215_000)))
+    assert os.path.getsize("t/pages") > MAX_LOADED_BYTES and lookup_loads_the_table()
+
+
 def crc32c(data):
     crc = 0xFFFFFFFF
     for byte in data:
@@ -110,6 +117,7 @@ def a_batch_past_the_last_address_is_refused_whole():
 for case in (
     long_lookups_agree_on_both_sides_of_the_loading_limit,
     what_can_be_undone_does_not_count_toward_the_loading_limit,
+    free_room_does_not_count_toward_the_loading_limit,
     a_batch_past_the_last_address_is_refused_whole,
 ):
     try:
