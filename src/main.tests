@@ -1440,3 +1440,40 @@ test "behind a journal, the exit code says whether a request is in force, and no
     }
   })
 }
+
+// How a file comes to have about 20 MB that no lookup needs.
+type Waste = removed | undone | between_pages
+
+fn Waste.make(self) {
+  // At a threshold of 0, each of these has a direct table of 2,560 bytes to itself.
+  var prefixes = List.filled_by(8000, n => "{200_000 + n}999")
+  _ = output("apply t", "serial 2\n" + prefixes.map(prefix => "add {prefix} A\n").join(""))
+  if self is :undone {
+    _ = output("undo t 2")
+    return
+  }
+
+  if self is :between_pages { prefixes.retain(prefix => not prefix.ends_with("000999")) }
+  _ = output("apply t", "serial 3\n" + prefixes.map(prefix => "remove {prefix}\n").join(""))
+}
+
+test "whatever else is in its file, a table is loaded for as short an input as its copy"
+    with scenarios {
+  set_time_limit(120s)
+  waste = each(Waste.all)
+  numbers = List.filled_by(4200, n => "{100_000 + n % 1000}1")
+  dialed = numbers.join("\n") + "\n"
+  scenarios.run(main, autostart: false, () => {
+    _ = output("create t --threshold 0")
+    _ = output("apply t", "serial 1\n" + numbers.map(number => "add {number} A\n").join(""))
+    waste.make()
+
+    _ = output("create u --threshold 0")
+    _ = output("apply u", output("list t"))
+    expect output("lookup t", dialed) == output("lookup u", dialed)
+
+    // Reading the pages one by one would take a thousand operations.
+    expect ends_before_kill(100, dialed, "lookup u")
+    expect ends_before_kill(100, dialed, "lookup t")
+  })
+}
