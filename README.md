@@ -167,8 +167,9 @@ so a `move` that was killed can be run again.
 - **Moves** (src/handover.stet). A move goes down the tree as a batch does, but visits every page,
   and rewrites those that have the carrier. It makes the same change in the history's records.
 - **Lookups** (src/lookup_command.stet). A short one reads just the pages that it visits, through a
-  cache. A long one loads the whole table, if the file is at most 512 MiB without the room for
-  undo, and answers on all cores until a batch changes it.
+  cache. A long one loads the whole table, if its pages take at most 512 MiB, and answers on all
+  cores until a batch changes it. Free room and the room for undo don't count. Where that may
+  matter, it first adds up the pages' sizes (src/survey.stet).
 - **Turns** (src/turns.stet). A batch queues with `list`, `pages` and `check` in order of arrival,
   and only then with lookups. The queues are byte locks on `pages`, beside its flock. So a table has
   to be where the two kinds are independent, as on Linux's local disks, and not on NFS or a Mac.
@@ -192,6 +193,9 @@ it. These are for four cores, with input and output in files:
 
 The file is 30 MB, and was 267 MB. Over half of a daily batch's time goes to writing and syncing. A
 command that looks up one number takes 2 ms.
+
+A table that grew to 39 million prefixes in 40 batches has a file of 813 MB, of which 669 MB is
+free. A million lookups take about 0.5 s in it, as they do in its compacted copy.
 
 With serials, the ten batches take about 1.3 s and their undos 1.1 s, and remembering them adds
 13 MB to the file. A correction also rewrites the remembered records that have its prefixes, so a

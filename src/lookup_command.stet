@@ -2,11 +2,13 @@
 // matched and the page reads.
 import cores
 import io
+import ./damage { Damaged }
 import ./line_source { LineSource }
 import ./lookup { Finder }
 import ./records { Records, Version }
 import ./rows { Rows }
 import ./snapshot { Snapshot }
+import ./survey { Survey }
 
 // Some inputs weren't numbers. Each has been reported, and the others have been answered.
 pub data BadNumbers {}
@@ -37,11 +39,6 @@ fn Printer.print(edit self, take rows: Rows) {
   io.write_stdout(rows.text)
 }
 
-// Reading pages one by one for this much input takes about as long as loading them all.
-fn is_worth_loading(input_bytes: Int, file_bytes: Int) -> Bool {
-  input_bytes >= max(32 << 10, file_bytes / 512) and file_bytes <= snapshot.max_file_bytes
-}
-
 // `unanswered` is a piece that has been put back.
 type Input { source: LineSource, unanswered: List<u8>? = none }
 
@@ -51,7 +48,34 @@ fn Input.next(edit self) -> List<u8>? {
 }
 
 // What has been asked of the table since a batch last changed it.
-data Demand { version: Version? = none, input_bytes: Int = 0, has_tried_loading: Bool = false }
+data Demand {
+  version: Version? = none,
+  input_bytes: Int = 0,
+  survey: Survey? = none,
+  has_tried_loading: Bool = false,
+}
+
+fn Demand.is_worth_loading(edit self, file: Records) -> Bool {
+  if @has_tried_loading or @input_bytes < 32 << 10 { return false }
+
+  // Reading pages one by one for this much input takes about as long as loading this many bytes.
+  max_bytes = min(@input_bytes * 512, snapshot.max_page_bytes)
+  if file.size_without_history() <= max_bytes { return true }
+  if not file.has_free_room() { return false }
+
+  var survey = @survey.take() else Survey(file)
+  is_within = survey.is_within(file, max_bytes) catch failure {
+    match failure {
+      // That only concerns a lookup that visits the page.
+      Damaged(_) | io.Error(_) => @has_tried_loading = true
+    }
+
+    false
+  }
+
+  @survey = survey
+  is_within
+}
 
 fn answer_stdin(folder: Path, take finder: Finder) -> Printer {
   var input = Input { source: LineSource() }, printer = Printer {}, demand = Demand {}
@@ -63,8 +87,7 @@ fn answer_stdin(folder: Path, take finder: Finder) -> Printer {
 
     // Both of these unlock the table as they return, so no batch waits on this command's input or
     // output.
-    if demand.has_tried_loading
-        or not is_worth_loading(demand.input_bytes, file.size_without_history()) {
+    if not demand.is_worth_loading(file) {
       printer.print(finder.rows(file, lines))
       continue
     }

@@ -1477,3 +1477,23 @@ test "whatever else is in its file, a table is loaded for as short an input as i
     expect ends_before_kill(100, dialed, "lookup t")
   })
 }
+
+test "in a table with much free room too, a long lookup fails only for damage that it visits"
+    with scenarios {
+  scenarios.run(main, autostart: false, () => {
+    _ = output("create t --threshold 0")
+    _ = output("apply t", "serial 1\nadd 1 A\nadd 3333333 B\n")
+    Waste.undone.make()
+
+    // The page for 333333 comes first in the file, and then the one that links to it.
+    var damaged = saved_pages()
+    expect damaged.size > 512 * 5 * many
+    at = 4096 + 32 * ((Int(damaged.load_le32(4100)) + 8).ceil_div(32))
+    damaged[at] ^= 1
+    write_file("t/pages", damaged)
+
+    expect output("lookup t", "1212\n".repeat(many)) == "1212\tA\t1\t1\n".repeat(many)
+    expect run_command("lookup t", "3333\n".repeat(many))
+      == refusal(3, "the table is damaged: the record at byte {at} has a wrong checksum")
+  })
+}

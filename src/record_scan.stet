@@ -39,6 +39,16 @@ pub fn Scan.advance(edit self, records: Records, pointers: [Pointer]) -> Extent 
   expected_extent(pointers[0], sum, length)
 }
 
+// Like `advance`, but returns just the first bytes of the payload's room, and verifies nothing. So
+// it's only good for an estimate.
+pub fn Scan.peek(edit self, records: Records, pointers: [Pointer]) -> (Extent, [u8; 8]) {
+  require pointers.size > 0
+
+  @cover(records, pointers, frame_bytes + 8)
+  record = @window[offset_in(pointers[0]) - @start..]
+  (extent_of(pointers[0], record.load_le32(4)), record.load_le64(frame_bytes).le_bytes())
+}
+
 pub fn Scan.payload(self) -> [u8] {
   @window[@record_at + frame_bytes..][..@window.load_le32(@record_at + 4)]
 }

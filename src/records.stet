@@ -138,6 +138,7 @@ fn stored_header(file: JournaledFile) -> Header? {
 pub fn Records.catalog(self) -> Catalog { @header.catalog }
 pub fn Records.file_size(self) -> Size { @file.size() }
 pub fn Records.has_changes(self) -> Bool { @file.has_changes() }
+pub fn Records.has_free_room(self) -> Bool { not @header.first_free.is_empty() }
 pub fn Records.obstacle(self) -> io.Error? { @file.obstacle }
 
 // The size that the file would have with nothing to undo, or less if pages have reused that room.

@@ -14,7 +14,7 @@ import ./stems { Slot, first_full_stem, is_number, slot_count, stem_between, str
 import ./tree
 
 // A larger table is left to the cache. This bounds the memory, and keeps every offset in a u32.
-pub const max_file_bytes = 512 << 20
+pub const max_page_bytes = 512 << 20
 
 // `bytes` has all the packed pages, with offsets in `bytes` in place of their addresses. A number's
 // first two digits pick one of `blocks`, which is where the shortcuts for its next four begin.
@@ -53,7 +53,7 @@ const block_size = 10 * slot_count
 // The bytes begin with the empty page, and then the root's offset.
 const root_link_at = packed_page.empty_common_bytes
 
-// Returns none if the pages take more than `max_file_bytes`, or if one can't be read. That only
+// Returns none if the pages take more than `max_page_bytes`, or if one can't be read. That only
 // concerns a lookup that visits the page.
 pub fn Snapshot.load(take file: Records) -> Snapshot? {
   labels = Labels.read(file)
@@ -176,7 +176,7 @@ const pages_per_job = 128
 // Verifies and packs every page, a level at a time.
 fn load_pages(file: Records) -> List<u8> {
   var all = Loaded { bytes: List.filled(root_link_at + 4, u8(0)) }
-  max_bytes = min(file.file_size(), max_file_bytes)
+  max_bytes = min(file.file_size(), max_page_bytes)
   all.bytes.reserve(max_bytes)
   if file.catalog().root is some(pointer) {
     all.links.push(Unloaded { pointer, link_at: root_link_at })
