@@ -237,7 +237,9 @@ That the decoder accepts all that's written is only tested, and so is converting
 Reading the lines, naming the carriers, printing the rows and noticing a new batch are only tested.
 
 **A batch.** It's proved that `apply --end` only applies a batch in which the parser found `end`.
-Finding it is only tested, and so is that `list --end` prints it only after every prefix.
+Finding it is only tested, and so is that `list --end` prints it only after every prefix. It's also
+proved that the check for a changed file runs after the text has been read, whether that's accepted
+or refused. What that check notices is only tested.
 
 Proved, for one page below the root and its leaves, if it's in order and its changes are sorted:
 - Each prefix there ends with the carrier of its last change, or keeps its own if it has none. A
@@ -286,6 +288,8 @@ names.
 - A commit writes nothing in place until it has written a file, synced it, renamed it and synced a
   folder. Finishing a leftover journal writes nothing until it has synced a folder. Applying a
   journal syncs before it removes anything. That those calls name the right files is only tested.
+- A commit saves no journal until the check for a swapped table has passed, and none if it was noted
+  that an earlier journal couldn't be finished. Noticing either of those is only tested.
 - A batch, an undo or a move is only reported as done once it's committed, unless it found nothing
   to write. That it never overlooks something to write is only tested.
 - A page or the list of names is only accepted from the file if it has the checksum that its link
@@ -300,14 +304,15 @@ so random damage gets past it about once in four billion times.
   undone, with a simulated kill, power cut or disk error at each file operation, and with real
   kills.
 - That a changed byte or a lost write is reported or changes no answer. NOTES.md has the limits.
-- That the exit code says whether a batch, an undo or a move is in force, whichever disk call fails.
-- That a journal is refused beside pages from another time, and a batch if its file changes while
-  it's read. Noticing that change relies on the file's size and time. A running lookup relies on
-  the time of `pages` to notice a lost header.
+- That the exit code says whether a batch, an undo or a move is in force, whichever disk call fails,
+  and behind a journal that can't be finished.
+- That a journal is refused beside pages from another time. A running lookup relies on the time of
+  `pages` to notice a lost header.
+- That a swap, made as above, stops no lookup, and that a waiting batch harms neither table.
 - That batches and numbers are parsed as a plain parser would, and that older files open.
 - The mode, owner and group of each file that `apply` makes, wherever it's killed, with simulated
   users and umasks.
 - Commands that run at once, even if nobody reads their output, and who waits for whom.
-- The reuse of room.
+- The reuse of room, and that free room doesn't keep a table from being loaded.
 - Long lookups in files just under and over 512 MiB, and the refusal at 128 GiB, in a sparse file.
   test/limits.py needs about 1.1 GB of disk for these.
