@@ -59,9 +59,12 @@ def interrupted(command, change):
         subprocess.check_call("rm -f day; cp -p old day", shell=True)
         create_table()
         writer = start(command)
+
+        # If it has ended already, it isn't reaped until its count has been read.
         while bytes_read(writer) < 200_000:
-            assert writer.poll() is None, finish(writer)
-        writer.send_signal(signal.SIGSTOP)
+            if os.waitid(os.P_PID, writer.pid, os.WEXITED | os.WNOHANG | os.WNOWAIT):
+                break
+        os.kill(writer.pid, signal.SIGSTOP)
         os.waitid(os.P_PID, writer.pid, os.WSTOPPED | os.WEXITED | os.WNOWAIT)
         if bytes_read(writer) < os.path.getsize("old") // 2:
             subprocess.check_call(change, shell=True)
