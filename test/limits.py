@@ -6,20 +6,10 @@ import shutil
 import struct
 import subprocess
 
-PROGRAM = os.environ["PROGRAM"]
+from program import PROGRAM, attempt, run
+
 MAX_LOADED_BYTES = 512 << 20
 MAX_FILE_BYTES = 128 << 30
-
-
-def attempt(arguments, text=""):
-    done = subprocess.run([PROGRAM, *arguments.split()], input=text, capture_output=True, text=True)
-    return done.returncode, done.stdout, done.stderr
-
-
-def run(arguments, text=""):
-    code, stdout, stderr = attempt(arguments, text)
-    assert (code, stderr) == (0, ""), stderr
-    return stdout
 
 
 def exception(page):

@@ -9,7 +9,8 @@ import subprocess
 import time
 from subprocess import PIPE
 
-PROGRAM = os.environ["PROGRAM"]
+from program import run
+
 COUNT = 1_000_000
 HEADING = "# supplier dump\n"
 WAYS_TO_PASS = (
@@ -37,7 +38,7 @@ def dump(carrier):
 
 def create_table():
     shutil.rmtree("t", ignore_errors=True)
-    subprocess.check_call([PROGRAM, "create", "t"])
+    run("create t")
 
 
 def start(command):
@@ -76,7 +77,7 @@ def interrupted(command, change):
 
 
 def listing():
-    return subprocess.check_output([PROGRAM, "list", "t", "--end"], text=True)
+    return run("list t --end")
 
 
 def expect_refusal(outcome, case):
