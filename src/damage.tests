@@ -1,7 +1,7 @@
 // Loses a batch's writes, as a faulty disk would, and reads the table in every way.
 import io
 import system { FakeDisk }
-import ./batch
+import ./fixtures { change }
 import ./history { CannotUndo, History }
 import ./inspect
 import ./journal { Writes }
@@ -27,8 +27,6 @@ const batches: List<Text> = [
 ]
 
 const dialed = "1\n1415\n14155550100\n4420123\n"
-
-fn change(text: Str) { _ = update.apply("t", batch.parse(text)) }
 
 fn cached_rows(lines: Str) -> List<u8> {
   var finder = Finder()

@@ -1,10 +1,7 @@
 import system { FakeDisk }
-import ./batch
-import ./update
+import ./fixtures { change }
 
 with Fs, Disk, FileInfo, FileControl = FakeDisk.new()
-
-fn change(text: Str) { _ = update.apply("t", batch.parse(text)) }
 
 fn Finder.ask(edit self, text: Str) -> Text {
   row = @rows(Records.open("t", :reading), text).text.utf8_lossy()

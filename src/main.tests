@@ -7,6 +7,7 @@ import server/scenarios {
   CommandResult, becomes_true, check_all_or_nothing, check_concurrent, main_host, read_file_bytes,
   run_command, start_command, write_file,
 }
+import ./fixtures { OldTable, second_pages }
 import ./journaled_file { Access, JournaledFile }
 import ./model { Ledger, Model, Sent }
 
@@ -633,13 +634,6 @@ test "a running lookup reports a header that the disk lost" with scenarios {
   })
 }
 
-// The program's first version wrote these, at a threshold of 2. Its last batch is in the journal.
-const first_pages: [u8] = embed "../test/first_format/pages"
-const first_journal: [u8] = embed "../test/first_format/journal"
-
-// The second version wrote this, with the same prefixes. Its links have no checksums.
-const second_pages: [u8] = embed "../test/second_format/pages"
-
 test "a lost write is reported in a table of the second format, from its next batch on"
     with scenarios {
   scenarios.run(main, autostart: false, () => {
@@ -669,10 +663,9 @@ test "a table and a journal in an earlier format can be read and changed" with s
   ])
   var plain = Model { threshold: 2, carriers }
   numbers: List<Text> = ["14155550100", "14155550199", "1415", "44212345", "44201", "449", "5"]
-  is_first = each(true, false)
+  old_table = each(OldTable.all)
   scenarios.run(main, autostart: false, () => {
-    write_file("t/pages", if is_first { first_pages } else { second_pages })
-    if is_first { write_file("t/journal", first_journal) }
+    main_host().run_function(() => old_table.save())
     expect_to_match(plain, numbers)
     if begins_with_move {
       expect output("move t Area Cardiff") == moved(2)

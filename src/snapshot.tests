@@ -1,10 +1,9 @@
 import sim
 import system { FakeDisk }
-import ./batch
+import ./fixtures { OldTable, change }
 import ./lookup { Finder }
 import ./model { Model }
 import ./records { Catalog }
-import ./update
 
 with Fs, Disk, FileInfo, FileControl = FakeDisk.new()
 
@@ -61,7 +60,7 @@ test "a snapshot and the cache both agree with a flat map" (count: u8, is_crowde
   }
 
   records.create("t", plain.threshold)
-  _ = update.apply("t", batch.parse(text))
+  change(text)
   numbers = plain.carriers.keys().flat_map(prefix => [prefix, "{prefix}9"])
     + List.filled_by(group_size, _ => any_digits(20, is_crowded))
   lines = numbers
@@ -81,7 +80,7 @@ test "a snapshot holds the file's tree, as the claims on its lookups suppose" {
   // With these leaves, the third page is given the common shape.
   ending = each("7", "77", "777", "7777")
   leaves = List.filled_by(12, n => "add 141555{(n * 83).zero_pad(3)}{ending} C{n}\n").join("")
-  _ = update.apply("t", batch.parse("add 1 A\nadd 1415 B\nadd 1415551 A\nadd 4420 B\n{leaves}"))
+  change("add 1 A\nadd 1415 B\nadd 1415551 A\nadd 4420 B\n{leaves}")
 
   loaded = Snapshot.load(Records.open("t", :reading)) else panic("the table should load")
   pages = pages_in(loaded)
@@ -99,7 +98,7 @@ test "a shortcut finds the longest match at every level, in leaves of every size
 
   for at, prefix in prefixes { plain.carriers[prefix] = "C{at}" }
   records.create("t", plain.threshold)
-  _ = update.apply("t", batch.parse(plain.list()))
+  change(plain.list())
   loaded = Snapshot.load(Records.open("t", :reading)) else panic("the table should load")
   expect loaded.shortcuts.count(shortcut => shortcut.page_reads == 3) == 1
 
@@ -108,13 +107,8 @@ test "a shortcut finds the longest match at every level, in leaves of every size
   expect loaded.rows(numbers.join("\n")).text.utf8_lossy() == plain.lookup(numbers)
 }
 
-const first_pages: [u8] = embed "../test/first_format/pages"
-const first_journal: [u8] = embed "../test/first_format/journal"
-
 test "a snapshot packs pages of the first format, and sees a journal" {
-  io.make_folders("t")
-  io.save("t/pages", first_pages)
-  io.save("t/journal", first_journal)
+  OldTable.first_format.save()
   expect loaded_rows("14155550100\n14155550199\n44212345\n449\n").text.utf8_lossy()
     == "14155550100\tPorted\t14155550100\t4\n14155550199\tArea\t1415\t4\n"
       + "44212345\tCardiff\t4421234\t3\n449\tBritain\t44\t1\n"

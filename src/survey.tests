@@ -1,8 +1,6 @@
-import io
 import sim
 import system { FakeDisk }
-import ./batch
-import ./update
+import ./fixtures { OldTable, change }
 
 with Fs, Disk, FileInfo, FileControl = FakeDisk.new()
 
@@ -24,19 +22,12 @@ test "it counts each page's room, and no other" (sizes: [u8; 4]) {
       sim.one_of(["add {prefix} A\n", "remove {prefix}\n"])
     })
 
-    _ = update.apply("t", batch.parse("serial {serial}\n" + lines.join("")))
+    change("serial {serial}\n" + lines.join(""))
     expect_to_match_a_walk()
   }
 }
 
-const first_pages: [u8] = embed "../test/first_format/pages"
-const first_journal: [u8] = embed "../test/first_format/journal"
-const second_pages: [u8] = embed "../test/second_format/pages"
-
 test "it counts the pages of earlier formats, and sees a journal" {
-  is_first = each(true, false)
-  io.make_folders("t")
-  io.save("t/pages", if is_first { first_pages } else { second_pages })
-  if is_first { io.save("t/journal", first_journal) }
+  each(OldTable.all).save()
   expect_to_match_a_walk()
 }

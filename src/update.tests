@@ -43,9 +43,8 @@ test "removing everything leaves no page, and filling it again reuses the room" 
 
 // Makes the changes in the table and the model. One with no carrier is a removal.
 fn expect_same_effect(edit plain: Model, changes: [(Text, Text?)]) {
-  var text = "", tally = Tally {}
+  var tally = Tally {}
   for (prefix, carrier) in changes {
-    text.add(carrier.map(name => "add {prefix} {name}\n") else "remove {prefix}\n")
     before = plain.carriers.swap_remove(prefix)
     if carrier is some(name) { plain.carriers[prefix] = name }
     match (before, carrier) {
@@ -56,7 +55,7 @@ fn expect_same_effect(edit plain: Model, changes: [(Text, Text?)]) {
     }
   }
 
-  expect run(text) == tally
+  expect run(Sent { serial: none, changes }.text()) == tally
   expect checked_carriers() == plain.carriers
 }
 
