@@ -117,10 +117,14 @@ test "whichever disk call fails, `list --end` prints `end` only after every pref
   })
 }
 
+const comment = "# a comment ...\n"
+
 // A batch that takes more than one read, with a change at each end. Every line has 16 bytes.
 fn long_batch(carrier: Str) -> Text {
-  "add 700000000 {carrier}\n" + "# a comment ...\n".repeat(10_000) + "add 800000000 {carrier}\n"
+  "add 700000000 {carrier}\n" + comment.repeat(10_000) + "add 800000000 {carrier}\n"
 }
+
+fn file_changed() -> CommandResult { refusal(2, `"daily": it has changed since it was read`) }
 
 test "a batch whose file is emptied while it's read isn't applied in part" with scenarios {
   operation = each(1..=12)
@@ -138,28 +142,35 @@ test "a batch whose file is emptied while it's read isn't applied in part" with 
   })
 }
 
-test "whatever its file becomes while it's read, a batch is all of one version, or is refused"
-    with scenarios {
-  first = long_batch("A")
-  second = each(first[..16], first[..150_000], long_batch("B"), long_batch("B") + "add 9 B\n")
+// Applies the file `daily`, which has `first` until `overwrite` gives it `second`. That's tried at
+// each moment of the read. `option` is for both `apply` and `list`.
+fn expect_one_version_or_refusal(first: Str, second: Str, option: Str, overwrite: fn(Str)) {
   operation = each(1..=20)
   with_table(() => {
+    before = output("list t {option}")
     write_file("daily", first)
     (outcome, _) = sim.pause_at_file_operation(
       operation,
       1m,
-      () => run_command("apply t daily"),
-      _ => write_file("daily", second),
+      () => run_command("apply t daily {option}"),
+      _ => overwrite(second),
     )
 
-    added = output("list t").trim_prefix(blocks)
+    listed = output("list t {option}")
     if outcome.exit_code == 0 {
-      expect [first, second].any(version => added == version.replace("# a comment ...\n", ""))
+      expect [first, second].any(version => listed == blocks + version.replace(comment, ""))
     } else {
-      expect outcome == refusal(2, `"daily": it has changed since it was read`) and added == ""
+      expect outcome == file_changed() and listed == before
       expect operation < 20  // By then it has all been read, so no moment was left out.
     }
   })
+}
+
+test "whatever its file becomes while it's read, a batch is all of one version, or is refused"
+    with scenarios {
+  first = long_batch("A")
+  second = each(first[..16], first[..150_000], long_batch("B"), long_batch("B") + "add 9 B\n")
+  expect_one_version_or_refusal(first, second, "", contents => write_file("daily", contents))
 }
 
 fn copy_keeping_time(contents: Str) {
@@ -174,26 +185,8 @@ fn copy_keeping_time(contents: Str) {
 
 test "a file that's overwritten isn't blamed for a bad line, even if it keeps its time"
     with scenarios {
-  first = long_batch("A") + "end\n"
   second = each(long_batch("B"), long_batch("Longer")) + "end\n"
-  operation = each(1..=20)
-  with_table(() => {
-    write_file("daily", first)
-    (outcome, _) = sim.pause_at_file_operation(
-      operation,
-      1m,
-      () => run_command("apply t daily --end"),
-      _ => copy_keeping_time(second),
-    )
-
-    added = output("list t --end").trim_prefix(blocks)
-    if outcome.exit_code == 0 {
-      expect [first, second].any(version => added == version.replace("# a comment ...\n", ""))
-    } else {
-      expect outcome == refusal(2, `"daily": it has changed since it was read`) and added == "end\n"
-      expect operation < 20  // By then it has all been read, so no moment was left out.
-    }
-  })
+  expect_one_version_or_refusal(long_batch("A") + "end\n", second, "--end", copy_keeping_time)
 }
 
 test "wherever a copy has paused for a moment, its file is refused as changed" with scenarios {
@@ -211,7 +204,7 @@ test "wherever a copy has paused for a moment, its file is refused as changed" w
       () => after(20ms, () => run_command(command)),
     )
 
-    expect outcome == refusal(2, `"daily": it has changed since it was read`)
+    expect outcome == file_changed()
     expect output("list t") == blocks
   })
 }
@@ -379,21 +372,44 @@ test "a batch isn't left in force when its journal's name can't be synced" with 
   })
 }
 
-test "whichever disk call fails, the exit code says whether the batch is in force" with scenarios {
-  earlier_calls = each(0..=60)
-  with_table(() => {
-    main_host().edit_disk(disk => disk.failing_calls = [earlier_calls])
-    exit_code = run_command("apply t", "add 2345678 New\n").exit_code
-    main_host().edit_disk(disk => {
-      if earlier_calls == 60 { expect disk.failing_calls.size == 1 }  // So no call was left out.
-      disk.failing_calls = []
-    })
+// Fails each of the command's disk calls in turn. On a good disk, it prints `tally`, and leaves a
+// table whose `list --serial` is `changed`.
+fn expect_truthful_exit_code(command: Str, input: Str, tally: Str, changed: Str) {
+  earlier_calls = each(0..=70)
+  before = output("list t --serial")
+  main_host().edit_disk(disk => disk.failing_calls = [earlier_calls])
+  outcome = run_command(command, input)
+  main_host().edit_disk(disk => {
+    if earlier_calls == 70 { expect disk.failing_calls.size == 1 }  // So no call was left out.
+    disk.failing_calls = []
+  })
 
-    if exit_code is 0 | 4 {
-      expect output("list t") == "{blocks}add 2345678 New\n"
-    } else {
-      expect exit_code == 2 and output("list t") == blocks
-    }
+  expect outcome.stdout == if outcome.exit_code == 0 { tally } else { "" }
+  if outcome.exit_code is not 0 | 4 {
+    expect outcome.exit_code == 2 and output("list t --serial") == before
+    expect output(command, input) == tally
+  }
+
+  expect output("list t --serial") == changed
+}
+
+test "whichever disk call fails, the exit code says whether the batch is in force" with scenarios {
+  batch_text = "add 2345678 New\n"
+  tally = "1 added, 0 moved, 0 removed, 0 unchanged\n"
+  with_table(() => expect_truthful_exit_code("apply t", batch_text, tally, blocks + batch_text))
+}
+
+test "whichever disk call fails, the exit code says whether the undo is in force" with scenarios {
+  with_serial(1, () => {
+    changed = output("list t --serial").replace("C1", "C0").replace("serial 1", "serial 0")
+    expect_truthful_exit_code("undo t 1", "", moved(2), changed)
+  })
+}
+
+test "whichever disk call fails, the exit code says whether the move is in force" with scenarios {
+  with_spread_carrier(() => {
+    changed = output("list t --serial").replace("Area", "New")
+    expect_truthful_exit_code("move t Area New", "", moved(4), changed)
   })
 }
 
@@ -492,26 +508,49 @@ test "wherever `apply` is killed, its files are as open as the pages, whatever t
   })
 }
 
-table Concurrent | arguments: Str                  | input: Str {
-  crowd          | "apply t"                       | crowding
-  thin           | "apply t"                       | thinning
-  lookup         | "lookup t 14155550100 149 4420" | ""
-  check          | "check t"                       | ""
+table Racer       | arguments: Str                  | input: Str {
+  crowd           | "apply t"                       | crowding
+  thin            | "apply t"                       | thinning
+  lookup          | "lookup t 14155550100 149 4420" | ""
+  check           | "check t"                       | ""
+  next            | "apply t"                       | "serial 3\nadd 1 Next\n"
+  rival           | "apply t"                       | "serial 3\nadd 2 Rival\n"
+  repaired        | "apply t"                       | "serial 2\nadd 2 Repaired\n"
+  correction      | "apply t"                       | "add 1 C2\n"
+  undo            | "undo t 2"                      | ""
+  status          | "status t"                      | ""
+  move            | "move t Area New"               | ""
+  other_move      | "move t Area Ported"            | ""
+  onward_move     | "move t New Country"            | ""
+  area_correction | "apply t"                       | "add 2 Ported\nadd 5 Area\n"
+  area_lookup     | "lookup t 2 44207946000"        | ""
 }
 
-test "two commands at once act as if one ran after the other" (
-  first: Concurrent,
-  second: Concurrent,
-) with scenarios {
-  with_table(
-    () => check_concurrent(
-      first.arguments,
-      second.arguments,
-      reads: state,
-      first_input: first.input,
-      second_input: second.input,
-    )
+fn race(first: Racer, second: Racer, reads: [Text]) {
+  check_concurrent(
+    first.arguments,
+    second.arguments,
+    reads,
+    first_input: first.input,
+    second_input: second.input,
   )
+}
+
+test "two commands at once act as if one ran after the other" with scenarios {
+  racers: List<Racer> = [:crowd, :thin, :lookup, :check]
+  with_table(() => race(each(racers), each(racers), state))
+}
+
+test "two numbered commands at once act as if one ran after the other" with scenarios {
+  set_time_limit(120s)
+  racers: List<Racer> = [:next, :rival, :repaired, :correction, :undo, :status]
+  with_serial(2, () => race(each(racers), each(racers), numbered_state))
+}
+
+test "a move and another command at once act as if one ran after the other" with scenarios {
+  set_time_limit(120s)
+  rivals: List<Racer> = [:move, :other_move, :onward_move, :area_correction, :undo, :area_lookup]
+  with_spread_carrier(() => race(:move, each(rivals), numbered_state))
 }
 
 test "three batches at once are all kept" with scenarios {
@@ -723,7 +762,7 @@ test "a bad line or a missing `end` is reported before anything about the serial
 }
 
 test "a long batch is known by all of its bytes, from a file or standard input" with scenarios {
-  text = "# a comment ...\n".repeat(10_000) + "serial 1\n" + long_batch("A") + "# the end\n"
+  text = comment.repeat(10_000) + "serial 1\n" + long_batch("A") + "# the end\n"
   with_table(() => {
     write_file("daily", text)
     _ = output("apply t daily")
@@ -885,26 +924,6 @@ test "wherever a correction is killed, an undo keeps all of it or none" with sce
   })
 }
 
-test "whichever disk call fails, the exit code says whether the undo is in force" with scenarios {
-  earlier_calls = each(0..=60)
-  with_serial(1, () => {
-    before = output("list t --serial")
-    main_host().edit_disk(disk => disk.failing_calls = [earlier_calls])
-    exit_code = run_command("undo t 1").exit_code
-    main_host().edit_disk(disk => {
-      if earlier_calls == 60 { expect disk.failing_calls.size == 1 }  // So no call was left out.
-      disk.failing_calls = []
-    })
-
-    if exit_code is not 0 | 4 {
-      expect exit_code == 2 and output("list t --serial") == before
-      _ = output("undo t 1")
-    }
-
-    expect output("list t --serial") == before.replace("C1", "C0").replace("serial 1", "serial 0")
-  })
-}
-
 test "wherever `undo` or `move` is killed, its journal is as private as the pages" with scenarios {
   command = each("undo t 1", "move t C1 New")
   with_serial(1, () => {
@@ -917,31 +936,6 @@ test "wherever `undo` or `move` is killed, its journal is as private as the page
     }
 
     expect permissions_of("journal") == (0o600, 7, 7)
-  })
-}
-
-table Racing | arguments: Str | input: Str {
-  next       | "apply t"      | "serial 3\nadd 1 Next\n"
-  rival      | "apply t"      | "serial 3\nadd 2 Rival\n"
-  repaired   | "apply t"      | "serial 2\nadd 2 Repaired\n"
-  correction | "apply t"      | "add 1 C2\n"
-  undo       | "undo t 2"     | ""
-  status     | "status t"     | ""
-}
-
-test "two numbered commands at once act as if one ran after the other" (
-  first: Racing,
-  second: Racing,
-) with scenarios {
-  set_time_limit(120s)
-  with_serial(2, () => {
-    check_concurrent(
-      first.arguments,
-      second.arguments,
-      reads: numbered_state,
-      first_input: first.input,
-      second_input: second.input,
-    )
   })
 }
 
@@ -1107,48 +1101,6 @@ test "wherever a move is killed, it can be run again, and an undo sees all of it
     first_day = "{blocks}add 1415555 Area\nadd 2 Area\nadd 3 Area\n"
     expected = first_day.replace("Area", if is_in_force or is_run_again { "New" } else { "Area" })
     expect output("list t").lines().sorted() == expected.lines().sorted()
-  })
-}
-
-test "whichever disk call fails, the exit code says whether the move is in force" with scenarios {
-  earlier_calls = each(0..=70)
-  with_spread_carrier(() => {
-    before = output("list t")
-    main_host().edit_disk(disk => disk.failing_calls = [earlier_calls])
-    outcome = run_command("move t Area New")
-    main_host().edit_disk(disk => {
-      if earlier_calls == 70 { expect disk.failing_calls.size == 1 }  // So no call was left out.
-      disk.failing_calls = []
-    })
-
-    expect outcome.stdout == if outcome.exit_code == 0 { moved(4) } else { "" }
-    if outcome.exit_code is 0 | 4 {
-      expect output("list t") == before.replace("Area", "New")
-    } else {
-      expect outcome.exit_code == 2 and output("list t") == before
-    }
-  })
-}
-
-table Rival   | arguments: Str           | input: Str {
-  same_move   | "move t Area New"        | ""
-  other_move  | "move t Area Ported"     | ""
-  onward_move | "move t New Country"     | ""
-  correction  | "apply t"                | "add 2 Ported\nadd 5 Area\n"
-  undo        | "undo t 2"               | ""
-  lookup      | "lookup t 2 44207946000" | ""
-}
-
-test "a move and another command at once act as if one ran after the other" with scenarios {
-  set_time_limit(120s)
-  rival = each(Rival.all)
-  with_spread_carrier(() => {
-    check_concurrent(
-      "move t Area New",
-      rival.arguments,
-      reads: numbered_state,
-      second_input: rival.input,
-    )
   })
 }
 
