@@ -11,202 +11,40 @@ import ./fixtures { OldTable, second_pages }
 import ./journaled_file { Access, JournaledFile }
 import ./model { Ledger, Model, Sent }
 
-const blocks = "add 1 Country\nadd 1415 Area\nadd 14155550100 Ported\n"
+// Runs a test's commands on a machine that has no table yet.
+pub fn on_machine(scene: fn()) { scenarios.run(main, autostart: false, scene) }
 
-// Runs a test's commands on a machine whose table `t` has those blocks.
-fn with_table(scene: fn()) {
-  scenarios.run(main, autostart: false, files: [("blocks", blocks)], () => {
+pub const blocks = "add 1 Country\nadd 1415 Area\nadd 14155550100 Ported\n"
+
+// The table `t` has those blocks, and no serial.
+pub fn with_table(scene: fn()) {
+  on_machine(() => {
+    write_file("blocks", blocks)
     expect run_command("create t --threshold 2") == CommandResult {}
     expect output("apply t blocks") == "3 added, 0 moved, 0 removed, 0 unchanged\n"
     scene()
   })
 }
 
-fn output(arguments: Str, input: Str = "") -> Text {
+pub fn output(arguments: Str, input: Str = "") -> Text {
   outcome = run_command(arguments, input)
   expect outcome.exit_code == 0 and outcome.stderr == ""
   outcome.stdout
 }
 
-fn refusal(exit_code: u8, message: Str) -> CommandResult {
+pub fn refusal(exit_code: u8, message: Str) -> CommandResult {
   CommandResult { exit_code, stderr: "prefixes: {message}\n" }
 }
 
-test "a lookup reports its carrier, prefix and page reads" with scenarios {
-  with_table(() => {
-    rows = "14155550100\tPorted\t14155550100\t4\n1212\tCountry\t1\t1\n44\t-\t-\t1\n"
-    expect output("lookup t +14155550100 1212 44") == rows
-    expect output("lookup t", "+14155550100\r\n1212\n44") == rows
-    expect output("lookup t") == ""
-  })
-}
-
-test "what isn't a number gets an empty row, and the rest are answered" with scenarios {
-  with_table(() => {
-    expect run_command("lookup t", "1x\n\n1\n") == CommandResult {
-      exit_code: 1,
-      stdout: "-\t-\t-\t0\n-\t-\t-\t0\n1\tCountry\t1\t1\n",
-      stderr: "prefixes: input 1 isn't a number\nprefixes: input 2 isn't a number\n",
-    }
-
-    expect run_command("lookup t '1\n2' ' 1\n'").stdout == "-\t-\t-\t0\n1\tCountry\t1\t1\n"
-  })
-}
-
-test "a batch with a bad line changes nothing" with scenarios {
-  with_table(() => {
-    expect run_command("apply t", "remove 1\nadd x A\n")
-      == refusal(1, "line 2: a prefix is one or more digits")
-    expect output("lookup t 1") == "1\tCountry\t1\t1\n"
-  })
-}
-
-fn missing_end() -> CommandResult {
+pub fn missing_end() -> CommandResult {
   refusal(1, "`end` is missing, so the batch may have been cut short")
 }
 
-test "a batch can show that it's whole, by closing with `end`" with scenarios {
-  day = "add 1 National\nadd 1415 Bay\n end \r\n\n# sent\n"
-  scenarios.run(main, autostart: false, files: [("day.txt", day)], () => {
-    _ = output("create t --threshold 2")
-    expect run_command("apply t --end", "") == missing_end()
-    expect output("list t --end") == "end\n"
-    expect output("apply t day.txt --end") == "2 added, 0 moved, 0 removed, 0 unchanged\n"
-
-    expect run_command("apply t --end", "remove 1415\n# end\nadd 33 end\n") == missing_end()
-    expect run_command("apply t --end", "remove 1\nremove x\n")
-      == refusal(1, "line 2: a prefix is one or more digits")
-    expect run_command("apply t", "remove 1\nend\nadd 49 Rhein\n")
-      == refusal(1, "line 3: only blank lines and comments may follow `end`")
-
-    expect output("apply t", "add 44 end\nend\n") == "1 added, 0 moved, 0 removed, 0 unchanged\n"
-    expect output("list t --end") == "add 1 National\nadd 1415 Bay\nadd 44 end\nend\n"
-    expect output("list t") == "add 1 National\nadd 1415 Bay\nadd 44 end\n"
-  })
-}
-
-test "wherever `list --end` is cut short, `apply --end` refuses it and changes nothing"
-    with scenarios {
-  with_table(() => {
-    _ = output("apply t", "add 2 end\nadd 3 endless\nadd 4 #end\nadd 5 Télé\n")
-    listed = output("list t --end")
-    _ = output("create u")
-    empty = read_file_bytes("u/pages")
-    for size in 0..listed.size {
-      outcome = run_command("apply u --end", listed.bytes[..size])
-      expect outcome.exit_code == 1 and outcome.stdout == ""
-      expect read_file_bytes("u/pages") == empty and read_file_bytes("u/journal") is none
-    }
-
-    _ = output("apply u --end", listed)
-    expect output("list u --end") == listed
-  })
-}
-
-test "whichever disk call fails, `list --end` prints `end` only after every prefix" with scenarios {
-  earlier_calls = each(0..=40)
-  with_table(() => {
-    main_host().edit_disk(disk => disk.failing_calls = [earlier_calls])
-    outcome = run_command("list t --end")
-    if outcome.exit_code == 0 {
-      expect outcome.stdout == "{blocks}end\n"
-    } else {
-      expect outcome.exit_code == 2 and blocks.starts_with(outcome.stdout)
-      expect earlier_calls < 40  // So no call was left out.
-    }
-  })
-}
-
-const comment = "# a comment ...\n"
+pub const comment = "# a comment ...\n"
 
 // A batch that takes more than one read, with a change at each end. Every line has 16 bytes.
-fn long_batch(carrier: Str) -> Text {
+pub fn long_batch(carrier: Str) -> Text {
   "add 700000000 {carrier}\n" + comment.repeat(10_000) + "add 800000000 {carrier}\n"
-}
-
-fn file_changed() -> CommandResult { refusal(2, `"daily": it has changed since it was read`) }
-
-test "a batch whose file is emptied while it's read isn't applied in part" with scenarios {
-  operation = each(1..=12)
-  with_table(() => {
-    write_file("daily", long_batch("A"))
-    _ = sim.pause_at_file_operation(
-      operation,
-      1m,
-      () => run_command("apply t daily"),
-      _ => write_file("daily", ""),
-    )
-
-    listed = output("list t")
-    expect listed.contains("700000000") == listed.contains("800000000")
-  })
-}
-
-// Applies the file `daily`, which has `first` until `overwrite` gives it `second`. That's tried at
-// each moment of the read. `option` is for both `apply` and `list`.
-fn expect_one_version_or_refusal(first: Str, second: Str, option: Str, overwrite: fn(Str)) {
-  operation = each(1..=20)
-  with_table(() => {
-    before = output("list t {option}")
-    write_file("daily", first)
-    (outcome, _) = sim.pause_at_file_operation(
-      operation,
-      1m,
-      () => run_command("apply t daily {option}"),
-      _ => overwrite(second),
-    )
-
-    listed = output("list t {option}")
-    if outcome.exit_code == 0 {
-      expect [first, second].any(version => listed == blocks + version.replace(comment, ""))
-    } else {
-      expect outcome == file_changed() and listed == before
-      expect operation < 20  // By then it has all been read, so no moment was left out.
-    }
-  })
-}
-
-test "whatever its file becomes while it's read, a batch is all of one version, or is refused"
-    with scenarios {
-  first = long_batch("A")
-  second = each(first[..16], first[..150_000], long_batch("B"), long_batch("B") + "add 9 B\n")
-  expect_one_version_or_refusal(first, second, "", contents => write_file("daily", contents))
-}
-
-fn copy_keeping_time(contents: Str) {
-  main_host().run_function(() => {
-    before = file_details.metadata("daily", follow: true) else panic("the file is missing")
-    file = io.open_to_write("daily")
-    file.resize(0)
-    file.add(contents)
-    file_details.set_times("daily", before.modified, before.accessed)
-  })
-}
-
-test "a file that's overwritten isn't blamed for a bad line, even if it keeps its time"
-    with scenarios {
-  second = each(long_batch("B"), long_batch("Longer")) + "end\n"
-  expect_one_version_or_refusal(long_batch("A") + "end\n", second, "--end", copy_keeping_time)
-}
-
-test "wherever a copy has paused for a moment, its file is refused as changed" with scenarios {
-  whole = "add 2 A\nadd 3 A\nend\n"
-  size = each(0..whole.size)
-  command = each("apply t daily", "apply t daily --end")
-  with_table(() => {
-    (_, outcome) = tasks.all(
-      () => main_host().run_function(() => {
-        file = io.open_to_write("daily")
-        file.add(whole[..size])
-        _ = tasks.sleep(200ms)
-        file.add(whole[size..])
-      }),
-      () => after(20ms, () => run_command(command)),
-    )
-
-    expect outcome == file_changed()
-    expect output("list t") == blocks
-  })
 }
 
 test "a table has to be created, and only once" with scenarios {
@@ -288,7 +126,7 @@ test "as a table fills and empties, it agrees with a flat map" (
   threshold: LowThreshold,
 ) with scenarios {
   var rng = random.new(seed), plain = Model { threshold }
-  scenarios.run(main, autostart: false, () => {
+  on_machine(() => {
     _ = output("create t --threshold {threshold}")
     for add_percent in [100, 80, 50, 10, 0, 70] {
       _ = output("apply t", random_batch(edit rng, edit plain, alphabet.digits, add_percent))
@@ -308,7 +146,7 @@ test "a leaf gets a record when it outgrows its parent's, and gives it back" wit
   threshold = each(63, 64, 65, 2110)
   var plain = Model { threshold }
   numbers = List.filled_by(67, n => "141{(n * 7).zero_pad(3)}")
-  scenarios.run(main, autostart: false, () => {
+  on_machine(() => {
     _ = output("create t --threshold {threshold}")
     for count in [63, 64, 65, 66, 64, 1, 0] {
       var text = ""
@@ -473,7 +311,7 @@ table Sharing     | user: Int | pages: Permissions | journal: Permissions {
 fn table_files() -> List<Text> { main_host().run_function(() => io.list_names("t")) }
 
 // Kills a command before this file operation. Returns whether it ended first.
-fn ends_before_kill(operation: Int, changes: Str, command: Str = "apply t") -> Bool {
+pub fn ends_before_kill(operation: Int, changes: Str, command: Str = "apply t") -> Bool {
   sim.pause_at_file_operation(operation, 1m, () => run_command(command, changes), sim.kill).1
     is none
 }
@@ -561,57 +399,8 @@ test "three batches at once are all kept" with scenarios {
   })
 }
 
-test "a lookup that stays running holds no batch up, and sees each one" with scenarios {
-  with_table(() => {
-    process = start_command("lookup t")
-    process.type_text("1212\n12")
-    before = "1212\tCountry\t1\t1\n"
-    expect becomes_true(1s, () => process.stdout() == before)
-
-    _ = output("apply t", "add 1 New\n")
-    process.type_text("12\n")
-    process.close_input()
-    expect process.wait_for_exit(1s) == 0
-    expect process.stdout() == "{before}1212\tNew\t1\t1\n"
-  })
-}
-
 // This much input makes a lookup load the whole table.
-const many = 8000
-
-test "a lookup that has loaded the table sees a batch, and goes on counting inputs" with scenarios {
-  with_table(() => {
-    process = start_command("lookup t")
-    var expected = ""
-    for carrier in ["A", "B", "C"] {
-      _ = output("apply t", "add 1 {carrier}\n")
-      for count in [1, many, 1] {
-        process.type_text("1212\n".repeat(count))
-        expected.add("1212\t{carrier}\t1\t1\n".repeat(count))
-        expect becomes_true(1s, () => process.stdout() == expected)
-      }
-    }
-
-    process.type_text("x")
-    process.close_input()
-    expect process.wait_for_exit(1s) == 1
-    expect process.stderr() == "prefixes: input {3 * (many + 2) + 1} isn't a number\n"
-  })
-}
-
-test "however long its input, a lookup fails only for damage in a page that it visits"
-    with scenarios {
-  with_table(() => {
-    // The deepest page comes first in the file.
-    var damaged = saved_pages()
-    damaged[4096] ^= 1
-    write_file("t/pages", damaged)
-
-    expect output("lookup t", "1212\n".repeat(many)) == "1212\tCountry\t1\t1\n".repeat(many)
-    expect run_command("lookup t", "1415555\n".repeat(many))
-      == refusal(3, "the table is damaged: the record at byte 4096 has a wrong checksum")
-  })
-}
+pub const many = 8000
 
 test "a damaged byte is reported, or else changes no answer" with scenarios {
   with_table(() => {
@@ -637,12 +426,12 @@ test "a damaged byte is reported, or else changes no answer" with scenarios {
   })
 }
 
-fn saved_pages() -> List<u8> {
+pub fn saved_pages() -> List<u8> {
   read_file_bytes("t/pages") else panic("the table has no pages")
 }
 
 test "a write that the disk lost is reported" with scenarios {
-  scenarios.run(main, autostart: false, () => {
+  on_machine(() => {
     _ = output("create t")
     _ = output("apply t", "add 1415 A\nadd 2 B\n")
     before = saved_pages()
@@ -675,7 +464,7 @@ test "a running lookup reports a header that the disk lost" with scenarios {
 
 test "a lost write is reported in a table of the second format, from its next batch on"
     with scenarios {
-  scenarios.run(main, autostart: false, () => {
+  on_machine(() => {
     write_file("t/pages", second_pages)
     _ = output("apply t", "add 14155550100 Area\n")
 
@@ -703,7 +492,7 @@ test "a table and a journal in an earlier format can be read and changed" with s
   var plain = Model { threshold: 2, carriers }
   numbers: List<Text> = ["14155550100", "14155550199", "1415", "44212345", "44201", "449", "5"]
   old_table = each(OldTable.all)
-  scenarios.run(main, autostart: false, () => {
+  on_machine(() => {
     main_host().run_function(() => old_table.save())
     expect_to_match(plain, numbers)
     if begins_with_move {
@@ -838,7 +627,7 @@ test "an undo takes a batch back, and keeps the corrections since" with scenario
   tuesday = "# Tuesday\nserial 0042\nremove 1415\nadd 14155550100 Wrong\nadd 1212 Wrong\n"
     + "add 44 Wrong\nadd 33 Gaul\nadd 1212 Metro\nend\n"
   monday = "serial 41\nadd 1 National\nadd 1415 Bay\nadd 14155550100 Zed\nadd 44 Albion\n"
-  scenarios.run(main, autostart: false, () => {
+  on_machine(() => {
     _ = output("create t --threshold 2")
     expect output("apply t", monday) == "4 added, 0 moved, 0 removed, 0 unchanged\n"
     expect output("apply t --end", tuesday) == "2 added, 3 moved, 1 removed, 0 unchanged\n"
@@ -884,7 +673,7 @@ test "an undo that's refused says why, and changes nothing" with scenarios {
 }
 
 // The table `t` has the serial `last`, and the batches since 0 have all moved the prefixes 1 and 2.
-fn with_serial(last: Int, scene: fn()) {
+pub fn with_serial(last: Int, scene: fn()) {
   with_table(() => {
     for serial in 0..=last {
       _ = output("apply t", "serial {serial}\nadd 1 C{serial}\nadd 2 C{serial}\n")
@@ -939,22 +728,6 @@ test "wherever `undo` or `move` is killed, its journal is as private as the page
   })
 }
 
-test "a running lookup sees an undo or a move" with scenarios {
-  (command, carrier) = each(("undo t 1", "C0"), ("move t C1 New", "New"))
-  count = each(1, many)
-  with_serial(1, () => {
-    process = start_command("lookup t")
-    process.type_text("1212\n".repeat(count))
-    rows = "1212\tC1\t1\t1\n".repeat(count)
-    expect becomes_true(1s, () => process.stdout() == rows)
-
-    _ = output(command)
-    process.type_text("1212\n")
-    process.close_input()
-    expect process.wait_for_exit(1s) == 0 and process.stdout() == "{rows}1212\t{carrier}\t1\t1\n"
-  })
-}
-
 test "damage in what's remembered stops only what needs it, until its batch is forgotten"
     with scenarios {
   with_serial(0, () => {
@@ -984,7 +757,7 @@ test "a move gives all of one carrier's prefixes to another, and no others" with
   day = "serial 7\nadd 1 National\nadd 1415 Bay\nadd 14155550100 Zed\nadd 1415556 bay\n"
     + "add 1415557 Bayside\nadd 12125550199 Bay\nadd 44 Bay\nadd 4420 Coast\n"
   dialed = "14155550101 14155550100 14155560000 14155570000 12125550199 12125550198 441632 442079"
-  scenarios.run(main, autostart: false, () => {
+  on_machine(() => {
     expect output("create t --threshold 2") == ""
     expect output("apply t", day) == "8 added, 0 moved, 0 removed, 0 unchanged\n"
     described = (output("pages t"), output("status t"))
@@ -1105,7 +878,7 @@ test "wherever a move is killed, it can be run again, and an undo sees all of it
 }
 
 test "every command takes a table's path that ends in `/.`" with scenarios {
-  scenarios.run(main, autostart: false, () => {
+  on_machine(() => {
     expect output("create t/. --threshold 2") == ""
     expect output("apply t/.", "serial 1\nadd 1 National\nadd 1415 Bay\nadd 44 Albion\n")
       == "3 added, 0 moved, 0 removed, 0 unchanged\n"
@@ -1180,7 +953,7 @@ fn hold_table(access: Access, time: Duration) {
   })
 }
 
-fn after<T: Owned>(delay: Duration, act: fn() -> T) -> T {
+pub fn after<T: Owned>(delay: Duration, act: fn() -> T) -> T {
   _ = tasks.sleep(delay)
   act()
 }
@@ -1348,7 +1121,7 @@ fn listings(take ledger: Ledger) -> List<Text> {
 test "behind a journal, the exit code says whether a request is in force, and nothing changes" (
   obstacle: Obstacle,
 ) with scenarios {
-  scenarios.run(main, autostart: false, () => {
+  on_machine(() => {
     var ledger = Ledger {}
     _ = output("create t --threshold 1")
     _ = output("apply t", "serial 1\n")
@@ -1383,62 +1156,5 @@ test "behind a journal, the exit code says whether a request is in force, and no
       expect output("list t --serial") == listed and output("check t").starts_with("ok")
       _ = run_command("undo t {listed.lines()[0].trim_prefix("serial ")}")
     }
-  })
-}
-
-// How a file comes to have about 20 MB that no lookup needs.
-type Waste = removed | undone | between_pages
-
-fn Waste.make(self) {
-  // At a threshold of 0, each of these has a direct table of 2,560 bytes to itself.
-  var prefixes = List.filled_by(8000, n => "{200_000 + n}999")
-  _ = output("apply t", "serial 2\n" + prefixes.map(prefix => "add {prefix} A\n").join(""))
-  if self is :undone {
-    _ = output("undo t 2")
-    return
-  }
-
-  if self is :between_pages { prefixes.retain(prefix => not prefix.ends_with("000999")) }
-  _ = output("apply t", "serial 3\n" + prefixes.map(prefix => "remove {prefix}\n").join(""))
-}
-
-test "whatever else is in its file, a table is loaded for as short an input as its copy"
-    with scenarios {
-  set_time_limit(120s)
-  waste = each(Waste.all)
-  numbers = List.filled_by(4200, n => "{100_000 + n % 1000}1")
-  dialed = numbers.join("\n") + "\n"
-  scenarios.run(main, autostart: false, () => {
-    _ = output("create t --threshold 0")
-    _ = output("apply t", "serial 1\n" + numbers.map(number => "add {number} A\n").join(""))
-    waste.make()
-
-    _ = output("create u --threshold 0")
-    _ = output("apply u", output("list t"))
-    expect output("lookup t", dialed) == output("lookup u", dialed)
-
-    // Reading the pages one by one would take a thousand operations.
-    expect ends_before_kill(100, dialed, "lookup u")
-    expect ends_before_kill(100, dialed, "lookup t")
-  })
-}
-
-test "in a table with much free room too, a long lookup fails only for damage that it visits"
-    with scenarios {
-  scenarios.run(main, autostart: false, () => {
-    _ = output("create t --threshold 0")
-    _ = output("apply t", "serial 1\nadd 1 A\nadd 3333333 B\n")
-    Waste.undone.make()
-
-    // The page for 333333 comes first in the file, and then the one that links to it.
-    var damaged = saved_pages()
-    expect damaged.size > 512 * 5 * many
-    at = 4096 + 32 * ((Int(damaged.load_le32(4100)) + 8).ceil_div(32))
-    damaged[at] ^= 1
-    write_file("t/pages", damaged)
-
-    expect output("lookup t", "1212\n".repeat(many)) == "1212\tA\t1\t1\n".repeat(many)
-    expect run_command("lookup t", "3333\n".repeat(many))
-      == refusal(3, "the table is damaged: the record at byte {at} has a wrong checksum")
   })
 }
