@@ -1,6 +1,5 @@
 // These tests run the real main on a simulated machine.
 import file_details
-import random
 import sim
 import tasks
 import server/scenarios {
@@ -47,119 +46,11 @@ pub fn long_batch(carrier: Str) -> Text {
   "add 700000000 {carrier}\n" + comment.repeat(10_000) + "add 800000000 {carrier}\n"
 }
 
-test "a table has to be created, and only once" with scenarios {
-  with_table(() => {
-    missing = refusal(2, `"u/pages": no such file or folder`)
-    expect run_command("lookup u") == missing and run_command("apply u blocks") == missing
-    expect run_command("create t") == refusal(2, `"t/pages": it already exists`)
-    expect run_command("create u --threshold 2111").exit_code == 2
-    expect output("lookup t 1") == "1\tCountry\t1\t1\n"
-  })
-}
-
-test "list prints a batch, in dictionary order" with scenarios {
-  with_table(() => {
-    _ = output("apply t", "add 2 B\nadd 141 C\nadd 007 A\n")
-    expect output("list t")
-      == "add 007 A\nadd 1 Country\nadd 141 C\nadd 1415 Area\nadd 14155550100 Ported\nadd 2 B\n"
-  })
-}
-
-test "pages and check show a page crossing the threshold" with scenarios {
-  with_table(() => {
-    below = "141*\tlist\t2\n141555*\tlist\t1\n141555501*\tlist\t1\n"
-    expect output("pages t") == "*\tlist\t2\n{below}"
-
-    _ = output("apply t", "add 44 Britain\n")
-    expect output("pages t") == "*\tdirect\t3\n{below}"
-    expect output("check t")
-      == "ok: 4 prefixes in 3 short lists and 1 direct table, 4736 bytes (32 free)\n"
-
-    _ = output("apply t", "remove 1\n")
-    expect output("pages t") == "*\tlist\t2\n{below}"
-  })
-}
-
-fn random_digits(edit rng: random.Rng, alphabet: Str, max_length: Int) -> Text {
-  List.filled_by(1 + rng.below(max_length), _ => alphabet[rng.below(alphabet.size)]).utf8_lossy()
-}
-
-// Makes the changes in the model, and returns their text.
-fn random_batch(edit rng: random.Rng, edit plain: Model, alphabet: Str, add_percent: Int) -> Text {
-  var text = ""
-  for _ in 0..1 + rng.below(40) {
-    fresh = random_digits(edit rng, alphabet, 8)
-    if rng.below(100) < add_percent {
-      carrier = "C{rng.below(12)}"
-      text.add("add {fresh} {carrier}\n")
-      plain.carriers[fresh] = carrier
-    } else {
-      choices = plain.carriers.keys() + [fresh]
-      prefix = choices[rng.below(choices.size)]
-      text.add("remove {prefix}\n")
-      _ = plain.carriers.swap_remove(prefix)
-    }
-  }
-
-  text
-}
-
-// With few digits, prefixes often nest. With all ten, pages get crowded.
-table Alphabet | digits: Str {
-  ends         | "09"
-  three        | "145"
-  all_ten      | "0123456789"
-}
-
-fn expect_to_match(plain: Model, numbers: [Text]) {
+pub fn expect_to_match(plain: Model, numbers: [Text]) {
   expect output("lookup t", numbers.join("\n")) == plain.lookup(numbers)
   expect output("list t") == plain.list()
   expect output("pages t") == plain.pages()
   expect output("check t").starts_with("ok: {plain.carriers.size} prefix")
-}
-
-type LowThreshold = Int where 0 <= it <= 12
-
-test "as a table fills and empties, it agrees with a flat map" (
-  seed: u32,
-  alphabet: Alphabet,
-  threshold: LowThreshold,
-) with scenarios {
-  var rng = random.new(seed), plain = Model { threshold }
-  on_machine(() => {
-    _ = output("create t --threshold {threshold}")
-    for add_percent in [100, 80, 50, 10, 0, 70] {
-      _ = output("apply t", random_batch(edit rng, edit plain, alphabet.digits, add_percent))
-
-      var numbers = List.filled_by(30, _ => random_digits(edit rng, alphabet.digits, 10))
-      for prefix, _ in plain.carriers {
-        numbers.push(prefix)
-        numbers.push(prefix + random_digits(edit rng, alphabet.digits, 3))
-      }
-
-      expect_to_match(plain, numbers)
-    }
-  })
-}
-
-test "a leaf gets a record when it outgrows its parent's, and gives it back" with scenarios {
-  threshold = each(63, 64, 65, 2110)
-  var plain = Model { threshold }
-  numbers = List.filled_by(67, n => "141{(n * 7).zero_pad(3)}")
-  on_machine(() => {
-    _ = output("create t --threshold {threshold}")
-    for count in [63, 64, 65, 66, 64, 1, 0] {
-      var text = ""
-      plain.carriers.clear()
-      for at, number in numbers {
-        if at < count { plain.carriers[number] = "C{count}" }
-        text.add(if at < count { "add {number} C{count}\n" } else { "remove {number}\n" })
-      }
-
-      _ = output("apply t", text)
-      expect_to_match(plain, numbers)
-    }
-  })
 }
 
 // The first makes the root a direct table, names a new carrier, and frees and reuses pages. The
@@ -509,58 +400,7 @@ test "a table and a journal in an earlier format can be read and changed" with s
   })
 }
 
-const no_change = "0 added, 0 moved, 0 removed, 0 unchanged\n"
-
-test "after its first serial, a table takes only the next, or the same batch again" with scenarios {
-  first = each(0, 41, 999_999_999_999_999_998)
-  next = first + 1
-  with_table(() => {
-    expect output("apply t", "serial {first}\n") == no_change
-    day = "# Tuesday\nserial 00{next}\nadd 2 A\n"
-    expect output("apply t", day) == "1 added, 0 moved, 0 removed, 0 unchanged\n"
-    expect output("apply t", "add 2 B\n") == "0 added, 1 moved, 0 removed, 0 unchanged\n"
-
-    before = saved_pages()
-    expected = "serial {next + 1} is expected next"
-    expect output("apply t", day) == "serial {next} is already applied\n"
-    for other in [day + "\n", day.replace("Tues", "Thurs"), day.replace(" 00", " ")] {
-      expect run_command("apply t", other)
-        == refusal(1, "serial {next} was applied with other text, and {expected}")
-    }
-
-    for wrong in [first, 44] {
-      expect run_command("apply t", "serial {wrong}\n")
-        == refusal(1, "serial {wrong} is out of order, since {expected}")
-    }
-
-    expect saved_pages() == before and output("check t").starts_with("ok: 4 prefixes")
-  })
-}
-
-test "a bad line or a missing `end` is reported before anything about the serial" with scenarios {
-  with_table(() => {
-    _ = output("apply t", "serial 5\n")
-    expect run_command("apply t --end", each("serial 5\n", "serial 9\n")) == missing_end()
-    expect run_command("apply t", "serial 9\nremove x\n")
-      == refusal(1, "line 2: a prefix is one or more digits")
-    expect run_command("apply t", "remove 1\nserial 6\n")
-      == refusal(1, "line 2: only blank lines and comments may come before `serial`")
-    expect run_command("apply t", "serial 1000000000000000000\n")
-      == refusal(1, "line 1: expected `serial N`, where N is 1 to 18 digits")
-  })
-}
-
-test "a long batch is known by all of its bytes, from a file or standard input" with scenarios {
-  text = comment.repeat(10_000) + "serial 1\n" + long_batch("A") + "# the end\n"
-  with_table(() => {
-    write_file("daily", text)
-    _ = output("apply t daily")
-    expect output("apply t", text) == "serial 1 is already applied\n"
-    for other in ["\n" + text, text.replace("8000", "8001"), text.replace("the end", "THE END")] {
-      expect run_command("apply t", other).exit_code == 1
-    }
-  })
-}
+pub const no_change = "0 added, 0 moved, 0 removed, 0 unchanged\n"
 
 test "of the numbered batches that are sent at once, none goes in twice or out of order"
     with scenarios {
@@ -586,89 +426,6 @@ test "of the numbered batches that are sent at once, none goes in twice or out o
     }
 
     expect output("list t") == "{blocks}add 5 {carriers[if has_third { 1 } else { winner }]}\n"
-  })
-}
-
-test "status and `list --serial` show the serial, and a copy takes the next day's batch"
-    with scenarios {
-  with_table(() => {
-    expect output("status t") == "no serial\n" and output("list t --serial") == blocks
-    _ = output("apply t", "serial 007\n")
-    _ = output("apply t", "serial 8\n")
-    expect output("list t") == blocks
-    listed = output("list t --serial --end")
-    expect listed == "serial 8\n{blocks}end\n"
-
-    _ = output("create u")
-    _ = output("apply u --end", listed)
-    expect output("status u") == "serial 8, 0 can be undone\n"
-    expect run_command("apply u", "serial 10\n").exit_code == 1
-    expect output("apply u", "serial 9\n") == no_change
-  })
-}
-
-test "a table remembers ten batches after its first, and reuses the room of older ones"
-    with scenarios {
-  with_table(() => {
-    var sizes = List<Int>()
-    for day in 0..30 {
-      lines = List.filled_by(100, n => "add 5{n.zero_pad(2)} {["Area", "Ported"][day % 2]}\n")
-      _ = output("apply t", "serial {100 + day}\n" + lines.join(""))
-      expect output("status t") == "serial {100 + day}, {min(day, 10)} can be undone\n"
-      expect output("check t").starts_with("ok: 103 prefixes")
-      sizes.push(saved_pages().size)
-    }
-
-    expect sizes[9] < sizes[10] and sizes[10] == sizes[29]
-  })
-}
-
-test "an undo takes a batch back, and keeps the corrections since" with scenarios {
-  tuesday = "# Tuesday\nserial 0042\nremove 1415\nadd 14155550100 Wrong\nadd 1212 Wrong\n"
-    + "add 44 Wrong\nadd 33 Gaul\nadd 1212 Metro\nend\n"
-  monday = "serial 41\nadd 1 National\nadd 1415 Bay\nadd 14155550100 Zed\nadd 44 Albion\n"
-  on_machine(() => {
-    _ = output("create t --threshold 2")
-    expect output("apply t", monday) == "4 added, 0 moved, 0 removed, 0 unchanged\n"
-    expect output("apply t --end", tuesday) == "2 added, 3 moved, 1 removed, 0 unchanged\n"
-    expect output("apply t", "add 44 Thames\nadd 33 Gaul\n")
-      == "0 added, 1 moved, 0 removed, 1 unchanged\n"
-    expect output("apply t --end", tuesday) == "serial 42 is already applied\n"
-    expect run_command("apply t", "serial 44\nremove 1\n")
-      == refusal(1, "serial 44 is out of order, since serial 43 is expected next")
-
-    expect output("undo t 42") == "1 added, 1 moved, 1 removed, 0 unchanged\n"
-    expect output("list t --serial --end")
-      == "serial 41\nadd 1 National\nadd 1415 Bay\n"
-        + "add 14155550100 Zed\nadd 33 Gaul\nadd 44 Thames\nend\n"
-    expect output("apply t", monday) == "serial 41 is already applied\n"
-    expect output("apply t", "serial 42\n") == no_change
-  })
-}
-
-test "an undo that's refused says why, and changes nothing" with scenarios {
-  forgotten = "can't be undone: it was the table's first, or has been forgotten"
-  with_table(() => {
-    expect run_command("undo t 0")
-      == refusal(1, "the table has no serial, so nothing can be undone")
-    _ = output("apply t", "serial 0\nadd 2 A\n")
-    expect run_command("undo t 0") == refusal(1, "serial 0 {forgotten}")
-
-    for serial in 1..=11 { _ = output("apply t", "serial {serial}\nadd 2 C{serial}\n") }
-    before = saved_pages()
-    for wrong in [10, 12] {
-      expect run_command("undo t {wrong}")
-        == refusal(1, "{wrong} isn't the table's serial, which is 11")
-    }
-
-    for malformed in ["", "''", "x", "+11", "-1", "11.0", "' 11'", "11 11", "1000000000000000000"] {
-      expect run_command("undo t {malformed}").exit_code == 2
-    }
-
-    expect saved_pages() == before
-    for serial in reverse 2..12 { _ = output("undo t 0{serial}") }
-    expect run_command("undo t 1") == refusal(1, "serial 1 {forgotten}")
-    expect output("list t --serial") == "serial 1\n{blocks}add 2 C1\n"
   })
 }
 
@@ -751,94 +508,7 @@ test "damage in what's remembered stops only what needs it, until its batch is f
   })
 }
 
-fn moved(count: Int) -> Text { "0 added, {count} moved, 0 removed, 0 unchanged\n" }
-
-test "a move gives all of one carrier's prefixes to another, and no others" with scenarios {
-  day = "serial 7\nadd 1 National\nadd 1415 Bay\nadd 14155550100 Zed\nadd 1415556 bay\n"
-    + "add 1415557 Bayside\nadd 12125550199 Bay\nadd 44 Bay\nadd 4420 Coast\n"
-  dialed = "14155550101 14155550100 14155560000 14155570000 12125550199 12125550198 441632 442079"
-  on_machine(() => {
-    expect output("create t --threshold 2") == ""
-    expect output("apply t", day) == "8 added, 0 moved, 0 removed, 0 unchanged\n"
-    described = (output("pages t"), output("status t"))
-
-    expect output("move t Bay Coast") == "0 added, 3 moved, 0 removed, 0 unchanged\n"
-    expect output("lookup t {dialed}")
-      == "14155550101\tCoast\t1415\t4\n14155550100\tZed\t14155550100\t4\n"
-        + "14155560000\tbay\t1415556\t3\n14155570000\tBayside\t1415557\t3\n"
-        + "12125550199\tCoast\t12125550199\t4\n12125550198\tNational\t1\t4\n"
-        + "441632\tCoast\t44\t1\n442079\tCoast\t4420\t2\n"
-
-    expect output("move t Bay Coast") == no_change
-    refused = run_command("move t Coast Coast")
-    expect refused.exit_code == 2 and refused.stdout == ""
-    expect output("move t Zed Bay") == moved(1)
-    expect output("list t --serial")
-      == "serial 7\nadd 1 National\nadd 12125550199 Coast\nadd 1415 Coast\nadd 14155550100 Bay\n"
-        + "add 1415556 bay\nadd 1415557 Bayside\nadd 44 Coast\nadd 4420 Coast\n"
-
-    expect (output("pages t"), output("status t")) == described
-    expect output("apply t", day) == "serial 7 is already applied\n"
-  })
-}
-
-test "a move sets up no alias" with scenarios {
-  with_table(() => {
-    expect output("move t Area New") == moved(1)
-    expect output("apply t", "add 1415 New\nadd 2 Area\n")
-      == "1 added, 0 moved, 0 removed, 1 unchanged\n"
-    expect output("list t") == blocks.replace("Area", "New") + "add 2 Area\n"
-  })
-}
-
-test "a move takes any name that a batch does" with scenarios {
-  name = each("Télé", "end", "#1", "-1", "--end", "--", "no\u{a0}break")
-  with_table(() => {
-    expect output("move t -- Area '{name}'") == moved(1)
-    expect output("apply t", "add 1415 {name}\n") == "0 added, 0 moved, 0 removed, 1 unchanged\n"
-    expect output("move t -- '{name}' Area") == moved(1) and output("list t") == blocks
-  })
-}
-
-test "a name that a batch would refuse, or the same name twice, changes nothing" with scenarios {
-  with_table(() => {
-    before = saved_pages()
-    var refused: List<Text> = ["Area Area", "New New", "Area", "Area A B", "Area --end"]
-    for name in ["", "-", "A B", " A", "A\t", "A\nremove 1", "A\u{1b}", "A\u{202e}", "\u{10feff}"] {
-      refused.append(["Area '{name}'", "'{name}' Area"])
-    }
-
-    for operands in refused {
-      outcome = run_command("move t {operands}")
-      expect outcome.exit_code == 2 and outcome.stdout == "" and saved_pages() == before
-    }
-
-    expect run_command("move u A B") == refusal(2, `"u/pages": no such file or folder`)
-  })
-}
-
-test "after a move, an undo leaves the table as if its batch had never been sent" with scenarios {
-  with_table(() => {
-    _ = output("apply t", "serial 1\nadd 2 Area\nadd 3 Area\n")
-    _ = output("apply t", "serial 2\nadd 1 Area\nremove 1415\nadd 2 Wrong\nadd 4 Area\n")
-    _ = output("apply t", "add 5 Area\n")
-    expect output("move t Area New") == moved(4)
-    expect output("status t") == "serial 2, 1 can be undone\n"
-
-    expect output("undo t 2") == "1 added, 2 moved, 1 removed, 0 unchanged\n"
-    expect output("list t") == blocks.replace("Area", "New") + "add 2 New\nadd 3 New\nadd 5 New\n"
-  })
-}
-
-test "a move that counts no prefixes still takes those that an undo brings back" with scenarios {
-  with_table(() => {
-    _ = output("apply t", "serial 1\n")
-    _ = output("apply t", "serial 2\nremove 1415\n")
-    expect output("move t Area New") == no_change
-    _ = output("undo t 2")
-    expect output("list t") == blocks.replace("Area", "New")
-  })
-}
+pub fn moved(count: Int) -> Text { "0 added, {count} moved, 0 removed, 0 unchanged\n" }
 
 // Area has a prefix at every depth, and the one that batch 2 took from it can be brought back.
 fn with_spread_carrier(scene: fn()) {
@@ -874,25 +544,6 @@ test "wherever a move is killed, it can be run again, and an undo sees all of it
     first_day = "{blocks}add 1415555 Area\nadd 2 Area\nadd 3 Area\n"
     expected = first_day.replace("Area", if is_in_force or is_run_again { "New" } else { "Area" })
     expect output("list t").lines().sorted() == expected.lines().sorted()
-  })
-}
-
-test "every command takes a table's path that ends in `/.`" with scenarios {
-  on_machine(() => {
-    expect output("create t/. --threshold 2") == ""
-    expect output("apply t/.", "serial 1\nadd 1 National\nadd 1415 Bay\nadd 44 Albion\n")
-      == "3 added, 0 moved, 0 removed, 0 unchanged\n"
-    expect output("apply t", "serial 2\nadd 1415 Coast\nadd 33 Bay\n")
-      == "1 added, 1 moved, 0 removed, 0 unchanged\n"
-    expect output("move ./t/. Bay Gulf") == moved(1)
-    expect output("undo t/./. 2") == "0 added, 1 moved, 1 removed, 0 unchanged\n"
-    expect output("list t/. --serial --end")
-      == "serial 1\nadd 1 National\nadd 1415 Gulf\nadd 44 Albion\nend\n"
-    expect output("pages t/.") == "*\tdirect\t3\n141*\tlist\t1\n"
-    expect output("lookup t 14155550100 33123 44207")
-      == "14155550100\tGulf\t1415\t2\n33123\t-\t-\t1\n44207\tAlbion\t44\t1\n"
-
-    for command in ["check", "status"] { expect output("{command} t/.") == output("{command} t") }
   })
 }
 
