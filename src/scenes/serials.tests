@@ -1,5 +1,5 @@
 // Numbered batches, and undoing them.
-import server/scenarios { run_command, write_file }
+import server/scenarios { CommandResult, run_command, write_file }
 import ../main {
   blocks, comment, long_batch, missing_end, no_change, on_machine, output, refusal, saved_pages,
   with_table,
@@ -136,5 +136,33 @@ test "an undo that's refused says why, and changes nothing" with scenarios {
     for serial in reverse 2..12 { _ = output("undo t 0{serial}") }
     expect run_command("undo t 1") == refusal(1, "serial 1 {forgotten}")
     expect output("list t --serial") == "serial 1\n{blocks}add 2 C1\n"
+  })
+}
+
+test "a first serial outlasts corrections, and can't be undone, however prefixes are written"
+    with scenarios {
+  day = "serial 007\r\nadd +1 National\r\nadd 01 Zero\r\nadd 14155550100 Zed\r\nadd 1415 Bay\r\n"
+    + "add 44 Albion\r\n"
+  on_machine(() => {
+    write_file("day.txt", day)
+    expect output("create t --threshold 3") == ""
+    expect output("apply t day.txt") == "5 added, 0 moved, 0 removed, 0 unchanged\n"
+    expect run_command("apply t", "remove 1\nadd 33 Gau")
+      == refusal(1, "line 2: it has no newline, so the batch may have been cut short")
+    expect output("apply t", "remove +14155550100\nremove 44\nremove 001\n")
+      == "0 added, 0 moved, 2 removed, 1 unchanged\n"
+    expect output("pages t") == "*\tlist\t3\n141*\tlist\t1\n"
+    expect run_command("undo t 7")
+      == refusal(1, "serial 7 can't be undone: it was the table's first, or has been forgotten")
+
+    expect run_command("lookup t", "+14155550100\r\n1-415\n0114\n001\n1212\n4420")
+      == CommandResult {
+        exit_code: 1,
+        stdout: "14155550100\tBay\t1415\t2\n-\t-\t-\t0\n0114\tZero\t01\t1\n001\t-\t-\t1\n"
+          + "1212\tNational\t1\t1\n4420\t-\t-\t1\n",
+        stderr: "prefixes: input 2 isn't a number\n",
+      }
+
+    expect output("status t") == "serial 7, 0 can be undone\n"
   })
 }

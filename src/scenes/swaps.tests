@@ -3,7 +3,7 @@ import file_details
 import io
 import sim
 import tasks
-import server/scenarios { CommandResult, main_host, read_file_bytes, run_command }
+import server/scenarios { CommandResult, main_host, read_file_bytes, run_command, start_command }
 import ../journaled_file { Access, JournaledFile }
 import ../main { after, output, refusal, saved_pages, with_serial }
 
@@ -101,6 +101,20 @@ test "a batch that comes after a swap goes in, whoever is still waiting from bef
     )
 
     expect early == swapped() and output("lookup live 3 4") == "3\t-\t-\t1\n4\tLate\t4\t1\n"
+  })
+}
+
+test "a batch that's still reading its input during a swap goes into the new table" with scenarios {
+  swap = each(Swap.all)
+  with_copy(() => {
+    before = saved_pages()
+    process = start_command("apply live")
+    process.type_text("add 3 Slow\n")
+    after(1s, () => swap.make())
+    process.close_input()
+
+    expect process.wait_for_exit(1s) == 0 and output("lookup live 3") == "3\tSlow\t3\t1\n"
+    main_host().run_function(() => { expect io.read(swap.old_pages()) == before })
   })
 }
 
