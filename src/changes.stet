@@ -21,6 +21,9 @@ pub const max_packed_carrier = (1 << carrier_bits) - 1
 // don't fit, it has a flag and the change's place in a `Spill`.
 pub type Change { bits: u64 }
 
+// A change that had an effect, and the carrier that its prefix had before, or zero if it had none.
+pub data Replacement { change: Change, earlier_carrier: u32 }
+
 // Holds the changes that don't fit in a word. Each is its carrier, its codes and a zero.
 pub type Spill { words: List<u32> = [] }
 

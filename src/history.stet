@@ -2,7 +2,7 @@
 import bytes { Bytes }
 import ./batch { Batch }
 import ./carriers { Carriers }
-import ./changes { Change, Spill }
+import ./changes { Change, Replacement, Spill }
 import ./handover { Handover }
 import ./page_edit { Context }
 import ./records { Extent, HistoryLink, Records }
@@ -110,7 +110,7 @@ pub fn History.advance(
   edit file: Records,
   stamp: Stamp,
   spill: Spill,
-  earlier: [(Change, u32)],
+  replacements: [Replacement],
 ) {
   claim if succeeds { @latest == stamp }
   claim if succeeds and old @latest is none { @steps.is_empty() }
@@ -122,7 +122,7 @@ pub fn History.advance(
 
   if @latest is some(previous) {
     if @steps.size == max_steps { @steps.remove(0).reversal.release(edit file) }
-    reversal = Reversal.store(edit file, spill, earlier)
+    reversal = Reversal.store(edit file, spill, replacements)
     @steps.push(Step { previous_digest: previous.digest, reversal })
   }
 

@@ -84,12 +84,14 @@ inline fn Editor.append_leaf(
   prove if is_fair { @spare.can_end_link(base, slot, 0) }
   @spare.end_link(slot, 0)
   @tally.added += count
-  if context.can_be_undone { note_as_new(changes[first..end], edit @earlier) }
+  if context.can_be_undone { note_as_new(changes[first..end], edit @replacements) }
   end
 }
 
-fn note_as_new(changes: [Change], edit earlier: List<(Change, u32)>) {
-  for change in changes { earlier.push((change, 0)) }
+fn note_as_new(changes: [Change], edit replacements: List<Replacement>) {
+  for change in changes {
+    replacements.push(Replacement { change, earlier_carrier: 0 })
+  }
 }
 
 // Also returns whether any of the run's changes goes past the next page.
@@ -196,7 +198,10 @@ inline fn Editor.merge_leaf(
     before = rest.take_first_if(links, stem)
     var carrier = before
     at = @tally.replay(context, depth, changes, run, at, edit carrier)
-    if context.can_be_undone and before != carrier { @earlier.push((changes[at - 1], before)) }
+    if context.can_be_undone and before != carrier {
+      @replacements.push(Replacement { change: changes[at - 1], earlier_carrier: before })
+    }
+
     if carrier != 0 { @spare.push_leaf_entry(stem, carrier) }
     spec limit = stem + 1
   }

@@ -1,7 +1,7 @@
 // Makes a batch's changes in one page and its leaves. It touches no file.
 part edit_harms, edit_meaning, leaf_edit, proofs/page_edit
 
-import ./changes { Change, Spill }
+import ./changes { Change, Replacement, Spill }
 import ./open_page { Child, Links, OpenPage, fits_in_leaf, max_leaf_entries }
 import ./packed_page { owner }
 import ./page { Threshold }
@@ -44,11 +44,11 @@ pub inline fn Context.carrier(self, change: Change) -> u32 { @ids[@spill.carrier
 // Changes that are left for the page below a slot, since it has a record or may need one.
 pub data Descent { slot: Slot, child: Child, changes: List<Change> }
 
-// `earlier` has the changes that had an effect, each with the carrier that it replaced, if the
-// batch can be undone. `spare` is kept from page to page for its memory.
+// `replacements` are only noted if the batch can be undone. `spare` is kept from page to page for
+// its memory.
 pub data Editor {
   tally: Tally = Tally {},
-  earlier: List<(Change, u32)> = [],
+  replacements: List<Replacement> = [],
   spare: Links = Links {},
 }
 
@@ -288,7 +288,10 @@ pub fn Editor.set_prefix(
   before = prefixes.get(stem) else 0
   after = context.carrier(change)
   @tally.count(before, after)
-  if context.can_be_undone and before != after { @earlier.push((change, before)) }
+  if context.can_be_undone and before != after {
+    @replacements.push(Replacement { change, earlier_carrier: before })
+  }
+
   prefixes.set(stem, Value.of(after))
   before != after
 }

@@ -4,7 +4,7 @@
 // carrier's id as a little-endian u32, or zero if it had none. So keys sort as a batch's changes
 // do. The entries are in that order, in records of one size, whose room fits any later batch's.
 import ./carriers { Carriers }
-import ./changes { Change, Spill, code_count }
+import ./changes { Change, Replacement, Spill, code_count }
 import ./handover { Handover }
 import ./page_edit { Context }
 import ./records { Extent, Pointer, Records }
@@ -21,12 +21,15 @@ pub data Chunk { pointer: Pointer, size: u32, last_key: List<u8> }
 
 pub data Reversal { chunks: List<Chunk> = [] }
 
-// `earlier` has a batch's changes, each with the carrier that it replaced. Those to one prefix have
-// to be in the batch's order, since it's the first that counts.
-pub fn Reversal.store(edit file: Records, from: Spill, earlier: [(Change, u32)]) -> Reversal {
+// The changes that take a batch back, grouped and sorted as a batch's are. Their carriers are the
+// table's own ids.
+pub data Undoing { groups: List<List<Change>>, spill: Spill }
+
+// The replacements of one prefix have to be in the batch's order, since it's the first that counts.
+pub fn Reversal.store(edit file: Records, from: Spill, replacements: [Replacement]) -> Reversal {
   var spill = Spill(), groups = List.filled(code_count, List<Change>())
-  for (change, carrier) in earlier {
-    groups[from.code(change, 0)].push(spill.adopt(change, from, carrier))
+  for Replacement { change, earlier_carrier } in replacements {
+    groups[from.code(change, 0)].push(spill.adopt(change, from, earlier_carrier))
   }
 
   var chunks = List<Chunk>(), payload = List<u8>(), key = List<u8>(), last_key = List<u8>()
@@ -50,9 +53,7 @@ pub fn Reversal.store(edit file: Records, from: Spill, earlier: [(Change, u32)])
   Reversal { chunks }
 }
 
-// Returns the changes that take the batch back, grouped and sorted as a batch's are. Their carriers
-// are the table's own ids.
-pub fn Reversal.load(self, file: Records, names: Carriers) -> (List<List<Change>>, Spill) {
+pub fn Reversal.load(self, file: Records, names: Carriers) -> Undoing {
   var spill = Spill(), groups = List.filled(code_count, List<Change>())
   for index in 0..@chunks.size {
     @each_entry(file, index, (key, carrier) => {
@@ -62,7 +63,7 @@ pub fn Reversal.load(self, file: Records, names: Carriers) -> (List<List<Change>
     })
   }
 
-  (groups, spill)
+  Undoing { groups, spill }
 }
 
 // Drops the prefixes that these sorted changes name. It reads only the chunks that could have one.

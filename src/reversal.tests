@@ -22,12 +22,16 @@ fn change_to(edit spill: Spill, text: Str) -> Change {
 
 fn stored(edit file: Records, entries: [(Text, u32)]) -> Reversal {
   var spill = Spill()
-  earlier = entries.map(((prefix, carrier)) => (change_to(edit spill, prefix), carrier))
-  Reversal.store(edit file, spill, earlier)
+  replacements = entries.map(((prefix, earlier_carrier)) => Replacement {
+    change: change_to(edit spill, prefix),
+    earlier_carrier,
+  })
+
+  Reversal.store(edit file, spill, replacements)
 }
 
 fn Reversal.plain(self, file: Records, names: Carriers) -> List<(Text, u32)> {
-  (groups, spill) = @load(file, names)
+  Undoing { groups, spill } = @load(file, names)
   groups.flatten().map(change => {
     var prefix = ""
     while prefix.size % 3 == 0 and spill.code(change, prefix.size / 3) != 0 {

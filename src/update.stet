@@ -8,7 +8,7 @@ part update_job
 import cores
 import ./batch { Batch }
 import ./carriers { Carriers }
-import ./changes { Change }
+import ./changes { Change, Replacement }
 import ./handover { Handover }
 import ./history { History }
 import ./journaled_file { BehindJournal }
@@ -17,6 +17,7 @@ import ./packed_page
 import ./page { Threshold }
 import ./page_edit { Context, Descent, Editor, Tally }
 import ./records { Address, Catalog, Extent, Pointer, Records, Rewrites, Scan }
+import ./reversal { Undoing }
 import ./serial { Serial }
 import ./stems { Slot, first_full_stem }
 import ./tree
@@ -65,10 +66,13 @@ pub fn apply(folder: Path, take batch: Batch) -> Outcome {
     can_be_undone: stamp is not none and history.latest is not none,
   }
 
-  (root, tally, earlier) = change_tree(edit file, context, take batch.groups)
-  if stamp is some(sent) { history.advance(edit file, sent, context.spill, earlier) }
-  commit(file, root, names, history)
-  :applied(tally)
+  updated = change_tree(edit file, context, take batch.groups)
+  if stamp is some(sent) {
+    history.advance(edit file, sent, context.spill, updated.replacements)
+  }
+
+  commit(file, updated.root, names, history)
+  :applied(updated.tally)
 }
 
 // Gives the table's id for each of the batch's carriers.
@@ -89,8 +93,7 @@ fn is_in_force(take file: Records, history: History, take batch: Batch) -> Bool 
   if history.could_reverse(file, context, groups.flatten()) { return false }
 
   // The file is dropped without a commit.
-  (_, tally, _) = change_tree(edit file, context, groups)
-  tally.changed() == 0
+  change_tree(edit file, context, groups).tally.changed() == 0
 }
 
 pub fn undo(folder: Path, serial: Serial) -> Tally {
@@ -110,16 +113,16 @@ pub fn undo(folder: Path, serial: Serial) -> Tally {
   reversal = history.take_back(serial)
 
   names = Carriers.read(file)
-  (groups, spill) = reversal.load(file, names)
+  Undoing { groups, spill } = reversal.load(file, names)
   reversal.release(edit file)
   ids = List.filled_by(names.count() + 1, id => u32(id))
   context = Context { spill, ids, threshold: file.catalog().threshold }
 
-  (root, tally, _) = change_tree(edit file, context, groups)
-  commit(file, root, names, history)
+  updated = change_tree(edit file, context, groups)
+  commit(file, updated.root, names, history)
 
   // A prefix that the batch changed and changed back is no part of what the undo did.
-  Tally { ..tally, unchanged: 0 }
+  Tally { ..updated.tally, unchanged: 0 }
 }
 
 // The names have to differ.
@@ -142,15 +145,14 @@ pub fn move(folder: Path, from: Str, to: Str) -> Tally {
   handover = Handover { from: names.id_of(from), to: names.id_of(to) }
   changes_history = history.hand_over(edit file, handover)
 
-  var update = Update.for_handover(file, handover)
-  root = update.run(edit file, :handover(handover))
+  updated = hand_over_tree(edit file, handover)
   if file.obstacle() is some(cause) {
-    fail BehindJournal { cause, is_in_force: update.tally.moved == 0 and not changes_history }
+    fail BehindJournal { cause, is_in_force: updated.tally.moved == 0 and not changes_history }
   }
 
   // If nothing was found, a name that's new isn't worth saving.
-  if file.has_changes() { commit(file, root, names, history) }
-  update.tally
+  if file.has_changes() { commit(file, updated.root, names, history) }
+  updated.tally
 }
 
 // One header links to all three, so they change together or not at all.
@@ -160,15 +162,20 @@ fn commit(take file: Records, root: Pointer?, take names: Carriers, history: His
   file.commit(catalog)
 }
 
-// Returns where the root is now, the tally and the editors' `earlier`.
+// `root` is where the root is now. `replacements` is empty unless the batch can be undone.
+data UpdatedTree { root: Pointer?, tally: Tally, replacements: List<Replacement> }
+
+// `groups` has the sorted changes for each first code.
 fn change_tree(
   edit file: Records,
   context: Context,
   take groups: List<List<Change>>,
-) -> (Pointer?, Tally, List<(Change, u32)>) {
-  var update = Update.for_changes(file, context, groups)
-  root = update.run(edit file, :changes(context))
-  (root, update.tally, take update.earlier)
+) -> UpdatedTree {
+  Update.for_changes(file, context, groups).run(edit file, :changes(context))
+}
+
+fn hand_over_tree(edit file: Records, handover: Handover) -> UpdatedTree {
+  Update.for_handover(file, handover).run(edit file, :handover(handover))
 }
 
 // What's done to each page that's visited.
@@ -200,7 +207,7 @@ type Update {
   waiting: List<Waiting> = [],
   visits: List<Visit> = [],
   tally: Tally,
-  earlier: List<(Change, u32)>,
+  replacements: List<Replacement>,
 }
 
 // A group is all of a link's changes, so it's passed down without a copy.
@@ -219,13 +226,13 @@ fn Update.for_changes(file: Records, context: Context, take groups: List<List<Ch
     descents.push(Descent { slot, child: root.page.links.child(slot), changes: group.take() })
   }
 
-  var update = Update { tally: editor.tally, earlier: take editor.earlier }
+  var update = Update { tally: editor.tally, replacements: take editor.replacements }
   update.wait(root, descents)
   update
 }
 
 fn Update.for_handover(file: Records, handover: Handover) -> Update {
-  var root = Waiting.root(file), update = Update { tally: Tally {}, earlier: [] }
+  var root = Waiting.root(file), update = Update { tally: Tally {}, replacements: [] }
   var descents = List<Descent>()
   root.is_changed = hand_over(handover, edit root.page, edit update.tally, edit descents)
   update.wait(root, descents)
@@ -251,8 +258,7 @@ fn hand_over(
   moved > 0
 }
 
-// Returns where the root is now.
-fn Update.run(edit self, edit file: Records, work: Work) -> Pointer? {
+fn Update.run(take self, edit file: Records, work: Work) -> UpdatedTree {
   var depth: Size = 1, seen = Set<Address>()
   while not @visits.is_empty() {
     // A batch goes only as deep as its prefixes, but a handover would follow a loop forever.
@@ -266,7 +272,8 @@ fn Update.run(edit self, edit file: Records, work: Work) -> Pointer? {
     depth += 1
   }
 
-  @close_waiting(edit file)
+  root = @close_waiting(edit file)
+  UpdatedTree { root, tally: @tally, replacements: take @replacements }
 }
 
 fn Update.wait(edit self, take page: Waiting, take descents: List<Descent>) {
@@ -275,20 +282,20 @@ fn Update.wait(edit self, take page: Waiting, take descents: List<Descent>) {
 }
 
 fn Update.visit_level(edit self, edit file: Records, work: Work, depth: Size) {
-  var relocations = List<(List<(Place, Extent?, Settled)>, List<u8>)>()
+  var all_relocated = List<Relocations>()
   for result in take run_jobs(file, work, depth, into_jobs(@visits.take())) {
-    JobResult { tally, earlier, rewrites, rewritten, relocated, payloads, waiting } = take result
+    JobResult { tally, replacements, rewrites, rewritten, relocated, parents } = take result
     @tally.add(tally)
-    @earlier.append(earlier)
+    @replacements.append(replacements)
     file.accept(rewrites)
-    for (place, pointer) in rewritten { @repoint(place, pointer) }
-    relocations.push((relocated, payloads))
-    for (page, descents) in take waiting { @wait(page, descents) }
+    for Rewritten { place, pointer } in rewritten { @repoint(place, pointer) }
+    all_relocated.push(relocated)
+    for Parent { page, descents } in take parents { @wait(page, descents) }
   }
 
   // These come after all the rewrites, which would undo them.
-  for (relocated, payloads) in take relocations {
-    for (place, extent, settled) in take relocated {
+  for Relocations { pages, payloads } in take all_relocated {
+    for Relocated { place, extent, settled } in take pages {
       @relink(place, store(edit file, extent, settled, payloads))
     }
   }

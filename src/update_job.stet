@@ -4,15 +4,25 @@ part of update
 // What became of a changed page. `packed` is a range of its job's `payloads`.
 type Settled = in_parent(Child) | packed(start: Size, end: Size)
 
-// `rewritten` has the pages that stayed where they were, and `relocated` those that couldn't.
+// A changed page that stayed in its record.
+data Rewritten { place: Place, pointer: Pointer }
+
+// A changed page that couldn't. `extent` is the record that it leaves, if it had one.
+data Relocated { place: Place, extent: Extent?, settled: Settled }
+
+// A job's relocated pages, and the bytes of those that need a record.
+data Relocations { pages: List<Relocated>, payloads: List<u8> }
+
+// A page that has to wait for the work that goes on below it.
+data Parent { page: Waiting, descents: List<Descent> }
+
 data JobResult {
   tally: Tally,
-  earlier: List<(Change, u32)>,
+  replacements: List<Replacement>,
   rewrites: Rewrites,
-  rewritten: List<(Place, Pointer)>,
-  relocated: List<(Place, Extent?, Settled)>,
-  payloads: List<u8>,
-  waiting: List<(Waiting, List<Descent>)>,
+  rewritten: List<Rewritten>,
+  relocated: Relocations,
+  parents: List<Parent>,
 }
 
 // A job is about a millisecond of work, and opening a page costs as much as a hundred changes.
@@ -44,8 +54,8 @@ fn into_jobs(take visits: List<Visit>) -> Deque<List<Visit>> {
 fn run_job(file: Records, work: Work, depth: Size, take visits: List<Visit>) -> JobResult {
   pointers = visits.filter_map(visit => visit.pointer())
   var scan = Scan(), editor = Editor {}, page = OpenPage {}, records_read = 0
-  var relocated = List<(Place, Extent?, Settled)>(), payloads = List<u8>()
-  var waiting = List<(Waiting, List<Descent>)>(), rewritten = List<(Place, Pointer)>()
+  var relocated = List<Relocated>(), payloads = List<u8>()
+  var parents = List<Parent>(), rewritten = List<Rewritten>()
   for visit in take visits {
     var extent: Extent? = none, descents = List<Descent>()
     match visit.descent.child {
@@ -67,28 +77,27 @@ fn run_job(file: Records, work: Work, depth: Size, take visits: List<Visit>) -> 
     }
 
     if not descents.is_empty() {
-      waiting.push((Waiting { place, extent, page, is_changed }, descents))
+      parents.push(Parent { page: Waiting { place, extent, page, is_changed }, descents })
     } else if is_changed {
       settled = settle(page, file.catalog().threshold, edit payloads)
       if settled is :packed(start, _)
           and extent is not none
           and scan.rewrite(payloads[start..]) is some(pointer) {
-        rewritten.push((place, pointer))
+        rewritten.push(Rewritten { place, pointer })
         payloads.truncate(start)
       } else {
-        relocated.push((place, extent, settled))
+        relocated.push(Relocated { place, extent, settled })
       }
     }
   }
 
   JobResult {
     tally: editor.tally,
-    earlier: take editor.earlier,
+    replacements: take editor.replacements,
     rewrites: scan.finish(),
     rewritten,
-    relocated,
-    payloads,
-    waiting,
+    relocated: Relocations { pages: relocated, payloads },
+    parents,
   }
 }
 
