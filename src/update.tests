@@ -5,6 +5,8 @@ import ./inspect
 import ./lookup { Finder }
 import ./model { Ledger, Model, Sent }
 import ./snapshot { Snapshot }
+import ./tree
+import ./tree_update { job_cost, visit_cost }
 
 with Fs, Disk, FileInfo, FileControl = FakeDisk.new()
 

@@ -1,5 +1,5 @@
 // The part of a level that one core works on. It only reads the file, and returns what to write.
-part of update
+part of tree_update
 
 // What became of a changed page. `packed` is a range of its job's `payloads`.
 type Settled = in_parent(Child) | packed(start: Size, end: Size)
@@ -26,8 +26,8 @@ data JobResult {
 }
 
 // A job is about a millisecond of work, and opening a page costs as much as a hundred changes.
-const job_cost = 32_000
-const visit_cost = 100
+pub const job_cost = 32_000
+pub const visit_cost = 100
 
 fn Visit.pointer(self) -> Pointer? {
   if @descent.child is :record(pointer) { pointer } else { none }
@@ -73,7 +73,7 @@ fn run_job(file: Records, work: Work, depth: Size, take visits: List<Visit>) -> 
     is_changed = match work {
       :changes(context) =>
         editor.apply(context, depth, visit.descent.changes, edit page, edit descents)
-      :handover(handover) => hand_over(handover, edit page, edit editor.tally, edit descents)
+      :handover(handover) => hand_over_page(handover, edit page, edit editor.tally, edit descents)
     }
 
     if not descents.is_empty() {
