@@ -67,23 +67,18 @@ pub fn Reversal.load(self, file: Records, names: Carriers) -> Undoing {
 }
 
 // Drops the prefixes that these sorted changes name. It reads only the chunks that could have one.
-pub fn Reversal.leave_alone(edit self, edit file: Records, spill: Spill, named: [Change]) {
-  var chunks = List<Chunk>(), rest = named, kept = List<u8>()
-  for index, chunk in @chunks {
-    count = rest.partition_point(change => compare(spill, change, chunk.last_key) <= 0)
-    var ahead = rest[..count]
-    rest = rest[count..]
-    if count == 0 {
+pub fn Reversal.leave_alone(edit self, edit file: Records, spill: Spill, changes: [Change]) {
+  var chunks = List<Chunk>(), kept = List<u8>()
+  for index, named in @split_by_chunk(spill, changes) {
+    chunk = @chunks[index]
+    if named.is_empty() {
       chunks.push(chunk)
       continue
     }
 
     kept.clear()
-    @each_entry(file, index, (key, carrier) => {
-      while ahead.size > 0 and compare(spill, ahead[0], key) < 0 { ahead = ahead[1..] }
-      if ahead.is_empty() or compare(spill, ahead[0], key) > 0 {
-        put_entry(edit kept, key, carrier)
-      }
+    @each_entry_with_change(file, index, spill, named, (key, carrier, change) => {
+      if change is none { put_entry(edit kept, key, carrier) }
     })
 
     if kept.is_empty() {
@@ -101,18 +96,12 @@ pub fn Reversal.leave_alone(edit self, edit file: Records, spill: Spill, named: 
 // Whether it would give a prefix another carrier than its change does. The changes have to be
 // sorted, with one to each prefix. It reads only the chunks that could have one.
 pub fn Reversal.reverses(self, file: Records, context: Context, changes: [Change]) -> Bool {
-  var rest = changes, is_reversed = false
-  for index, chunk in @chunks {
-    count = rest.partition_point(change => compare(context.spill, change, chunk.last_key) <= 0)
-    named = rest[..count]
-    rest = rest[count..]
-    if count == 0 { continue }
+  var is_reversed = false
+  for index, named in @split_by_chunk(context.spill, changes) {
+    if named.is_empty() { continue }
 
-    @each_entry(file, index, (key, carrier) => {
-      at = named.partition_point(change => compare(context.spill, change, key) < 0)
-      if named.get(at) is some(change) and compare(context.spill, change, key) == 0 {
-        if context.carrier(change) != carrier { is_reversed = true }
-      }
+    @each_entry_with_change(file, index, context.spill, named, (_, carrier, change) => {
+      if change is some(found) and context.carrier(found) != carrier { is_reversed = true }
     })
   }
 
@@ -148,10 +137,40 @@ pub fn Reversal.release(take self, edit file: Records) {
 }
 
 fn Chunk.put(edit file: Records, current: Extent?, payload: [u8], last_key: [u8]) -> Chunk {
+  // allow(slow-guard): it goes through one key, once for each record that's written.
   Chunk { pointer: file.put(current, payload), size: u32(payload.size), last_key: copy last_key }
 }
 
 fn Chunk.extent(self) -> Extent { records.extent_of(@pointer, @size) }
+
+// For each chunk, returns those of the sorted changes whose prefixes it could have.
+fn Reversal.split_by_chunk(self, spill: Spill, changes: [Change]) -> List<[Change]> {
+  var parts = List<[Change]>(), rest = changes
+  for chunk in @chunks {
+    count = rest.partition_point(change => compare(spill, change, chunk.last_key) <= 0)
+    parts.push(rest[..count])
+    rest = rest[count..]
+  }
+
+  parts
+}
+
+// Like `each_entry`, and also gives the first of the sorted changes that names the entry's prefix.
+fn Reversal.each_entry_with_change(
+  self,
+  file: Records,
+  index: Size,
+  spill: Spill,
+  changes: [Change],
+  visit: fn([u8], u32, Change?),
+) {
+  var ahead = changes
+  @each_entry(file, index, (key, carrier) => {
+    while ahead.size > 0 and compare(spill, ahead[0], key) < 0 { ahead = ahead[1..] }
+    is_named = ahead.size > 0 and compare(spill, ahead[0], key) == 0
+    visit(key, carrier, if is_named { ahead[0] } else { none })
+  })
+}
 
 // Reads and verifies one chunk.
 fn Reversal.each_entry<E>(self, file: Records, index: Size, visit: fn([u8], u32) fails E) {
