@@ -39,14 +39,18 @@ pub BehindJournal is Shown {
 // The folder's name no longer leads to the file that a writer opened. Nothing has been written.
 pub data Swapped {}
 
+// A disk that has failed may have become `read_only` with a batch in the journal, and a writer then
+// opens `pages` just to read it. `stuck` means that `recover` couldn't finish that batch, for that
+// reason or another. Only a file that's `ready` can be committed.
+type State = ready | read_only(io.Error) | stuck(io.Error)
+
 // `journal` has the writes that may not be in `file` yet. The file stays locked until it's dropped.
-// `obstacle` is what keeps a writer from finishing an earlier batch, and so from committing.
 pub type JournaledFile {
   folder: Path,
   file: io.File,
   journal: Writes,
-  folder_lock: io.Lock?,
-  pub readonly obstacle: io.Error?,
+  folder_lock: io.Lock? = none,
+  state: State = :ready,
 }
 
 fn pages_path(folder: Path) -> Path { "{folder}/pages" }
@@ -66,20 +70,39 @@ pub fn JournaledFile.open(folder: Path, access: Access) -> JournaledFile {
   // A writer only gets a file that still had the table's name once its wait was over.
   claim if succeeds and access is :writing { last is_swapped(_, _) returned false }
 
+  if access is :writing { open_as_writer(folder) } else { open_as_reader(folder, access) }
+}
+
+fn open_as_reader(folder: Path, access: Access) -> JournaledFile {
   loop {
-    (file, obstacle) = open_pages(folder, access)
-    folder_lock = wait_for_turn(folder, file, if obstacle is none { access } else { :reading })
+    file = io.open(pages_path(folder))
+    folder_lock = wait_for_turn(folder, file, access)
     encoded = read_journal(folder)
 
     // A journal is found by its name, so after a swap it's another file's.
-    if (access is :writing or encoded is not none) and is_swapped(folder, file) {
-      if access is :writing { fail Swapped {} }
-      continue
-    }
+    if encoded is not none and is_swapped(folder, file) { continue }
 
-    journal = encoded.map(saved => decode_journal(saved, file)) else Writes(file.size())
-    return JournaledFile { folder, file, journal, folder_lock, obstacle }
+    journal = decode_journal(encoded, file)
+    return JournaledFile { folder, file, journal, folder_lock }
   }
+}
+
+fn open_as_writer(folder: Path) -> JournaledFile {
+  claim if succeeds { last is_swapped(_, _) returned false }
+
+  var state = State.ready
+  file = io.open_to_write(pages_path(folder), create: false) catch cause {
+    if not io.exists(journal_path(folder)) { fail cause }
+    state = :read_only(cause)
+    io.open(pages_path(folder))
+  }
+
+  _ = wait_for_turn(folder, file, if state is :read_only(_) { :reading } else { :writing })
+  encoded = read_journal(folder)
+  if is_swapped(folder, file) { fail Swapped {} }
+
+  journal = decode_journal(encoded, file)
+  JournaledFile { folder, file, journal, state }
 }
 
 fn is_swapped(folder: Path, file: io.File) -> Bool {
@@ -88,20 +111,26 @@ fn is_swapped(folder: Path, file: io.File) -> Bool {
 }
 
 // Drops any draft that an earlier writer left, and finishes any batch that it left in the journal.
-// If that can't be done, it sets `obstacle`, and the batch is still read through the journal.
+// If that can't be done, the file is `stuck`, and the batch is still read through the journal.
 pub fn JournaledFile.recover(edit self) {
   // That writer may have been killed before the journal's name was durable.
   claim before io.File.write_at(_, _, _) { io.sync_parent returned _ }
   claim before io.File.resize(_, _) { io.sync_parent returned _ }
 
-  if @obstacle is none {
-    @finish_earlier() catch cause { @obstacle = cause }
+  @finish_earlier() catch cause {
+    if not @has_changes() { fail cause }
+    @state = :stuck(cause)
   }
+}
 
-  if @obstacle is some(cause) and not @has_changes() { fail cause }
+// Why `recover` couldn't finish an earlier batch, if it couldn't. Nothing can be committed then.
+pub fn JournaledFile.stuck_cause(self) -> io.Error? {
+  if @state is :stuck(cause) { cause } else { none }
 }
 
 fn JournaledFile.finish_earlier(edit self) {
+  if @state is :read_only(cause) { fail cause }
+
   io.remove(draft_path(@folder), durable: false)
   _ = file_changes.remove_temps(@folder)  // The drafts of earlier versions had hidden names.
   if not @has_changes() { return }
@@ -109,19 +138,6 @@ fn JournaledFile.finish_earlier(edit self) {
   io.sync_parent(journal_path(@folder))
   apply(@journal, @folder, @file)
   @journal = Writes(@file.size())
-}
-
-// A disk that has failed may have become read-only, with a batch in the journal. A writer then gets
-// the file to read, and the reason.
-fn open_pages(folder: Path, access: Access) -> (io.File, io.Error?) {
-  if access is not :writing { return (io.open(pages_path(folder)), none) }
-
-  file = io.open_to_write(pages_path(folder), create: false) catch cause {
-    if not io.exists(journal_path(folder)) { fail cause }
-    return (io.open(pages_path(folder)), cause)
-  }
-
-  (file, none)
 }
 
 // A walk locks the folder too, so a writer waits for it there, holding nothing that lookups need.
@@ -154,9 +170,12 @@ fn read_journal(folder: Path) -> List<u8>? {
   io.read(journal_path(folder)) catch io.Error { reason: :missing, .. } { return none }
 }
 
-fn decode_journal(encoded: [u8], file: io.File) -> Writes {
+// With no journal, there are no writes.
+fn decode_journal(encoded: List<u8>?, file: io.File) -> Writes {
+  saved = encoded else return Writes(file.size())
+
   // A journal appears whole or not at all, so no crash explains a bad one.
-  journal = Writes.decode(encoded) else fail Damaged { what: "its journal is unreadable" }
+  journal = Writes.decode(saved) else fail Damaged { what: "its journal is unreadable" }
   if file.size() < journal.old_size { fail Damaged { what: "it's shorter than its journal says" } }
   journal
 }
@@ -272,9 +291,11 @@ pub fn JournaledFile.commit(take self) {
   claim before save(_, _) { is_swapped(_, _) returned false }
 
   // It never replaces the journal of a batch that couldn't be finished.
-  claim before save(_, _) { (old self).obstacle is none }
+  claim before save(_, _) { (old self).state is :ready }
 
-  if @obstacle is some(cause) { fail BehindJournal { cause, is_in_force: false } }
+  if @state is :read_only(cause) | :stuck(cause) {
+    fail BehindJournal { cause, is_in_force: false }
+  }
 
   // Working out a large batch leaves time for a swap too.
   if is_swapped(@folder, @file) { fail Swapped {} }

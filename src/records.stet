@@ -139,7 +139,7 @@ pub fn Records.catalog(self) -> Catalog { @header.catalog }
 pub fn Records.file_size(self) -> Size { @file.size() }
 pub fn Records.has_changes(self) -> Bool { @file.has_changes() }
 pub fn Records.has_free_room(self) -> Bool { not @header.first_free.is_empty() }
-pub fn Records.obstacle(self) -> io.Error? { @file.obstacle }
+pub fn Records.stuck_cause(self) -> io.Error? { @file.stuck_cause() }
 
 // The size that the file would have with nothing to undo, or less if pages have reused that room.
 pub fn Records.size_without_history(self) -> Int {

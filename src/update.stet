@@ -38,7 +38,7 @@ pub fn apply(folder: Path, take batch: Batch) -> Outcome {
 
   var file = Records.open(folder, :writing)
   var history = History.read(file)
-  if file.obstacle() is some(cause) {
+  if file.stuck_cause() is some(cause) {
     fail BehindJournal { cause, is_in_force: is_in_force(file, history, batch) }
   }
 
@@ -135,7 +135,7 @@ pub fn move(folder: Path, from: Str, to: Str) -> Tally {
   changes_history = history.hand_over(edit file, handover)
 
   updated = tree_update.hand_over(edit file, handover)
-  if file.obstacle() is some(cause) {
+  if file.stuck_cause() is some(cause) {
     fail BehindJournal { cause, is_in_force: updated.tally.moved == 0 and not changes_history }
   }
 
