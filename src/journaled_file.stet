@@ -20,22 +20,6 @@ pub data Unfinished { cause: io.Error }
 // The journal could be neither saved nor taken back, so the batch may survive or vanish.
 pub data Undecided { cause: io.Error }
 
-// An earlier batch is safe in the journal, and `pages` still can't be brought up to date. So this
-// one wrote nothing, though it `is_in_force` if it had nothing left to change.
-pub data BehindJournal { cause: io.Error, is_in_force: Bool }
-
-pub BehindJournal is Shown {
-  fn text(self) -> LogLine {
-    outcome: LogLine = if @is_in_force {
-      "nothing is left to change, and"
-    } else {
-      "nothing changed, since"
-    }
-
-    "{outcome} an earlier change is in force, but only in the journal: {@cause}"
-  }
-}
-
 // The folder's name no longer leads to the file that a writer opened. Nothing has been written.
 pub data Swapped {}
 
@@ -49,7 +33,7 @@ pub type JournaledFile {
   folder: Path,
   file: io.File,
   journal: Writes,
-  folder_lock: io.Lock? = none,
+  folder_lock: io.Lock?,
   state: State = :ready,
 }
 
@@ -97,12 +81,13 @@ fn open_as_writer(folder: Path) -> JournaledFile {
     io.open(pages_path(folder))
   }
 
-  _ = wait_for_turn(folder, file, if state is :read_only(_) { :reading } else { :writing })
+  folder_lock =
+    wait_for_turn(folder, file, if state is :read_only(_) { :reading } else { :writing })
   encoded = read_journal(folder)
   if is_swapped(folder, file) { fail Swapped {} }
 
   journal = decode_journal(encoded, file)
-  JournaledFile { folder, file, journal, state }
+  JournaledFile { folder, file, journal, folder_lock, state }
 }
 
 fn is_swapped(folder: Path, file: io.File) -> Bool {
@@ -293,9 +278,8 @@ pub fn JournaledFile.commit(take self) {
   // It never replaces the journal of a batch that couldn't be finished.
   claim before save(_, _) { (old self).state is :ready }
 
-  if @state is :read_only(cause) | :stuck(cause) {
-    fail BehindJournal { cause, is_in_force: false }
-  }
+  // No command gets here with such a file, since stuck_journal.stet has answered for it.
+  if @state is :read_only(cause) | :stuck(cause) { fail cause }
 
   // Working out a large batch leaves time for a swap too.
   if is_swapped(@folder, @file) { fail Swapped {} }

@@ -7,13 +7,13 @@ import ./batch { BadLine, MissingEnd }
 import ./damage { Damaged }
 import ./history { CannotUndo, OutOfOrder }
 import ./inspect
-import ./journaled_file { BehindJournal, Swapped, Undecided, Unfinished }
+import ./journaled_file { Swapped, Undecided, Unfinished }
 import ./lookup_command { BadNumbers }
 import ./page { Threshold }
 import ./page_edit { Tally }
 import ./records { TooLarge }
 import ./serial { Serial }
-import ./update
+import ./update { BehindJournal }
 
 // Routes telephone numbers to carriers by their longest stored prefix.
 type Command =
@@ -104,7 +104,7 @@ fn main() -> u8 {
       Damaged(e) => io.report(3, "prefixes: {e}")
       Unfinished(e) =>
         io.report(4, "prefixes: the batch is in force, but only journaled: {e.cause}")
-      BehindJournal(e) => io.report(if e.is_in_force { 4 } else { 2 }, "prefixes: {e}")
+      BehindJournal(e) => io.report(e.exit_code(), "prefixes: {e}")
       Undecided(e) => io.report(5, "prefixes: the batch may or may not be in force: {e.cause}")
     }
   }

@@ -1,15 +1,18 @@
 // The commands that change a table: apply, undo and move. Each works out its writes to the tree,
 // the carriers' names and the history in memory, and then commits them all at once.
+part stuck_journal
+
+import io
 import ./batch { Batch }
 import ./carriers { Carriers }
+import ./changes { Change }
 import ./handover { Handover }
 import ./history { History }
-import ./journaled_file { BehindJournal }
 import ./page_edit { Context, Tally }
 import ./records { Catalog, Pointer, Records }
 import ./reversal { Undoing }
 import ./serial { Serial }
-import ./tree_update
+import ./tree_update { UpdatedTree }
 
 pub type Outcome = applied(Tally) | already_applied(Serial)
 
@@ -37,52 +40,34 @@ pub fn apply(folder: Path, take batch: Batch) -> Outcome {
   }
 
   var file = Records.open(folder, :writing)
-  var history = History.read(file)
-  if file.stuck_cause() is some(cause) {
-    fail BehindJournal { cause, is_in_force: is_in_force(file, history, batch) }
-  }
+  if file.stuck_cause() is some(cause) { fail behind_journal(file, cause, :batch(batch)) }
 
+  var history = History.read(file)
   stamp = batch.stamp()
   if stamp is some(sent) and not history.admits(sent) { return :already_applied(sent.serial) }
   if stamp is none { history.keep_correction(edit file, batch) }
 
-  var names = Carriers.read(file)
-  ids = ids_for(batch, edit names)
-  context = Context {
-    spill: take batch.spill,
-    ids,
-    threshold: file.catalog().threshold,
-    can_be_undone: stamp is not none and history.latest is not none,
-  }
-
-  updated = tree_update.make_changes(edit file, context, take batch.groups)
+  can_be_undone = stamp is not none and history.latest is not none
+  Prepared { names, context, groups } = prepare(file, batch, can_be_undone)
+  UpdatedTree { root, tally, replacements } = tree_update.make_changes(edit file, context, groups)
   if stamp is some(sent) {
-    history.advance(edit file, sent, context.spill, updated.replacements)
+    history.advance(edit file, sent, context.spill, replacements)
   }
 
-  commit(file, updated.root, names, history)
-  :applied(updated.tally)
+  Draft { root, names, history, tally }.commit(file)
+  :applied(tally)
 }
 
-// Gives the table's id for each of the batch's carriers.
-fn ids_for(batch: Batch, edit names: Carriers) -> List<u32> {
-  var ids: List<u32> = [0]
+// A batch in the table's own terms. `names` has its new carriers too.
+data Prepared { names: Carriers, context: Context, groups: List<List<Change>> }
+
+fn prepare(file: Records, take batch: Batch, can_be_undone: Bool) -> Prepared {
+  var names = Carriers.read(file), ids: List<u32> = [0]
   for name, _ in batch.names.numbers { ids.push(names.id_of(name)) }
-  ids
-}
 
-// Whether the batch would change neither the serial nor any prefix, now or after any undo.
-fn is_in_force(take file: Records, history: History, take batch: Batch) -> Bool {
-  if batch.stamp() is some(sent) { return not history.admits(sent) }
-
-  var names = Carriers.read(file)
-  ids = ids_for(batch, edit names)
-  context = Context { spill: take batch.spill, ids, threshold: file.catalog().threshold }
-  groups = batch.groups.map(group => context.spill.last_of_each(group))
-  if history.could_reverse(file, context, groups.flatten()) { return false }
-
-  // The file is dropped without a commit.
-  tree_update.make_changes(edit file, context, groups).tally.changed() == 0
+  threshold = file.catalog().threshold
+  context = Context { spill: take batch.spill, ids, threshold, can_be_undone }
+  Prepared { names, context, groups: take batch.groups }
 }
 
 pub fn undo(folder: Path, serial: Serial) -> Tally {
@@ -98,6 +83,15 @@ pub fn undo(folder: Path, serial: Serial) -> Tally {
   }
 
   var file = Records.open(folder, :writing)
+  if file.stuck_cause() is some(cause) { fail behind_journal(file, cause, :undo(serial)) }
+
+  draft = draft_undo(edit file, serial)
+  tally = draft.tally
+  draft.commit(file)
+  tally
+}
+
+fn draft_undo(edit file: Records, serial: Serial) -> Draft {
   var history = History.read(file)
   reversal = history.take_back(serial)
 
@@ -106,12 +100,10 @@ pub fn undo(folder: Path, serial: Serial) -> Tally {
   reversal.release(edit file)
   ids = List.filled_by(names.count() + 1, id => u32(id))
   context = Context { spill, ids, threshold: file.catalog().threshold }
-
   updated = tree_update.make_changes(edit file, context, groups)
-  commit(file, updated.root, names, history)
 
   // A prefix that the batch changed and changed back is no part of what the undo did.
-  Tally { ..updated.tally, unchanged: 0 }
+  Draft { root: updated.root, names, history, tally: Tally { ..updated.tally, unchanged: 0 } }
 }
 
 // The names have to differ.
@@ -130,23 +122,42 @@ pub fn move(folder: Path, from: Str, to: Str) -> Tally {
   }
 
   var file = Records.open(folder, :writing)
-  var history = History.read(file), names = Carriers.read(file)
-  handover = Handover { from: names.id_of(from), to: names.id_of(to) }
-  changes_history = history.hand_over(edit file, handover)
+  if file.stuck_cause() is some(cause) { fail behind_journal(file, cause, :move(from, to)) }
 
-  updated = tree_update.hand_over(edit file, handover)
-  if file.stuck_cause() is some(cause) {
-    fail BehindJournal { cause, is_in_force: updated.tally.moved == 0 and not changes_history }
-  }
+  draft = draft_move(edit file, from, to)
+  tally = draft.tally
 
   // If nothing was found, a name that's new isn't worth saving.
-  if file.has_changes() { commit(file, updated.root, names, history) }
-  updated.tally
+  if file.has_changes() { draft.commit(file) }
+  tally
 }
 
-// One header links to all three, so they change together or not at all.
-fn commit(take file: Records, root: Pointer?, take names: Carriers, history: History) {
-  carriers = names.save(edit file)
-  catalog = Catalog { ..file.catalog(), root, carriers, history: history.save(edit file) }
+fn draft_move(edit file: Records, from: Str, to: Str) -> Draft {
+  var history = History.read(file), names = Carriers.read(file)
+  handover = Handover { from: names.id_of(from), to: names.id_of(to) }
+  moves_in_history = history.hand_over(edit file, handover)
+  updated = tree_update.hand_over(edit file, handover)
+  Draft { root: updated.root, names, history, tally: updated.tally, moves_in_history }
+}
+
+// What a command has worked out, beside the records that it has put in the file's memory. A move
+// sets `moves_in_history` if it took a prefix that an undo would give back, which no tally counts.
+data Draft {
+  root: Pointer?,
+  names: Carriers,
+  history: History,
+  tally: Tally,
+  moves_in_history: Bool = false,
+}
+
+// Puts the names and the history in records too, still in memory.
+fn Draft.save(take self, edit file: Records) -> Catalog {
+  carriers = (take @names).save(edit file)
+  Catalog { ..file.catalog(), root: @root, carriers, history: @history.save(edit file) }
+}
+
+// One header links to the tree, the names and the history, so they change together or not at all.
+fn Draft.commit(take self, take file: Records) {
+  catalog = @save(edit file)
   file.commit(catalog)
 }
