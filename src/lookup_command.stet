@@ -2,13 +2,12 @@
 // matched and the page reads.
 import cores
 import io
-import ./damage { Damaged }
+import ./demand { Demand }
 import ./line_source { LineSource }
 import ./lookup { Finder }
-import ./records { Records, Version }
+import ./records { Records }
 import ./rows { Rows }
 import ./snapshot { Snapshot }
-import ./survey { Survey }
 
 // Some inputs weren't numbers. Each has been reported, and the others have been answered.
 pub data BadNumbers {}
@@ -47,56 +46,22 @@ fn Input.next(edit self) -> List<u8>? {
   @unanswered.take() else @source.next(none, piece_bytes, min_size: 0)
 }
 
-// What has been asked of the table since a batch last changed it.
-data Demand {
-  version: Version? = none,
-  input_bytes: Int = 0,
-  survey: Survey? = none,
-  has_tried_loading: Bool = false,
-}
-
-fn Demand.is_worth_loading(edit self, file: Records) -> Bool {
-  if @has_tried_loading or @input_bytes < 32 << 10 { return false }
-
-  // Reading pages one by one for this much input takes about as long as loading this many bytes.
-  max_bytes = min(@input_bytes * 512, snapshot.max_page_bytes)
-  if file.size_without_history() <= max_bytes { return true }
-  if not file.has_free_room() { return false }
-
-  var survey = @survey.take() else Survey(file)
-  is_within = survey.is_within(file, max_bytes) catch failure {
-    match failure {
-      // That only concerns a lookup that visits the page.
-      Damaged(_) | io.Error(_) => @has_tried_loading = true
-    }
-
-    false
-  }
-
-  @survey = survey
-  is_within
-}
-
 fn answer_stdin(folder: Path, take finder: Finder) -> Printer {
-  var input = Input { source: LineSource() }, printer = Printer {}, demand = Demand {}
+  var input = Input { source: LineSource() }, printer = Printer {}, demand = Demand()
   while input.next() is some(lines) {
     file = Records.open(folder, :reading)
-    if demand.version != file.version { demand = Demand { version: file.version } }
-
-    demand.input_bytes += lines.size
 
     // Both of these unlock the table as they return, so no batch waits on this command's input or
     // output.
-    if not demand.is_worth_loading(file) {
-      printer.print(finder.rows(file, lines))
-      continue
-    }
-
-    demand.has_tried_loading = true
-    input.unanswered = lines
-    finder = Finder()
-    if Snapshot.load(file) is some(loaded) {
-      (printer, input) = answer_from(loaded, folder, input, printer)
+    match demand.add_input(file, lines.size) {
+      :read_pages => printer.print(finder.rows(file, lines))
+      :load_table => {
+        input.unanswered = lines
+        finder = Finder()
+        if Snapshot.load(file) is some(loaded) {
+          (printer, input) = answer_from(loaded, folder, input, printer)
+        }
+      }
     }
   }
 

@@ -46,7 +46,7 @@ pub data Catalog {
 }
 
 // Only a table with a serial has this. `peak_bytes` is the most room that its batches to undo have
-// had at once.
+// had at once, which a lookup leaves out of the table's size (demand.stet).
 pub data HistoryLink { pointer: Pointer, peak_bytes: Size }
 
 Catalog is Bytes { skip history }
@@ -140,11 +140,6 @@ pub fn Records.file_size(self) -> Size { @file.size() }
 pub fn Records.has_changes(self) -> Bool { @file.has_changes() }
 pub fn Records.has_free_room(self) -> Bool { not @header.first_free.is_empty() }
 pub fn Records.stuck_cause(self) -> io.Error? { @file.stuck_cause() }
-
-// The size that the file would have with nothing to undo, or less if pages have reused that room.
-pub fn Records.size_without_history(self) -> Int {
-  @file.size() - (@header.catalog.history?.peak_bytes else 0)
-}
 
 fn offset_of(address: Address) -> Size { Int(address) * unit_bytes }
 
