@@ -2,13 +2,18 @@
 import bytes { Bytes }
 import ./damage { Damaged }
 import ./records { Extent, Pointer, Records }
-import ./stems { Value }
+import ./stems { CarrierId }
 
 data SavedNames { names: List<Text> }
 
 SavedNames is Bytes { is_saved = true }
 
-pub type Carriers { names: List<Text>, ids: Map<Text, Value>, saved_count: Size, extent: Extent? }
+pub type Carriers {
+  names: List<Text>,
+  ids: Map<Text, CarrierId>,
+  saved_count: Size,
+  extent: Extent?,
+}
 
 // Returns the names in the order of their ids, and where they're saved.
 pub fn read_names(file: Records) -> (List<Text>, Extent?) {
@@ -21,7 +26,7 @@ pub fn read_names(file: Records) -> (List<Text>, Extent?) {
 
 pub fn Carriers.read(file: Records) -> Carriers {
   (names, extent) = read_names(file)
-  var ids = Map<Text, Value>()
+  var ids = Map<Text, CarrierId>()
   for at, name in names { ids[name] = u32(at + 1) }
   Carriers { saved_count: names.size, names, ids, extent }
 }
@@ -30,17 +35,17 @@ pub fn Carriers.count(self) -> Size { @names.size }
 
 pub fn unnamed(id: Int) -> Damaged { Damaged { what: "carrier {id} has no name" } }
 
-pub fn Carriers.name_of(self, id: Value) -> Str {
+pub fn Carriers.name_of(self, id: CarrierId) -> Str {
   if id > @names.size { fail unnamed(id) }
   @names[id - 1]
 }
 
 // Gives the name an id if it has none yet.
-pub fn Carriers.id_of(edit self, name: Str) -> Value {
+pub fn Carriers.id_of(edit self, name: Str) -> CarrierId {
   if @ids.get(name) is some(id) { return id }
 
   @names.push(name)
-  id = Value.of(@names.size) else fail records.TooLarge {}
+  id = CarrierId.of(@names.size) else fail records.TooLarge {}
   @ids[name] = id
   id
 }

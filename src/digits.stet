@@ -1,5 +1,5 @@
 import masks
-import ./stems { EntryKey, Stem, are_digits, first_full_stem, link_below, stem_of, stride }
+import ./stems { Stem, are_digits, first_full_stem, stem_of, stride }
 
 // A prefix or a dialed number.
 pub data Digits { text: Str } where text.size > 0 and are_digits(text)

@@ -1,7 +1,7 @@
 // The form of a crowded page: a slot for every three digits, which already holds their longest
 // match.
 import ./stems {
-  EntryKey, Match, Stem, Value, cut, first_full_stem, key_count, length_of, shorter, slot_count,
+  CarrierId, EntryKey, Match, Stem, cut, first_full_stem, key_count, length_of, shorter, slot_count,
   stem_count, stride,
 }
 
@@ -67,12 +67,12 @@ pub fn DirectTable.checked(take cells: List<u32>, take owner_lengths: List<u8>) 
   DirectTable { cells, owner_lengths, entry_count }
 }
 
-pub fn DirectTable.get(self, key: EntryKey) -> Value? {
-  if is_entry(@cells, @owner_lengths, key) { Value.of(@cells[key]) } else { none }
+pub fn DirectTable.get(self, key: EntryKey) -> CarrierId? {
+  if is_entry(@cells, @owner_lengths, key) { CarrierId.of(@cells[key]) } else { none }
 }
 
 // Stores a value, or with none, removes it.
-pub fn DirectTable.set(edit self, key: EntryKey, value: Value?) {
+pub fn DirectTable.set(edit self, key: EntryKey, value: CarrierId?) {
   claim @get(key) == value
   claim every other: EntryKey { other == key or @get(other) == (old self).get(other) }
   claim @entry_count
@@ -171,14 +171,14 @@ pub fn DirectTable.longest(self, dialed: Stem) -> Match? {
 
   length = length_of(dialed)
   if length == stride {
-    carrier = try Value.of(@cells[dialed])
+    carrier = try CarrierId.of(@cells[dialed])
     return Match { length: @owner_lengths[dialed - first_full_stem], carrier }
   }
 
   // The number ends partway through the page, so it has no slot.
-  if Value.of(@cells[dialed]) is some(carrier) { return Match { length, carrier } }
+  if CarrierId.of(@cells[dialed]) is some(carrier) { return Match { length, carrier } }
   if length == 1 { return none }
-  Match { length: 1, carrier: try Value.of(@cells[shorter(dialed)]) }
+  Match { length: 1, carrier: try CarrierId.of(@cells[shorter(dialed)]) }
 }
 
 pub proof fn counts_its_entries(direct: DirectTable) {

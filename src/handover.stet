@@ -1,10 +1,10 @@
 // Gives all of one carrier's prefixes to another, in one page and its leaves. It touches no file.
 import ./open_page { Links, OpenPage }
 import ./packed_page { leaf_owner, owner }
-import ./stems { Stem, Value }
+import ./stems { CarrierId, Stem }
 
 // These are the table's own ids.
-pub data Handover { from: Value, to: Value }
+pub data Handover { from: CarrierId, to: CarrierId }
 
 pub inline fn Handover.carrier_after(self, carrier: u32) -> u32 {
   if carrier == @from { @to } else { carrier }

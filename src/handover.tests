@@ -1,7 +1,7 @@
 import ./stems { Entry }
 
 // The page has a prefix for each carrier, a leaf with the same, and a link to a record.
-fn page_with(carriers: [Value]) -> OpenPage {
+fn page_with(carriers: [CarrierId]) -> OpenPage {
   entries = List.filled_by(carriers.size, key => Entry { key, value: carriers[key] })
   var page = OpenPage {}
   page.become_leaf(entries)

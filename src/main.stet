@@ -9,10 +9,10 @@ import ./history { CannotUndo, OutOfOrder }
 import ./inspect
 import ./journaled_file { Swapped, Undecided, Unfinished }
 import ./lookup_command { BadNumbers }
-import ./page { Threshold }
 import ./page_edit { Tally }
 import ./records { TooLarge }
 import ./serial { Serial }
+import ./threshold { Threshold }
 import ./update { BehindJournal }
 
 // Routes telephone numbers to carriers by their longest stored prefix.

@@ -4,11 +4,12 @@
 // two, so a leaf is stored in the record of the page above it, and any other has its own.
 part proofs/links
 
-import ./page { Page, Threshold }
+import ./page { Page }
 import ./records { Pointer }
 import ./rising { index_of, never_falls, rises, splits }
 import ./short_list { ShortList }
 import ./stems { Entry, Slot, Stem, is_link, slot_count, stem_count }
+import ./threshold { Threshold }
 
 // With this, all the entries of a page's leaves can be counted in a u16.
 pub const max_leaf_entries = 64

@@ -22,13 +22,13 @@ part proofs/unpacking
 import masks
 import ./digits
 import ./open_page { Links, OpenPage, are_slots_below, max_leaf_entries }
-import ./page { Threshold }
 import ./rising { falls_before, never_falls, rises, splits }
 import ./short_list { ShortList }
 import ./stems {
-  Entry, Slot, Stem, Value, first_full_stem, length_of, shorter, slot_count, stem_count, shortened,
-  are_digits, cut, stem_between, stride,
+  CarrierId, Entry, Slot, Stem, first_full_stem, length_of, shorter, slot_count, stem_count,
+  shortened, are_digits, cut, stem_between, stride,
 }
+import ./threshold { Threshold }
 
 const list_tag = 'S'
 const direct_tag = 'T'

@@ -21,7 +21,7 @@ table CarrierRange | top: u32 {
 data Sample {
   prefixes: List<(Stem, u8)>,
   leaves: List<(Slot, List<(Stem, u8)>)>,
-  records: List<(Slot, Value)>,
+  records: List<(Slot, CarrierId)>,
   stems: StemRange,
   carriers: CarrierRange,
   is_direct: Bool,

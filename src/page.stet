@@ -4,17 +4,14 @@
 // hold a packed page to its answers.
 import ./direct_table { DirectTable }
 import ./short_list { ShortList }
-import ./stems { Entry, EntryKey, Match, Stem, Value, cut, key_count, length_of }
-
-// The most entries that a list may have. With 0 every page in use is a direct table, and with
-// `key_count` none is.
-pub type Threshold = Int where 0 <= it <= key_count
+import ./stems { CarrierId, Entry, EntryKey, Match, Stem, cut, key_count, length_of }
+import ./threshold { Threshold }
 
 pub type Page = list(ShortList) | direct(DirectTable)
 
 pub fn Page.empty() -> Page { :list(ShortList()) }
 
-pub fn Page.get(self, key: EntryKey) -> Value? {
+pub fn Page.get(self, key: EntryKey) -> CarrierId? {
   match self {
     :list(list) => list.get(key)
     :direct(direct) => direct.get(key)
@@ -54,7 +51,7 @@ pub fn Page.longest(self, dialed: Stem) -> Match? {
 }
 
 // Stores a value, or with none, removes it.
-pub fn Page.set(edit self, key: EntryKey, value: Value?) {
+pub fn Page.set(edit self, key: EntryKey, value: CarrierId?) {
   claim @get(key) == value
   claim every other: EntryKey { other == key or @get(other) == (old self).get(other) }
   claim @entry_count()
@@ -117,7 +114,7 @@ fn to_list(direct: DirectTable) -> ShortList {
 
 // The rest says what must never happen to a caller's number, whichever form the page has.
 
-fn Page.changed(self, key: EntryKey, value: Value?, threshold: Threshold) -> Page {
+fn Page.changed(self, key: EntryKey, value: CarrierId?, threshold: Threshold) -> Page {
   claim every each: EntryKey {
     result.get(each) == if each == key { value } else { @get(each) }
   }
@@ -131,7 +128,7 @@ fn Page.changed(self, key: EntryKey, value: Value?, threshold: Threshold) -> Pag
 pub proof fn a_block_never_takes_over_an_exception(
   page: Page,
   block: Stem,
-  carrier: Value,
+  carrier: CarrierId,
   threshold: Threshold,
   dialed: Stem,
 ) {
@@ -155,7 +152,7 @@ pub proof fn a_removal_uncovers_the_next_longest(page: Page, threshold: Threshol
 pub proof fn a_change_moves_no_other_number(
   page: Page,
   key: EntryKey,
-  value: Value?,
+  value: CarrierId?,
   threshold: Threshold,
   dialed: Stem,
 ) {

@@ -4,10 +4,10 @@ part edit_harms, edit_meaning, leaf_edit, proofs/page_edit
 import ./changes { Change, Replacement, Spill }
 import ./open_page { Child, Links, OpenPage, fits_in_leaf, max_leaf_entries }
 import ./packed_page { owner }
-import ./page { Threshold }
 import ./rising { rises, splits }
 import ./short_list { ShortList }
-import ./stems { Slot, Stem, Value, cut, first_full_stem, length_of, slot_count, stem_count }
+import ./stems { CarrierId, Slot, Stem, cut, first_full_stem, length_of, slot_count, stem_count }
+import ./threshold { Threshold }
 
 // How many of a batch's changes had each effect.
 pub data Tally { added: Int = 0, moved: Int = 0, removed: Int = 0, unchanged: Int = 0 }
@@ -292,7 +292,7 @@ pub fn Editor.set_prefix(
     @replacements.push(Replacement { change, earlier_carrier: before })
   }
 
-  prefixes.set(stem, Value.of(after))
+  prefixes.set(stem, CarrierId.of(after))
   before != after
 }
 

@@ -7,7 +7,7 @@ must not panic
 import ./direct_table { DirectTable }
 import ./page { Page }
 import ./short_list { ShortList }
-import ./stems { Entry, EntryKey, Value, key_count, slot_count }
+import ./stems { CarrierId, Entry, EntryKey, key_count, slot_count }
 
 const entry_bytes = 6
 const cells_bytes = 4 * key_count
@@ -47,7 +47,7 @@ fn decode_list(bytes: [u8]) -> ShortList? {
   entries.reserve(count)
   for index in 0..count {
     key = try EntryKey.of(bytes.load_le16(index * entry_bytes))
-    value = try Value.of(bytes.load_le32(index * entry_bytes + 2))
+    value = try CarrierId.of(bytes.load_le32(index * entry_bytes + 2))
     entries.push(Entry { key, value })
   }
 

@@ -12,7 +12,7 @@ import system { FileTime }
 import xxh
 import ./damage { Damaged }
 import ./journaled_file { Access, JournaledFile }
-import ./page { Threshold }
+import ./threshold { Threshold }
 
 const unit_bytes = 32
 pub const frame_bytes = 8

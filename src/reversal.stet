@@ -8,7 +8,7 @@ import ./changes { Change, Replacement, Spill, code_count }
 import ./handover { Handover }
 import ./page_edit { Context }
 import ./records { Extent, Pointer, Records }
-import ./stems { Value, first_full_stem }
+import ./stems { CarrierId, first_full_stem }
 
 // With its frame, this fills an extent. Only a single entry is ever longer.
 const chunk_bytes = (16 << 10) - records.frame_bytes
@@ -57,7 +57,7 @@ pub fn Reversal.load(self, file: Records, names: Carriers) -> Undoing {
   var spill = Spill(), groups = List.filled(code_count, List<Change>())
   for index in 0..@chunks.size {
     @each_entry(file, index, (key, carrier) => {
-      if Value.of(carrier) is some(id) { _ = names.name_of(id) }
+      if CarrierId.of(carrier) is some(id) { _ = names.name_of(id) }
       change = spill.change(key.size / 2 - 1, carrier, depth => code_in(key, depth) - 1)
       groups[code_in(key, 0)].push(change)
     })

@@ -1,5 +1,5 @@
 // The form of a sparse page: just its entries, in the order of their keys.
-import ./stems { Entry, EntryKey, Match, Stem, Value, cut, length_of, shorter }
+import ./stems { CarrierId, Entry, EntryKey, Match, Stem, cut, length_of, shorter }
 
 pub type ShortList { pub readonly entries: List<Entry> }
   claim every j in 0..@entries.size {
@@ -37,7 +37,7 @@ fn ShortList.position(self, key: EntryKey) -> Size {
   @entries.partition_point(entry => entry.key < key)
 }
 
-pub fn ShortList.get(self, key: EntryKey) -> Value? {
+pub fn ShortList.get(self, key: EntryKey) -> CarrierId? {
   claim if result is some(value) { @entries.has(Entry { key, value }) }
   claim every entry in @entries {
     if entry.key == key { result == entry.value }
@@ -50,7 +50,7 @@ pub fn ShortList.get(self, key: EntryKey) -> Value? {
 pub spec fn ShortList.carrier(self, stem: Stem) -> u32 { @get(stem) else 0 }
 
 // Stores a value, or with none, removes it.
-pub fn ShortList.set(edit self, key: EntryKey, value: Value?) {
+pub fn ShortList.set(edit self, key: EntryKey, value: CarrierId?) {
   claim @get(key) == value
   claim every other: EntryKey { other == key or @get(other) == (old self).get(other) }
   claim @entries.size
@@ -67,7 +67,7 @@ pub fn ShortList.set(edit self, key: EntryKey, value: Value?) {
 }
 
 // Returns how many entries had the value.
-pub fn ShortList.replace_value(edit self, from: Value, to: Value) -> Int {
+pub fn ShortList.replace_value(edit self, from: CarrierId, to: CarrierId) -> Int {
   claim @entries.size == (old @entries).size
   claim every key: EntryKey {
     @get(key) == if (old self).get(key) == from { some(to) } else { (old self).get(key) }

@@ -20,13 +20,13 @@ pub type FullStem = Int where first_full_stem <= it < stem_count
 pub type Slot = Int where 0 <= it < slot_count
 pub type Length = Int where 1 <= it <= stride
 
-// Zero is left out, so that it can mark an empty cell.
-pub type Value = u32 where it > 0
+// A carrier's place in the table's list of names. Zero is left out, so that it can mean no carrier.
+pub type CarrierId = u32 where it > 0
 
-pub data Entry { key: EntryKey, value: Value }
+pub data Entry { key: EntryKey, value: CarrierId }
 
 // A stored stem that begins the dialed one, and so is known by its length.
-pub data Match { length: Length, carrier: Value }
+pub data Match { length: Length, carrier: CarrierId }
 
 pub fn are_digits(text: [u8]) -> Bool { text.all(byte => byte is '0'..='9') }
 
@@ -95,10 +95,6 @@ pub spec fn digit_at(number: [u8], at: Int) -> Int {
 pub fn link_below(stem: FullStem) -> EntryKey { stem + slot_count }
 
 pub fn is_link(key: EntryKey) -> Bool { key >= stem_count }
-
-pub fn stem_in(key: EntryKey) -> Stem {
-  if is_link(key) { key - slot_count } else { key }
-}
 
 // The claims about pages speak of stems. These tie them to the digits that people dial.
 pub proof fn stems_are_distinct(a: [u8], b: [u8]) {

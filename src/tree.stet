@@ -1,10 +1,10 @@
 // Reads the digit tree's pages from the file.
 import ./open_page { Child, OpenPage }
 import ./packed_page { PackedPage }
-import ./page { Threshold }
 import ./page_format
 import ./records { Address, Extent, Pointer, Records }
-import ./stems { Stem, Value, digits_of, first_full_stem }
+import ./stems { CarrierId, Stem, digits_of, first_full_stem }
+import ./threshold { Threshold }
 
 // Reads a record of either format into `page`, and returns whether it's a direct table.
 pub fn decode(address: Address, payload: [u8], edit page: OpenPage) -> Bool {
@@ -41,7 +41,7 @@ pub fn read_page(file: Records, pointer: Pointer) -> (OpenPage, Extent) {
 // A leaf's extent is that of the record that it's in.
 pub data PageSummary { entry_count: Int, is_direct: Bool, is_leaf: Bool, extent: Extent }
 
-type Target = carrier(Value) | leaf(List<stems.Entry>, Extent) | record(Pointer)
+type Target = carrier(CarrierId) | leaf(List<stems.Entry>, Extent) | record(Pointer)
 
 // An entry that a walk has yet to visit, in a page that `start` digits lead to.
 data Unvisited { start: Size, digits: Text, target: Target }
@@ -50,7 +50,7 @@ data Unvisited { start: Size, digits: Text, target: Target }
 pub fn walk<E>(
   file: Records,
   on_page: fn(Str, PageSummary) fails E,
-  on_prefix: fn(Str, Value) fails E,
+  on_prefix: fn(Str, CarrierId) fails E,
 ) {
   root = file.catalog().root else return
 

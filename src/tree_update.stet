@@ -10,10 +10,10 @@ import ./changes { Change, Replacement }
 import ./handover { Handover }
 import ./open_page { Child, OpenPage }
 import ./packed_page
-import ./page { Threshold }
 import ./page_edit { Context, Descent, Editor, Tally }
 import ./records { Address, Extent, Pointer, Records, Rewrites, Scan }
 import ./stems { Slot, first_full_stem }
+import ./threshold { Threshold }
 import ./tree
 
 // `root` is where the root is now. `replacements` is empty unless the batch can be undone.

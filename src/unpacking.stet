@@ -124,7 +124,7 @@ inline fn PackedPage.load_ten_cells(
     prove @is_owned(bytes, key)
     prefixes.push(Entry {
       key,
-      value: Value.of(carrier_in(@value(bytes, start, key))) else return false,
+      value: CarrierId.of(carrier_in(@value(bytes, start, key))) else return false,
     })
 
     spec done = key + 1
@@ -218,7 +218,7 @@ fn PackedPage.load_list(
     if not (lowest <= stem < stem_count) { return false }
     prefixes.push(Entry {
       key: stem,
-      value: Value.of(@value(bytes, @values_at(), index)) else return false,
+      value: CarrierId.of(@value(bytes, @values_at(), index)) else return false,
     })
 
     lowest = stem + 1
