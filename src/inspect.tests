@@ -1,9 +1,10 @@
 import system { FakeDisk }
 import ./damage { Damaged }
-import ./page { Page }
-import ./page_format
+import ./first_format/keys { link_below }
+import ./first_format/page { Page }
+import ./first_format/page_format
 import ./records { Catalog }
-import ./stems { Entry, link_below, stem_of }
+import ./stems { Entry, stem_of }
 import ./update
 
 with Fs, Disk, FileInfo, FileControl = FakeDisk.new()

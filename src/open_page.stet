@@ -4,11 +4,10 @@
 // two, so a leaf is stored in the record of the page above it, and any other has its own.
 part proofs/links
 
-import ./page { Page }
 import ./records { Pointer }
 import ./rising { index_of, never_falls, rises, splits }
 import ./short_list { ShortList }
-import ./stems { Entry, Slot, Stem, is_link, slot_count, stem_count }
+import ./stems { Entry, Slot, Stem, slot_count, stem_count }
 import ./threshold { Threshold }
 
 // With this, all the entries of a page's leaves can be counted in a u16.
@@ -166,20 +165,6 @@ pub fn OpenPage.as_child(self, threshold: Threshold) -> Child? {
 
   if not @links.slots.is_empty() or not fits_in_leaf(@entry_count(), threshold) { return none }
   if @entry_count() == 0 { :missing } else { :leaf(@prefixes.entries) }
-}
-
-// Converts a page of the first format, in which even a leaf had its own record.
-pub fn OpenPage.of(page: Page) -> OpenPage {
-  var open = OpenPage {}
-  for entry in page.entries() {
-    if is_link(entry.key) {
-      open.links.push(entry.key - stem_count, :record(entry.value))
-    } else {
-      open.prefixes.push(entry)
-    }
-  }
-
-  open
 }
 
 // Returns where the slot's link is, or where it would go.

@@ -1,6 +1,6 @@
-// These compare a packed page with `Page`, which is plain and proved.
+// These compare a packed page with the first format's `Page`, which is plain and proved.
 import ./open_page { Child }
-import ./page { Page }
+import ./first_format/page { Page }
 import ./stems { Entry, Match, digits_of, stem_of }
 
 // Each keeps the generated stems and carriers to one of the widths that a page can have.
@@ -37,7 +37,7 @@ fn Sample.plain_page(self, entries: [(Stem, u8)]) -> Page {
 }
 
 fn Sample.open(self) -> OpenPage {
-  var children = Map<Slot, Child>(), page = OpenPage.of(@plain_page(@prefixes))
+  var children = Map<Slot, Child>(), page = @plain_page(@prefixes).opened()
   for (slot, address) in @records { children[slot] = :record(address) }
   for (slot, entries) in @leaves {
     if not entries.is_empty() { children[slot] = :leaf(@plain_page(entries).entries()) }

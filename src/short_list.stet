@@ -1,4 +1,5 @@
-// The form of a sparse page: just its entries, in the order of their keys.
+// Entries in the order of their keys. It holds the prefixes that end in an open page, and is also
+// the whole of a sparse page in the first format.
 import ./stems { CarrierId, Entry, EntryKey, Match, Stem, cut, length_of, shorter }
 
 pub type ShortList { pub readonly entries: List<Entry> }

@@ -1,27 +1,30 @@
-// How a page names its entries.
+// How a page names the prefixes that end in it.
 //
 // A page consumes three digits. A *stem* is the one, two or three digits of a prefix or a number
-// that fall in one page. Each entry that a page could hold has a key:
+// that fall in one page. Stems are numbered by their length, and then by their digits:
 //
-//        0..10    the stems 0 to 9          the value is a carrier's id
-//       10..110   the stems 00 to 99        the same
-//      110..1110  the stems 000 to 999      the same
-//     1110..2110  links below 000 to 999    the value is a deeper page's address
+//        0..10    the stems 0 to 9
+//       10..110   the stems 00 to 99
+//      110..1110  the *full* stems 000 to 999
+//
+// A *slot* is a full stem's own digits, as a number. It may have a link to a deeper page below it.
 
 pub const stride = 3
 pub const slot_count = 1000
 pub const first_full_stem = 110
 pub const stem_count = first_full_stem + slot_count
-pub const key_count = stem_count + slot_count
 
-pub type EntryKey = Int where 0 <= it < key_count
 pub type Stem = Int where 0 <= it < stem_count
-pub type FullStem = Int where first_full_stem <= it < stem_count
 pub type Slot = Int where 0 <= it < slot_count
 pub type Length = Int where 1 <= it <= stride
 
 // A carrier's place in the table's list of names. Zero is left out, so that it can mean no carrier.
 pub type CarrierId = u32 where it > 0
+
+// An entry's key is a stem. The range is wider only because the first format keeps its links in
+// entries too (first_format/keys.stet).
+pub const key_count = stem_count + slot_count
+pub type EntryKey = Int where 0 <= it < key_count
 
 pub data Entry { key: EntryKey, value: CarrierId }
 
@@ -91,10 +94,6 @@ pub spec fn digit_at(number: [u8], at: Int) -> Int {
 
   if 0 <= at < number.size and number[at] is '0'..='9' { number[at] - '0' } else { 0 }
 }
-
-pub fn link_below(stem: FullStem) -> EntryKey { stem + slot_count }
-
-pub fn is_link(key: EntryKey) -> Bool { key >= stem_count }
 
 // The claims about pages speak of stems. These tie them to the digits that people dial.
 pub proof fn stems_are_distinct(a: [u8], b: [u8]) {

@@ -1,7 +1,7 @@
 // Reads the digit tree's pages from the file.
+import ./first_format/page_format as first_format
 import ./open_page { Child, OpenPage }
 import ./packed_page { PackedPage }
-import ./page_format
 import ./records { Address, Extent, Pointer, Records }
 import ./stems { CarrierId, Stem, digits_of, first_full_stem }
 import ./threshold { Threshold }
@@ -10,9 +10,9 @@ import ./threshold { Threshold }
 pub fn decode(address: Address, payload: [u8], edit page: OpenPage) -> Bool {
   if packed_page.unpack(payload, edit page) { return PackedPage(payload).is_direct() }
 
-  plain = page_format.decode(payload) else fail records.damaged(address, "isn't a page")
-  page = OpenPage.of(plain)
-  plain is :direct(_)
+  old_page = first_format.decode(payload) else fail records.damaged(address, "isn't a page")
+  page = old_page.opened()
+  old_page is :direct(_)
 }
 
 // Like `decode`, and adds the page to `out`, packed for lookups.

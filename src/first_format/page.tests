@@ -1,4 +1,5 @@
-import ./stems { link_below, stem_of }
+import ./keys { link_below }
+import ../stems { stem_of }
 
 test "a page changes form as its count crosses the threshold, and links count too" {
   var page = Page.empty()

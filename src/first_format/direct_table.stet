@@ -1,6 +1,7 @@
-// The form of a crowded page: a slot for every three digits, which already holds their longest
-// match.
-import ./stems {
+// A crowded page of the first format: a slot for every three digits, which already holds their
+// longest match. Today's direct tables are in ../packed_page.stet.
+import ./keys { CarrierOrAddress }
+import ../stems {
   CarrierId, EntryKey, Match, Stem, cut, first_full_stem, key_count, length_of, shorter, slot_count,
   stem_count, stride,
 }
@@ -67,12 +68,12 @@ pub fn DirectTable.checked(take cells: List<u32>, take owner_lengths: List<u8>) 
   DirectTable { cells, owner_lengths, entry_count }
 }
 
-pub fn DirectTable.get(self, key: EntryKey) -> CarrierId? {
-  if is_entry(@cells, @owner_lengths, key) { CarrierId.of(@cells[key]) } else { none }
+pub fn DirectTable.get(self, key: EntryKey) -> CarrierOrAddress? {
+  if is_entry(@cells, @owner_lengths, key) { CarrierOrAddress.of(@cells[key]) } else { none }
 }
 
 // Stores a value, or with none, removes it.
-pub fn DirectTable.set(edit self, key: EntryKey, value: CarrierId?) {
+pub fn DirectTable.set(edit self, key: EntryKey, value: CarrierOrAddress?) {
   claim @get(key) == value
   claim every other: EntryKey { other == key or @get(other) == (old self).get(other) }
   claim @entry_count

@@ -1,4 +1,4 @@
-import ./stems { stem_of }
+import ../stems { stem_of }
 
 fn DirectTable.slots_of(self, carrier: u32) -> Int {
   @cells[first_full_stem..stem_count].count(cell => cell == carrier)

@@ -1,17 +1,22 @@
-// One page of the digit tree, in either of its forms.
+// One page of the first format, in either of its forms.
 //
-// This is the plain version. The program reads tables of the first format through it, and the tests
-// hold a packed page to its answers.
+// The program only uses this folder to read tables that its first version wrote. Today's pages are
+// in ../open_page.stet and ../packed_page.stet. This one is plain and proved, so the tests also use
+// it as a model, and hold a packed page to its answers.
+part model_harms
+
 import ./direct_table { DirectTable }
-import ./short_list { ShortList }
-import ./stems { CarrierId, Entry, EntryKey, Match, Stem, cut, key_count, length_of }
-import ./threshold { Threshold }
+import ./keys { CarrierOrAddress, is_link }
+import ../open_page { OpenPage }
+import ../short_list { ShortList }
+import ../stems { CarrierId, Entry, EntryKey, Match, Stem, cut, key_count, length_of, stem_count }
+import ../threshold { Threshold }
 
 pub type Page = list(ShortList) | direct(DirectTable)
 
 pub fn Page.empty() -> Page { :list(ShortList()) }
 
-pub fn Page.get(self, key: EntryKey) -> CarrierId? {
+pub fn Page.get(self, key: EntryKey) -> CarrierOrAddress? {
   match self {
     :list(list) => list.get(key)
     :direct(direct) => direct.get(key)
@@ -30,6 +35,20 @@ pub fn Page.entries(self) -> List<Entry> {
     :list(list) => list.entries
     :direct(direct) => to_list(direct).entries
   }
+}
+
+// Converts it to the page that the rest of the program uses. Even a leaf had its own record.
+pub fn Page.opened(self) -> OpenPage {
+  var open = OpenPage {}
+  for entry in @entries() {
+    if is_link(entry.key) {
+      open.links.push(entry.key - stem_count, :record(entry.value))
+    } else {
+      open.prefixes.push(entry)
+    }
+  }
+
+  open
 }
 
 // Finds the longest stored stem that begins the dialed one.
@@ -51,7 +70,7 @@ pub fn Page.longest(self, dialed: Stem) -> Match? {
 }
 
 // Stores a value, or with none, removes it.
-pub fn Page.set(edit self, key: EntryKey, value: CarrierId?) {
+pub fn Page.set(edit self, key: EntryKey, value: CarrierOrAddress?) {
   claim @get(key) == value
   claim every other: EntryKey { other == key or @get(other) == (old self).get(other) }
   claim @entry_count()
@@ -110,52 +129,4 @@ fn to_list(direct: DirectTable) -> ShortList {
 
   proof direct_table.counts_its_entries(direct)
   list
-}
-
-// The rest says what must never happen to a caller's number, whichever form the page has.
-
-fn Page.changed(self, key: EntryKey, value: CarrierId?, threshold: Threshold) -> Page {
-  claim every each: EntryKey {
-    result.get(each) == if each == key { value } else { @get(each) }
-  }
-
-  var page = self
-  page.set(key, value)
-  page.settle_form(threshold)
-  page
-}
-
-pub proof fn a_block_never_takes_over_an_exception(
-  page: Page,
-  block: Stem,
-  carrier: CarrierId,
-  threshold: Threshold,
-  dialed: Stem,
-) {
-  claim if page.longest(dialed) is some(exception) and exception.length > length_of(block) {
-    page.changed(block, carrier, threshold).longest(dialed) == exception
-  }
-}
-
-pub proof fn a_removal_uncovers_the_next_longest(page: Page, threshold: Threshold, dialed: Stem) {
-  claim if page.longest(dialed) is some(owner) {
-    page.changed(cut(dialed, owner.length), none, threshold).longest(dialed)
-      == if owner.length == 1 { none } else { page.longest(cut(dialed, owner.length - 1)) }
-  }
-
-  if page.longest(dialed) is some(owner) and owner.length > 1 {
-    rest = cut(dialed, owner.length - 1)
-    prove cut(rest, 1) == cut(dialed, 1) and cut(rest, 2) == rest
-  }
-}
-
-pub proof fn a_change_moves_no_other_number(
-  page: Page,
-  key: EntryKey,
-  value: CarrierId?,
-  threshold: Threshold,
-  dialed: Stem,
-) {
-  require key != cut(dialed, 1), key != cut(dialed, 2), key != dialed
-  claim page.changed(key, value, threshold).longest(dialed) == page.longest(dialed)
 }

@@ -5,9 +5,10 @@
 must not panic
 
 import ./direct_table { DirectTable }
+import ./keys { CarrierOrAddress }
 import ./page { Page }
-import ./short_list { ShortList }
-import ./stems { CarrierId, Entry, EntryKey, key_count, slot_count }
+import ../short_list { ShortList }
+import ../stems { Entry, EntryKey, key_count, slot_count }
 
 const entry_bytes = 6
 const cells_bytes = 4 * key_count
@@ -47,7 +48,7 @@ fn decode_list(bytes: [u8]) -> ShortList? {
   entries.reserve(count)
   for index in 0..count {
     key = try EntryKey.of(bytes.load_le16(index * entry_bytes))
-    value = try CarrierId.of(bytes.load_le32(index * entry_bytes + 2))
+    value = try CarrierOrAddress.of(bytes.load_le32(index * entry_bytes + 2))
     entries.push(Entry { key, value })
   }
 

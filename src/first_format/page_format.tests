@@ -1,4 +1,4 @@
-import ./stems { stem_of }
+import ../stems { stem_of }
 
 fn page_of(entries: [Entry], is_direct: Bool) -> Page {
   var page = Page.empty()
