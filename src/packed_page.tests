@@ -1,5 +1,6 @@
 // These compare a packed page with the first format's `Page`, which is plain and proved.
 import ./open_page { Child }
+import ./first_format/conversion
 import ./first_format/page { Page }
 import ./stems { Entry, Match, digits_of, stem_of }
 
@@ -37,7 +38,7 @@ fn Sample.plain_page(self, entries: [(Stem, u8)]) -> Page {
 }
 
 fn Sample.open(self) -> OpenPage {
-  var children = Map<Slot, Child>(), page = @plain_page(@prefixes).opened()
+  var children = Map<Slot, Child>(), page = conversion.opened(@plain_page(@prefixes))
   for (slot, address) in @records { children[slot] = :record(address) }
   for (slot, entries) in @leaves {
     if not entries.is_empty() { children[slot] = :leaf(@plain_page(entries).entries()) }

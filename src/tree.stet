@@ -1,4 +1,5 @@
 // Reads the digit tree's pages from the file.
+import ./first_format/conversion
 import ./first_format/page_format as first_format
 import ./open_page { Child, OpenPage }
 import ./packed_page { PackedPage }
@@ -11,7 +12,7 @@ pub fn decode(address: Address, payload: [u8], edit page: OpenPage) -> Bool {
   if packed_page.unpack(payload, edit page) { return PackedPage(payload).is_direct() }
 
   old_page = first_format.decode(payload) else fail records.damaged(address, "isn't a page")
-  page = old_page.opened()
+  page = conversion.opened(old_page)
   old_page is :direct(_)
 }
 

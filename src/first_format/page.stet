@@ -6,10 +6,9 @@
 part model_harms
 
 import ./direct_table { DirectTable }
-import ./keys { CarrierOrAddress, is_link }
-import ../open_page { OpenPage }
+import ./keys { CarrierOrAddress }
 import ../short_list { ShortList }
-import ../stems { CarrierId, Entry, EntryKey, Match, Stem, cut, key_count, length_of, stem_count }
+import ../stems { CarrierId, Entry, EntryKey, Match, Stem, cut, key_count, length_of }
 import ../threshold { Threshold }
 
 pub type Page = list(ShortList) | direct(DirectTable)
@@ -35,20 +34,6 @@ pub fn Page.entries(self) -> List<Entry> {
     :list(list) => list.entries
     :direct(direct) => to_list(direct).entries
   }
-}
-
-// Converts it to the page that the rest of the program uses. Even a leaf had its own record.
-pub fn Page.opened(self) -> OpenPage {
-  var open = OpenPage {}
-  for entry in @entries() {
-    if is_link(entry.key) {
-      open.links.push(entry.key - stem_count, :record(entry.value))
-    } else {
-      open.prefixes.push(entry)
-    }
-  }
-
-  open
 }
 
 // Finds the longest stored stem that begins the dialed one.
