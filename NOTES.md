@@ -97,6 +97,7 @@ These are the rules that neither SPEC.md nor README.md gives.
   even if it routes nothing differently today. Damage that it meets there exits with 3.
 - The file keeps the names of carriers that are no longer used, and a copy doesn't.
 - A batch that would start a record past 128 GiB is refused.
+- A batch converts the older pages that it changes, and gives the links to them checksums.
 - Once a batch has changed a table, versions whose links had no checksums take it for damaged.
   Versions from before serials do that only if it has a serial.
 
